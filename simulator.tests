@@ -1,0 +1,38 @@
+const small = Shape { edge_cards: 2, ports_per_card: 2, middle_cards: 3 }
+
+fn at(stage: Stage, slot: Pin, output: Pin) -> Register {
+  Register { card: Card { stage, slot }, output }
+}
+
+// Loads a path from source 1 to monitor 2, through middle card 2.
+fn load_path() {
+  Chassis.write_standby(at(:ingress, 0, 2), 1)
+  Chassis.write_standby(at(:middle, 2, 1), 0)
+  Chassis.write_standby(at(:egress, 1, 0), 2)
+}
+
+test "a path does nothing until the trigger" with Chassis = Simulator(small) {
+  load_path()
+  expect Chassis.read_standby(at(:egress, 1, 0)) == 2
+  expect Chassis.read_live(at(:egress, 1, 0)) == off
+  expect Chassis.take_changes() == []
+
+  expect Chassis.trigger() == 1
+  expect Chassis.read_live(at(:egress, 1, 0)) == 2
+  expect Chassis.take_changes() == [Change { frame: 1, monitor: 2, source: 1 }]
+  expect Chassis.picture == [none, none, 1, none]
+}
+
+test "a card says which outputs the trigger would change" with Chassis = Simulator(small) {
+  card = Card { stage: :ingress, slot: 0 }
+  load_path()
+  expect Chassis.status(card)?.is_pending == true and Chassis.read_pending(card) == 0b100
+  _ = Chassis.trigger()
+  expect Chassis.status(card)?.is_pending == false and Chassis.read_pending(card) == 0
+}
+
+test "frames go by while the bus is busy" with Chassis = Simulator(small) {
+  for _ in 0..150 { load_path() }
+  expect Chassis.writes == 450 and Chassis.elapsed == 45ms
+  expect Chassis.trigger() == 3 and Chassis.elapsed == 60ms
+}
