@@ -1,4 +1,10 @@
 // Gives each feed a middle card, so that no two feeds share a link.
+//
+// A new feed is blocked if its ingress card has a free link to middle card a, and its egress card
+// has one to b, but no middle card is free at both. To free a at the egress card, the feed that's
+// there moves to b. That may displace a feed on b at its other end, which moves to a, and so on.
+// This chain can only enter an ingress card by a, so it never reaches the new feed's, and a stays
+// free there. So a feed can always be added while each of its edge cards has any free link.
 
 import ./chassis { Pin, max_pins }
 import ./image { Image, Jack, Path }
@@ -46,11 +52,29 @@ fn Links.occupy(edit self, path: Path) {
   @paths[path.via] = path
 }
 
-// Adds a feed by the path that takes the fewest writes to the live registers. Returns false, and
-// changes nothing, if there's none.
+fn Network.remove(edit self, path: Path) {
+  @ingress[path.source.slot].busy &= ~only(path.via)
+  @egress[path.monitor.slot].busy &= ~only(path.via)
+}
+
+// Adds a feed with as few writes to the live registers as it can find, and moves others only if
+// it's blocked. Returns false, and changes nothing, if one of its edge cards has no free link.
 pub fn Network.route(edit self, live: Image, source: Jack, monitor: Jack) -> Bool {
-  path = @cheapest_free_path(live, source, monitor) else return false
-  @add(path)
+  if @cheapest_free_path(live, source, monitor) is some(path) {
+    @add(path)
+    return true
+  }
+
+  chain = @cheapest_chain(live, source, monitor) else return false
+  var moves = List<(Path, Path)>()
+  @follow(chain, (from, to) => {
+    moves.push((from, to))
+    true
+  })
+
+  for (from, _) in moves { @remove(from) }
+  for (_, to) in moves { @add(to) }
+  @add(chain.path)
   true
 }
 
@@ -63,6 +87,49 @@ fn Network.cheapest_free_path(self, live: Image, source: Jack, monitor: Jack) ->
     path = Path { source, via, monitor }
     writes = live.writes_for(path)
     if writes < fewest { (best, fewest) = (path, writes) }
+  })
+
+  best
+}
+
+// The feeds that swap between `path.via` and `spare` to make room for `path`. It starts at the
+// path's one busy link.
+type Chain { path: Path, spare: Pin }
+
+// Calls `visit` with each feed's old path and its new one, for as long as that returns true.
+inline fn Network.follow(self, chain: Chain, visit: fn(Path, Path) -> Bool) {
+  var last = chain.path, from = chain.path.via, to = chain.spare
+  var is_at_ingress = (@ingress[last.source.slot].busy & only(from)) != 0
+
+  // A chain visits each edge card at most once.
+  for _ in 0..2 * @ingress.size {
+    links = if is_at_ingress { @ingress[last.source.slot] } else { @egress[last.monitor.slot] }
+    if (links.busy & only(from)) == 0 { return }
+    last = links.paths[from]
+    if not visit(last, Path { ..last, via: to }) { return }
+    (from, to, is_at_ingress) = (to, from, not is_at_ingress)
+  }
+
+  panic("a chain ran in a circle")
+}
+
+// Tries each pair of free links, from both ends. A chain is priced in writes and not by its length,
+// since moving a feed that isn't live yet usually costs nothing.
+fn Network.cheapest_chain(self, live: Image, source: Jack, monitor: Jack) -> Chain? {
+  var best: Chain? = none, fewest = Int.max_value()
+  for_each(@working & ~@ingress[source.slot].busy, a => {
+    for_each(@working & ~@egress[monitor.slot].busy, b => {
+      for (via, spare) in [(a, b), (b, a)] {
+        chain = Chain { path: Path { source, via, monitor }, spare }
+        var writes = live.writes_for(chain.path)
+        @follow(chain, (from, to) => {
+          writes += live.writes_for(to) - live.writes_for(from)
+          writes < fewest
+        })
+
+        if writes < fewest { (best, fewest) = (chain, writes) }
+      }
+    })
   })
 
   best

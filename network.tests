@@ -39,3 +39,52 @@ test "only working middle cards are used" {
   expect not network.route(live, jack(small, 3), jack(small, 1))
   expect network.paths() == [path_of(0, 2, 0)]
 }
+
+// Returns a network that has these paths, and the registers that make them live.
+fn with_live(paths: [Path], working: Middles) -> (Network, Image) {
+  var network = Network(3, working), live = Image.blank(small)
+  for path in paths {
+    network.add(path)
+    live.connect(path)
+  }
+
+  (network, live)
+}
+
+test "a blocked feed moves the shorter chain, at its source's end" {
+  var (network, live) = with_live([path_of(0, 0, 0), path_of(3, 1, 3), path_of(4, 0, 6)], 0b11)
+  expect network.route(live, jack(small, 1), jack(small, 4))
+  expect network.paths() == [path_of(0, 1, 0), path_of(1, 0, 4), path_of(3, 1, 3), path_of(4, 0, 6)]
+}
+
+test "a blocked feed moves the shorter chain, at its monitor's end" {
+  var (network, live) = with_live([path_of(0, 0, 0), path_of(6, 1, 1), path_of(3, 1, 3)], 0b11)
+  expect network.route(live, jack(small, 1), jack(small, 4))
+  expect network.paths() == [path_of(0, 0, 0), path_of(6, 1, 1), path_of(3, 0, 3), path_of(1, 1, 4)]
+}
+
+test "feeds that aren't live yet are moved first, even if there are more of them" {
+  var (network, live) = with_live([path_of(0, 0, 0)], 0b11)
+  network.add(path_of(3, 1, 3))
+  network.add(path_of(4, 0, 6))
+  expect network.route(live, jack(small, 1), jack(small, 4))
+  expect network.paths() == [path_of(0, 0, 0), path_of(3, 0, 3), path_of(1, 1, 4), path_of(4, 1, 6)]
+}
+
+// Which card each feed comes from is all that matters, so this tries every order of those.
+test "every way of filling a 9 by 9 switch fits, with no link shared" {
+  for code in 0..3.pow(9) {
+    slots = List.filled_by(9, turn => code / 3.pow(turn) % 3)
+    if slots.count(slot => slot == 0) != 3 or slots.count(slot => slot == 1) != 3 { continue }
+
+    var network = Network(3, 0b111), live = Image.blank(small), sources = List.filled(9, 0)
+    for turn, slot in slots {
+      monitor = turn * 4 % 9  // This goes back and forth between the egress cards.
+      sources[monitor] = slot * 3 + slots[..turn].count(earlier => earlier == slot)
+      expect network.route(live, jack(small, sources[monitor]), jack(small, monitor))
+      network.each_path(path => live.connect(path))
+    }
+
+    for monitor, source in sources { expect live.source_on(monitor) == source }
+  }
+}
