@@ -1,0 +1,21 @@
+// Why a call of the driver failed. In every case, the live routes are as they were.
+pub type Problem =
+  | no_such_monitor(Int)
+  | no_such_source(Int)
+  | conflicting_cuts(Int)  // The batch asks for two different things on this monitor.
+  | shared_source(Clash)
+
+// A source would be on two monitors.
+pub data Clash { source: Int, first_monitor: Int, second_monitor: Int }
+
+pub Problem is Shown {
+  fn text(self) -> Text {
+    match self {
+      :no_such_monitor(monitor) => "there's no monitor {monitor}"
+      :no_such_source(source) => "there's no source {source}"
+      :conflicting_cuts(monitor) => "the batch has two different cuts for monitor {monitor}"
+      :shared_source(Clash { source, first_monitor, second_monitor }) =>
+        "source {source} can't be on both monitor {first_monitor} and monitor {second_monitor}"
+    }
+  }
+}

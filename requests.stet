@@ -1,0 +1,36 @@
+// What the operator has asked for, apart from how it's routed.
+
+import ./problem { Clash, Problem }
+
+// Puts a source on a monitor, or with none makes the monitor black.
+pub data Cut { monitor: Int, source: Int? }
+
+// Returns the source that's wanted on each monitor once the cuts are made. They count as being made
+// at once, so their order doesn't matter, and two monitors can swap sources.
+pub fn after_cuts(wanted: [Int?], cuts: [Cut]) -> List<Int?> fails Problem {
+  var next = copy wanted
+  for cut in cuts {
+    if not 0 <= cut.monitor < wanted.size { fail :no_such_monitor(cut.monitor) }
+    if cut.source is some(source) and not 0 <= source < wanted.size { fail :no_such_source(source) }
+    next[cut.monitor] = cut.source
+  }
+
+  for cut in cuts {
+    if next[cut.monitor] != cut.source { fail :conflicting_cuts(cut.monitor) }
+  }
+
+  check_one_to_one(next)
+  next
+}
+
+pub fn check_one_to_one(sources: [Int?]) fails Problem {
+  var holders: List<Int?> = List.filled(sources.size, none)
+  for monitor, entry in sources {
+    source = entry else continue
+    if holders[source] is some(first_monitor) {
+      fail :shared_source(Clash { source, first_monitor, second_monitor: monitor })
+    }
+
+    holders[source] = monitor
+  }
+}
