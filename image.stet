@@ -30,12 +30,17 @@ pub fn jack(shape: Shape, number: Int) -> Jack {
 
 pub fn Jack.number(self, shape: Shape) -> Int { Int(@slot) * shape.ports_per_card + @pin }
 
+// The register that feeds a monitor.
+pub fn Jack.register(self) -> Register {
+  Register { card: Card { stage: :egress, slot: @slot }, output: @pin }
+}
+
 // The three registers that make a path, each with the value that it needs.
 pub fn Path.settings(self) -> [(Register, u8); 3] {
   [
     (Register { card: Card { stage: :ingress, slot: @source.slot }, output: @via }, @source.pin),
     (Register { card: Card { stage: :middle, slot: @via }, output: @monitor.slot }, @source.slot),
-    (Register { card: Card { stage: :egress, slot: @monitor.slot }, output: @monitor.pin }, @via),
+    (@monitor.register(), @via),
   ]
 }
 
@@ -55,7 +60,7 @@ pub fn Image.path_to(self, number: Int) -> Path? {
   require 0 <= number < @shape.ports()
 
   monitor = jack(@shape, number)
-  via = @bank(Card { stage: :egress, slot: monitor.slot })[monitor.pin]
+  via = @at(monitor.register())
   if via >= @shape.middle_cards { return none }
   slot = @bank(Card { stage: :middle, slot: via })[monitor.slot]
   if slot >= @shape.edge_cards { return none }

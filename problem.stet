@@ -4,6 +4,7 @@ pub type Problem =
   | no_such_source(Int)
   | conflicting_cuts(Int)  // The batch asks for two different things on this monitor.
   | shared_source(Clash)
+  | no_path(Int)  // Too few cards are working to make the cut on this monitor.
 
 // A source would be on two monitors.
 pub data Clash { source: Int, first_monitor: Int, second_monitor: Int }
@@ -16,6 +17,7 @@ pub Problem is Shown {
       :conflicting_cuts(monitor) => "the batch has two different cuts for monitor {monitor}"
       :shared_source(Clash { source, first_monitor, second_monitor }) =>
         "source {source} can't be on both monitor {first_monitor} and monitor {second_monitor}"
+      :no_path(monitor) => "too few cards are working to reach monitor {monitor} from its source"
     }
   }
 }
