@@ -3,6 +3,7 @@
 
 pub module
 
+import random
 import ./chassis { Card, Chassis, Pin, Register, Shape, Stage, Status, off }
 
 // From this frame on, the monitor shows this source, or black if that's none.
@@ -11,7 +12,20 @@ pub data Change { frame: Int, monitor: Int, source: Int? }
 pub const frame_time = 20ms  // 50 frames a second
 pub const bus_time = 100us   // one read or write, as on I2C at 400 kHz
 
-type Chip { live: List<u8>, standby: List<u8> }
+pub type Fault =
+  | deaf(Card)       // The card still passes pictures and takes the trigger, but ignores the bus.
+  | stuck(Register)  // The standby register ignores writes.
+  | lost_sync        // There's no reference signal, so the trigger does nothing.
+
+// The chance of each accident, from 0 to 1, for each use of the bus.
+pub data Noise {
+  lost: F64 = 0.0,          // A write goes nowhere.
+  garbled: F64 = 0.0,       // One bit of a write's value is flipped.
+  misaddressed: F64 = 0.0,  // A write lands in any standby register of any card.
+  unanswered: F64 = 0.0,    // A read gets no good reply.
+}
+
+type Chip { live: List<u8>, standby: List<u8>, is_deaf: Bool = false, stuck: List<Pin> = [] }
 
 fn Chip.new(outputs: Size) -> Chip {
   Chip { live: List.filled(outputs, off), standby: List.filled(outputs, off) }
@@ -20,18 +34,22 @@ fn Chip.new(outputs: Size) -> Chip {
 pub type Simulator {
   shape: Shape,
   stages: List<List<Chip>>,
+  rng: random.Rng,
+  has_sync: Bool = true,
   changes: List<Change> = [],
+  pub noise: Noise = Noise {},
   pub readonly picture: List<Int?>,  // the source that each monitor shows now
   pub readonly elapsed: Duration = 0s,
   pub readonly writes: Int = 0,
   pub readonly reads: Int = 0,
 }
 
-// Returns a chassis whose outputs are all off.
-pub fn Simulator.new(shape: Shape) -> Simulator {
+// Returns a chassis whose outputs are all off. The seed decides where the noise strikes.
+pub fn Simulator.new(shape: Shape, seed: Int = 0) -> Simulator {
   Simulator {
     shape,
     stages: Stage.all.map(stage => List.filled(shape.slots(stage), Chip(shape.outputs(stage)))),
+    rng: random.new(seed),
     picture: List.filled(shape.ports(), none),
   }
 }
@@ -42,7 +60,28 @@ pub fn Simulator.frame(self) -> Int { @elapsed.micros() / frame_time.micros() }
 // Returns every change of picture since the last call, in order.
 pub fn Simulator.take_changes(edit self) -> List<Change> { replace(edit @changes, []) }
 
-// Panics if there's no such card, as only a driver's bug would ask for one.
+pub fn Simulator.inject(edit self, fault: Fault) {
+  match fault {
+    :deaf(card) => @chip(card).is_deaf = true
+    :stuck(register) => @chip(register.card).stuck.push(register.output)
+    :lost_sync => @has_sync = false
+  }
+}
+
+// Changes a standby register behind the driver's back, as static might.
+pub fn Simulator.upset(edit self, register: Register, value: u8) {
+  @chip(register.card).standby[register.output] = value
+}
+
+// Ends every fault, and the noise.
+pub fn Simulator.repair(edit self) {
+  (@has_sync, @noise) = (true, Noise {})
+  for edit chips in @stages {
+    for edit chip in chips { (chip.is_deaf, chip.stuck) = (false, []) }
+  }
+}
+
+// Panics if there's no such card, as only a bug would ask for one.
 fn Simulator.chip(self, card: Card) -> edit Chip { @stages[Int(card.stage)][card.slot] }
 
 // The input that a card is passing to one of its outputs.
@@ -69,10 +108,16 @@ fn Simulator.record_changes(edit self) {
 }
 
 // Spends the time for a read, and returns whether the card answers it.
-fn Simulator.ask(edit self, _card: Card) -> Bool {
+fn Simulator.ask(edit self, card: Card) -> Bool {
   @elapsed += bus_time
   @reads += 1
-  true
+  not @chip(card).is_deaf and not @rng.chance(@noise.unanswered)
+}
+
+fn Simulator.any_register(edit self) -> Register {
+  stage = Stage.all[@rng.below(3)]
+  slot = Pin(@rng.below(@shape.slots(stage)))
+  Register { card: Card { stage, slot }, output: Pin(@rng.below(@shape.outputs(stage))) }
 }
 
 pub Simulator is Chassis {
@@ -84,7 +129,12 @@ pub Simulator is Chassis {
   fn write_standby(edit self, register: Register, value: u8) {
     @elapsed += bus_time
     @writes += 1
-    @chip(register.card).standby[register.output] = value
+    if @rng.chance(@noise.lost) { return }
+    flipped: u8 = if @rng.chance(@noise.garbled) { u8(1) << @rng.below(8) } else { 0 }
+    landed = if @rng.chance(@noise.misaddressed) { @any_register() } else { register }
+    edit chip = @chip(landed.card)
+    if chip.is_deaf or chip.stuck.has(landed.output) { return }
+    chip.standby[landed.output] = value ^ flipped
   }
 
   fn read_standby(edit self, register: Register) -> u8? {
@@ -110,6 +160,7 @@ pub Simulator is Chassis {
 
   fn trigger(edit self) -> Int? {
     @elapsed = frame_time * (@frame() + 1)
+    if not @has_sync { return none }
     for edit chips in @stages {
       for edit chip in chips { chip.live.copy_from(chip.standby) }
     }

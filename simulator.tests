@@ -36,3 +36,42 @@ test "frames go by while the bus is busy" with Chassis = Simulator(small) {
   expect Chassis.writes == 450 and Chassis.elapsed == 45ms
   expect Chassis.trigger() == 3 and Chassis.elapsed == 60ms
 }
+
+test "a deaf card ignores the bus, but not the trigger" with Chassis = Simulator(small) {
+  load_path()
+  Chassis.inject(:deaf(Card { stage: :egress, slot: 1 }))
+  Chassis.write_standby(at(:egress, 1, 0), off)
+  expect Chassis.read_standby(at(:egress, 1, 0)) is none
+  _ = Chassis.trigger()
+  expect Chassis.picture[2] == 1
+}
+
+test "a stuck register keeps its value until it's repaired" with Chassis = Simulator(small) {
+  Chassis.inject(:stuck(at(:middle, 2, 1)))
+  load_path()
+  expect Chassis.read_standby(at(:middle, 2, 1)) == off
+  Chassis.repair()
+  load_path()
+  expect Chassis.read_standby(at(:middle, 2, 1)) == 0
+}
+
+test "without sync, the trigger does nothing" with Chassis = Simulator(small) {
+  load_path()
+  Chassis.inject(:lost_sync)
+  expect Chassis.trigger() is none and Chassis.take_changes() == []
+}
+
+test "noise loses, garbles and misaddresses writes" with Chassis = Simulator(small) {
+  register = at(:ingress, 0, 0)
+  Chassis.noise = Noise { lost: 1.0 }
+  Chassis.write_standby(register, 0)
+  expect Chassis.read_standby(register) == off
+
+  Chassis.noise = Noise { garbled: 1.0 }
+  Chassis.write_standby(register, 0)
+  expect Chassis.read_standby(register) is some(value) and value.count_ones() == 1
+
+  Chassis.noise = Noise { misaddressed: 1.0 }
+  for _ in 0..200 { Chassis.write_standby(register, 0) }
+  expect small.cards().all(card => Chassis.status(card)?.is_pending == true)
+}
