@@ -1,10 +1,14 @@
+import ./chassis { Card, Register }
+
 // Why a call of the driver failed. In every case, the live routes are as they were.
 pub type Problem =
   | no_such_monitor(Int)
   | no_such_source(Int)
   | conflicting_cuts(Int)  // The batch asks for two different things on this monitor.
   | shared_source(Clash)
-  | no_path(Int)  // Too few cards are working to make the cut on this monitor.
+  | no_path(Int)            // Too few cards are working to make the cut on this monitor.
+  | no_answer(Card)         // The card has power, but couldn't be read.
+  | not_verified(Register)  // The standby register was still wrong after the last write.
 
 // A source would be on two monitors.
 pub data Clash { source: Int, first_monitor: Int, second_monitor: Int }
@@ -18,6 +22,8 @@ pub Problem is Shown {
       :shared_source(Clash { source, first_monitor, second_monitor }) =>
         "source {source} can't be on both monitor {first_monitor} and monitor {second_monitor}"
       :no_path(monitor) => "too few cards are working to reach monitor {monitor} from its source"
+      :no_answer(card) => "{card} doesn't answer"
+      :not_verified(Register { card, output }) => "output {output} of {card} failed verification"
     }
   }
 }

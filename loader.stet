@@ -1,0 +1,72 @@
+// Loads the standby registers, and verifies them.
+//
+// The trigger reaches every register of every card, so it isn't enough to read back what was
+// written. A stray write, or an earlier batch that failed, may have left a wrong value anywhere.
+// The cards' pending lines and masks find those without reading each register.
+
+import ./chassis { Card, Chassis, Pin, Register }
+import ./image { Image }
+import ./problem { Problem }
+
+// How many times a read or a write is tried before the driver gives up on it.
+pub type Tries = Int where it >= 1
+
+// Makes the cards' standby registers equal to `target`, and adds the writes that it took to
+// `writes`. `live` has to be what their live registers hold.
+pub fn load(cards: [Card], live: Image, target: Image, tries: Tries, edit writes: Int)
+    fails Problem {
+  // Asking before the first write costs no reads on a card with nothing pending, and saves writing
+  // again what a failed batch left there.
+  var wrong = find_wrong(cards, live, target, tries)
+  for _ in 0..tries {
+    if wrong.is_empty() { return }
+    for register in wrong { Chassis.write_standby(register, target.at(register)) }
+    writes += wrong.size
+
+    // Any of those writes may have spoiled a register that was right, so all are checked again.
+    wrong = find_wrong(cards, live, target, tries)
+  }
+
+  if wrong.first() is some(register) { fail :not_verified(register) }
+}
+
+// Returns the standby registers that don't hold their target values.
+fn find_wrong(cards: [Card], live: Image, target: Image, tries: Tries) -> List<Register> {
+  var wrong = List<Register>()
+  for card in cards {
+    pending = read_pending(card, tries)
+    if pending == 0 and live.bank(card) == target.bank(card) { continue }
+    for output in 0..live.shape.outputs(card.stage) {
+      register = Register { card, output: Pin(output) }
+      if not holds(register, pending, live.at(register), target.at(register), tries) {
+        wrong.push(register)
+      }
+    }
+  }
+
+  wrong
+}
+
+// Whether a standby register holds `target`. It's only read if its pending bit leaves that open.
+fn holds(register: Register, pending: u64, live: u8, target: u8, tries: Tries) -> Bool {
+  if ((pending >> register.output) & 1) == 0 { return target == live }
+  target != live and read_standby(register, tries) == target
+}
+
+fn read_pending(card: Card, tries: Tries) -> u64 {
+  status = Chassis.status(card) else fail Problem.no_answer(card)
+  if not status.is_pending { return 0 }
+  for _ in 0..tries {
+    if Chassis.read_pending(card) is some(mask) { return mask }
+  }
+
+  fail Problem.no_answer(card)
+}
+
+fn read_standby(register: Register, tries: Tries) -> u8 {
+  for _ in 0..tries {
+    if Chassis.read_standby(register) is some(value) { return value }
+  }
+
+  fail Problem.no_answer(register.card)
+}
