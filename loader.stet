@@ -1,11 +1,12 @@
-// Loads the standby registers, and verifies them.
+// Does all the work on the bus: loads the standby registers, verifies them, and reads the live
+// ones.
 //
 // The trigger reaches every register of every card, so it isn't enough to read back what was
 // written. A stray write, or an earlier batch that failed, may have left a wrong value anywhere.
 // The cards' pending lines and masks find those without reading each register.
 
-import ./chassis { Card, Chassis, Pin, Register }
-import ./image { Image }
+import ./chassis { Card, Chassis, Count, Pin, Register }
+import ./image { Bank, Image, blank_bank }
 import ./problem { Problem }
 
 // How many times a read or a write is tried before the driver gives up on it.
@@ -66,6 +67,23 @@ fn read_pending(card: Card, tries: Tries) -> u64 {
 fn read_standby(register: Register, tries: Tries) -> u8 {
   for _ in 0..tries {
     if Chassis.read_standby(register) is some(value) { return value }
+  }
+
+  fail Problem.no_answer(register.card)
+}
+
+pub fn read_live_bank(card: Card, outputs: Count, tries: Tries) -> Bank fails Problem {
+  var bank = blank_bank
+  for output in 0..outputs {
+    bank[output] = read_live(Register { card, output: Pin(output) }, tries)
+  }
+
+  bank
+}
+
+fn read_live(register: Register, tries: Tries) -> u8 {
+  for _ in 0..tries {
+    if Chassis.read_live(register) is some(value) { return value }
   }
 
   fail Problem.no_answer(register.card)

@@ -36,9 +36,9 @@ pub type Simulator {
   stages: List<List<Chip>>,
   rng: random.Rng,
   has_sync: Bool = true,
-  changes: List<Change> = [],
   pub noise: Noise = Noise {},
-  pub readonly picture: List<Int?>,  // the source that each monitor shows now
+  pub readonly changes: List<Change> = [],  // every change of picture, in order
+  pub readonly picture: List<Int?>,         // the source that each monitor shows now
   pub readonly elapsed: Duration = 0s,
   pub readonly writes: Int = 0,
   pub readonly reads: Int = 0,
@@ -57,7 +57,7 @@ pub fn Simulator.new(shape: Shape, seed: Int = 0) -> Simulator {
 // The number of the frame that's being shown.
 pub fn Simulator.frame(self) -> Int { @elapsed.micros() / frame_time.micros() }
 
-// Returns every change of picture since the last call, in order.
+// Returns the changes so far, and forgets them.
 pub fn Simulator.take_changes(edit self) -> List<Change> { replace(edit @changes, []) }
 
 pub fn Simulator.inject(edit self, fault: Fault) {

@@ -1,0 +1,103 @@
+import ./chassis { Pin, Register, Stage }
+import ./simulator { Change, Noise, Simulator }
+
+const small = Shape { edge_cards: 3, ports_per_card: 2, middle_cards: 2 }
+
+with Chassis = Simulator(small)
+
+fn cut(monitor: Int, source: Int?) -> Cut { Cut { monitor, source } }
+
+fn at(stage: Stage, slot: Pin, output: Pin) -> Register {
+  Register { card: Card { stage, slot }, output }
+}
+
+// Monitors 0 and 4 are on middle card 0, and monitor 2 is on card 1. That blocks a cut from source
+// 1 to monitor 3.
+fn on_air() -> Driver {
+  var driver = Driver.attach(small)
+  _ = driver.commit([cut(0, 0), cut(4, 2), cut(2, 3)])
+  driver
+}
+
+// The changes of picture since `on_air`.
+fn changes() -> List<Change> { copy Chassis.changes[3..] }
+
+test "all the cuts of a batch are on one frame" {
+  var driver = on_air()
+  report = driver.commit([cut(0, 2), cut(4, 0), cut(2, none)])
+  expect report.frame == 2
+  expect changes() == [
+    Change { frame: 2, monitor: 0, source: 2 },
+    Change { frame: 2, monitor: 2, source: none },
+    Change { frame: 2, monitor: 4, source: 0 },
+  ]
+  expect driver.source_on(0) == 2 and driver.source_on(2) is none
+}
+
+test "a feed that's moved out of the way doesn't flicker" {
+  var driver = on_air()
+  expect driver.commit([cut(3, 1)]) == Report { frame: 2, writes: 6, moved: [0] }
+  expect changes() == [Change { frame: 2, monitor: 3, source: 1 }]
+}
+
+test "a batch that changes nothing doesn't use the bus or wait for a frame" {
+  var driver = on_air()
+  start = Chassis.elapsed
+  expect driver.commit([cut(0, 0), cut(1, none)]) == Report { frame: none, writes: 0, moved: [] }
+  expect Chassis.elapsed == start
+}
+
+test "one bad cut refuses its whole batch, before anything is written" {
+  var driver = on_air()
+  start = Chassis.elapsed
+  expect driver.commit([cut(1, 5), cut(6, 4)]) fails :no_such_monitor(6)
+  expect Chassis.elapsed == start and driver.source_on(1) is none
+}
+
+test "a batch that fails verification changes nothing, even at the next trigger" {
+  var driver = on_air()
+  Chassis.inject(:stuck(at(:egress, 1, 1)))
+  expect driver.commit([cut(3, 1), cut(4, none)]) fails :not_verified(at(:egress, 1, 1))
+  expect changes() == [] and driver.source_on(4) == 2
+
+  expect driver.commit([cut(2, none)]).frame == 2
+  expect changes() == [Change { frame: 2, monitor: 2, source: none }]
+}
+
+test "a batch that missed its trigger can be sent again, with no more writes" {
+  var driver = on_air()
+  Chassis.inject(:lost_sync)
+  expect driver.commit([cut(3, 1)]) fails :no_sync
+  expect changes() == [] and driver.source_on(3) is none
+
+  Chassis.repair()
+  expect driver.commit([cut(3, 1)]) == Report { frame: 3, writes: 0, moved: [0] }
+}
+
+test "a new driver keeps the feeds that are on air, and drops a half-loaded batch" {
+  var first = on_air()
+  Chassis.noise = Noise { unanswered: 1.0 }
+  expect first.commit([cut(0, 5)]) fails :no_answer(_)
+  Chassis.repair()
+
+  var second = Driver.attach(small)
+  expect second.source_on(0) == 0
+  frame = second.commit([cut(3, 1)]).frame else panic("the cut changes a register")
+  expect changes() == [Change { frame, monitor: 3, source: 1 }]
+}
+
+test "a driver won't start if it can't read a card, which may have feeds on it" {
+  Chassis.inject(:deaf(Card { stage: :middle, slot: 1 }))
+  expect Driver.attach(small) fails :no_answer(Card { stage: :middle, slot: 1 })
+}
+
+test "a driver won't take over routes that aren't one-to-one" {
+  _ = on_air()
+  Chassis.upset(at(:egress, 0, 1), 0)
+  _ = Chassis.trigger()
+  expect Driver.attach(small) fails :shared_source(Clash {
+    source: 0,
+    first_monitor: 0,
+    second_monitor: 1,
+  })
+}
