@@ -5,12 +5,13 @@
 
 pub module
 
-import ./chassis { Card, Chassis, Shape }
+import ./chassis { Card, Chassis, Pin, Shape }
 import ./image { Image }
 import ./loader
 import ./planner
 import ./problem
 import ./requests
+import ./roster { Roster }
 
 pub type Cut = requests.Cut
 pub type Problem = problem.Problem
@@ -22,47 +23,111 @@ pub data Report {
   frame: Int?,       // the first frame with the new routes, or none if nothing had to change
   writes: Int,       // how many register writes it took, counting any that were repeated
   moved: List<Int>,  // the monitors whose live feed took another path, with no break in the picture
+  dark: List<Int>,   // the monitors that are black because a failed card leaves their feed no path
 }
 
 // A chassis has one driver. A copy would go on from registers that are no longer live.
-pub unique type Driver { cards: List<Card>, tries: Tries, live: Image, wanted: List<Int?> }
+pub unique type Driver { roster: Roster, tries: Tries, live: Image, wanted: List<Int?> }
   where wanted.size == live.shape.ports()
 
 // Takes over a chassis. It only reads, and keeps the feeds that it finds, so a program can restart
-// while the switch is on air.
-pub fn Driver.attach(shape: Shape, tries: Tries = 4) -> Driver fails Problem uses chassis.Chassis {
-  cards = shape.cards()
-  var live = Image.blank(shape)
-  for card in cards {
-    live.bank(card) = loader.read_live_bank(card, shape.outputs(card.stage), tries)
-  }
+// while the switch is on air. It fails if it can't read a card that has power, since there may be
+// feeds on it. To start without such a card, list it as retired.
+pub fn Driver.attach(shape: Shape, tries: Tries = 4, retired: [Card] = []) -> Driver fails Problem
+    uses chassis.Chassis {
+  require retired.all(card => shape.has(card))
 
+  var roster = Roster(shape), live = Image.blank(shape)
+  for card in retired { roster.set_retired(card, true) }
+  if roster.survey(edit live, tries) is some(unread) { fail :no_answer(unread) }
   wanted = List.filled_by(shape.ports(), monitor => live.source_on(monitor))
   requests.check_one_to_one(wanted)
-  Driver { cards, tries, live, wanted }
+  Driver { roster, tries, live, wanted }
 }
 
 // Makes all the cuts on one frame, and returns once they're live. If it fails, it has made none.
+// On the same frame, it routes around cards that have failed, and brings back what dark feeds it
+// can.
 pub fn Driver.commit(edit self, cuts: [Cut]) -> Report fails Problem uses chassis.Chassis {
   wanted = requests.after_cuts(@wanted, cuts)
-  middles = u64.max_value() >> (64 - @live.shape.middle_cards)
-  planner.Plan { target, moved } = planner.plan(@live, middles, wanted, cuts)
-  var frame: Int? = none, writes = 0
+  var writes = 0, tries_left: Int = @tries
+  loop {
+    decreases tries_left
+
+    _ = @roster.survey(edit @live, @tries)  // A card that can't be read just stays out of service.
+    tries_left -= 1
+    return @try_commit(wanted, cuts, edit writes) catch :card_failed(card) {
+      if tries_left <= 0 { fail :card_failed(card) }
+      continue
+    }
+  }
+}
+
+// Commits a batch with the cards that were working at the last survey.
+fn Driver.try_commit(edit self, wanted: [Int?], cuts: [Cut], edit writes: Int) -> Report
+    fails Problem {
+  require wanted.size == @wanted.size
+
+  working = @roster.working()
+  planner.Plan { target, moved, dark } = planner.plan(@live, working, wanted, cuts)
+  var frame: Int? = none
   if target != @live {
-    loader.load(@cards, @live, target, @tries, edit writes)
+    loader.load(working, @live, target, @tries, edit writes) catch reason {
+      @roster.check_unchanged()  // If a card's failure is the cause, another plan may work.
+      fail reason
+    }
+
+    // A large batch takes many frames to verify, so a card that passed may have failed since.
+    @roster.check_unchanged()
     frame = Chassis.trigger() else fail :no_sync
   }
 
-  (@live, @wanted) = (target, wanted)
-  Report { frame, writes, moved }
+  (@live, @wanted) = (target, copy wanted)
+  Report { frame, writes, moved, dark }
 }
 
-// The source that a monitor shows, or none if it's black.
+// Commits an empty batch. Call it often, as on each idle frame, so that a card's failure or return
+// doesn't have to wait for the next cut. It doesn't use the bus unless there's something to do.
+pub fn Driver.heal(edit self) -> Report fails Problem uses chassis.Chassis { @commit([]) }
+
+// From the next commit on, treats a card as failed although it has power. This is for one that
+// keeps failing verification, or is about to be pulled. A middle card's feeds move to the others
+// with no break in the picture, if there's room for them.
+pub fn Driver.retire(edit self, card: Card) {
+  require @shape().has(card)
+
+  @roster.set_retired(card, true)
+}
+
+// Undoes `retire`, from the next commit on.
+pub fn Driver.reinstate(edit self, card: Card) {
+  require @shape().has(card)
+
+  @roster.set_retired(card, false)
+}
+
+// The cards that were dead, retired or unreadable when a commit last looked.
+pub fn Driver.failed_cards(self) -> List<Card> { @roster.failed() }
+
+// The source that a monitor shows, or none if it's black or its feed is on a failed card.
 pub fn Driver.source_on(self, monitor: Int) -> Int? {
-  require 0 <= monitor < @ports()
+  require 0 <= monitor < @shape().ports()
 
   @live.source_on(monitor)
 }
 
-// The number of monitors, which is also the number of sources.
-pub fn Driver.ports(self) -> Size { @live.shape.ports() }
+// The source that was last asked for on a monitor, even if the feed is dark.
+pub fn Driver.wanted_on(self, monitor: Int) -> Int? {
+  require 0 <= monitor < @shape().ports()
+
+  @wanted[monitor]
+}
+
+// The slot of the middle card that carries a monitor's feed, if `source_on` finds one.
+pub fn Driver.middle_for(self, monitor: Int) -> Pin? {
+  require 0 <= monitor < @shape().ports()
+
+  @live.path_to(monitor)?.via
+}
+
+pub fn Driver.shape(self) -> Shape { @live.shape }

@@ -1,4 +1,4 @@
-import ./chassis { Pin, Register, Stage }
+import ./chassis { Register, Stage }
 import ./simulator { Change, Noise, Simulator }
 
 const small = Shape { edge_cards: 3, ports_per_card: 2, middle_cards: 2 }
@@ -36,14 +36,15 @@ test "all the cuts of a batch are on one frame" {
 
 test "a feed that's moved out of the way doesn't flicker" {
   var driver = on_air()
-  expect driver.commit([cut(3, 1)]) == Report { frame: 2, writes: 6, moved: [0] }
+  expect driver.commit([cut(3, 1)]) == Report { frame: 2, writes: 6, moved: [0], dark: [] }
   expect changes() == [Change { frame: 2, monitor: 3, source: 1 }]
 }
 
 test "a batch that changes nothing doesn't use the bus or wait for a frame" {
   var driver = on_air()
   start = Chassis.elapsed
-  expect driver.commit([cut(0, 0), cut(1, none)]) == Report { frame: none, writes: 0, moved: [] }
+  expect driver.commit([cut(0, 0), cut(1, none)])
+    == Report { frame: none, writes: 0, moved: [], dark: [] }
   expect Chassis.elapsed == start
 }
 
@@ -71,7 +72,7 @@ test "a batch that missed its trigger can be sent again, with no more writes" {
   expect changes() == [] and driver.source_on(3) is none
 
   Chassis.repair()
-  expect driver.commit([cut(3, 1)]) == Report { frame: 3, writes: 0, moved: [0] }
+  expect driver.commit([cut(3, 1)]) == Report { frame: 3, writes: 0, moved: [0], dark: [] }
 }
 
 test "a new driver keeps the feeds that are on air, and drops a half-loaded batch" {

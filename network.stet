@@ -6,16 +6,16 @@
 // This chain can only enter an ingress card by a, so it never reaches the new feed's, and a stays
 // free there. So a feed can always be added while each of its edge cards has any free link.
 
-import ./chassis { Pin, max_pins }
+import ./chassis { Card, Pin, Stage, max_pins }
 import ./image { Image, Jack, Path }
 
-// A set of middle cards, with a bit for each slot.
-pub type Middles = u64
+// A set of cards in one stage, with a bit for each slot.
+type Slots = u64
 
-pub fn only(middle: Pin) -> Middles { u64(1) << middle }
+fn only(slot: Pin) -> Slots { u64(1) << slot }
 
-inline fn for_each(middles: Middles, visit: fn(Pin)) {
-  var left = middles
+inline fn for_each(slots: Slots, visit: fn(Pin)) {
+  var left = slots
   while left != 0 {
     decreases left
 
@@ -25,15 +25,24 @@ inline fn for_each(middles: Middles, visit: fn(Pin)) {
 }
 
 // An edge card's links. `paths[m]` is the feed on the link to middle card m, if `busy` has m.
-type Links { busy: Middles, paths: [Path; max_pins] }
+type Links { busy: Slots, paths: [Path; max_pins] }
 
-pub type Network { working: Middles, ingress: List<Links>, egress: List<Links> }
+pub type Network { working: [Slots; 3], ingress: List<Links>, egress: List<Links> }
 
-pub fn Network.new(edge_cards: Size, working: Middles) -> Network {
+pub fn Network.new(edge_cards: Size, working_cards: [Card]) -> Network {
+  var working = [Slots(0); 3]
+  for card in working_cards { working[Int(card.stage)] |= only(card.slot) }
   corner = Jack { slot: 0, pin: 0 }
   idle = Links { busy: 0, paths: [Path { source: corner, via: 0, monitor: corner }; max_pins] }
   Network { working, ingress: List.filled(edge_cards, idle), egress: List.filled(edge_cards, idle) }
 }
+
+pub fn Network.is_working(self, card: Card) -> Bool {
+  (@working[Int(card.stage)] & only(card.slot)) != 0
+}
+
+// The working middle cards to which an edge card has a free link.
+fn Network.free(self, links: Links) -> Slots { @working[Int(Stage.middle)] & ~links.busy }
 
 pub fn Network.each_path(self, visit: fn(Path)) {
   for links in @egress { for_each(links.busy, via => visit(links.paths[via])) }
@@ -58,8 +67,11 @@ fn Network.remove(edit self, path: Path) {
 }
 
 // Adds a feed with as few writes to the live registers as it can find, and moves others only if
-// it's blocked. Returns false, and changes nothing, if one of its edge cards has no free link.
+// it's blocked. Returns false, and changes nothing, if one of its edge cards has failed or has no
+// free link.
 pub fn Network.route(edit self, live: Image, source: Jack, monitor: Jack) -> Bool {
+  if not @is_working(Card { stage: :ingress, slot: source.slot }) { return false }
+  if not @is_working(Card { stage: :egress, slot: monitor.slot }) { return false }
   if @cheapest_free_path(live, source, monitor) is some(path) {
     @add(path)
     return true
@@ -81,7 +93,7 @@ pub fn Network.route(edit self, live: Image, source: Jack, monitor: Jack) -> Boo
 // Ties go to the lowest slot. That packs feeds together, and keeps the last cards free at both ends
 // for later cuts.
 fn Network.cheapest_free_path(self, live: Image, source: Jack, monitor: Jack) -> Path? {
-  free = @working & ~@ingress[source.slot].busy & ~@egress[monitor.slot].busy
+  free = @free(@ingress[source.slot]) & @free(@egress[monitor.slot])
   var best: Path? = none, fewest = Int.max_value()
   for_each(free, via => {
     path = Path { source, via, monitor }
@@ -117,8 +129,8 @@ inline fn Network.follow(self, chain: Chain, visit: fn(Path, Path) -> Bool) {
 // since moving a feed that isn't live yet usually costs nothing.
 fn Network.cheapest_chain(self, live: Image, source: Jack, monitor: Jack) -> Chain? {
   var best: Chain? = none, fewest = Int.max_value()
-  for_each(@working & ~@ingress[source.slot].busy, a => {
-    for_each(@working & ~@egress[monitor.slot].busy, b => {
+  for_each(@free(@ingress[source.slot]), a => {
+    for_each(@free(@egress[monitor.slot]), b => {
       for (via, spare) in [(a, b), (b, a)] {
         chain = Chain { path: Path { source, via, monitor }, spare }
         var writes = live.writes_for(chain.path)

@@ -7,6 +7,11 @@ fn path_of(source: Int, via: Pin, monitor: Int) -> Path {
   Path { source: jack(small, source), via, monitor: jack(small, monitor) }
 }
 
+// An empty network in which only these middle cards work.
+fn with_middles(slots: [Pin]) -> Network {
+  Network(3, small.cards().filter(card => card.stage != :middle or slots.has(card.slot)))
+}
+
 fn Network.paths(self) -> List<Path> {
   var paths = List<Path>()
   @each_path(path => paths.push(path))
@@ -15,7 +20,7 @@ fn Network.paths(self) -> List<Path> {
 
 test "feeds that share an edge card get different middle cards" {
   live = Image.blank(small)
-  var network = Network(3, 0b111)
+  var network = with_middles([0, 1, 2])
   for (source, monitor) in [(0, 0), (1, 3), (3, 1), (6, 6)] {
     expect network.route(live, jack(small, source), jack(small, monitor))
   }
@@ -24,7 +29,7 @@ test "feeds that share an edge card get different middle cards" {
 }
 
 test "a path whose registers are already set is preferred" {
-  var live = Image.blank(small), network = Network(3, 0b111)
+  var live = Image.blank(small), network = with_middles([0, 1, 2])
   live.connect(path_of(4, 1, 0))  // This has the right value in one register,
   live.connect(path_of(4, 2, 7))  // and this in two.
   expect network.route(live, jack(small, 4), jack(small, 8))
@@ -33,16 +38,17 @@ test "a path whose registers are already set is preferred" {
 
 test "only working middle cards are used" {
   live = Image.blank(small)
-  var network = Network(3, 0b100)
+  var network = with_middles([2])
   expect network.route(live, jack(small, 0), jack(small, 0))
   expect not network.route(live, jack(small, 1), jack(small, 3))
   expect not network.route(live, jack(small, 3), jack(small, 1))
   expect network.paths() == [path_of(0, 2, 0)]
 }
 
-// Returns a network that has these paths, and the registers that make them live.
-fn with_live(paths: [Path], working: Middles) -> (Network, Image) {
-  var network = Network(3, working), live = Image.blank(small)
+// Returns a network of two middle cards that has these paths, and the registers that make them
+// live.
+fn with_live(paths: [Path]) -> (Network, Image) {
+  var network = with_middles([0, 1]), live = Image.blank(small)
   for path in paths {
     network.add(path)
     live.connect(path)
@@ -52,19 +58,19 @@ fn with_live(paths: [Path], working: Middles) -> (Network, Image) {
 }
 
 test "a blocked feed moves the shorter chain, at its source's end" {
-  var (network, live) = with_live([path_of(0, 0, 0), path_of(3, 1, 3), path_of(4, 0, 6)], 0b11)
+  var (network, live) = with_live([path_of(0, 0, 0), path_of(3, 1, 3), path_of(4, 0, 6)])
   expect network.route(live, jack(small, 1), jack(small, 4))
   expect network.paths() == [path_of(0, 1, 0), path_of(1, 0, 4), path_of(3, 1, 3), path_of(4, 0, 6)]
 }
 
 test "a blocked feed moves the shorter chain, at its monitor's end" {
-  var (network, live) = with_live([path_of(0, 0, 0), path_of(6, 1, 1), path_of(3, 1, 3)], 0b11)
+  var (network, live) = with_live([path_of(0, 0, 0), path_of(6, 1, 1), path_of(3, 1, 3)])
   expect network.route(live, jack(small, 1), jack(small, 4))
   expect network.paths() == [path_of(0, 0, 0), path_of(6, 1, 1), path_of(3, 0, 3), path_of(1, 1, 4)]
 }
 
 test "feeds that aren't live yet are moved first, even if there are more of them" {
-  var (network, live) = with_live([path_of(0, 0, 0)], 0b11)
+  var (network, live) = with_live([path_of(0, 0, 0)])
   network.add(path_of(3, 1, 3))
   network.add(path_of(4, 0, 6))
   expect network.route(live, jack(small, 1), jack(small, 4))
@@ -77,7 +83,7 @@ test "every way of filling a 9 by 9 switch fits, with no link shared" {
     slots = List.filled_by(9, turn => code / 3.pow(turn) % 3)
     if slots.count(slot => slot == 0) != 3 or slots.count(slot => slot == 1) != 3 { continue }
 
-    var network = Network(3, 0b111), live = Image.blank(small), sources = List.filled(9, 0)
+    var network = with_middles([0, 1, 2]), live = Image.blank(small), sources = List.filled(9, 0)
     for turn, slot in slots {
       monitor = turn * 4 % 9  // This goes back and forth between the egress cards.
       sources[monitor] = slot * 3 + slots[..turn].count(earlier => earlier == slot)

@@ -3,33 +3,39 @@
 // Each plan starts from the live registers, and not from a table of routes that could drift from
 // them.
 
-import ./chassis { off }
+import ./chassis { Card, Pin, Register, off }
 import ./image { Image, jack }
-import ./network { Middles, Network }
+import ./network { Network }
 import ./problem { Problem }
 import ./requests { Cut }
 
 pub data Plan {
   target: Image,
   moved: List<Int>,  // the monitors whose live feed changes middle card to make room
+  dark: List<Int>,   // the monitors whose feed is wanted, but has no path
 }
 
-// `wanted` already has the cuts in it. Feeds that are live and still wanted keep a path.
-pub fn plan(live: Image, middles: Middles, wanted: [Int?], cuts: [Cut]) -> Plan fails Problem {
+// `wanted` already has the cuts in it, and cards that aren't `working` are blank in `live`.
+//
+// Feeds that are live and still wanted keep a path. Then each cut gets one, or the batch is
+// refused. The links that are left go to feeds that a failed card has broken.
+pub fn plan(live: Image, working: [Card], wanted: [Int?], cuts: [Cut]) -> Plan fails Problem {
   require wanted.size == live.shape.ports()
 
   shape = live.shape
-  var target = live, network = Network(shape.edge_cards, middles)
-  var has_path = List.filled(wanted.size, false)
-  for monitor, source in wanted {
-    if live.path_to(monitor) is some(path) and source == path.source.number(shape) {
+  var target = live, network = Network(shape.edge_cards, working)
+  var has_path = List.filled(wanted.size, false), waiting = List<(Int, Int)>()
+  for monitor, entry in wanted {
+    if live.path_to(monitor) is some(path) and entry == path.source.number(shape) {
       network.add(path)
       has_path[monitor] = true
-    } else {
-      // The rest of the old path is left as it is. Nothing is watching it, so clearing it would
-      // waste two writes, and a later cut may be able to use it.
-      target.at(jack(shape, monitor).register()) = off
+      continue
     }
+
+    // The rest of the old path is left as it is. Nothing is watching it, so clearing it would waste
+    // two writes, and a later cut may be able to use it.
+    target.at(jack(shape, monitor).register()) = off
+    if entry is some(source) { waiting.push((monitor, source)) }
   }
 
   for Cut { monitor, source: entry } in cuts {
@@ -37,6 +43,12 @@ pub fn plan(live: Image, middles: Middles, wanted: [Int?], cuts: [Cut]) -> Plan 
     if has_path[monitor] { continue }
     if not network.route(live, jack(shape, source), jack(shape, monitor)) { fail :no_path(monitor) }
     has_path[monitor] = true
+  }
+
+  var dark = List<Int>()
+  for (monitor, source) in waiting {
+    if has_path[monitor] { continue }
+    if not network.route(live, jack(shape, source), jack(shape, monitor)) { dark.push(monitor) }
   }
 
   var moved = List<Int>()
@@ -50,5 +62,18 @@ pub fn plan(live: Image, middles: Middles, wanted: [Int?], cuts: [Cut]) -> Plan 
   })
 
   moved.sort()
-  Plan { target, moved }
+  cut_off_failed_egress(edit target, network)
+  Plan { target, moved, dark }
+}
+
+// An egress card that's out of service may still pass pictures, and its registers can't be trusted.
+// Its monitors would show whatever its links next carried, so those are turned off.
+fn cut_off_failed_egress(edit target: Image, network: Network) {
+  for output in 0..target.shape.edge_cards {
+    if network.is_working(Card { stage: :egress, slot: Pin(output) }) { continue }
+    for slot in 0..target.shape.middle_cards {
+      target.at(Register { card: Card { stage: :middle, slot: Pin(slot) }, output: Pin(output) }) =
+        off
+    }
+  }
 }

@@ -9,6 +9,7 @@ pub type Problem =
   | no_path(Int)            // Too few cards are working to make the cut on this monitor.
   | no_answer(Card)         // The card has power, but couldn't be read.
   | not_verified(Register)  // The standby register was still wrong after the last write.
+  | card_failed(Card)       // A card failed during each try, and this one during the last.
   | no_sync                 // The chassis has no reference signal, so it couldn't take the trigger.
 
 // A source would be on two monitors.
@@ -25,6 +26,7 @@ pub Problem is Shown {
       :no_path(monitor) => "too few cards are working to reach monitor {monitor} from its source"
       :no_answer(card) => "{card} doesn't answer"
       :not_verified(Register { card, output }) => "output {output} of {card} failed verification"
+      :card_failed(card) => "{card} failed while the batch was being loaded"
       :no_sync => "the chassis has no reference signal"
     }
   }

@@ -13,6 +13,8 @@ pub const frame_time = 20ms  // 50 frames a second
 pub const bus_time = 100us   // one read or write, as on I2C at 400 kHz
 
 pub type Fault =
+  | dead(Card)       // The card has no power, so it passes no pictures.
+  | reboot(Card)     // The card loses power for a moment, or is swapped, and comes up blank.
   | deaf(Card)       // The card still passes pictures and takes the trigger, but ignores the bus.
   | stuck(Register)  // The standby register ignores writes.
   | lost_sync        // There's no reference signal, so the trigger does nothing.
@@ -25,17 +27,32 @@ pub data Noise {
   unanswered: F64 = 0.0,    // A read gets no good reply.
 }
 
-type Chip { live: List<u8>, standby: List<u8>, is_deaf: Bool = false, stuck: List<Pin> = [] }
-
-fn Chip.new(outputs: Size) -> Chip {
-  Chip { live: List.filled(outputs, off), standby: List.filled(outputs, off) }
+type Chip {
+  live: List<u8>,
+  standby: List<u8>,
+  boots: Int,
+  has_power: Bool = true,
+  is_deaf: Bool = false,
+  stuck: List<Pin> = [],
 }
+
+fn Chip.new(outputs: Size, boots: Int = 0) -> Chip {
+  Chip { live: List.filled(outputs, off), standby: List.filled(outputs, off), boots }
+}
+
+fn Chip.reboot(edit self) { self = Chip(@live.size, @boots + 1) }
+
+fn Chip.is_on_bus(self) -> Bool { @has_power and not @is_deaf }
+
+// A fault that strikes once the bus has been used this many times in all.
+type Scheduled { fault: Fault, bus_uses: Int }
 
 pub type Simulator {
   shape: Shape,
   stages: List<List<Chip>>,
   rng: random.Rng,
   has_sync: Bool = true,
+  scheduled: List<Scheduled> = [],
   pub noise: Noise = Noise {},
   pub readonly changes: List<Change> = [],  // every change of picture, in order
   pub readonly picture: List<Int?>,         // the source that each monitor shows now
@@ -62,10 +79,19 @@ pub fn Simulator.take_changes(edit self) -> List<Change> { replace(edit @changes
 
 pub fn Simulator.inject(edit self, fault: Fault) {
   match fault {
+    :dead(card) => @chip(card).has_power = false
+    :reboot(card) => @chip(card).reboot()
     :deaf(card) => @chip(card).is_deaf = true
     :stuck(register) => @chip(register.card).stuck.push(register.output)
     :lost_sync => @has_sync = false
   }
+
+  @record_changes()
+}
+
+// Has a fault strike in the middle of a commit, after so many more reads and writes.
+pub fn Simulator.inject_after(edit self, bus_uses: Size, fault: Fault) {
+  @scheduled.push(Scheduled { fault, bus_uses: @reads + @writes + bus_uses })
 }
 
 // Changes a standby register behind the driver's back, as static might.
@@ -73,11 +99,14 @@ pub fn Simulator.upset(edit self, register: Register, value: u8) {
   @chip(register.card).standby[register.output] = value
 }
 
-// Ends every fault, and the noise.
+// Ends every fault, and the noise. Dead cards come up blank.
 pub fn Simulator.repair(edit self) {
-  (@has_sync, @noise) = (true, Noise {})
+  (@has_sync, @scheduled, @noise) = (true, [], Noise {})
   for edit chips in @stages {
-    for edit chip in chips { (chip.is_deaf, chip.stuck) = (false, []) }
+    for edit chip in chips {
+      if not chip.has_power { chip.reboot() }
+      (chip.is_deaf, chip.stuck) = (false, [])
+    }
   }
 }
 
@@ -86,8 +115,9 @@ fn Simulator.chip(self, card: Card) -> edit Chip { @stages[Int(card.stage)][card
 
 // The input that a card is passing to one of its outputs.
 fn Simulator.selected(self, stage: Stage, slot: Int, output: Int, inputs: Int) -> Int? {
-  input = Int(@stages[Int(stage)][slot].live[output])
-  if input < inputs { input } else { none }
+  chip = @stages[Int(stage)][slot]
+  input = Int(chip.live[output])
+  if chip.has_power and input < inputs { input } else { none }
 }
 
 fn Simulator.follow_cables(self, monitor: Int) -> Int? {
@@ -107,11 +137,19 @@ fn Simulator.record_changes(edit self) {
   }
 }
 
+fn Simulator.use_bus(edit self) {
+  while @scheduled.find_where(next => next.bus_uses <= @reads + @writes) is some(due) {
+    @inject(@scheduled.remove(due).fault)
+  }
+
+  @elapsed += bus_time
+}
+
 // Spends the time for a read, and returns whether the card answers it.
 fn Simulator.ask(edit self, card: Card) -> Bool {
-  @elapsed += bus_time
+  @use_bus()
   @reads += 1
-  not @chip(card).is_deaf and not @rng.chance(@noise.unanswered)
+  @chip(card).is_on_bus() and not @rng.chance(@noise.unanswered)
 }
 
 fn Simulator.any_register(edit self) -> Register {
@@ -123,17 +161,18 @@ fn Simulator.any_register(edit self) -> Register {
 pub Simulator is Chassis {
   fn status(self, card: Card) -> Status? {
     chip = @chip(card)
-    Status { boots: 0, is_pending: chip.standby != chip.live }
+    if not chip.has_power { return none }
+    Status { boots: chip.boots, is_pending: chip.standby != chip.live }
   }
 
   fn write_standby(edit self, register: Register, value: u8) {
-    @elapsed += bus_time
+    @use_bus()
     @writes += 1
     if @rng.chance(@noise.lost) { return }
     flipped: u8 = if @rng.chance(@noise.garbled) { u8(1) << @rng.below(8) } else { 0 }
     landed = if @rng.chance(@noise.misaddressed) { @any_register() } else { register }
     edit chip = @chip(landed.card)
-    if chip.is_deaf or chip.stuck.has(landed.output) { return }
+    if not chip.is_on_bus() or chip.stuck.has(landed.output) { return }
     chip.standby[landed.output] = value ^ flipped
   }
 

@@ -75,3 +75,23 @@ test "noise loses, garbles and misaddresses writes" with Chassis = Simulator(sma
   for _ in 0..200 { Chassis.write_standby(register, 0) }
   expect small.cards().all(card => Chassis.status(card)?.is_pending == true)
 }
+
+test "a dead card's feeds go black at once, and it comes back blank"
+    with Chassis = Simulator(small) {
+  card = Card { stage: :middle, slot: 2 }
+  load_path()
+  _ = Chassis.trigger()
+  Chassis.inject(:dead(card))
+  expect Chassis.status(card) is none and Chassis.read_live(at(:middle, 2, 1)) is none
+  expect Chassis.changes.last() == Change { frame: 1, monitor: 2, source: none }
+
+  Chassis.repair()
+  expect Chassis.status(card)?.boots == 1 and Chassis.read_live(at(:middle, 2, 1)) == off
+}
+
+test "a fault can be set to strike later" with Chassis = Simulator(small) {
+  Chassis.inject_after(4, :reboot(Card { stage: :egress, slot: 1 }))
+  load_path()
+  expect Chassis.read_standby(at(:egress, 1, 0)) == 2
+  expect Chassis.read_standby(at(:egress, 1, 0)) == off
+}

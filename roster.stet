@@ -1,0 +1,66 @@
+// Keeps track of which cards are in service.
+
+import ./chassis { Card, Chassis, Shape }
+import ./image { Image, blank_bank }
+import ./loader { Tries }
+import ./problem { Problem }
+
+type Entry {
+  card: Card,
+  is_retired: Bool = false,
+
+  // The card's count of boots when its live registers were read, or none if it's out of service.
+  boots: Int? = none,
+}
+
+pub type Roster { entries: List<Entry> }
+
+// No card is in service until the first survey.
+pub fn Roster.new(shape: Shape) -> Roster {
+  Roster { entries: shape.cards().map(card => Entry { card }) }
+}
+
+pub fn Roster.working(self) -> List<Card> {
+  @entries.filter_map(entry => if entry.boots is none { none } else { entry.card })
+}
+
+pub fn Roster.failed(self) -> List<Card> {
+  @entries.filter_map(entry => if entry.boots is none { entry.card } else { none })
+}
+
+pub fn Roster.set_retired(edit self, card: Card, is_retired: Bool) {
+  for edit entry in @entries {
+    if entry.card == card { entry.is_retired = is_retired }
+  }
+}
+
+// Brings the roster and `live` up to date. A card that's out of service is blank in `live`, so no
+// feed is traced through it, and one that has come back or rebooted is read again. Returns a card
+// that stays out of service only because it couldn't be read, if there is one.
+pub fn Roster.survey(edit self, edit live: Image, tries: Tries) -> Card? {
+  var unread: Card? = none
+  for edit entry in @entries {
+    card = entry.card
+    boots = if entry.is_retired { none } else { Chassis.status(card)?.boots }
+    if boots == entry.boots { continue }
+    entry.boots = none
+    live.bank(card) = blank_bank
+    if boots is none { continue }
+    bank = loader.read_live_bank(card, live.shape.outputs(card.stage), tries) catch _ {
+      unread = card
+      continue
+    }
+
+    live.bank(card) = bank
+    entry.boots = boots
+  }
+
+  unread
+}
+
+// Fails if a card that's in service has died or rebooted since the survey.
+pub fn Roster.check_unchanged(self) fails Problem {
+  for Entry { card, boots, .. } in @entries {
+    if boots is not none and Chassis.status(card)?.boots != boots { fail :card_failed(card) }
+  }
+}

@@ -1,0 +1,124 @@
+import crosspoint { Cut, Driver }
+import crosspoint/chassis { Card, Chassis, Pin, Register, Shape }
+import crosspoint/simulator { Change, Simulator }
+
+// One middle card is a spare.
+const small = Shape { edge_cards: 2, ports_per_card: 2, middle_cards: 3 }
+
+with Chassis = Simulator(small)
+
+fn cut(monitor: Int, source: Int?) -> Cut { Cut { monitor, source } }
+
+fn middle(slot: Pin) -> Card { Card { stage: :middle, slot } }
+
+// Monitors 0 and 2 are on middle card 0, and monitors 1 and 3 are on card 1.
+fn on_air() -> Driver {
+  var driver = Driver.attach(small)
+  _ = driver.commit([cut(0, 0), cut(1, 1), cut(2, 2), cut(3, 3)])
+  driver
+}
+
+// The changes of picture since `on_air`, as (monitor, source).
+fn changes() -> List<(Int, Int?)> {
+  Chassis.changes[4..].map(next => (next.monitor, next.source))
+}
+
+test "a dead middle card's feeds are back on the next frame, and the others never notice" {
+  var driver = on_air()
+  Chassis.inject(:dead(middle(0)))
+  report = driver.heal()
+  expect report.frame == 2 and report.writes == 6 and report.moved == [] and report.dark == []
+  expect changes() == [(0, none), (2, none), (0, 0), (2, 2)]
+  expect driver.failed_cards() == [middle(0)] and driver.middle_for(0) == 2
+}
+
+test "a retired middle card is emptied with no break in any picture" {
+  var driver = on_air()
+  driver.retire(middle(1))
+  _ = driver.heal()
+  Chassis.inject(:dead(middle(1)))
+  expect changes() == []
+}
+
+test "a card that rebooted between two commits is loaded again" {
+  var driver = on_air()
+  Chassis.inject(:reboot(Card { stage: each(:ingress, :middle, :egress), slot: 0 }))
+  expect driver.heal().writes == 2 and Chassis.picture == [0, 1, 2, 3]
+}
+
+test "feeds that don't fit stay dark until a card comes back" {
+  var driver = on_air()
+  Chassis.inject(:dead(middle(1)))
+  Chassis.inject(:dead(middle(2)))
+  expect driver.heal().dark == [1, 3]
+  expect driver.source_on(1) is none and driver.wanted_on(1) == 1
+
+  Chassis.repair()
+  expect driver.heal().dark == []
+  expect changes() == [(1, none), (3, none), (1, 1), (3, 3)]
+}
+
+test "a cut can't push out a live feed, but gets a freed link before a dark feed does" {
+  var driver = on_air()
+  driver.retire(middle(1))
+  driver.retire(middle(2))
+  expect driver.commit([cut(3, none)]).dark == [1]
+  expect driver.commit([cut(1, 1)]) fails :no_path(1)
+  expect driver.commit([cut(2, none), cut(0, 3)]).dark == [1]
+  expect driver.commit([cut(0, none)]).dark == []
+  expect Chassis.picture == [none, 1, none, none]
+}
+
+test "a cut to or from a dead edge card is refused, and the rest of the switch works" {
+  var driver = on_air()
+  Chassis.inject(:dead(Card { stage: each(:ingress, :egress), slot: 1 }))
+  expect driver.commit([cut(2, 3), cut(3, 2)]) fails :no_path(2)
+  expect driver.commit([cut(0, 1), cut(1, 0)]).dark == [2, 3]
+  expect Chassis.picture == [1, 0, none, none]
+}
+
+test "a retired egress card's monitors don't pick up the next feed on their old links" {
+  var driver = on_air()
+  driver.retire(Card { stage: :egress, slot: 1 })
+  _ = driver.commit([cut(0, 3), cut(1, 2), cut(2, none), cut(3, none)])
+  expect Chassis.picture == [3, 2, none, none]
+}
+
+test "a card that fails at any point of a load is routed around in the same commit" {
+  var driver = on_air()
+
+  // This batch takes 2 writes and then 3 reads.
+  Chassis.inject_after(each(0..5), each(:dead(middle(1)), :reboot(middle(1))))
+  expect driver.commit([cut(0, 1), cut(1, 0)]).dark == []
+  expect Chassis.picture == [1, 0, 2, 3]
+}
+
+test "a commit gives up if a card fails during each try" {
+  var driver = Driver.attach(small, tries: 1)
+  Chassis.inject_after(1, :dead(middle(0)))
+  expect driver.commit([cut(0, 0)]) fails :card_failed(middle(0))
+  expect Chassis.trigger never called
+}
+
+test "retiring a card with a stuck register lets batches through again" {
+  var driver = on_air()
+  register = Register { card: middle(0), output: 0 }
+  Chassis.upset(register, 1)
+  Chassis.inject(:stuck(register))
+  expect driver.commit([cut(3, none)]) fails :not_verified(register)
+
+  driver.retire(register.card)
+  _ = driver.commit([cut(3, none)])
+  expect changes() == [(3, none)]
+
+  driver.reinstate(register.card)
+  expect driver.heal().frame is none and driver.failed_cards() == []
+}
+
+test "a card that comes back deaf stays out of service" {
+  var driver = on_air()
+  Chassis.inject(:reboot(middle(0)))
+  Chassis.inject(:deaf(middle(0)))
+  expect driver.heal().dark == [] and driver.failed_cards() == [middle(0)]
+  expect Driver.attach(small, retired: [middle(0)]).source_on(0) == 0
+}
