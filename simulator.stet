@@ -58,6 +58,7 @@ pub type Simulator {
   pub readonly picture: List<Int?>,         // the source that each monitor shows now
   pub readonly elapsed: Duration = 0s,
   pub readonly writes: Int = 0,
+  pub readonly needless_writes: Int = 0,  // those of a value that the register already had
   pub readonly reads: Int = 0,
 }
 
@@ -94,6 +95,9 @@ pub fn Simulator.inject_after(edit self, bus_uses: Size, fault: Fault) {
   @scheduled.push(Scheduled { fault, bus_uses: @reads + @writes + bus_uses })
 }
 
+// Calls off the faults that haven't struck yet.
+pub fn Simulator.cancel_scheduled(edit self) { @scheduled.clear() }
+
 // Changes a standby register behind the driver's back, as static might.
 pub fn Simulator.upset(edit self, register: Register, value: u8) {
   @chip(register.card).standby[register.output] = value
@@ -120,17 +124,30 @@ fn Simulator.selected(self, stage: Stage, slot: Int, output: Int, inputs: Int) -
   if chip.has_power and input < inputs { input } else { none }
 }
 
-fn Simulator.follow_cables(self, monitor: Int) -> Int? {
+// Returns a monitor's source, and the slot of the middle card that it comes through.
+fn Simulator.follow_cables(self, monitor: Int) -> (Int, Int)? {
   ports = @shape.ports_per_card
   egress = monitor / ports
   middle = try @selected(:egress, egress, monitor % ports, @shape.middle_cards)
   ingress = try @selected(:middle, middle, egress, @shape.edge_cards)
-  ingress * ports + try @selected(:ingress, ingress, middle, ports)
+  (ingress * ports + try @selected(:ingress, ingress, middle, ports), middle)
+}
+
+// The three cards that a monitor's picture passes through, or an empty list if it's black.
+pub fn Simulator.cards_behind(self, monitor: Int) -> List<Card> {
+  require 0 <= monitor < @picture.size
+
+  (source, middle) = @follow_cables(monitor) else return []
+  [
+    Card { stage: :ingress, slot: Pin(source / @shape.ports_per_card) },
+    Card { stage: :middle, slot: Pin(middle) },
+    Card { stage: :egress, slot: Pin(monitor / @shape.ports_per_card) },
+  ]
 }
 
 fn Simulator.record_changes(edit self) {
   for monitor in 0..@picture.size {
-    source = @follow_cables(monitor)
+    source = @follow_cables(monitor).map(found => found.0)
     if source == @picture[monitor] { continue }
     @picture[monitor] = source
     @changes.push(Change { frame: @frame(), monitor, source })
@@ -168,6 +185,7 @@ pub Simulator is Chassis {
   fn write_standby(edit self, register: Register, value: u8) {
     @use_bus()
     @writes += 1
+    if @chip(register.card).standby[register.output] == value { @needless_writes += 1 }
     if @rng.chance(@noise.lost) { return }
     flipped: u8 = if @rng.chance(@noise.garbled) { u8(1) << @rng.below(8) } else { 0 }
     landed = if @rng.chance(@noise.misaddressed) { @any_register() } else { register }

@@ -1,0 +1,256 @@
+// Runs random shows on random switches while things break, and judges every frame by the rules in
+// NOTES.md. The model knows nothing of paths or chains. It only counts the feeds on each edge card,
+// since they can all be routed exactly when no card has more than there are middle cards.
+
+import crosspoint { Cut, Driver, Problem, Report }
+import random
+import crosspoint/chassis { Card, Chassis, Pin, Register, Shape }
+import crosspoint/simulator { Noise, Simulator }
+
+type Show {
+  shape: Shape,
+  rng: random.Rng,
+  rack: Simulator,
+  driver: Driver,
+  wanted: List<Int?>,
+  dead: List<Card> = [],
+  retired: List<Card> = [],
+  reinstated: List<Card> = [],  // These may hold anything until a commit has succeeded.
+  is_bus_good: Bool = true,
+  commits: Int = 0,
+}
+
+fn Show.new(shape: Shape, seed: Int) -> Show {
+  var rack = Simulator(shape, seed)
+  driver = with Chassis = edit rack { Driver.attach(shape) }
+  Show { shape, rng: random.new(seed), rack, driver, wanted: List.filled(shape.ports(), none) }
+}
+
+fn Show.any_card(edit self) -> Card {
+  if @rng.chance(0.6) {
+    return Card { stage: :middle, slot: Pin(@rng.below(@shape.middle_cards)) }
+  }
+
+  @rng.choice(@shape.cards()) else panic("a switch has cards")
+}
+
+fn Show.any_register(edit self) -> Register {
+  card = @any_card()
+  Register { card, output: Pin(@rng.below(@shape.outputs(card.stage))) }
+}
+
+// Deals some monitors' sources, and the unused ones, out among those monitors.
+fn Show.any_batch(edit self) -> List<Cut> {
+  everything = List.filled_by(@shape.ports(), number => number)
+  size = @rng.below(1 + if @rng.chance(0.8) { min(3, everything.size) } else { everything.size })
+  monitors = @rng.sample(everything, size)
+  var sources = everything.filter(source => {
+    holder = @wanted.find(source) else return true
+    monitors.has(holder)
+  })
+
+  @rng.shuffle(edit sources)
+  monitors.map(monitor => Cut {
+    monitor,
+    source: if @rng.chance(0.2) { none } else { sources.pop() },
+  })
+}
+
+fn Show.edge_cards(self, monitor: Int, source: Int) -> [Card; 2] {
+  [
+    Card { stage: :ingress, slot: Pin(source / @shape.ports_per_card) },
+    Card { stage: :egress, slot: Pin(monitor / @shape.ports_per_card) },
+  ]
+}
+
+fn Show.can_route(self, feeds: [Int?], failed: [Card]) -> Bool {
+  middles = @shape.middle_cards - failed.count(card => card.stage == :middle)
+  var loads = Map<Card, Int>()
+  for monitor, feed in feeds {
+    for card in @edge_cards(monitor, feed else continue) { loads.increment(card) }
+  }
+
+  loads.all((card, load) => load <= middles and not failed.has(card))
+}
+
+fn Show.is_trusted(self, card: Card) -> Bool {
+  not @retired.has(card) and not @reinstated.has(card)
+}
+
+type Outcome = done(Report) | refused(Problem)
+
+// Commits a batch, during which the card `victim` may die.
+fn Show.commit(edit self, cuts: [Cut], victim: Card?) {
+  var wanted = copy @wanted
+  for cut in cuts { wanted[cut.monitor] = cut.source }
+  before = copy @rack.picture
+  cards_before = List.filled_by(before.size, monitor => @rack.cards_behind(monitor))
+  (writes, needless_writes) = (@rack.writes, @rack.needless_writes)
+  _ = @rack.take_changes()
+
+  if victim is some(card) { @rack.inject_after(@rng.below(12), :dead(card)) }
+  outcome = with Chassis = edit @rack { try_commit(edit @driver, cuts) }
+  changes = @rack.take_changes()
+
+  // The feeds that nobody asked to change, and whose cards haven't failed.
+  kept = List.filled_by(before.size, monitor => {
+    is_safe = cards_before[monitor].all(card => @is_trusted(card) and victim != card)
+    if is_safe and before[monitor] == wanted[monitor] { before[monitor] } else { none }
+  })
+
+  expect changes.all(change => kept[change.monitor] is none)
+
+  // What's left of the changes, after those that the victim's death caused.
+  made = changes.filter(change => {
+    not (change.source is none and cards_before[change.monitor].any(card => victim == card))
+  })
+
+  is_quiet = @is_bus_good and victim is none
+  failed = @driver.failed_cards()
+  if is_quiet {
+    expect Set.of(failed) == Set.of(@dead + @retired)
+    expect @rack.needless_writes == needless_writes
+  }
+
+  match outcome {
+    :done(report) => {
+      expect made.all(change => report.frame == change.frame)
+      expect report.writes == @rack.writes - writes
+      @commits += 1
+      @wanted = wanted
+      @reinstated.retain(card => failed.has(card))
+
+      // With no trigger, the driver has no reason to look for a death after its survey.
+      if victim is none or report.frame is not none { @check_picture(cuts, report, failed) }
+    }
+    :refused(problem) => {
+      expect made == []
+      if is_quiet {
+        var needed = copy kept
+        for monitor, cards in cards_before {
+          // A reinstated card may have kept a feed alive.
+          if cards.any(card => @reinstated.has(card))
+              and @driver.source_on(monitor) == wanted[monitor] {
+            needed[monitor] = wanted[monitor]
+          }
+        }
+
+        for cut in cuts { needed[cut.monitor] = cut.source }
+        expect problem is :no_path(_) and not @can_route(needed, failed)
+      }
+    }
+  }
+
+  if victim is some(card) { @kill(card) }
+}
+
+fn try_commit(edit driver: Driver, cuts: [Cut]) -> Outcome {
+  :done(driver.commit(cuts) catch problem { return :refused(problem) })
+}
+
+// After a commit, each monitor shows what's wanted, unless it's reported dark and can't be routed.
+fn Show.check_picture(self, cuts: [Cut], report: Report, failed: [Card]) {
+  var expected = copy @wanted
+  for monitor in report.dark { expected[monitor] = none }
+  for monitor, source in expected {
+    expect @driver.source_on(monitor) == source and @driver.wanted_on(monitor) == @wanted[monitor]
+
+    // The driver has no hold on a picture that passes from one failed card to another.
+    if @rack.cards_behind(monitor).last_items(2).count(card => failed.has(card)) < 2 {
+      expect @rack.picture[monitor] == source
+    }
+  }
+
+  for monitor in report.dark {
+    var one_more = copy expected
+    one_more[monitor] = @wanted[monitor]
+    expect not cuts.any(cut => cut.monitor == monitor) and not @can_route(one_more, failed)
+  }
+}
+
+fn Show.kill(edit self, card: Card) {
+  @rack.inject(:dead(card))
+  @rack.cancel_scheduled()
+  @dead.push_unique(card)
+}
+
+// Starts a new driver, which only knows the feeds that it can trace.
+fn Show.restart(edit self) {
+  distrusted = @shape.cards().filter(card => not @is_trusted(card))
+  @driver = with Chassis = edit @rack { Driver.attach(@shape, retired: distrusted) } catch problem {
+    expect problem is :no_answer(_) and not @is_bus_good
+    return
+  }
+
+  (@retired, @reinstated) = (distrusted, [])
+  @wanted = List.filled_by(@wanted.size, monitor => {
+    if @rack.cards_behind(monitor).all(card => @is_trusted(card)) {
+      @rack.picture[monitor]
+    } else {
+      none
+    }
+  })
+}
+
+fn Show.spoil_bus(edit self) {
+  @is_bus_good = false
+  match @rng.below(8) {
+    0 => @rack.inject(:deaf(@any_card()))
+    1 => @rack.inject(:stuck(@any_register()))
+    2 => @rack.inject(:lost_sync)
+    else => @rack.noise = Noise { lost: 0.05, garbled: 0.05, misaddressed: 0.1, unanswered: 0.1 }
+  }
+}
+
+fn Show.step(edit self) {
+  match @rng.below(40) {
+    0 => @kill(@any_card())
+    1 => {
+      card = @any_card()
+      @rack.inject(:reboot(card))
+      @dead.retain(other => other != card)
+    }
+    2 => {
+      card = @any_card()
+      @driver.retire(card)
+      @retired.push_unique(card)
+    }
+    3..=5 => if @retired.pop() is some(card) {
+      @driver.reinstate(card)
+      @reinstated.push(card)
+    }
+    6..=7 => @spoil_bus()
+    8..=9 => @rack.upset(@any_register(), u8(@rng.below(4)))
+    10..=12 => {
+      @rack.repair()
+      (@dead, @is_bus_good) = ([], true)
+    }
+    13 => @restart()
+    14..=15 => @commit(@any_batch(), @any_card())
+    else => @commit(@any_batch(), none)
+  }
+}
+
+type Few = Int where 1 <= it <= 5
+
+test "every frame keeps the rules, whatever breaks" (
+  edge_cards: Few,
+  ports_per_card: Few,
+  middle_cards: Few,
+  seed: Int,
+) {
+  var show = Show(Shape { edge_cards, ports_per_card, middle_cards }, seed)
+  for _ in 0..150 { show.step() }
+}
+
+test "a long show on a switch with no spare cards keeps the rules" {
+  var show = Show(Shape { edge_cards: 6, ports_per_card: 4, middle_cards: 4 }, 1)
+  for _ in 0..3000 { show.step() }
+  expect show.commits > 1000
+}
+
+test "with nothing broken, every batch goes through" (seed: Int) {
+  var show = Show(Shape { edge_cards: 5, ports_per_card: 3, middle_cards: 3 }, seed)
+  for _ in 0..50 { show.commit(show.any_batch(), none) }
+  expect show.commits == 50
+}
