@@ -1,3 +1,4 @@
+import random
 import ./chassis { Shape }
 import ./image { jack }
 
@@ -92,5 +93,61 @@ test "every way of filling a 9 by 9 switch fits, with no link shared" {
     }
 
     for monitor, source in sources { expect live.source_on(monitor) == source }
+  }
+}
+
+// The plain version of `route`, on a list of paths. It returns every way to add a feed: on each
+// free path, or if there's none, by swapping any two middle cards for all the feeds that are joined
+// to one of its ends through those two.
+fn plain_choices(paths: [Path], middles: Int, source: Jack, monitor: Jack) -> List<List<Path>> {
+  var direct = List<List<Path>>(), swapped = List<List<Path>>()
+  for via in 0..middles {
+    added = Path { source, via: Pin(via), monitor }
+    blockers = paths.filter(path => path.via == via and shares_a_card(path, added))
+    if blockers.is_empty() { direct.push(paths + [added]) }
+    for spare in 0..middles {
+      var group = copy blockers
+      for _ in paths {
+        group = paths.filter(path => {
+          (path.via == via or path.via == spare) and group.any(other => shares_a_card(path, other))
+        })
+      }
+
+      next = paths.map(path => {
+        if group.has(path) { Path { ..path, via: Pin(via + spare - path.via) } } else { path }
+      })
+
+      if not next.any(path => path.via == via and shares_a_card(path, added)) {
+        swapped.push(next + [added])
+      }
+    }
+  }
+
+  if direct.is_empty() { swapped } else { direct }
+}
+
+fn shares_a_card(a: Path, b: Path) -> Bool {
+  a.source.slot == b.source.slot or a.monitor.slot == b.monitor.slot
+}
+
+fn total_writes(live: Image, paths: [Path]) -> Int { paths.sum(path => live.writes_for(path)) }
+
+test "each cut is as cheap as the best that a plain search finds" (seed: Int) {
+  shape = Shape { edge_cards: 4, ports_per_card: 4, middle_cards: 4 }
+  var rng = random.new(seed), live = Image.blank(shape), paths = List<Path>()
+  jacks = List.filled_by(16, number => jack(shape, number))
+  for _ in 0..40 {
+    if paths.size >= 13 { paths = rng.sample(paths, 10) }
+    source = rng.sample(jacks.filter(end => not paths.any(path => path.source == end)), 1)[0]
+    monitor = rng.sample(jacks.filter(end => not paths.any(path => path.monitor == end)), 1)[0]
+    choices = plain_choices(paths, 4, source, monitor)
+
+    var network = Network(4, shape.cards())
+    for path in paths { network.add(path) }
+    expect network.route(live, source, monitor)
+    paths = network.paths()
+    expect choices.any(choice => Set.of(choice) == Set.of(paths))
+    expect choices.map(choice => total_writes(live, choice)).min() == total_writes(live, paths)
+    for path in paths { live.connect(path) }
   }
 }
