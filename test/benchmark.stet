@@ -1,0 +1,92 @@
+// Runs a truck-sized switch and the largest one through heavy loads, checks the pictures, and
+// prints what each commit cost. The processor time includes the simulator's.
+import crosspoint { Cut, Driver }
+import random
+import crosspoint/chassis { Card, Chassis, Shape }
+import crosspoint/simulator { Noise, Simulator, bus_time }
+
+type Bench { rack: Simulator, driver: Driver, rng: random.Rng }
+
+// Commits `count` batches, and prints a row of their averages.
+fn Bench.measure(
+  edit self,
+  title: Str,
+  count: Int,
+  next_batch: fn(edit random.Rng, [Int?]) -> List<Cut>,
+) {
+  (writes, reads) = (@rack.writes, @rack.reads)
+  var cut_count = 0, moved = 0, total = 0s, slowest = 0s
+  for _ in 0..count {
+    cuts = next_batch(edit @rng, @rack.picture)
+    var expected = List.filled_by(@rack.picture.size, monitor => @driver.wanted_on(monitor))
+    for cut in cuts { expected[cut.monitor] = cut.source }
+
+    start = Clock.monotonic()
+    report = with Chassis = edit @rack { @driver.commit(cuts) }
+    time = Clock.monotonic() - start
+
+    for monitor in report.dark { expected[monitor] = none }
+    if @rack.picture != expected { panic("the monitors don't show what was asked for") }
+    _ = @rack.take_changes()
+    (cut_count, moved) = (cut_count + cuts.size, moved + report.moved.size)
+    (total, slowest) = (total + time, max(slowest, time))
+  }
+
+  bus_uses = @rack.writes - writes + @rack.reads - reads
+  means = [cut_count, moved, @rack.writes - writes].map(sum => (F64(sum) / F64(count)).to_fixed(1))
+  times = [bus_time * bus_uses / count, total / count, slowest].map(
+    time => (F64(time.micros()) / 1000.0).to_fixed(2)
+  )
+  print_row(title, means + times)
+}
+
+fn print_row(title: Str, cells: [Text]) {
+  Console.print(title.pad_end(26) + cells.map(cell => cell.pad_start(9)).join(""))
+}
+
+// Picks `size` monitors, and deals their sources and the unused ones out among them.
+fn deal(edit rng: random.Rng, picture: [Int?], size: Size) -> List<Cut> {
+  numbers = List.filled_by(picture.size, number => number)
+  monitors = rng.sample(numbers, size)
+  var is_held = List.filled(picture.size, false)
+  for shown in picture { is_held[shown else continue] = true }
+  for monitor in monitors { is_held[picture[monitor] else continue] = false }
+  sources = rng.sample(numbers.filter(source => not is_held[source]), size)
+  List.filled_by(size, i => Cut { monitor: monitors[i], source: sources[i] })
+}
+
+fn run(shape: Shape) {
+  ports = shape.ports()
+  var rack = Simulator(shape)
+  driver = with Chassis = edit rack { Driver.attach(shape, tries: 6) }
+  var bench = Bench { rack, driver, rng: random.new(1) }
+
+  Console.print(
+    "\n{ports} ports, on {shape.edge_cards} edge cards and {shape.middle_cards} middle cards"
+  )
+  print_row("each commit", ["cuts", "moved", "writes", "bus ms", "cpu ms", "worst"])
+  bench.measure("fill an empty switch", 1, (edit rng, picture) => deal(edit rng, picture, ports))
+  bench.measure("nothing to do", 200, (edit _, _) => [])
+  bench.measure("deal 2 monitors", 500, (edit rng, picture) => deal(edit rng, picture, 2))
+  bench.measure("deal 16 monitors", 200, (edit rng, picture) => deal(edit rng, picture, 16))
+  bench.measure("deal half of them", 10, (edit rng, picture) => deal(edit rng, picture, ports / 2))
+  bench.measure("deal all of them", 10, (edit rng, picture) => deal(edit rng, picture, ports))
+
+  bench.rack.noise = Noise { lost: 0.003, garbled: 0.003, misaddressed: 0.003, unanswered: 0.01 }
+  bench.measure(
+    "the same, on a noisy bus",
+    10,
+    (edit rng, picture) => deal(edit rng, picture, ports),
+  )
+  bench.rack.repair()
+
+  bench.rack.inject(:dead(Card { stage: :middle, slot: 0 }))
+  bench.measure("a middle card dies", 1, (edit _, _) => [])
+  bench.rack.repair()
+  bench.measure("it comes back", 1, (edit _, _) => [])
+}
+
+fn main() {
+  run(Shape { edge_cards: 16, ports_per_card: 8, middle_cards: 9 })
+  run(Shape { edge_cards: 64, ports_per_card: 64, middle_cards: 64 })
+}
