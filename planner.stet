@@ -16,10 +16,50 @@ pub data Plan {
 }
 
 // `wanted` already has the cuts in it, and cards that aren't `working` are blank in `live`.
-//
+pub fn plan(live: Image, working: [Card], wanted: [Int?], cuts: [Cut]) -> Plan fails Problem {
+  require wanted.size == live.shape.ports()
+  claim if succeeds { result.target.shape == live.shape }
+  claim if succeeds { is_faithful(live, result.target, wanted, cuts) }
+
+  proposal = propose(live, working, wanted, cuts)
+
+  // The search isn't proved, and its mistakes would go out on air, so its answer is traced from end
+  // to end. Only working cards get loaded, so a path through any other mustn't count.
+  var loadable = Image.blank(live.shape)
+  for card in working { loadable.bank(card) = proposal.target.bank(card) }
+  if not check_faithful(live, loadable, wanted, cuts) { panic("a plan would show a wrong picture") }
+  Plan { ..proposal, target: loadable }
+}
+
+// Going from `live` to `target` makes every cut, shows nothing that isn't wanted, and breaks no
+// feed that is.
+pub spec fn is_faithful(live: Image, target: Image, wanted: [Int?], cuts: [Cut]) -> Bool {
+  wanted.size == live.shape.ports()
+    and wanted.size == target.shape.ports()
+    and (every cut in cuts {
+      0 <= cut.monitor < wanted.size and target.source_on(cut.monitor) == cut.source
+    })
+    and every monitor in 0..wanted.size {
+      target.source_on(monitor) == wanted[monitor]
+        or (target.source_on(monitor) is none and live.source_on(monitor) != wanted[monitor])
+    }
+}
+
+fn check_faithful(live: Image, target: Image, wanted: [Int?], cuts: [Cut]) -> Bool {
+  require wanted.size == live.shape.ports(), wanted.size == target.shape.ports()
+  claim result == is_faithful(live, target, wanted, cuts)
+
+  for monitor, source in wanted {
+    shown = target.source_on(monitor)
+    if shown != source and (shown is not none or live.source_on(monitor) == source) { return false }
+  }
+
+  cuts.all(cut => target.source_on(cut.monitor) == cut.source)
+}
+
 // Feeds that are live and still wanted keep a path. Then each cut gets one, or the batch is
 // refused. The links that are left go to feeds that a failed card has broken.
-pub fn plan(live: Image, working: [Card], wanted: [Int?], cuts: [Cut]) -> Plan fails Problem {
+fn propose(live: Image, working: [Card], wanted: [Int?], cuts: [Cut]) -> Plan fails Problem {
   require wanted.size == live.shape.ports()
 
   shape = live.shape
