@@ -5,7 +5,7 @@
 
 pub module
 
-import ./chassis { Card, Chassis, Pin, Shape }
+import ./chassis { Card, Chassis, Pin, Shape, Stage }
 import ./image { Image }
 import ./loader
 import ./planner
@@ -29,6 +29,7 @@ pub data Report {
 // A chassis has one driver. A copy would go on from registers that are no longer live.
 pub unique type Driver { roster: Roster, tries: Tries, live: Image, wanted: List<Int?> }
   where wanted.size == live.shape.ports()
+  claim requests.is_one_to_one(@wanted)
 
 // Takes over a chassis. It only reads, and keeps the feeds that it finds, so a program can restart
 // while the switch is on air. It fails if it can't read a card that has power, since there may be
@@ -36,6 +37,7 @@ pub unique type Driver { roster: Roster, tries: Tries, live: Image, wanted: List
 pub fn Driver.attach(shape: Shape, tries: Tries = 4, retired: [Card] = []) -> Driver fails Problem
     uses chassis.Chassis {
   require retired.all(card => shape.has(card))
+  claim Chassis.write_standby never called and Chassis.trigger never called
 
   var roster = Roster(shape), live = Image.blank(shape)
   for card in retired { roster.set_retired(card, true) }
@@ -49,12 +51,48 @@ pub fn Driver.attach(shape: Shape, tries: Tries = 4, retired: [Card] = []) -> Dr
 // On the same frame, it routes around cards that have failed, and brings back what dark feeds it
 // can.
 pub fn Driver.commit(edit self, cuts: [Cut]) -> Report fails Problem uses chassis.Chassis {
+  // A feed that nobody asked to change keeps its source, unless one of its cards has failed.
+  claim every monitor in 0..@wanted.size {
+    if not requests.mentions(cuts, monitor) and (old self).has_sound_feed(monitor) {
+      @source_on(monitor) == (old self).source_on(monitor)
+    }
+  }
+
+  // There's one trigger at most, and a batch that fails has had none that took.
+  claim Chassis.trigger.calls.size <= 1
+  claim if fails {
+    not Chassis.trigger returned some(_) and @wanted == old @wanted
+  }
+
+  claim @shape() == (old self).shape()
+  claim if succeeds {
+    every cut in cuts {
+      0 <= cut.monitor < @wanted.size and @source_on(cut.monitor) == cut.source
+    }
+  }
+
+  claim every monitor in 0..@wanted.size {
+    requests.mentions(cuts, monitor) or @wanted_on(monitor) == (old self).wanted_on(monitor)
+  }
+
+  claim if succeeds {
+    every monitor in 0..@wanted.size {
+      @source_on(monitor) is none or @source_on(monitor) == @wanted_on(monitor)
+    }
+  }
+
   wanted = requests.after_cuts(@wanted, cuts)
   var writes = 0, tries_left: Int = @tries
   loop {
     decreases tries_left
+    invariant every card: Card {
+      if (old @roster).is_steady(card) {
+        @live.bank(card) == (old @live).bank(card) and @roster.agrees_on(old @roster, card)
+      }
+    }
 
     _ = @roster.survey(edit @live, @tries)  // A card that can't be read just stays out of service.
+    proof image.same_cards_same_picture(old @live, @live)
     tries_left -= 1
     return @try_commit(wanted, cuts, edit writes) catch :card_failed(card) {
       if tries_left <= 0 { fail :card_failed(card) }
@@ -63,10 +101,41 @@ pub fn Driver.commit(edit self, cuts: [Cut]) -> Report fails Problem uses chassi
   }
 }
 
+// The monitor shows the source that's wanted on it, through three cards that haven't failed.
+spec fn Driver.has_sound_feed(self, monitor: Int) -> Bool {
+  0 <= monitor < @wanted.size
+    and @source_on(monitor) == @wanted[monitor]
+    and @live.path_to(monitor) is some(path)
+    and every stage: Stage { @roster.is_steady(path.card(stage)) }
+}
+
 // Commits a batch with the cards that were working at the last survey.
 fn Driver.try_commit(edit self, wanted: [Int?], cuts: [Cut], edit writes: Int) -> Report
     fails Problem {
   require wanted.size == @wanted.size
+  proved require requests.is_one_to_one(wanted)
+
+  // A feed that's live, and is still wanted, shows the same source after the trigger.
+  claim if succeeds {
+    planner.is_faithful(old @live, @live, wanted, cuts) and @wanted == wanted
+  }
+
+  claim if fails {
+    identical(self, old self) and not Chassis.trigger returned some(_)
+  }
+
+  claim if fails :card_failed(_) { Chassis.trigger never called }
+
+  // The trigger only follows a load that passed verification, and what was loaded is what the
+  // driver then takes to be live.
+  claim Chassis.trigger.calls.size <= 1
+  claim before Chassis.trigger { last loader.load returned _ }
+  claim never uses Chassis.write_standby except [loader.load]
+  claim if succeeds and @live != old @live {
+    loader.load(old @roster.working(), old @live, @live) returned _
+      and Chassis.trigger returned result.frame
+      and result.frame is not none
+  }
 
   working = @roster.working()
   planner.Plan { target, moved, dark } = planner.plan(@live, working, wanted, cuts)

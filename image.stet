@@ -1,6 +1,6 @@
 // One bank of registers for the whole switch, and the pictures that it makes.
 
-import ./chassis { Card, Pin, Register, Shape, max_pins, off }
+import ./chassis { Card, Pin, Register, Shape, Stage, max_pins, off }
 
 // A connector on an edge card.
 pub data Jack { slot: Pin, pin: Pin }
@@ -35,11 +35,21 @@ pub fn Jack.register(self) -> Register {
   Register { card: Card { stage: :egress, slot: @slot }, output: @pin }
 }
 
+pub fn Path.card(self, stage: Stage) -> Card {
+  slot = match stage {
+    :ingress => @source.slot
+    :middle => @via
+    :egress => @monitor.slot
+  }
+
+  Card { stage, slot }
+}
+
 // The three registers that make a path, each with the value that it needs.
 pub fn Path.settings(self) -> [(Register, u8); 3] {
   [
-    (Register { card: Card { stage: :ingress, slot: @source.slot }, output: @via }, @source.pin),
-    (Register { card: Card { stage: :middle, slot: @via }, output: @monitor.slot }, @source.slot),
+    (Register { card: @card(:ingress), output: @via }, @source.pin),
+    (Register { card: @card(:middle), output: @monitor.slot }, @source.slot),
     (@monitor.register(), @via),
   ]
 }
@@ -73,4 +83,15 @@ pub fn Image.source_on(self, monitor: Int) -> Int? {
   require 0 <= monitor < @shape.ports()
 
   (try @path_to(monitor)).source.number(@shape)
+}
+
+// A picture depends on nothing but its own three cards.
+pub proof fn same_cards_same_picture(a: Image, b: Image) {
+  require a.shape == b.shape
+  claim every monitor in 0..a.shape.ports() {
+    if a.path_to(monitor) is some(path)
+        and (every stage: Stage { a.bank(path.card(stage)) == b.bank(path.card(stage)) }) {
+      b.source_on(monitor) == a.source_on(monitor)
+    }
+  }
 }

@@ -12,10 +12,45 @@ import ./problem { Problem }
 // How many times a read or a write is tried before the driver gives up on it.
 pub type Tries = Int where it >= 1
 
+// The chassis has said that this output's standby register equals its live one.
+spec fn was_seen_idle(register: Register) -> Bool {
+  (any Chassis.status(card) returned some(status) {
+    card == register.card and not status.is_pending
+  })
+    or any Chassis.read_pending(card) returned some(mask) {
+      card == register.card and ((mask >> register.output) & 1) == 0
+    }
+}
+
+spec fn was_read_as(register: Register, value: u8) -> Bool {
+  any Chassis.read_standby(asked) returned some(answer) { asked == register and answer == value }
+}
+
+spec fn is_confirmed(register: Register, live: Image, target: Image) -> Bool {
+  was_read_as(register, target.at(register))
+    or (was_seen_idle(register) and live.at(register) == target.at(register))
+}
+
+// The chassis's own answers show that every standby register of these cards holds its target.
+pub spec fn is_verified(cards: [Card], live: Image, target: Image) -> Bool {
+  every card in cards {
+    every output in 0..live.shape.outputs(card.stage) {
+      is_confirmed(Register { card, output: Pin(output) }, live, target)
+    }
+  }
+}
+
 // Makes the cards' standby registers equal to `target`, and adds the writes that it took to
 // `writes`. `live` has to be what their live registers hold.
 pub fn load(cards: [Card], live: Image, target: Image, tries: Tries, edit writes: Int)
     fails Problem {
+  claim if succeeds { is_verified(cards, live, target) }
+
+  // Answers from before the last write don't count, so a whole pass that finds nothing follows it.
+  claim if succeeds {
+    after Chassis.write_standby(_, _) returned _ { find_wrong(cards, live, target) returned [] }
+  }
+
   // Asking before the first write costs no reads on a card with nothing pending, and saves writing
   // again what a failed batch left there.
   var wrong = find_wrong(cards, live, target, tries)
@@ -33,6 +68,9 @@ pub fn load(cards: [Card], live: Image, target: Image, tries: Tries, edit writes
 
 // Returns the standby registers that don't hold their target values.
 fn find_wrong(cards: [Card], live: Image, target: Image, tries: Tries) -> List<Register> {
+  claim Chassis.write_standby never called
+  claim if succeeds and result.is_empty() { is_verified(cards, live, target) }
+
   var wrong = List<Register>()
   for card in cards {
     pending = read_pending(card, tries)

@@ -34,10 +34,36 @@ pub fn Roster.set_retired(edit self, card: Card, is_retired: Bool) {
   }
 }
 
+// The card isn't retired, and its status lines have shown no loss of power since it was read.
+pub spec fn Roster.is_steady(self, card: Card) -> Bool {
+  every entry in @entries {
+    if entry.card == card {
+      not entry.is_retired
+        and every Chassis.status(asked) returned status {
+          asked != card or status?.boots == entry.boots
+        }
+    }
+  }
+}
+
+// The two rosters say the same of this card.
+pub spec fn Roster.agrees_on(self, other: Roster, card: Card) -> Bool {
+  @entries.size == other.entries.size and every at, entry in @entries {
+    entry.card == other.entries[at].card and (entry.card != card or entry == other.entries[at])
+  }
+}
+
 // Brings the roster and `live` up to date. A card that's out of service is blank in `live`, so no
 // feed is traced through it, and one that has come back or rebooted is read again. Returns a card
 // that stays out of service only because it couldn't be read, if there is one.
 pub fn Roster.survey(edit self, edit live: Image, tries: Tries) -> Card? {
+  claim live.shape == old live.shape
+  claim every card: Card {
+    if (old self).is_steady(card) {
+      live.bank(card) == (old live).bank(card) and @agrees_on(old self, card)
+    }
+  }
+
   var unread: Card? = none
   for edit entry in @entries {
     card = entry.card
