@@ -17,3 +17,28 @@
 6. No source is on two monitors.
 7. A register that already holds the right value isn't written, and no feed is moved for a cut that
    has a free path.
+
+## Other rules that a user would notice
+- A chip has at most 64 inputs and 64 outputs, and a switch has as many sources as monitors.
+- A batch's cuts count as being made at once, so their order doesn't decide whether it's valid. The
+  same cut may be given twice, but two different ones for a monitor are refused.
+- A source is never taken from a monitor that the batch doesn't name, even if that feed is dark. To
+  move a source, clear its old monitor in the same batch.
+- A cut that has no path refuses its whole batch, even if it only repeats a dark feed. Clearing a
+  monitor needs no path.
+- When links are short, feeds on working cards come first, then the batch's cuts, and then the feeds
+  of failed or retired cards, in order of monitor.
+- A dark feed comes back by itself, at the first commit that has room for it.
+- A commit that fails doesn't route around a failed card either. The next one that succeeds does.
+- Only a card's power line, or `retire`, takes it out of service. One that's silent on the bus or has
+  a stuck register stays in, so a bad bus cable never drops a feed. Until it's retired, it fails each
+  batch that needs to change what can't be written, and every batch if it holds a wrong standby value.
+- A card that has come back stays out of service until its registers can be read.
+- If a card fails during a load, the batch is planned again. `tries` (4 unless it's given) limits the
+  plans of one commit, the rounds of writes for each plan, and the attempts at each read.
+- If a middle card fails between the last check and the frame's edge, the feeds that were just moved
+  to it are black until the next commit.
+- The monitors of a retired egress card are made black, unless they're set to a middle card that's
+  also out of service.
+- A new driver knows only the feeds that it can trace, so dark feeds and retirements are forgotten. It
+  refuses a chassis that has one source on two monitors.
