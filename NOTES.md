@@ -7,6 +7,10 @@
   for them, by reading both banks.
 - **Who goes dark when a failed card leaves too few paths?** Taken to be the failed card's own
   feeds, and never one that was on working cards. No monitor has priority over another.
+- **May the driver write to a retired card?** Taken to be no, since it's retired for being broken.
+  So a picture whose three cards are all retired is out of reach: it stays on, though it's reported
+  dark. Its source can't be cut to any other monitor. But if stray or half-loaded values in those
+  cards put it on two such monitors, rule 6 is broken there until one of the cards is reinstated.
 
 ## What must always hold
 1. A feed that nobody asked to change shows the same source in every frame, unless its card fails.
@@ -38,7 +42,7 @@
   plans of one commit, the rounds of writes for each plan, and the attempts at each read.
 - If a middle card fails between the last check and the frame's edge, the feeds that were just moved
   to it are black until the next commit.
-- The monitors of a retired egress card are made black, unless they're set to a middle card that's
-  also out of service.
+- The monitors of an egress card that's out of service are made black. That takes writes to the
+  middle cards, and to the ingress cards too if a middle card is also out of service.
 - A new driver knows only the feeds that it can trace, so dark feeds and retirements are forgotten. It
   refuses a chassis that has one source on two monitors.

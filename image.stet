@@ -58,6 +58,11 @@ pub fn Image.connect(edit self, path: Path) {
   for (register, value) in path.settings() { @at(register) = value }
 }
 
+// Turns off one output of every card in a stage. Those are all the links into one card of the next.
+pub fn Image.turn_off(edit self, stage: Stage, output: Pin) {
+  for slot in 0..@shape.slots(stage) { @bank(Card { stage, slot: Pin(slot) })[output] = off }
+}
+
 // How many registers would have to change to make the path.
 pub fn Image.writes_for(self, path: Path) -> Int {
   var writes = 0

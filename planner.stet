@@ -3,7 +3,7 @@
 // Each plan starts from the live registers, and not from a table of routes that could drift from
 // them.
 
-import ./chassis { Card, Pin, Register, off }
+import ./chassis { Card, Pin, off }
 import ./image { Image, jack }
 import ./network { Network }
 import ./problem { Problem }
@@ -107,13 +107,19 @@ fn propose(live: Image, working: [Card], wanted: [Int?], cuts: [Cut]) -> Plan fa
 }
 
 // An egress card that's out of service may still pass pictures, and its registers can't be trusted.
-// Its monitors would show whatever its links next carried, so those are turned off.
+// Its monitors would show whatever its links next carried, so those are turned off. A middle card
+// that's out of service can't be told to do that, so the links into it are turned off instead.
 fn cut_off_failed_egress(edit target: Image, network: Network) {
-  for output in 0..target.shape.edge_cards {
-    if network.is_working(Card { stage: :egress, slot: Pin(output) }) { continue }
-    for slot in 0..target.shape.middle_cards {
-      target.at(Register { card: Card { stage: :middle, slot: Pin(slot) }, output: Pin(output) }) =
-        off
-    }
+  var has_failed_egress = false
+  for slot in 0..target.shape.edge_cards {
+    if network.is_working(Card { stage: :egress, slot: Pin(slot) }) { continue }
+    target.turn_off(:middle, Pin(slot))
+    has_failed_egress = true
+  }
+
+  if not has_failed_egress { return }
+  for slot in 0..target.shape.middle_cards {
+    if network.is_working(Card { stage: :middle, slot: Pin(slot) }) { continue }
+    target.turn_off(:ingress, Pin(slot))
   }
 }

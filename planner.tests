@@ -1,4 +1,4 @@
-import ./chassis { Pin, Register, Shape }
+import ./chassis { Shape }
 import ./requests
 
 const small = Shape { edge_cards: 3, ports_per_card: 2, middle_cards: 2 }

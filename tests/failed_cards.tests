@@ -84,6 +84,28 @@ test "a retired egress card's monitors don't pick up the next feed on their old 
   expect Chassis.picture == [3, 2, none, none]
 }
 
+test "a source doesn't linger on a retired egress card by way of a retired middle card" {
+  var driver = on_air()
+  driver.retire(middle(0))
+  driver.retire(Card { stage: :egress, slot: 1 })
+  expect driver.heal().dark == [2, 3] and Chassis.picture == [0, 1, none, none]
+
+  _ = driver.commit([cut(2, none), cut(1, 2)])
+  expect Chassis.picture == [0, 2, none, none]
+  expect Driver.attach(small).source_on(1) == 2
+}
+
+test "a picture that passes through three retired cards stays, but its source can't be taken" {
+  var driver = on_air()
+  for card in Chassis.cards_behind(2) { driver.retire(card) }
+  expect driver.heal().dark == [2, 3] and Chassis.picture == [0, 1, 2, none]
+  expect driver.commit([cut(2, none), cut(1, 2)]) fails :no_path(1)
+
+  driver.reinstate(Card { stage: :ingress, slot: 1 })
+  _ = driver.commit([cut(2, none), cut(1, 2)])
+  expect Chassis.picture == [0, 2, none, none]
+}
+
 test "a card that fails at any point of a load is routed around in the same commit" {
   var driver = on_air()
 

@@ -155,9 +155,11 @@ fn Show.check_picture(self, cuts: [Cut], report: Report, failed: [Card]) {
   for monitor, source in expected {
     expect @driver.source_on(monitor) == source and @driver.wanted_on(monitor) == @wanted[monitor]
 
-    // The driver has no hold on a picture that passes from one failed card to another.
-    if @rack.cards_behind(monitor).last_items(2).count(card => failed.has(card)) < 2 {
-      expect @rack.picture[monitor] == source
+    // The driver has no hold on a picture whose three cards have all failed.
+    if @rack.cards_behind(monitor).count(card => failed.has(card)) < 3 {
+      shown = @rack.picture[monitor]
+      expect shown == source
+      expect shown is none or @rack.picture.count(other => other == shown) == 1
     }
   }
 
@@ -172,6 +174,11 @@ fn Show.kill(edit self, card: Card) {
   @rack.inject(:dead(card))
   @rack.cancel_scheduled()
   @dead.push_unique(card)
+}
+
+fn Show.retire(edit self, card: Card) {
+  @driver.retire(card)
+  @retired.push_unique(card)
 }
 
 // Starts a new driver, which only knows the feeds that it can trace.
@@ -210,11 +217,7 @@ fn Show.step(edit self) {
       @rack.inject(:reboot(card))
       @dead.retain(other => other != card)
     }
-    2 => {
-      card = @any_card()
-      @driver.retire(card)
-      @retired.push_unique(card)
-    }
+    2 => @retire(@any_card())
     3..=5 => if @retired.pop() is some(card) {
       @driver.reinstate(card)
       @reinstated.push(card)
@@ -253,4 +256,15 @@ test "with nothing broken, every batch goes through" (seed: Int) {
   var show = Show(Shape { edge_cards: 5, ports_per_card: 3, middle_cards: 3 }, seed)
   for _ in 0..50 { show.commit(show.any_batch(), none) }
   expect show.commits == 50
+}
+
+// Chance alone seldom retires two cards of the same feed.
+test "the rules hold once several of a live feed's cards are retired" (seed: Int) {
+  var show = Show(Shape { edge_cards: 3, ports_per_card: 2, middle_cards: 3 }, seed)
+  for _ in 0..10 { show.commit(show.any_batch(), none) }
+  for card in show.rack.cards_behind(show.rng.below(6)) {
+    if show.rng.chance(0.7) { show.retire(card) }
+  }
+
+  for _ in 0..30 { show.step() }
 }
