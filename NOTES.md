@@ -33,6 +33,8 @@
 - When links are short, feeds on working cards come first, then the batch's cuts, and then the feeds
   of failed or retired cards, in order of monitor.
 - A dark feed comes back by itself, at the first commit that has room for it.
+- A report's `moved` has only the feeds that made room for others, and not those that left a failed
+  or retired card.
 - A commit that fails doesn't route around a failed card either. The next one that succeeds does.
 - Only a card's power line, or `retire`, takes it out of service. One that's silent on the bus or has
   a stuck register stays in, so a bad bus cable never drops a feed. Until it's retired, it fails each

@@ -22,7 +22,7 @@ pub type Tries = loader.Tries
 pub data Report {
   frame: Int?,       // the first frame with the new routes, or none if nothing had to change
   writes: Int,       // how many register writes it took, counting any that were repeated
-  moved: List<Int>,  // the monitors whose live feed took another path, with no break in the picture
+  moved: List<Int>,  // the monitors whose live feed took another path to make room, in order
   dark: List<Int>,   // the monitors that are black because a failed card leaves their feed no path
 }
 

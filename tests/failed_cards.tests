@@ -35,7 +35,7 @@ test "a dead middle card's feeds are back on the next frame, and the others neve
 test "a retired middle card is emptied with no break in any picture" {
   var driver = on_air()
   driver.retire(middle(1))
-  _ = driver.heal()
+  expect driver.heal().moved == []
   Chassis.inject(:dead(middle(1)))
   expect changes() == []
 }

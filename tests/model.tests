@@ -121,7 +121,12 @@ fn Show.commit(edit self, cuts: [Cut], victim: Card?) {
       @reinstated.retain(card => failed.has(card))
 
       // With no trigger, the driver has no reason to look for a death after its survey.
-      if victim is none or report.frame is not none { @check_picture(cuts, report, failed) }
+      if victim is none or report.frame is not none {
+        @check_picture(cuts, report, failed)
+        @check_moves(report, before, cards_before, failed)
+      } else {
+        expect report.moved == []
+      }
     }
     :refused(problem) => {
       expect made == []
@@ -155,8 +160,11 @@ fn Show.check_picture(self, cuts: [Cut], report: Report, failed: [Card]) {
   for monitor, source in expected {
     expect @driver.source_on(monitor) == source and @driver.wanted_on(monitor) == @wanted[monitor]
 
+    cards = @rack.cards_behind(monitor)
+    expect @driver.middle_for(monitor) == if source is none { none } else { cards.get(1)?.slot }
+
     // The driver has no hold on a picture whose three cards have all failed.
-    if @rack.cards_behind(monitor).count(card => failed.has(card)) < 3 {
+    if cards.count(card => failed.has(card)) < 3 {
       shown = @rack.picture[monitor]
       expect shown == source
       expect shown is none or @rack.picture.count(other => other == shown) == 1
@@ -168,6 +176,25 @@ fn Show.check_picture(self, cuts: [Cut], report: Report, failed: [Card]) {
     one_more[monitor] = @wanted[monitor]
     expect not cuts.any(cut => cut.monitor == monitor) and not @can_route(one_more, failed)
   }
+}
+
+// The report lists, in order, just the feeds that were on working cards and are now on another
+// path.
+fn Show.check_moves(
+  self,
+  report: Report,
+  before: [Int?],
+  cards_before: [List<Card>],
+  failed: [Card],
+) {
+  kept = List.filled_by(before.size, monitor => monitor).filter(monitor => {
+    before[monitor] is not none
+      and before[monitor] == @wanted[monitor]
+      and not cards_before[monitor].any(card => failed.has(card))
+  })
+
+  expect report.moved
+    == kept.filter(monitor => @rack.cards_behind(monitor) != cards_before[monitor])
 }
 
 fn Show.kill(edit self, card: Card) {
