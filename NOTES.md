@@ -11,6 +11,9 @@
   So a picture whose three cards are all retired is out of reach: it stays on, though it's reported
   dark. Its source can't be cut to any other monitor. But if stray or half-loaded values in those
   cards put it on two such monitors, rule 6 is broken there until one of the cards is reinstated.
+- **When does a cut have a free path (rule 7)?** Taken to be at its turn, in the batch's order. So
+  now and then a feed is moved where other paths for the earlier cuts would have spared it. Ruling
+  that out takes a search over the whole batch, whose time can grow exponentially.
 
 ## What must always hold
 1. A feed that nobody asked to change shows the same source in every frame, unless its card fails.
@@ -20,7 +23,7 @@
 5. A cut is never refused, and a feed is never left dark, while moving others would make a path.
 6. No source is on two monitors.
 7. A register that already holds the right value isn't written, and no feed is moved for a cut that
-   has a free path.
+   has a free path. A feed never leaves a working path that no other feed takes a link of.
 
 ## Other rules that a user would notice
 - A chip has at most 64 inputs and 64 outputs, and a switch has as many sources as monitors.

@@ -40,6 +40,18 @@ test "a feed that's moved out of the way doesn't flicker" {
   expect changes() == [Change { frame: 2, monitor: 3, source: 1 }]
 }
 
+const nine = Shape { edge_cards: 3, ports_per_card: 3, middle_cards: 3 }
+
+test "a feed stays put if a batch's second chain frees the path that its first one took"
+    with Chassis = Simulator(nine) {
+  var driver = Driver.attach(nine)
+  _ = driver.commit([cut(2, 3), cut(8, 2), cut(0, 6), cut(3, 5), cut(5, 1), cut(6, 7)])
+
+  // The first cut moves the feeds of monitors 0 and 6, and the second those of 2 and 0.
+  report = driver.commit([cut(1, 0), cut(4, 4)])
+  expect report.moved == [0, 2] and report.writes == 12
+}
+
 test "a batch that changes nothing doesn't use the bus or wait for a frame" {
   var driver = on_air()
   start = Chassis.elapsed

@@ -27,14 +27,24 @@ inline fn for_each(slots: Slots, visit: fn(Pin)) {
 // An edge card's links. `paths[m]` is the feed on the link to middle card m, if `busy` has m.
 type Links { busy: Slots, paths: [Path; max_pins] }
 
-pub type Network { working: [Slots; 3], ingress: List<Links>, egress: List<Links> }
+pub type Network {
+  working: [Slots; 3],
+  ingress: List<Links>,
+  egress: List<Links>,
+  feeds: List<[Path?; max_pins]>,  // each monitor's feed, by its card and then its pin
+}
 
 pub fn Network.new(edge_cards: Size, working_cards: [Card]) -> Network {
   var working = [Slots(0); 3]
   for card in working_cards { working[Int(card.stage)] |= only(card.slot) }
   corner = Jack { slot: 0, pin: 0 }
   idle = Links { busy: 0, paths: [Path { source: corner, via: 0, monitor: corner }; max_pins] }
-  Network { working, ingress: List.filled(edge_cards, idle), egress: List.filled(edge_cards, idle) }
+  Network {
+    working,
+    ingress: List.filled(edge_cards, idle),
+    egress: List.filled(edge_cards, idle),
+    feeds: List.filled(edge_cards, [none; max_pins]),
+  }
 }
 
 pub fn Network.is_working(self, card: Card) -> Bool {
@@ -44,14 +54,18 @@ pub fn Network.is_working(self, card: Card) -> Bool {
 // The working middle cards to which an edge card has a free link.
 fn Network.free(self, links: Links) -> Slots { @working[Int(Stage.middle)] & ~links.busy }
 
-pub fn Network.each_path(self, visit: fn(Path)) {
-  for links in @egress { for_each(links.busy, via => visit(links.paths[via])) }
+pub fn Network.path_to(self, monitor: Jack) -> Path? { @feeds[monitor.slot][monitor.pin] }
+
+// Whether no feed has either of the path's links.
+pub fn Network.is_free(self, path: Path) -> Bool {
+  ((@ingress[path.source.slot].busy | @egress[path.monitor.slot].busy) & only(path.via)) == 0
 }
 
 // Adds a feed on a given path, whose two links have to be free.
 pub fn Network.add(edit self, path: Path) {
   @ingress[path.source.slot].occupy(path)
   @egress[path.monitor.slot].occupy(path)
+  @feeds[path.monitor.slot][path.monitor.pin] = path
 }
 
 fn Links.occupy(edit self, path: Path) {
@@ -64,6 +78,13 @@ fn Links.occupy(edit self, path: Path) {
 fn Network.remove(edit self, path: Path) {
   @ingress[path.source.slot].busy &= ~only(path.via)
   @egress[path.monitor.slot].busy &= ~only(path.via)
+  @feeds[path.monitor.slot][path.monitor.pin] = none
+}
+
+// Moves a feed to another path, whose two links have to be free.
+pub fn Network.move_to(edit self, path: Path) {
+  @remove(@path_to(path.monitor) else panic("the monitor has no feed to move"))
+  @add(path)
 }
 
 // Adds a feed with as few writes to the live registers as it can find, and moves others only if

@@ -15,7 +15,7 @@ fn with_middles(slots: [Pin]) -> Network {
 
 fn Network.paths(self) -> List<Path> {
   var paths = List<Path>()
-  @each_path(path => paths.push(path))
+  for links in @egress { for_each(links.busy, via => paths.push(links.paths[via])) }
   paths
 }
 
@@ -89,7 +89,7 @@ test "every way of filling a 9 by 9 switch fits, with no link shared" {
       monitor = turn * 4 % 9  // This goes back and forth between the egress cards.
       sources[monitor] = slot * 3 + slots[..turn].count(earlier => earlier == slot)
       expect network.route(live, jack(small, sources[monitor]), jack(small, monitor))
-      network.each_path(path => live.connect(path))
+      for path in network.paths() { live.connect(path) }
     }
 
     for monitor, source in sources { expect live.source_on(monitor) == source }

@@ -4,7 +4,7 @@
 // them.
 
 import ./chassis { Card, Pin, off }
-import ./image { Image, jack }
+import ./image { Image, Jack, Path, jack }
 import ./network { Network }
 import ./problem { Problem }
 import ./requests { Cut }
@@ -63,47 +63,62 @@ fn propose(live: Image, working: [Card], wanted: [Int?], cuts: [Cut]) -> Plan fa
   require wanted.size == live.shape.ports()
 
   shape = live.shape
-  var target = live, network = Network(shape.edge_cards, working)
-  var has_path = List.filled(wanted.size, false), waiting = List<(Int, Int)>()
+  var network = Network(shape.edge_cards, working), kept = List<Path>()
   for monitor, entry in wanted {
     if live.path_to(monitor) is some(path) and entry == path.source.number(shape) {
       network.add(path)
-      has_path[monitor] = true
-      continue
+      kept.push(path)
     }
-
-    // The rest of the old path is left as it is. Nothing is watching it, so clearing it would waste
-    // two writes, and a later cut may be able to use it.
-    target.at(jack(shape, monitor).register()) = off
-    if entry is some(source) { waiting.push((monitor, source)) }
   }
 
   for Cut { monitor, source: entry } in cuts {
     source = entry else continue
-    if has_path[monitor] { continue }
-    if not network.route(live, jack(shape, source), jack(shape, monitor)) { fail :no_path(monitor) }
-    has_path[monitor] = true
+    if not give_path(edit network, live, source, monitor) { fail :no_path(monitor) }
   }
 
   var dark = List<Int>()
-  for (monitor, source) in waiting {
-    if has_path[monitor] { continue }
-    if not network.route(live, jack(shape, source), jack(shape, monitor)) { dark.push(monitor) }
+  for monitor, entry in wanted {
+    source = entry else continue
+    if not give_path(edit network, live, source, monitor) { dark.push(monitor) }
   }
 
-  var moved = List<Int>()
-  network.each_path(path => {
-    if live.writes_for(path) > 0 {
-      monitor = path.monitor.number(shape)
-      if live.source_on(monitor) == wanted[monitor] { moved.push(monitor) }
-    }
-
-    target.connect(path)
-  })
-
-  moved.sort()
+  moved = put_back(edit network, kept).map(path => path.monitor.number(shape))
+  var target = live
+  set_paths(edit target, network)
   cut_off_failed_egress(edit target, network)
   Plan { target, moved, dark }
+}
+
+// Routes a feed unless it has a path already, and returns whether it now has one.
+fn give_path(edit network: Network, live: Image, source: Int, monitor: Int) -> Bool {
+  end = jack(live.shape, monitor)
+  network.path_to(end) is not none or network.route(live, jack(live.shape, source), end)
+}
+
+// One cut's chain can free the path that an earlier one took from a live feed. This gives those
+// paths back, and returns the ones that are still taken.
+fn put_back(edit network: Network, kept: [Path]) -> List<Path> {
+  var lost = kept.filter(path => network.path_to(path.monitor) != path)
+  while lost.find_where(path => network.is_free(path)) is some(at) {
+    network.move_to(lost.remove(at))
+  }
+
+  lost
+}
+
+// A monitor with no feed is turned off, but the rest of its old path is left as it is. Nothing is
+// watching it, so clearing it would waste two writes, and a later cut may be able to use it.
+fn set_paths(edit target: Image, network: Network) {
+  for slot in 0..target.shape.edge_cards {
+    for pin in 0..target.shape.ports_per_card {
+      monitor = Jack { slot: Pin(slot), pin: Pin(pin) }
+      if network.path_to(monitor) is some(path) {
+        target.connect(path)
+      } else {
+        target.at(monitor.register()) = off
+      }
+    }
+  }
 }
 
 // An egress card that's out of service may still pass pictures, and its registers can't be trusted.

@@ -123,7 +123,7 @@ fn Show.commit(edit self, cuts: [Cut], victim: Card?) {
       // With no trigger, the driver has no reason to look for a death after its survey.
       if victim is none or report.frame is not none {
         @check_picture(cuts, report, failed)
-        @check_moves(report, before, cards_before, failed)
+        @check_moves(cuts, report, before, cards_before)
       } else {
         expect report.moved == []
       }
@@ -178,23 +178,48 @@ fn Show.check_picture(self, cuts: [Cut], report: Report, failed: [Card]) {
   }
 }
 
-// The report lists, in order, just the feeds that were on working cards and are now on another
-// path.
-fn Show.check_moves(
-  self,
-  report: Report,
-  before: [Int?],
-  cards_before: [List<Card>],
-  failed: [Card],
-) {
-  kept = List.filled_by(before.size, monitor => monitor).filter(monitor => {
+// The report lists just the feeds that were on working cards and are now on another path, and each
+// of them had to move.
+fn Show.check_moves(self, cuts: [Cut], report: Report, before: [Int?], cards_before: [List<Card>]) {
+  failed = @driver.failed_cards()
+  monitors = List.filled_by(before.size, monitor => monitor)
+  cards_now = monitors.map(monitor => @rack.cards_behind(monitor))
+  kept = monitors.filter(monitor => {
     before[monitor] is not none
       and before[monitor] == @wanted[monitor]
       and not cards_before[monitor].any(card => failed.has(card))
   })
 
-  expect report.moved
-    == kept.filter(monitor => @rack.cards_behind(monitor) != cards_before[monitor])
+  expect report.moved == kept.filter(monitor => cards_now[monitor] != cards_before[monitor])
+  if report.moved.is_empty() { return }
+
+  // Some other feed has taken a link of each one's old path.
+  for monitor in report.moved {
+    left = cards_before[monitor]
+    expect cards_now.any(cards => cards.get(1) == left[1] and shares_an_edge(cards, left))
+  }
+
+  // Some new feed was blocked: it had no more free paths than the new ones before it could take.
+  var added = List<Int>()
+  for monitor in cuts.map(cut => cut.monitor) + monitors {
+    if @driver.source_on(monitor) is not none and not kept.has(monitor) {
+      added.push_unique(monitor)
+    }
+  }
+
+  middles = @shape.middle_cards - failed.count(card => card.stage == :middle)
+  expect added.any(monitor => {
+    is_rival = monitors.map(other => shares_an_edge(cards_now[other], cards_now[monitor]))
+    busy = Set.of(kept.filter(other => is_rival[other]).map(other => cards_before[other][1]))
+    earlier = added[..added.find(monitor) else panic("it's in the list")]
+    middles - busy.size <= earlier.count(other => is_rival[other])
+  })
+}
+
+// Whether two pictures, each given by the cards behind it, have an ingress or egress card in
+// common.
+fn shares_an_edge(a: [Card], b: [Card]) -> Bool {
+  a.any(card => card.stage != :middle and b.has(card))
 }
 
 fn Show.kill(edit self, card: Card) {
@@ -294,4 +319,15 @@ test "the rules hold once several of a live feed's cards are retired" (seed: Int
   }
 
   for _ in 0..30 { show.step() }
+}
+
+// With one cut in a batch, `check_moves` is exact about whether it had a free path.
+test "a cut moves nothing unless it's blocked" (seed: Int) {
+  var show = Show(Shape { edge_cards: 5, ports_per_card: 3, middle_cards: 3 }, seed)
+  for _ in 0..100 {
+    cuts = show.any_batch().first_items(1)
+    if cuts.all(cut => cut.source is none or not show.wanted.has(cut.source)) {
+      show.commit(cuts, none)
+    }
+  }
 }
