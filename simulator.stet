@@ -53,6 +53,7 @@ pub type Simulator {
   rng: random.Rng,
   has_sync: Bool = true,
   scheduled: List<Scheduled> = [],
+  due_at_trigger: List<Fault> = [],
   pub noise: Noise = Noise {},
   pub readonly changes: List<Change> = [],  // every change of picture, in order
   pub readonly picture: List<Int?>,         // the source that each monitor shows now
@@ -95,8 +96,11 @@ pub fn Simulator.inject_after(edit self, bus_uses: Size, fault: Fault) {
   @scheduled.push(Scheduled { fault, bus_uses: @reads + @writes + bus_uses })
 }
 
+// Has a fault strike while the next trigger waits for its frame, when it's too late to be seen.
+pub fn Simulator.inject_at_trigger(edit self, fault: Fault) { @due_at_trigger.push(fault) }
+
 // Calls off the faults that haven't struck yet.
-pub fn Simulator.cancel_scheduled(edit self) { @scheduled.clear() }
+pub fn Simulator.cancel_scheduled(edit self) { (@scheduled, @due_at_trigger) = ([], []) }
 
 // Changes a standby register behind the driver's back, as static might.
 pub fn Simulator.upset(edit self, register: Register, value: u8) {
@@ -105,7 +109,8 @@ pub fn Simulator.upset(edit self, register: Register, value: u8) {
 
 // Ends every fault, and the noise. Dead cards come up blank.
 pub fn Simulator.repair(edit self) {
-  (@has_sync, @scheduled, @noise) = (true, [], Noise {})
+  (@has_sync, @noise) = (true, Noise {})
+  @cancel_scheduled()
   for edit chips in @stages {
     for edit chip in chips {
       if not chip.has_power { chip.reboot() }
@@ -216,6 +221,7 @@ pub Simulator is Chassis {
   }
 
   fn trigger(edit self) -> Int? {
+    for fault in replace(edit @due_at_trigger, []) { @inject(fault) }
     @elapsed = frame_time * (@frame() + 1)
     if not @has_sync { return none }
     for edit chips in @stages {

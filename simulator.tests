@@ -95,3 +95,14 @@ test "a fault can be set to strike later" with Chassis = Simulator(small) {
   expect Chassis.read_standby(at(:egress, 1, 0)) == 2
   expect Chassis.read_standby(at(:egress, 1, 0)) == off
 }
+
+test "a fault can be set to strike at the trigger, once" with Chassis = Simulator(small) {
+  card = Card { stage: :middle, slot: 2 }
+  Chassis.inject_at_trigger(:reboot(card))
+  load_path()
+  expect Chassis.status(card)?.boots == 0
+  expect Chassis.trigger() == 1 and Chassis.status(card)?.boots == 1 and Chassis.changes == []
+
+  load_path()
+  expect Chassis.trigger() == 2 and Chassis.picture[2] == 1
+}

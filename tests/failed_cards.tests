@@ -115,6 +115,28 @@ test "a card that fails at any point of a load is routed around in the same comm
   expect Chassis.picture == [1, 0, 2, 3]
 }
 
+test "a feed that's moved to a card as it fails is black until the next commit" {
+  var driver = Driver.attach(small)
+  _ = driver.commit([cut(0, 0), cut(2, 2), cut(3, 3)])
+  driver.retire(middle(2))
+  _ = driver.commit([cut(2, none)])
+
+  // The next cut moves monitor 3's feed to card 0, which also has monitor 0's.
+  Chassis.inject_at_trigger(each(:dead(middle(0)), :reboot(middle(0))))
+  expect driver.commit([cut(2, 1)]).moved == [3]
+  expect Chassis.picture == [none, none, 1, none]
+
+  driver.reinstate(middle(2))
+  expect driver.heal().dark == [] and Chassis.picture == [0, none, 1, 3]
+}
+
+test "a batch isn't made if the reference signal goes just before its frame" {
+  var driver = on_air()
+  Chassis.inject_at_trigger(:lost_sync)
+  expect driver.commit([cut(0, 1), cut(1, 0)]) fails :no_sync
+  expect changes() == [] and driver.source_on(0) == 0 and driver.wanted_on(0) == 0
+}
+
 test "a commit gives up if a card fails during each try" {
   var driver = Driver.attach(small, tries: 1)
   Chassis.inject_after(1, :dead(middle(0)))

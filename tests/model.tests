@@ -149,6 +149,48 @@ fn Show.commit(edit self, cuts: [Cut], victim: Card?) {
   if victim is some(card) { @kill(card) }
 }
 
+// Commits a batch, and has `victim` die or reboot after the driver's last look at it.
+fn Show.commit_as_card_fails(edit self, cuts: [Cut], victim: Card) {
+  before = copy @rack.picture
+  cards_before = List.filled_by(before.size, monitor => @rack.cards_behind(monitor))
+  stays_dead = @rng.chance(0.5)
+  _ = @rack.take_changes()
+
+  @rack.inject_at_trigger(if stays_dead { :dead(victim) } else { :reboot(victim) })
+  outcome = with Chassis = edit @rack { try_commit(edit @driver, cuts) }
+  made = @rack.take_changes().filter(change => {
+    change.source is not none or not cards_before[change.monitor].has(victim)
+  })
+
+  if stays_dead { @kill(victim) } else { @reboot(victim) }
+  :done(report) = outcome else {
+    expect made == []
+    return
+  }
+
+  failed = @driver.failed_cards()
+  for cut in cuts { @wanted[cut.monitor] = cut.source }
+  @reinstated.retain(card => failed.has(card))
+  expect made.all(change => report.frame == change.frame)
+
+  // The batch is made as planned, except that the feeds which were to use the victim are black.
+  for monitor, source in @wanted {
+    planned = @planned_cards(monitor)
+    expect planned.is_empty() == (source is none or report.dark.has(monitor))
+    if @rack.cards_behind(monitor).count(card => failed.has(card)) == 3 { continue }
+    expect @rack.picture[monitor]
+      == if planned.is_empty() or planned.has(victim) { none } else { source }
+  }
+}
+
+// The three cards that the driver means a monitor's feed to pass through, if it has a feed.
+fn Show.planned_cards(self, monitor: Int) -> List<Card> {
+  slot = @driver.middle_for(monitor) else return []
+  source = @driver.source_on(monitor) else panic("a feed has a source")
+  [ingress, egress] = @edge_cards(monitor, source)
+  [ingress, Card { stage: :middle, slot }, egress]
+}
+
 fn try_commit(edit driver: Driver, cuts: [Cut]) -> Outcome {
   :done(driver.commit(cuts) catch problem { return :refused(problem) })
 }
@@ -228,6 +270,17 @@ fn Show.kill(edit self, card: Card) {
   @dead.push_unique(card)
 }
 
+fn Show.reboot(edit self, card: Card) {
+  @rack.inject(:reboot(card))
+  @rack.cancel_scheduled()
+  @dead.retain(other => other != card)
+}
+
+fn Show.repair(edit self) {
+  @rack.repair()
+  (@dead, @is_bus_good) = ([], true)
+}
+
 fn Show.retire(edit self, card: Card) {
   @driver.retire(card)
   @retired.push_unique(card)
@@ -264,11 +317,7 @@ fn Show.spoil_bus(edit self) {
 fn Show.step(edit self) {
   match @rng.below(40) {
     0 => @kill(@any_card())
-    1 => {
-      card = @any_card()
-      @rack.inject(:reboot(card))
-      @dead.retain(other => other != card)
-    }
+    1 => @reboot(@any_card())
     2 => @retire(@any_card())
     3..=5 => if @retired.pop() is some(card) {
       @driver.reinstate(card)
@@ -276,12 +325,10 @@ fn Show.step(edit self) {
     }
     6..=7 => @spoil_bus()
     8..=9 => @rack.upset(@any_register(), u8(@rng.below(4)))
-    10..=12 => {
-      @rack.repair()
-      (@dead, @is_bus_good) = ([], true)
-    }
+    10..=12 => @repair()
     13 => @restart()
     14..=15 => @commit(@any_batch(), @any_card())
+    16 => @commit_as_card_fails(@any_batch(), @any_card())
     else => @commit(@any_batch(), none)
   }
 }
@@ -329,5 +376,14 @@ test "a cut moves nothing unless it's blocked" (seed: Int) {
     if cuts.all(cut => cut.source is none or not show.wanted.has(cut.source)) {
       show.commit(cuts, none)
     }
+  }
+}
+
+test "the next commit repairs what a failure at the trigger has broken" (seed: Int) {
+  var show = Show(Shape { edge_cards: 4, ports_per_card: 3, middle_cards: 4 }, seed)
+  for _ in 0..20 {
+    show.commit_as_card_fails(show.any_batch(), show.any_card())
+    show.commit([], none)
+    show.repair()
   }
 }
