@@ -81,10 +81,17 @@ pub fn Driver.commit(edit self, cuts: [Cut]) -> Report fails Problem uses chassi
     }
   }
 
+  // It only gives up on cards that keep failing once it has made as many plans as it may.
+  claim Driver.try_commit.calls.size <= old @tries
+  claim if fails :card_failed(_) { Driver.try_commit.calls.size == old @tries }
+
   wanted = requests.after_cuts(@wanted, cuts)
   var writes = 0, tries_left: Int = @tries
   loop {
     decreases tries_left
+    invariant Chassis.trigger never called
+    invariant @tries == old @tries and 1 <= tries_left
+    invariant Driver.try_commit.calls.size == @tries - tries_left
     invariant every card: Card {
       if (old @roster).is_steady(card) {
         @live.bank(card) == (old @live).bank(card) and @roster.agrees_on(old @roster, card)
@@ -124,6 +131,7 @@ fn Driver.try_commit(edit self, wanted: [Int?], cuts: [Cut], edit writes: Int) -
     identical(self, old self) and not Chassis.trigger returned some(_)
   }
 
+  claim @tries == old @tries
   claim if fails :card_failed(_) { Chassis.trigger never called }
 
   // The trigger only follows a load that passed verification, and what was loaded is what the

@@ -51,6 +51,10 @@ pub fn load(cards: [Card], live: Image, target: Image, tries: Tries, edit writes
     after Chassis.write_standby(_, _) returned _ { find_wrong(cards, live, target) returned [] }
   }
 
+  // The pass before the first write, and one after each round of them.
+  claim find_wrong.calls.size <= tries + 1
+  claim if fails :not_verified(_) { find_wrong.calls.size == tries + 1 }
+
   // Asking before the first write costs no reads on a card with nothing pending, and saves writing
   // again what a failed batch left there.
   var wrong = find_wrong(cards, live, target, tries)
@@ -93,6 +97,11 @@ fn holds(register: Register, pending: u64, live: u8, target: u8, tries: Tries) -
 }
 
 fn read_pending(card: Card, tries: Tries) -> u64 {
+  claim Chassis.read_pending.calls.size <= tries
+  claim if fails {
+    Chassis.status returned none or Chassis.read_pending.calls.size == tries
+  }
+
   status = Chassis.status(card) else fail Problem.no_answer(card)
   if not status.is_pending { return 0 }
   for _ in 0..tries {
@@ -103,6 +112,9 @@ fn read_pending(card: Card, tries: Tries) -> u64 {
 }
 
 fn read_standby(register: Register, tries: Tries) -> u8 {
+  claim Chassis.read_standby.calls.size <= tries
+  claim if fails { Chassis.read_standby.calls.size == tries }
+
   for _ in 0..tries {
     if Chassis.read_standby(register) is some(value) { return value }
   }
@@ -120,6 +132,9 @@ pub fn read_live_bank(card: Card, outputs: Count, tries: Tries) -> Bank fails Pr
 }
 
 fn read_live(register: Register, tries: Tries) -> u8 {
+  claim Chassis.read_live.calls.size <= tries
+  claim if fails { Chassis.read_live.calls.size == tries }
+
   for _ in 0..tries {
     if Chassis.read_live(register) is some(value) { return value }
   }
