@@ -138,6 +138,10 @@ fn Driver.try_commit(edit self, wanted: [Int?], cuts: [Cut], edit writes: Int) -
   // driver then takes to be live.
   claim Chassis.trigger.calls.size <= 1
   claim before Chassis.trigger { last loader.load returned _ }
+  claim before Chassis.trigger {
+    after loader.load returned _ { Roster.check_unchanged(old @roster) returned _ }
+  }
+
   claim never uses Chassis.write_standby except [loader.load]
   claim if succeeds and @live != old @live {
     loader.load(old @roster.working(), old @live, @live) returned _

@@ -99,13 +99,13 @@ test "every way of filling a 9 by 9 switch fits, with no link shared" {
 // The plain version of `route`, on a list of paths. It returns every way to add a feed: on each
 // free path, or if there's none, by swapping any two middle cards for all the feeds that are joined
 // to one of its ends through those two.
-fn plain_choices(paths: [Path], middles: Int, source: Jack, monitor: Jack) -> List<List<Path>> {
+fn plain_choices(paths: [Path], middles: [Pin], source: Jack, monitor: Jack) -> List<List<Path>> {
   var direct = List<List<Path>>(), swapped = List<List<Path>>()
-  for via in 0..middles {
-    added = Path { source, via: Pin(via), monitor }
+  for via in middles {
+    added = Path { source, via, monitor }
     blockers = paths.filter(path => path.via == via and shares_a_card(path, added))
     if blockers.is_empty() { direct.push(paths + [added]) }
-    for spare in 0..middles {
+    for spare in middles {
       var group = copy blockers
       for _ in paths {
         group = paths.filter(path => {
@@ -132,22 +132,55 @@ fn shares_a_card(a: Path, b: Path) -> Bool {
 
 fn total_writes(live: Image, paths: [Path]) -> Int { paths.sum(path => live.writes_for(path)) }
 
+// It uses four cards of each stage, in any slots of the largest switch.
 test "each cut is as cheap as the best that a plain search finds" (seed: Int) {
-  shape = Shape { edge_cards: 4, ports_per_card: 4, middle_cards: 4 }
+  shape = Shape { edge_cards: 64, ports_per_card: 4, middle_cards: 64 }
   var rng = random.new(seed), live = Image.blank(shape), paths = List<Path>()
-  jacks = List.filled_by(16, number => jack(shape, number))
+  slots = List.filled_by(max_pins, slot => Pin(slot))
+  (edges, middles) = (rng.sample(slots, 4), rng.sample(slots, 4))
+  working = shape.cards().filter(card => card.stage != :middle or middles.has(card.slot))
+  jacks = edges.flat_map(slot => slots[..4].map(pin => Jack { slot, pin }))
   for _ in 0..40 {
     if paths.size >= 13 { paths = rng.sample(paths, 10) }
     source = rng.sample(jacks.filter(end => not paths.any(path => path.source == end)), 1)[0]
     monitor = rng.sample(jacks.filter(end => not paths.any(path => path.monitor == end)), 1)[0]
-    choices = plain_choices(paths, 4, source, monitor)
+    choices = plain_choices(paths, middles, source, monitor)
 
-    var network = Network(4, shape.cards())
+    var network = Network(64, working)
     for path in paths { network.add(path) }
     expect network.route(live, source, monitor)
     paths = network.paths()
     expect choices.any(choice => Set.of(choice) == Set.of(paths))
     expect choices.map(choice => total_writes(live, choice)).min() == total_writes(live, paths)
     for path in paths { live.connect(path) }
+  }
+}
+
+// The zigzag from ingress card 0 is on middle cards 0 and 63 by turns. The last egress card has
+// a link free only to card 0, so a feed between the two is blocked.
+test "a chain can pass through nearly every edge card" {
+  shape = Shape { edge_cards: 64, ports_per_card: 2, middle_cards: 64 }
+  working = shape.cards().filter(card => card.stage != :middle or card.slot % 63 == 0)
+  var network = Network(64, working), live = Image.blank(shape)
+  for slot in 0..63 {
+    network.add(Path { source: jack(shape, 2 * slot), via: 0, monitor: jack(shape, 2 * slot) })
+    if slot == 62 { continue }
+    network.add(Path {
+      source: jack(shape, 2 * slot + 3),
+      via: 63,
+      monitor: jack(shape, 2 * slot + 1),
+    })
+  }
+
+  // Only this feed is live, so moving all the others is cheaper than moving it.
+  on_air = Path { source: jack(shape, 126), via: 63, monitor: jack(shape, 126) }
+  network.add(on_air)
+  live.connect(on_air)
+
+  before = network.paths()
+  expect network.route(live, jack(shape, 1), jack(shape, 127))
+  for path in before {
+    expect network.path_to(path.monitor)
+      == if path == on_air { path } else { Path { ..path, via: 63 - path.via } }
   }
 }

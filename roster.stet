@@ -86,6 +86,15 @@ pub fn Roster.survey(edit self, edit live: Image, tries: Tries) -> Card? {
 
 // Fails if a card that's in service has died or rebooted since the survey.
 pub fn Roster.check_unchanged(self) fails Problem {
+  claim if succeeds {
+    every entry in @entries {
+      entry.boots is none
+        or any Chassis.status(asked) returned some(status) {
+          asked == entry.card and status.boots == entry.boots
+        }
+    }
+  }
+
   for Entry { card, boots, .. } in @entries {
     if boots is not none and Chassis.status(card)?.boots != boots { fail :card_failed(card) }
   }

@@ -264,6 +264,13 @@ fn shares_an_edge(a: [Card], b: [Card]) -> Bool {
   a.any(card => card.stage != :middle and b.has(card))
 }
 
+// Puts every source on a monitor, so that links are short from the start.
+fn Show.fill(edit self) {
+  var sources = List.filled_by(@shape.ports(), number => number)
+  @rng.shuffle(edit sources)
+  @commit(List.filled_by(sources.size, monitor => Cut { monitor, source: sources[monitor] }), none)
+}
+
 fn Show.kill(edit self, card: Card) {
   @rack.inject(:dead(card))
   @rack.cancel_scheduled()
@@ -386,4 +393,22 @@ test "the next commit repairs what a failure at the trigger has broken" (seed: I
     show.commit([], none)
     show.repair()
   }
+}
+
+type Many = Int where 33 <= it <= 64
+
+test "a show keeps the rules on a switch with many edge cards, where chains are long" (
+  edge_cards: Many,
+  seed: Int,
+) {
+  var show =
+    Show(Shape { edge_cards, ports_per_card: 2, middle_cards: 2 + seed.floor_mod(2) }, seed)
+  show.fill()
+  for _ in 0..30 { show.step() }
+}
+
+test "a show keeps the rules on a switch with many middle cards" (middle_cards: Many, seed: Int) {
+  var show = Show(Shape { edge_cards: 3, ports_per_card: middle_cards, middle_cards }, seed)
+  show.fill()
+  for _ in 0..20 { show.step() }
 }

@@ -1,0 +1,75 @@
+// The largest switch, where every bit of every mask is in use.
+
+import crosspoint { Cut, Driver }
+import random
+import crosspoint/chassis { Card, Chassis, Pin, Shape, Stage }
+import crosspoint/simulator { Simulator }
+
+const largest = Shape { edge_cards: 64, ports_per_card: 64, middle_cards: 64 }
+const numbers: List<Int> = List.filled_by(4096, number => number)
+
+with Chassis = Simulator(largest)
+
+fn cut(monitor: Int, source: Int?) -> Cut { Cut { monitor, source } }
+
+// Has every port in use, with the sources in a random order.
+fn full(edit rng: random.Rng) -> Driver {
+  var driver = Driver.attach(largest), sources = copy numbers
+  rng.shuffle(edit sources)
+  _ = driver.commit(numbers.map(monitor => cut(monitor, sources[monitor])))
+  driver
+}
+
+fn middles() -> List<Pin?> {
+  numbers.map(monitor => Chassis.cards_behind(monitor).get(1)?.slot)
+}
+
+test "a full switch takes any swap, and moves feeds only if the freed links don't line up" {
+  var rng = random.new(1), driver = full(edit rng), blocked = 0
+  for round in 0..12 {
+    before = middles()
+    a = rng.below(4096)
+
+    // Half of the swaps are between feeds on one middle card, which can both stay on it.
+    is_free = round % 2 == 0
+    others = numbers.filter(b => b / 64 != a / 64 and (before[b] == before[a]) == is_free)
+    b = rng.sample(others, 1)[0]
+    var expected = copy Chassis.picture
+    expected.swap(a, b)
+
+    report = driver.commit([cut(a, expected[a]), cut(b, expected[b])])
+    after = middles()
+    expect Chassis.picture == expected and numbers.map(m => driver.middle_for(m)) == after
+    expect report.moved == numbers.filter(m => m != a and m != b and after[m] != before[m])
+    expect not is_free or report.moved == []
+    blocked += Int(report.moved.size > 1)
+  }
+
+  expect blocked > 0
+}
+
+test "a full switch that loses a middle card loses just its feeds, until there's room" {
+  slot = Pin(each(0, 31, 32, 63))
+  var rng = random.new(2), driver = full(edit rng)
+  before = middles()
+  lost = numbers.filter(monitor => before[monitor] == slot)
+  Chassis.inject(:dead(Card { stage: :middle, slot }))
+  expect driver.heal().dark == lost and lost.size == 64
+  dark = lost[40]
+  expect driver.commit([cut(dark, driver.wanted_on(dark))]) fails :no_path(dark)
+
+  // Clearing another card's feeds frees one link of each edge card.
+  cleared = numbers.filter(monitor => before[monitor] == (slot + 33) % 64)
+  expect driver.commit(cleared.map(monitor => cut(monitor, none))).dark == []
+  expect Chassis.picture == numbers.map(monitor => driver.wanted_on(monitor))
+}
+
+test "a card in any slot that fails once it's been verified is noticed before the trigger" {
+  card = Card { stage: each(Stage.all), slot: Pin(each(0, 31, 32, 63)) }
+  var driver = Driver.attach(largest, tries: 1)
+
+  // The last use of the bus is the ninth, which reads a register of the last egress card.
+  Chassis.inject_after(8, each(:dead(card), :reboot(card)))
+  expect driver.commit([cut(4095, 0)]) fails :card_failed(card)
+  expect Chassis.trigger never called
+}
