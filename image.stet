@@ -45,6 +45,11 @@ pub fn Path.card(self, stage: Stage) -> Card {
   Card { stage, slot }
 }
 
+// The slot of the path's ingress card, or else of its egress card.
+pub fn Path.edge(self, is_ingress: Bool) -> Pin {
+  if is_ingress { @source.slot } else { @monitor.slot }
+}
+
 // The three registers that make a path, each with the value that it needs.
 pub fn Path.settings(self) -> [(Register, u8); 3] {
   [

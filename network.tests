@@ -15,7 +15,10 @@ fn with_middles(slots: [Pin]) -> Network {
 
 fn Network.paths(self) -> List<Path> {
   var paths = List<Path>()
-  for links in @egress { for_each(links.busy, via => paths.push(links.paths[via])) }
+  for links in @egress {
+    for via in copy links.busy { paths.push(links.paths[via]) }
+  }
+
   paths
 }
 
