@@ -24,11 +24,16 @@ pub fn Image.at(self, register: Register) -> edit u8 { @bank(register.card)[regi
 // The jack of a source or a monitor.
 pub fn jack(shape: Shape, number: Int) -> Jack {
   require 0 <= number < shape.ports()
+  claim result.is_in(shape) and result.number(shape) == number
 
   Jack { slot: Pin(number / shape.ports_per_card), pin: Pin(number % shape.ports_per_card) }
 }
 
 pub fn Jack.number(self, shape: Shape) -> Int { Int(@slot) * shape.ports_per_card + @pin }
+
+pub spec fn Jack.is_in(self, shape: Shape) -> Bool {
+  @slot < shape.edge_cards and @pin < shape.ports_per_card
+}
 
 // The register that feeds a monitor.
 pub fn Jack.register(self) -> Register {
@@ -59,12 +64,43 @@ pub fn Path.settings(self) -> [(Register, u8); 3] {
   ]
 }
 
+// What the path needs a register to hold, if that's one of its three.
+pub spec fn Path.value_for(self, register: Register) -> u8? {
+  [first, second, third] = @settings()
+  if register == first.0 { return first.1 }
+  if register == second.0 { return second.1 }
+  if register == third.0 { return third.1 }
+  none
+}
+
+pub spec fn Image.has_path(self, path: Path) -> Bool {
+  [first, second, third] = path.settings()
+  @at(first.0) == first.1 and @at(second.0) == second.1 and @at(third.0) == third.1
+}
+
 pub fn Image.connect(edit self, path: Path) {
+  claim @shape == old @shape
+  claim every register: Register {
+    @at(register) == (path.value_for(register) else (old self).at(register))
+  }
+
   for (register, value) in path.settings() { @at(register) = value }
 }
 
 // Turns off one output of every card in a stage. Those are all the links into one card of the next.
 pub fn Image.turn_off(edit self, stage: Stage, output: Pin) {
+  claim @shape == old @shape
+  claim every register: Register {
+    @at(register)
+      == if register.card.stage == stage
+          and register.output == output
+          and @shape.has(register.card) {
+            off
+          } else {
+            (old self).at(register)
+          }
+  }
+
   for slot in 0..@shape.slots(stage) { @bank(Card { stage, slot: Pin(slot) })[output] = off }
 }
 
@@ -93,6 +129,69 @@ pub fn Image.source_on(self, monitor: Int) -> Int? {
   require 0 <= monitor < @shape.ports()
 
   (try @path_to(monitor)).source.number(@shape)
+}
+
+// These cards are all in the switch, and every other card's outputs are off.
+pub spec fn Image.uses_only(self, cards: [Card]) -> Bool {
+  (every card in cards { @shape.has(card) })
+    and every register: Register { cards.has(register.card) or @at(register) == off }
+}
+
+// The two images agree on these cards.
+pub spec fn Image.matches(self, other: Image, cards: [Card]) -> Bool {
+  @shape == other.shape and every register: Register {
+    if cards.has(register.card) { @at(register) == other.at(register) }
+  }
+}
+
+// The monitor has a picture that passes through none of these cards.
+pub spec fn Image.bypasses(self, cards: [Card], monitor: Int) -> Bool {
+  0 <= monitor < @shape.ports()
+    and @path_to(monitor) is some(path)
+    and not cards.has(path.card(:ingress))
+    and not cards.has(path.card(:middle))
+    and not cards.has(path.card(:egress))
+}
+
+// Some picture uses one of the path's two links.
+pub spec fn Image.has_rival(self, path: Path) -> Bool {
+  any monitor in 0..@shape.ports() {
+    @path_to(monitor) is some(other)
+      and other.via == path.via
+      and (other.source.slot == path.source.slot or other.monitor.slot == path.monitor.slot)
+  }
+}
+
+pub proof fn jack_has_number(shape: Shape, end: Jack) {
+  require end.is_in(shape)
+  claim 0 <= end.number(shape) < shape.ports() and jack(shape, end.number(shape)) == end
+}
+
+pub proof fn only_one_jack(shape: Shape, number: Int) {
+  require 0 <= number < shape.ports()
+  claim every end: Jack {
+    if end.is_in(shape) {
+      (end.number(shape) == number) == (end == jack(shape, number))
+    }
+  } by {
+    jack_has_number(shape, end)
+  }
+}
+
+pub proof fn picture_has_path(image: Image, monitor: Int) {
+  require 0 <= monitor < image.shape.ports()
+  claim if image.path_to(monitor) is some(path) { image.has_path(path) }
+}
+
+// A link carries one picture.
+pub proof fn same_link_same_source(image: Image, a: Int, b: Int, is_ingress: Bool) {
+  require 0 <= a < image.shape.ports(), 0 <= b < image.shape.ports()
+  claim if image.path_to(a) is some(one)
+      and image.path_to(b) is some(other)
+      and one.via == other.via
+      and one.edge(is_ingress) == other.edge(is_ingress) {
+    image.source_on(a) == image.source_on(b)
+  }
 }
 
 // A picture depends on nothing but its own three cards.

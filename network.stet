@@ -90,6 +90,8 @@ pub fn Network.new(edge_cards: Size, working_cards: [Card]) -> Network {
 
 pub fn Network.is_working(self, card: Card) -> Bool { @working[Int(card.stage)].has(card.slot) }
 
+pub spec fn Network.has_same_cards(self, other: Network) -> Bool { @working == other.working }
+
 // All three of the path's cards are working.
 pub spec fn Network.can_use(self, path: Path) -> Bool {
   @is_working(path.card(:ingress))

@@ -3,9 +3,11 @@
 // Each plan starts from the live registers, and not from a table of routes that could drift from
 // them.
 
-import ./chassis { Card, Pin, off }
+part proofs/planner
+
+import ./chassis { Card, Pin, Register, Shape, Stage, off }
 import ./image { Image, Jack, Path, jack }
-import ./network { Network }
+import ./network as routing { Network }
 import ./problem { Problem }
 import ./requests { Cut }
 
@@ -15,20 +17,52 @@ pub data Plan {
   dark: List<Int>,   // the monitors whose feed is wanted, but has no path
 }
 
-// `wanted` already has the cuts in it, and cards that aren't `working` are blank in `live`.
+// Feeds that are live and still wanted keep a path. Then each cut gets one, or the batch is
+// refused. The links that are left go to feeds that a failed card has broken.
 pub fn plan(live: Image, working: [Card], wanted: [Int?], cuts: [Cut]) -> Plan fails Problem {
   require wanted.size == live.shape.ports()
+  proved require requests.is_valid(wanted) and requests.includes(wanted, cuts)
+  proved require live.uses_only(working)
+
+  claim never panics
+  claim terminates
   claim if succeeds { result.target.shape == live.shape }
   claim if succeeds { is_faithful(live, result.target, wanted, cuts) }
+  claim if succeeds {
+    result.target.uses_only(working) and is_sealed(result.target, working)
+  }
 
-  proposal = propose(live, working, wanted, cuts)
+  claim if succeeds { never_doubles(result.target, working) }
+  claim if succeeds { lists_dark(result.dark, result.target, working, wanted) }
+  claim if succeeds { lists_moved(result.moved, live, result.target, wanted) }
+  claim if fails {
+    fails :no_path(_) and not is_routable(live, working, wanted, cuts)
+  }
 
-  // The search isn't proved, and its mistakes would go out on air, so its answer is traced from end
-  // to end. Only working cards get loaded, so a path through any other mustn't count.
-  var loadable = Image.blank(live.shape)
-  for card in working { loadable.bank(card) = proposal.target.bank(card) }
-  if not check_faithful(live, loadable, wanted, cuts) { panic("a plan would show a wrong picture") }
-  Plan { ..proposal, target: loadable }
+  var network = Network(live.shape.edge_cards, working)
+  proof live_is_on_working_cards(live, network, working)
+  kept = keep_live_feeds(edit network, live, wanted)
+  spec start = network
+  proof kept_feeds_are_needed(start, live, wanted, cuts)
+
+  route_cuts(edit network, live, wanted, cuts)
+  dark = route_the_rest(edit network, live, wanted)
+  spec routed = network
+  proof kept_feeds_remain(start, routed, live, wanted)
+
+  lost = put_back(edit network, kept)
+  proof same_feeds_serve(routed, network, live.shape, wanted)
+  proof stays_shut_out(routed, network, live.shape, wanted)
+  proof paths_fit(network, live.shape, working, wanted)
+
+  target = registers_for(live, network)
+  moved = lost.map(path => path.monitor.number(live.shape))
+  proof target_is_faithful(network, live, target, wanted, cuts)
+  proof target_is_sealed(network, live, target, working)
+  proof target_never_doubles(network, target, working, wanted)
+  proof dark_is_listed(network, target, working, wanted, dark)
+  proof moved_is_listed(network, live, target, wanted, kept, lost, moved)
+  Plan { target, moved, dark }
 }
 
 // Going from `live` to `target` makes every cut, shows nothing that isn't wanted, and breaks no
@@ -45,79 +79,358 @@ pub spec fn is_faithful(live: Image, target: Image, wanted: [Int?], cuts: [Cut])
     }
 }
 
-fn check_faithful(live: Image, target: Image, wanted: [Int?], cuts: [Cut]) -> Bool {
-  require wanted.size == live.shape.ports(), wanted.size == target.shape.ports()
-  claim result == is_faithful(live, target, wanted, cuts)
-
-  for monitor, source in wanted {
-    shown = target.source_on(monitor)
-    if shown != source and (shown is not none or live.source_on(monitor) == source) { return false }
+// Some setting of the working cards' registers, however it might be found, would make the cuts and
+// keep each feed that's live and still wanted.
+pub spec fn is_routable(live: Image, working: [Card], wanted: [Int?], cuts: [Cut]) -> Bool {
+  opaque
+  wanted.size == live.shape.ports() and any other: Image {
+    other.shape == live.shape and every monitor in 0..wanted.size {
+      if is_needed(live, wanted, cuts, monitor) {
+        other.source_on(monitor) == wanted[monitor]
+          and other.path_to(monitor) is some(path)
+          and every stage: Stage { working.has(path.card(stage)) }
+      }
+    }
   }
-
-  cuts.all(cut => target.source_on(cut.monitor) == cut.source)
 }
 
-// Feeds that are live and still wanted keep a path. Then each cut gets one, or the batch is
-// refused. The links that are left go to feeds that a failed card has broken.
-fn propose(live: Image, working: [Card], wanted: [Int?], cuts: [Cut]) -> Plan fails Problem {
-  require wanted.size == live.shape.ports()
+// The monitor's feed is one of the cuts, or is live and still wanted.
+spec fn is_needed(live: Image, wanted: [Int?], cuts: [Cut], monitor: Int) -> Bool {
+  0 <= monitor < live.shape.ports()
+    and wanted.get(monitor) is some(some(source))
+    and (requests.mentions(cuts, monitor) or live.source_on(monitor) == source)
+}
 
-  shape = live.shape
-  var network = Network(shape.edge_cards, working), kept = List<Path>()
-  for monitor, entry in wanted {
-    if live.path_to(monitor) is some(path) and entry == path.source.number(shape) {
+// Whatever the other cards hold, once the working ones hold `target` each monitor has the path
+// that it has there, unless it's black there and has a picture through three of those others.
+pub spec fn is_sealed(target: Image, working: [Card]) -> Bool {
+  opaque
+  every actual: Image {
+    if actual.matches(target, working) {
+      every monitor in 0..target.shape.ports() {
+        actual.path_to(monitor) == target.path_to(monitor)
+          or (target.path_to(monitor) is none and actual.bypasses(working, monitor))
+      }
+    }
+  }
+}
+
+// Whatever the other cards hold, once the working ones hold `target` a picture that passes through
+// any of them has a source that no other monitor shows.
+pub spec fn never_doubles(target: Image, working: [Card]) -> Bool {
+  opaque
+  every actual: Image {
+    if actual.matches(target, working) {
+      every a in 0..target.shape.ports() {
+        every b in 0..target.shape.ports() {
+          a == b
+            or actual.source_on(a) is none
+            or actual.source_on(a) != actual.source_on(b)
+            or actual.bypasses(working, a)
+        }
+      }
+    }
+  }
+}
+
+// These are all the monitors whose feed is wanted but isn't shown, and none could have been added.
+pub spec fn lists_dark(dark: [Int], target: Image, working: [Card], wanted: [Int?]) -> Bool {
+  opaque
+  wanted.size == target.shape.ports()
+    and is_ascending(dark)
+    and (every monitor in 0..wanted.size {
+      dark.has(monitor) == (target.source_on(monitor) != wanted[monitor])
+    })
+    and every monitor in dark {
+      0 <= monitor < wanted.size
+        and not is_routable(target, working, wanted, [Cut { monitor, source: wanted[monitor] }])
+    }
+}
+
+// These are all the monitors whose live feed is still wanted but changes its path, and each has
+// lost a link of its old path to another feed.
+pub spec fn lists_moved(moved: [Int], live: Image, target: Image, wanted: [Int?]) -> Bool {
+  opaque
+  wanted.size == live.shape.ports()
+    and target.shape == live.shape
+    and is_ascending(moved)
+    and (every monitor in 0..wanted.size {
+      moved.has(monitor)
+        == (live.source_on(monitor) == wanted[monitor]
+          and target.path_to(monitor) != live.path_to(monitor))
+    })
+    and every monitor in moved {
+      0 <= monitor < wanted.size and live.path_to(monitor) is some(left) and target.has_rival(left)
+    }
+}
+
+spec fn is_ascending(numbers: [Int]) -> Bool {
+  every b in 0..numbers.size {
+    every a in 0..b { numbers[a] < numbers[b] }
+  }
+}
+
+// Adds the feeds that are live and still wanted, and returns their paths.
+fn keep_live_feeds(edit network: Network, live: Image, wanted: [Int?]) -> List<Path> {
+  require wanted.size == live.shape.ports()
+  proved require requests.is_valid(wanted) and is_live_on(live, network)
+  proved require every monitor: Jack { network.path_to(monitor) is none }
+  claim never panics
+  claim network.has_same_cards(old network)
+  claim every monitor: Jack { network.path_to(monitor) == kept_path(live, wanted, monitor) }
+  claim is_in_order(result, live.shape)
+  claim every path in result { kept_path(live, wanted, path.monitor) == path }
+  claim every monitor: Jack {
+    if kept_path(live, wanted, monitor) is some(path) { result.has(path) }
+  }
+
+  var kept = List<Path>()
+  for number, entry in wanted {
+    invariant network.has_same_cards(old network)
+    invariant every monitor: Jack {
+      network.path_to(monitor)
+        == if monitor.number(live.shape) < number { kept_path(live, wanted, monitor) } else { none }
+    }
+
+    invariant kept.size <= number and is_in_order(kept, live.shape)
+    invariant every path in kept { network.path_to(path.monitor) == path }
+    invariant every monitor: Jack {
+      if network.path_to(monitor) is some(path) { kept.has(path) }
+    }
+
+    proof image.only_one_jack(live.shape, number)
+    if live.path_to(number) is some(path) and entry == path.source.number(live.shape) {
+      proof live_path_is_free(network, live, wanted, number, path)
       network.add(path)
       kept.push(path)
     }
   }
 
-  for Cut { monitor, source: entry } in cuts {
-    source = entry else continue
-    if not give_path(edit network, live, source, monitor) { fail :no_path(monitor) }
+  kept
+}
+
+fn route_cuts(edit network: Network, live: Image, wanted: [Int?], cuts: [Cut]) fails Problem {
+  proved require serves(network, live.shape, wanted) and requests.includes(wanted, cuts)
+  proved require every number in 0..wanted.size {
+    if has_feed(network, live.shape, number) { is_needed(live, wanted, cuts, number) }
+  }
+
+  claim never panics
+  claim serves(network, live.shape, wanted) and extends(network, old network)
+  claim if succeeds {
+    every cut in cuts {
+      cut.source is none or has_feed(network, live.shape, cut.monitor)
+    }
+  }
+
+  claim if fails {
+    every working: List<Card> {
+      if has_cards(old network, working) { not is_routable(live, working, wanted, cuts) }
+    }
+  }
+
+  for done, Cut { monitor, .. } in cuts {
+    invariant serves(network, live.shape, wanted) and extends(network, old network)
+    invariant every cut in cuts[..done] {
+      cut.source is none or has_feed(network, live.shape, cut.monitor)
+    }
+
+    invariant every number in 0..wanted.size {
+      if has_feed(network, live.shape, number) { is_needed(live, wanted, cuts, number) }
+    }
+
+    if not give_path(edit network, live, wanted, monitor) {
+      prove every working: List<Card> {
+        if has_cards(old network, working) { not is_routable(live, working, wanted, cuts) }
+      } by {
+        shut_out_is_unroutable(network, live, working, wanted, cuts, monitor)
+      }
+
+      fail :no_path(monitor)
+    }
+  }
+}
+
+// Routes every other feed that there's room for, and returns the monitors that are left dark.
+fn route_the_rest(edit network: Network, live: Image, wanted: [Int?]) -> List<Int> {
+  proved require serves(network, live.shape, wanted)
+  claim never panics
+  claim serves(network, live.shape, wanted) and extends(network, old network)
+  claim is_ascending(result)
+  claim every number in result {
+    0 <= number < wanted.size and is_shut_out(network, live.shape, wanted, number)
+  }
+
+  claim every number in 0..wanted.size {
+    result.has(number) == (wanted[number] is not none and not has_feed(network, live.shape, number))
   }
 
   var dark = List<Int>()
-  for monitor, entry in wanted {
-    source = entry else continue
-    if not give_path(edit network, live, source, monitor) { dark.push(monitor) }
+  for monitor in 0..wanted.size {
+    invariant serves(network, live.shape, wanted) and extends(network, old network)
+    invariant dark.size <= monitor and is_ascending(dark)
+    invariant every number in dark {
+      0 <= number < monitor and is_shut_out(network, live.shape, wanted, number)
+    }
+
+    invariant every number in 0..monitor {
+      dark.has(number) == (wanted[number] is not none and not has_feed(network, live.shape, number))
+    }
+
+    spec before = network
+    if not give_path(edit network, live, wanted, monitor) { dark.push(monitor) }
+    proof stays_shut_out(before, network, live.shape, wanted)
   }
 
-  moved = put_back(edit network, kept).map(path => path.monitor.number(shape))
-  var target = live
-  set_paths(edit target, network)
-  cut_off_failed_egress(edit target, network)
-  Plan { target, moved, dark }
+  dark
 }
 
-// Routes a feed unless it has a path already, and returns whether it now has one.
-fn give_path(edit network: Network, live: Image, source: Int, monitor: Int) -> Bool {
+// Routes a monitor's feed, if it needs a path. Returns false if there's none.
+fn give_path(edit network: Network, live: Image, wanted: [Int?], monitor: Int) -> Bool {
+  proved require serves(network, live.shape, wanted) and 0 <= monitor < wanted.size
+  claim never panics
+  claim serves(network, live.shape, wanted) and extends(network, old network)
+  claim result == (wanted[monitor] is none or has_feed(network, live.shape, monitor))
+  claim result or is_shut_out(network, live.shape, wanted, monitor)
+  claim every number in 0..wanted.size {
+    if has_feed(network, live.shape, number) {
+      has_feed(old network, live.shape, number)
+        or (number == monitor and wanted[monitor] is not none)
+    }
+  }
+
+  source = wanted[monitor] else return true
   end = jack(live.shape, monitor)
+  proof full_card_shuts_out(network, live.shape, wanted, monitor, source)
   network.path_to(end) is not none or network.route(live, jack(live.shape, source), end)
 }
 
 // One cut's chain can free the path that an earlier one took from a live feed. This gives those
 // paths back, and returns the ones that are still taken.
 fn put_back(edit network: Network, kept: [Path]) -> List<Path> {
+  proved require kept.all_distinct(path => path.monitor)
+  proved require every path in kept {
+    network.can_use(path) and network.path_to(path.monitor)?.source == path.source
+  }
+
+  claim never panics
+  claim terminates
+  claim network.has_same_cards(old network)
+  claim every monitor: Jack {
+    network.path_to(monitor)?.source == (old network).path_to(monitor)?.source
+  }
+
+  claim every path in result { kept.has(path) and not network.is_free(path) }
+  claim every path in kept { result.has(path) == (network.path_to(path.monitor) != path) }
+  claim every shape: Shape {
+    if is_in_order(kept, shape) { is_in_order(result, shape) }
+  }
+
   var lost = kept.filter(path => network.path_to(path.monitor) != path)
   while lost.find_where(path => network.is_free(path)) is some(at) {
+    decreases lost.size
+    invariant network.has_same_cards(old network)
+    invariant every monitor: Jack {
+      network.path_to(monitor)?.source == (old network).path_to(monitor)?.source
+    }
+
+    invariant lost.all_distinct(path => path.monitor)
+    invariant every path in lost { kept.has(path) }
+    invariant every path in kept { lost.has(path) == (network.path_to(path.monitor) != path) }
+    invariant every shape: Shape {
+      if is_in_order(kept, shape) { is_in_order(lost, shape) }
+    }
+
     network.move_to(lost.remove(at))
   }
 
   lost
 }
 
+// Changes the live registers so that they make the network's paths, and no other pictures.
+fn registers_for(live: Image, network: Network) -> Image {
+  proved require every monitor: Jack {
+    if network.path_to(monitor) is some(path) {
+      monitor.is_in(live.shape)
+        and path.source.is_in(live.shape)
+        and path.via < live.shape.middle_cards
+    }
+  }
+
+  claim never panics
+  claim result.shape == live.shape and spares_failed_cards(live, result, network)
+  claim shows(result, network)
+  claim every register: Register {
+    if leads_astray(network, live.shape, register) { result.at(register) == off }
+  }
+
+  claim every monitor: Jack {
+    if monitor.is_in(live.shape) { is_set(result, network, monitor) }
+  }
+
+  var target = live
+  set_paths(edit target, network)
+  spec before = target
+  cut_off_failed_egress(edit target, network)
+  prove every monitor: Jack {
+    if monitor.is_in(live.shape) { is_set(target, network, monitor) }
+  } by {
+    survives_cut_off(before, target, network, monitor)
+  }
+
+  prove every number in 0..target.shape.ports() {
+    target.path_to(number) == network.path_to(jack(target.shape, number))
+  } by {
+    routing.feed_is_linked(network, jack(target.shape, number))
+  }
+
+  target
+}
+
 // A monitor with no feed is turned off, but the rest of its old path is left as it is. Nothing is
 // watching it, so clearing it would waste two writes, and a later cut may be able to use it.
 fn set_paths(edit target: Image, network: Network) {
+  claim never panics
+  claim target.shape == old target.shape and spares_failed_cards(old target, target, network)
+  claim every monitor: Jack {
+    if monitor.is_in(target.shape) { is_set(target, network, monitor) }
+  }
+
   for slot in 0..target.shape.edge_cards {
-    for pin in 0..target.shape.ports_per_card {
-      monitor = Jack { slot: Pin(slot), pin: Pin(pin) }
-      if network.path_to(monitor) is some(path) {
-        target.connect(path)
-      } else {
-        target.at(monitor.register()) = off
-      }
+    invariant target.shape == old target.shape and spares_failed_cards(old target, target, network)
+    invariant every monitor: Jack {
+      if monitor.is_in(target.shape) and monitor.slot < slot { is_set(target, network, monitor) }
     }
+
+    for pin in 0..target.shape.ports_per_card {
+      invariant target.shape == old target.shape
+        and spares_failed_cards(old target, target, network)
+      invariant every monitor: Jack {
+        if monitor.is_in(target.shape)
+            and (monitor.slot < slot or (monitor.slot == slot and monitor.pin < pin)) {
+          is_set(target, network, monitor)
+        }
+      }
+
+      set_path(edit target, network, Jack { slot: Pin(slot), pin: Pin(pin) })
+    }
+  }
+}
+
+fn set_path(edit target: Image, network: Network, monitor: Jack) {
+  claim never panics
+  claim target.shape == old target.shape and spares_failed_cards(old target, target, network)
+  claim every other: Jack {
+    if other == monitor or is_set(old target, network, other) { is_set(target, network, other) }
+  } by {
+    routing.feed_is_linked(network, other)
+  }
+
+  proof routing.feed_is_linked(network, monitor)
+  if network.path_to(monitor) is some(path) {
+    target.connect(path)
+  } else {
+    target.at(monitor.register()) = off
   }
 }
 
@@ -125,8 +438,31 @@ fn set_paths(edit target: Image, network: Network) {
 // Its monitors would show whatever its links next carried, so those are turned off. A middle card
 // that's out of service can't be told to do that, so the links into it are turned off instead.
 fn cut_off_failed_egress(edit target: Image, network: Network) {
+  claim never panics
+  claim target.shape == old target.shape
+  claim every register: Register {
+    target.at(register)
+      == if leads_astray(network, target.shape, register) { off } else { (old target).at(register) }
+  }
+
   var has_failed_egress = false
   for slot in 0..target.shape.edge_cards {
+    invariant target.shape == old target.shape
+    invariant has_failed_egress == any done: Pin {
+      done < slot and not network.is_working(Card { stage: :egress, slot: done })
+    }
+
+    invariant every register: Register {
+      target.at(register)
+        == if register.card.stage == :middle
+            and register.output < slot
+            and leads_astray(network, target.shape, register) {
+              off
+            } else {
+              (old target).at(register)
+            }
+    }
+
     if network.is_working(Card { stage: :egress, slot: Pin(slot) }) { continue }
     target.turn_off(:middle, Pin(slot))
     has_failed_egress = true
@@ -134,6 +470,17 @@ fn cut_off_failed_egress(edit target: Image, network: Network) {
 
   if not has_failed_egress { return }
   for slot in 0..target.shape.middle_cards {
+    invariant target.shape == old target.shape
+    invariant every register: Register {
+      target.at(register)
+        == if (register.card.stage == :middle or register.output < slot)
+            and leads_astray(network, target.shape, register) {
+              off
+            } else {
+              (old target).at(register)
+            }
+    }
+
     if network.is_working(Card { stage: :middle, slot: Pin(slot) }) { continue }
     target.turn_off(:ingress, Pin(slot))
   }

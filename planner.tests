@@ -1,4 +1,3 @@
-import ./chassis { Shape }
 import ./requests
 
 const small = Shape { edge_cards: 3, ports_per_card: 2, middle_cards: 2 }
@@ -52,16 +51,4 @@ test "a feed that's moved to make room is reported, and costs three writes" {
   var rig = Rig {}
   _ = rig.make([(0, 0), (4, 2), (2, 3)])
   expect rig.make([(3, 1)]) == 6 and rig.moved == [0]
-}
-
-test "the check refuses a broken feed, a wrong source and a cut that wasn't made" {
-  var rig = Rig {}
-  blank = rig.live
-  _ = rig.make([(4, 1)])
-  expect check_faithful(blank, rig.live, rig.picture(), [Cut { monitor: 4, source: 1 }])
-  expect check_faithful(blank, blank, rig.picture(), [])  // The feed was dark, and stays so.
-
-  expect not check_faithful(rig.live, blank, rig.picture(), [])
-  expect not check_faithful(blank, rig.live, [none, none, none, none, 2, none], [])
-  expect not check_faithful(blank, blank, rig.picture(), [Cut { monitor: 4, source: 1 }])
 }

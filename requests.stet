@@ -11,6 +11,19 @@ pub spec fn is_one_to_one(sources: [Int?]) -> Bool {
   }
 }
 
+// The switch has each of these sources, and none is on two monitors.
+pub spec fn is_valid(sources: [Int?]) -> Bool {
+  is_one_to_one(sources) and every entry in sources {
+    if entry is some(source) { 0 <= source < sources.size }
+  }
+}
+
+pub spec fn includes(wanted: [Int?], cuts: [Cut]) -> Bool {
+  every cut in cuts {
+    0 <= cut.monitor < wanted.size and wanted[cut.monitor] == cut.source
+  }
+}
+
 pub spec fn mentions(cuts: [Cut], monitor: Int) -> Bool {
   any cut in cuts { cut.monitor == monitor }
 }

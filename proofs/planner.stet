@@ -1,0 +1,653 @@
+// How a network stands for what's wanted, and why a feed that it refuses has no path at all.
+
+part of planner
+
+// The path of a monitor's feed, if that's live and still wanted.
+spec fn kept_path(live: Image, wanted: [Int?], monitor: Jack) -> Path? {
+  if not monitor.is_in(live.shape) { return none }
+  number = monitor.number(live.shape)
+  if not 0 <= number < live.shape.ports() { return none }
+  if wanted.get(number) == some(live.source_on(number)) { live.path_to(number) } else { none }
+}
+
+// Every live picture is on the network's working cards.
+spec fn is_live_on(live: Image, network: Network) -> Bool {
+  every number in 0..live.shape.ports() {
+    if live.path_to(number) is some(path) { network.can_use(path) }
+  }
+}
+
+spec fn is_in_order(paths: [Path], shape: Shape) -> Bool {
+  every b in 0..paths.size {
+    every a in 0..b {
+      paths[a].monitor.number(shape) < paths[b].monitor.number(shape)
+    }
+  }
+}
+
+// Two live feeds that shared a link would have the same source, which can't be wanted twice.
+proof fn live_path_is_free(network: Network, live: Image, wanted: [Int?], number: Int, path: Path) {
+  require wanted.size == live.shape.ports(), requests.is_valid(wanted), 0 <= number < wanted.size
+  require live.path_to(number) == path, live.source_on(number) == wanted[number]
+  require network.path_to(path.monitor) is none
+  require every monitor: Jack {
+    network.path_to(monitor) is none or network.path_to(monitor) == kept_path(live, wanted, monitor)
+  }
+
+  claim network.is_free(path)
+
+  prove every is_ingress: Bool {
+    network.on_link(is_ingress, path.edge(is_ingress), path.via) is none
+  } by {
+    routing.link_has_feed(network, is_ingress, path.edge(is_ingress), path.via)
+    if network.on_link(is_ingress, path.edge(is_ingress), path.via) is some(rival) {
+      prove kept_path(live, wanted, rival.monitor) == rival
+      image.same_link_same_source(live, number, rival.monitor.number(live.shape), is_ingress)
+    }
+  }
+}
+
+spec fn has_cards(network: Network, working: [Card]) -> Bool {
+  every card: Card { network.is_working(card) == working.has(card) }
+}
+
+spec fn has_feed(network: Network, shape: Shape, number: Int) -> Bool {
+  0 <= number < shape.ports() and network.path_to(jack(shape, number)) is not none
+}
+
+// Each of the network's feeds is wanted.
+spec fn serves(network: Network, shape: Shape, wanted: [Int?]) -> Bool {
+  wanted.size == shape.ports()
+    and requests.is_valid(wanted)
+    and has_only_wanted(network, shape, wanted)
+}
+
+spec fn has_only_wanted(network: Network, shape: Shape, wanted: [Int?]) -> Bool {
+  opaque
+  every monitor: Jack {
+    if network.path_to(monitor) is some(path) {
+      monitor.is_in(shape)
+        and path.source.is_in(shape)
+        and wanted.get(monitor.number(shape)) == some(some(path.source.number(shape)))
+    }
+  }
+}
+
+// Every monitor that had a feed still has one.
+spec fn extends(network: Network, before: Network) -> Bool {
+  network.has_same_cards(before) and every monitor: Jack {
+    before.path_to(monitor) is none or network.path_to(monitor) is not none
+  }
+}
+
+// `other` shows what's wanted on a monitor, through the network's working cards.
+spec fn delivers(other: Image, network: Network, wanted: [Int?], number: Int) -> Bool {
+  0 <= number < other.shape.ports()
+    and other.path_to(number) is some(path)
+    and wanted.get(number) == some(other.source_on(number))
+    and network.can_use(path)
+}
+
+spec fn delivers_all(other: Image, network: Network, wanted: [Int?]) -> Bool {
+  every number in 0..other.shape.ports() {
+    if has_feed(network, other.shape, number) { delivers(other, network, wanted, number) }
+  }
+}
+
+// No registers could deliver this monitor's feed as well as all of the network's.
+spec fn is_shut_out(network: Network, shape: Shape, wanted: [Int?], number: Int) -> Bool {
+  opaque
+  every other: Image {
+    not (other.shape == shape
+      and delivers_all(other, network, wanted)
+      and delivers(other, network, wanted, number))
+  }
+}
+
+proof fn stays_shut_out(before: Network, network: Network, shape: Shape, wanted: [Int?]) {
+  require extends(network, before)
+  claim every number: Int {
+    if is_shut_out(before, shape, wanted, number) { is_shut_out(network, shape, wanted, number) }
+  }
+
+  prove every other: Image {
+    if delivers_all(other, network, wanted) { delivers_all(other, before, wanted) }
+  }
+}
+
+proof fn shut_out_is_unroutable(
+  network: Network,
+  live: Image,
+  working: [Card],
+  wanted: [Int?],
+  cuts: [Cut],
+  monitor: Int,
+) {
+  require wanted.size == live.shape.ports(), has_cards(network, working)
+  require is_shut_out(network, live.shape, wanted, monitor), is_needed(live, wanted, cuts, monitor)
+  require every number in 0..wanted.size {
+    if has_feed(network, live.shape, number) { is_needed(live, wanted, cuts, number) }
+  }
+
+  claim not is_routable(live, working, wanted, cuts)
+}
+
+proof fn full_card_shuts_out(
+  network: Network,
+  shape: Shape,
+  wanted: [Int?],
+  number: Int,
+  source: Int,
+) {
+  require serves(network, shape, wanted),
+    0 <= number < wanted.size,
+    wanted[number] == source,
+    0 <= source < wanted.size
+  claim has_feed(network, shape, number)
+    or (network.has_room(true, jack(shape, source).slot)
+      and network.has_room(false, jack(shape, number).slot))
+    or is_shut_out(network, shape, wanted, number)
+
+  prove every other: Image {
+    if other.shape == shape
+        and delivers_all(other, network, wanted)
+        and delivers(other, network, wanted, number)
+        and not has_feed(network, shape, number) {
+      network.has_room(true, jack(shape, source).slot)
+        and network.has_room(false, jack(shape, number).slot)
+    }
+  } by {
+    if other.path_to(number) is some(path) {
+      image.jack_has_number(shape, path.source)
+      one_more_needs_room(network, other, wanted, number, path, true)
+      one_more_needs_room(network, other, wanted, number, path, false)
+    }
+  }
+}
+
+// The monitor whose feed is on a link in the network, or -1 if the link is free.
+spec fn holder(network: Network, shape: Shape, is_ingress: Bool, slot: Pin, via: Int) -> Int {
+  if not 0 <= via < 64 { return -1 }
+  feed = network.on_link(is_ingress, slot, Pin(via)) else return -1
+  feed.monitor.number(shape)
+}
+
+spec fn middle_of(other: Image, number: Int) -> Int {
+  if not 0 <= number < other.shape.ports() { return -1 }
+  path = other.path_to(number) else return -1
+  path.via
+}
+
+// Say that an edge card has a feed on every working link. `other` gives each of those feeds a
+// different one of the same links, which leaves none for one more.
+proof fn one_more_needs_room(
+  network: Network,
+  other: Image,
+  wanted: [Int?],
+  number: Int,
+  path: Path,
+  is_ingress: Bool,
+) {
+  require serves(network, other.shape, wanted), delivers_all(other, network, wanted)
+  require delivers(other, network, wanted, number), other.path_to(number) == path
+  require not has_feed(network, other.shape, number)
+  claim network.has_room(is_ingress, path.edge(is_ingress))
+
+  (shape, slot) = (other.shape, path.edge(is_ingress))
+  if not network.has_room(is_ingress, slot) {
+    middles = range_list(0, 64).filter(via => is_middle(network, via))
+    prove every via: Int { middles.has(via) == is_middle(network, via) }
+    prove middles.all_distinct(via => via)
+    prove every via in middles {
+      crosses(
+        other,
+        network,
+        wanted,
+        holder(network, shape, is_ingress, slot, via),
+        is_ingress,
+        slot,
+      ) and holder(network, shape, is_ingress, slot, via) != number
+    } by {
+      holder_crosses(network, other, wanted, is_ingress, slot, Pin(via))
+    }
+
+    prove every a in middles {
+      every b in middles {
+        a == b
+          or middle_of(other, holder(network, shape, is_ingress, slot, a))
+            != middle_of(other, holder(network, shape, is_ingress, slot, b))
+      }
+    } by {
+      holder_crosses(network, other, wanted, is_ingress, slot, Pin(a))
+      holder_crosses(network, other, wanted, is_ingress, slot, Pin(b))
+      feeds_part(
+        other,
+        network,
+        wanted,
+        holder(network, shape, is_ingress, slot, a),
+        holder(network, shape, is_ingress, slot, b),
+        is_ingress,
+        slot,
+      )
+    }
+
+    prove every via in middles {
+      middle_of(other, holder(network, shape, is_ingress, slot, via)) != path.via
+    } by {
+      feeds_part(
+        other,
+        network,
+        wanted,
+        holder(network, shape, is_ingress, slot, via),
+        number,
+        is_ingress,
+        slot,
+      )
+    }
+
+    pigeonhole(
+      middles,
+      via => middle_of(other, holder(network, shape, is_ingress, slot, via)),
+      middles,
+    )
+    prove middles.has(Int(path.via))
+  }
+}
+
+spec fn is_middle(network: Network, via: Int) -> Bool {
+  0 <= via < 64 and network.is_working(Card { stage: :middle, slot: Pin(via) })
+}
+
+// `other` delivers a monitor's feed through this edge card.
+spec fn crosses(
+  other: Image,
+  network: Network,
+  wanted: [Int?],
+  number: Int,
+  is_ingress: Bool,
+  slot: Pin,
+) -> Bool {
+  delivers(other, network, wanted, number)
+    and other.path_to(number) is some(path)
+    and path.edge(is_ingress) == slot
+}
+
+proof fn holder_crosses(
+  network: Network,
+  other: Image,
+  wanted: [Int?],
+  is_ingress: Bool,
+  slot: Pin,
+  via: Pin,
+) {
+  require serves(network, other.shape, wanted), delivers_all(other, network, wanted)
+  require network.on_link(is_ingress, slot, via) is not none
+
+  spec number = holder(network, other.shape, is_ingress, slot, via)
+  claim crosses(other, network, wanted, number, is_ingress, slot)
+  claim network.path_to(jack(other.shape, number))?.via == via
+
+  routing.link_has_feed(network, is_ingress, slot, via)
+  if network.on_link(is_ingress, slot, via) is some(feed) {
+    image.jack_has_number(other.shape, feed.monitor)
+    image.jack_has_number(other.shape, feed.source)
+    if other.path_to(number) is some(path) { image.jack_has_number(other.shape, path.source) }
+  }
+}
+
+// Two feeds that cross one edge card take different middle cards.
+proof fn feeds_part(
+  other: Image,
+  network: Network,
+  wanted: [Int?],
+  a: Int,
+  b: Int,
+  is_ingress: Bool,
+  slot: Pin,
+) {
+  require requests.is_one_to_one(wanted)
+  require crosses(other, network, wanted, a, is_ingress, slot),
+    crosses(other, network, wanted, b, is_ingress, slot)
+  claim a == b or middle_of(other, a) != middle_of(other, b)
+
+  image.same_link_same_source(other, a, b, is_ingress)
+}
+
+// The registers make the monitor's path in the network, or make it black if it has none.
+spec fn is_set(target: Image, network: Network, monitor: Jack) -> Bool {
+  if network.path_to(monitor) is some(path) {
+    target.has_path(path)
+  } else {
+    target.at(monitor.register()) == off
+  }
+}
+
+// No output of a card that's out of service has been turned on.
+spec fn spares_failed_cards(before: Image, target: Image, network: Network) -> Bool {
+  every register: Register {
+    network.is_working(register.card)
+      or target.at(register) == off
+      or target.at(register) == before.at(register)
+  }
+}
+
+// The output is linked to a failed card, from which a picture could reach a failed egress card.
+spec fn leads_astray(network: Network, shape: Shape, register: Register) -> Bool {
+  shape.has(register.card)
+    and register.output < shape.outputs(register.card.stage)
+    and match register.card.stage {
+      :ingress => not network.is_working(Card { stage: :middle, slot: register.output })
+        and has_failed_egress_card(network, shape)
+      :middle => not network.is_working(Card { stage: :egress, slot: register.output })
+      :egress => false
+    }
+}
+
+spec fn has_failed_egress_card(network: Network, shape: Shape) -> Bool {
+  any slot: Pin {
+    slot < shape.edge_cards and not network.is_working(Card { stage: :egress, slot })
+  }
+}
+
+spec fn shows(target: Image, network: Network) -> Bool {
+  every number in 0..target.shape.ports() {
+    target.path_to(number) == network.path_to(jack(target.shape, number))
+  }
+}
+
+proof fn survives_cut_off(before: Image, target: Image, network: Network, monitor: Jack) {
+  require every register: Register {
+    target.at(register)
+      == if leads_astray(network, before.shape, register) { off } else { before.at(register) }
+  }
+
+  claim if is_set(before, network, monitor) { is_set(target, network, monitor) }
+
+  routing.feed_is_linked(network, monitor)
+  prove not leads_astray(network, before.shape, monitor.register())
+  prove target.at(monitor.register()) == before.at(monitor.register())
+  if network.path_to(monitor) is some(path) {
+    [first, second, _] = path.settings()
+    prove not leads_astray(network, before.shape, first.0)
+      and not leads_astray(network, before.shape, second.0)
+    prove target.at(first.0) == before.at(first.0) and target.at(second.0) == before.at(second.0)
+  }
+}
+
+proof fn live_is_on_working_cards(live: Image, network: Network, working: [Card]) {
+  require live.uses_only(working), has_cards(network, working)
+  claim is_live_on(live, network)
+
+  prove every number in 0..live.shape.ports() {
+    if live.path_to(number) is some(path) { network.can_use(path) }
+  } by {
+    image.picture_has_path(live, number)
+  }
+}
+
+proof fn kept_feeds_are_needed(network: Network, live: Image, wanted: [Int?], cuts: [Cut]) {
+  require wanted.size == live.shape.ports(), requests.is_valid(wanted)
+  require every monitor: Jack { network.path_to(monitor) == kept_path(live, wanted, monitor) }
+  claim serves(network, live.shape, wanted)
+  claim every number in 0..wanted.size {
+    if has_feed(network, live.shape, number) { is_needed(live, wanted, cuts, number) }
+  }
+}
+
+// Each feed that's live and still wanted is in the network, though it may have moved.
+spec fn has_kept_feeds(network: Network, live: Image, wanted: [Int?]) -> Bool {
+  every monitor: Jack {
+    if kept_path(live, wanted, monitor) is some(path) {
+      network.can_use(path) and network.path_to(monitor)?.source == path.source
+    }
+  }
+}
+
+proof fn kept_feeds_remain(start: Network, network: Network, live: Image, wanted: [Int?]) {
+  require every monitor: Jack { start.path_to(monitor) == kept_path(live, wanted, monitor) }
+  require serves(start, live.shape, wanted),
+    serves(network, live.shape, wanted),
+    extends(network, start)
+  claim has_kept_feeds(network, live, wanted)
+
+  prove every monitor: Jack {
+    if start.path_to(monitor) is some(path) {
+      network.can_use(path) and network.path_to(monitor)?.source == path.source
+    }
+  } by {
+    routing.feed_is_linked(start, monitor)
+    if start.path_to(monitor) is some(was) and network.path_to(monitor) is some(now) {
+      image.jack_has_number(live.shape, was.source)
+      image.jack_has_number(live.shape, now.source)
+    }
+  }
+}
+
+proof fn same_feeds_serve(before: Network, network: Network, shape: Shape, wanted: [Int?]) {
+  require serves(before, shape, wanted), network.has_same_cards(before)
+  require every monitor: Jack {
+    network.path_to(monitor)?.source == before.path_to(monitor)?.source
+  }
+
+  claim serves(network, shape, wanted) and extends(network, before)
+  claim every number: Int {
+    has_feed(network, shape, number) == has_feed(before, shape, number)
+  }
+}
+
+proof fn paths_fit(network: Network, shape: Shape, working: [Card], wanted: [Int?]) {
+  require serves(network, shape, wanted),
+    has_cards(network, working),
+    every card in working { shape.has(card) }
+  claim every monitor: Jack {
+    if network.path_to(monitor) is some(path) {
+      monitor.is_in(shape) and path.source.is_in(shape) and path.via < shape.middle_cards
+    }
+  } by {
+    routing.feed_is_linked(network, monitor)
+  }
+}
+
+proof fn shows_what_is_wanted(network: Network, target: Image, wanted: [Int?]) {
+  require serves(network, target.shape, wanted), shows(target, network)
+  claim every number in 0..wanted.size {
+    target.source_on(number)
+      == if has_feed(network, target.shape, number) { wanted[number] } else { none }
+  }
+}
+
+proof fn target_is_faithful(
+  network: Network,
+  live: Image,
+  target: Image,
+  wanted: [Int?],
+  cuts: [Cut],
+) {
+  require target.shape == live.shape, serves(network, live.shape, wanted), shows(target, network)
+  require requests.includes(wanted, cuts), has_kept_feeds(network, live, wanted)
+  require every cut in cuts {
+    cut.source is none or has_feed(network, live.shape, cut.monitor)
+  }
+
+  claim is_faithful(live, target, wanted, cuts)
+
+  shows_what_is_wanted(network, target, wanted)
+  prove every number in 0..wanted.size {
+    if live.source_on(number) == wanted[number] {
+      kept_path(live, wanted, jack(live.shape, number)) == live.path_to(number)
+    }
+  }
+}
+
+proof fn target_is_sealed(network: Network, live: Image, target: Image, working: [Card]) {
+  require target.shape == live.shape, has_cards(network, working), live.uses_only(working)
+  require spares_failed_cards(live, target, network), shows(target, network)
+  require every register: Register {
+    if leads_astray(network, live.shape, register) { target.at(register) == off }
+  }
+
+  require every monitor: Jack {
+    if monitor.is_in(live.shape) { is_set(target, network, monitor) }
+  }
+
+  claim target.uses_only(working) and is_sealed(target, working)
+
+  prove every actual: Image {
+    every number in 0..target.shape.ports() {
+      if actual.matches(target, working) {
+        actual.path_to(number) == target.path_to(number)
+          or (target.path_to(number) is none and actual.bypasses(working, number))
+      }
+    }
+  } by {
+    monitor = jack(target.shape, number)
+    routing.feed_is_linked(network, monitor)
+    image.picture_has_path(actual, number)
+    image.picture_has_path(target, number)
+    prove is_set(target, network, monitor)
+    if network.path_to(monitor) is some(path) {
+      prove actual.has_path(path)
+    } else if actual.path_to(number) is some(path) {
+      [first, second, third] = path.settings()
+      prove not working.has(third.0.card)
+      prove leads_astray(network, live.shape, second.0)
+      prove not working.has(second.0.card)
+      prove leads_astray(network, live.shape, first.0)
+      prove not working.has(first.0.card)
+    }
+  }
+}
+
+proof fn target_never_doubles(network: Network, target: Image, working: [Card], wanted: [Int?]) {
+  require serves(network, target.shape, wanted),
+    shows(target, network),
+    has_cards(network, working),
+    is_sealed(target, working)
+  claim never_doubles(target, working)
+
+  shows_what_is_wanted(network, target, wanted)
+  prove every actual: Image {
+    every a in 0..target.shape.ports() {
+      every b in 0..target.shape.ports() {
+        if actual.matches(target, working) and actual.source_on(a) == actual.source_on(b) {
+          a == b or actual.source_on(a) is none or actual.bypasses(working, a)
+        }
+      }
+    }
+  } by {
+    if actual.path_to(a) is some(one)
+        and actual.path_to(b) is some(other)
+        and not actual.bypasses(working, a) {
+      image.jack_has_number(target.shape, one.source)
+      image.jack_has_number(target.shape, other.source)
+      routing.feed_is_linked(network, jack(target.shape, a))
+      prove target.path_to(a) == one and one.source == other.source
+      prove not actual.bypasses(working, b)
+      prove target.path_to(b) == other
+      prove wanted[a] == wanted[b] and wanted[a] is not none
+    }
+  }
+}
+
+proof fn dark_is_listed(
+  network: Network,
+  target: Image,
+  working: [Card],
+  wanted: [Int?],
+  dark: [Int],
+) {
+  require serves(network, target.shape, wanted),
+    shows(target, network),
+    has_cards(network, working),
+    is_ascending(dark)
+  require every number in dark {
+    0 <= number < wanted.size and is_shut_out(network, target.shape, wanted, number)
+  }
+
+  require every number in 0..wanted.size {
+    dark.has(number) == (wanted[number] is not none and not has_feed(network, target.shape, number))
+  }
+
+  claim lists_dark(dark, target, working, wanted)
+
+  shows_what_is_wanted(network, target, wanted)
+  prove every monitor in dark {
+    not is_routable(target, working, wanted, [Cut { monitor, source: wanted[monitor] }])
+  } by {
+    shut_out_is_unroutable(
+      network,
+      target,
+      working,
+      wanted,
+      [Cut { monitor, source: wanted[monitor] }],
+      monitor,
+    )
+  }
+}
+
+proof fn moved_is_listed(
+  network: Network,
+  live: Image,
+  target: Image,
+  wanted: [Int?],
+  kept: [Path],
+  lost: [Path],
+  moved: [Int],
+) {
+  require target.shape == live.shape, serves(network, live.shape, wanted), shows(target, network)
+  require every path in kept { kept_path(live, wanted, path.monitor) == path }
+  require every monitor: Jack {
+    if kept_path(live, wanted, monitor) is some(path) { kept.has(path) }
+  }
+
+  require every path in lost { kept.has(path) and not network.is_free(path) }
+  require every path in kept { lost.has(path) == (network.path_to(path.monitor) != path) }
+  require is_in_order(lost, live.shape), moved.size == lost.size
+  require every at in 0..lost.size { moved[at] == lost[at].monitor.number(live.shape) }
+  claim lists_moved(moved, live, target, wanted)
+
+  shows_what_is_wanted(network, target, wanted)
+  prove is_ascending(moved)
+  prove every at in 0..lost.size {
+    0 <= moved[at] < wanted.size
+      and live.path_to(moved[at]) == lost[at]
+      and live.source_on(moved[at]) == wanted[moved[at]]
+      and target.path_to(moved[at]) != lost[at]
+      and target.has_rival(lost[at])
+  } by {
+    prove kept.has(lost[at])
+    prove kept_path(live, wanted, lost[at].monitor) == lost[at]
+    image.jack_has_number(live.shape, lost[at].monitor)
+    busy_link_has_rival(network, target, wanted, lost[at], true)
+    busy_link_has_rival(network, target, wanted, lost[at], false)
+  }
+
+  prove every number in 0..wanted.size {
+    if live.source_on(number) == wanted[number] and target.path_to(number) != live.path_to(number) {
+      moved.has(number)
+    }
+  } by {
+    prove kept_path(live, wanted, jack(live.shape, number)) == live.path_to(number)
+    if live.path_to(number) is some(path) {
+      prove lost.has(path) and path.monitor.number(live.shape) == number
+    }
+  }
+}
+
+proof fn busy_link_has_rival(
+  network: Network,
+  target: Image,
+  wanted: [Int?],
+  path: Path,
+  is_ingress: Bool,
+) {
+  require serves(network, target.shape, wanted), shows(target, network)
+  claim network.on_link(is_ingress, path.edge(is_ingress), path.via) is none
+    or target.has_rival(path)
+
+  routing.link_has_feed(network, is_ingress, path.edge(is_ingress), path.via)
+  if network.on_link(is_ingress, path.edge(is_ingress), path.via) is some(rival) {
+    image.jack_has_number(target.shape, rival.monitor)
+    prove target.path_to(rival.monitor.number(target.shape)) == rival
+  }
+}
