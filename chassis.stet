@@ -52,9 +52,20 @@ pub fn Shape.outputs(self, stage: Stage) -> Count {
 pub fn Shape.has(self, card: Card) -> Bool { card.slot < @slots(card.stage) }
 
 pub fn Shape.cards(self) -> List<Card> {
+  claim every card: Card { result.has(card) == @has(card) }
+
   var cards = List<Card>()
-  for stage in Stage.all {
-    for slot in 0..@slots(stage) { cards.push(Card { stage, slot: Pin(slot) }) }
+  for done, stage in Stage.all {
+    invariant every card: Card { cards.has(card) == (@has(card) and Int(card.stage) < done) }
+
+    for slot in 0..@slots(stage) {
+      invariant every card: Card {
+        cards.has(card)
+          == (@has(card) and (Int(card.stage) < done or (card.stage == stage and card.slot < slot)))
+      }
+
+      cards.push(Card { stage, slot: Pin(slot) })
+    }
   }
 
   cards

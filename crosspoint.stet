@@ -29,7 +29,7 @@ pub data Report {
 // A chassis has one driver. A copy would go on from registers that are no longer live.
 pub unique type Driver { roster: Roster, tries: Tries, live: Image, wanted: List<Int?> }
   where wanted.size == live.shape.ports()
-  claim requests.is_one_to_one(@wanted)
+  claim requests.is_valid(@wanted) and @roster.fits(@live)
 
 // Takes over a chassis. It only reads, and keeps the feeds that it finds, so a program can restart
 // while the switch is on air. It fails if it can't read a card that has power, since there may be
@@ -81,6 +81,26 @@ pub fn Driver.commit(edit self, cuts: [Cut]) -> Report fails Problem uses chassi
     }
   }
 
+  claim if succeeds { @is_settled(result) }
+  claim if succeeds or fails :no_path(_) { @roster.is_justified() }
+
+  // A batch is only refused for want of a path if no setting of the registers could make it.
+  claim if fails :no_path(_) {
+    if requests.after_cuts(@wanted, cuts) returns next {
+      not planner.is_routable(@live, @roster.working(), next, cuts)
+    }
+  }
+
+  // Of the sound feeds that nobody asked to change, the report lists those that changed middle
+  // card.
+  claim if succeeds {
+    every monitor in 0..@wanted.size {
+      if not requests.mentions(cuts, monitor) and (old self).has_sound_feed(monitor) {
+        result.moved.has(monitor) == (@middle_for(monitor) != (old self).middle_for(monitor))
+      }
+    }
+  }
+
   // It only gives up on cards that keep failing once it has made as many plans as it may.
   claim Driver.try_commit.calls.size <= old @tries
   claim if fails :card_failed(_) { Driver.try_commit.calls.size == old @tries }
@@ -100,6 +120,13 @@ pub fn Driver.commit(edit self, cuts: [Cut]) -> Report fails Problem uses chassi
 
     _ = @roster.survey(edit @live, @tries)  // A card that can't be read just stays out of service.
     proof image.same_cards_same_picture(old @live, @live)
+    prove every monitor in 0..@wanted.size {
+      if (old self).has_sound_feed(monitor) {
+        @live.path_to(monitor) == (old @live).path_to(monitor)
+          and @live.source_on(monitor) == (old @live).source_on(monitor)
+      }
+    }
+
     tries_left -= 1
     return @try_commit(wanted, cuts, edit writes) catch :card_failed(card) {
       if tries_left <= 0 { fail :card_failed(card) }
@@ -116,11 +143,19 @@ spec fn Driver.has_sound_feed(self, monitor: Int) -> Bool {
     and every stage: Stage { @roster.is_steady(path.card(stage)) }
 }
 
+// Failed cards can't spoil the pictures, and the report has the feeds that can't have a path.
+spec fn Driver.is_settled(self, report: Report) -> Bool {
+  working = @roster.working()
+  planner.is_sealed(@live, working)
+    and planner.never_doubles(@live, working)
+    and planner.lists_dark(report.dark, @live, working, @wanted)
+}
+
 // Commits a batch with the cards that were working at the last survey.
 fn Driver.try_commit(edit self, wanted: [Int?], cuts: [Cut], edit writes: Int) -> Report
     fails Problem {
   require wanted.size == @wanted.size
-  proved require requests.is_one_to_one(wanted)
+  proved require requests.is_valid(wanted) and requests.includes(wanted, cuts)
 
   // A feed that's live, and is still wanted, shows the same source after the trigger.
   claim if succeeds {
@@ -131,7 +166,23 @@ fn Driver.try_commit(edit self, wanted: [Int?], cuts: [Cut], edit writes: Int) -
     identical(self, old self) and not Chassis.trigger returned some(_)
   }
 
-  claim @tries == old @tries
+  claim if succeeds {
+    @is_settled(result) and planner.lists_moved(result.moved, old @live, @live, wanted)
+  }
+
+  claim if succeeds {
+    every monitor in 0..wanted.size {
+      if (old self).source_on(monitor) == wanted[monitor] {
+        result.moved.has(monitor) == (@middle_for(monitor) != (old self).middle_for(monitor))
+      }
+    }
+  }
+
+  claim if fails :no_path(_) {
+    not planner.is_routable(@live, @roster.working(), wanted, cuts)
+  }
+
+  claim @tries == old @tries and @roster == old @roster
   claim if fails :card_failed(_) { Chassis.trigger never called }
 
   // The trigger only follows a load that passed verification, and what was loaded is what the
@@ -151,6 +202,7 @@ fn Driver.try_commit(edit self, wanted: [Int?], cuts: [Cut], edit writes: Int) -
 
   working = @roster.working()
   planner.Plan { target, moved, dark } = planner.plan(@live, working, wanted, cuts)
+  proof planner.moved_changes_middle(moved, @live, target, wanted, cuts)
   var frame: Int? = none
   if target != @live {
     loader.load(working, @live, target, @tries, edit writes) catch reason {
@@ -207,6 +259,12 @@ pub fn Driver.wanted_on(self, monitor: Int) -> Int? {
 // The slot of the middle card that carries a monitor's feed, if `source_on` finds one.
 pub fn Driver.middle_for(self, monitor: Int) -> Pin? {
   require 0 <= monitor < @shape().ports()
+  claim result
+    == if @source_on(monitor) is none {
+      none
+    } else {
+      @live.at(image.jack(@shape(), monitor).register())
+    }
 
   @live.path_to(monitor)?.via
 }

@@ -200,7 +200,7 @@ pub proof fn same_cards_same_picture(a: Image, b: Image) {
   claim every monitor in 0..a.shape.ports() {
     if a.path_to(monitor) is some(path)
         and (every stage: Stage { a.bank(path.card(stage)) == b.bank(path.card(stage)) }) {
-      b.source_on(monitor) == a.source_on(monitor)
+      b.path_to(monitor) == a.path_to(monitor) and b.source_on(monitor) == a.source_on(monitor)
     }
   }
 }

@@ -45,6 +45,7 @@ pub spec fn is_verified(cards: [Card], live: Image, target: Image) -> Bool {
 pub fn load(cards: [Card], live: Image, target: Image, tries: Tries, edit writes: Int)
     fails Problem {
   claim if succeeds { is_verified(cards, live, target) }
+  claim succeeds or fails :no_answer(_) or fails :not_verified(_)
 
   // Answers from before the last write don't count, so a whole pass that finds nothing follows it.
   claim if succeeds {
@@ -122,7 +123,13 @@ fn read_standby(register: Register, tries: Tries) -> u8 {
   fail Problem.no_answer(register.card)
 }
 
+pub spec fn missed_a_live_read(card: Card) -> Bool {
+  any Chassis.read_live(register) returned value { register.card == card and value is none }
+}
+
 pub fn read_live_bank(card: Card, outputs: Count, tries: Tries) -> Bank fails Problem {
+  claim if fails { missed_a_live_read(card) }
+
   var bank = blank_bank
   for output in 0..outputs {
     bank[output] = read_live(Register { card, output: Pin(output) }, tries)
@@ -133,7 +140,9 @@ pub fn read_live_bank(card: Card, outputs: Count, tries: Tries) -> Bank fails Pr
 
 fn read_live(register: Register, tries: Tries) -> u8 {
   claim Chassis.read_live.calls.size <= tries
-  claim if fails { Chassis.read_live.calls.size == tries }
+  claim if fails {
+    Chassis.read_live.calls.size == tries and missed_a_live_read(register.card)
+  }
 
   for _ in 0..tries {
     if Chassis.read_live(register) is some(value) { return value }

@@ -28,24 +28,38 @@ pub spec fn mentions(cuts: [Cut], monitor: Int) -> Bool {
   any cut in cuts { cut.monitor == monitor }
 }
 
+// `next` has the cuts, and is `wanted` on every other monitor.
+pub spec fn is_outcome(next: [Int?], wanted: [Int?], cuts: [Cut]) -> Bool {
+  next.size == wanted.size and includes(next, cuts) and every monitor in 0..wanted.size {
+    mentions(cuts, monitor) or next[monitor] == wanted[monitor]
+  }
+}
+
 // Returns the source that's wanted on each monitor once the cuts are made. They count as being made
 // at once, so their order doesn't matter, and two monitors can swap sources.
 pub fn after_cuts(wanted: [Int?], cuts: [Cut]) -> List<Int?> fails Problem {
-  claim if succeeds { result.size == wanted.size and is_one_to_one(result) }
-  claim if succeeds {
-    every cut in cuts {
-      0 <= cut.monitor < result.size and result[cut.monitor] == cut.source
-    }
-  }
+  proved require is_valid(wanted)
+  claim if succeeds { is_valid(result) and is_outcome(result, wanted, cuts) }
 
-  claim if succeeds {
-    every monitor in 0..wanted.size {
-      mentions(cuts, monitor) or result[monitor] == wanted[monitor]
-    }
+  // A batch is only refused if nothing valid could come of it.
+  claim if fails {
+    every other: List<Int?> { not (is_valid(other) and is_outcome(other, wanted, cuts)) }
   }
 
   var next = copy wanted
-  for cut in cuts {
+  for done, cut in cuts {
+    invariant next.size == wanted.size
+    invariant every entry in next {
+      if entry is some(source) { 0 <= source < wanted.size }
+    }
+
+    invariant every earlier in cuts[..done] { 0 <= earlier.monitor < wanted.size }
+    invariant every monitor in 0..wanted.size {
+      (any earlier in cuts[..done] {
+        earlier.monitor == monitor and earlier.source == next[monitor]
+      }) or (not mentions(cuts[..done], monitor) and next[monitor] == wanted[monitor])
+    }
+
     if not 0 <= cut.monitor < wanted.size { fail :no_such_monitor(cut.monitor) }
     if cut.source is some(source) and not 0 <= source < wanted.size { fail :no_such_source(source) }
     next[cut.monitor] = cut.source

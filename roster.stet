@@ -1,6 +1,6 @@
 // Keeps track of which cards are in service.
 
-import ./chassis { Card, Chassis, Shape }
+import ./chassis { Card, Chassis, Register, Shape, off }
 import ./image { Image, blank_bank }
 import ./loader { Tries }
 import ./problem { Problem }
@@ -17,10 +17,33 @@ pub type Roster { entries: List<Entry> }
 
 // No card is in service until the first survey.
 pub fn Roster.new(shape: Shape) -> Roster {
+  claim result.fits(Image.blank(shape))
+
   Roster { entries: shape.cards().map(card => Entry { card }) }
 }
 
+spec fn Roster.lists(self, card: Card) -> Bool {
+  any entry in @entries { entry.card == card }
+}
+
+pub spec fn Roster.is_working(self, card: Card) -> Bool {
+  any entry in @entries { entry.card == card and entry.boots is not none }
+}
+
+// The roster has just the switch's cards, and `live` traces nothing through one that's out of
+// service.
+pub spec fn Roster.fits(self, live: Image) -> Bool {
+  opaque
+  (every entry in @entries { live.shape.has(entry.card) })
+    and (every card: Card {
+      if live.shape.has(card) { @lists(card) }
+    })
+    and every register: Register { @is_working(register.card) or live.at(register) == off }
+}
+
 pub fn Roster.working(self) -> List<Card> {
+  claim every card: Card { result.has(card) == @is_working(card) }
+
   @entries.filter_map(entry => if entry.boots is none { none } else { entry.card })
 }
 
@@ -29,6 +52,10 @@ pub fn Roster.failed(self) -> List<Card> {
 }
 
 pub fn Roster.set_retired(edit self, card: Card, is_retired: Bool) {
+  claim every live: Image {
+    if (old self).fits(live) { @fits(live) }
+  }
+
   for edit entry in @entries {
     if entry.card == card { entry.is_retired = is_retired }
   }
@@ -53,11 +80,30 @@ pub spec fn Roster.agrees_on(self, other: Roster, card: Card) -> Bool {
   }
 }
 
+// No retired card is in service, and any other is, unless it was seen to have no power or a read of
+// it went unanswered.
+pub spec fn Roster.is_justified(self) -> Bool {
+  every entry in @entries {
+    if entry.is_retired {
+      entry.boots is none
+    } else {
+      entry.boots is not none or was_unreachable(entry.card)
+    }
+  }
+}
+
+spec fn was_unreachable(card: Card) -> Bool {
+  (any Chassis.status(asked) returned status { asked == card and status is none })
+    or loader.missed_a_live_read(card)
+}
+
 // Brings the roster and `live` up to date. A card that's out of service is blank in `live`, so no
 // feed is traced through it, and one that has come back or rebooted is read again. Returns a card
 // that stays out of service only because it couldn't be read, if there is one.
 pub fn Roster.survey(edit self, edit live: Image, tries: Tries) -> Card? {
-  claim live.shape == old live.shape
+  proved require @fits(live)
+  claim live.shape == old live.shape and @fits(live)
+  claim @is_justified()
   claim every card: Card {
     if (old self).is_steady(card) {
       live.bank(card) == (old live).bank(card) and @agrees_on(old self, card)
@@ -86,6 +132,7 @@ pub fn Roster.survey(edit self, edit live: Image, tries: Tries) -> Card? {
 
 // Fails if a card that's in service has died or rebooted since the survey.
 pub fn Roster.check_unchanged(self) fails Problem {
+  claim succeeds or fails :card_failed(_)
   claim if succeeds {
     every entry in @entries {
       entry.boots is none

@@ -651,3 +651,24 @@ proof fn busy_link_has_rival(
     prove target.path_to(rival.monitor.number(target.shape)) == rival
   }
 }
+
+// A feed that keeps its source has another path only if it has another middle card.
+pub proof fn moved_changes_middle(
+  moved: [Int],
+  live: Image,
+  target: Image,
+  wanted: [Int?],
+  cuts: [Cut],
+) {
+  require lists_moved(moved, live, target, wanted), is_faithful(live, target, wanted, cuts)
+  claim every monitor in 0..wanted.size {
+    if live.source_on(monitor) == wanted[monitor] {
+      moved.has(monitor) == (target.path_to(monitor)?.via != live.path_to(monitor)?.via)
+    }
+  } by {
+    if live.path_to(monitor) is some(was) and target.path_to(monitor) is some(now) {
+      image.jack_has_number(live.shape, was.source)
+      image.jack_has_number(live.shape, now.source)
+    }
+  }
+}
