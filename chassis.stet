@@ -56,8 +56,6 @@ pub fn Shape.cards(self) -> List<Card> {
 
   var cards = List<Card>()
   for done, stage in Stage.all {
-    invariant every card: Card { cards.has(card) == (@has(card) and Int(card.stage) < done) }
-
     for slot in 0..@slots(stage) {
       invariant every card: Card {
         cards.has(card)

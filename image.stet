@@ -173,8 +173,6 @@ pub proof fn only_one_jack(shape: Shape, number: Int) {
     if end.is_in(shape) {
       (end.number(shape) == number) == (end == jack(shape, number))
     }
-  } by {
-    jack_has_number(shape, end)
   }
 }
 

@@ -370,7 +370,6 @@ fn Network.price(self, live: Image, start: Chain, limit: Int) -> Int {
     invariant chain.path.via != chain.spare or @blocker(chain) is none
     invariant @only_led_here(chain, seen)
 
-    proof link_has_feed(self, chain.is_at_ingress, chain.slot(), chain.path.via)
     proof price_step(self, chain, blocker, seen)
     spec seen = seen.with_item_at(place(chain.is_at_ingress, chain.slot()), true)
     chain = chain.after(blocker)
@@ -401,7 +400,6 @@ fn Network.swap(edit self, start: Chain) {
   spec var seen = no_cards().with_item_at(place(not start.is_at_ingress, first), true)
   while @blocker(chain) is some(blocker) {
     decreases unseen(seen)
-    invariant @working == old @working
     invariant @can_start(chain) and @path_to(chain.path.monitor) is none
     invariant every monitor: Jack {
       (if monitor == chain.path.monitor { chain.path.source } else { @path_to(monitor)?.source })
@@ -421,8 +419,7 @@ fn Network.swap(edit self, start: Chain) {
     invariant seen.size == 128 and seen[place(not start.is_at_ingress, first)]
     invariant leaves(chain.path, seen) and not seen[place(chain.is_at_ingress, chain.slot())]
 
-    // Of the feeds on the two middle cards, only the first card's other one leaves the cards so
-    // far.
+    // Of the feeds on the two middle cards, only the first card's other one leaves those seen.
     invariant every monitor: Jack {
       if @path_to(monitor) is some(path)
           and (path.via == start.path.via or path.via == start.spare)
@@ -432,7 +429,6 @@ fn Network.swap(edit self, start: Chain) {
     }
 
     proof link_has_feed(self, chain.is_at_ingress, chain.slot(), chain.path.via)
-    prove not leaves(blocker, seen)
     prove every monitor: Jack {
       if @path_to(monitor) is some(path)
           and path.edge(chain.is_at_ingress) == chain.slot()

@@ -43,20 +43,22 @@ pub fn plan(live: Image, working: [Card], wanted: [Int?], cuts: [Cut]) -> Plan f
   proof live_is_on_working_cards(live, network, working)
   kept = keep_live_feeds(edit network, live, wanted)
   spec start = network
-  proof kept_feeds_are_needed(start, live, wanted, cuts)
 
-  route_cuts(edit network, live, wanted, cuts)
+  // Any plan has to keep these, so if a cut can't join them, no other plan could make it either.
+  proof kept_feeds_are_needed(start, live, wanted, cuts)
+  route_cuts(edit network, live, wanted, cuts, proof_only(working))
   dark = route_the_rest(edit network, live, wanted)
   spec routed = network
   proof kept_feeds_remain(start, routed, live, wanted)
 
   lost = put_back(edit network, kept)
-  proof same_feeds_serve(routed, network, live.shape, wanted)
   proof stays_shut_out(routed, network, live.shape, wanted)
   proof paths_fit(network, live.shape, working, wanted)
 
   target = registers_for(live, network)
   moved = lost.map(path => path.monitor.number(live.shape))
+
+  // The registers show just the network's feeds, and each claim follows from that.
   proof target_is_faithful(network, live, target, wanted, cuts)
   proof target_is_sealed(network, live, target, working)
   proof target_never_doubles(network, target, working, wanted)
@@ -186,7 +188,6 @@ fn keep_live_feeds(edit network: Network, live: Image, wanted: [Int?]) -> List<P
 
   var kept = List<Path>()
   for number, entry in wanted {
-    invariant network.has_same_cards(old network)
     invariant every monitor: Jack {
       network.path_to(monitor)
         == if monitor.number(live.shape) < number { kept_path(live, wanted, monitor) } else { none }
@@ -194,11 +195,7 @@ fn keep_live_feeds(edit network: Network, live: Image, wanted: [Int?]) -> List<P
 
     invariant kept.size <= number and is_in_order(kept, live.shape)
     invariant every path in kept { network.path_to(path.monitor) == path }
-    invariant every monitor: Jack {
-      if network.path_to(monitor) is some(path) { kept.has(path) }
-    }
 
-    proof image.only_one_jack(live.shape, number)
     if live.path_to(number) is some(path) and entry == path.source.number(live.shape) {
       proof live_path_is_free(network, live, wanted, number, path)
       network.add(path)
@@ -209,8 +206,16 @@ fn keep_live_feeds(edit network: Network, live: Image, wanted: [Int?]) -> List<P
   kept
 }
 
-fn route_cuts(edit network: Network, live: Image, wanted: [Int?], cuts: [Cut]) fails Problem {
+// Gives each cut a path, in order, or fails at the first that has none.
+fn route_cuts(
+  edit network: Network,
+  live: Image,
+  wanted: [Int?],
+  cuts: [Cut],
+  working: ProofOnly<[Card]>,
+) fails Problem {
   proved require serves(network, live.shape, wanted) and requests.includes(wanted, cuts)
+  proved require has_cards(network, working)
   proved require every number in 0..wanted.size {
     if has_feed(network, live.shape, number) { is_needed(live, wanted, cuts, number) }
   }
@@ -224,28 +229,12 @@ fn route_cuts(edit network: Network, live: Image, wanted: [Int?], cuts: [Cut]) f
   }
 
   claim if fails {
-    every working: List<Card> {
-      if has_cards(old network, working) { not is_routable(live, working, wanted, cuts) }
-    }
+    fails :no_path(_) and not is_routable(live, working, wanted, cuts)
   }
 
-  for done, Cut { monitor, .. } in cuts {
-    invariant serves(network, live.shape, wanted) and extends(network, old network)
-    invariant every cut in cuts[..done] {
-      cut.source is none or has_feed(network, live.shape, cut.monitor)
-    }
-
-    invariant every number in 0..wanted.size {
-      if has_feed(network, live.shape, number) { is_needed(live, wanted, cuts, number) }
-    }
-
+  for Cut { monitor, .. } in cuts {
     if not give_path(edit network, live, wanted, monitor) {
-      prove every working: List<Card> {
-        if has_cards(old network, working) { not is_routable(live, working, wanted, cuts) }
-      } by {
-        shut_out_is_unroutable(network, live, working, wanted, cuts, monitor)
-      }
-
+      proof shut_out_is_unroutable(network, live, working, wanted, cuts, monitor)
       fail :no_path(monitor)
     }
   }
@@ -271,10 +260,6 @@ fn route_the_rest(edit network: Network, live: Image, wanted: [Int?]) -> List<In
     invariant dark.size <= monitor and is_ascending(dark)
     invariant every number in dark {
       0 <= number < monitor and is_shut_out(network, live.shape, wanted, number)
-    }
-
-    invariant every number in 0..monitor {
-      dark.has(number) == (wanted[number] is not none and not has_feed(network, live.shape, number))
     }
 
     spec before = network
@@ -329,17 +314,12 @@ fn put_back(edit network: Network, kept: [Path]) -> List<Path> {
   var lost = kept.filter(path => network.path_to(path.monitor) != path)
   while lost.find_where(path => network.is_free(path)) is some(at) {
     decreases lost.size
-    invariant network.has_same_cards(old network)
     invariant every monitor: Jack {
       network.path_to(monitor)?.source == (old network).path_to(monitor)?.source
     }
 
     invariant lost.all_distinct(path => path.monitor)
     invariant every path in lost { kept.has(path) }
-    invariant every path in kept { lost.has(path) == (network.path_to(path.monitor) != path) }
-    invariant every shape: Shape {
-      if is_in_order(kept, shape) { is_in_order(lost, shape) }
-    }
 
     network.move_to(lost.remove(at))
   }
@@ -378,12 +358,6 @@ fn registers_for(live: Image, network: Network) -> Image {
     survives_cut_off(before, target, network, monitor)
   }
 
-  prove every number in 0..target.shape.ports() {
-    target.path_to(number) == network.path_to(jack(target.shape, number))
-  } by {
-    routing.feed_is_linked(network, jack(target.shape, number))
-  }
-
   target
 }
 
@@ -397,11 +371,6 @@ fn set_paths(edit target: Image, network: Network) {
   }
 
   for slot in 0..target.shape.edge_cards {
-    invariant target.shape == old target.shape and spares_failed_cards(old target, target, network)
-    invariant every monitor: Jack {
-      if monitor.is_in(target.shape) and monitor.slot < slot { is_set(target, network, monitor) }
-    }
-
     for pin in 0..target.shape.ports_per_card {
       invariant target.shape == old target.shape
         and spares_failed_cards(old target, target, network)
@@ -422,11 +391,8 @@ fn set_path(edit target: Image, network: Network, monitor: Jack) {
   claim target.shape == old target.shape and spares_failed_cards(old target, target, network)
   claim every other: Jack {
     if other == monitor or is_set(old target, network, other) { is_set(target, network, other) }
-  } by {
-    routing.feed_is_linked(network, other)
   }
 
-  proof routing.feed_is_linked(network, monitor)
   if network.path_to(monitor) is some(path) {
     target.connect(path)
   } else {
@@ -447,7 +413,6 @@ fn cut_off_failed_egress(edit target: Image, network: Network) {
 
   var has_failed_egress = false
   for slot in 0..target.shape.edge_cards {
-    invariant target.shape == old target.shape
     invariant has_failed_egress == any done: Pin {
       done < slot and not network.is_working(Card { stage: :egress, slot: done })
     }
@@ -470,7 +435,6 @@ fn cut_off_failed_egress(edit target: Image, network: Network) {
 
   if not has_failed_egress { return }
   for slot in 0..target.shape.middle_cards {
-    invariant target.shape == old target.shape
     invariant every register: Register {
       target.at(register)
         == if (register.card.stage == :middle or register.output < slot)

@@ -57,18 +57,4 @@ proof fn price_step(network: Network, chain: Chain, blocker: Path, seen: [Bool])
   spec next = seen.with_item_at(place(chain.is_at_ingress, chain.slot()), true)
   claim not next[place(not chain.is_at_ingress, blocker.edge(not chain.is_at_ingress))]
   claim network.only_led_here(chain.after(blocker), next)
-
-  link_has_feed(network, chain.is_at_ingress, chain.slot(), chain.path.via)
-  prove not leaves(blocker, seen)
-  prove every monitor: Jack {
-    if network.path_to(monitor) is some(path)
-        and (path.via == chain.path.via or path.via == chain.spare) {
-      leaves(path, next) == (path == blocker)
-        and (path == blocker)
-          == (path.via == chain.path.via
-            and path.edge(not chain.is_at_ingress) == blocker.edge(not chain.is_at_ingress))
-    }
-  } by {
-    feed_is_linked(network, monitor)
-  }
 }

@@ -104,6 +104,7 @@ spec fn is_shut_out(network: Network, shape: Shape, wanted: [Int?], number: Int)
   }
 }
 
+// More feeds never make room.
 proof fn stays_shut_out(before: Network, network: Network, shape: Shape, wanted: [Int?]) {
   require extends(network, before)
   claim every number: Int {
@@ -132,6 +133,7 @@ proof fn shut_out_is_unroutable(
   claim not is_routable(live, working, wanted, cuts)
 }
 
+// This is why `Network.route` may give up as soon as one of a feed's edge cards has no room.
 proof fn full_card_shuts_out(
   network: Network,
   shape: Shape,
@@ -158,7 +160,6 @@ proof fn full_card_shuts_out(
     }
   } by {
     if other.path_to(number) is some(path) {
-      image.jack_has_number(shape, path.source)
       one_more_needs_room(network, other, wanted, number, path, true)
       one_more_needs_room(network, other, wanted, number, path, false)
     }
@@ -220,29 +221,10 @@ proof fn one_more_needs_room(
     } by {
       holder_crosses(network, other, wanted, is_ingress, slot, Pin(a))
       holder_crosses(network, other, wanted, is_ingress, slot, Pin(b))
-      feeds_part(
-        other,
-        network,
-        wanted,
-        holder(network, shape, is_ingress, slot, a),
-        holder(network, shape, is_ingress, slot, b),
-        is_ingress,
-        slot,
-      )
     }
 
     prove every via in middles {
       middle_of(other, holder(network, shape, is_ingress, slot, via)) != path.via
-    } by {
-      feeds_part(
-        other,
-        network,
-        wanted,
-        holder(network, shape, is_ingress, slot, via),
-        number,
-        is_ingress,
-        slot,
-      )
     }
 
     pigeonhole(
@@ -291,26 +273,7 @@ proof fn holder_crosses(
   if network.on_link(is_ingress, slot, via) is some(feed) {
     image.jack_has_number(other.shape, feed.monitor)
     image.jack_has_number(other.shape, feed.source)
-    if other.path_to(number) is some(path) { image.jack_has_number(other.shape, path.source) }
   }
-}
-
-// Two feeds that cross one edge card take different middle cards.
-proof fn feeds_part(
-  other: Image,
-  network: Network,
-  wanted: [Int?],
-  a: Int,
-  b: Int,
-  is_ingress: Bool,
-  slot: Pin,
-) {
-  require requests.is_one_to_one(wanted)
-  require crosses(other, network, wanted, a, is_ingress, slot),
-    crosses(other, network, wanted, b, is_ingress, slot)
-  claim a == b or middle_of(other, a) != middle_of(other, b)
-
-  image.same_link_same_source(other, a, b, is_ingress)
 }
 
 // The registers make the monitor's path in the network, or make it black if it has none.
@@ -355,6 +318,7 @@ spec fn shows(target: Image, network: Network) -> Bool {
   }
 }
 
+// No planned path touches a failed card, so cutting those off leaves it whole.
 proof fn survives_cut_off(before: Image, target: Image, network: Network, monitor: Jack) {
   require every register: Register {
     target.at(register)
@@ -363,15 +327,7 @@ proof fn survives_cut_off(before: Image, target: Image, network: Network, monito
 
   claim if is_set(before, network, monitor) { is_set(target, network, monitor) }
 
-  routing.feed_is_linked(network, monitor)
   prove not leads_astray(network, before.shape, monitor.register())
-  prove target.at(monitor.register()) == before.at(monitor.register())
-  if network.path_to(monitor) is some(path) {
-    [first, second, _] = path.settings()
-    prove not leads_astray(network, before.shape, first.0)
-      and not leads_astray(network, before.shape, second.0)
-    prove target.at(first.0) == before.at(first.0) and target.at(second.0) == before.at(second.0)
-  }
 }
 
 proof fn live_is_on_working_cards(live: Image, network: Network, working: [Card]) {
@@ -385,6 +341,7 @@ proof fn live_is_on_working_cards(live: Image, network: Network, working: [Card]
   }
 }
 
+// At first the network has only feeds that any plan would have to keep.
 proof fn kept_feeds_are_needed(network: Network, live: Image, wanted: [Int?], cuts: [Cut]) {
   require wanted.size == live.shape.ports(), requests.is_valid(wanted)
   require every monitor: Jack { network.path_to(monitor) == kept_path(live, wanted, monitor) }
@@ -409,30 +366,6 @@ proof fn kept_feeds_remain(start: Network, network: Network, live: Image, wanted
     serves(network, live.shape, wanted),
     extends(network, start)
   claim has_kept_feeds(network, live, wanted)
-
-  prove every monitor: Jack {
-    if start.path_to(monitor) is some(path) {
-      network.can_use(path) and network.path_to(monitor)?.source == path.source
-    }
-  } by {
-    routing.feed_is_linked(start, monitor)
-    if start.path_to(monitor) is some(was) and network.path_to(monitor) is some(now) {
-      image.jack_has_number(live.shape, was.source)
-      image.jack_has_number(live.shape, now.source)
-    }
-  }
-}
-
-proof fn same_feeds_serve(before: Network, network: Network, shape: Shape, wanted: [Int?]) {
-  require serves(before, shape, wanted), network.has_same_cards(before)
-  require every monitor: Jack {
-    network.path_to(monitor)?.source == before.path_to(monitor)?.source
-  }
-
-  claim serves(network, shape, wanted) and extends(network, before)
-  claim every number: Int {
-    has_feed(network, shape, number) == has_feed(before, shape, number)
-  }
 }
 
 proof fn paths_fit(network: Network, shape: Shape, working: [Card], wanted: [Int?]) {
@@ -443,8 +376,6 @@ proof fn paths_fit(network: Network, shape: Shape, working: [Card], wanted: [Int
     if network.path_to(monitor) is some(path) {
       monitor.is_in(shape) and path.source.is_in(shape) and path.via < shape.middle_cards
     }
-  } by {
-    routing.feed_is_linked(network, monitor)
   }
 }
 
@@ -479,6 +410,8 @@ proof fn target_is_faithful(
   }
 }
 
+// A picture that isn't planned would have to come from a failed egress card, so through a failed
+// middle card, and so from a failed ingress card.
 proof fn target_is_sealed(network: Network, live: Image, target: Image, working: [Card]) {
   require target.shape == live.shape, has_cards(network, working), live.uses_only(working)
   require spares_failed_cards(live, target, network), shows(target, network)
@@ -510,7 +443,6 @@ proof fn target_is_sealed(network: Network, live: Image, target: Image, working:
     } else if actual.path_to(number) is some(path) {
       [first, second, third] = path.settings()
       prove not working.has(third.0.card)
-      prove leads_astray(network, live.shape, second.0)
       prove not working.has(second.0.card)
       prove leads_astray(network, live.shape, first.0)
       prove not working.has(first.0.card)
@@ -518,6 +450,7 @@ proof fn target_is_sealed(network: Network, live: Image, target: Image, working:
   }
 }
 
+// A planned source is on a working card, so any picture of it is a planned one.
 proof fn target_never_doubles(network: Network, target: Image, working: [Card], wanted: [Int?]) {
   require serves(network, target.shape, wanted),
     shows(target, network),
@@ -543,8 +476,6 @@ proof fn target_never_doubles(network: Network, target: Image, working: [Card], 
       routing.feed_is_linked(network, jack(target.shape, a))
       prove target.path_to(a) == one and one.source == other.source
       prove not actual.bypasses(working, b)
-      prove target.path_to(b) == other
-      prove wanted[a] == wanted[b] and wanted[a] is not none
     }
   }
 }
@@ -570,7 +501,6 @@ proof fn dark_is_listed(
 
   claim lists_dark(dark, target, working, wanted)
 
-  shows_what_is_wanted(network, target, wanted)
   prove every monitor in dark {
     not is_routable(target, working, wanted, [Cut { monitor, source: wanted[monitor] }])
   } by {
@@ -606,8 +536,6 @@ proof fn moved_is_listed(
   require every at in 0..lost.size { moved[at] == lost[at].monitor.number(live.shape) }
   claim lists_moved(moved, live, target, wanted)
 
-  shows_what_is_wanted(network, target, wanted)
-  prove is_ascending(moved)
   prove every at in 0..lost.size {
     0 <= moved[at] < wanted.size
       and live.path_to(moved[at]) == lost[at]
@@ -615,9 +543,6 @@ proof fn moved_is_listed(
       and target.path_to(moved[at]) != lost[at]
       and target.has_rival(lost[at])
   } by {
-    prove kept.has(lost[at])
-    prove kept_path(live, wanted, lost[at].monitor) == lost[at]
-    image.jack_has_number(live.shape, lost[at].monitor)
     busy_link_has_rival(network, target, wanted, lost[at], true)
     busy_link_has_rival(network, target, wanted, lost[at], false)
   }
@@ -627,7 +552,6 @@ proof fn moved_is_listed(
       moved.has(number)
     }
   } by {
-    prove kept_path(live, wanted, jack(live.shape, number)) == live.path_to(number)
     if live.path_to(number) is some(path) {
       prove lost.has(path) and path.monitor.number(live.shape) == number
     }
@@ -648,7 +572,6 @@ proof fn busy_link_has_rival(
   routing.link_has_feed(network, is_ingress, path.edge(is_ingress), path.via)
   if network.on_link(is_ingress, path.edge(is_ingress), path.via) is some(rival) {
     image.jack_has_number(target.shape, rival.monitor)
-    prove target.path_to(rival.monitor.number(target.shape)) == rival
   }
 }
 
@@ -667,7 +590,6 @@ pub proof fn moved_changes_middle(
     }
   } by {
     if live.path_to(monitor) is some(was) and target.path_to(monitor) is some(now) {
-      image.jack_has_number(live.shape, was.source)
       image.jack_has_number(live.shape, now.source)
     }
   }
