@@ -58,29 +58,58 @@ possible. These are from test/benchmark.stet, with every port in use and 100 µs
 | | shuffle all 4,096 | 10,280 | 2.1 s | 1 ms |
 
 ## What's proved
-These are about the driver's calls to the chassis, and its own record of the live registers.
-- A commit fires the trigger at most once, and one that fails has fired none that took effect.
-- The trigger is only fired after verification has passed. By then the chassis's own answers, all
-  given after the last write, have confirmed every standby register of every card in service.
-- Attaching never writes or fires the trigger.
-- A commit changes what's wanted only on the monitors that its batch names, and no source is ever
-  wanted on two monitors.
+These hold for every size of switch. They're about the driver's calls to the chassis, and its own
+record of the live registers. The numbers are those of the rules in NOTES.md.
 
-## What's checked on every commit
-The search for paths isn't proved. Each plan is traced from every monitor before anything is written,
-and a wrong one would panic. It's proved that a commit can't return unless these hold in the record:
-- A feed that the batch doesn't name keeps its source, unless one of its three cards has lost power
-  or been retired.
-- If the commit succeeds, each cut has been made, and every other monitor shows what's wanted on it
-  or is black.
+**Pictures**
+- A feed that shows what's wanted, and that the batch doesn't name, keeps its source unless one of
+  its three cards has lost power or been retired (1).
+- If a commit succeeds, each cut has been made, and every other monitor shows what's wanted on it or
+  is black (4). It changes what's wanted only on the monitors that its batch names.
+- After a commit that succeeds, and whatever the cards that are out of service hold, each picture is
+  the recorded one and no source is on two monitors (4, 6). This leaves out a picture whose three
+  cards are all out of service.
+
+**Paths**
+- Planning always ends, and never panics.
+- A batch is only refused as invalid if it names a monitor or a source that isn't there, contradicts
+  itself, or would put a source on two monitors.
+- A batch is only refused for want of a path if no setting of the working cards' registers could make
+  it and keep the other live feeds. A feed is only left dark if none could add it to those shown (5).
+- A card is only left out of a plan if it's marked as retired, was seen to have no power, or missed
+  a read of its live registers.
+- Routing one feed moves no other if it has a free path at its turn. Each feed that a commit moves
+  to make room has lost a link of its old path to another feed (7).
+- A report's `dark` and `moved` are exact, and in order. `middle_for` is what the record has in the
+  monitor's register.
+
+**The bus**
+- A commit fires the trigger at most once, and one that fails has fired none that took effect (2, 3).
+- The trigger is only fired after verification has passed. By then the chassis's own answers, all
+  given after the last write, have confirmed every standby register of every card in service. After
+  that, each of those cards' status has shown no loss of power.
+- A read, a load or a commit gives up on a silent card, a wrong register or failing cards only after
+  exactly `tries` attempts, rounds of writes or plans.
+- Attaching never writes or fires the trigger.
+
+## What's checked as it runs
+A monitor or a card that the switch doesn't have is a caller's mistake in `source_on`, `wanted_on`,
+`middle_for`, `retire`, `reinstate` and `attach`, and panics. Outside planning, indexes and sums are
+guarded, and not all proved.
 
 ## What's only tested
-- That the record matches the real pictures, frame by frame, and that the right cards are in service.
-  Random shows run on the simulator while writes are lost, garbled and misaddressed, registers stick,
-  cards die in the middle of a load, and the driver restarts.
-- That a valid batch is only refused for want of a path when there's none, and that a dark feed comes
-  back when there is one.
-- That each cut takes as few writes as a plain search of every chain finds.
+- That the record matches the real pictures, frame by frame. The proofs trace pictures with the same
+  function as the driver, so that's compared with the simulator's. Random shows, with up to 64 cards
+  in a stage, run while writes are lost, garbled and misaddressed, registers stick, the driver
+  restarts, and cards fail in the middle of a load or at the trigger. Only fixed cases run with all
+  4,096 ports.
+- That `retire` and `reinstate` mark the right card, that a dead card is taken out of service, and
+  that a valid batch with a path goes through on a good bus.
+- That the next commit repairs the feeds of a card that failed at the trigger.
+- That a batch moves nothing unless one of its new feeds is blocked, and the order in which feeds get
+  scarce links.
+- That a register which holds the right value isn't written (7), and that each cut takes as few writes
+  as a plain search of every chain finds. That search uses four cards of each stage, in any slots.
 
 Nothing covers a standby register that changes by itself between its verification and the trigger,
 or a live one that changes without a loss of power.

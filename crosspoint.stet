@@ -91,8 +91,7 @@ pub fn Driver.commit(edit self, cuts: [Cut]) -> Report fails Problem uses chassi
     }
   }
 
-  // Of the sound feeds that nobody asked to change, the report lists those that changed middle
-  // card.
+  // Of the sound feeds that nobody asked to change, the report lists those on a new middle card.
   claim if succeeds {
     every monitor in 0..@wanted.size {
       if not requests.mentions(cuts, monitor) and (old self).has_sound_feed(monitor) {
