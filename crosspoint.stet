@@ -82,6 +82,7 @@ pub fn Driver.commit(edit self, cuts: [Cut]) -> Report fails Problem uses chassi
   }
 
   claim if succeeds { @is_settled(result) }
+  claim if succeeds { last Driver.try_commit returned result }
   claim if succeeds or fails :no_path(_) { @roster.is_justified() }
 
   // A batch is only refused for want of a path if no setting of the registers could make it.
