@@ -166,3 +166,14 @@ test "a card that comes back deaf stays out of service" {
   expect driver.heal().dark == [] and driver.failed_cards() == [middle(0)]
   expect Driver.attach(small, retired: [middle(0)]).source_on(0) == 0
 }
+
+test "a deaf card keeps its feeds if it's reinstated before any batch has gone through" {
+  var driver = on_air()
+  card = Card { stage: each(:ingress, :egress), slot: 1 }
+  Chassis.inject(:deaf(card))
+  driver.retire(card)
+  expect driver.commit([cut(2, 3), cut(3, 2)]) fails :no_path(2)
+
+  driver.reinstate(card)
+  expect driver.heal().dark == [] and changes() == []
+}
