@@ -64,6 +64,15 @@ pub fn Driver.commit(edit self, cuts: [Cut]) -> Report fails Problem uses chassi
     not Chassis.trigger returned some(_) and @wanted == old @wanted
   }
 
+  // Nor does it forget a picture, retired cards or not, unless one of its cards has lost power.
+  claim if fails {
+    every monitor in 0..@wanted.size {
+      if (old self).has_powered_picture(monitor) {
+        @live.path_to(monitor) == (old @live).path_to(monitor)
+      }
+    }
+  }
+
   claim @shape() == (old self).shape()
   claim if succeeds {
     every cut in cuts {
@@ -141,6 +150,13 @@ spec fn Driver.has_sound_feed(self, monitor: Int) -> Bool {
     and @source_on(monitor) == @wanted[monitor]
     and @live.path_to(monitor) is some(path)
     and every stage: Stage { @roster.is_steady(path.card(stage)) }
+}
+
+// The monitor has a picture, and none of its three cards has lost power.
+spec fn Driver.has_powered_picture(self, monitor: Int) -> Bool {
+  0 <= monitor < @wanted.size
+    and @live.path_to(monitor) is some(path)
+    and every stage: Stage { @roster.has_kept_power(path.card(stage)) }
 }
 
 // Failed cards can't spoil the pictures, and the report has the feeds that can't have a path.

@@ -61,16 +61,18 @@ pub fn Roster.set_retired(edit self, card: Card, is_retired: Bool) {
   }
 }
 
-// The card isn't retired, and its status lines have shown no loss of power since it was read.
-pub spec fn Roster.is_steady(self, card: Card) -> Bool {
+// The card's status lines have shown no loss of power since it was read.
+pub spec fn Roster.has_kept_power(self, card: Card) -> Bool {
   every entry in @entries {
     if entry.card == card {
-      not entry.is_retired
-        and every Chassis.status(asked) returned status {
-          asked != card or status?.boots == entry.boots
-        }
+      every Chassis.status(asked) returned status { asked != card or status?.boots == entry.boots }
     }
   }
+}
+
+// The card has kept its power, and isn't retired.
+pub spec fn Roster.is_steady(self, card: Card) -> Bool {
+  @has_kept_power(card) and every entry in @entries { entry.card != card or not entry.is_retired }
 }
 
 // The two rosters say the same of this card.

@@ -15,7 +15,8 @@ type Show {
   wanted: List<Int?>,
   dead: List<Card> = [],
   retired: List<Card> = [],
-  reinstated: List<Card> = [],  // These may hold anything until a commit has succeeded.
+  left_out: List<Card> = [],    // those that were retired at the last commit that succeeded
+  reinstated: List<Card> = [],  // These were left out, so may hold anything until the next one.
   is_bus_good: Bool = true,
   commits: Int = 0,
 }
@@ -77,6 +78,11 @@ fn Show.is_trusted(self, card: Card) -> Bool {
   not @retired.has(card) and not @reinstated.has(card)
 }
 
+fn Show.note_success(edit self, failed: [Card]) {
+  @left_out = copy @retired
+  @reinstated.retain(card => failed.has(card))
+}
+
 type Outcome = done(Report) | refused(Problem)
 
 // Commits a batch, during which the card `victim` may die.
@@ -118,7 +124,7 @@ fn Show.commit(edit self, cuts: [Cut], victim: Card?) {
       expect report.writes == @rack.writes - writes
       @commits += 1
       @wanted = wanted
-      @reinstated.retain(card => failed.has(card))
+      @note_success(failed)
 
       // With no trigger, the driver has no reason to look for a death after its survey.
       if victim is none or report.frame is not none {
@@ -170,7 +176,7 @@ fn Show.commit_as_card_fails(edit self, cuts: [Cut], victim: Card) {
 
   failed = @driver.failed_cards()
   for cut in cuts { @wanted[cut.monitor] = cut.source }
-  @reinstated.retain(card => failed.has(card))
+  @note_success(failed)
   expect made.all(change => report.frame == change.frame)
 
   // The batch is made as planned, except that the feeds which were to use the victim are black.
@@ -293,6 +299,12 @@ fn Show.retire(edit self, card: Card) {
   @retired.push_unique(card)
 }
 
+fn Show.reinstate_last(edit self) {
+  card = @retired.pop() else return
+  @driver.reinstate(card)
+  if @left_out.has(card) { @reinstated.push(card) }
+}
+
 // Starts a new driver, which only knows the feeds that it can trace.
 fn Show.restart(edit self) {
   distrusted = @shape.cards().filter(card => not @is_trusted(card))
@@ -301,7 +313,7 @@ fn Show.restart(edit self) {
     return
   }
 
-  (@retired, @reinstated) = (distrusted, [])
+  (@retired, @left_out, @reinstated) = (distrusted, distrusted, [])
   @wanted = List.filled_by(@wanted.size, monitor => {
     if @rack.cards_behind(monitor).all(card => @is_trusted(card)) {
       @rack.picture[monitor]
@@ -326,10 +338,7 @@ fn Show.step(edit self) {
     0 => @kill(@any_card())
     1 => @reboot(@any_card())
     2 => @retire(@any_card())
-    3..=5 => if @retired.pop() is some(card) {
-      @driver.reinstate(card)
-      @reinstated.push(card)
-    }
+    3..=5 => @reinstate_last()
     6..=7 => @spoil_bus()
     8..=9 => @rack.upset(@any_register(), u8(@rng.below(4)))
     10..=12 => @repair()
@@ -373,6 +382,23 @@ test "the rules hold once several of a live feed's cards are retired" (seed: Int
   }
 
   for _ in 0..30 { show.step() }
+}
+
+// Chance alone seldom takes a retirement back so soon.
+test "the rules hold when a retirement is taken back after a batch fails" (seed: Int) {
+  var show = Show(Shape { edge_cards: 3, ports_per_card: 2, middle_cards: 3 }, seed)
+  show.fill()
+  for _ in 0..10 {
+    card = show.any_card()
+    show.spoil_bus()
+    if show.rng.chance(0.5) { show.rack.inject(:deaf(card)) }
+    show.retire(card)
+    show.commit(show.any_batch(), if show.rng.chance(0.2) { show.any_card() } else { none })
+    if show.rng.chance(0.2) { show.reboot(card) }
+    show.reinstate_last()
+    show.commit(show.any_batch(), none)
+    show.repair()
+  }
 }
 
 // With one cut in a batch, `check_moves` is exact about whether it had a free path.
