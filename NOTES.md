@@ -42,7 +42,9 @@
 - Only a card's power line, or `retire`, takes it out of service. One that's silent on the bus or has
   a stuck register stays in, so a bad bus cable never drops a feed. Until it's retired, it fails each
   batch that needs to change what can't be written, and every batch if it holds a wrong standby value.
-- A card that has come back stays out of service until its registers can be read.
+- A card that has come back stays out of service until its registers can be read. So does one that's
+  reinstated, but only if a commit succeeded while it was retired. Until one does, its feeds are on
+  air, `source_on` gives them, and `reinstate` keeps them without using the bus.
 - If a card fails during a load, the batch is planned again. `tries` (4 unless it's given) limits the
   plans of one commit, the rounds of writes for each plan, and the attempts at each read.
 - If a middle card fails between the last check and the frame's edge, the feeds that were just moved

@@ -34,7 +34,7 @@ fn main() {
 | `Driver.attach(shape)` | Reads the live registers, and keeps the feeds that are on air. |
 | `commit(cuts)` | Makes all the cuts on one frame, or fails with a `Problem` and makes none. A cut with `source: none` makes its monitor black. The `Report` has the frame, the writes, the feeds that moved and those that a failed card leaves dark. |
 | `heal()` | Routes around cards that have failed, and uses those that are back. `commit` does that too, so call this on idle frames. |
-| `retire(card)`, `reinstate(card)` | Takes a card that has power out of service, or puts it back, at the next commit. Retire one that keeps failing verification, or before you pull it. |
+| `retire(card)`, `reinstate(card)` | Takes a card that has power out of service, or puts it back, at the next commit that succeeds. Retire one that keeps failing verification, or before you pull it. |
 | `source_on`, `wanted_on`, `middle_for` | What a monitor shows, what was asked for on it, and which middle card carries it. |
 | `failed_cards()` | The cards that are out of service. |
 
@@ -64,6 +64,8 @@ record of the live registers. The numbers are those of the rules in NOTES.md.
 **Pictures**
 - A feed that shows what's wanted, and that the batch doesn't name, keeps its source unless one of
   its three cards has lost power or been retired (1).
+- A commit that fails leaves each picture in the record, retired cards or not, unless one of its
+  cards has lost power.
 - If a commit succeeds, each cut has been made, and every other monitor shows what's wanted on it or
   is black (4). It changes what's wanted only on the monitors that its batch names.
 - After a commit that succeeds, and whatever the cards that are out of service hold, each picture is

@@ -97,7 +97,7 @@ pub fn Driver.commit(edit self, cuts: [Cut]) -> Report fails Problem uses chassi
   // A batch is only refused for want of a path if no setting of the registers could make it.
   claim if fails :no_path(_) {
     if requests.after_cuts(@wanted, cuts) returns next {
-      not planner.is_routable(@live, @roster.working(), next, cuts)
+      not planner.is_routable(@usable(), @roster.working(), next, cuts)
     }
   }
 
@@ -122,7 +122,7 @@ pub fn Driver.commit(edit self, cuts: [Cut]) -> Report fails Problem uses chassi
     invariant @tries == old @tries and 1 <= tries_left
     invariant Driver.try_commit.calls.size == @tries - tries_left
     invariant every card: Card {
-      if (old @roster).is_steady(card) {
+      if (old @roster).has_kept_power(card) {
         @live.bank(card) == (old @live).bank(card) and @roster.agrees_on(old @roster, card)
       }
     }
@@ -130,9 +130,22 @@ pub fn Driver.commit(edit self, cuts: [Cut]) -> Report fails Problem uses chassi
     _ = @roster.survey(edit @live, @tries)  // A card that can't be read just stays out of service.
     proof image.same_cards_same_picture(old @live, @live)
     prove every monitor in 0..@wanted.size {
-      if (old self).has_sound_feed(monitor) {
+      if (old self).has_powered_picture(monitor) {
         @live.path_to(monitor) == (old @live).path_to(monitor)
           and @live.source_on(monitor) == (old @live).source_on(monitor)
+      }
+    }
+
+    prove every monitor in 0..@wanted.size {
+      if (old self).has_sound_feed(monitor) {
+        @usable().path_to(monitor) == (old @live).path_to(monitor)
+          and @usable().source_on(monitor) == (old @live).source_on(monitor)
+      }
+    } by {
+      image.picture_has_path(@live, monitor)
+      image.same_cards_same_picture(@live, @usable())
+      if @live.path_to(monitor) is some(path) {
+        prove every stage: Stage { @roster.is_working(path.card(stage)) } by { cases stage }
       }
     }
 
@@ -167,6 +180,9 @@ spec fn Driver.is_settled(self, report: Report) -> Bool {
     and planner.lists_dark(report.dark, @live, working, @wanted)
 }
 
+// What a plan starts from: the live registers of the cards that are in service.
+spec fn Driver.usable(self) -> Image { @live.only(@roster.working()) }
+
 // Commits a batch with the cards that were working at the last survey.
 fn Driver.try_commit(edit self, wanted: [Int?], cuts: [Cut], edit writes: Int) -> Report
     fails Problem {
@@ -175,7 +191,7 @@ fn Driver.try_commit(edit self, wanted: [Int?], cuts: [Cut], edit writes: Int) -
 
   // A feed that's live, and is still wanted, shows the same source after the trigger.
   claim if succeeds {
-    planner.is_faithful(old @live, @live, wanted, cuts) and @wanted == wanted
+    planner.is_faithful((old self).usable(), @live, wanted, cuts) and @wanted == wanted
   }
 
   claim if fails {
@@ -183,22 +199,23 @@ fn Driver.try_commit(edit self, wanted: [Int?], cuts: [Cut], edit writes: Int) -
   }
 
   claim if succeeds {
-    @is_settled(result) and planner.lists_moved(result.moved, old @live, @live, wanted)
+    @is_settled(result) and planner.lists_moved(result.moved, (old self).usable(), @live, wanted)
   }
 
   claim if succeeds {
     every monitor in 0..wanted.size {
-      if (old self).source_on(monitor) == wanted[monitor] {
-        result.moved.has(monitor) == (@middle_for(monitor) != (old self).middle_for(monitor))
+      if (old self).usable().source_on(monitor) == wanted[monitor] {
+        result.moved.has(monitor)
+          == (@middle_for(monitor) != (old self).usable().path_to(monitor)?.via)
       }
     }
   }
 
   claim if fails :no_path(_) {
-    not planner.is_routable(@live, @roster.working(), wanted, cuts)
+    not planner.is_routable(@usable(), @roster.working(), wanted, cuts)
   }
 
-  claim @tries == old @tries and @roster == old @roster
+  claim @tries == old @tries and @roster.working() == (old @roster).working()
   claim if fails :card_failed(_) { Chassis.trigger never called }
 
   // The trigger only follows a load that passed verification, and what was loaded is what the
@@ -210,18 +227,19 @@ fn Driver.try_commit(edit self, wanted: [Int?], cuts: [Cut], edit writes: Int) -
   }
 
   claim never uses Chassis.write_standby except [loader.load]
-  claim if succeeds and @live != old @live {
-    loader.load(old @roster.working(), old @live, @live) returned _
+  claim if succeeds and @live != (old self).usable() {
+    loader.load(old @roster.working(), (old self).usable(), @live) returned _
       and Chassis.trigger returned result.frame
       and result.frame is not none
   }
 
   working = @roster.working()
-  planner.Plan { target, moved, dark } = planner.plan(@live, working, wanted, cuts)
-  proof planner.moved_changes_middle(moved, @live, target, wanted, cuts)
+  live = @live.only(working)
+  planner.Plan { target, moved, dark } = planner.plan(live, working, wanted, cuts)
+  proof planner.moved_changes_middle(moved, live, target, wanted, cuts)
   var frame: Int? = none
-  if target != @live {
-    loader.load(working, @live, target, @tries, edit writes) catch reason {
+  if target != live {
+    loader.load(working, live, target, @tries, edit writes) catch reason {
       @roster.check_unchanged()  // If a card's failure is the cause, another plan may work.
       fail reason
     }
@@ -231,6 +249,7 @@ fn Driver.try_commit(edit self, wanted: [Int?], cuts: [Cut], edit writes: Int) -
     frame = Chassis.trigger() else fail :no_sync
   }
 
+  @roster.forget_retired()
   (@live, @wanted) = (target, copy wanted)
   Report { frame, writes, moved, dark }
 }
@@ -255,10 +274,10 @@ pub fn Driver.reinstate(edit self, card: Card) {
   @roster.set_retired(card, false)
 }
 
-// The cards that were dead, retired or unreadable when a commit last looked.
+// The cards that are retired, or whose registers weren't known when a commit last looked.
 pub fn Driver.failed_cards(self) -> List<Card> { @roster.failed() }
 
-// The source that a monitor shows, or none if it's black or its feed is on a failed card.
+// The source that a monitor shows, or none if it's black or on a card whose registers aren't known.
 pub fn Driver.source_on(self, monitor: Int) -> Int? {
   require 0 <= monitor < @shape().ports()
 

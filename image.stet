@@ -21,6 +21,18 @@ pub fn Image.bank(self, card: Card) -> edit Bank { @banks[Int(card.stage)][card.
 
 pub fn Image.at(self, register: Register) -> edit u8 { @bank(register.card)[register.output] }
 
+// The same registers on these cards, with every other card's outputs off.
+pub fn Image.only(self, cards: [Card]) -> Image {
+  claim result.shape == @shape
+  claim every card: Card {
+    result.bank(card) == if cards.has(card) { @bank(card) } else { blank_bank }
+  }
+
+  var kept = Image.blank(@shape)
+  for card in cards { kept.bank(card) = @bank(card) }
+  kept
+}
+
 // The jack of a source or a monitor.
 pub fn jack(shape: Shape, number: Int) -> Jack {
   require 0 <= number < shape.ports()

@@ -40,6 +40,11 @@ pub spec fn is_outcome(next: [Int?], wanted: [Int?], cuts: [Cut]) -> Bool {
 pub fn after_cuts(wanted: [Int?], cuts: [Cut]) -> List<Int?> fails Problem {
   proved require is_valid(wanted)
   claim if succeeds { is_valid(result) and is_outcome(result, wanted, cuts) }
+  claim succeeds
+    or fails :no_such_monitor(_)
+    or fails :no_such_source(_)
+    or fails :conflicting_cuts(_)
+    or fails :shared_source(_)
 
   // A batch is only refused if nothing valid could come of it.
   claim if fails {

@@ -9,9 +9,11 @@ type Entry {
   card: Card,
   is_retired: Bool = false,
 
-  // The card's count of boots when its live registers were read, or none if it's out of service.
+  // The card's count of boots when its live registers were read, or none if they aren't known.
   boots: Int? = none,
 }
+
+fn Entry.is_working(self) -> Bool { @boots is not none and not @is_retired }
 
 pub type Roster { entries: List<Entry> }
 
@@ -26,29 +28,33 @@ spec fn Roster.lists(self, card: Card) -> Bool {
   any entry in @entries { entry.card == card }
 }
 
-pub spec fn Roster.is_working(self, card: Card) -> Bool {
+spec fn Roster.knows(self, card: Card) -> Bool {
   any entry in @entries { entry.card == card and entry.boots is not none }
 }
 
-// The roster has just the switch's cards, and `live` traces nothing through one that's out of
-// service.
+pub spec fn Roster.is_working(self, card: Card) -> Bool {
+  any entry in @entries { entry.card == card and entry.is_working() }
+}
+
+// The roster has just the switch's cards, and `live` traces nothing through one whose registers
+// aren't known.
 pub spec fn Roster.fits(self, live: Image) -> Bool {
   opaque
   (every entry in @entries { live.shape.has(entry.card) })
     and (every card: Card {
       if live.shape.has(card) { @lists(card) }
     })
-    and every register: Register { @is_working(register.card) or live.at(register) == off }
+    and every register: Register { @knows(register.card) or live.at(register) == off }
 }
 
 pub fn Roster.working(self) -> List<Card> {
   claim every card: Card { result.has(card) == @is_working(card) }
 
-  @entries.filter_map(entry => if entry.boots is none { none } else { entry.card })
+  @entries.filter_map(entry => if entry.is_working() { entry.card } else { none })
 }
 
 pub fn Roster.failed(self) -> List<Card> {
-  @entries.filter_map(entry => if entry.boots is none { entry.card } else { none })
+  @entries.filter_map(entry => if entry.is_working() { none } else { entry.card })
 }
 
 pub fn Roster.set_retired(edit self, card: Card, is_retired: Bool) {
@@ -87,9 +93,9 @@ pub spec fn Roster.agrees_on(self, other: Roster, card: Card) -> Bool {
 pub spec fn Roster.is_justified(self) -> Bool {
   every entry in @entries {
     if entry.is_retired {
-      entry.boots is none
+      not entry.is_working()
     } else {
-      entry.boots is not none or was_unreachable(entry.card)
+      entry.is_working() or was_unreachable(entry.card)
     }
   }
 }
@@ -99,15 +105,15 @@ spec fn was_unreachable(card: Card) -> Bool {
     or loader.missed_a_live_read(card)
 }
 
-// Brings the roster and `live` up to date. A card that's out of service is blank in `live`, so no
-// feed is traced through it, and one that has come back or rebooted is read again. Returns a card
+// Brings the roster and `live` up to date. A card that has lost power is blank in `live`, so no
+// feed is traced through it. Once it's back it's read again, unless it's retired. Returns a card
 // that stays out of service only because it couldn't be read, if there is one.
 pub fn Roster.survey(edit self, edit live: Image, tries: Tries) -> Card? {
   proved require @fits(live)
   claim live.shape == old live.shape and @fits(live)
   claim @is_justified()
   claim every card: Card {
-    if (old self).is_steady(card) {
+    if (old self).has_kept_power(card) {
       live.bank(card) == (old live).bank(card) and @agrees_on(old self, card)
     }
   }
@@ -115,11 +121,11 @@ pub fn Roster.survey(edit self, edit live: Image, tries: Tries) -> Card? {
   var unread: Card? = none
   for edit entry in @entries {
     card = entry.card
-    boots = if entry.is_retired { none } else { Chassis.status(card)?.boots }
+    boots = Chassis.status(card)?.boots
     if boots == entry.boots { continue }
     entry.boots = none
     live.bank(card) = blank_bank
-    if boots is none { continue }
+    if boots is none or entry.is_retired { continue }
     bank = loader.read_live_bank(card, live.shape.outputs(card.stage), tries) catch _ {
       unread = card
       continue
@@ -132,19 +138,31 @@ pub fn Roster.survey(edit self, edit live: Image, tries: Tries) -> Card? {
   unread
 }
 
+// The trigger reaches a retired card too, whose standby registers nobody has verified. So after a
+// commit its live ones aren't known. Until then they are, and it can be reinstated without a read.
+pub fn Roster.forget_retired(edit self) {
+  claim @working() == (old self).working()
+
+  for edit entry in @entries {
+    if entry.is_retired { entry.boots = none }
+  }
+}
+
 // Fails if a card that's in service has died or rebooted since the survey.
 pub fn Roster.check_unchanged(self) fails Problem {
   claim succeeds or fails :card_failed(_)
   claim if succeeds {
     every entry in @entries {
-      entry.boots is none
+      not entry.is_working()
         or any Chassis.status(asked) returned some(status) {
           asked == entry.card and status.boots == entry.boots
         }
     }
   }
 
-  for Entry { card, boots, .. } in @entries {
-    if boots is not none and Chassis.status(card)?.boots != boots { fail :card_failed(card) }
+  for entry in @entries {
+    if entry.is_working() and Chassis.status(entry.card)?.boots != entry.boots {
+      fail :card_failed(entry.card)
+    }
   }
 }

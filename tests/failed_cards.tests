@@ -173,6 +173,7 @@ test "a deaf card keeps its feeds if it's reinstated before any batch has gone t
   Chassis.inject(:deaf(card))
   driver.retire(card)
   expect driver.commit([cut(2, 3), cut(3, 2)]) fails :no_path(2)
+  expect driver.source_on(2) == 2 and driver.failed_cards() == [card]
 
   driver.reinstate(card)
   expect driver.heal().dark == [] and changes() == []
