@@ -52,6 +52,15 @@ test "a feed stays put if a batch's second chain frees the path that its first o
   expect report.moved == [0, 2] and report.writes == 12
 }
 
+test "a blocked cut takes the chain that's cheapest in the end, though it starts out dearer"
+    with Chassis = Simulator(nine) {
+  var driver = Driver.attach(nine)
+  _ = driver.commit([cut(4, 1), cut(5, 2), cut(7, 0), cut(1, 3)])
+
+  // The second cut's best chain ends by moving the first to a path that needs one write less.
+  expect driver.commit([cut(4, 4), cut(2, 1)]).writes == 7
+}
+
 test "a batch that changes nothing doesn't use the bus or wait for a frame" {
   var driver = on_air()
   start = Chassis.elapsed
