@@ -135,15 +135,17 @@ fn shares_a_card(a: Path, b: Path) -> Bool {
 
 fn total_writes(live: Image, paths: [Path]) -> Int { paths.sum(path => live.writes_for(path)) }
 
-// It uses four cards of each stage, in any slots of the largest switch.
+// It uses four cards of each stage, in any slots of the largest switch. The paths only go live at
+// the end of each batch, so a later cut meets feeds that are new or have already been moved.
 test "each cut is as cheap as the best that a plain search finds" (seed: Int) {
+  batch_size = each(1, 8)
   shape = Shape { edge_cards: 64, ports_per_card: 4, middle_cards: 64 }
   var rng = random.new(seed), live = Image.blank(shape), paths = List<Path>()
   slots = List.filled_by(max_pins, slot => Pin(slot))
   (edges, middles) = (rng.sample(slots, 4), rng.sample(slots, 4))
   working = shape.cards().filter(card => card.stage != :middle or middles.has(card.slot))
   jacks = edges.flat_map(slot => slots[..4].map(pin => Jack { slot, pin }))
-  for _ in 0..40 {
+  for turn in 1..=40 {
     if paths.size >= 13 { paths = rng.sample(paths, 10) }
     source = rng.sample(jacks.filter(end => not paths.any(path => path.source == end)), 1)[0]
     monitor = rng.sample(jacks.filter(end => not paths.any(path => path.monitor == end)), 1)[0]
@@ -155,6 +157,7 @@ test "each cut is as cheap as the best that a plain search finds" (seed: Int) {
     paths = network.paths()
     expect choices.any(choice => Set.of(choice) == Set.of(paths))
     expect choices.map(choice => total_writes(live, choice)).min() == total_writes(live, paths)
+    if turn % batch_size != 0 { continue }
     for path in paths { live.connect(path) }
   }
 }
