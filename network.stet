@@ -337,7 +337,7 @@ fn Network.cheapest_chain(self, live: Image, source: Jack, monitor: Jack) -> Cha
 
       for (via, spare, is_at_ingress) in [(a, b, false), (b, a, true)] {
         chain = Chain { path: Path { source, via, monitor }, spare, is_at_ingress }
-        writes = @price(live, chain, fewest)
+        writes = @price(live, chain)
         if writes < fewest { (best, fewest) = (chain, writes) }
       }
     }
@@ -347,8 +347,8 @@ fn Network.cheapest_chain(self, live: Image, source: Jack, monitor: Jack) -> Cha
 }
 
 // A chain is priced in writes and not by its length, since moving a feed that isn't live yet
-// usually costs nothing. This stops counting once it reaches `limit`.
-fn Network.price(self, live: Image, start: Chain, limit: Int) -> Int {
+// usually costs nothing. It can even save writes, so a chain has to be followed to its end.
+fn Network.price(self, live: Image, start: Chain) -> Int {
   proved require @can_start(start)
   claim never panics
   claim terminates
@@ -374,7 +374,6 @@ fn Network.price(self, live: Image, start: Chain, limit: Int) -> Int {
     spec seen = seen.with_item_at(place(chain.is_at_ingress, chain.slot()), true)
     chain = chain.after(blocker)
     writes += live.writes_for(chain.path) - live.writes_for(blocker)
-    if writes >= limit { break }
   }
 
   writes
