@@ -52,6 +52,16 @@ test "a feed stays put if a batch's second chain frees the path that its first o
   expect report.moved == [0, 2] and report.writes == 12
 }
 
+test "two feeds stay put if a batch's chains only swap their middle cards"
+    with Chassis = Simulator(nine) {
+  var driver = Driver.attach(nine)
+  _ = driver.commit([cut(4, 5), cut(2, 8), cut(7, 4), cut(5, 7), cut(8, 1), cut(3, 2), cut(1, 6)])
+
+  // The chains leave the feeds of monitors 1 and 2 each on the other's path, which no cut needs.
+  report = driver.commit([cut(0, 5), cut(5, 3), cut(4, 7)])
+  expect report.moved == [7] and report.writes == 9
+}
+
 test "a blocked cut takes the chain that's cheapest in the end, though it starts out dearer"
     with Chassis = Simulator(nine) {
   var driver = Driver.attach(nine)
