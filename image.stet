@@ -165,10 +165,11 @@ pub spec fn Image.bypasses(self, cards: [Card], monitor: Int) -> Bool {
     and not cards.has(path.card(:egress))
 }
 
-// Some picture uses one of the path's two links.
-pub spec fn Image.has_rival(self, path: Path) -> Bool {
+// Some picture uses one of the path's two links, and its monitor isn't in the group.
+pub spec fn Image.has_rival(self, path: Path, group: [Int]) -> Bool {
   any monitor in 0..@shape.ports() {
-    @path_to(monitor) is some(other)
+    not group.has(monitor)
+      and @path_to(monitor) is some(other)
       and other.via == path.via
       and (other.source.slot == path.source.slot or other.monitor.slot == path.monitor.slot)
   }

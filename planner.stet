@@ -149,8 +149,8 @@ pub spec fn lists_dark(dark: [Int], target: Image, working: [Card], wanted: [Int
     }
 }
 
-// These are all the monitors whose live feed is still wanted but changes its path, and each has
-// lost a link of its old path to another feed.
+// These are all the monitors whose live feed is still wanted but changes its path. No group of them
+// could have stayed, since one of the group has lost a link of its old path to a feed outside it.
 pub spec fn lists_moved(moved: [Int], live: Image, target: Image, wanted: [Int?]) -> Bool {
   opaque
   wanted.size == live.shape.ports()
@@ -161,9 +161,20 @@ pub spec fn lists_moved(moved: [Int], live: Image, target: Image, wanted: [Int?]
         == (live.source_on(monitor) == wanted[monitor]
           and target.path_to(monitor) != live.path_to(monitor))
     })
-    and every monitor in moved {
-      0 <= monitor < wanted.size and live.path_to(monitor) is some(left) and target.has_rival(left)
+    and (every monitor in moved { 0 <= monitor < wanted.size })
+    and every group: List<Int> {
+      if not group.is_empty() and (every monitor in group { moved.has(monitor) }) {
+        is_pushed_out(group, live, target)
+      }
     }
+}
+
+spec fn is_pushed_out(group: [Int], live: Image, target: Image) -> Bool {
+  any monitor in group {
+    0 <= monitor < live.shape.ports()
+      and live.path_to(monitor) is some(left)
+      and target.has_rival(left, group)
+  }
 }
 
 spec fn is_ascending(numbers: [Int]) -> Bool {

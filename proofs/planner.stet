@@ -541,7 +541,7 @@ proof fn moved_is_listed(
       and live.path_to(moved[at]) == lost[at]
       and live.source_on(moved[at]) == wanted[moved[at]]
       and target.path_to(moved[at]) != lost[at]
-      and target.has_rival(lost[at])
+      and target.has_rival(lost[at], [])
   } by {
     busy_link_has_rival(network, target, wanted, lost[at], true)
     busy_link_has_rival(network, target, wanted, lost[at], false)
@@ -567,7 +567,7 @@ proof fn busy_link_has_rival(
 ) {
   require serves(network, target.shape, wanted), shows(target, network)
   claim network.on_link(is_ingress, path.edge(is_ingress), path.via) is none
-    or target.has_rival(path)
+    or target.has_rival(path, [])
 
   routing.link_has_feed(network, is_ingress, path.edge(is_ingress), path.via)
   if network.on_link(is_ingress, path.edge(is_ingress), path.via) is some(rival) {
