@@ -23,7 +23,8 @@
 5. A cut is never refused, and a feed is never left dark, while moving others would make a path.
 6. No source is on two monitors.
 7. A register that already holds the right value isn't written, and no feed is moved for a cut that
-   has a free path. A feed stays on its working path unless another feed takes one of its links.
+   has a free path. A feed stays on its working path unless one of its links is taken by a new feed,
+   or by one that had to move for the same reason.
 
 ## Other rules that a user would notice
 - A chip has at most 64 inputs and 64 outputs, and a switch has as many sources as monitors.

@@ -80,8 +80,8 @@ record of the live registers. The numbers are those of the rules in NOTES.md.
   it and keep the other live feeds. A feed is only left dark if none could add it to those shown (5).
 - A card is only left out of a plan if it's marked as retired, was seen to have no power, or missed
   a read of its live registers.
-- Routing one feed moves no other if it has a free path at its turn. Each feed that a commit moves
-  to make room has lost a link of its old path to another feed (7).
+- Routing one feed moves no other if it has a free path at its turn. Of the feeds that a commit
+  moves to make room, no group could have stayed, given the paths that all the other feeds get (7).
 - A report's `dark` and `moved` are exact, and in order. `middle_for` is what the record has in the
   monitor's register.
 

@@ -101,6 +101,11 @@ pub spec fn Network.can_use(self, path: Path) -> Bool {
 
 pub fn Network.path_to(self, monitor: Jack) -> Path? { (try @feeds.get(monitor.slot))[monitor.pin] }
 
+// The path of a monitor that's known to have a feed.
+pub fn Network.feed_of(self, monitor: Jack) -> Path {
+  @path_to(monitor) else panic("the monitor has no feed")
+}
+
 // The feed on the link between an edge card and a middle card.
 pub fn Network.on_link(self, is_ingress: Bool, slot: Pin, via: Pin) -> Path? {
   if is_ingress { (try @ingress.get(slot)).at(via) } else { (try @egress.get(slot)).at(via) }
@@ -142,7 +147,7 @@ pub fn Network.add(edit self, path: Path) {
   @feeds[path.monitor.slot][path.monitor.pin] = path
 }
 
-fn Network.remove(edit self, path: Path) {
+pub fn Network.remove(edit self, path: Path) {
   proved require @path_to(path.monitor) == path
   claim never panics
   claim @working == old @working
@@ -167,19 +172,6 @@ fn Network.remove(edit self, path: Path) {
   @ingress[path.source.slot].busy.remove(path.via)
   @egress[path.monitor.slot].busy.remove(path.via)
   @feeds[path.monitor.slot][path.monitor.pin] = none
-}
-
-// Moves a feed to another path.
-pub fn Network.move_to(edit self, path: Path) {
-  proved require @can_use(path) and @is_free(path) and @path_to(path.monitor) is not none
-  claim never panics
-  claim @working == old @working
-  claim every monitor: Jack {
-    @path_to(monitor) == if monitor == path.monitor { path } else { (old self).path_to(monitor) }
-  }
-
-  @remove(@path_to(path.monitor) else panic("the monitor has no feed to move"))
-  @add(path)
 }
 
 // The edge card is working, and has a free link to a middle card that is too.

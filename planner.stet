@@ -43,27 +43,28 @@ pub fn plan(live: Image, working: [Card], wanted: [Int?], cuts: [Cut]) -> Plan f
   proof live_is_on_working_cards(live, network, working)
   kept = keep_live_feeds(edit network, live, wanted)
   spec start = network
+  proof feeds_share_no_link(start, kept)
 
   // Any plan has to keep these, so if a cut can't join them, no other plan could make it either.
   proof kept_feeds_are_needed(start, live, wanted, cuts)
   route_cuts(edit network, live, wanted, cuts, proof_only(working))
   dark = route_the_rest(edit network, live, wanted)
-  spec routed = network
-  proof kept_feeds_remain(start, routed, live, wanted)
+  proof kept_feeds_remain(start, network, live, wanted)
 
-  lost = put_back(edit network, kept)
-  proof stays_shut_out(routed, network, live.shape, wanted)
-  proof paths_fit(network, live.shape, working, wanted)
+  (settled, lost) = put_back(network, kept)
+  proof still_serves(network, settled, live.shape, wanted)
+  proof stays_shut_out(network, settled, live.shape, wanted)
+  proof paths_fit(settled, live.shape, working, wanted)
 
-  target = registers_for(live, network)
+  target = registers_for(live, settled)
   moved = lost.map(path => path.monitor.number(live.shape))
 
   // The registers show just the network's feeds, and each claim follows from that.
-  proof target_is_faithful(network, live, target, wanted, cuts)
-  proof target_is_sealed(network, live, target, working)
-  proof target_never_doubles(network, target, working, wanted)
-  proof dark_is_listed(network, target, working, wanted, dark)
-  proof moved_is_listed(network, live, target, wanted, kept, lost, moved)
+  proof target_is_faithful(settled, live, target, wanted, cuts)
+  proof target_is_sealed(settled, live, target, working)
+  proof target_never_doubles(settled, target, working, wanted)
+  proof dark_is_listed(settled, target, working, wanted, dark)
+  proof moved_is_listed(settled, live, target, wanted, kept, lost, moved)
   Plan { target, moved, dark }
 }
 
@@ -163,7 +164,7 @@ pub spec fn lists_moved(moved: [Int], live: Image, target: Image, wanted: [Int?]
     })
     and (every monitor in moved { 0 <= monitor < wanted.size })
     and every group: List<Int> {
-      if not group.is_empty() and (every monitor in group { moved.has(monitor) }) {
+      if group.size > 0 and (every monitor in group { moved.has(monitor) }) {
         is_pushed_out(group, live, target)
       }
     }
@@ -301,41 +302,115 @@ fn give_path(edit network: Network, live: Image, wanted: [Int?], monitor: Int) -
   network.path_to(end) is not none or network.route(live, jack(live.shape, source), end)
 }
 
-// One cut's chain can free the path that an earlier one took from a live feed. This gives those
-// paths back, and returns the ones that are still taken.
-fn put_back(edit network: Network, kept: [Path]) -> List<Path> {
-  proved require kept.all_distinct(path => path.monitor)
+// One cut's chain can undo the need for an earlier one's moves, or leave feeds on each other's
+// paths. Returns a network that has every path given back that can be, and the ones that can't.
+fn put_back(routed: Network, kept: [Path]) -> (Network, List<Path>) {
+  proved require kept.all_distinct(path => path.monitor) and share_no_link(kept)
   proved require every path in kept {
-    network.can_use(path) and network.path_to(path.monitor)?.source == path.source
+    routed.can_use(path) and routed.path_to(path.monitor)?.source == path.source
   }
 
   claim never panics
   claim terminates
-  claim network.has_same_cards(old network)
+  claim result.0.has_same_cards(routed)
   claim every monitor: Jack {
-    network.path_to(monitor)?.source == (old network).path_to(monitor)?.source
+    result.0.path_to(monitor)?.source == routed.path_to(monitor)?.source
   }
 
-  claim every path in result { kept.has(path) and not network.is_free(path) }
-  claim every path in kept { result.has(path) == (network.path_to(path.monitor) != path) }
+  claim every path in result.1 { kept.has(path) }
+  claim every path in kept {
+    result.1.has(path) == (result.0.path_to(path.monitor) != path)
+  }
+
+  claim none_could_return(result.1, result.0)
   claim every shape: Shape {
-    if is_in_order(kept, shape) { is_in_order(result, shape) }
+    if is_in_order(kept, shape) { is_in_order(result.1, shape) }
   }
 
-  var lost = kept.filter(path => network.path_to(path.monitor) != path)
-  while lost.find_where(path => network.is_free(path)) is some(at) {
-    decreases lost.size
-    invariant every monitor: Jack {
-      network.path_to(monitor)?.source == (old network).path_to(monitor)?.source
+  strayed = kept.filter(path => routed.path_to(path.monitor) != path)
+  var network = lift_out(routed, strayed)
+  returning = settle_blocked(edit network, routed, strayed)
+  spec settled = network
+  add_all(edit network, returning)
+  lost = kept.filter(path => network.path_to(path.monitor) != path)
+  proof settled_cannot_return(settled, network, strayed, returning, lost)
+  (network, lost)
+}
+
+// Removes all the feeds that have left these paths, so that they can't block each other's return.
+fn lift_out(routed: Network, strayed: [Path]) -> Network {
+  proved require strayed.all_distinct(path => path.monitor)
+  proved require every path in strayed { routed.path_to(path.monitor) is not none }
+  claim never panics
+  claim is_without(result, routed, strayed)
+
+  var network = routed
+  for done, path in strayed {
+    invariant is_without(network, routed, strayed[..done])
+
+    proof routing.feed_is_linked(routed, path.monitor)
+    network.remove(routed.feed_of(path.monitor))
+  }
+
+  network
+}
+
+// A feed whose old path is taken has to go where it was routed, which may take another's. This adds
+// those feeds, and returns the old paths of the rest.
+fn settle_blocked(edit network: Network, routed: Network, strayed: [Path]) -> List<Path> {
+  proved require is_without(network, routed, strayed) and strayed.all_distinct(path => path.monitor)
+  proved require every path in strayed { routed.path_to(path.monitor) is not none }
+  claim never panics
+  claim terminates
+  claim is_without(network, routed, result) and result.all_distinct(path => path.monitor)
+  claim every path in result { strayed.has(path) and network.is_free(path) }
+  claim only_blocked_settle(network, strayed, result)
+
+  var lifted = copy strayed
+  while lifted.find_where(path => not network.is_free(path)) is some(at) {
+    decreases lifted.size
+    invariant is_without(network, routed, lifted) and lifted.all_distinct(path => path.monitor)
+    invariant every path in lifted { strayed.has(path) }
+    invariant only_blocked_settle(network, strayed, lifted)
+
+    spec before = network
+    spec waiting = lifted
+    blocked = lifted.remove(at)
+    prove every path in waiting { path == blocked or lifted.has(path) }
+    proof routed_path_is_free(network, routed, waiting, blocked)
+    network.add(routed.feed_of(blocked.monitor))
+    proof one_more_settles(before, network, routed, strayed, waiting, lifted, blocked)
+  }
+
+  lifted
+}
+
+fn add_all(edit network: Network, paths: [Path]) {
+  proved require paths.all_distinct(path => path.monitor) and share_no_link(paths)
+  proved require every path in paths {
+    network.can_use(path) and network.is_free(path) and network.path_to(path.monitor) is none
+  }
+
+  claim never panics
+  claim network.has_same_cards(old network)
+  claim every path in paths { network.path_to(path.monitor) == path }
+  claim every monitor: Jack {
+    leads_to(paths, monitor) or network.path_to(monitor) == (old network).path_to(monitor)
+  }
+
+  for done, path in paths {
+    invariant network.has_same_cards(old network)
+    invariant every at in 0..done { network.path_to(paths[at].monitor) == paths[at] }
+    invariant every at in done..paths.size {
+      network.is_free(paths[at]) and network.path_to(paths[at].monitor) is none
     }
 
-    invariant lost.all_distinct(path => path.monitor)
-    invariant every path in lost { kept.has(path) }
+    invariant every monitor: Jack {
+      leads_to(paths, monitor) or network.path_to(monitor) == (old network).path_to(monitor)
+    }
 
-    network.move_to(lost.remove(at))
+    network.add(path)
   }
-
-  lost
 }
 
 // Changes the live registers so that they make the network's paths, and no other pictures.

@@ -25,6 +25,160 @@ spec fn is_in_order(paths: [Path], shape: Shape) -> Bool {
   }
 }
 
+spec fn share_no_link(paths: [Path]) -> Bool {
+  every a in paths {
+    every b in paths {
+      a == b
+        or a.via != b.via
+        or (a.source.slot != b.source.slot and a.monitor.slot != b.monitor.slot)
+    }
+  }
+}
+
+proof fn feeds_share_no_link(network: Network, paths: [Path]) {
+  require every path in paths { network.path_to(path.monitor) == path }
+  claim share_no_link(paths)
+
+  prove every path in paths { network.is_linked(path) } by {
+    routing.feed_is_linked(network, path.monitor)
+  }
+}
+
+spec fn leads_to(paths: [Path], monitor: Jack) -> Bool {
+  any path in paths { path.monitor == monitor }
+}
+
+// The network is `routed`, less the feeds of these paths' monitors.
+spec fn is_without(network: Network, routed: Network, lifted: [Path]) -> Bool {
+  network.has_same_cards(routed) and every monitor: Jack {
+    network.path_to(monitor)
+      == if leads_to(lifted, monitor) { none } else { routed.path_to(monitor) }
+  }
+}
+
+proof fn routed_path_is_free(network: Network, routed: Network, lifted: [Path], path: Path) {
+  require is_without(network, routed, lifted), lifted.has(path)
+  claim if routed.path_to(path.monitor) is some(feed) {
+    feed.monitor == path.monitor and network.can_use(feed) and network.is_free(feed)
+  }
+
+  routing.feed_is_linked(routed, path.monitor)
+  if routed.path_to(path.monitor) is some(feed) {
+    prove every is_ingress: Bool {
+      network.on_link(is_ingress, feed.edge(is_ingress), feed.via) is none
+    } by {
+      routing.link_has_feed(network, is_ingress, feed.edge(is_ingress), feed.via)
+      if network.on_link(is_ingress, feed.edge(is_ingress), feed.via) is some(rival) {
+        routing.feed_is_linked(routed, rival.monitor)
+      }
+    }
+  }
+}
+
+// A link of the path has a feed whose monitor isn't one of the group's.
+spec fn is_taken(path: Path, network: Network, group: [Path]) -> Bool {
+  any is_ingress: Bool {
+    network.on_link(is_ingress, path.edge(is_ingress), path.via) is some(rival)
+      and not leads_to(group, rival.monitor)
+  }
+}
+
+spec fn is_blocked(group: [Path], network: Network) -> Bool {
+  any path in group { is_taken(path, network, group) }
+}
+
+spec fn none_could_return(lost: [Path], network: Network) -> Bool {
+  opaque
+  every group: List<Path> {
+    if group.size > 0 and (every path in group { lost.has(path) }) { is_blocked(group, network) }
+  }
+}
+
+// Any group of the feeds that strayed is blocked, unless all of them are still lifted out.
+spec fn only_blocked_settle(network: Network, strayed: [Path], lifted: [Path]) -> Bool {
+  opaque
+  every group: List<Path> {
+    if (every path in group { strayed.has(path) }) {
+      (every path in group { lifted.has(path) }) or is_blocked(group, network)
+    }
+  }
+}
+
+spec fn keeps_paths(network: Network, before: Network) -> Bool {
+  every monitor: Jack {
+    before.path_to(monitor) is none or network.path_to(monitor) == before.path_to(monitor)
+  }
+}
+
+proof fn stays_blocked(before: Network, network: Network) {
+  require keeps_paths(network, before)
+  claim every group: List<Path> {
+    if is_blocked(group, before) { is_blocked(group, network) }
+  }
+
+  prove every is_ingress: Bool {
+    every slot: Pin {
+      every via: Pin {
+        before.on_link(is_ingress, slot, via) is none
+          or network.on_link(is_ingress, slot, via) == before.on_link(is_ingress, slot, via)
+      }
+    }
+  } by {
+    routing.link_has_feed(before, is_ingress, slot, via)
+    if before.on_link(is_ingress, slot, via) is some(feed) {
+      routing.feed_is_linked(network, feed.monitor)
+    }
+  }
+}
+
+// The first of a group to settle was blocked by a feed outside it, as the others were lifted out.
+proof fn one_more_settles(
+  before: Network,
+  network: Network,
+  routed: Network,
+  strayed: [Path],
+  waiting: [Path],
+  lifted: [Path],
+  blocked: Path,
+) {
+  require is_without(before, routed, waiting), only_blocked_settle(before, strayed, waiting)
+  require keeps_paths(network, before), not before.is_free(blocked)
+  require every path in waiting { path == blocked or lifted.has(path) }
+  claim only_blocked_settle(network, strayed, lifted)
+
+  routing.link_has_feed(before, true, blocked.source.slot, blocked.via)
+  routing.link_has_feed(before, false, blocked.monitor.slot, blocked.via)
+  prove every group: List<Path> {
+    if group.has(blocked) and (every path in group { waiting.has(path) }) {
+      is_blocked(group, before)
+    }
+  } by {
+    prove is_taken(blocked, before, group)
+  }
+
+  stays_blocked(before, network)
+}
+
+proof fn settled_cannot_return(
+  before: Network,
+  network: Network,
+  strayed: [Path],
+  returning: [Path],
+  lost: [Path],
+) {
+  require only_blocked_settle(before, strayed, returning), keeps_paths(network, before)
+  require every path in lost { strayed.has(path) and not returning.has(path) }
+  claim none_could_return(lost, network)
+
+  stays_blocked(before, network)
+  prove every group: List<Path> {
+    if group.size > 0 and (every path in group { lost.has(path) }) { is_blocked(group, before) }
+  } by {
+    prove not returning.has(group[0])
+    prove every path in group { strayed.has(path) }
+  }
+}
+
 // Two live feeds that shared a link would have the same source, which can't be wanted twice.
 proof fn live_path_is_free(network: Network, live: Image, wanted: [Int?], number: Int, path: Path) {
   require wanted.size == live.shape.ports(), requests.is_valid(wanted), 0 <= number < wanted.size
@@ -71,6 +225,15 @@ spec fn has_only_wanted(network: Network, shape: Shape, wanted: [Int?]) -> Bool 
         and wanted.get(monitor.number(shape)) == some(some(path.source.number(shape)))
     }
   }
+}
+
+proof fn still_serves(before: Network, network: Network, shape: Shape, wanted: [Int?]) {
+  require serves(before, shape, wanted)
+  require every monitor: Jack {
+    network.path_to(monitor)?.source == before.path_to(monitor)?.source
+  }
+
+  claim serves(network, shape, wanted)
 }
 
 // Every monitor that had a feed still has one.
@@ -530,7 +693,8 @@ proof fn moved_is_listed(
     if kept_path(live, wanted, monitor) is some(path) { kept.has(path) }
   }
 
-  require every path in lost { kept.has(path) and not network.is_free(path) }
+  require every path in lost { kept.has(path) }
+  require none_could_return(lost, network), fits_in_a_list(lost)
   require every path in kept { lost.has(path) == (network.path_to(path.monitor) != path) }
   require is_in_order(lost, live.shape), moved.size == lost.size
   require every at in 0..lost.size { moved[at] == lost[at].monitor.number(live.shape) }
@@ -541,10 +705,15 @@ proof fn moved_is_listed(
       and live.path_to(moved[at]) == lost[at]
       and live.source_on(moved[at]) == wanted[moved[at]]
       and target.path_to(moved[at]) != lost[at]
-      and target.has_rival(lost[at], [])
+  }
+
+  prove every path in lost { kept_path(live, wanted, path.monitor) == path }
+  prove every group: List<Int> {
+    if group.size > 0 and (every monitor in group { moved.has(monitor) }) {
+      is_pushed_out(group, live, target)
+    }
   } by {
-    busy_link_has_rival(network, target, wanted, lost[at], true)
-    busy_link_has_rival(network, target, wanted, lost[at], false)
+    group_is_pushed_out(network, live, target, wanted, lost, moved, group)
   }
 
   prove every number in 0..wanted.size {
@@ -558,20 +727,80 @@ proof fn moved_is_listed(
   }
 }
 
-proof fn busy_link_has_rival(
+// A lemma's slices can be any size, but a claim about every List only covers those that code can
+// hold.
+spec fn fits_in_a_list(paths: [Path]) -> Bool { paths.size <= 1 << 48 }
+
+spec fn has_number(paths: [Path], shape: Shape, number: Int) -> Bool {
+  opaque
+  any path in paths { path.monitor.number(shape) == number }
+}
+
+proof fn group_is_pushed_out(
   network: Network,
+  live: Image,
   target: Image,
   wanted: [Int?],
-  path: Path,
-  is_ingress: Bool,
+  lost: [Path],
+  moved: [Int],
+  group: [Int],
 ) {
-  require serves(network, target.shape, wanted), shows(target, network)
-  claim network.on_link(is_ingress, path.edge(is_ingress), path.via) is none
-    or target.has_rival(path, [])
+  require target.shape == live.shape, serves(network, live.shape, wanted), shows(target, network)
+  require every path in lost { kept_path(live, wanted, path.monitor) == path }
+  require none_could_return(lost, network), fits_in_a_list(lost), moved.size == lost.size
+  require every at in 0..lost.size { moved[at] == lost[at].monitor.number(live.shape) }
+  claim if group.size > 0 and (every monitor in group { moved.has(monitor) }) {
+    is_pushed_out(group, live, target)
+  }
 
-  routing.link_has_feed(network, is_ingress, path.edge(is_ingress), path.via)
-  if network.on_link(is_ingress, path.edge(is_ingress), path.via) is some(rival) {
-    image.jack_has_number(target.shape, rival.monitor)
+  if group.size == 0 or not (every monitor in group { moved.has(monitor) }) { return }
+  prove every at in 0..moved.size { has_number(lost, live.shape, moved[at]) }
+  prove every number in group { has_number(lost, live.shape, number) }
+  spec paths = lost.filter(path => group.has(path.monitor.number(live.shape)))
+  prove every path in paths {
+    lost.has(path) and group.has(path.monitor.number(live.shape))
+  }
+
+  prove every number in group { has_number(paths, live.shape, number) }
+
+  prove has_number(paths, live.shape, group[0])
+  prove is_blocked(paths, network)
+  blocked_is_pushed_out(network, live, target, wanted, paths, group)
+}
+
+// `paths` are the live paths of the monitors in `group`.
+proof fn blocked_is_pushed_out(
+  network: Network,
+  live: Image,
+  target: Image,
+  wanted: [Int?],
+  paths: [Path],
+  group: [Int],
+) {
+  require target.shape == live.shape, serves(network, live.shape, wanted), shows(target, network)
+  require every path in paths {
+    group.has(path.monitor.number(live.shape)) and kept_path(live, wanted, path.monitor) == path
+  }
+
+  require every number in group { has_number(paths, live.shape, number) }
+
+  require is_blocked(paths, network)
+  claim is_pushed_out(group, live, target)
+
+  prove every path in paths {
+    every is_ingress: Bool {
+      if network.on_link(is_ingress, path.edge(is_ingress), path.via) is some(rival)
+          and not leads_to(paths, rival.monitor) {
+        target.has_rival(path, group)
+      }
+    }
+  } by {
+    routing.link_has_feed(network, is_ingress, path.edge(is_ingress), path.via)
+    if network.on_link(is_ingress, path.edge(is_ingress), path.via) is some(rival) {
+      image.jack_has_number(live.shape, rival.monitor)
+      image.only_one_jack(live.shape, rival.monitor.number(live.shape))
+      prove not group.has(rival.monitor.number(live.shape))
+    }
   }
 }
 
