@@ -356,11 +356,13 @@ fn Network.price(self, live: Image, start: Chain) -> Int {
 
   while @blocker(chain) is some(blocker) {
     decreases unseen(seen)
-    invariant seen.size == 128 and not seen[place(chain.is_at_ingress, chain.slot())]
     invariant -3 * (128 - unseen(seen)) <= writes <= 3 + 3 * (128 - unseen(seen))
-
     invariant chain.path.via != chain.spare or @blocker(chain) is none
-    invariant @only_led_here(chain, seen)
+
+    // This is why the chain never comes back to a card that it has seen.
+    invariant seen.size == 128
+      and not seen[place(chain.is_at_ingress, chain.slot())]
+      and @only_led_here(chain, seen)
 
     proof price_step(self, chain, blocker, seen)
     spec seen = seen.with_item_at(place(chain.is_at_ingress, chain.slot()), true)

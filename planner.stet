@@ -205,7 +205,6 @@ fn keep_live_feeds(edit network: Network, live: Image, wanted: [Int?]) -> List<P
         == if monitor.number(live.shape) < number { kept_path(live, wanted, monitor) } else { none }
     }
 
-    invariant kept.size <= number and is_in_order(kept, live.shape)
     invariant every path in kept { network.path_to(path.monitor) == path }
 
     if live.path_to(number) is some(path) and entry == path.source.number(live.shape) {
@@ -348,7 +347,6 @@ fn lift_out(routed: Network, strayed: [Path]) -> Network {
   for done, path in strayed {
     invariant is_without(network, routed, strayed[..done])
 
-    proof routing.feed_is_linked(routed, path.monitor)
     network.remove(routed.feed_of(path.monitor))
   }
 
@@ -371,6 +369,8 @@ fn settle_blocked(edit network: Network, routed: Network, strayed: [Path]) -> Li
     decreases lifted.size
     invariant is_without(network, routed, lifted) and lifted.all_distinct(path => path.monitor)
     invariant every path in lifted { strayed.has(path) }
+
+    // This is why no group of the feeds that settle could have gone back.
     invariant only_blocked_settle(network, strayed, lifted)
 
     spec before = network
@@ -399,14 +399,8 @@ fn add_all(edit network: Network, paths: [Path]) {
   }
 
   for done, path in paths {
-    invariant network.has_same_cards(old network)
-    invariant every at in 0..done { network.path_to(paths[at].monitor) == paths[at] }
     invariant every at in done..paths.size {
       network.is_free(paths[at]) and network.path_to(paths[at].monitor) is none
-    }
-
-    invariant every monitor: Jack {
-      leads_to(paths, monitor) or network.path_to(monitor) == (old network).path_to(monitor)
     }
 
     network.add(path)

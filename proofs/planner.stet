@@ -38,10 +38,6 @@ spec fn share_no_link(paths: [Path]) -> Bool {
 proof fn feeds_share_no_link(network: Network, paths: [Path]) {
   require every path in paths { network.path_to(path.monitor) == path }
   claim share_no_link(paths)
-
-  prove every path in paths { network.is_linked(path) } by {
-    routing.feed_is_linked(network, path.monitor)
-  }
 }
 
 spec fn leads_to(paths: [Path], monitor: Jack) -> Bool {
@@ -62,12 +58,10 @@ proof fn routed_path_is_free(network: Network, routed: Network, lifted: [Path], 
     feed.monitor == path.monitor and network.can_use(feed) and network.is_free(feed)
   }
 
-  routing.feed_is_linked(routed, path.monitor)
   if routed.path_to(path.monitor) is some(feed) {
     prove every is_ingress: Bool {
       network.on_link(is_ingress, feed.edge(is_ingress), feed.via) is none
     } by {
-      routing.link_has_feed(network, is_ingress, feed.edge(is_ingress), feed.via)
       if network.on_link(is_ingress, feed.edge(is_ingress), feed.via) is some(rival) {
         routing.feed_is_linked(routed, rival.monitor)
       }
@@ -115,20 +109,6 @@ proof fn stays_blocked(before: Network, network: Network) {
   claim every group: List<Path> {
     if is_blocked(group, before) { is_blocked(group, network) }
   }
-
-  prove every is_ingress: Bool {
-    every slot: Pin {
-      every via: Pin {
-        before.on_link(is_ingress, slot, via) is none
-          or network.on_link(is_ingress, slot, via) == before.on_link(is_ingress, slot, via)
-      }
-    }
-  } by {
-    routing.link_has_feed(before, is_ingress, slot, via)
-    if before.on_link(is_ingress, slot, via) is some(feed) {
-      routing.feed_is_linked(network, feed.monitor)
-    }
-  }
 }
 
 // The first of a group to settle was blocked by a feed outside it, as the others were lifted out.
@@ -175,7 +155,6 @@ proof fn settled_cannot_return(
     if group.size > 0 and (every path in group { lost.has(path) }) { is_blocked(group, before) }
   } by {
     prove not returning.has(group[0])
-    prove every path in group { strayed.has(path) }
   }
 }
 
@@ -435,7 +414,6 @@ proof fn holder_crosses(
   routing.link_has_feed(network, is_ingress, slot, via)
   if network.on_link(is_ingress, slot, via) is some(feed) {
     image.jack_has_number(other.shape, feed.monitor)
-    image.jack_has_number(other.shape, feed.source)
   }
 }
 
@@ -564,13 +542,6 @@ proof fn target_is_faithful(
   }
 
   claim is_faithful(live, target, wanted, cuts)
-
-  shows_what_is_wanted(network, target, wanted)
-  prove every number in 0..wanted.size {
-    if live.source_on(number) == wanted[number] {
-      kept_path(live, wanted, jack(live.shape, number)) == live.path_to(number)
-    }
-  }
 }
 
 // A picture that isn't planned would have to come from a failed egress card, so through a failed
@@ -597,9 +568,6 @@ proof fn target_is_sealed(network: Network, live: Image, target: Image, working:
     }
   } by {
     monitor = jack(target.shape, number)
-    routing.feed_is_linked(network, monitor)
-    image.picture_has_path(actual, number)
-    image.picture_has_path(target, number)
     prove is_set(target, network, monitor)
     if network.path_to(monitor) is some(path) {
       prove actual.has_path(path)
@@ -607,7 +575,6 @@ proof fn target_is_sealed(network: Network, live: Image, target: Image, working:
       [first, second, third] = path.settings()
       prove not working.has(third.0.card)
       prove not working.has(second.0.card)
-      prove leads_astray(network, live.shape, first.0)
       prove not working.has(first.0.card)
     }
   }
@@ -707,7 +674,6 @@ proof fn moved_is_listed(
       and target.path_to(moved[at]) != lost[at]
   }
 
-  prove every path in lost { kept_path(live, wanted, path.monitor) == path }
   prove every group: List<Int> {
     if group.size > 0 and (every monitor in group { moved.has(monitor) }) {
       is_pushed_out(group, live, target)
@@ -731,11 +697,6 @@ proof fn moved_is_listed(
 // hold.
 spec fn fits_in_a_list(paths: [Path]) -> Bool { paths.size <= 1 << 48 }
 
-spec fn has_number(paths: [Path], shape: Shape, number: Int) -> Bool {
-  opaque
-  any path in paths { path.monitor.number(shape) == number }
-}
-
 proof fn group_is_pushed_out(
   network: Network,
   live: Image,
@@ -754,17 +715,8 @@ proof fn group_is_pushed_out(
   }
 
   if group.size == 0 or not (every monitor in group { moved.has(monitor) }) { return }
-  prove every at in 0..moved.size { has_number(lost, live.shape, moved[at]) }
-  prove every number in group { has_number(lost, live.shape, number) }
   spec paths = lost.filter(path => group.has(path.monitor.number(live.shape)))
-  prove every path in paths {
-    lost.has(path) and group.has(path.monitor.number(live.shape))
-  }
-
-  prove every number in group { has_number(paths, live.shape, number) }
-
-  prove has_number(paths, live.shape, group[0])
-  prove is_blocked(paths, network)
+  prove any path in paths { path.monitor.number(live.shape) == group[0] }
   blocked_is_pushed_out(network, live, target, wanted, paths, group)
 }
 
@@ -782,7 +734,9 @@ proof fn blocked_is_pushed_out(
     group.has(path.monitor.number(live.shape)) and kept_path(live, wanted, path.monitor) == path
   }
 
-  require every number in group { has_number(paths, live.shape, number) }
+  require every number in group {
+    any path in paths { path.monitor.number(live.shape) == number }
+  }
 
   require is_blocked(paths, network)
   claim is_pushed_out(group, live, target)
@@ -816,10 +770,6 @@ pub proof fn moved_changes_middle(
   claim every monitor in 0..wanted.size {
     if live.source_on(monitor) == wanted[monitor] {
       moved.has(monitor) == (target.path_to(monitor)?.via != live.path_to(monitor)?.via)
-    }
-  } by {
-    if live.path_to(monitor) is some(was) and target.path_to(monitor) is some(now) {
-      image.jack_has_number(live.shape, now.source)
     }
   }
 }
