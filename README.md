@@ -70,7 +70,7 @@ record of the live registers. The numbers are those of the rules in NOTES.md.
   is black (4). It changes what's wanted only on the monitors that its batch names.
 - After a commit that succeeds, and whatever the cards that are out of service hold, each picture is
   the recorded one and no source is on two monitors (4, 6). This leaves out a picture whose three
-  cards are all out of service.
+  cards are all out of service, which stays on even if a cut clears it.
 
 **Paths**
 - Planning always ends, and never panics.
@@ -91,8 +91,11 @@ record of the live registers. The numbers are those of the rules in NOTES.md.
   given after the last write, have confirmed every standby register of every card in service. After
   that, each of those cards' status has shown no loss of power.
 - A read, a load or a commit gives up on a silent card, a wrong register or failing cards only after
-  exactly `tries` attempts, rounds of writes or plans.
-- Attaching never writes or fires the trigger.
+  exactly the attempts, rounds of writes or plans that it was given. That each read and load is given
+  the driver's `tries` is only tested.
+- `commit` and `heal` have no other way to write a register or fire the trigger. After a commit that
+  succeeds, no card that it left out is taken to be known.
+- Attaching never writes or fires the trigger, and takes each picture in the record to be wanted.
 
 ## What's checked as it runs
 A monitor or a card that the switch doesn't have is a caller's mistake in `source_on`, `wanted_on`,

@@ -38,6 +38,11 @@ pub fn Driver.attach(shape: Shape, tries: Tries = 4, retired: [Card] = []) -> Dr
     uses chassis.Chassis {
   require retired.all(card => shape.has(card))
   claim Chassis.write_standby never called and Chassis.trigger never called
+  claim if succeeds {
+    every monitor in 0..result.wanted.size {
+      result.wanted_on(monitor) == result.source_on(monitor)
+    }
+  }
 
   var roster = Roster(shape), live = Image.blank(shape)
   for card in retired { roster.set_retired(card, true) }
@@ -57,6 +62,10 @@ pub fn Driver.commit(edit self, cuts: [Cut]) -> Report fails Problem uses chassi
       @source_on(monitor) == (old self).source_on(monitor)
     }
   }
+
+  // Nothing gets round the rules that `try_commit` has for loading and triggering.
+  claim never uses Chassis.trigger except [Driver.try_commit]
+  claim never uses Chassis.write_standby except [Driver.try_commit]
 
   // There's one trigger at most, and a batch that fails has had none that took.
   claim Chassis.trigger.calls.size <= 1
@@ -218,6 +227,9 @@ fn Driver.try_commit(edit self, wanted: [Int?], cuts: [Cut], edit writes: Int) -
   claim @tries == old @tries and @roster.working() == (old @roster).working()
   claim if fails :card_failed(_) { Chassis.trigger never called }
 
+  // A card that wasn't verified has to be read again before it's used.
+  claim if succeeds { @roster.knows_only_working() }
+
   // The trigger only follows a load that passed verification, and what was loaded is what the
   // driver then takes to be live.
   claim Chassis.trigger.calls.size <= 1
@@ -256,7 +268,11 @@ fn Driver.try_commit(edit self, wanted: [Int?], cuts: [Cut], edit writes: Int) -
 
 // Commits an empty batch. Call it often, as on each idle frame, so that a card's failure or return
 // doesn't have to wait for the next cut. It doesn't use the bus unless there's something to do.
-pub fn Driver.heal(edit self) -> Report fails Problem uses chassis.Chassis { @commit([]) }
+pub fn Driver.heal(edit self) -> Report fails Problem uses chassis.Chassis {
+  claim never uses Chassis except [Driver.commit]
+
+  @commit([])
+}
 
 // From the next commit on, treats a card as failed although it has power. This is for one that
 // keeps failing verification, or is about to be pulled. A middle card's feeds move to the others

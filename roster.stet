@@ -36,6 +36,10 @@ pub spec fn Roster.is_working(self, card: Card) -> Bool {
   any entry in @entries { entry.card == card and entry.is_working() }
 }
 
+pub spec fn Roster.knows_only_working(self) -> Bool {
+  every entry in @entries { entry.boots is none or entry.is_working() }
+}
+
 // The roster has just the switch's cards, and `live` traces nothing through one whose registers
 // aren't known.
 pub spec fn Roster.fits(self, live: Image) -> Bool {
