@@ -9,8 +9,22 @@
   feeds, and never one that was on working cards. No monitor has priority over another.
 - **May the driver write to a retired card?** Taken to be no, since it's retired for being broken.
   So a picture whose three cards are all retired is out of reach: it stays on, though it's reported
-  dark. Its source can't be cut to any other monitor. But if stray or half-loaded values in those
-  cards put it on two such monitors, rule 6 is broken there until one of the cards is reinstated.
+  dark, and a cut that clears it succeeds without doing so. Its source can't be cut to any other
+  monitor. But the next trigger makes live whatever stray values those cards hold, even the cuts of
+  a batch that failed. So rules 2, 3 and 6 can be broken there until one of the cards is reinstated.
+  The alternative is to write to retired cards anyway, without letting that fail a batch.
+- **Should a new driver read the cards that it's told are retired?** Taken to be no, since that list
+  is how it starts without a card that it can't read. So feeds that are still on such a card aren't
+  known, and the first commit makes them black without listing them as dark, even if there's a spare
+  or the card has been reinstated. Reading it would save them, but would also adopt stray pictures.
+- **Has a card failed if it's silent, or has a stuck register?** Taken to be no, until it's retired.
+  So a silent spare fails every `heal` that would move feeds to it. And when an egress card dies, a
+  silent middle card with a link on to it fails every batch, since that link has to be turned off.
+  The alternative is to plan around such a card, which lets a bad bus cable move or drop feeds.
+- **Can a register change by itself after it's verified?** Taken to be no. If one does, a monitor can
+  show the wrong source, and the driver never notices, even when that monitor's cut is sent again.
+  Retiring the card for one commit and then reinstating it puts it right. Reading back the live
+  registers would find it, but only once it was on air, and would keep the bus busy.
 - **When does a cut have a free path (rule 7)?** Taken to be at its turn, in the batch's order. So
   now and then a feed is moved where other paths for the earlier cuts would have spared it. Ruling
   that out takes a search over the whole batch, whose time can grow exponentially.

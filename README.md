@@ -51,11 +51,11 @@ possible. These are from test/benchmark.stet, with every port in use and 100 µs
 
 | Switch | Batch | Writes | Bus time | Processor time |
 |-|-|-:|-:|-:|
-| 128 ports, one spare card | shuffle 2 monitors | 3.6 | 1 ms | 0.01 ms |
-| | shuffle all 128 | 275 | 59 ms | 0.03 ms |
-| | a middle card dies | 189 | 42 ms | 0.03 ms |
+| 128 ports, one spare card | shuffle 2 monitors | 3.7 | 1 ms | 0.01 ms |
+| | shuffle all 128 | 271 | 58 ms | 0.03 ms |
+| | a middle card dies | 158 | 36 ms | 0.03 ms |
 | 4,096 ports, no spare | shuffle 2 monitors | 32 | 8 ms | 0.1 ms |
-| | shuffle all 4,096 | 10,280 | 2.1 s | 1 ms |
+| | shuffle all 4,096 | 10,275 | 2.1 s | 2 ms |
 
 ## What's proved
 These hold for every size of switch. They're about the driver's calls to the chassis, and its own
@@ -113,8 +113,9 @@ guarded, and not all proved.
 - That the next commit repairs the feeds of a card that failed at the trigger.
 - That a batch moves nothing unless one of its new feeds is blocked, and the order in which feeds get
   scarce links.
-- That a register which holds the right value isn't written (7), and that each cut takes as few writes
-  as a plain search of every chain finds. That search uses four cards of each stage, in any slots.
+- That a register which holds the right value isn't written (7), and that each cut, at its turn in a
+  batch, takes as few writes as a plain search of every chain finds. That search uses four cards of
+  each stage, in any slots.
 
 Nothing covers a standby register that changes by itself between its verification and the trigger,
-or a live one that changes without a loss of power.
+or a live one that changes without a loss of power. NOTES.md says what happens then.

@@ -33,7 +33,7 @@ pub unique type Driver { roster: Roster, tries: Tries, live: Image, wanted: List
 
 // Takes over a chassis. It only reads, and keeps the feeds that it finds, so a program can restart
 // while the switch is on air. It fails if it can't read a card that has power, since there may be
-// feeds on it. To start without such a card, list it as retired.
+// feeds on it. To start without such a card, list it as retired, which gives up those feeds.
 pub fn Driver.attach(shape: Shape, tries: Tries = 4, retired: [Card] = []) -> Driver fails Problem
     uses chassis.Chassis {
   require retired.all(card => shape.has(card))
