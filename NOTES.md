@@ -1,33 +1,7 @@
 # Notes
 
 ## Open questions about the spec
-- **Which chips?** The spec names none, so the `Chassis` port defines them. Besides the two banks of
-  registers and the trigger, a card can say which of its standby registers differ from the live
-  ones, and has status lines for its power. Real chips without those need a provider that makes up
-  for them, by reading both banks.
-- **Who goes dark when a failed card leaves too few paths?** Taken to be the failed card's own
-  feeds, and never one that was on working cards. No monitor has priority over another.
-- **May the driver write to a retired card?** Taken to be no, since it's retired for being broken.
-  So a picture whose three cards are all retired is out of reach: it stays on, though it's reported
-  dark, and a cut that clears it succeeds without doing so. Its source can't be cut to any other
-  monitor. But the next trigger makes live whatever stray values those cards hold, even the cuts of
-  a batch that failed. So rules 2, 3 and 6 can be broken there until one of the cards is reinstated.
-  The alternative is to write to retired cards anyway, without letting that fail a batch.
-- **Should a new driver read the cards that it's told are retired?** Taken to be no, since that list
-  is how it starts without a card that it can't read. So feeds that are still on such a card aren't
-  known, and the first commit makes them black without listing them as dark, even if there's a spare
-  or the card has been reinstated. Reading it would save them, but would also adopt stray pictures.
-- **Has a card failed if it's silent, or has a stuck register?** Taken to be no, until it's retired.
-  So a silent spare fails every `heal` that would move feeds to it. And when an egress card dies, a
-  silent middle card with a link on to it fails every batch, since that link has to be turned off.
-  The alternative is to plan around such a card, which lets a bad bus cable move or drop feeds.
-- **Can a register change by itself after it's verified?** Taken to be no. If one does, a monitor can
-  show the wrong source, and the driver never notices, even when that monitor's cut is sent again.
-  Retiring the card for one commit and then reinstating it puts it right. Reading back the live
-  registers would find it, but only once it was on air, and would keep the bus busy.
-- **When does a cut have a free path (rule 7)?** Taken to be at its turn, in the batch's order. So
-  now and then a feed is moved where other paths for the earlier cuts would have spared it. Ruling
-  that out takes a search over the whole batch, whose time can grow exponentially.
+None.
 
 ## What must always hold
 1. A feed that nobody asked to change shows the same source in every frame, unless its card fails.
@@ -40,6 +14,20 @@
    has a free path. A feed stays on its working path unless one of its links is taken by a new feed,
    or by one that had to move for the same reason.
 
+## Limits of those rules
+- The chips are as the `Chassis` port defines them. Real ones that can't say which standby registers
+  are pending need a provider that makes up for it, by reading both banks.
+- A retired card is never written to. So a picture whose three cards are all retired is out of
+  reach: it stays on, though it's reported dark, and a cut that clears it succeeds without doing so.
+  Its source can't be cut to any other monitor. But the next trigger makes live whatever stray values
+  those cards hold, even the cuts of a batch that failed. So rules 2, 3 and 6 can be broken there
+  until one of the cards is reinstated.
+- Live registers aren't read back. If a register changes by itself after it's verified, a monitor can
+  show the wrong source, and the driver never notices, even when that monitor's cut is sent again.
+  Retiring the card for one commit and then reinstating it puts it right.
+- A cut's free path (rule 7) is judged at its turn, in the batch's order. So now and then a feed is
+  moved where other paths for the earlier cuts would have spared it.
+
 ## Other rules that a user would notice
 - A chip has at most 64 inputs and 64 outputs, and a switch has as many sources as monitors.
 - A batch's cuts count as being made at once, so their order doesn't decide whether it's valid. The
@@ -49,7 +37,7 @@
 - A cut that has no path refuses its whole batch, even if it only repeats a dark feed. Clearing a
   monitor needs no path.
 - When links are short, feeds on working cards come first, then the batch's cuts, and then the feeds
-  of failed or retired cards, in order of monitor.
+  of failed or retired cards, in order of monitor. No monitor has priority beyond that.
 - A dark feed comes back by itself, at the first commit that has room for it.
 - A report's `moved` has only the feeds that made room for others, and not those that left a failed
   or retired card.
@@ -57,6 +45,7 @@
 - Only a card's power line, or `retire`, takes it out of service. One that's silent on the bus or has
   a stuck register stays in, so a bad bus cable never drops a feed. Until it's retired, it fails each
   batch that needs to change what can't be written, and every batch if it holds a wrong standby value.
+  So a silent spare fails every `heal` that would move feeds to it.
 - A card that has come back stays out of service until its registers can be read. So does one that's
   reinstated, but only if a commit succeeded while it was retired. Until one does, its feeds are on
   air, `source_on` gives them, and `reinstate` keeps them without using the bus.
