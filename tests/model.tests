@@ -421,6 +421,65 @@ test "the next commit repairs what a failure at the trigger has broken" (seed: I
   }
 }
 
+// Returns a show on a good bus, in which some egress cards have just lost power, and no other
+// egress card is out of service.
+fn Show.with_dead_egress(shape: Shape, seed: Int) -> Show {
+  var show = Show(shape, seed)
+  show.fill()
+  for _ in 0..show.rng.below(8) {
+    match show.rng.below(6) {
+      0 => show.kill(show.any_card())
+      1..=2 => show.retire(show.any_card())
+      else => show.commit(show.any_batch(), none)
+    }
+  }
+
+  victim = Card { stage: :egress, slot: Pin(show.rng.below(shape.edge_cards)) }
+  for card in show.retired.filter(card => card.stage == :egress) + [victim] { show.kill(card) }
+  show
+}
+
+// The outputs of ingress and middle cards that no monitor's picture passes through.
+fn Show.idle_links(self) -> List<Register> {
+  var busy = Set<Register>(), idle = List<Register>()
+  for monitor in 0..@shape.ports() {
+    cards = @rack.cards_behind(monitor)
+    for at in 1..cards.size {
+      busy.add(Register { card: cards[at - 1], output: cards[at].slot })
+    }
+  }
+
+  for card in @shape.cards().filter(card => card.stage != :egress) {
+    for output in 0..@shape.outputs(card.stage) {
+      register = Register { card, output: Pin(output) }
+      if not busy.has(register) { idle.push(register) }
+    }
+  }
+
+  idle
+}
+
+// The twin shows which links the working monitors end up needing. All the others are then spoiled.
+test "with an egress card dead, a batch only needs the links of the pictures that it leaves" (
+  edge_cards: Few,
+  ports_per_card: Few,
+  middle_cards: Few,
+  seed: Int,
+) {
+  shape = Shape { edge_cards, ports_per_card, middle_cards }
+  var show = Show.with_dead_egress(shape, seed), twin = Show.with_dead_egress(shape, seed)
+  cuts = show.any_batch()
+  twin.commit(cuts, none)
+  for register in twin.idle_links() { show.rack.inject(:stuck(register)) }
+
+  show.commit(cuts, none)
+  expect show.commits == twin.commits and show.rack.writes == twin.rack.writes
+  expect show.rack.picture == twin.rack.picture
+
+  show.repair()
+  show.commit([], none)
+}
+
 type Many = Int where 33 <= it <= 64
 
 test "a show keeps the rules on a switch with many edge cards, where chains are long" (
