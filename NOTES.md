@@ -13,10 +13,13 @@ None.
 7. A register that already holds the right value isn't written, and no feed is moved for a cut that
    has a free path. A feed stays on its working path unless one of its links is taken by a new feed,
    or by one that had to move for the same reason.
+8. While an egress card has no power, retired or not, no register is written for the sake of its
+   monitors, and no batch fails over a register that only serves it.
 
 ## Limits of those rules
 - The chips are as the `Chassis` port defines them. Real ones that can't say which standby registers
-  are pending need a provider that makes up for it, by reading both banks.
+  are pending need a provider that makes up for it, by reading both banks. A card with no power
+  passes no picture, and it powers up with its outputs off.
 - A retired card is never written to. So a picture whose three cards are all retired is out of
   reach: it stays on, though it's reported dark, and a cut that clears it succeeds without doing so.
   Its source can't be cut to any other monitor. But the next trigger makes live whatever stray values
@@ -49,11 +52,14 @@ None.
 - A card that has come back stays out of service until its registers can be read. So does one that's
   reinstated, but only if a commit succeeded while it was retired. Until one does, its feeds are on
   air, `source_on` gives them, and `reinstate` keeps them without using the bus.
-- If a card fails during a load, the batch is planned again. `tries` (4 unless it's given) limits the
-  plans of one commit, the rounds of writes for each plan, and the attempts at each read.
+- If a card in service fails during a load, or an egress card powers up, the batch is planned again.
+  So it is if a load fails, and an egress card that's out of service has lost power meanwhile.
+- `tries` (4 unless it's given) limits the plans of one commit, the rounds of writes for each plan,
+  and the attempts at each read. A commit that runs out of plans fails with `card_failed`, even if
+  the card has only powered up.
 - If a middle card fails between the last check and the frame's edge, the feeds that were just moved
   to it are black until the next commit.
-- The monitors of an egress card that's out of service are made black. That takes writes to the
-  middle cards, and to the ingress cards too if a middle card is also out of service.
+- The monitors of an egress card that has power but is out of service are made black. That takes
+  writes to the middle cards, and to the ingress cards too if a middle card is also out of service.
 - A new driver knows only the feeds that it can trace, so dark feeds and retirements are forgotten. It
   refuses a chassis that has one source on two monitors.

@@ -102,6 +102,7 @@ pub fn Driver.commit(edit self, cuts: [Cut]) -> Report fails Problem uses chassi
   claim if succeeds { @is_settled(result) }
   claim if succeeds { last Driver.try_commit returned result }
   claim if succeeds or fails :no_path(_) { @roster.is_justified() }
+  claim if succeeds { @roster.has_seen_power() }
 
   // A batch is only refused for want of a path if no setting of the registers could make it.
   claim if fails :no_path(_) {
@@ -183,9 +184,9 @@ spec fn Driver.has_powered_picture(self, monitor: Int) -> Bool {
 
 // Failed cards can't spoil the pictures, and the report has the feeds that can't have a path.
 spec fn Driver.is_settled(self, report: Report) -> Bool {
-  working = @roster.working()
-  planner.is_sealed(@live, working)
-    and planner.never_doubles(@live, working)
+  (working, dead_egress) = (@roster.working(), @roster.dead_egress())
+  planner.is_sealed(@live, working, dead_egress)
+    and planner.never_doubles(@live, working, dead_egress)
     and planner.lists_dark(report.dark, @live, working, @wanted)
 }
 
@@ -225,10 +226,13 @@ fn Driver.try_commit(edit self, wanted: [Int?], cuts: [Cut], edit writes: Int) -
   }
 
   claim @tries == old @tries and @roster.working() == (old @roster).working()
+  claim @roster.dead_egress() == (old @roster).dead_egress()
   claim if fails :card_failed(_) { Chassis.trigger never called }
 
   // A card that wasn't verified has to be read again before it's used.
-  claim if succeeds { @roster.knows_only_working() }
+  claim if succeeds {
+    @roster.knows_only_working() and @roster.is_without_retired(old @roster)
+  }
 
   // The trigger only follows a load that passed verification, and what was loaded is what the
   // driver then takes to be live.
@@ -236,6 +240,10 @@ fn Driver.try_commit(edit self, wanted: [Int?], cuts: [Cut], edit writes: Int) -
   claim before Chassis.trigger { last loader.load returned _ }
   claim before Chassis.trigger {
     after loader.load returned _ { Roster.check_unchanged(old @roster) returned _ }
+  }
+
+  claim before Chassis.trigger {
+    after loader.load returned _ { Roster.check_still_dead(old @roster) returned _ }
   }
 
   claim never uses Chassis.write_standby except [loader.load]
@@ -247,17 +255,21 @@ fn Driver.try_commit(edit self, wanted: [Int?], cuts: [Cut], edit writes: Int) -
 
   working = @roster.working()
   live = @live.only(working)
-  planner.Plan { target, moved, dark } = planner.plan(live, working, wanted, cuts)
+  planner.Plan { target, moved, dark } =
+    planner.plan(live, working, @roster.dead_egress(), wanted, cuts)
   proof planner.moved_changes_middle(moved, live, target, wanted, cuts)
   var frame: Int? = none
   if target != live {
     loader.load(working, live, target, @tries, edit writes) catch reason {
-      @roster.check_unchanged()  // If a card's failure is the cause, another plan may work.
+      // If a card's failure is the cause, or has removed it, another plan may work.
+      @roster.check_unchanged()
+      @roster.check_no_egress_died()
       fail reason
     }
 
     // A large batch takes many frames to verify, so a card that passed may have failed since.
     @roster.check_unchanged()
+    @roster.check_still_dead()
     frame = Chassis.trigger() else fail :no_sync
   }
 

@@ -149,6 +149,13 @@ pub spec fn Image.uses_only(self, cards: [Card]) -> Bool {
     and every register: Register { cards.has(register.card) or @at(register) == off }
 }
 
+// These cards pass no picture.
+pub spec fn Image.is_off_on(self, cards: [Card]) -> Bool {
+  every register: Register {
+    if cards.has(register.card) { @at(register) == off }
+  }
+}
+
 // The two images agree on these cards.
 pub spec fn Image.matches(self, other: Image, cards: [Card]) -> Bool {
   @shape == other.shape and every register: Register {

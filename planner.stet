@@ -18,8 +18,10 @@ pub data Plan {
 }
 
 // Feeds that are live and still wanted keep a path. Then each cut gets one, or the batch is
-// refused. The links that are left go to feeds that a failed card has broken.
-pub fn plan(live: Image, working: [Card], wanted: [Int?], cuts: [Cut]) -> Plan fails Problem {
+// refused. The links that are left go to feeds that a failed card has broken. `dead_egress` has
+// the egress cards that have no power.
+pub fn plan(live: Image, working: [Card], dead_egress: [Card], wanted: [Int?], cuts: [Cut]) -> Plan
+    fails Problem {
   require wanted.size == live.shape.ports()
   proved require requests.is_valid(wanted) and requests.includes(wanted, cuts)
   proved require live.uses_only(working)
@@ -29,10 +31,10 @@ pub fn plan(live: Image, working: [Card], wanted: [Int?], cuts: [Cut]) -> Plan f
   claim if succeeds { result.target.shape == live.shape }
   claim if succeeds { is_faithful(live, result.target, wanted, cuts) }
   claim if succeeds {
-    result.target.uses_only(working) and is_sealed(result.target, working)
+    result.target.uses_only(working) and is_sealed(result.target, working, dead_egress)
   }
 
-  claim if succeeds { never_doubles(result.target, working) }
+  claim if succeeds { never_doubles(result.target, working, dead_egress) }
   claim if succeeds { lists_dark(result.dark, result.target, working, wanted) }
   claim if succeeds { lists_moved(result.moved, live, result.target, wanted) }
   claim if fails {
@@ -56,13 +58,13 @@ pub fn plan(live: Image, working: [Card], wanted: [Int?], cuts: [Cut]) -> Plan f
   proof stays_shut_out(network, settled, live.shape, wanted)
   proof paths_fit(settled, live.shape, working, wanted)
 
-  target = registers_for(live, settled)
+  target = registers_for(live, settled, dead_egress)
   moved = lost.map(path => path.monitor.number(live.shape))
 
   // The registers show just the network's feeds, and each claim follows from that.
   proof target_is_faithful(settled, live, target, wanted, cuts)
-  proof target_is_sealed(settled, live, target, working)
-  proof target_never_doubles(settled, target, working, wanted)
+  proof target_is_sealed(settled, live, target, working, dead_egress)
+  proof target_never_doubles(settled, target, working, dead_egress, wanted)
   proof dark_is_listed(settled, target, working, wanted, dark)
   proof moved_is_listed(settled, live, target, wanted, kept, lost, moved)
   Plan { target, moved, dark }
@@ -105,11 +107,12 @@ spec fn is_needed(live: Image, wanted: [Int?], cuts: [Cut], monitor: Int) -> Boo
 }
 
 // Whatever the other cards hold, once the working ones hold `target` each monitor has the path
-// that it has there, unless it's black there and has a picture through three of those others.
-pub spec fn is_sealed(target: Image, working: [Card]) -> Bool {
+// that it has there, unless it's black there and has a picture through three of those others. It's
+// only taken for granted that the egress cards with no power pass no picture.
+pub spec fn is_sealed(target: Image, working: [Card], dead_egress: [Card]) -> Bool {
   opaque
   every actual: Image {
-    if actual.matches(target, working) {
+    if actual.matches(target, working) and actual.is_off_on(dead_egress) {
       every monitor in 0..target.shape.ports() {
         actual.path_to(monitor) == target.path_to(monitor)
           or (target.path_to(monitor) is none and actual.bypasses(working, monitor))
@@ -118,12 +121,12 @@ pub spec fn is_sealed(target: Image, working: [Card]) -> Bool {
   }
 }
 
-// Whatever the other cards hold, once the working ones hold `target` a picture that passes through
-// any of them has a source that no other monitor shows.
-pub spec fn never_doubles(target: Image, working: [Card]) -> Bool {
+// On the same terms, a picture that passes through any working card has a source that no other
+// monitor shows.
+pub spec fn never_doubles(target: Image, working: [Card], dead_egress: [Card]) -> Bool {
   opaque
   every actual: Image {
-    if actual.matches(target, working) {
+    if actual.matches(target, working) and actual.is_off_on(dead_egress) {
       every a in 0..target.shape.ports() {
         every b in 0..target.shape.ports() {
           a == b
@@ -408,7 +411,7 @@ fn add_all(edit network: Network, paths: [Path]) {
 }
 
 // Changes the live registers so that they make the network's paths, and no other pictures.
-fn registers_for(live: Image, network: Network) -> Image {
+fn registers_for(live: Image, network: Network, dead_egress: [Card]) -> Image {
   proved require every monitor: Jack {
     if network.path_to(monitor) is some(path) {
       monitor.is_in(live.shape)
@@ -421,7 +424,7 @@ fn registers_for(live: Image, network: Network) -> Image {
   claim result.shape == live.shape and spares_failed_cards(live, result, network)
   claim shows(result, network)
   claim every register: Register {
-    if leads_astray(network, live.shape, register) { result.at(register) == off }
+    if leads_astray(network, dead_egress, live.shape, register) { result.at(register) == off }
   }
 
   claim every monitor: Jack {
@@ -431,11 +434,11 @@ fn registers_for(live: Image, network: Network) -> Image {
   var target = live
   set_paths(edit target, network)
   spec before = target
-  cut_off_failed_egress(edit target, network)
+  cut_off_rogue_egress(edit target, network, dead_egress)
   prove every monitor: Jack {
     if monitor.is_in(live.shape) { is_set(target, network, monitor) }
   } by {
-    survives_cut_off(before, target, network, monitor)
+    survives_cut_off(before, target, network, dead_egress, monitor)
   }
 
   target
@@ -480,45 +483,54 @@ fn set_path(edit target: Image, network: Network, monitor: Jack) {
   }
 }
 
-// An egress card that's out of service may still pass pictures, and its registers can't be trusted.
-// Its monitors would show whatever its links next carried, so those are turned off. A middle card
-// that's out of service can't be told to do that, so the links into it are turned off instead.
-fn cut_off_failed_egress(edit target: Image, network: Network) {
+// The egress card is out of service but has power, so it still passes pictures, and its registers
+// can't be trusted.
+fn is_rogue(network: Network, dead_egress: [Card], slot: Pin) -> Bool {
+  card = Card { stage: :egress, slot }
+  not network.is_working(card) and not dead_egress.has(card)
+}
+
+// A rogue egress card's monitors would show whatever its links next carried, so those are turned
+// off. A middle card that's out of service can't be told to do that, so the links into it are
+// turned off instead.
+fn cut_off_rogue_egress(edit target: Image, network: Network, dead_egress: [Card]) {
   claim never panics
   claim target.shape == old target.shape
   claim every register: Register {
     target.at(register)
-      == if leads_astray(network, target.shape, register) { off } else { (old target).at(register) }
+      == if leads_astray(network, dead_egress, target.shape, register) {
+        off
+      } else {
+        (old target).at(register)
+      }
   }
 
-  var has_failed_egress = false
+  var has_rogue = false
   for slot in 0..target.shape.edge_cards {
-    invariant has_failed_egress == any done: Pin {
-      done < slot and not network.is_working(Card { stage: :egress, slot: done })
-    }
+    invariant has_rogue == any done: Pin { done < slot and is_rogue(network, dead_egress, done) }
 
     invariant every register: Register {
       target.at(register)
         == if register.card.stage == :middle
             and register.output < slot
-            and leads_astray(network, target.shape, register) {
+            and leads_astray(network, dead_egress, target.shape, register) {
               off
             } else {
               (old target).at(register)
             }
     }
 
-    if network.is_working(Card { stage: :egress, slot: Pin(slot) }) { continue }
+    if not is_rogue(network, dead_egress, Pin(slot)) { continue }
     target.turn_off(:middle, Pin(slot))
-    has_failed_egress = true
+    has_rogue = true
   }
 
-  if not has_failed_egress { return }
+  if not has_rogue { return }
   for slot in 0..target.shape.middle_cards {
     invariant every register: Register {
       target.at(register)
         == if (register.card.stage == :middle or register.output < slot)
-            and leads_astray(network, target.shape, register) {
+            and leads_astray(network, dead_egress, target.shape, register) {
               off
             } else {
               (old target).at(register)

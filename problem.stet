@@ -9,7 +9,7 @@ pub type Problem =
   | no_path(Int)            // Too few cards are working to make the cut on this monitor.
   | no_answer(Card)         // The card has power, but couldn't be read.
   | not_verified(Register)  // The standby register was still wrong after the last write.
-  | card_failed(Card)       // A card failed during each try, and this one during the last.
+  | card_failed(Card)       // A card's power changed in each try, and this one's in the last.
   | no_sync                 // The chassis has no reference signal, so it couldn't take the trigger.
 
 // A source would be on two monitors.

@@ -8,12 +8,15 @@ import ./problem { Problem }
 type Entry {
   card: Card,
   is_retired: Bool = false,
+  has_power: Bool = true,  // at the last survey
 
   // The card's count of boots when its live registers were read, or none if they aren't known.
   boots: Int? = none,
 }
 
 fn Entry.is_working(self) -> Bool { @boots is not none and not @is_retired }
+
+fn Entry.is_dead_egress(self) -> Bool { @card.stage == :egress and not @has_power }
 
 pub type Roster { entries: List<Entry> }
 
@@ -61,6 +64,15 @@ pub fn Roster.failed(self) -> List<Card> {
   @entries.filter_map(entry => if entry.is_working() { none } else { entry.card })
 }
 
+// The egress cards that had no power at the last survey, whether or not they're retired.
+pub fn Roster.dead_egress(self) -> List<Card> {
+  claim every card: Card {
+    result.has(card) == any entry in @entries { entry.card == card and entry.is_dead_egress() }
+  }
+
+  @entries.filter_map(entry => if entry.is_dead_egress() { entry.card } else { none })
+}
+
 pub fn Roster.set_retired(edit self, card: Card, is_retired: Bool) {
   claim every live: Image {
     if (old self).fits(live) { @fits(live) }
@@ -85,10 +97,13 @@ pub spec fn Roster.is_steady(self, card: Card) -> Bool {
   @has_kept_power(card) and every entry in @entries { entry.card != card or not entry.is_retired }
 }
 
-// The two rosters say the same of this card.
+// The two rosters say the same of this card's boots and its retirement.
 pub spec fn Roster.agrees_on(self, other: Roster, card: Card) -> Bool {
   @entries.size == other.entries.size and every at, entry in @entries {
-    entry.card == other.entries[at].card and (entry.card != card or entry == other.entries[at])
+    theirs = other.entries[at]
+    entry.card == theirs.card
+      and (entry.card != card
+        or (entry.boots == theirs.boots and entry.is_retired == theirs.is_retired))
   }
 }
 
@@ -104,6 +119,15 @@ pub spec fn Roster.is_justified(self) -> Bool {
   }
 }
 
+// Each card's own status line has said whether it has power.
+pub spec fn Roster.has_seen_power(self) -> Bool {
+  every entry in @entries {
+    any Chassis.status(asked) returned status {
+      asked == entry.card and entry.has_power == (status is not none)
+    }
+  }
+}
+
 spec fn was_unreachable(card: Card) -> Bool {
   (any Chassis.status(asked) returned status { asked == card and status is none })
     or loader.missed_a_live_read(card)
@@ -115,7 +139,7 @@ spec fn was_unreachable(card: Card) -> Bool {
 pub fn Roster.survey(edit self, edit live: Image, tries: Tries) -> Card? {
   proved require @fits(live)
   claim live.shape == old live.shape and @fits(live)
-  claim @is_justified()
+  claim @is_justified() and @has_seen_power()
   claim every card: Card {
     if (old self).has_kept_power(card) {
       live.bank(card) == (old live).bank(card) and @agrees_on(old self, card)
@@ -126,6 +150,7 @@ pub fn Roster.survey(edit self, edit live: Image, tries: Tries) -> Card? {
   for edit entry in @entries {
     card = entry.card
     boots = Chassis.status(card)?.boots
+    entry.has_power = boots is not none
     if boots == entry.boots { continue }
     entry.boots = none
     live.bank(card) = blank_bank
@@ -142,10 +167,19 @@ pub fn Roster.survey(edit self, edit live: Image, tries: Tries) -> Card? {
   unread
 }
 
+// The roster is as it was, except that no retired card's registers are known.
+pub spec fn Roster.is_without_retired(self, before: Roster) -> Bool {
+  @entries.size == before.entries.size and every at, entry in @entries {
+    was = before.entries[at]
+    entry == if was.is_retired { Entry { ..was, boots: none } } else { was }
+  }
+}
+
 // The trigger reaches a retired card too, whose standby registers nobody has verified. So after a
 // commit its live ones aren't known. Until then they are, and it can be reinstated without a read.
 pub fn Roster.forget_retired(edit self) {
-  claim @working() == (old self).working()
+  claim @working() == (old self).working() and @dead_egress() == (old self).dead_egress()
+  claim @is_without_retired(old self)
 
   for edit entry in @entries {
     if entry.is_retired { entry.boots = none }
@@ -167,6 +201,33 @@ pub fn Roster.check_unchanged(self) fails Problem {
   for entry in @entries {
     if entry.is_working() and Chassis.status(entry.card)?.boots != entry.boots {
       fail :card_failed(entry.card)
+    }
+  }
+}
+
+// Fails if an egress card that had no power at the survey has some now. The plan has left its links
+// on, and a stray write may have pointed one of its monitors at them.
+pub fn Roster.check_still_dead(self) fails Problem {
+  claim succeeds or fails :card_failed(_)
+  claim if succeeds {
+    every card in @dead_egress() {
+      any Chassis.status(asked) returned status { asked == card and status is none }
+    }
+  }
+
+  for card in @dead_egress() {
+    if Chassis.status(card) is not none { fail :card_failed(card) }
+  }
+}
+
+// Fails if an egress card has lost power since the survey, even one that's out of service. Another
+// plan wouldn't have to turn off its links.
+pub fn Roster.check_no_egress_died(self) fails Problem {
+  claim succeeds or fails :card_failed(_)
+
+  for Entry { card, has_power, .. } in @entries {
+    if card.stage == :egress and has_power and Chassis.status(card) is none {
+      fail :card_failed(card)
     }
   }
 }

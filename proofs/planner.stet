@@ -435,21 +435,26 @@ spec fn spares_failed_cards(before: Image, target: Image, network: Network) -> B
   }
 }
 
-// The output is linked to a failed card, from which a picture could reach a failed egress card.
-spec fn leads_astray(network: Network, shape: Shape, register: Register) -> Bool {
+// The output is linked to a failed card, from which a picture could reach a rogue egress card.
+spec fn leads_astray(
+  network: Network,
+  dead_egress: [Card],
+  shape: Shape,
+  register: Register,
+) -> Bool {
   shape.has(register.card)
     and register.output < shape.outputs(register.card.stage)
     and match register.card.stage {
       :ingress => not network.is_working(Card { stage: :middle, slot: register.output })
-        and has_failed_egress_card(network, shape)
-      :middle => not network.is_working(Card { stage: :egress, slot: register.output })
+        and has_rogue_egress(network, dead_egress, shape)
+      :middle => is_rogue(network, dead_egress, register.output)
       :egress => false
     }
 }
 
-spec fn has_failed_egress_card(network: Network, shape: Shape) -> Bool {
+spec fn has_rogue_egress(network: Network, dead_egress: [Card], shape: Shape) -> Bool {
   any slot: Pin {
-    slot < shape.edge_cards and not network.is_working(Card { stage: :egress, slot })
+    slot < shape.edge_cards and is_rogue(network, dead_egress, slot)
   }
 }
 
@@ -460,15 +465,25 @@ spec fn shows(target: Image, network: Network) -> Bool {
 }
 
 // No planned path touches a failed card, so cutting those off leaves it whole.
-proof fn survives_cut_off(before: Image, target: Image, network: Network, monitor: Jack) {
+proof fn survives_cut_off(
+  before: Image,
+  target: Image,
+  network: Network,
+  dead_egress: [Card],
+  monitor: Jack,
+) {
   require every register: Register {
     target.at(register)
-      == if leads_astray(network, before.shape, register) { off } else { before.at(register) }
+      == if leads_astray(network, dead_egress, before.shape, register) {
+        off
+      } else {
+        before.at(register)
+      }
   }
 
   claim if is_set(before, network, monitor) { is_set(target, network, monitor) }
 
-  prove not leads_astray(network, before.shape, monitor.register())
+  prove not leads_astray(network, dead_egress, before.shape, monitor.register())
 }
 
 proof fn live_is_on_working_cards(live: Image, network: Network, working: [Card]) {
@@ -544,24 +559,30 @@ proof fn target_is_faithful(
   claim is_faithful(live, target, wanted, cuts)
 }
 
-// A picture that isn't planned would have to come from a failed egress card, so through a failed
+// A picture that isn't planned would have to come from a rogue egress card, so through a failed
 // middle card, and so from a failed ingress card.
-proof fn target_is_sealed(network: Network, live: Image, target: Image, working: [Card]) {
+proof fn target_is_sealed(
+  network: Network,
+  live: Image,
+  target: Image,
+  working: [Card],
+  dead_egress: [Card],
+) {
   require target.shape == live.shape, has_cards(network, working), live.uses_only(working)
   require spares_failed_cards(live, target, network), shows(target, network)
   require every register: Register {
-    if leads_astray(network, live.shape, register) { target.at(register) == off }
+    if leads_astray(network, dead_egress, live.shape, register) { target.at(register) == off }
   }
 
   require every monitor: Jack {
     if monitor.is_in(live.shape) { is_set(target, network, monitor) }
   }
 
-  claim target.uses_only(working) and is_sealed(target, working)
+  claim target.uses_only(working) and is_sealed(target, working, dead_egress)
 
   prove every actual: Image {
     every number in 0..target.shape.ports() {
-      if actual.matches(target, working) {
+      if actual.matches(target, working) and actual.is_off_on(dead_egress) {
         actual.path_to(number) == target.path_to(number)
           or (target.path_to(number) is none and actual.bypasses(working, number))
       }
@@ -581,18 +602,26 @@ proof fn target_is_sealed(network: Network, live: Image, target: Image, working:
 }
 
 // A planned source is on a working card, so any picture of it is a planned one.
-proof fn target_never_doubles(network: Network, target: Image, working: [Card], wanted: [Int?]) {
+proof fn target_never_doubles(
+  network: Network,
+  target: Image,
+  working: [Card],
+  dead_egress: [Card],
+  wanted: [Int?],
+) {
   require serves(network, target.shape, wanted),
     shows(target, network),
     has_cards(network, working),
-    is_sealed(target, working)
-  claim never_doubles(target, working)
+    is_sealed(target, working, dead_egress)
+  claim never_doubles(target, working, dead_egress)
 
   shows_what_is_wanted(network, target, wanted)
   prove every actual: Image {
     every a in 0..target.shape.ports() {
       every b in 0..target.shape.ports() {
-        if actual.matches(target, working) and actual.source_on(a) == actual.source_on(b) {
+        if actual.matches(target, working)
+            and actual.is_off_on(dead_egress)
+            and actual.source_on(a) == actual.source_on(b) {
           a == b or actual.source_on(a) is none or actual.bypasses(working, a)
         }
       }

@@ -1,7 +1,7 @@
 // An egress card with no power shows nothing, so it costs the rest of the switch nothing.
 
 import crosspoint { Cut, Driver, Report }
-import crosspoint/chassis { Card, Chassis, Pin, Register, Shape }
+import crosspoint/chassis { Card, Chassis, Pin, Register, Shape, Status }
 import crosspoint/simulator { Simulator }
 
 const small = Shape { edge_cards: 3, ports_per_card: 2, middle_cards: 3 }
@@ -45,4 +45,88 @@ test "a silent middle card keeps its link to a dead egress card, and uses it whe
 
   Chassis.inject(:reboot(egress))
   expect driver.heal().writes == 2 and Chassis.picture == [0, 1, 2, 3, 4, 5]
+}
+
+test "a batch that's stuck on the links of a retired egress card goes through once that's pulled" {
+  var driver = on_air()
+  register = Register { card: middle(0), output: 2 }
+  Chassis.inject(:stuck(register))
+  driver.retire(egress)
+  expect driver.heal() fails :not_verified(register)
+
+  Chassis.inject_after(each(0..12), :dead(egress))
+  expect driver.commit([cut(0, 1), cut(1, 0)]).dark == [4, 5]
+  expect Chassis.picture == [1, 0, 2, 3, none, none]
+}
+
+test "a retired egress card's links are turned off once it has power again" {
+  var driver = on_air()
+  driver.retire(egress)
+  Chassis.inject(:dead(egress))
+  expect driver.heal().writes == 0
+
+  Chassis.inject(:reboot(egress))
+  Chassis.upset(Register { card: egress, output: 1 }, 0)
+  _ = driver.commit([cut(4, none), cut(0, 4)])
+  expect Chassis.picture == [4, 1, 2, 3, none, none]
+}
+
+// A chassis whose egress card powers up after so many writes, and is at once reached by a stray one
+// that points monitor 5 at middle card 0.
+type Surge { rack: Simulator, writes_left: Int = 0, comes_up_deaf: Bool = false }
+
+Surge is Chassis {
+  fn write_standby(edit self, register: Register, value: u8) {
+    with Chassis = edit @rack { Chassis.write_standby(register, value) }
+    @writes_left -= 1
+    if @writes_left != 0 { return }
+    @rack.inject(:reboot(egress))
+    @rack.upset(Register { card: egress, output: 1 }, 0)
+    if @comes_up_deaf { @rack.inject(:deaf(egress)) }
+  }
+
+  fn status(edit self, card: Card) -> Status? {
+    with Chassis = edit @rack { Chassis.status(card) }
+  }
+
+  fn read_standby(edit self, register: Register) -> u8? {
+    with Chassis = edit @rack { Chassis.read_standby(register) }
+  }
+
+  fn read_live(edit self, register: Register) -> u8? {
+    with Chassis = edit @rack { Chassis.read_live(register) }
+  }
+
+  fn read_pending(edit self, card: Card) -> u64? {
+    with Chassis = edit @rack { Chassis.read_pending(card) }
+  }
+
+  fn trigger(edit self) -> Int? {
+    with Chassis = edit @rack { Chassis.trigger() }
+  }
+}
+
+test "an egress card that powers up during a load shows no wrong picture" {
+  var surge = Surge { rack: Simulator(small) }
+  var driver = with Chassis = edit surge { on_air() }
+  surge.rack.inject(:dead(egress))
+  _ = with Chassis = edit surge { driver.heal() }
+  _ = surge.rack.take_changes()
+
+  is_retired = each(false, true)
+  if is_retired { driver.retire(egress) }
+  (surge.writes_left, surge.comes_up_deaf) = (1, each(false, true))
+  _ = with Chassis = edit surge { driver.commit([cut(4, none), cut(0, 4)]) }
+  last = if is_retired or surge.comes_up_deaf { none } else { some(5) }
+  expect surge.rack.picture == [4, 1, 2, 3, none, last]
+  expect surge.rack.changes.map(change => change.monitor) == if last is none { [0] } else { [0, 5] }
+}
+
+test "a commit gives up if an egress card powers up during its last try" {
+  _ = on_air()
+  Chassis.inject(:dead(egress))
+  var driver = Driver.attach(small, tries: 1)
+  Chassis.inject_after(0, :reboot(egress))
+  expect driver.commit([cut(0, 4)]) fails :card_failed(egress)
+  expect Chassis.picture == [0, 1, 2, 3, none, none]
 }

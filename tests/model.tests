@@ -189,6 +189,26 @@ fn Show.commit_as_card_fails(edit self, cuts: [Cut], victim: Card) {
   }
 }
 
+// Commits a batch on a bus that misaddresses many writes, and has a dead card power up meanwhile.
+fn Show.commit_as_card_returns(edit self, cuts: [Cut], card: Card) {
+  @rack.noise = Noise { misaddressed: 0.3 }
+  @is_bus_good = false
+  @rack.inject_after(@rng.below(6), :reboot(card))
+  _ = @rack.take_changes()
+  outcome = with Chassis = edit @rack { try_commit(edit @driver, cuts) }
+  if outcome is :done(report) {
+    failed = @driver.failed_cards()
+    for cut in cuts { @wanted[cut.monitor] = cut.source }
+    @note_success(failed)
+    expect @rack.changes.all(change => report.frame == change.frame)
+    @check_picture(cuts, report, failed)
+  } else {
+    expect @rack.changes == []
+  }
+
+  @reboot(card)
+}
+
 // The three cards that the driver means a monitor's feed to pass through, if it has a feed.
 fn Show.planned_cards(self, monitor: Int) -> List<Card> {
   slot = @driver.middle_for(monitor) else return []
@@ -478,6 +498,18 @@ test "with an egress card dead, a batch only needs the links of the pictures tha
 
   show.repair()
   show.commit([], none)
+}
+
+test "an egress card can power up during any load, whatever stray writes reach it" (seed: Int) {
+  var show =
+    Show.with_dead_egress(Shape { edge_cards: 2, ports_per_card: 3, middle_cards: 3 }, seed)
+  for _ in 0..20 {
+    card = Card { stage: :egress, slot: Pin(show.rng.below(2)) }
+    show.kill(card)
+    show.commit_as_card_returns(show.any_batch(), card)
+    show.repair()
+    show.commit(show.any_batch(), none)
+  }
 }
 
 type Many = Int where 33 <= it <= 64
