@@ -47,6 +47,25 @@ test "a silent middle card keeps its link to a dead egress card, and uses it whe
   expect driver.heal().writes == 2 and Chassis.picture == [0, 1, 2, 3, 4, 5]
 }
 
+test "what a failed batch left on the way to a dead egress card doesn't fail the next" {
+  var driver = on_air()
+  Chassis.inject(:lost_sync)
+  expect driver.commit([cut(2, none), cut(4, 2)]) fails :no_sync
+  Chassis.repair()
+
+  // Monitor 4's link now has the wrong ingress card waiting, and its old feed's link a stray value.
+  Chassis.upset(Register { card: ingress(2), output: 0 }, 1)
+  register = each(Register { card: middle(0), output: 2 }, Register { card: ingress(2), output: 0 })
+  Chassis.inject(:stuck(register))
+  Chassis.inject(:dead(egress))
+  expect driver.commit([cut(0, 1), cut(1, 0)]).dark == [4, 5]
+  expect Chassis.picture == [1, 0, 2, 3, none, none]
+
+  // The trigger has made those values live, so they have to be put right before they're watched.
+  Chassis.repair()
+  expect driver.heal().dark == [] and Chassis.picture == [1, 0, 2, 3, 4, 5]
+}
+
 test "a batch that's stuck on the links of a retired egress card goes through once that's pulled" {
   var driver = on_air()
   register = Register { card: middle(0), output: 2 }
