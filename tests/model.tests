@@ -490,7 +490,15 @@ test "with an egress card dead, a batch only needs the links of the pictures tha
   var show = Show.with_dead_egress(shape, seed), twin = Show.with_dead_egress(shape, seed)
   cuts = show.any_batch()
   twin.commit(cuts, none)
-  for register in twin.idle_links() { show.rack.inject(:stuck(register)) }
+  for register in twin.idle_links() {
+    show.rack.inject(:stuck(register))
+
+    // Any ingress card's link can lead on to a dead card, but only some of a middle card's do.
+    if register.card.stage == :ingress
+        or show.dead.has(Card { stage: :egress, slot: register.output }) {
+      if show.rng.chance(0.5) { show.rack.upset(register, u8(show.rng.below(4))) }
+    }
+  }
 
   show.commit(cuts, none)
   expect show.commits == twin.commits and show.rack.writes == twin.rack.writes
