@@ -47,8 +47,8 @@ None.
 - A commit that fails doesn't route around a failed card either. The next one that succeeds does.
 - Only a card's power line, or `retire`, takes it out of service. One that's silent on the bus or has
   a stuck register stays in, so a bad bus cable never drops a feed. Until it's retired, it fails each
-  batch that needs to change what can't be written, and every batch if it holds a wrong standby value.
-  So a silent spare fails every `heal` that would move feeds to it.
+  batch that needs to change what can't be written, and every batch if it holds a wrong standby value,
+  apart from rule 8. So a silent spare fails every `heal` that would move feeds to it.
 - A card that has come back stays out of service until its registers can be read. So does one that's
   reinstated, but only if a commit succeeded while it was retired. Until one does, its feeds are on
   air, `source_on` gives them, and `reinstate` keeps them without using the bus.
@@ -61,5 +61,8 @@ None.
   to it are black until the next commit.
 - The monitors of an egress card that has power but is out of service are made black. That takes
   writes to the middle cards, and to the ingress cards too if a middle card is also out of service.
+- While an egress card has no power, a stray value is left on any link into it, and on any link into
+  a middle card that carries no feed and needn't be off. It's put right once a feed needs the link.
+  A silent card can't say which of its standby values is wrong, so that still fails every batch.
 - A new driver knows only the feeds that it can trace, so dark feeds and retirements are forgotten. It
   refuses a chassis that has one source on two monitors.

@@ -247,20 +247,25 @@ fn Driver.try_commit(edit self, wanted: [Int?], cuts: [Cut], edit writes: Int) -
   }
 
   claim never uses Chassis.write_standby except [loader.load]
+  claim before loader.load(_, _, target, loose, _, _) {
+    planner.spares_dead_egress(loose, target, old @roster.working(), old @roster.dead_egress())
+  }
+
   claim if succeeds and @live != (old self).usable() {
-    loader.load(old @roster.working(), (old self).usable(), @live) returned _
+    (any loader.load(cards, live, _, _, _, _) returned loaded {
+      cards == (old @roster).working() and live == (old self).usable() and loaded == @live
+    })
       and Chassis.trigger returned result.frame
       and result.frame is not none
   }
 
   working = @roster.working()
   live = @live.only(working)
-  planner.Plan { target, moved, dark } =
+  planner.Plan { target, loose, moved, dark } =
     planner.plan(live, working, @roster.dead_egress(), wanted, cuts)
-  proof planner.moved_changes_middle(moved, live, target, wanted, cuts)
-  var frame: Int? = none
+  var loaded = target, frame: Int? = none
   if target != live {
-    loader.load(working, live, target, @tries, edit writes) catch reason {
+    loaded = loader.load(working, live, target, loose, @tries, edit writes) catch reason {
       // If a card's failure is the cause, or has removed it, another plan may work.
       @roster.check_unchanged()
       @roster.check_no_egress_died()
@@ -273,8 +278,9 @@ fn Driver.try_commit(edit self, wanted: [Int?], cuts: [Cut], edit writes: Int) -
     frame = Chassis.trigger() else fail :no_sync
   }
 
+  proof planner.moved_changes_middle(moved, live, loaded, wanted, cuts)
   @roster.forget_retired()
-  (@live, @wanted) = (target, copy wanted)
+  (@live, @wanted) = (loaded, copy wanted)
   Report { frame, writes, moved, dark }
 }
 

@@ -163,6 +163,20 @@ pub spec fn Image.matches(self, other: Image, cards: [Card]) -> Bool {
   }
 }
 
+// The two images agree, apart from these registers.
+pub spec fn Image.matches_except(self, other: Image, registers: Set<Register>) -> Bool {
+  @shape == other.shape and every register: Register {
+    registers.has(register) or @at(register) == other.at(register)
+  }
+}
+
+// Some monitor's picture passes through this output.
+pub spec fn Image.is_watched(self, register: Register) -> Bool {
+  any monitor in 0..@shape.ports() {
+    @path_to(monitor) is some(path) and path.value_for(register) is not none
+  }
+}
+
 // The monitor has a picture that passes through none of these cards.
 pub spec fn Image.bypasses(self, cards: [Card], monitor: Int) -> Bool {
   0 <= monitor < @shape.ports()

@@ -40,41 +40,98 @@ pub spec fn is_verified(cards: [Card], live: Image, target: Image) -> Bool {
   }
 }
 
-// Makes the cards' standby registers equal to `target`, and adds the writes that it took to
-// `writes`. `live` has to be what their live registers hold.
-pub fn load(cards: [Card], live: Image, target: Image, tries: Tries, edit writes: Int)
-    fails Problem {
-  claim if succeeds { is_verified(cards, live, target) }
+// Makes the cards' standby registers equal to `target`, apart from the `loose` ones, which keep
+// whatever they hold. Returns what's then loaded, and adds the writes that it took to `writes`.
+// `live` has to be what their live registers hold.
+pub fn load(
+  cards: [Card],
+  live: Image,
+  target: Image,
+  loose: Set<Register>,
+  tries: Tries,
+  edit writes: Int,
+) -> Image fails Problem {
+  claim if succeeds {
+    is_verified(cards, live, result) and result.matches_except(target, loose)
+  }
+
   claim succeeds or fails :no_answer(_) or fails :not_verified(_)
+  claim before Chassis.write_standby(register, _) { not loose.has(register) }
+  claim if fails :not_verified(register) { not loose.has(register) }
 
   // Answers from before the last write don't count, so a whole pass that finds nothing follows it.
   claim if succeeds {
-    after Chassis.write_standby(_, _) returned _ { find_wrong(cards, live, target) returned [] }
+    after Chassis.write_standby(_, _) returned _ {
+      inspect(cards, live, target, loose) returned Pass { wrong: [], loaded: result }
+    }
   }
 
   // The pass before the first write, and one after each round of them.
-  claim find_wrong.calls.size <= tries + 1
-  claim if fails :not_verified(_) { find_wrong.calls.size == tries + 1 }
+  claim inspect.calls.size <= tries + 1
+  claim if fails :not_verified(_) { inspect.calls.size == tries + 1 }
 
   // Asking before the first write costs no reads on a card with nothing pending, and saves writing
   // again what a failed batch left there.
-  var wrong = find_wrong(cards, live, target, tries)
+  var pass = inspect(cards, live, target, loose, tries)
   for _ in 0..tries {
-    if wrong.is_empty() { return }
-    for register in wrong { Chassis.write_standby(register, target.at(register)) }
-    writes += wrong.size
+    invariant if pass.wrong.is_empty() { is_verified(cards, live, pass.loaded) }
+
+    if pass.wrong.is_empty() { return pass.loaded }
+    for register in pass.wrong { Chassis.write_standby(register, target.at(register)) }
+    writes += pass.wrong.size
 
     // Any of those writes may have spoiled a register that was right, so all are checked again.
-    wrong = find_wrong(cards, live, target, tries)
+    pass = inspect(cards, live, target, loose, tries)
   }
 
-  if wrong.first() is some(register) { fail :not_verified(register) }
+  if pass.wrong.first() is some(register) { fail :not_verified(register) }
+  pass.loaded
+}
+
+// The standby registers that still have to be written, and what's loaded once they are.
+type Pass { wrong: List<Register>, loaded: Image }
+
+// The trigger will make a loose register's stray value live, so the driver has to know what it is.
+fn inspect(cards: [Card], live: Image, target: Image, loose: Set<Register>, tries: Tries) -> Pass {
+  claim Chassis.write_standby never called
+  claim if succeeds and result.wrong.is_empty() { is_verified(cards, live, result.loaded) }
+  claim if succeeds {
+    result.loaded.matches_except(target, loose)
+      and every register in result.wrong { not loose.has(register) }
+  }
+
+  differing = find_wrong(cards, live, target, tries)
+  var wrong = List<Register>(), loaded = target
+  for done, register in differing {
+    invariant every other: Register {
+      if differing[..done].has(other) {
+        wrong.has(other) or was_read_as(other, loaded.at(other))
+      } else {
+        loaded.at(other) == target.at(other)
+      }
+    }
+
+    if loose.has(register) {
+      loaded.at(register) = read_standby(register, tries)
+    } else {
+      wrong.push(register)
+    }
+  }
+
+  Pass { wrong, loaded }
 }
 
 // Returns the standby registers that don't hold their target values.
 fn find_wrong(cards: [Card], live: Image, target: Image, tries: Tries) -> List<Register> {
   claim Chassis.write_standby never called
-  claim if succeeds and result.is_empty() { is_verified(cards, live, target) }
+  claim if succeeds {
+    every card in cards {
+      every output in 0..live.shape.outputs(card.stage) {
+        register = Register { card, output: Pin(output) }
+        result.has(register) or is_confirmed(register, live, target)
+      }
+    }
+  }
 
   var wrong = List<Register>()
   for card in cards {

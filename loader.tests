@@ -19,7 +19,8 @@ fn one_path() -> Image {
 
 fn load_one_path(tries: Tries = 4) -> Int {
   var writes = 0
-  load(small.cards(), Image.blank(small), one_path(), tries, edit writes)
+  loaded = load(small.cards(), Image.blank(small), one_path(), Set(), tries, edit writes)
+  expect loaded == one_path()
   writes
 }
 
@@ -45,6 +46,16 @@ test "a register that's stuck at a wrong value is named" {
   Chassis.inject(:stuck(register))
   expect load_one_path() fails :not_verified(register)
   expect Chassis.write_standby(register).calls.size == 4
+}
+
+test "a loose register isn't written, and what's loaded has its stray value" {
+  register = at(:middle, 1, 0)
+  Chassis.upset(register, 1)
+  var writes = 0, expected = one_path()
+  expected.at(register) = 1
+  expect load(small.cards(), Image.blank(small), one_path(), Set.of([register]), 1, edit writes)
+    == expected
+  expect writes == 3
 }
 
 test "a deaf card only matters if the trigger would change it" {

@@ -13,8 +13,9 @@ import ./requests { Cut }
 
 pub data Plan {
   target: Image,
-  moved: List<Int>,  // the monitors whose live feed changes middle card to make room
-  dark: List<Int>,   // the monitors whose feed is wanted, but has no path
+  loose: Set<Register>,  // the registers that may hold anything, in place of their target
+  moved: List<Int>,      // the monitors whose live feed changes middle card to make room
+  dark: List<Int>,       // the monitors whose feed is wanted, but has no path
 }
 
 // Feeds that are live and still wanted keep a path. Then each cut gets one, or the batch is
@@ -29,14 +30,24 @@ pub fn plan(live: Image, working: [Card], dead_egress: [Card], wanted: [Int?], c
   claim never panics
   claim terminates
   claim if succeeds { result.target.shape == live.shape }
-  claim if succeeds { is_faithful(live, result.target, wanted, cuts) }
   claim if succeeds {
-    result.target.uses_only(working) and is_sealed(result.target, working, dead_egress)
+    spares_dead_egress(result.loose, result.target, working, dead_egress)
   }
 
-  claim if succeeds { never_doubles(result.target, working, dead_egress) }
-  claim if succeeds { lists_dark(result.dark, result.target, working, wanted) }
-  claim if succeeds { lists_moved(result.moved, live, result.target, wanted) }
+  // The plan is good whatever its loose registers turn out to hold.
+  claim if succeeds {
+    every loaded: Image {
+      if loaded.matches_except(result.target, result.loose) {
+        is_faithful(live, loaded, wanted, cuts)
+          and loaded.uses_only(working)
+          and is_sealed(loaded, working, dead_egress)
+          and never_doubles(loaded, working, dead_egress)
+          and lists_dark(result.dark, loaded, working, wanted)
+          and lists_moved(result.moved, live, loaded, wanted)
+      }
+    }
+  }
+
   claim if fails {
     fails :no_path(_) and not is_routable(live, working, wanted, cuts)
   }
@@ -59,15 +70,30 @@ pub fn plan(live: Image, working: [Card], dead_egress: [Card], wanted: [Int?], c
   proof paths_fit(settled, live.shape, working, wanted)
 
   target = registers_for(live, settled, dead_egress)
+  loose = loose_links(settled, live.shape, working, dead_egress)
   moved = lost.map(path => path.monitor.number(live.shape))
 
   // The registers show just the network's feeds, and each claim follows from that.
-  proof target_is_faithful(settled, live, target, wanted, cuts)
-  proof target_is_sealed(settled, live, target, working, dead_egress)
-  proof target_never_doubles(settled, target, working, dead_egress, wanted)
-  proof dark_is_listed(settled, target, working, wanted, dark)
-  proof moved_is_listed(settled, live, target, wanted, kept, lost, moved)
-  Plan { target, moved, dark }
+  prove every loaded: Image {
+    if loaded.matches_except(target, loose) {
+      is_faithful(live, loaded, wanted, cuts)
+        and loaded.uses_only(working)
+        and is_sealed(loaded, working, dead_egress)
+        and never_doubles(loaded, working, dead_egress)
+        and lists_dark(dark, loaded, working, wanted)
+        and lists_moved(moved, live, loaded, wanted)
+    }
+  } by {
+    loose_changes_nothing(settled, live, target, loaded, working, dead_egress, loose)
+    target_is_faithful(settled, live, loaded, wanted, cuts)
+    target_is_sealed(settled, live, loaded, working, dead_egress)
+    target_never_doubles(settled, loaded, working, dead_egress, wanted)
+    dark_is_listed(settled, loaded, working, wanted, dark)
+    moved_is_listed(settled, live, loaded, wanted, kept, lost, moved)
+  }
+
+  proof dead_egress_is_spared(settled, target, working, dead_egress, wanted, loose)
+  Plan { target, loose, moved, dark }
 }
 
 // Going from `live` to `target` makes every cut, shows nothing that isn't wanted, and breaks no
@@ -134,6 +160,32 @@ pub spec fn never_doubles(target: Image, working: [Card], dead_egress: [Card]) -
             or actual.source_on(a) != actual.source_on(b)
             or actual.bypasses(working, a)
         }
+      }
+    }
+  }
+}
+
+// Every link into a dead egress card is loose. While there is one, so is each link into a middle
+// card that no picture uses, unless it's turned off for an egress card that has power.
+pub spec fn spares_dead_egress(
+  loose: Set<Register>,
+  target: Image,
+  working: [Card],
+  dead_egress: [Card],
+) -> Bool {
+  opaque
+  every register: Register {
+    if working.has(register.card) and register.output < target.shape.outputs(register.card.stage) {
+      loose.has(register) or match register.card.stage {
+        :ingress => dead_egress.is_empty()
+          or target.is_watched(register)
+          or (not working.has(Card { stage: :middle, slot: register.output }) and any slot: Pin {
+            card = Card { stage: :egress, slot }
+            target.shape.has(card) and not working.has(card) and not dead_egress.has(card)
+          })
+        :middle => working.has(Card { stage: :egress, slot: register.output })
+          or not dead_egress.has(Card { stage: :egress, slot: register.output })
+        :egress => true
       }
     }
   }
@@ -539,5 +591,58 @@ fn cut_off_rogue_egress(edit target: Image, network: Network, dead_egress: [Card
 
     if network.is_working(Card { stage: :middle, slot: Pin(slot) }) { continue }
     target.turn_off(:ingress, Pin(slot))
+  }
+}
+
+// The links that can be left as they are, since only a dead egress card could be watching them.
+fn loose_links(
+  network: Network,
+  shape: Shape,
+  working: [Card],
+  dead_egress: [Card],
+) -> Set<Register> {
+  claim never panics
+  claim are_loose(result, network, shape, working, dead_egress)
+
+  var loose = Set<Register>()
+  if dead_egress.is_empty() { return loose }
+  has_rogue = any slot in 0..shape.edge_cards { is_rogue(network, dead_egress, Pin(slot)) }
+  prove has_rogue == has_rogue_egress(network, dead_egress, shape)
+  for done, card in working {
+    invariant every other: Register {
+      loose.has(other)
+        == (working[..done].has(other.card)
+          and other.output < shape.outputs(other.card.stage)
+          and is_loose(network, dead_egress, has_rogue, other))
+    }
+
+    spec before = loose
+    for output in 0..shape.outputs(card.stage) {
+      invariant every other: Register {
+        loose.has(other)
+          == (before.has(other)
+            or (other.card == card
+              and other.output < output
+              and is_loose(network, dead_egress, has_rogue, other)))
+      }
+
+      register = Register { card, output: Pin(output) }
+      if is_loose(network, dead_egress, has_rogue, register) { _ = loose.add(register) }
+    }
+  }
+
+  loose
+}
+
+// Every middle card leads on to a dead egress card, so the idle links into them count too, apart
+// from those that are turned off for a rogue one.
+fn is_loose(network: Network, dead_egress: [Card], has_rogue: Bool, register: Register) -> Bool {
+  Register { card, output } = register
+  match card.stage {
+    :ingress => network.on_link(true, card.slot, output) is none
+      and (network.is_working(Card { stage: :middle, slot: output }) or not has_rogue)
+    :middle => network.on_link(false, output, card.slot) is none
+      and dead_egress.has(Card { stage: :egress, slot: output })
+    :egress => false
   }
 }

@@ -486,6 +486,99 @@ proof fn survives_cut_off(
   prove not leads_astray(network, dead_egress, before.shape, monitor.register())
 }
 
+spec fn are_loose(
+  loose: Set<Register>,
+  network: Network,
+  shape: Shape,
+  working: [Card],
+  dead_egress: [Card],
+) -> Bool {
+  every register: Register {
+    loose.has(register)
+      == (dead_egress.size > 0
+        and working.has(register.card)
+        and register.output < shape.outputs(register.card.stage)
+        and is_loose(network, dead_egress, has_rogue_egress(network, dead_egress, shape), register))
+  }
+}
+
+// The registers make the network's paths, and keep every other picture from a card that has power.
+spec fn carries_out(target: Image, network: Network, live: Image, dead_egress: [Card]) -> Bool {
+  target.shape == live.shape
+    and spares_failed_cards(live, target, network)
+    and shows(target, network)
+    and (every register: Register {
+      if leads_astray(network, dead_egress, live.shape, register) { target.at(register) == off }
+    })
+    and every monitor: Jack {
+      if monitor.is_in(live.shape) { is_set(target, network, monitor) }
+    }
+}
+
+// No planned path uses a loose register, and none has to be off.
+proof fn loose_changes_nothing(
+  network: Network,
+  live: Image,
+  target: Image,
+  loaded: Image,
+  working: [Card],
+  dead_egress: [Card],
+  loose: Set<Register>,
+) {
+  require carries_out(target, network, live, dead_egress), loaded.matches_except(target, loose)
+  require has_cards(network, working), are_loose(loose, network, live.shape, working, dead_egress)
+  claim carries_out(loaded, network, live, dead_egress)
+
+  prove every monitor: Jack {
+    if monitor.is_in(live.shape) { is_set(loaded, network, monitor) }
+  } by {
+    routing.feed_is_linked(network, monitor)
+    prove is_set(target, network, monitor)
+    prove not loose.has(monitor.register())
+    if network.path_to(monitor) is some(path) {
+      [first, second, _] = path.settings()
+      prove not loose.has(first.0) and not loose.has(second.0)
+    }
+  }
+}
+
+proof fn dead_egress_is_spared(
+  network: Network,
+  target: Image,
+  working: [Card],
+  dead_egress: [Card],
+  wanted: [Int?],
+  loose: Set<Register>,
+) {
+  require serves(network, target.shape, wanted), shows(target, network), has_cards(network, working)
+  require are_loose(loose, network, target.shape, working, dead_egress)
+  claim spares_dead_egress(loose, target, working, dead_egress)
+
+  prove every register: Register {
+    if register.card.stage == :ingress
+        and network.on_link(true, register.card.slot, register.output) is not none {
+      target.is_watched(register)
+    }
+  } by {
+    routing.link_has_feed(network, true, register.card.slot, register.output)
+    if network.on_link(true, register.card.slot, register.output) is some(path) {
+      image.jack_has_number(target.shape, path.monitor)
+      prove target.path_to(path.monitor.number(target.shape)) == path
+    }
+  }
+
+  prove every slot: Pin {
+    every via: Pin {
+      network.on_link(false, slot, via) is none or working.has(Card { stage: :egress, slot })
+    }
+  } by {
+    routing.link_has_feed(network, false, slot, via)
+    if network.on_link(false, slot, via) is some(path) {
+      routing.feed_is_linked(network, path.monitor)
+    }
+  }
+}
+
 proof fn live_is_on_working_cards(live: Image, network: Network, working: [Card]) {
   require live.uses_only(working), has_cards(network, working)
   claim is_live_on(live, network)
