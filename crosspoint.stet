@@ -44,6 +44,11 @@ pub fn Driver.attach(shape: Shape, tries: Tries = 4, retired: [Card] = []) -> Dr
     }
   }
 
+  // No card's feeds are given up if it can be read, unless a source is on two monitors.
+  claim if succeeds {
+    result.roster.knows_all_reachable() or requests.check_one_to_one failed _
+  }
+
   var roster = Roster(shape), live = Image.blank(shape)
   for card in retired { roster.set_retired(card, true) }
   if roster.survey(edit live, tries) is some(unread) { fail :no_answer(unread) }

@@ -119,6 +119,11 @@ pub spec fn Roster.is_justified(self) -> Bool {
   }
 }
 
+// Every card's registers are known, retired or not, unless it couldn't be reached.
+pub spec fn Roster.knows_all_reachable(self) -> Bool {
+  every entry in @entries { entry.boots is not none or was_unreachable(entry.card) }
+}
+
 // Each card's own status line has said whether it has power.
 pub spec fn Roster.has_seen_power(self) -> Bool {
   every entry in @entries {

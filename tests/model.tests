@@ -14,6 +14,7 @@ type Show {
   driver: Driver,
   wanted: List<Int?>,
   dead: List<Card> = [],
+  deaf: List<Card> = [],
   retired: List<Card> = [],
   left_out: List<Card> = [],    // those that were retired at the last commit that succeeded
   reinstated: List<Card> = [],  // These were left out, so may hold anything until the next one.
@@ -307,11 +308,12 @@ fn Show.reboot(edit self, card: Card) {
   @rack.inject(:reboot(card))
   @rack.cancel_scheduled()
   @dead.retain(other => other != card)
+  @deaf.retain(other => other != card)
 }
 
 fn Show.repair(edit self) {
   @rack.repair()
-  (@dead, @is_bus_good) = ([], true)
+  (@dead, @deaf, @is_bus_good) = ([], [], true)
 }
 
 fn Show.retire(edit self, card: Card) {
@@ -325,28 +327,54 @@ fn Show.reinstate_last(edit self) {
   if @left_out.has(card) { @reinstated.push(card) }
 }
 
-// Starts a new driver, which only knows the feeds that it can trace.
+// The pictures that pass through none of these cards.
+fn Show.picture_without(self, cards: [Card]) -> List<Int?> {
+  List.filled_by(@wanted.size, monitor => {
+    if @rack.cards_behind(monitor).any(card => cards.has(card)) {
+      none
+    } else {
+      @rack.picture[monitor]
+    }
+  })
+}
+
+// Starts a new driver, which wants every picture whose cards can be read. If that has a source on
+// two monitors, it does without the cards that are listed.
 fn Show.restart(edit self) {
-  distrusted = @shape.cards().filter(card => not @is_trusted(card))
-  @driver = with Chassis = edit @rack { Driver.attach(@shape, retired: distrusted) } catch problem {
-    expect problem is :no_answer(_) and not @is_bus_good
+  listed = @shape.cards().filter(card => not @is_trusted(card))
+  var unread = listed.filter(card => @dead.has(card) or @deaf.has(card))
+  sources = @picture_without(unread).filter_map(source => source)
+  if Set.of(sources).size < sources.size { unread = listed }
+
+  @driver = with Chassis = edit @rack { Driver.attach(@shape, retired: listed) } catch problem {
+    expect problem is :no_answer(card) and not listed.has(card) and not @is_bus_good
     return
   }
 
-  (@retired, @left_out, @reinstated) = (distrusted, distrusted, [])
-  @wanted = List.filled_by(@wanted.size, monitor => {
-    if @rack.cards_behind(monitor).all(card => @is_trusted(card)) {
-      @rack.picture[monitor]
-    } else {
-      none
+  @wanted = List.filled_by(@wanted.size, monitor => @driver.wanted_on(monitor))
+  if @rack.noise.unanswered == 0.0 {
+    expect @wanted == @picture_without(unread)
+  } else {
+    // Noise may have kept any of the listed cards from being read.
+    unread = listed
+    for monitor, least in @picture_without(listed) {
+      expect @wanted[monitor] == least or @wanted[monitor] == @rack.picture[monitor]
     }
-  })
+  }
+
+  (@retired, @left_out, @reinstated) = (listed, unread, [])
+}
+
+fn Show.silence(edit self, card: Card) {
+  @rack.inject(:deaf(card))
+  @deaf.push_unique(card)
+  @is_bus_good = false
 }
 
 fn Show.spoil_bus(edit self) {
   @is_bus_good = false
   match @rng.below(8) {
-    0 => @rack.inject(:deaf(@any_card()))
+    0 => @silence(@any_card())
     1 => @rack.inject(:stuck(@any_register()))
     2 => @rack.inject(:lost_sync)
     else => @rack.noise = Noise { lost: 0.05, garbled: 0.05, misaddressed: 0.1, unanswered: 0.1 }
@@ -411,13 +439,39 @@ test "the rules hold when a retirement is taken back after a batch fails" (seed:
   for _ in 0..10 {
     card = show.any_card()
     show.spoil_bus()
-    if show.rng.chance(0.5) { show.rack.inject(:deaf(card)) }
+    if show.rng.chance(0.5) { show.silence(card) }
     show.retire(card)
     show.commit(show.any_batch(), if show.rng.chance(0.2) { show.any_card() } else { none })
     if show.rng.chance(0.2) { show.reboot(card) }
     show.reinstate_last()
     show.commit(show.any_batch(), none)
     show.repair()
+  }
+}
+
+// Chance alone seldom restarts while a retired card still has feeds.
+test "a restart keeps every feed that can be read, whichever cards are listed" (
+  edge_cards: Few,
+  ports_per_card: Few,
+  middle_cards: Few,
+  seed: Int,
+) {
+  var show = Show(Shape { edge_cards, ports_per_card, middle_cards }, seed)
+  show.fill()
+  for _ in 0..5 {
+    show.commit(show.any_batch(), none)
+    for _ in 0..show.rng.below(4) {
+      card = show.any_card()
+      show.retire(card)
+      if show.rng.chance(0.2) { show.silence(card) }
+    }
+
+    show.restart()
+    if show.rng.chance(0.3) { show.reinstate_last() }
+    show.commit([], none)
+    show.repair()
+    while not show.retired.is_empty() { show.reinstate_last() }
+    show.commit([], none)
   }
 }
 
