@@ -15,6 +15,8 @@ None.
    or by one that had to move for the same reason.
 8. While an egress card has no power, retired or not, no register is written for the sake of its
    monitors, and no batch fails over a register that only serves it.
+9. A restart drops no live feed whose cards can be read, unless a source is on two monitors. If a
+   retired card leaves that feed no path, it's reported dark.
 
 ## Limits of those rules
 - The chips are as the `Chassis` port defines them. Real ones that can't say which standby registers
@@ -65,4 +67,4 @@ None.
   a middle card that carries no feed and needn't be off. It's put right once a feed needs the link.
   A silent card can't say which of its standby values is wrong, so that still fails every batch.
 - A new driver knows only the feeds that it can trace, so dark feeds and retirements are forgotten. It
-  refuses a chassis that has one source on two monitors.
+  refuses a chassis that has one source on two monitors even without the cards that are listed.

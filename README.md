@@ -31,12 +31,17 @@ fn main() {
 
 | Call | What it does |
 |-|-|
-| `Driver.attach(shape)` | Reads the live registers, and keeps the feeds that are on air. |
+| `Driver.attach(shape)` | Reads the live registers, and keeps the feeds that are on air. It fails if a card has power but can't be read. |
+| `Driver.attach(shape, retired: cards)` | The same, followed by `retire` for each card, except that those cards can't stop it from starting. |
 | `commit(cuts)` | Makes all the cuts on one frame, or fails with a `Problem` and makes none. A cut with `source: none` makes its monitor black. The `Report` has the frame, the writes, the feeds that moved and those that a failed card leaves dark. |
 | `heal()` | Routes around cards that have failed, and uses those that are back. `commit` does that too, so call this on idle frames. |
 | `retire(card)`, `reinstate(card)` | Takes a card that has power out of service, or puts it back, at the next commit that succeeds. Retire one that keeps failing verification, or before you pull it. |
 | `source_on`, `wanted_on`, `middle_for` | What a monitor shows, what was asked for on it, and which middle card carries it. |
 | `failed_cards()` | The cards that are out of service. |
+
+`attach` goes on without a listed card that has no power or can't be read. If what the listed cards
+hold would put a source on two monitors, it goes on without any of them. **Feeds on such a card go
+black, unreported, at the first commit that doesn't name them,** so cut them again in the first batch.
 
 For real hardware, provide the `Chassis` port in chassis.stet, which says what the driver takes for
 granted. For a short show with a blocked cut, a dead card and a stuck register, build the demo:

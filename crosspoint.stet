@@ -33,7 +33,11 @@ pub unique type Driver { roster: Roster, tries: Tries, live: Image, wanted: List
 
 // Takes over a chassis. It only reads, and keeps the feeds that it finds, so a program can restart
 // while the switch is on air. It fails if it can't read a card that has power, since there may be
-// feeds on it. To start without such a card, list it as retired, which gives up those feeds.
+// feeds on it.
+//
+// Listing cards as `retired` is like calling `retire` afterward, except that they can't stop it
+// from starting. It does without one that can't be read, and without all of them if they would put
+// a source on two monitors. That gives up their feeds.
 pub fn Driver.attach(shape: Shape, tries: Tries = 4, retired: [Card] = []) -> Driver fails Problem
     uses chassis.Chassis {
   require retired.all(card => shape.has(card))
@@ -44,16 +48,25 @@ pub fn Driver.attach(shape: Shape, tries: Tries = 4, retired: [Card] = []) -> Dr
     }
   }
 
+  claim if fails :no_answer(card) { not retired.has(card) }
+
   // No card's feeds are given up if it can be read, unless a source is on two monitors.
   claim if succeeds {
     result.roster.knows_all_reachable() or requests.check_one_to_one failed _
   }
 
   var roster = Roster(shape), live = Image.blank(shape)
+  unread = roster.survey(edit live, tries)
+  if unread.last_where(card => not retired.has(card)) is some(card) { fail :no_answer(card) }
   for card in retired { roster.set_retired(card, true) }
-  if roster.survey(edit live, tries) is some(unread) { fail :no_answer(unread) }
-  wanted = List.filled_by(shape.ports(), monitor => live.source_on(monitor))
+  requests.check_one_to_one(live.sources()) catch _ {
+    roster.forget_retired()
+    live = live.only(roster.working())
+  }
+
+  wanted = live.sources()
   requests.check_one_to_one(wanted)
+  prove every monitor in 0..wanted.size { wanted[monitor] == live.source_on(monitor) }
   Driver { roster, tries, live, wanted }
 }
 

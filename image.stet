@@ -143,6 +143,14 @@ pub fn Image.source_on(self, monitor: Int) -> Int? {
   (try @path_to(monitor)).source.number(@shape)
 }
 
+// What each monitor shows.
+pub fn Image.sources(self) -> List<Int?> {
+  claim result.size == @shape.ports()
+  claim every monitor in 0..@shape.ports() { result[monitor] == @source_on(monitor) }
+
+  List.filled_by(@shape.ports(), monitor => @source_on(monitor))
+}
+
 // These cards are all in the switch, and every other card's outputs are off.
 pub spec fn Image.uses_only(self, cards: [Card]) -> Bool {
   (every card in cards { @shape.has(card) })

@@ -80,6 +80,7 @@ pub fn after_cuts(wanted: [Int?], cuts: [Cut]) -> List<Int?> fails Problem {
 
 pub fn check_one_to_one(sources: [Int?]) fails Problem {
   claim succeeds == is_one_to_one(sources)
+  claim succeeds or fails :shared_source(_)
 
   var holders: List<Int?> = List.filled(sources.size, none)
   for monitor, entry in sources {

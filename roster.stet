@@ -139,9 +139,9 @@ spec fn was_unreachable(card: Card) -> Bool {
 }
 
 // Brings the roster and `live` up to date. A card that has lost power is blank in `live`, so no
-// feed is traced through it. Once it's back it's read again, unless it's retired. Returns a card
-// that stays out of service only because it couldn't be read, if there is one.
-pub fn Roster.survey(edit self, edit live: Image, tries: Tries) -> Card? {
+// feed is traced through it. Once it's back it's read again, unless it's retired. Returns the
+// cards that stay out of service only because they couldn't be read.
+pub fn Roster.survey(edit self, edit live: Image, tries: Tries) -> List<Card> {
   proved require @fits(live)
   claim live.shape == old live.shape and @fits(live)
   claim @is_justified() and @has_seen_power()
@@ -151,7 +151,7 @@ pub fn Roster.survey(edit self, edit live: Image, tries: Tries) -> Card? {
     }
   }
 
-  var unread: Card? = none
+  var unread = List<Card>()
   for edit entry in @entries {
     card = entry.card
     boots = Chassis.status(card)?.boots
@@ -161,7 +161,7 @@ pub fn Roster.survey(edit self, edit live: Image, tries: Tries) -> Card? {
     live.bank(card) = blank_bank
     if boots is none or entry.is_retired { continue }
     bank = loader.read_live_bank(card, live.shape.outputs(card.stage), tries) catch _ {
-      unread = card
+      unread.push(card)
       continue
     }
 
