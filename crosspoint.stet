@@ -120,7 +120,9 @@ pub fn Driver.commit(edit self, cuts: [Cut]) -> Report fails Problem uses chassi
   claim if succeeds { @is_settled(result) }
   claim if succeeds { last Driver.try_commit returned result }
   claim if succeeds or fails :no_path(_) { @roster.is_justified() }
-  claim if succeeds { @roster.has_seen_power() }
+
+  // Even if a valid batch fails, the record keeps nothing of a card that had lost power before it.
+  claim Driver.try_commit never called or @roster.has_seen_power()
 
   // A batch is only refused for want of a path if no setting of the registers could make it.
   claim if fails :no_path(_) {

@@ -124,11 +124,14 @@ pub spec fn Roster.knows_all_reachable(self) -> Bool {
   every entry in @entries { entry.boots is not none or was_unreachable(entry.card) }
 }
 
-// Each card's own status line has said whether it has power.
+// Each card's own status lines have said whether it has power, and if its registers are known, that
+// it has had power ever since they were read. By `fits`, no other card has a picture in the record.
 pub spec fn Roster.has_seen_power(self) -> Bool {
   every entry in @entries {
     any Chassis.status(asked) returned status {
-      asked == entry.card and entry.has_power == (status is not none)
+      asked == entry.card
+        and entry.has_power == (status is not none)
+        and (entry.boots is none or entry.boots == status?.boots)
     }
   }
 }

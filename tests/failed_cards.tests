@@ -178,3 +178,22 @@ test "a deaf card keeps its feeds if it's reinstated before any batch has gone t
   driver.reinstate(card)
   expect driver.heal().dark == [] and changes() == []
 }
+
+const six = Shape { edge_cards: 3, ports_per_card: 2, middle_cards: 3 }
+
+// The even monitors are on middle card 0, and the odd ones are on card 1.
+fn six_on_air(tries: Int) -> Driver {
+  var driver = Driver.attach(six, tries)
+  _ = driver.commit(List.filled_by(6, number => cut(number, number)))
+  driver
+}
+
+test "a retired card that loses power has no pictures in the record, even if the commit fails"
+    with Chassis = Simulator(six) {
+  var driver = six_on_air(tries: 4)
+  driver.retire(middle(0))
+  Chassis.inject(each(:dead(middle(0)), :reboot(middle(0))))
+  Chassis.inject(:lost_sync)
+  expect driver.heal() fails :no_sync
+  expect driver.source_on(0) is none
+}

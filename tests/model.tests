@@ -137,6 +137,12 @@ fn Show.commit(edit self, cuts: [Cut], victim: Card?) {
     }
     :refused(problem) => {
       expect made == []
+
+      // The record has no picture that was already gone.
+      for monitor, shown in before {
+        expect @driver.source_on(monitor) is none or @driver.source_on(monitor) == shown
+      }
+
       if is_quiet {
         var needed = copy kept
         for monitor, cards in cards_before {
