@@ -56,6 +56,8 @@ None.
   air, `source_on` gives them, and `reinstate` keeps them without using the bus.
 - If a card in service fails during a load, or an egress card powers up, the batch is planned again.
   So it is if a load fails, and an egress card that's out of service has lost power meanwhile.
+- Pulling a retired card never costs a batch. One that loses power has no pictures in `source_on`
+  after the next valid batch, even if that fails.
 - `tries` (4 unless it's given) limits the plans of one commit, the rounds of writes for each plan,
   and the attempts at each read. A commit that runs out of plans fails with `card_failed`, even if
   the card has only powered up.

@@ -197,6 +197,9 @@ pub fn Roster.forget_retired(edit self) {
 // Fails if a card that's in service has died or rebooted since the survey.
 pub fn Roster.check_unchanged(self) fails Problem {
   claim succeeds or fails :card_failed(_)
+
+  // Pulling a retired card never costs a batch.
+  claim if fails :card_failed(card) { @is_working(card) }
   claim if succeeds {
     every entry in @entries {
       not entry.is_working()

@@ -197,3 +197,17 @@ test "a retired card that loses power has no pictures in the record, even if the
   expect driver.heal() fails :no_sync
   expect driver.source_on(0) is none
 }
+
+test "pulling a retired card during a load doesn't cost the batch, even with one try"
+    with Chassis = Simulator(six) {
+  var driver = six_on_air(tries: 1)
+  card = Card { stage: each(:middle, :ingress, :egress), slot: 0 }
+  driver.retire(card)
+  Chassis.inject_after(each(0..4), each(:dead(card), :reboot(card)))
+  dark = driver.heal().dark
+  if card.stage == :middle {
+    expect dark == [] and Chassis.picture == [0, 1, 2, 3, 4, 5]
+  } else {
+    expect dark == [0, 1] and Chassis.picture == [none, none, 2, 3, 4, 5]
+  }
+}
