@@ -44,7 +44,15 @@ hold would put a source on two monitors, it goes on without any of them. **Feeds
 black, unreported, at the first commit that doesn't name them,** so cut them again in the first batch.
 
 For real hardware, provide the `Chassis` port in chassis.stet, which says what the driver takes for
-granted. For a short show with a blocked cut, a dead card and a stuck register, build the demo:
+granted. A card also has to power up with its outputs off.
+
+**A provider has to block.** The port's operations can't suspend their task, so a `trigger` that calls
+`Timer.sleep` doesn't compile. To wait for the frame's edge, or for the bus, `import clock { Timer }`
+and call `Timer.block_core(time)`, as test/blocking_provider.stet does. No other task runs on that
+core meanwhile, so give the driver a core of its own if the program has other work. Keep the provider
+in your program, since a package can only call `block_core` if it's trusted with all of its rights.
+
+For a short show with a blocked cut, a dead card and a stuck register, build the demo:
 
     stet build demo/main.stet -o tmp/demo && tmp/demo
 
