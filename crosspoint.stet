@@ -64,9 +64,21 @@ pub fn Driver.attach(shape: Shape, tries: Tries = 4, retired: [Card] = []) -> Dr
     live = live.only(roster.working())
   }
 
+  Driver.adopt(roster, tries, live)
+}
+
+// Returns a driver that wants just the pictures in `live`.
+fn Driver.adopt(take roster: Roster, tries: Tries, take live: Image) -> Driver fails Problem {
+  proved require roster.fits(live)
+  claim succeeds or fails :shared_source(_)
+  claim if succeeds {
+    identical(result.roster, roster) and every monitor in 0..result.wanted.size {
+      result.wanted_on(monitor) == result.source_on(monitor)
+    }
+  }
+
   wanted = live.sources()
   requests.check_one_to_one(wanted)
-  prove every monitor in 0..wanted.size { wanted[monitor] == live.source_on(monitor) }
   Driver { roster, tries, live, wanted }
 }
 
