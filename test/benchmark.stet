@@ -84,6 +84,12 @@ fn run(shape: Shape) {
   bench.measure("a middle card dies", 1, (edit _, _) => [])
   bench.rack.repair()
   bench.measure("it comes back", 1, (edit _, _) => [])
+
+  bench.rack.inject(:dead(Card { stage: :egress, slot: 0 }))
+  bench.measure("an egress card dies", 1, (edit _, _) => [])
+  bench.measure("nothing more to do", 200, (edit _, _) => [])
+  bench.rack.repair()
+  bench.measure("it comes back", 1, (edit _, _) => [])
 }
 
 fn main() {

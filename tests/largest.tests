@@ -64,6 +64,26 @@ test "a full switch that loses a middle card loses just its feeds, until there's
   expect Chassis.picture == numbers.map(monitor => driver.wanted_on(monitor))
 }
 
+test "a full switch restarts with a card listed, and then takes a batch with an egress card dead" {
+  var rng = random.new(3)
+  _ = full(edit rng)
+  var expected = copy Chassis.picture
+  listed = Card { stage: :middle, slot: 63 }
+  var driver = Driver.attach(largest, retired: [listed])
+  expect numbers.map(monitor => driver.wanted_on(monitor)) == expected
+  expect driver.heal().dark.size == 64
+  driver.reinstate(listed)
+  expect driver.heal().dark == [] and Chassis.picture == expected
+
+  Chassis.inject(:dead(Card { stage: :egress, slot: 63 }))
+  expect driver.heal().writes == 0
+  rng.shuffle(edit expected[..4032])
+  cuts = numbers[..4032].map(monitor => cut(monitor, expected[monitor]))
+  expect driver.commit(cuts).dark == numbers[4032..]
+  Chassis.repair()
+  expect driver.heal().dark == [] and Chassis.picture == expected
+}
+
 test "a card in any slot that fails once it's been verified is noticed before the trigger" {
   card = Card { stage: each(Stage.all), slot: Pin(each(0, 31, 32, 63)) }
   var driver = Driver.attach(largest, tries: 1)
