@@ -56,7 +56,6 @@ pub fn plan(live: Image, working: [Card], dead_egress: [Card], wanted: [Int?], c
   proof live_is_on_working_cards(live, network, working)
   kept = keep_live_feeds(edit network, live, wanted)
   spec start = network
-  proof feeds_share_no_link(start, kept)
 
   // Any plan has to keep these, so if a cut can't join them, no other plan could make it either.
   proof kept_feeds_are_needed(start, live, wanted, cuts)
@@ -65,7 +64,6 @@ pub fn plan(live: Image, working: [Card], dead_egress: [Card], wanted: [Int?], c
   proof kept_feeds_remain(start, network, live, wanted)
 
   (settled, lost) = put_back(network, kept)
-  proof still_serves(network, settled, live.shape, wanted)
   proof stays_shut_out(network, settled, live.shape, wanted)
   proof paths_fit(settled, live.shape, working, wanted)
 
@@ -608,14 +606,7 @@ fn loose_links(
   if dead_egress.is_empty() { return loose }
   has_rogue = any slot in 0..shape.edge_cards { is_rogue(network, dead_egress, Pin(slot)) }
   prove has_rogue == has_rogue_egress(network, dead_egress, shape)
-  for done, card in working {
-    invariant every other: Register {
-      loose.has(other)
-        == (working[..done].has(other.card)
-          and other.output < shape.outputs(other.card.stage)
-          and is_loose(network, dead_egress, has_rogue, other))
-    }
-
+  for card in working {
     spec before = loose
     for output in 0..shape.outputs(card.stage) {
       invariant every other: Register {

@@ -35,11 +35,6 @@ spec fn share_no_link(paths: [Path]) -> Bool {
   }
 }
 
-proof fn feeds_share_no_link(network: Network, paths: [Path]) {
-  require every path in paths { network.path_to(path.monitor) == path }
-  claim share_no_link(paths)
-}
-
 spec fn leads_to(paths: [Path], monitor: Jack) -> Bool {
   any path in paths { path.monitor == monitor }
 }
@@ -204,15 +199,6 @@ spec fn has_only_wanted(network: Network, shape: Shape, wanted: [Int?]) -> Bool 
         and wanted.get(monitor.number(shape)) == some(some(path.source.number(shape)))
     }
   }
-}
-
-proof fn still_serves(before: Network, network: Network, shape: Shape, wanted: [Int?]) {
-  require serves(before, shape, wanted)
-  require every monitor: Jack {
-    network.path_to(monitor)?.source == before.path_to(monitor)?.source
-  }
-
-  claim serves(network, shape, wanted)
 }
 
 // Every monitor that had a feed still has one.
@@ -533,12 +519,7 @@ proof fn loose_changes_nothing(
     if monitor.is_in(live.shape) { is_set(loaded, network, monitor) }
   } by {
     routing.feed_is_linked(network, monitor)
-    prove is_set(target, network, monitor)
     prove not loose.has(monitor.register())
-    if network.path_to(monitor) is some(path) {
-      [first, second, _] = path.settings()
-      prove not loose.has(first.0) and not loose.has(second.0)
-    }
   }
 }
 
@@ -563,18 +544,12 @@ proof fn dead_egress_is_spared(
     routing.link_has_feed(network, true, register.card.slot, register.output)
     if network.on_link(true, register.card.slot, register.output) is some(path) {
       image.jack_has_number(target.shape, path.monitor)
-      prove target.path_to(path.monitor.number(target.shape)) == path
     }
   }
 
   prove every slot: Pin {
     every via: Pin {
       network.on_link(false, slot, via) is none or working.has(Card { stage: :egress, slot })
-    }
-  } by {
-    routing.link_has_feed(network, false, slot, via)
-    if network.on_link(false, slot, via) is some(path) {
-      routing.feed_is_linked(network, path.monitor)
     }
   }
 }
@@ -661,16 +636,8 @@ proof fn target_is_sealed(
   working: [Card],
   dead_egress: [Card],
 ) {
-  require target.shape == live.shape, has_cards(network, working), live.uses_only(working)
-  require spares_failed_cards(live, target, network), shows(target, network)
-  require every register: Register {
-    if leads_astray(network, dead_egress, live.shape, register) { target.at(register) == off }
-  }
-
-  require every monitor: Jack {
-    if monitor.is_in(live.shape) { is_set(target, network, monitor) }
-  }
-
+  require has_cards(network, working), live.uses_only(working)
+  require carries_out(target, network, live, dead_egress)
   claim target.uses_only(working) and is_sealed(target, working, dead_egress)
 
   prove every actual: Image {
@@ -684,9 +651,12 @@ proof fn target_is_sealed(
     monitor = jack(target.shape, number)
     prove is_set(target, network, monitor)
     if network.path_to(monitor) is some(path) {
+      // A planned path is all on working cards.
       prove actual.has_path(path)
     } else if actual.path_to(number) is some(path) {
       [first, second, third] = path.settings()
+
+      // Any other is traced back from its egress card.
       prove not working.has(third.0.card)
       prove not working.has(second.0.card)
       prove not working.has(first.0.card)
@@ -726,8 +696,6 @@ proof fn target_never_doubles(
       image.jack_has_number(target.shape, one.source)
       image.jack_has_number(target.shape, other.source)
       routing.feed_is_linked(network, jack(target.shape, a))
-      prove target.path_to(a) == one and one.source == other.source
-      prove not actual.bypasses(working, b)
     }
   }
 }
