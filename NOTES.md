@@ -24,12 +24,14 @@ None.
   passes no picture, and it powers up with its outputs off.
 - A retired card is never written to. So a picture whose three cards are all retired is out of
   reach: it stays on, though it's reported dark, and a cut that clears it succeeds without doing so.
-  Its source can't be cut to any other monitor. But the next trigger makes live whatever stray values
-  those cards hold, even the cuts of a batch that failed. So rules 2, 3 and 6 can be broken there
-  until one of the cards is reinstated.
-- Live registers aren't read back. If a register changes by itself after it's verified, a monitor can
-  show the wrong source, and the driver never notices, even when that monitor's cut is sent again.
-  Retiring the card for one commit and then reinstating it puts it right.
+  Its source can't be cut to any other monitor. But the next trigger makes live whatever stray
+  values those cards hold, even the cuts of a batch that failed. So rules 2, 3 and 6 can be broken
+  there until one of the cards is reinstated.
+- Live registers aren't read back. If a register changes by itself after it's verified, a monitor
+  can show the wrong source, and the driver never notices, even when that monitor's cut is sent
+  again. Retiring the card for one commit and then reinstating it puts it right.
+- Rule 8 goes by the card's power when the plan is made. If it's lost during a load that then fails,
+  the next plan spares its links, so that takes a try.
 - A cut's free path (rule 7) is judged at its turn, in the batch's order. So now and then a feed is
   moved where other paths for the earlier cuts would have spared it.
 
@@ -47,10 +49,10 @@ None.
 - A report's `moved` has only the feeds that made room for others, and not those that left a failed
   or retired card.
 - A commit that fails doesn't route around a failed card either. The next one that succeeds does.
-- Only a card's power line, or `retire`, takes it out of service. One that's silent on the bus or has
-  a stuck register stays in, so a bad bus cable never drops a feed. Until it's retired, it fails each
-  batch that needs to change what can't be written, and every batch if it holds a wrong standby value,
-  apart from rule 8. So a silent spare fails every `heal` that would move feeds to it.
+- Only a card's power line, or `retire`, takes it out of service. One that's silent on the bus or
+  has a stuck register stays in, so a bad bus cable never drops a feed. Until it's retired, it fails
+  each batch that needs to change what can't be written, and every batch if it holds a wrong standby
+  value, apart from rule 8. So a silent spare fails every `heal` that would move feeds to it.
 - A card that has come back stays out of service until its registers can be read. So does one that's
   reinstated, but only if a commit succeeded while it was retired. Until one does, its feeds are on
   air, `source_on` gives them, and `reinstate` keeps them without using the bus.
@@ -68,5 +70,5 @@ None.
 - While an egress card has no power, a stray value is left on any link into it, and on any link into
   a middle card that carries no feed and needn't be off. It's put right once a feed needs the link.
   A silent card can't say which of its standby values is wrong, so that still fails every batch.
-- A new driver knows only the feeds that it can trace, so dark feeds and retirements are forgotten. It
-  refuses a chassis that has one source on two monitors even without the cards that are listed.
+- A new driver knows only the feeds that it can trace, so dark feeds and retirements are forgotten.
+  It refuses a chassis that has one source on two monitors even without the cards that are listed.

@@ -41,16 +41,18 @@ fn main() {
 
 `attach` goes on without a listed card that has no power or can't be read. If what the listed cards
 hold would put a source on two monitors, it goes on without any of them. **Feeds on such a card go
-black, unreported, at the first commit that doesn't name them,** so cut them again in the first batch.
+black, unreported, at the first commit that doesn't name them,** so cut them again in the first
+batch.
 
 For real hardware, provide the `Chassis` port in chassis.stet, which says what the driver takes for
 granted. A card also has to power up with its outputs off.
 
-**A provider has to block.** The port's operations can't suspend their task, so a `trigger` that calls
-`Timer.sleep` doesn't compile. To wait for the frame's edge, or for the bus, `import clock { Timer }`
-and call `Timer.block_core(time)`, as test/blocking_provider.stet does. No other task runs on that
-core meanwhile, so give the driver a core of its own if the program has other work. Keep the provider
-in your program, since a package can only call `block_core` if it's trusted with all of its rights.
+**A provider has to block.** The port's operations can't suspend their task, so a `trigger` that
+calls `Timer.sleep` doesn't compile. To wait for the frame's edge, or for the bus, `import clock {
+Timer }` and call `Timer.block_core(time)`, as test/blocking_provider.stet does. No other task runs
+on that core meanwhile, so give the driver a core of its own if the program has other work. Keep the
+provider in your program, since a package can only call `block_core` if it's trusted with all of its
+rights.
 
 For a short show with a blocked cut, a dead card and a stuck register, build the demo:
 
@@ -79,18 +81,22 @@ record of the live registers. The numbers are those of the rules in NOTES.md.
   its three cards has lost power or been retired (1).
 - A commit that fails leaves each picture in the record, retired cards or not, unless one of its
   cards has lost power.
+- Once a valid batch has been tried, even if it fails, the record only has pictures through cards
+  whose status in that commit showed no loss of power since they were read, retired or not.
 - If a commit succeeds, each cut has been made, and every other monitor shows what's wanted on it or
   is black (4). It changes what's wanted only on the monitors that its batch names.
 - After a commit that succeeds, and whatever the cards that are out of service hold, each picture is
   the recorded one and no source is on two monitors (4, 6). This leaves out a picture whose three
-  cards are all out of service, which stays on even if a cut clears it.
+  cards are all out of service, which stays on even if a cut clears it. It takes for granted that an
+  egress card which was seen to have no power passes no picture.
 
 **Paths**
 - Planning always ends, and never panics.
 - A batch is only refused as invalid if it names a monitor or a source that isn't there, contradicts
   itself, or would put a source on two monitors.
-- A batch is only refused for want of a path if no setting of the working cards' registers could make
-  it and keep the other live feeds. A feed is only left dark if none could add it to those shown (5).
+- A batch is only refused for want of a path if no setting of the working cards' registers could
+  make it and keep the other live feeds. A feed is only left dark if none could add it to those
+  shown (5).
 - A card is only left out of a plan if it's marked as retired, was seen to have no power, or missed
   a read of its live registers.
 - Routing one feed moves no other if it has a free path at its turn. Of the feeds that a commit
@@ -99,16 +105,23 @@ record of the live registers. The numbers are those of the rules in NOTES.md.
   monitor's register.
 
 **The bus**
-- A commit fires the trigger at most once, and one that fails has fired none that took effect (2, 3).
+- A commit fires the trigger at most once, and one that fails has fired none that took effect (2,
+  3).
 - The trigger is only fired after verification has passed. By then the chassis's own answers, all
   given after the last write, have confirmed every standby register of every card in service. After
-  that, each of those cards' status has shown no loss of power.
+  that, each of those cards' status has shown no loss of power, and each egress card that had none
+  when the plan was made has been seen to have none still.
+- If an egress card had no power when a plan was made, its load never writes a link into that card,
+  or fails verification on one (8). Nor does it for a link into a middle card that no picture of the
+  plan uses, unless that has to be off for an egress card which has power but is out of service.
 - A read, a load or a commit gives up on a silent card, a wrong register or failing cards only after
-  exactly the attempts, rounds of writes or plans that it was given. That each read and load is given
-  the driver's `tries` is only tested.
+  exactly the attempts, rounds of writes or plans that it was given. That each read and load is
+  given the driver's `tries` is only tested.
 - `commit` and `heal` have no other way to write a register or fire the trigger. After a commit that
   succeeds, no card that it left out is taken to be known.
 - Attaching never writes or fires the trigger, and takes each picture in the record to be wanted.
+  The record has every card, listed as retired or not, that had power and answered its reads, unless
+  a source was found on two monitors (9). Attaching never fails because a listed card is silent.
 
 ## What's checked as it runs
 A monitor or a card that the switch doesn't have is a caller's mistake in `source_on`, `wanted_on`,
@@ -119,13 +132,16 @@ guarded, and not all proved.
 - That the record matches the real pictures, frame by frame. The proofs trace pictures with the same
   function as the driver, so that's compared with the simulator's. Random shows, with up to 64 cards
   in a stage, run while writes are lost, garbled and misaddressed, registers stick, the driver
-  restarts, and cards fail in the middle of a load or at the trigger. Only fixed cases run with all
-  4,096 ports.
+  restarts, cards fail in the middle of a load or at the trigger, and egress cards power up during a
+  load. Only fixed cases run with all 4,096 ports.
 - That `retire` and `reinstate` mark the right card, that a dead card is taken out of service, and
   that a valid batch with a path goes through on a good bus.
+- That `attach` retires the listed cards, and starts without them if they double a source.
+- That pulling a retired card during a load doesn't cost the batch, and that a load which fails on
+  the links of an egress card is planned again if that card has lost power.
 - That the next commit repairs the feeds of a card that failed at the trigger.
-- That a batch moves nothing unless one of its new feeds is blocked, and the order in which feeds get
-  scarce links.
+- That a batch moves nothing unless one of its new feeds is blocked, and the order in which feeds
+  get scarce links.
 - That a register which holds the right value isn't written (7), and that each cut, at its turn in a
   batch, takes as few writes as a plain search of every chain finds. That search uses four cards of
   each stage, in any slots.
