@@ -17,6 +17,14 @@ None.
    monitors, and no batch fails over a register that only serves it.
 9. A restart drops no live feed whose cards can be read, unless a source is on two monitors. If a
    retired card leaves that feed no path, it's reported dark.
+10. No armed cut reaches the air before it's taken. One that's cancelled, replaced or left by an
+    earlier driver never does.
+11. A take keeps every rule that a commit keeps, and gives what a commit of its cuts would give at
+    that moment. Its trigger only follows a verification that passed after the last write.
+12. A take of a ready batch writes nothing and reads each card at most once, unless a card has
+    failed, rebooted or come back, or a register that the batch leaves alone has a stray value.
+13. A heal with nothing to do uses no bus, even with a card retired, unless it's loading an armed
+    batch that isn't ready.
 
 ## Limits of those rules
 - The chips are as the `Chassis` port defines them. Real ones that can't say which standby registers
@@ -25,11 +33,16 @@ None.
 - A retired card is never written to. So a picture whose three cards are all retired is out of
   reach: it stays on, though it's reported dark, and a cut that clears it succeeds without doing so.
   Its source can't be cut to any other monitor. But the next trigger makes live whatever stray
-  values those cards hold, even the cuts of a batch that failed. So rules 2, 3 and 6 can be broken
-  there until one of the cards is reinstated.
+  values those cards hold, even the cuts of a batch that failed or was armed. So rules 2, 3, 6 and
+  10 can be broken there until one of the cards is reinstated.
 - Live registers aren't read back. If a register changes by itself after it's verified, a monitor
   can show the wrong source, and the driver never notices, even when that monitor's cut is sent
   again. Retiring the card for one commit and then reinstating it puts it right.
+- A register that an armed batch changes, and that's upset to yet another value while it waits, is
+  only noticed by arming again. The take of a ready batch makes that value live, as above.
+- A read that gets no answer is repeated, even in the take of a ready batch (rule 12).
+- A card that has come back but can't be read gives each heal something to do (rule 13), since it's
+  asked again. The take of a ready batch asks it once, and goes on without it if it's still silent.
 - Rule 8 goes by the card's power when the plan is made. If it's lost during a load that then fails,
   the next plan spares its links, so that takes a try.
 - A cut's free path (rule 7) is judged at its turn, in the batch's order. So now and then a feed is
@@ -72,3 +85,17 @@ None.
   A silent card can't say which of its standby values is wrong, so that still fails every batch.
 - A new driver knows only the feeds that it can trace, so dark feeds and retirements are forgotten.
   It refuses a chassis that has one source on two monitors even without the cards that are listed.
+- Retiring or reinstating any card makes an armed batch not ready, until that's undone or the batch
+  is loaded again. So does a commit that changes what's wanted, and any other batch whose load
+  starts, even if it fails.
+- An armed batch's problem is that of its own last load, by a heal or a take, and it stays until the
+  next. A batch that has one isn't ready. A take that only lacks the reference signal leaves the
+  batch ready, with no problem.
+- Each idle heal makes one plan for an armed batch that isn't ready, however often that has failed.
+  If a card fails during the load, the next heal repairs the air first. `commit([])` never loads it.
+- Arming a batch that changes no register still unloads what an earlier arming left, and fails if it
+  can't. Taking one unloads nothing, as a commit of it wouldn't.
+- Cancelling leaves a retired card's standby registers as they are, since it's never written to.
+- While an egress card has no power, cancelling and arming try to put back what an earlier arming
+  wrote on the links that keep their stray values, but never fail over those. A take reads each
+  stray value that's left there, since its trigger makes that live.
