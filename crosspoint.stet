@@ -261,6 +261,8 @@ fn Driver.try_commit(edit self, wanted: [Int?], cuts: [Cut], edit writes: Int) -
   claim @roster.dead_egress() == (old @roster).dead_egress()
   claim if fails :card_failed(_) { Chassis.trigger never called }
 
+  claim if succeeds and result.frame is none { loader.left_standby_alone() }
+
   // A card that wasn't verified has to be read again before it's used.
   claim if succeeds {
     @roster.knows_only_working() and @roster.is_without_retired(old @roster)

@@ -40,6 +40,13 @@ pub spec fn is_verified(cards: [Card], live: Image, target: Image) -> Bool {
   }
 }
 
+// The bus hasn't been used, unless it was to read live registers.
+pub spec fn left_standby_alone() -> Bool {
+  Chassis.write_standby never called
+    and Chassis.read_standby never called
+    and Chassis.read_pending never called
+}
+
 // Makes the cards' standby registers equal to `target`, apart from the `loose` ones, which keep
 // whatever they hold. Returns what's then loaded, and adds the writes that it took to `writes`.
 // `live` has to be what their live registers hold.

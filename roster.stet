@@ -136,6 +136,16 @@ pub spec fn Roster.has_seen_power(self) -> Bool {
   }
 }
 
+// Each card is retired, has no power, or has had power ever since its registers were read.
+pub spec fn Roster.has_nothing_to_read(self) -> Bool {
+  every entry in @entries {
+    entry.is_retired
+      or every Chassis.status(asked) returned status {
+        asked != entry.card or status is none or status?.boots == entry.boots
+      }
+  }
+}
+
 spec fn was_unreachable(card: Card) -> Bool {
   (any Chassis.status(asked) returned status { asked == card and status is none })
     or loader.missed_a_live_read(card)
@@ -153,6 +163,8 @@ pub fn Roster.survey(edit self, edit live: Image, tries: Tries) -> List<Card> {
       live.bank(card) == (old live).bank(card) and @agrees_on(old self, card)
     }
   }
+
+  claim if (old self).has_nothing_to_read() { Chassis.read_live never called }
 
   var unread = List<Card>()
   for edit entry in @entries {

@@ -40,6 +40,18 @@ test "a retired middle card is emptied with no break in any picture" {
   expect changes() == []
 }
 
+test "a heal with nothing to do uses no bus, even with a card retired" {
+  var driver = on_air()
+  card = Card { stage: each(:ingress, :middle, :egress), slot: 1 }
+  driver.retire(card)
+  _ = driver.heal()
+  if each(false, true) { Chassis.inject(:reboot(card)) }
+
+  start = Chassis.elapsed
+  for _ in 0..3 { expect driver.heal().frame is none }
+  expect Chassis.elapsed == start
+}
+
 test "a card that rebooted between two commits is loaded again" {
   var driver = on_air()
   Chassis.inject(:reboot(Card { stage: each(:ingress, :middle, :egress), slot: 0 }))
