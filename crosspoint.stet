@@ -271,13 +271,64 @@ fn Driver.try_commit(edit self, wanted: [Int?], cuts: [Cut], edit writes: Int) -
   // The trigger only follows a load that passed verification, and what was loaded is what the
   // driver then takes to be live.
   claim Chassis.trigger.calls.size <= 1
-  claim before Chassis.trigger { last loader.load returned _ }
-  claim before Chassis.trigger {
-    after loader.load returned _ { Roster.check_unchanged(old @roster) returned _ }
+  claim before Chassis.trigger { last Driver.try_load returned load and load.needs_trigger }
+
+  claim never uses Chassis.write_standby except [Driver.try_load]
+  claim if succeeds {
+    any Driver.try_load returned load { load.loaded == @live }
   }
 
-  claim before Chassis.trigger {
-    after loader.load returned _ { Roster.check_still_dead(old @roster) returned _ }
+  claim if succeeds and @live != (old self).usable() {
+    Chassis.trigger returned result.frame and result.frame is not none
+  }
+
+  Load { loaded, needs_trigger, moved, dark } = @try_load(wanted, cuts, edit writes)
+  var frame: Int? = none
+  if needs_trigger { frame = Chassis.trigger() else fail :no_sync }
+
+  proof planner.moved_changes_middle(moved, @usable(), loaded, wanted, cuts)
+  @roster.forget_retired()
+  (@live, @wanted) = (loaded, copy wanted)
+  Report { frame, writes, moved, dark }
+}
+
+// A batch that only lacks its trigger. `loaded` is what the working cards will then hold.
+type Load { loaded: Image, needs_trigger: Bool, moved: List<Int>, dark: List<Int> }
+
+// A trigger would make the cuts and keep the other feeds, and the lists of feeds are exact.
+spec fn Driver.is_served_by(self, load: Load, wanted: [Int?], cuts: [Cut]) -> Bool {
+  (working, dead_egress) = (@roster.working(), @roster.dead_egress())
+  planner.is_faithful(@usable(), load.loaded, wanted, cuts)
+    and load.loaded.uses_only(working)
+    and planner.is_sealed(load.loaded, working, dead_egress)
+    and planner.never_doubles(load.loaded, working, dead_egress)
+    and planner.lists_dark(load.dark, load.loaded, working, wanted)
+    and planner.lists_moved(load.moved, @usable(), load.loaded, wanted)
+}
+
+// Plans a batch for the cards that were working at the last survey, and loads and verifies it.
+fn Driver.try_load(edit self, wanted: [Int?], cuts: [Cut], edit writes: Int) -> Load fails Problem {
+  require wanted.size == @wanted.size
+  proved require requests.is_valid(wanted) and requests.includes(wanted, cuts)
+
+  claim identical(self, old self) and Chassis.trigger never called
+  claim if succeeds { @is_served_by(result, wanted, cuts) }
+  claim if fails :no_path(_) {
+    not planner.is_routable(@usable(), @roster.working(), wanted, cuts)
+  }
+
+  claim if succeeds and not result.needs_trigger {
+    result.loaded == @usable() and loader.left_standby_alone()
+  }
+
+  // What's loaded has passed verification, and no card has changed since.
+  claim if succeeds and result.needs_trigger {
+    (last loader.load(cards, from, _, _, _, _) returned image
+        and cards == @roster.working()
+        and from == @usable()
+        and image == result.loaded)
+      and (after loader.load returned _ { Roster.check_unchanged(old @roster) returned _ })
+      and after loader.load returned _ { Roster.check_still_dead(old @roster) returned _ }
   }
 
   claim never uses Chassis.write_standby except [loader.load]
@@ -285,19 +336,11 @@ fn Driver.try_commit(edit self, wanted: [Int?], cuts: [Cut], edit writes: Int) -
     planner.spares_dead_egress(loose, target, old @roster.working(), old @roster.dead_egress())
   }
 
-  claim if succeeds and @live != (old self).usable() {
-    (any loader.load(cards, live, _, _, _, _) returned loaded {
-      cards == (old @roster).working() and live == (old self).usable() and loaded == @live
-    })
-      and Chassis.trigger returned result.frame
-      and result.frame is not none
-  }
-
   working = @roster.working()
   live = @live.only(working)
   planner.Plan { target, loose, moved, dark } =
     planner.plan(live, working, @roster.dead_egress(), wanted, cuts)
-  var loaded = target, frame: Int? = none
+  var loaded = target
   if target != live {
     loaded = loader.load(working, live, target, loose, @tries, edit writes) catch reason {
       // If a card's failure is the cause, or has removed it, another plan may work.
@@ -309,13 +352,9 @@ fn Driver.try_commit(edit self, wanted: [Int?], cuts: [Cut], edit writes: Int) -
     // A large batch takes many frames to verify, so a card that passed may have failed since.
     @roster.check_unchanged()
     @roster.check_still_dead()
-    frame = Chassis.trigger() else fail :no_sync
   }
 
-  proof planner.moved_changes_middle(moved, live, loaded, wanted, cuts)
-  @roster.forget_retired()
-  (@live, @wanted) = (loaded, copy wanted)
-  Report { frame, writes, moved, dark }
+  Load { loaded, needs_trigger: target != live, moved, dark }
 }
 
 // Commits an empty batch. Call it often, as on each idle frame, so that a card's failure or return
