@@ -1,11 +1,13 @@
 // A driver for a three-stage video switch. It finds a path for each feed, moves live feeds out of
-// the way where it has to, and commits each batch of cuts between two frames.
+// the way where it has to, and commits each batch of cuts between two frames. A batch can also be
+// armed ahead, and taken on cue.
 //
 // It reaches the hardware through the port in chassis.stet, which simulator.stet provides.
 
 pub module
 
 import ./chassis { Card, Chassis, Pin, Shape, Stage }
+import ./cue { Basis, Cue, Verified }
 import ./image { Image }
 import ./loader
 import ./planner
@@ -17,6 +19,7 @@ pub type Cut = requests.Cut
 pub type Problem = problem.Problem
 pub type Clash = problem.Clash
 pub type Tries = loader.Tries
+pub type Armed = cue.Armed
 
 // What a commit did.
 pub data Report {
@@ -26,8 +29,18 @@ pub data Report {
   dark: List<Int>,   // the monitors that are black because a failed card leaves their feed no path
 }
 
+// What arming a batch took, and what taking it would do.
+pub data Preview {
+  writes: Int,       // how many register writes it took, counting any that were repeated
+  moved: List<Int>,  // the monitors whose live feed would take another path, in order
+  dark: List<Int>,   // the monitors that a failed card would leave black
+}
+
+// What a batch is being loaded for.
+type Purpose = commit | arm
+
 // A chassis has one driver. A copy would go on from registers that are no longer live.
-pub unique type Driver { roster: Roster, tries: Tries, live: Image, wanted: List<Int?> }
+pub unique type Driver { roster: Roster, tries: Tries, live: Image, wanted: List<Int?>, cue: Cue }
   where wanted.size == live.shape.ports()
   claim requests.is_valid(@wanted) and @roster.fits(@live)
 
@@ -79,7 +92,7 @@ fn Driver.adopt(take roster: Roster, tries: Tries, take live: Image) -> Driver f
 
   wanted = live.sources()
   requests.check_one_to_one(wanted)
-  Driver { roster, tries, live, wanted }
+  Driver { roster, tries, live, wanted, cue: Cue() }
 }
 
 // Makes all the cuts on one frame, and returns once they're live. If it fails, it has made none.
@@ -225,6 +238,18 @@ spec fn Driver.is_settled(self, report: Report) -> Bool {
 // What a plan starts from: the live registers of the cards that are in service.
 spec fn Driver.usable(self) -> Image { @live.only(@roster.working()) }
 
+// The two drivers differ in nothing but the armed batch.
+spec fn Driver.has_same_record(self, other: Driver) -> Bool {
+  identical(@roster, other.roster)
+    and identical(@wanted, other.wanted)
+    and @live == other.live
+    and @tries == other.tries
+}
+
+fn Driver.basis(self) -> Basis {
+  Basis { cards: @roster.standings(), live: @live.only(@roster.working()), wanted: @wanted }
+}
+
 // Commits a batch with the cards that were working at the last survey.
 fn Driver.try_commit(edit self, wanted: [Int?], cuts: [Cut], edit writes: Int) -> Report
     fails Problem {
@@ -237,7 +262,7 @@ fn Driver.try_commit(edit self, wanted: [Int?], cuts: [Cut], edit writes: Int) -
   }
 
   claim if fails {
-    identical(self, old self) and not Chassis.trigger returned some(_)
+    @has_same_record(old self) and not Chassis.trigger returned some(_)
   }
 
   claim if succeeds {
@@ -282,7 +307,7 @@ fn Driver.try_commit(edit self, wanted: [Int?], cuts: [Cut], edit writes: Int) -
     Chassis.trigger returned result.frame and result.frame is not none
   }
 
-  Load { loaded, needs_trigger, moved, dark } = @try_load(wanted, cuts, edit writes)
+  Load { loaded, needs_trigger, moved, dark } = @try_load(wanted, cuts, :commit, edit writes)
   var frame: Int? = none
   if needs_trigger { frame = Chassis.trigger() else fail :no_sync }
 
@@ -307,11 +332,18 @@ spec fn Driver.is_served_by(self, load: Load, wanted: [Int?], cuts: [Cut]) -> Bo
 }
 
 // Plans a batch for the cards that were working at the last survey, and loads and verifies it.
-fn Driver.try_load(edit self, wanted: [Int?], cuts: [Cut], edit writes: Int) -> Load fails Problem {
+// Unless it's for a commit, it's then the armed batch, and is ready.
+fn Driver.try_load(
+  edit self,
+  wanted: [Int?],
+  cuts: [Cut],
+  purpose: Purpose,
+  edit writes: Int,
+) -> Load fails Problem {
   require wanted.size == @wanted.size
   proved require requests.is_valid(wanted) and requests.includes(wanted, cuts)
 
-  claim identical(self, old self) and Chassis.trigger never called
+  claim @has_same_record(old self) and Chassis.trigger never called
   claim if succeeds { @is_served_by(result, wanted, cuts) }
   claim if fails :no_path(_) {
     not planner.is_routable(@usable(), @roster.working(), wanted, cuts)
@@ -342,6 +374,7 @@ fn Driver.try_load(edit self, wanted: [Int?], cuts: [Cut], edit writes: Int) -> 
     planner.plan(live, working, @roster.dead_egress(), wanted, cuts)
   var loaded = target
   if target != live {
+    @cue.note_load()
     loaded = loader.load(working, live, target, loose, @tries, edit writes) catch reason {
       // If a card's failure is the cause, or has removed it, another plan may work.
       @roster.check_unchanged()
@@ -354,6 +387,7 @@ fn Driver.try_load(edit self, wanted: [Int?], cuts: [Cut], edit writes: Int) -> 
     @roster.check_still_dead()
   }
 
+  if purpose != :commit { @cue.arm(cuts, Verified { basis: @basis(), target }) }
   Load { loaded, needs_trigger: target != live, moved, dark }
 }
 
@@ -364,6 +398,28 @@ pub fn Driver.heal(edit self) -> Report fails Problem uses chassis.Chassis {
 
   @commit([])
 }
+
+// Does all of a commit's work except the trigger, and fails as a commit does. The batch replaces
+// any that was armed, unless this fails. An empty one shows what retiring a card would cost.
+pub fn Driver.arm(edit self, cuts: [Cut]) -> Preview fails Problem uses chassis.Chassis {
+  wanted = requests.after_cuts(@wanted, cuts)
+  var writes = 0, tries_left: Int = @tries
+  loop {
+    decreases tries_left
+
+    _ = @roster.survey(edit @live, @tries)
+    tries_left -= 1
+    load = @try_load(wanted, cuts, :arm, edit writes) catch :card_failed(card) {
+      if tries_left <= 0 { fail :card_failed(card) }
+      continue
+    }
+
+    return Preview { writes, moved: load.moved, dark: load.dark }
+  }
+}
+
+// The batch that's armed, if there is one.
+pub fn Driver.armed(self) -> Armed? { @cue.describe(@basis()) }
 
 // From the next commit on, treats a card as failed although it has power. This is for one that
 // keeps failing verification, or is about to be pulled. A middle card's feeds move to the others

@@ -73,6 +73,18 @@ pub fn Roster.dead_egress(self) -> List<Card> {
   @entries.filter_map(entry => if entry.is_dead_egress() { entry.card } else { none })
 }
 
+// What a loaded batch depends on of a card. `boots` is none if the card is out of service, so it
+// makes no difference when a retired card is pulled, or its registers are forgotten.
+pub data Standing { boots: Int?, is_retired: Bool, is_dead_egress: Bool }
+
+pub fn Roster.standings(self) -> List<Standing> {
+  @entries.map(entry => Standing {
+    boots: if entry.is_working() { entry.boots } else { none },
+    is_retired: entry.is_retired,
+    is_dead_egress: entry.is_dead_egress(),
+  })
+}
+
 pub fn Roster.set_retired(edit self, card: Card, is_retired: Bool) {
   claim every live: Image {
     if (old self).fits(live) { @fits(live) }
