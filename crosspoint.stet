@@ -37,7 +37,7 @@ pub data Preview {
 }
 
 // What a batch is being loaded for.
-type Purpose = commit | arm
+type Purpose = commit | arm | cue
 
 // A chassis has one driver. A copy would go on from registers that are no longer live.
 pub unique type Driver { roster: Roster, tries: Tries, live: Image, wanted: List<Int?>, cue: Cue }
@@ -99,6 +99,13 @@ fn Driver.adopt(take roster: Roster, tries: Tries, take live: Image) -> Driver f
 // On the same frame, it routes around cards that have failed, and brings back what dark feeds it
 // can.
 pub fn Driver.commit(edit self, cuts: [Cut]) -> Report fails Problem uses chassis.Chassis {
+  claim never uses Chassis except [Driver.put_on_air]
+
+  @put_on_air(cuts, :commit)
+}
+
+// Makes the cuts of a commit or a take, so both keep these rules.
+fn Driver.put_on_air(edit self, cuts: [Cut], purpose: Purpose) -> Report fails Problem {
   // A feed that nobody asked to change keeps its source, unless one of its cards has failed.
   claim every monitor in 0..@wanted.size {
     if not requests.mentions(cuts, monitor) and (old self).has_sound_feed(monitor) {
@@ -205,7 +212,7 @@ pub fn Driver.commit(edit self, cuts: [Cut]) -> Report fails Problem uses chassi
     }
 
     tries_left -= 1
-    return @try_commit(wanted, cuts, edit writes) catch :card_failed(card) {
+    return @try_commit(wanted, cuts, purpose, edit writes) catch :card_failed(card) {
       if tries_left <= 0 { fail :card_failed(card) }
       continue
     }
@@ -251,8 +258,13 @@ fn Driver.basis(self) -> Basis {
 }
 
 // Commits a batch with the cards that were working at the last survey.
-fn Driver.try_commit(edit self, wanted: [Int?], cuts: [Cut], edit writes: Int) -> Report
-    fails Problem {
+fn Driver.try_commit(
+  edit self,
+  wanted: [Int?],
+  cuts: [Cut],
+  purpose: Purpose,
+  edit writes: Int,
+) -> Report fails Problem {
   require wanted.size == @wanted.size
   proved require requests.is_valid(wanted) and requests.includes(wanted, cuts)
 
@@ -307,7 +319,7 @@ fn Driver.try_commit(edit self, wanted: [Int?], cuts: [Cut], edit writes: Int) -
     Chassis.trigger returned result.frame and result.frame is not none
   }
 
-  Load { loaded, needs_trigger, moved, dark } = @try_load(wanted, cuts, :commit, edit writes)
+  Load { loaded, needs_trigger, moved, dark } = @try_load(wanted, cuts, purpose, edit writes)
   var frame: Int? = none
   if needs_trigger { frame = Chassis.trigger() else fail :no_sync }
 
@@ -420,6 +432,21 @@ pub fn Driver.arm(edit self, cuts: [Cut]) -> Preview fails Problem uses chassis.
 
 // The batch that's armed, if there is one.
 pub fn Driver.armed(self) -> Armed? { @cue.describe(@basis()) }
+
+// Gives what a commit of the armed cuts would give now. It disarms them, unless it fails.
+pub fn Driver.take(edit self) -> Report fails Problem uses chassis.Chassis {
+  claim never uses Chassis except [Driver.put_on_air]
+
+  cuts = @cue.cuts else fail :nothing_armed
+  report = @put_on_air(cuts, :cue) catch reason {
+    // If only the trigger failed, the batch is loaded and ready.
+    if reason != :no_sync { @cue.note_failure(reason) }
+    fail reason
+  }
+
+  @cue.disarm()
+  report
+}
 
 // From the next commit on, treats a card as failed although it has power. This is for one that
 // keeps failing verification, or is about to be pulled. A middle card's feeds move to the others

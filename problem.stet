@@ -11,6 +11,7 @@ pub type Problem =
   | not_verified(Register)  // The standby register was still wrong after the last write.
   | card_failed(Card)       // A card's power changed in each try, and this one's in the last.
   | no_sync                 // The chassis has no reference signal, so it couldn't take the trigger.
+  | nothing_armed           // There's no batch to take.
 
 // A source would be on two monitors.
 pub data Clash { source: Int, first_monitor: Int, second_monitor: Int }
@@ -28,6 +29,7 @@ pub Problem is Shown {
       :not_verified(Register { card, output }) => "output {output} of {card} failed verification"
       :card_failed(card) => "{card} failed while the batch was being loaded"
       :no_sync => "the chassis has no reference signal"
+      :nothing_armed => "no batch is armed"
     }
   }
 }

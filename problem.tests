@@ -10,6 +10,7 @@ test message {
   :no_answer(card)     => "middle card 3 doesn't answer"
   :card_failed(card)   => "middle card 3 failed while the batch was being loaded"
   :no_sync             => "the chassis has no reference signal"
+  :nothing_armed       => "no batch is armed"
 }
 
 expect message(:shared_source(Clash { source: 5, first_monitor: 1, second_monitor: 2 }))

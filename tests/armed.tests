@@ -1,6 +1,6 @@
 // A batch is armed ahead and taken on cue, and the show goes on meanwhile.
 
-import crosspoint { Armed, Cut, Driver, Preview }
+import crosspoint { Armed, Cut, Driver, Preview, Problem, Report }
 import crosspoint/chassis { Card, Chassis, Pin, Register, Shape }
 import crosspoint/simulator { Change, Simulator }
 
@@ -37,9 +37,11 @@ fn with_swap_armed() -> Driver {
   driver
 }
 
-fn ready(cuts: [Cut]) -> Armed { Armed { cuts: copy cuts, is_ready: true } }
+fn ready(cuts: [Cut]) -> Armed { Armed { cuts: copy cuts, is_ready: true, problem: none } }
 
-fn not_ready(cuts: [Cut]) -> Armed { Armed { cuts: copy cuts, is_ready: false } }
+fn not_ready(cuts: [Cut], problem: Problem? = none) -> Armed {
+  Armed { cuts: copy cuts, is_ready: false, problem }
+}
 
 test "arming loads a batch, and changes nothing that's shown, wanted or routed" {
   var driver = on_air()
@@ -143,4 +145,73 @@ test "a card that goes silent holding armed values fails every commit until it's
   Chassis.repair()
   driver.reinstate(ingress(0))
   expect driver.heal().dark == [] and Chassis.picture == [0, 1, 3, 2, 4, 5]
+}
+
+test "a take makes the armed cuts on one frame, and disarms them" {
+  var driver = with_swap_armed()
+  expect driver.take() == Report { frame: 2, writes: 0, moved: [], dark: [] }
+  expect changes()
+    == [Change { frame: 2, monitor: 0, source: 1 }, Change { frame: 2, monitor: 1, source: 0 }]
+  expect driver.wanted_on(0) == 1 and driver.armed() is none
+  expect driver.take() fails :nothing_armed
+}
+
+test "a commit makes only its own cuts, and a take then loads the armed ones again" {
+  var driver = with_swap_armed()
+  expect driver.commit(swap_of(2, 3)).writes == 4 and Chassis.picture == [0, 1, 3, 2, 4, 5]
+  expect driver.armed() == not_ready(the_swap)
+  expect driver.take().writes == 2 and Chassis.picture == [1, 0, 3, 2, 4, 5]
+}
+
+test "a take routes around a card that has died since the batch was armed" {
+  var driver = with_swap_armed()
+  Chassis.inject(:dead(middle(0)))
+  frame = driver.take().frame
+  expect Chassis.picture == [1, 0, 2, 3, 4, 5]
+  expect changes()[3..].all(change => change.frame == frame)
+}
+
+test "a take puts right a stray value in a register that the batch leaves alone" {
+  var driver = with_swap_armed()
+  Chassis.upset(Register { card: egress(2), output: 0 }, 1)
+  expect driver.take().writes == 1 and Chassis.picture == [1, 0, 2, 3, 4, 5]
+  expect changes().map(change => change.monitor) == [0, 1]
+}
+
+test "a take loads a card that has rebooted since the batch was armed" {
+  var driver = with_swap_armed()
+  Chassis.inject(:reboot(egress(0)))
+  _ = driver.take()
+  expect Chassis.picture == [1, 0, 2, 3, 4, 5]
+}
+
+test "a take uses a card that has come back since the batch was armed" {
+  var driver = on_air()
+  Chassis.inject(:dead(each(ingress(2), egress(2))))
+  expect driver.arm(the_swap).dark == [4, 5]
+  Chassis.repair()
+  expect driver.take().dark == [] and Chassis.picture == [1, 0, 2, 3, 4, 5]
+}
+
+test "a take that misses its trigger leaves the batch ready" {
+  var driver = with_swap_armed()
+  if each(false, true) { _ = driver.commit(swap_of(2, 3)) }
+  Chassis.inject(:lost_sync)
+  expect driver.take() fails :no_sync
+  expect driver.armed() == ready(the_swap) and Chassis.picture[..2] == [0, 1]
+
+  Chassis.repair()
+  expect driver.take().writes == 0 and Chassis.picture[..2] == [1, 0]
+}
+
+test "a take that's refused leaves the batch armed, with that problem" {
+  var driver = with_swap_armed()
+  Chassis.inject(:dead(egress(0)))
+  expect driver.take() fails :no_path(0)
+  expect driver.armed() == not_ready(the_swap, :no_path(0))
+
+  // Another batch's failure isn't this one's problem.
+  Chassis.inject(:stuck(Register { card: ingress(1), output: 0 }))
+  expect driver.arm(swap_of(2, 3)) fails :not_verified(_)
+  expect driver.armed() == not_ready(the_swap, :no_path(0))
 }
