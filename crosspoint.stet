@@ -189,7 +189,9 @@ fn Driver.put_on_air(edit self, cuts: [Cut], purpose: Purpose) -> Report fails P
       }
     }
 
-    _ = @roster.survey(edit @live, @tries)  // A card that can't be read just stays out of service.
+    // A card that can't be read just stays out of service.
+    is_hurried = purpose == :cue and @cue.is_ready(@basis())
+    _ = @roster.survey(edit @live, @tries, is_hurried)
     proof image.same_cards_same_picture(old @live, @live)
     prove every monitor in 0..@wanted.size {
       if (old self).has_powered_picture(monitor) {
@@ -386,8 +388,18 @@ fn Driver.try_load(
     planner.plan(live, working, @roster.dead_egress(), wanted, cuts)
   var loaded = target
   if target != live {
+    was_verified =
+      purpose == :cue and @cue.progress == :verified(Verified { basis: @basis(), target })
     @cue.note_load()
-    loaded = loader.load(working, live, target, loose, @tries, edit writes) catch reason {
+    loaded = {
+      intact = if was_verified {
+        loader.recheck(working, live, target, loose, @tries)
+      } else {
+        none
+      }
+
+      intact else loader.load(working, live, target, loose, @tries, edit writes)
+    } catch reason {
       // If a card's failure is the cause, or has removed it, another plan may work.
       @roster.check_unchanged()
       @roster.check_no_egress_died()
@@ -433,7 +445,8 @@ pub fn Driver.arm(edit self, cuts: [Cut]) -> Preview fails Problem uses chassis.
 // The batch that's armed, if there is one.
 pub fn Driver.armed(self) -> Armed? { @cue.describe(@basis()) }
 
-// Gives what a commit of the armed cuts would give now. It disarms them, unless it fails.
+// Gives what a commit of the armed cuts would give now. It disarms them, unless it fails. If
+// they're ready, and nothing has gone wrong since, it only reads each card once.
 pub fn Driver.take(edit self) -> Report fails Problem uses chassis.Chassis {
   claim never uses Chassis except [Driver.put_on_air]
 

@@ -161,6 +161,33 @@ fn holds(register: Register, pending: u64, live: u8, target: u8, tries: Tries) -
   target != live and read_standby(register, tries) == target
 }
 
+// Checks that a load which has passed verification is still there, by one read of each card that
+// has a value pending. Returns what's loaded, or none if it has to be loaded again. A mask shows
+// which registers will change, but not what to, so this is no use after any write.
+pub fn recheck(
+  cards: [Card],
+  live: Image,
+  target: Image,
+  loose: Set<Register>,
+  tries: Tries,
+) -> Image? fails Problem {
+  var loaded = target
+  for card in cards {
+    pending = read_pending(card, tries)
+    for output in 0..live.shape.outputs(card.stage) {
+      register = Register { card, output: Pin(output) }
+      is_pending = ((pending >> output) & 1) == 1
+      if is_pending == (live.at(register) != target.at(register)) { continue }
+      if not loose.has(register) { return none }
+
+      // A stray value may have changed while the batch waited, and the driver has to record it.
+      loaded.at(register) = read_standby(register, tries)
+    }
+  }
+
+  loaded
+}
+
 fn read_pending(card: Card, tries: Tries) -> u64 {
   claim Chassis.read_pending.calls.size <= tries
   claim if fails {
@@ -189,6 +216,13 @@ fn read_standby(register: Register, tries: Tries) -> u8 {
 
 pub spec fn missed_a_live_read(card: Card) -> Bool {
   any Chassis.read_live(register) returned value { register.card == card and value is none }
+}
+
+// Asks the card once.
+pub fn is_answering(card: Card) -> Bool {
+  claim result or missed_a_live_read(card)
+
+  Chassis.read_live(Register { card, output: 0 }) is not none
 }
 
 pub fn read_live_bank(card: Card, outputs: Count, tries: Tries) -> Bank fails Problem {

@@ -166,7 +166,15 @@ spec fn was_unreachable(card: Card) -> Bool {
 // Brings the roster and `live` up to date. A card that has lost power is blank in `live`, so no
 // feed is traced through it. Once it's back it's read again, unless it's retired. Returns the
 // cards that stay out of service only because they couldn't be read.
-pub fn Roster.survey(edit self, edit live: Image, tries: Tries) -> List<Card> {
+//
+// If it's hurried, a card that was silent at the last survey only gets one read to show that it
+// no longer is.
+pub fn Roster.survey(
+  edit self,
+  edit live: Image,
+  tries: Tries,
+  is_hurried: Bool = false,
+) -> List<Card> {
   proved require @fits(live)
   claim live.shape == old live.shape and @fits(live)
   claim @is_justified() and @has_seen_power()
@@ -182,11 +190,17 @@ pub fn Roster.survey(edit self, edit live: Image, tries: Tries) -> List<Card> {
   for edit entry in @entries {
     card = entry.card
     boots = Chassis.status(card)?.boots
+    was_silent = entry.has_power and entry.boots is none
     entry.has_power = boots is not none
     if boots == entry.boots { continue }
     entry.boots = none
     live.bank(card) = blank_bank
     if boots is none or entry.is_retired { continue }
+    if is_hurried and was_silent and not loader.is_answering(card) {
+      unread.push(card)
+      continue
+    }
+
     bank = loader.read_live_bank(card, live.shape.outputs(card.stage), tries) catch _ {
       unread.push(card)
       continue

@@ -1,12 +1,13 @@
 // A batch is armed ahead and taken on cue, and the show goes on meanwhile.
 
 import crosspoint { Armed, Cut, Driver, Preview, Problem, Report }
-import crosspoint/chassis { Card, Chassis, Pin, Register, Shape }
+import crosspoint/chassis { Card, Chassis, Pin, Register, Shape, Stage }
 import crosspoint/simulator { Change, Simulator }
 
 const small = Shape { edge_cards: 3, ports_per_card: 2, middle_cards: 3 }
 const no_spare = Shape { ..small, middle_cards: 2 }
 const the_swap: List<Cut> = swap_of(0, 1)
+const nothing_done = Report { frame: none, writes: 0, moved: [], dark: [] }
 
 with Chassis = Simulator(small)
 
@@ -147,13 +148,26 @@ test "a card that goes silent holding armed values fails every commit until it's
   expect driver.heal().dark == [] and Chassis.picture == [0, 1, 3, 2, 4, 5]
 }
 
-test "a take makes the armed cuts on one frame, and disarms them" {
-  var driver = with_swap_armed()
+test "a ready batch waits without the bus, and its take only reads the one card that it changes" {
+  var driver = on_air()
+  if each(false, true) {
+    driver.retire(middle(2))
+    _ = driver.heal()
+  }
+
+  expect driver.arm(the_swap) == Preview { writes: 2, moved: [], dark: [] }
+  (reads, writes) = (Chassis.reads, Chassis.writes)
+  for _ in 0..3 { expect driver.heal() == nothing_done }
+  expect Chassis.reads == reads and Chassis.trigger.calls.size == 1
+  expect driver.armed() == ready(the_swap) and driver.source_on(0) == 0 and driver.wanted_on(0) == 0
+
   expect driver.take() == Report { frame: 2, writes: 0, moved: [], dark: [] }
   expect changes()
     == [Change { frame: 2, monitor: 0, source: 1 }, Change { frame: 2, monitor: 1, source: 0 }]
   expect driver.wanted_on(0) == 1 and driver.armed() is none
   expect driver.take() fails :nothing_armed
+  for _ in 0..3 { expect driver.heal() == nothing_done }
+  expect Chassis.reads == reads + 1 and Chassis.writes == writes
 }
 
 test "a commit makes only its own cuts, and a take then loads the armed ones again" {
@@ -214,4 +228,78 @@ test "a take that's refused leaves the batch armed, with that problem" {
   Chassis.inject(:stuck(Register { card: ingress(1), output: 0 }))
   expect driver.arm(swap_of(2, 3)) fails :not_verified(_)
   expect driver.armed() == not_ready(the_swap, :no_path(0))
+}
+
+test "a take notices any register that's upset, unless the batch changes it and it's still pending" {
+  var driver = with_swap_armed()
+  card = Card { stage: each(Stage.all), slot: Pin(each(0..3)) }
+  register = Register { card, output: Pin(each(0..small.outputs(card.stage))) }
+  live = Chassis.read_live(register) else panic("the bus is good")
+  Chassis.upset(register, if Chassis.read_standby(register) == live { live ^ 1 } else { live })
+  expect driver.take().writes == 1 and Chassis.picture == [1, 0, 2, 3, 4, 5]
+}
+
+test "arming again notices an armed value that has been upset to another" {
+  var driver = with_swap_armed()
+  Chassis.upset(Register { card: ingress(0), output: 0 }, 7)
+  expect driver.arm(the_swap).writes == 1
+  expect driver.take().writes == 0 and Chassis.picture == [1, 0, 2, 3, 4, 5]
+}
+
+test "a take verifies it all after any other load, even one that leaves the same registers pending" {
+  var driver = on_air()
+  _ = driver.commit([cut(0, none), cut(1, none)])
+  expect driver.arm([cut(0, 0)]).writes == 1
+  Chassis.inject(:lost_sync)
+  expect driver.commit([cut(0, 1)]) fails :no_sync
+  Chassis.repair()
+  expect driver.take().writes == 1 and Chassis.picture == [0, none, 2, 3, 4, 5]
+}
+
+test "a card that fails while a take reads the masks is routed around" {
+  var driver = with_swap_armed()
+  Chassis.inject_after(0, each(:dead(middle(1)), :reboot(middle(1)), :reboot(ingress(0))))
+  expect driver.take().dark == [] and Chassis.picture == [1, 0, 2, 3, 4, 5]
+}
+
+test "a take asks again for a mask until the last try" {
+  var driver = with_swap_armed()
+  (reads, misses) = (Chassis.read_standby.calls.size, each(3, 4))
+  for _ in 0..misses { Chassis.read_pending.answer_next(none) }
+  if misses == 3 {
+    expect driver.take().writes == 0 and Chassis.read_standby.calls.size == reads
+  } else {
+    expect driver.take() fails :no_answer(ingress(0))
+    expect driver.armed() == not_ready(the_swap, :no_answer(ingress(0)))
+  }
+}
+
+test "a ready take asks a card that came back silent just once, and uses it if it answers" {
+  var driver = on_air()
+  Chassis.inject(:reboot(ingress(2)))
+  Chassis.inject(:deaf(ingress(2)))
+  expect driver.arm(the_swap).dark == [4, 5]
+  reads = Chassis.reads
+  if each(false, true) {
+    expect driver.take().dark == [4, 5] and Chassis.reads == reads + 3
+  } else {
+    Chassis.repair()
+    expect driver.take().dark == [] and Chassis.picture == [1, 0, 2, 3, 4, 5]
+  }
+}
+
+test "a take records a stray value on the way to a dead egress card, even if it has changed again" {
+  var driver = on_air()
+  Chassis.inject(:dead(egress(2)))
+  _ = driver.heal()
+  link = Register { card: middle(2), output: 2 }
+  Chassis.upset(link, 2)
+  expect driver.arm(the_swap).writes == 2
+  Chassis.upset(link, 0)
+  expect driver.take().writes == 0
+
+  // Monitor 4's feed now needs the value that the link had when the batch was armed.
+  Chassis.repair()
+  Chassis.inject(:dead(middle(0)))
+  expect driver.heal().dark == [] and Chassis.picture == [1, 0, 2, 3, 4, 5]
 }

@@ -2,8 +2,8 @@
 
 import crosspoint { Cut, Driver }
 import random
-import crosspoint/chassis { Card, Chassis, Pin, Shape, Stage }
-import crosspoint/simulator { Simulator }
+import crosspoint/chassis { Card, Chassis, Pin, Register, Shape, Stage }
+import crosspoint/simulator { Change, Simulator }
 
 const largest = Shape { edge_cards: 64, ports_per_card: 64, middle_cards: 64 }
 const numbers: List<Int> = List.filled_by(4096, number => number)
@@ -92,4 +92,28 @@ test "a card in any slot that fails once it's been verified is noticed before th
   Chassis.inject_after(8, each(:dead(card), :reboot(card)))
   expect driver.commit([cut(4095, 0)]) fails :card_failed(card)
   expect Chassis.trigger never called
+}
+
+test "a wall of 4,096 monitors is taken within two frames of its cue" {
+  var driver = Driver.attach(largest)
+  _ = driver.commit(numbers.map(number => cut(number, number)))
+  _ = Chassis.take_changes()
+  _ = driver.arm(numbers.map(monitor => cut(monitor, (monitor + 65) % 4096)))
+  expect Chassis.changes == []
+
+  (reads, writes, cue) = (Chassis.reads, Chassis.writes, Chassis.frame())
+  report = driver.take()
+  expect report.writes == 0 and Chassis.writes == writes and Chassis.reads - reads <= 192
+  frame = report.frame else panic("the take changes registers")
+  expect frame <= cue + 2
+  expect Chassis.changes
+    == numbers.map(monitor => Change { frame, monitor, source: (monitor + 65) % 4096 })
+}
+
+test "a take notices a stray value on any output of any slot" {
+  var driver = Driver.attach(largest)
+  _ = driver.arm([cut(0, 0)])
+  card = Card { stage: each(Stage.all), slot: Pin(each(0, 63)) }
+  Chassis.upset(Register { card, output: Pin(each(31, 32, 63)) }, 0)
+  expect driver.take().writes == 1
 }
