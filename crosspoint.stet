@@ -461,6 +461,39 @@ pub fn Driver.take(edit self) -> Report fails Problem uses chassis.Chassis {
   report
 }
 
+// Disarms the batch, even if it then fails to put the standby registers back. Returns how many
+// writes that took. With nothing armed, it does nothing.
+pub fn Driver.cancel(edit self) -> Int fails Problem uses chassis.Chassis {
+  if @cue.cuts is none { return 0 }
+  @cue.disarm()
+  var writes = 0, tries_left: Int = @tries
+  loop {
+    decreases tries_left
+
+    _ = @roster.survey(edit @live, @tries)
+    tries_left -= 1
+    @try_unload(edit writes) catch reason {
+      // The caller can't cancel twice, so a card's failure mustn't leave the others loaded.
+      if reason is :card_failed(_) and tries_left > 0 { continue }
+      fail reason
+    }
+
+    return writes
+  }
+}
+
+// Makes the working cards' standby registers equal to their live ones, apart from those that a heal
+// would leave loose.
+fn Driver.try_unload(self, edit writes: Int) fails Problem {
+  working = @roster.working()
+  live = @live.only(working)
+  loose = planner.plan(live, working, @roster.dead_egress(), @wanted, []).loose
+  _ = loader.load(working, live, live, loose, @tries, edit writes) catch reason {
+    @roster.check_unchanged()
+    fail reason
+  }
+}
+
 // From the next commit on, treats a card as failed although it has power. This is for one that
 // keeps failing verification, or is about to be pulled. A middle card's feeds move to the others
 // with no break in the picture, if there's room for them.

@@ -2,7 +2,7 @@
 
 import crosspoint { Armed, Cut, Driver, Preview, Problem, Report }
 import crosspoint/chassis { Card, Chassis, Pin, Register, Shape, Stage }
-import crosspoint/simulator { Change, Simulator }
+import crosspoint/simulator { Change, Fault, Simulator }
 
 const small = Shape { edge_cards: 3, ports_per_card: 2, middle_cards: 3 }
 const no_spare = Shape { ..small, middle_cards: 2 }
@@ -31,6 +31,10 @@ fn on_air(shape: Shape = small, tries: Int = 4) -> Driver {
 
 // The changes of picture since `on_air`.
 fn changes() -> List<Change> { copy Chassis.changes[6..] }
+
+fn pending_cards(shape: Shape = small) -> List<Card> {
+  shape.cards().filter(card => Chassis.status(card)?.is_pending == true)
+}
 
 fn with_swap_armed() -> Driver {
   var driver = on_air()
@@ -302,4 +306,53 @@ test "a take records a stray value on the way to a dead egress card, even if it 
   Chassis.repair()
   Chassis.inject(:dead(middle(0)))
   expect driver.heal().dark == [] and Chassis.picture == [1, 0, 2, 3, 4, 5]
+}
+
+test "an empty batch shows what retiring a card would cost, and cancelling undoes its load"
+    with Chassis = Simulator(no_spare) {
+  var driver = on_air(no_spare)
+  driver.retire(middle(0))
+  expect driver.arm([]) == Preview { writes: 3, moved: [], dark: [0, 2, 4] }
+  driver.reinstate(middle(0))
+  expect driver.armed() == not_ready([])
+  expect driver.cancel() == 3 and driver.armed() is none and pending_cards(no_spare) == []
+  expect changes() == [] and Chassis.trigger.calls.size == 1
+}
+
+test "with nothing armed, cancelling does nothing" {
+  var driver = on_air()
+  Chassis.upset(Register { card: egress(2), output: 0 }, 1)
+  Chassis.inject(:reboot(middle(0)))
+  start = Chassis.elapsed
+  expect driver.cancel() == 0 and Chassis.elapsed == start and driver.source_on(0) == 0
+}
+
+test "a cancel that fails still disarms the batch, whose cuts never reach the air" {
+  var driver = with_swap_armed()
+  register = Register { card: ingress(0), output: 1 }
+  Chassis.inject(:stuck(register))
+  expect driver.cancel() fails :not_verified(register)
+  expect driver.armed() is none
+  expect driver.commit(swap_of(2, 3)) fails :not_verified(register)
+
+  Chassis.repair()
+  expect driver.commit(swap_of(2, 3)).writes == 1 and Chassis.picture == [0, 1, 3, 2, 4, 5]
+}
+
+test "a card that fails before or during a cancel doesn't leave the others loaded" {
+  var driver = on_air()
+  _ = driver.arm(swap_of(0, 1) + swap_of(4, 5))
+  fault: Fault = each(:dead(ingress(0)), :reboot(ingress(0)), :dead(middle(2)))
+  if each(false, true) { Chassis.inject(fault) } else { Chassis.inject_after(each(0..6), fault) }
+  writes = Chassis.writes
+  expect driver.cancel() == Chassis.writes - writes and pending_cards() == []
+}
+
+test "a cancel doesn't write to a retired card, or route around one" {
+  var driver = with_swap_armed()
+  driver.retire(ingress(0))
+  expect driver.cancel() == 0 and pending_cards() == [ingress(0)] and driver.source_on(0) == 0
+
+  driver.reinstate(ingress(0))
+  expect driver.commit(swap_of(2, 3)).writes == 4 and Chassis.picture == [0, 1, 3, 2, 4, 5]
 }
