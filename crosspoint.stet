@@ -417,10 +417,25 @@ fn Driver.try_load(
 
 // Commits an empty batch. Call it often, as on each idle frame, so that a card's failure or return
 // doesn't have to wait for the next cut. It doesn't use the bus unless there's something to do.
+//
+// If the air needs no change, it loads an armed batch that isn't ready. Its report then counts
+// those writes, and `armed` says whether that worked.
 pub fn Driver.heal(edit self) -> Report fails Problem uses chassis.Chassis {
-  claim never uses Chassis except [Driver.commit]
+  claim never uses Chassis except [Driver.commit, Driver.reload]
 
-  @commit([])
+  var report = @commit([])
+  if report.frame is none { @reload(edit report.writes) }
+  report
+}
+
+// Loads the armed batch if it isn't ready. It makes just one plan, since a card that fails
+// meanwhile may have broken live feeds, and the next heal should see to those first.
+fn Driver.reload(edit self, edit writes: Int) {
+  cuts = @cue.cuts else return
+  if @cue.is_ready(@basis()) { return }
+  _ = @try_load(requests.after_cuts(@wanted, cuts), cuts, :arm, edit writes) catch reason {
+    @cue.note_failure(reason)
+  }
 }
 
 // Does all of a commit's work except the trigger, and fails as a commit does. The batch replaces

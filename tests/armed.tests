@@ -356,3 +356,74 @@ test "a cancel doesn't write to a retired card, or route around one" {
   driver.reinstate(ingress(0))
   expect driver.commit(swap_of(2, 3)).writes == 4 and Chassis.picture == [0, 1, 3, 2, 4, 5]
 }
+
+test "a heal with nothing else to do makes the batch ready again, but an empty commit doesn't" {
+  var driver = with_swap_armed()
+  expect driver.commit(swap_of(2, 3)).writes == 4 and Chassis.picture == [0, 1, 3, 2, 4, 5]
+  expect driver.commit([]) == nothing_done and driver.armed() == not_ready(the_swap)
+  expect driver.heal() == Report { ..nothing_done, writes: 2 } and driver.armed() == ready(the_swap)
+  expect driver.take().writes == 0 and Chassis.picture == [1, 0, 3, 2, 4, 5]
+}
+
+test "a batch that a commit has made invalid stays armed, until another makes it valid again" {
+  var driver = on_air()
+  cuts = [cut(4, none), cut(0, 4)]
+  _ = driver.arm(cuts)
+  _ = driver.commit(swap_of(4, 5))
+  start = Chassis.elapsed
+  expect driver.heal() == nothing_done and Chassis.elapsed == start
+
+  problem = driver.armed()?.problem else panic("the heal was refused")
+  expect "{problem}" == "source 4 can't be on both monitor 0 and monitor 5"
+  expect driver.armed() == not_ready(cuts, problem)
+  expect driver.take() fails problem
+  expect driver.armed() == not_ready(cuts, problem)
+
+  _ = driver.commit([cut(5, none)])
+  _ = driver.take()
+  expect Chassis.picture == [4, 1, 2, 3, none, none]
+}
+
+test "one heal routes around a dead card without the armed cuts, and the next loads them" {
+  var driver = with_swap_armed()
+  Chassis.inject(:dead(middle(0)))
+  expect driver.heal().dark == [] and Chassis.picture == [0, 1, 2, 3, 4, 5]
+  expect [0, 2, 4].all(monitor => Chassis.cards_behind(monitor)[1] == middle(2))
+  expect changes().all(change => change.monitor % 2 == 0)
+  expect driver.armed() == not_ready(the_swap)
+
+  expect driver.heal().frame is none and driver.armed() == ready(the_swap)
+  expect driver.take().writes == 0 and Chassis.picture == [1, 0, 2, 3, 4, 5]
+}
+
+test "a heal's report describes the air, and not the batch that it loads"
+    with Chassis = Simulator(no_spare) {
+  var driver = Driver.attach(no_spare)
+  _ = driver.commit([cut(0, 0), cut(4, 2), cut(2, 3)])
+  _ = driver.arm([cut(3, 1)])
+  _ = driver.commit([cut(5, 5)])
+  expect driver.heal() == Report { ..nothing_done, writes: 6 }
+  expect driver.take().moved != []
+}
+
+test "a heal whose load fails still succeeds, and counts its writes" {
+  var driver = with_swap_armed()
+  _ = driver.commit(swap_of(2, 3))
+  register = Register { card: ingress(0), output: 0 }
+  Chassis.inject(:stuck(register))
+  expect driver.heal() == Report { ..nothing_done, writes: 5 }
+  expect driver.armed() == not_ready(the_swap, :not_verified(register))
+
+  Chassis.repair()
+  expect driver.heal().writes == 1 and driver.armed() == ready(the_swap)
+}
+
+test "if a card dies while a heal loads the batch, the next heal repairs the air first" {
+  var driver = with_swap_armed()
+  _ = driver.commit(swap_of(2, 3))
+  Chassis.inject_after(0, :dead(middle(0)))
+  expect driver.heal().frame is none
+  expect driver.armed() == not_ready(the_swap, :card_failed(middle(0)))
+  expect driver.heal().dark == [] and Chassis.picture == [0, 1, 3, 2, 4, 5]
+  expect driver.heal().frame is none and driver.armed() == ready(the_swap)
+}
