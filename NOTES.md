@@ -93,8 +93,8 @@ None.
   batch ready, with no problem.
 - Each idle heal makes one plan for an armed batch that isn't ready, however often that has failed.
   If a card fails during the load, the next heal repairs the air first. `commit([])` never loads it.
-- Arming a batch that changes no register still unloads what an earlier arming left, and fails if it
-  can't. Taking one unloads nothing, as a commit of it wouldn't.
+- Arming a batch that changes no register still unloads what an earlier arming left. Like a commit
+  of it, that can't fail, even if a register won't go back. Taking such a batch unloads nothing.
 - Cancelling leaves a retired card's standby registers as they are, since it's never written to.
 - While an egress card has no power, cancelling and arming try to put back what an earlier arming
   wrote on the links that keep their stray values, but never fail over those. A take reads each

@@ -6,7 +6,7 @@
 
 pub module
 
-import ./chassis { Card, Chassis, Pin, Shape, Stage }
+import ./chassis { Card, Chassis, Pin, Register, Shape, Stage }
 import ./cue { Basis, Cue, Verified }
 import ./image { Image }
 import ./loader
@@ -323,7 +323,10 @@ fn Driver.try_commit(
 
   Load { loaded, needs_trigger, moved, dark } = @try_load(wanted, cuts, purpose, edit writes)
   var frame: Int? = none
-  if needs_trigger { frame = Chassis.trigger() else fail :no_sync }
+  if needs_trigger {
+    frame = Chassis.trigger() else fail :no_sync
+    @cue.written.clear()
+  }
 
   proof planner.moved_changes_middle(moved, @usable(), loaded, wanted, cuts)
   @roster.forget_retired()
@@ -388,18 +391,7 @@ fn Driver.try_load(
     planner.plan(live, working, @roster.dead_egress(), wanted, cuts)
   var loaded = target
   if target != live {
-    was_verified =
-      purpose == :cue and @cue.progress == :verified(Verified { basis: @basis(), target })
-    @cue.note_load()
-    loaded = {
-      intact = if was_verified {
-        loader.recheck(working, live, target, loose, @tries)
-      } else {
-        none
-      }
-
-      intact else loader.load(working, live, target, loose, @tries, edit writes)
-    } catch reason {
+    loaded = @load_standby(working, live, target, loose, purpose, edit writes) catch reason {
       // If a card's failure is the cause, or has removed it, another plan may work.
       @roster.check_unchanged()
       @roster.check_no_egress_died()
@@ -409,10 +401,41 @@ fn Driver.try_load(
     // A large batch takes many frames to verify, so a card that passed may have failed since.
     @roster.check_unchanged()
     @roster.check_still_dead()
+  } else if purpose == :arm and not @cue.written.is_empty() {
+    // This batch needs no trigger, so it's ready even if the one that it replaces can't be
+    // unloaded.
+    @try_unload(edit writes) catch _ {}
   }
 
   if purpose != :commit { @cue.arm(cuts, Verified { basis: @basis(), target }) }
   Load { loaded, needs_trigger: target != live, moved, dark }
+}
+
+// Gets `target` into the standby registers, and returns what they then hold.
+fn Driver.load_standby(
+  edit self,
+  cards: [Card],
+  live: Image,
+  target: Image,
+  loose: Set<Register>,
+  purpose: Purpose,
+  edit writes: Int,
+) -> Image fails Problem {
+  was_verified =
+    purpose == :cue and @cue.progress == :verified(Verified { basis: @basis(), target })
+  @cue.note_load()
+  if was_verified and loader.recheck(cards, live, target, loose, @tries) is some(loaded) {
+    return loaded
+  }
+
+  if purpose != :commit { @cue.written.extend(target.differences(live)) }
+  if purpose != :arm {
+    return loader.load(cards, live, target, loose, @tries, edit writes)
+  }
+
+  loaded = loader.load_over(@cue.written, cards, live, target, loose, @tries, edit writes)
+  @cue.written = Set.of(target.differences(live))
+  loaded
 }
 
 // Commits an empty batch. Call it often, as on each idle frame, so that a card's failure or return
@@ -497,16 +520,18 @@ pub fn Driver.cancel(edit self) -> Int fails Problem uses chassis.Chassis {
   }
 }
 
-// Makes the working cards' standby registers equal to their live ones, apart from those that a heal
-// would leave loose.
-fn Driver.try_unload(self, edit writes: Int) fails Problem {
+// Makes the working cards' standby registers equal to their live ones, apart from the stray values
+// that a heal would leave.
+fn Driver.try_unload(edit self, edit writes: Int) fails Problem {
   working = @roster.working()
   live = @live.only(working)
   loose = planner.plan(live, working, @roster.dead_egress(), @wanted, []).loose
-  _ = loader.load(working, live, live, loose, @tries, edit writes) catch reason {
+  _ = loader.load_over(@cue.written, working, live, live, loose, @tries, edit writes) catch reason {
     @roster.check_unchanged()
     fail reason
   }
+
+  @cue.written.clear()
 }
 
 // From the next commit on, treats a card as failed although it has power. This is for one that

@@ -1,5 +1,6 @@
 // The batch that's armed, and whether the standby registers still hold it.
 
+import ./chassis { Register }
 import ./image { Image }
 import ./problem { Problem }
 import ./requests { Cut }
@@ -20,7 +21,13 @@ pub data Verified { basis: Basis, target: Image }
 
 pub type Progress = unloaded | verified(Verified) | failed(Problem)
 
-pub type Cue { pub readonly cuts: List<Cut>? = none, pub readonly progress: Progress = :unloaded }
+pub type Cue {
+  pub readonly cuts: List<Cut>? = none,
+  pub readonly progress: Progress = :unloaded,
+
+  // The standby registers that may still hold a value of this armed batch, or of an earlier one.
+  pub written: Set<Register> = Set(),
+}
 
 // Nothing is armed.
 pub fn Cue.new() -> Cue { Cue {} }

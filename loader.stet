@@ -95,6 +95,30 @@ pub fn load(
   pass.loaded
 }
 
+// Like `load`, but it also puts back the loose registers that are in `written`, if it can. Left
+// pending, each would cost a read at the cue, or at the next cut.
+pub fn load_over(
+  written: Set<Register>,
+  cards: [Card],
+  live: Image,
+  target: Image,
+  loose: Set<Register>,
+  tries: Tries,
+  edit writes: Int,
+) -> Image fails Problem {
+  load(
+    cards,
+    live,
+    target,
+    loose.difference(written),
+    tries,
+    edit writes,
+  ) catch :not_verified(register) {
+    if not loose.has(register) { fail :not_verified(register) }
+    load(cards, live, target, loose, tries, edit writes)
+  }
+}
+
 // The standby registers that still have to be written, and what's loaded once they are.
 type Pass { wrong: List<Register>, loaded: Image }
 

@@ -427,3 +427,62 @@ test "if a card dies while a heal loads the batch, the next heal repairs the air
   expect driver.heal().dark == [] and Chassis.picture == [0, 1, 3, 2, 4, 5]
   expect driver.heal().frame is none and driver.armed() == ready(the_swap)
 }
+
+test "a batch that changes nothing unloads the one that it replaces, and otherwise uses no bus" {
+  var driver = with_swap_armed()
+  expect driver.arm([]).writes == 2 and driver.armed() == ready([]) and pending_cards() == []
+
+  Chassis.upset(Register { card: egress(2), output: 0 }, 1)
+  start = Chassis.elapsed
+  expect driver.arm([cut(0, 0)]).writes == 0 and driver.take() == nothing_done
+  expect Chassis.elapsed == start and driver.armed() is none
+}
+
+test "a batch that changes nothing is armed even if the one that it replaces can't be unloaded" {
+  var driver = with_swap_armed()
+  Chassis.inject(:deaf(ingress(0)))
+  expect driver.arm([]).writes == 0 and driver.armed() == ready([])
+
+  Chassis.repair()
+  if each(false, true) {
+    expect driver.take() == nothing_done and changes() == []
+  } else {
+    expect driver.cancel() == 2
+  }
+}
+
+// The armed cut sets a link into middle card 0, which carries no feed until it's taken.
+const idle_link = Register { card: ingress(0), output: 0 }
+
+fn with_idle_link_armed() -> Driver {
+  var driver = Driver.attach(small)
+  _ = driver.commit([cut(2, 2), cut(4, 4)])
+  _ = driver.arm([cut(0, 0)])
+  expect Chassis.read_standby(idle_link) != Chassis.read_live(idle_link)
+  driver
+}
+
+test "with an egress card dead, an idle link that was armed is put back, but a stray value stays" {
+  var driver = with_idle_link_armed()
+  Chassis.inject(:dead(egress(2)))
+  Chassis.upset(Register { card: middle(2), output: 2 }, 0)
+  if each(false, true) { _ = driver.cancel() } else { _ = driver.arm([cut(2, none)]) }
+  expect not pending_cards().has(idle_link.card) and pending_cards().has(middle(2))
+}
+
+test "with an egress card dead, an idle link that's stuck at its armed value fails nothing" {
+  var driver = with_idle_link_armed()
+  Chassis.inject(:dead(egress(2)))
+  Chassis.inject(:stuck(idle_link))
+  if each(false, true) {
+    _ = driver.cancel()
+    _ = driver.commit([cut(2, none)])
+  } else {
+    _ = driver.arm([cut(2, none)])
+    expect driver.take().writes == 0
+  }
+
+  expect Chassis.picture == [none; 6]
+  Chassis.repair()
+  expect driver.heal().dark == [] and Chassis.picture == [none, none, none, none, 4, none]
+}
