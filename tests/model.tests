@@ -5,7 +5,7 @@
 import crosspoint { Cut, Driver, Problem, Report }
 import random
 import crosspoint/chassis { Card, Chassis, Pin, Register, Shape }
-import crosspoint/simulator { Noise, Simulator }
+import crosspoint/simulator { Noise, Simulator, bus_time }
 
 type Show {
   shape: Shape,
@@ -20,6 +20,10 @@ type Show {
   reinstated: List<Card> = [],  // These were left out, so may hold anything until the next one.
   is_bus_good: Bool = true,
   commits: Int = 0,
+  armed: List<Cut>? = none,
+  upsets: List<Register> = [],
+  is_disturbed: Bool = false,  // whether a card or a register has been touched since the arming
+  quick_takes: Int = 0,
 }
 
 fn Show.new(shape: Shape, seed: Int) -> Show {
@@ -86,8 +90,11 @@ fn Show.note_success(edit self, failed: [Card]) {
 
 type Outcome = done(Report) | refused(Problem)
 
+// How a batch is sent. A take or a heal is judged just as a commit of the same cuts is.
+type Call = commit | cue | heal
+
 // Commits a batch, during which the card `victim` may die.
-fn Show.commit(edit self, cuts: [Cut], victim: Card?) {
+fn Show.commit(edit self, cuts: [Cut], victim: Card?, call: Call = :commit) {
   var wanted = copy @wanted
   for cut in cuts { wanted[cut.monitor] = cut.source }
   before = copy @rack.picture
@@ -96,7 +103,7 @@ fn Show.commit(edit self, cuts: [Cut], victim: Card?) {
   _ = @rack.take_changes()
 
   if victim is some(card) { @rack.inject_after(@rng.below(12), :dead(card)) }
-  outcome = with Chassis = edit @rack { try_commit(edit @driver, cuts) }
+  outcome = @send(cuts, call)
   changes = @rack.take_changes()
 
   // The feeds that nobody asked to change, and whose cards haven't failed.
@@ -163,14 +170,14 @@ fn Show.commit(edit self, cuts: [Cut], victim: Card?) {
 }
 
 // Commits a batch, and has `victim` die or reboot after the driver's last look at it.
-fn Show.commit_as_card_fails(edit self, cuts: [Cut], victim: Card) {
+fn Show.commit_as_card_fails(edit self, cuts: [Cut], victim: Card, call: Call = :commit) {
   before = copy @rack.picture
   cards_before = List.filled_by(before.size, monitor => @rack.cards_behind(monitor))
   stays_dead = @rng.chance(0.5)
   _ = @rack.take_changes()
 
   @rack.inject_at_trigger(if stays_dead { :dead(victim) } else { :reboot(victim) })
-  outcome = with Chassis = edit @rack { try_commit(edit @driver, cuts) }
+  outcome = @send(cuts, call)
   made = @rack.take_changes().filter(change => {
     change.source is not none or not cards_before[change.monitor].has(victim)
   })
@@ -197,12 +204,12 @@ fn Show.commit_as_card_fails(edit self, cuts: [Cut], victim: Card) {
 }
 
 // Commits a batch on a bus that misaddresses many writes, and has a dead card power up meanwhile.
-fn Show.commit_as_card_returns(edit self, cuts: [Cut], card: Card) {
+fn Show.commit_as_card_returns(edit self, cuts: [Cut], card: Card, call: Call = :commit) {
   @rack.noise = Noise { misaddressed: 0.3 }
   @is_bus_good = false
   @rack.inject_after(@rng.below(6), :reboot(card))
   _ = @rack.take_changes()
-  outcome = with Chassis = edit @rack { try_commit(edit @driver, cuts) }
+  outcome = @send(cuts, call)
   if outcome is :done(report) {
     failed = @driver.failed_cards()
     for cut in cuts { @wanted[cut.monitor] = cut.source }
@@ -224,8 +231,19 @@ fn Show.planned_cards(self, monitor: Int) -> List<Card> {
   [ingress, Card { stage: :middle, slot }, egress]
 }
 
-fn try_commit(edit driver: Driver, cuts: [Cut]) -> Outcome {
-  :done(driver.commit(cuts) catch problem { return :refused(problem) })
+fn Show.send(edit self, cuts: [Cut], call: Call) -> Outcome {
+  report = with Chassis = edit @rack {
+    match call {
+      :commit => @driver.commit(cuts)
+      :cue => @driver.take()
+      :heal => @driver.heal()
+    }
+  } catch problem {
+    return :refused(problem)
+  }
+
+  if call == :cue { @armed = none }
+  :done(report)
 }
 
 // After a commit, each monitor shows what's wanted, unless it's reported dark and can't be routed.
@@ -308,6 +326,7 @@ fn Show.kill(edit self, card: Card) {
   @rack.inject(:dead(card))
   @rack.cancel_scheduled()
   @dead.push_unique(card)
+  @is_disturbed = true
 }
 
 fn Show.reboot(edit self, card: Card) {
@@ -315,11 +334,12 @@ fn Show.reboot(edit self, card: Card) {
   @rack.cancel_scheduled()
   @dead.retain(other => other != card)
   @deaf.retain(other => other != card)
+  @is_disturbed = true
 }
 
 fn Show.repair(edit self) {
   @rack.repair()
-  (@dead, @deaf, @is_bus_good) = ([], [], true)
+  (@dead, @deaf, @is_bus_good, @is_disturbed) = ([], [], true, true)
 }
 
 fn Show.retire(edit self, card: Card) {
@@ -368,7 +388,7 @@ fn Show.restart(edit self) {
     }
   }
 
-  (@retired, @left_out, @reinstated) = (listed, unread, [])
+  (@retired, @left_out, @reinstated, @armed) = (listed, unread, [], none)
 }
 
 fn Show.silence(edit self, card: Card) {
@@ -394,13 +414,153 @@ fn Show.step(edit self) {
     2 => @retire(@any_card())
     3..=5 => @reinstate_last()
     6..=7 => @spoil_bus()
-    8..=9 => @rack.upset(@any_register(), u8(@rng.below(4)))
+    8..=9 => @upset(@any_register(), u8(@rng.below(4)))
     10..=12 => @repair()
     13 => @restart()
     14..=15 => @commit(@any_batch(), @any_card())
     16 => @commit_as_card_fails(@any_batch(), @any_card())
     else => @commit(@any_batch(), none)
   }
+}
+
+// A take can't tell one pending value from another, so if this may have spoiled an armed one, the
+// operator arms the batch again.
+fn Show.upset(edit self, register: Register, value: u8) {
+  was_pending = @is_pending(register)
+  @rack.upset(register, value)
+  @is_disturbed = true
+  if (was_pending or @upsets.has(register)) and @armed is some(cuts) {
+    if @arm(cuts) is :refused(_) { @cancel() }
+  }
+
+  @upsets.push(register)
+}
+
+fn Show.is_pending(self, register: Register) -> Bool {
+  var probe = copy @rack
+  probe.repair()
+  with Chassis = edit probe {
+    Chassis.read_standby(register) != Chassis.read_live(register)
+  }
+}
+
+// The cards in service that have a value pending.
+fn Show.pending_cards(self) -> List<Card> {
+  failed = @driver.failed_cards()
+  var probe = copy @rack
+  with Chassis = edit probe {
+    @shape.cards().filter(card => not failed.has(card) and Chassis.status(card)?.is_pending == true)
+  }
+}
+
+fn Show.has_dead_egress(self) -> Bool { @dead.any(card => card.stage == :egress) }
+
+fn Show.is_ready(self) -> Bool { @driver.armed()?.is_ready == true }
+
+// All the time since `before` has gone on the bus, so there's been no trigger.
+fn Show.check_air_untouched(self, before: Simulator) {
+  bus_uses = @rack.reads - before.reads + @rack.writes - before.writes
+  expect @rack.elapsed == before.elapsed + bus_time * bus_uses and @rack.changes == before.changes
+  for monitor, source in @wanted { expect @driver.wanted_on(monitor) == source }
+}
+
+// The outcome has the preview, as a report with no frame.
+fn Show.arm(edit self, cuts: [Cut]) -> Outcome {
+  before = copy @rack
+  preview = with Chassis = edit @rack { @driver.arm(cuts) } catch problem {
+    @check_air_untouched(before)
+    return :refused(problem)
+  }
+
+  @check_air_untouched(before)
+  expect @is_ready() and preview.writes == @rack.writes - before.writes
+  expect not @is_bus_good or @rack.needless_writes == before.needless_writes
+  (@armed, @is_disturbed) = (copy cuts, false)
+  :done(Report { frame: none, writes: preview.writes, moved: preview.moved, dark: preview.dark })
+}
+
+fn Show.cancel(edit self) {
+  before = copy @rack
+  was_armed = @armed.take() is not none
+  writes = with Chassis = edit @rack { @driver.cancel() } catch _ {
+    expect was_armed and not @is_bus_good
+    @check_air_untouched(before)
+    return
+  }
+
+  @check_air_untouched(before)
+  expect writes == @rack.writes - before.writes
+  if was_armed {
+    expect @has_dead_egress() or @pending_cards() == []
+  } else {
+    expect @rack.elapsed == before.elapsed
+  }
+}
+
+// The armed cuts, unless there are none, or commits have since made them double a source.
+fn Show.valid_armed_cuts(self) -> List<Cut>? {
+  cuts = try @armed
+  var wanted = copy @wanted
+  for cut in cuts { wanted[cut.monitor] = cut.source }
+  sources = wanted.filter_map(source => source)
+  if Set.of(sources).size == sources.size { cuts } else { none }
+}
+
+fn Show.take_armed(edit self) {
+  (reads, writes) = (@rack.reads, @rack.writes)
+  cuts = @valid_armed_cuts() else {
+    outcome = @send([], :cue)
+    expect if @armed is none {
+      outcome == :refused(:nothing_armed)
+    } else {
+      outcome is :refused(:shared_source(_))
+    }
+
+    expect @rack.reads == reads and @rack.writes == writes
+    return
+  }
+
+  is_quick = @is_ready() and @is_bus_good and not @is_disturbed
+  pending = @pending_cards()
+  match @rng.below(10) {
+    0 => @commit(cuts, @any_card(), :cue)
+    1 => @commit_as_card_fails(cuts, @any_card(), :cue)
+    else => {
+      @commit(cuts, none, :cue)
+      if is_quick {
+        expect @armed is none and @rack.writes == writes
+        expect @rack.reads - reads <= pending.size or @has_dead_egress()
+        @quick_takes += 1
+      }
+    }
+  }
+}
+
+// On a good bus, one heal sees to the air and a second to the armed batch, so a third has no work.
+fn Show.idle(edit self) {
+  for _ in 0..2 { @commit([], none, :heal) }
+  if not @is_bus_good { return }
+  expect @armed is none
+    or @is_ready()
+    or @driver.armed()?.problem is some(:no_path(_) | :shared_source(_))
+  start = @rack.elapsed
+  @commit([], none, :heal)
+  expect @rack.elapsed == start
+}
+
+// The armed cuts aren't in `wanted`, so any that reaches the air too soon breaks the usual checks.
+fn Show.step_with_cues(edit self) {
+  match @rng.below(20) {
+    0..=3 => _ = @arm(@any_batch())
+    4..=6 => @take_armed()
+    7 => @cancel()
+    8..=9 => @idle()
+    10 => @commit([], @any_card(), :heal)
+    11 => @upset(@any_register(), u8(@rng.below(4)))
+    else => @step()
+  }
+
+  expect @driver.armed()?.cuts == @armed
 }
 
 type Few = Int where 1 <= it <= 5
@@ -596,4 +756,110 @@ test "a show keeps the rules on a switch with many middle cards" (middle_cards: 
   var show = Show(Shape { edge_cards: 3, ports_per_card: middle_cards, middle_cards }, seed)
   show.fill()
   for _ in 0..20 { show.step() }
+}
+
+test "every frame keeps the rules while batches are armed, taken and cancelled" (
+  edge_cards: Few,
+  ports_per_card: Few,
+  middle_cards: Few,
+  seed: Int,
+) {
+  var show = Show(Shape { edge_cards, ports_per_card, middle_cards }, seed)
+  for _ in 0..100 { show.step_with_cues() }
+}
+
+test "a long show with cues keeps the rules, and many of its takes are quick" {
+  var show = Show(Shape { edge_cards: 6, ports_per_card: 4, middle_cards: 5 }, 1)
+  for _ in 0..3000 { show.step_with_cues() }
+  expect show.quick_takes > 30
+}
+
+// Returns the same show each time, with no noise left on its bus.
+fn Show.part_way(seed: Int) -> Show {
+  var show = Show(Shape { edge_cards: 3, ports_per_card: 3, middle_cards: 3 }, seed)
+  show.fill()
+  for _ in 0..show.rng.below(30) { show.step_with_cues() }
+  _ = show.arm(show.any_batch())
+  for _ in 0..show.rng.below(3) { show.step() }
+  show.rack.noise = Noise {}
+  show
+}
+
+fn Show.paths(self) -> List<List<Card>> {
+  List.filled_by(@wanted.size, monitor => @rack.cards_behind(monitor))
+}
+
+// A take spends less time on the bus, so it may have an earlier frame.
+fn ignoring_frame(take outcome: Outcome) -> Outcome {
+  :done(report) = outcome else return outcome
+  :done(Report { ..report, frame: report.frame.map(_ => 0) })
+}
+
+test "a take gives what a commit of its cuts would give at that moment" (seed: Int) {
+  var show = Show.part_way(seed), twin = Show.part_way(seed)
+  cuts = show.armed else return
+  expect ignoring_frame(show.send(cuts, :cue)) == ignoring_frame(twin.send(cuts, :commit))
+  expect show.rack.picture == twin.rack.picture and show.paths() == twin.paths()
+}
+
+test "arming fails as a commit does, or says what it would move and leave dark" (seed: Int) {
+  var show = Show.part_way(seed), twin = Show.part_way(seed)
+  cuts = show.any_batch()
+  armed = show.arm(cuts)
+  match twin.send(cuts, :commit) {
+    :done(report) => expect armed is :done(preview)
+      and preview.moved == report.moved
+      and preview.dark == report.dark
+    :refused(:no_sync) => expect armed is :done(_)
+    :refused(problem) => expect armed == :refused(problem)
+  }
+}
+
+// Chance alone seldom retires the cards that hold armed values.
+test "no armed cut reaches the air by way of cards that are then retired" (seed: Int) {
+  var show = Show(Shape { edge_cards: 3, ports_per_card: 2, middle_cards: 3 }, seed)
+  show.fill()
+  for _ in 0..10 {
+    _ = show.arm(show.any_batch())
+    for card in show.pending_cards() {
+      if show.rng.chance(0.5) { show.retire(card) }
+    }
+
+    if show.rng.chance(0.3) { show.cancel() }
+    show.commit(show.any_batch(), none)
+    while not show.retired.is_empty() {
+      show.reinstate_last()
+      show.commit([], none, :heal)
+    }
+  }
+}
+
+test "with an egress card dead, replaced batches leave a take one read of each card" (seed: Int) {
+  var show =
+    Show.with_dead_egress(Shape { edge_cards: 4, ports_per_card: 3, middle_cards: 4 }, seed)
+  for _ in 0..5 {
+    for _ in 0..3 { _ = show.arm(show.any_batch()) }
+    cuts = show.armed else continue
+    if show.rng.chance(0.3) {
+      show.cancel()
+      expect show.pending_cards() == []
+    } else {
+      (reads, pending) = (show.rack.reads, show.pending_cards())
+      show.commit(cuts, none, :cue)
+      expect show.armed is none and show.rack.reads - reads == pending.size
+    }
+  }
+}
+
+test "an egress card can power up during any take, whatever stray writes reach it" (seed: Int) {
+  var show =
+    Show.with_dead_egress(Shape { edge_cards: 2, ports_per_card: 3, middle_cards: 3 }, seed)
+  for _ in 0..10 {
+    card = Card { stage: :egress, slot: Pin(show.rng.below(2)) }
+    show.kill(card)
+    _ = show.arm(show.any_batch())
+    if show.valid_armed_cuts() is some(cuts) { show.commit_as_card_returns(cuts, card, :cue) }
+    show.repair()
+    show.commit(show.any_batch(), none)
+  }
 }
