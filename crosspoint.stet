@@ -10,6 +10,7 @@ import ./chassis { Card, Chassis, Pin, Register, Shape, Stage }
 import ./cue { Basis, Cue, Verified }
 import ./image { Image }
 import ./loader
+import ./marks { Marks }
 import ./planner
 import ./problem
 import ./requests
@@ -325,7 +326,7 @@ fn Driver.try_commit(
   var frame: Int? = none
   if needs_trigger {
     frame = Chassis.trigger() else fail :no_sync
-    @cue.written.clear()
+    @cue.written = Marks.empty()
   }
 
   proof planner.moved_changes_middle(moved, @usable(), loaded, wanted, cuts)
@@ -401,7 +402,7 @@ fn Driver.try_load(
     // A large batch takes many frames to verify, so a card that passed may have failed since.
     @roster.check_unchanged()
     @roster.check_still_dead()
-  } else if purpose == :arm and not @cue.written.is_empty() {
+  } else if purpose == :arm and @cue.written != Marks.empty() {
     // This batch needs no trigger, so it's ready even if the one that it replaces can't be
     // unloaded.
     @try_unload(edit writes) catch _ {}
@@ -428,13 +429,14 @@ fn Driver.load_standby(
     return loaded
   }
 
-  if purpose != :commit { @cue.written.extend(target.differences(live)) }
+  if purpose != :commit { @cue.written.add_differences(live, target) }
   if purpose != :arm {
     return loader.load(cards, live, target, loose, @tries, edit writes)
   }
 
   loaded = loader.load_over(@cue.written, cards, live, target, loose, @tries, edit writes)
-  @cue.written = Set.of(target.differences(live))
+  @cue.written = Marks.empty()
+  @cue.written.add_differences(live, target)
   loaded
 }
 
@@ -531,7 +533,7 @@ fn Driver.try_unload(edit self, edit writes: Int) fails Problem {
     fail reason
   }
 
-  @cue.written.clear()
+  @cue.written = Marks.empty()
 }
 
 // From the next commit on, treats a card as failed although it has power. This is for one that

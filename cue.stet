@@ -1,7 +1,7 @@
 // The batch that's armed, and whether the standby registers still hold it.
 
-import ./chassis { Register }
 import ./image { Image }
+import ./marks { Marks }
 import ./problem { Problem }
 import ./requests { Cut }
 import ./roster { Standing }
@@ -26,7 +26,7 @@ pub type Cue {
   pub readonly progress: Progress = :unloaded,
 
   // The standby registers that may still hold a value of this armed batch, or of an earlier one.
-  pub written: Set<Register> = Set(),
+  pub written: Marks = Marks.empty(),
 }
 
 // Nothing is armed.

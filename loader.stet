@@ -7,6 +7,7 @@
 
 import ./chassis { Card, Chassis, Count, Pin, Register }
 import ./image { Bank, Image, blank_bank }
+import ./marks { Marks }
 import ./problem { Problem }
 
 // How many times a read or a write is tried before the driver gives up on it.
@@ -98,7 +99,7 @@ pub fn load(
 // Like `load`, but it also puts back the loose registers that are in `written`, if it can. Left
 // pending, each would cost a read at the cue, or at the next cut.
 pub fn load_over(
-  written: Set<Register>,
+  written: Marks,
   cards: [Card],
   live: Image,
   target: Image,
@@ -106,14 +107,9 @@ pub fn load_over(
   tries: Tries,
   edit writes: Int,
 ) -> Image fails Problem {
-  load(
-    cards,
-    live,
-    target,
-    loose.difference(written),
-    tries,
-    edit writes,
-  ) catch :not_verified(register) {
+  var strays = copy loose
+  strays.retain(register => not written.has(register))
+  load(cards, live, target, strays, tries, edit writes) catch :not_verified(register) {
     if not loose.has(register) { fail :not_verified(register) }
     load(cards, live, target, loose, tries, edit writes)
   }
