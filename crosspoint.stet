@@ -100,7 +100,20 @@ fn Driver.adopt(take roster: Roster, tries: Tries, take live: Image) -> Driver f
 // On the same frame, it routes around cards that have failed, and brings back what dark feeds it
 // can.
 pub fn Driver.commit(edit self, cuts: [Cut]) -> Report fails Problem uses chassis.Chassis {
+  // It keeps all the rules of `put_on_air`, since that's all that it does.
   claim never uses Chassis except [Driver.put_on_air]
+  claim Driver.put_on_air.calls.size == 1
+  claim before Driver.put_on_air(driver, made, purpose) {
+    identical(driver, old self) and made == cuts and purpose == :commit
+  }
+
+  claim every Driver.put_on_air(driver, _, _) returned report {
+    succeeds and result == report and identical(self, driver)
+  }
+
+  claim every Driver.put_on_air(driver, _, _) failed problem {
+    fails problem and identical(self, driver)
+  }
 
   @put_on_air(cuts, :commit)
 }
@@ -121,17 +134,11 @@ fn Driver.put_on_air(edit self, cuts: [Cut], purpose: Purpose) -> Report fails P
   // There's one trigger at most, and a batch that fails has had none that took.
   claim Chassis.trigger.calls.size <= 1
   claim if fails {
-    not Chassis.trigger returned some(_) and @wanted == old @wanted
+    not Chassis.trigger returned some(_) and @keeps_air_of(old self)
   }
 
-  // Nor does it forget a picture, retired cards or not, unless one of its cards has lost power.
-  claim if fails {
-    every monitor in 0..@wanted.size {
-      if (old self).has_powered_picture(monitor) {
-        @live.path_to(monitor) == (old @live).path_to(monitor)
-      }
-    }
-  }
+  claim if purpose == :commit { @has_only_unloaded(old self) }
+  claim if fails { @cue.cuts == old @cue.cuts or @cue.cuts == some(cuts) }
 
   claim @shape() == (old self).shape()
   claim if succeeds {
@@ -184,15 +191,12 @@ fn Driver.put_on_air(edit self, cuts: [Cut], purpose: Purpose) -> Report fails P
     invariant Chassis.trigger never called
     invariant @tries == old @tries and 1 <= tries_left
     invariant Driver.try_commit.calls.size == @tries - tries_left
-    invariant every card: Card {
-      if (old @roster).has_kept_power(card) {
-        @live.bank(card) == (old @live).bank(card) and @roster.agrees_on(old @roster, card)
-      }
-    }
+    invariant @keeps_cards_of(old self)
+    invariant identical(@wanted, old @wanted) and @shape() == (old self).shape()
+    invariant @cue.cuts == old @cue.cuts
+    invariant if purpose == :commit { @has_only_unloaded(old self) }
 
-    // A card that can't be read just stays out of service.
-    is_hurried = purpose == :cue and @cue.is_ready(@basis())
-    _ = @roster.survey(edit @live, @tries, is_hurried)
+    @survey(is_take: purpose == :cue)
     proof image.same_cards_same_picture(old @live, @live)
     prove every monitor in 0..@wanted.size {
       if (old self).has_powered_picture(monitor) {
@@ -222,6 +226,17 @@ fn Driver.put_on_air(edit self, cuts: [Cut], purpose: Purpose) -> Report fails P
   }
 }
 
+// Brings the record up to date with the cards. One that can't be read just stays out of service.
+fn Driver.survey(edit self, is_take: Bool = false) {
+  claim identical(@wanted, old @wanted) and identical(@cue, old @cue) and @tries == old @tries
+  claim @shape() == (old self).shape() and @keeps_cards_of(old self)
+  claim @roster.is_justified() and @roster.has_seen_power()
+  claim loader.left_standby_alone() and Chassis.trigger never called
+
+  is_hurried = is_take and @cue.is_ready(@basis())
+  _ = @roster.survey(edit @live, @tries, is_hurried)
+}
+
 // The monitor shows the source that's wanted on it, through three cards that haven't failed.
 spec fn Driver.has_sound_feed(self, monitor: Int) -> Bool {
   0 <= monitor < @wanted.size
@@ -235,6 +250,25 @@ spec fn Driver.has_powered_picture(self, monitor: Int) -> Bool {
   0 <= monitor < @wanted.size
     and @live.path_to(monitor) is some(path)
     and every stage: Stage { @roster.has_kept_power(path.card(stage)) }
+}
+
+// What's wanted is the same, and so is each picture, retired cards or not, unless one of its cards
+// has lost power.
+spec fn Driver.keeps_air_of(self, before: Driver) -> Bool {
+  @wanted == before.wanted and @shape() == before.shape() and every monitor in 0..@wanted.size {
+    if before.has_powered_picture(monitor) {
+      @live.path_to(monitor) == before.live.path_to(monitor)
+    }
+  }
+}
+
+// The record of each card that has kept its power is the same.
+spec fn Driver.keeps_cards_of(self, before: Driver) -> Bool {
+  every card: Card {
+    if before.roster.has_kept_power(card) {
+      @live.bank(card) == before.live.bank(card) and @roster.agrees_on(before.roster, card)
+    }
+  }
 }
 
 // Failed cards can't spoil the pictures, and the report has the feeds that can't have a path.
@@ -252,8 +286,19 @@ spec fn Driver.usable(self) -> Image { @live.only(@roster.working()) }
 spec fn Driver.has_same_record(self, other: Driver) -> Bool {
   identical(@roster, other.roster)
     and identical(@wanted, other.wanted)
-    and @live == other.live
+    and identical(@live, other.live)
     and @tries == other.tries
+}
+
+// The same cuts are armed, and they only count as verified if they did, and nothing has been
+// written or triggered since.
+spec fn Driver.has_only_unloaded(self, before: Driver) -> Bool {
+  @cue.cuts == before.cue.cuts
+    and if @cue.progress is :verified(_) {
+      @cue.progress == before.cue.progress
+        and Chassis.write_standby never called
+        and Chassis.trigger never called
+    }
 }
 
 fn Driver.basis(self) -> Basis {
@@ -300,8 +345,12 @@ fn Driver.try_commit(
   claim @tries == old @tries and @roster.working() == (old @roster).working()
   claim @roster.dead_egress() == (old @roster).dead_egress()
   claim if fails :card_failed(_) { Chassis.trigger never called }
+  claim if fails {
+    @cue.cuts == old @cue.cuts or (fails :no_sync and @cue.cuts == some(cuts))
+  }
 
-  claim if succeeds and result.frame is none { loader.left_standby_alone() }
+  claim if succeeds and result.frame is none and purpose != :arm { loader.left_standby_alone() }
+  claim if purpose == :commit { @has_only_unloaded(old self) }
 
   // A card that wasn't verified has to be read again before it's used.
   claim if succeeds {
@@ -368,23 +417,43 @@ fn Driver.try_load(
   }
 
   claim if succeeds and not result.needs_trigger {
-    result.loaded == @usable() and loader.left_standby_alone()
+    result.loaded == @usable() and (purpose == :arm or loader.left_standby_alone())
   }
 
   // What's loaded has passed verification, and no card has changed since.
   claim if succeeds and result.needs_trigger {
-    (last loader.load(cards, from, _, _, _, _) returned image
+    (last Driver.load_standby(_, cards, from, _, _, why, _) returned image
         and cards == @roster.working()
         and from == @usable()
+        and why == purpose
         and image == result.loaded)
-      and (after loader.load returned _ { Roster.check_unchanged(old @roster) returned _ })
-      and after loader.load returned _ { Roster.check_still_dead(old @roster) returned _ }
+      and (after Driver.load_standby returned _ { Roster.check_unchanged(old @roster) returned _ })
+      and after Driver.load_standby returned _ { Roster.check_still_dead(old @roster) returned _ }
   }
 
-  claim never uses Chassis.write_standby except [loader.load]
-  claim before loader.load(_, _, target, loose, _, _) {
+  claim never uses Chassis.write_standby except [Driver.load_standby, Driver.try_unload]
+  claim Driver.try_unload never called
+    or (purpose == :arm and succeeds and not result.needs_trigger)
+  claim before Driver.load_standby(_, _, _, target, loose, _, _) {
     planner.spares_dead_egress(loose, target, old @roster.working(), old @roster.dead_egress())
   }
+
+  // The batch only counts as verified for what was just loaded, or for a plan that needs no
+  // trigger.
+  claim if succeeds and purpose != :commit {
+    @cue.cuts == some(cuts)
+      and @cue.progress is :verified(Verified { basis, target })
+      and basis == @basis()
+      and if result.needs_trigger {
+        last Driver.load_standby(_, _, _, to, _, _, _) returned _ and to == target
+      } else {
+        target == basis.live
+      }
+  } else {
+    @has_only_unloaded(old self)
+  }
+
+  claim if fails :no_path(_) { identical(self, old self) and loader.left_standby_alone() }
 
   working = @roster.working()
   live = @live.only(working)
@@ -412,6 +481,20 @@ fn Driver.try_load(
   Load { loaded, needs_trigger: target != live, moved, dark }
 }
 
+// An earlier call verified a load of `target` for the switch as it is now. This one has written
+// nothing, and has found that load intact.
+spec fn Driver.has_rechecked(
+  self,
+  cards: [Card],
+  live: Image,
+  target: Image,
+  loaded: Image,
+) -> Bool {
+  @cue.progress == :verified(Verified { basis: @basis(), target })
+    and Chassis.write_standby never called
+    and loader.is_intact(cards, live, target, loaded)
+}
+
 // Gets `target` into the standby registers, and returns what they then hold.
 fn Driver.load_standby(
   edit self,
@@ -422,6 +505,21 @@ fn Driver.load_standby(
   purpose: Purpose,
   edit writes: Int,
 ) -> Image fails Problem {
+  claim @has_same_record(old self) and @cue.cuts == old @cue.cuts
+  claim @cue.progress is not :verified(_)
+  claim succeeds or fails :no_answer(_) or fails :not_verified(_)
+  claim never uses Chassis.write_standby except [loader.load]
+  claim if succeeds {
+    result.matches_except(target, loose)
+      and (loader.has_loaded(cards, live, target, result)
+        or (purpose == :cue and (old self).has_rechecked(cards, live, target, result)))
+  }
+
+  // Only arming writes a loose register, and only one that was armed. Nothing fails over one.
+  claim before Chassis.write_standby(register, _) { not loose.has(register) or purpose == :arm }
+
+  claim if fails :not_verified(register) { not loose.has(register) }
+
   was_verified =
     purpose == :cue and @cue.progress == :verified(Verified { basis: @basis(), target })
   @cue.note_load()
@@ -447,6 +545,16 @@ fn Driver.load_standby(
 // those writes, and `armed` says whether that worked.
 pub fn Driver.heal(edit self) -> Report fails Problem uses chassis.Chassis {
   claim never uses Chassis except [Driver.commit, Driver.reload]
+  claim Driver.commit.calls.size == 1
+  claim before Driver.commit(_, cuts) { cuts.is_empty() }
+  claim every Driver.commit(driver, _) failed problem { fails problem and identical(self, driver) }
+
+  // Whatever becomes of the armed batch, the air and the report of it are the commit's.
+  claim every Driver.commit(driver, _) returned air {
+    succeeds and @has_same_record(driver) and result == Report { ..air, writes: result.writes }
+  }
+
+  claim @cue.cuts == old @cue.cuts
 
   var report = @commit([])
   if report.frame is none { @reload(edit report.writes) }
@@ -456,6 +564,11 @@ pub fn Driver.heal(edit self) -> Report fails Problem uses chassis.Chassis {
 // Loads the armed batch if it isn't ready. It makes just one plan, since a card that fails
 // meanwhile may have broken live feeds, and the next heal should see to those first.
 fn Driver.reload(edit self, edit writes: Int) {
+  claim @has_same_record(old self) and @cue.cuts == old @cue.cuts
+  claim never uses Chassis except [Driver.try_load]
+  claim Chassis.trigger never called
+  claim if (old self).armed()?.is_ready != false { Driver.try_load never called }
+
   cuts = @cue.cuts else return
   if @cue.is_ready(@basis()) { return }
   _ = @try_load(requests.after_cuts(@wanted, cuts), cuts, :arm, edit writes) catch reason {
@@ -466,12 +579,26 @@ fn Driver.reload(edit self, edit writes: Int) {
 // Does all of a commit's work except the trigger, and fails as a commit does. The batch replaces
 // any that was armed, unless this fails. An empty one shows what retiring a card would cost.
 pub fn Driver.arm(edit self, cuts: [Cut]) -> Preview fails Problem uses chassis.Chassis {
+  claim Chassis.trigger never called and @keeps_air_of(old self)
+  claim never uses Chassis.write_standby except [Driver.try_load]
+  claim if succeeds {
+    @armed() is some(armed) and armed.cuts == cuts and armed.is_ready and armed.problem is none
+  } else {
+    @has_only_unloaded(old self)
+  }
+
+  claim if succeeds {
+    last Driver.try_load returned load and result.moved == load.moved and result.dark == load.dark
+  }
+
   wanted = requests.after_cuts(@wanted, cuts)
   var writes = 0, tries_left: Int = @tries
   loop {
     decreases tries_left
+    invariant @keeps_cards_of(old self) and @has_only_unloaded(old self)
 
-    _ = @roster.survey(edit @live, @tries)
+    @survey()
+    prove @keeps_air_of(old self) by { image.same_cards_same_picture(old @live, @live) }
     tries_left -= 1
     load = @try_load(wanted, cuts, :arm, edit writes) catch :card_failed(card) {
       if tries_left <= 0 { fail :card_failed(card) }
@@ -483,12 +610,28 @@ pub fn Driver.arm(edit self, cuts: [Cut]) -> Preview fails Problem uses chassis.
 }
 
 // The batch that's armed, if there is one.
-pub fn Driver.armed(self) -> Armed? { @cue.describe(@basis()) }
+pub fn Driver.armed(self) -> Armed? uses nothing { @cue.describe(@basis()) }
 
 // Gives what a commit of the armed cuts would give now. It disarms them, unless it fails. If
 // they're ready, and nothing has gone wrong since, it only reads each card once.
 pub fn Driver.take(edit self) -> Report fails Problem uses chassis.Chassis {
+  // It keeps all the rules of `put_on_air`, which it calls once, with the armed cuts.
   claim never uses Chassis except [Driver.put_on_air]
+  claim Driver.put_on_air.calls.size == Int(old @cue.cuts is not none)
+  claim before Driver.put_on_air(driver, made, _) {
+    identical(driver, old self) and old @cue.cuts == some(made)
+  }
+
+  claim every Driver.put_on_air(driver, _, _) returned report {
+    succeeds and result == report and @has_same_record(driver)
+  }
+
+  claim every Driver.put_on_air(driver, _, _) failed problem {
+    fails problem and @has_same_record(driver)
+  }
+
+  claim if old @cue.cuts is none { fails :nothing_armed and identical(self, old self) }
+  claim if succeeds { @armed() is none } else { @cue.cuts == old @cue.cuts }
 
   cuts = @cue.cuts else fail :nothing_armed
   report = @put_on_air(cuts, :cue) catch reason {
@@ -504,13 +647,23 @@ pub fn Driver.take(edit self) -> Report fails Problem uses chassis.Chassis {
 // Disarms the batch, even if it then fails to put the standby registers back. Returns how many
 // writes that took. With nothing armed, it does nothing.
 pub fn Driver.cancel(edit self) -> Int fails Problem uses chassis.Chassis {
+  claim @armed() is none
+  claim Chassis.trigger never called and @keeps_air_of(old self)
+  claim if old @cue.cuts is none {
+    succeeds and result == 0 and identical(self, old self) and loader.left_standby_alone()
+  } else if succeeds {
+    last Driver.try_unload returned _
+  }
+
   if @cue.cuts is none { return 0 }
   @cue.disarm()
   var writes = 0, tries_left: Int = @tries
   loop {
     decreases tries_left
+    invariant @keeps_cards_of(old self)
 
-    _ = @roster.survey(edit @live, @tries)
+    @survey()
+    prove @keeps_air_of(old self) by { image.same_cards_same_picture(old @live, @live) }
     tries_left -= 1
     @try_unload(edit writes) catch reason {
       // The caller can't cancel twice, so a card's failure mustn't leave the others loaded.
@@ -525,6 +678,14 @@ pub fn Driver.cancel(edit self) -> Int fails Problem uses chassis.Chassis {
 // Makes the working cards' standby registers equal to their live ones, apart from the stray values
 // that a heal would leave.
 fn Driver.try_unload(edit self, edit writes: Int) fails Problem {
+  claim @has_same_record(old self) and Chassis.trigger never called
+  claim @cue.cuts == old @cue.cuts and @cue.progress == old @cue.progress
+  claim if succeeds {
+    last loader.load(cards, _, target, _, _, _) returned _
+      and cards == @roster.working()
+      and target == @usable()
+  }
+
   working = @roster.working()
   live = @live.only(working)
   loose = planner.plan(live, working, @roster.dead_egress(), @wanted, []).loose

@@ -23,6 +23,12 @@ spec fn was_seen_idle(register: Register) -> Bool {
     }
 }
 
+spec fn was_seen_pending(register: Register) -> Bool {
+  any Chassis.read_pending(card) returned some(mask) {
+    card == register.card and ((mask >> register.output) & 1) == 1
+  }
+}
+
 spec fn was_read_as(register: Register, value: u8) -> Bool {
   any Chassis.read_standby(asked) returned some(answer) { asked == register and answer == value }
 }
@@ -39,6 +45,34 @@ pub spec fn is_verified(cards: [Card], live: Image, target: Image) -> Bool {
       is_confirmed(Register { card, output: Pin(output) }, live, target)
     }
   }
+}
+
+// The same, except that a register which `target` changes need only have been seen to be pending.
+pub spec fn is_intact(cards: [Card], live: Image, target: Image, loaded: Image) -> Bool {
+  every card in cards {
+    every output in 0..live.shape.outputs(card.stage) {
+      is_rechecked(Register { card, output: Pin(output) }, live, target, loaded)
+    }
+  }
+}
+
+spec fn is_rechecked(register: Register, live: Image, target: Image, loaded: Image) -> Bool {
+  was_read_as(register, loaded.at(register))
+    or (loaded.at(register) == target.at(register)
+      and if target.at(register) == live.at(register) {
+        was_seen_idle(register)
+      } else {
+        was_seen_pending(register)
+      })
+}
+
+// The latest load was of `target`, and it passed verification and returned `loaded`.
+pub spec fn has_loaded(cards: [Card], live: Image, target: Image, loaded: Image) -> Bool {
+  last load(these, from, to, _, _, _) returned image
+    and these == cards
+    and from == live
+    and to == target
+    and image == loaded
 }
 
 // The bus hasn't been used, unless it was to read live registers.
@@ -107,6 +141,18 @@ pub fn load_over(
   tries: Tries,
   edit writes: Int,
 ) -> Image fails Problem {
+  claim never uses Chassis except [load]
+  claim if succeeds {
+    has_loaded(cards, live, target, result) and result.matches_except(target, loose)
+  }
+
+  claim succeeds or fails :no_answer(_) or fails :not_verified(_)
+  claim before Chassis.write_standby(register, _) {
+    written.has(register) or not loose.has(register)
+  }
+
+  claim if fails :not_verified(register) { not loose.has(register) }
+
   var strays = copy loose
   strays.retain(register => not written.has(register))
   load(cards, live, target, strays, tries, edit writes) catch :not_verified(register) {
@@ -191,10 +237,34 @@ pub fn recheck(
   loose: Set<Register>,
   tries: Tries,
 ) -> Image? fails Problem {
+  claim Chassis.write_standby never called
+  claim succeeds or fails :no_answer(_)
+  claim if succeeds and result is some(loaded) {
+    is_intact(cards, live, target, loaded) and loaded.matches_except(target, loose)
+  }
+
+  // It asks for one mask for each card at most, and reads nothing else but loose registers.
+  claim read_pending.calls.size <= cards.size and Chassis.read_live never called
+  claim before Chassis.read_standby(register) { loose.has(register) }
+
   var loaded = target
-  for card in cards {
+  for done, card in cards {
+    invariant is_intact(cards[..done], live, target, loaded)
+    invariant every other: Register {
+      loaded.at(other) == target.at(other) or was_read_as(other, loaded.at(other))
+    }
+
     pending = read_pending(card, tries)
     for output in 0..live.shape.outputs(card.stage) {
+      invariant is_intact(cards[..done], live, target, loaded)
+      invariant every other: Register {
+        loaded.at(other) == target.at(other) or was_read_as(other, loaded.at(other))
+      }
+
+      invariant every earlier in 0..output {
+        is_rechecked(Register { card, output: Pin(earlier) }, live, target, loaded)
+      }
+
       register = Register { card, output: Pin(output) }
       is_pending = ((pending >> output) & 1) == 1
       if is_pending == (live.at(register) != target.at(register)) { continue }
