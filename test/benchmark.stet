@@ -7,23 +7,32 @@ import crosspoint/simulator { Noise, Simulator, bus_time }
 
 type Bench { rack: Simulator, driver: Driver, rng: random.Rng }
 
-// Commits `count` batches, and prints a row of their averages.
+// Commits `count` batches, and prints a row of their averages. If they're `on_cue`, each is armed
+// first, and only its take is measured.
 fn Bench.measure(
   edit self,
   title: Str,
   count: Int,
   next_batch: fn(edit random.Rng, [Int?]) -> List<Cut>,
+  on_cue: Bool = false,
 ) {
-  (writes, reads) = (@rack.writes, @rack.reads)
-  var cut_count = 0, moved = 0, total = 0s, slowest = 0s
+  var writes = 0, reads = 0, cut_count = 0, moved = 0, total = 0s, slowest = 0s
   for _ in 0..count {
     cuts = next_batch(edit @rng, @rack.picture)
     var expected = List.filled_by(@rack.picture.size, monitor => @driver.wanted_on(monitor))
     for cut in cuts { expected[cut.monitor] = cut.source }
 
-    start = Clock.monotonic()
-    report = with Chassis = edit @rack { @driver.commit(cuts) }
+    if on_cue {
+      _ = with Chassis = edit @rack { @driver.arm(cuts) }
+    }
+
+    (reads_before, start) = (@rack.reads, Clock.monotonic())
+    report = with Chassis = edit @rack {
+      if on_cue { @driver.take() } else { @driver.commit(cuts) }
+    }
+
     time = Clock.monotonic() - start
+    (writes, reads) = (writes + report.writes, reads + @rack.reads - reads_before)
 
     for monitor in report.dark { expected[monitor] = none }
     if @rack.picture != expected { panic("the monitors don't show what was asked for") }
@@ -32,8 +41,8 @@ fn Bench.measure(
     (total, slowest) = (total + time, max(slowest, time))
   }
 
-  bus_uses = @rack.writes - writes + @rack.reads - reads
-  means = [cut_count, moved, @rack.writes - writes].map(sum => (F64(sum) / F64(count)).to_fixed(1))
+  bus_uses = writes + reads
+  means = [cut_count, moved, writes].map(sum => (F64(sum) / F64(count)).to_fixed(1))
   times = [bus_time * bus_uses / count, total / count, slowest].map(
     time => (F64(time.micros()) / 1000.0).to_fixed(2)
   )
@@ -90,6 +99,27 @@ fn run(shape: Shape) {
   bench.measure("nothing more to do", 200, (edit _, _) => [])
   bench.rack.repair()
   bench.measure("it comes back", 1, (edit _, _) => [])
+
+  bench.measure(
+    "take half, armed ahead",
+    10,
+    (edit rng, picture) => deal(edit rng, picture, ports / 2),
+    on_cue: true,
+  )
+  bench.measure(
+    "take all, armed ahead",
+    10,
+    (edit rng, picture) => deal(edit rng, picture, ports),
+    on_cue: true,
+  )
+
+  wall = deal(edit bench.rng, bench.rack.picture, ports)
+  _ = with Chassis = edit bench.rack { bench.driver.arm(wall) }
+  bench.measure("deal 16, with all armed", 1, (edit rng, picture) => deal(edit rng, picture, 16))
+  _ = with Chassis = edit bench.rack { bench.driver.heal() }
+  if bench.driver.armed()?.is_ready != true { panic("the heal didn't load the armed batch") }
+  _ = with Chassis = edit bench.rack { bench.driver.cancel() }
+  bench.measure("deal 16, after a cancel", 1, (edit rng, picture) => deal(edit rng, picture, 16))
 }
 
 fn main() {
