@@ -115,6 +115,8 @@ pub fn Driver.commit(edit self, cuts: [Cut]) -> Report fails Problem uses chassi
     fails problem and identical(self, driver)
   }
 
+  claim @is_ready_only_if_untouched()
+
   @put_on_air(cuts, :commit)
 }
 
@@ -130,6 +132,7 @@ fn Driver.put_on_air(edit self, cuts: [Cut], purpose: Purpose) -> Report fails P
   // Nothing gets round the rules that `try_commit` has for loading and triggering.
   claim never uses Chassis.trigger except [Driver.try_commit]
   claim never uses Chassis.write_standby except [Driver.try_commit]
+  claim never uses Chassis except [Driver.survey, Driver.try_commit]
 
   // There's one trigger at most, and a batch that fails has had none that took.
   claim Chassis.trigger.calls.size <= 1
@@ -232,6 +235,7 @@ fn Driver.survey(edit self, is_take: Bool = false) {
   claim @shape() == (old self).shape() and @keeps_cards_of(old self)
   claim @roster.is_justified() and @roster.has_seen_power()
   claim loader.left_standby_alone() and Chassis.trigger never called
+  claim if (old @roster).has_nothing_to_read() { Chassis.read_live never called }
 
   is_hurried = is_take and @cue.is_ready(@basis())
   _ = @roster.survey(edit @live, @tries, is_hurried)
@@ -301,6 +305,13 @@ spec fn Driver.has_only_unloaded(self, before: Driver) -> Bool {
     }
 }
 
+// The caller is never told that a batch is ready after something else has been written or
+// triggered.
+spec fn Driver.is_ready_only_if_untouched(self) -> Bool {
+  @armed()?.is_ready != true
+    or (Chassis.write_standby never called and Chassis.trigger never called)
+}
+
 fn Driver.basis(self) -> Basis {
   Basis { cards: @roster.standings(), live: @live.only(@roster.working()), wanted: @wanted }
 }
@@ -349,6 +360,7 @@ fn Driver.try_commit(
     @cue.cuts == old @cue.cuts or (fails :no_sync and @cue.cuts == some(cuts))
   }
 
+  claim Chassis.read_live never called
   claim if succeeds and result.frame is none and purpose != :arm { loader.left_standby_alone() }
   claim if purpose == :commit { @has_only_unloaded(old self) }
 
@@ -515,9 +527,8 @@ fn Driver.load_standby(
         or (purpose == :cue and (old self).has_rechecked(cards, live, target, result)))
   }
 
-  // Only arming writes a loose register, and only one that was armed. Nothing fails over one.
+  // Only arming may write a loose register, and nothing fails over one.
   claim before Chassis.write_standby(register, _) { not loose.has(register) or purpose == :arm }
-
   claim if fails :not_verified(register) { not loose.has(register) }
 
   was_verified =
@@ -584,7 +595,7 @@ pub fn Driver.arm(edit self, cuts: [Cut]) -> Preview fails Problem uses chassis.
   claim if succeeds {
     @armed() is some(armed) and armed.cuts == cuts and armed.is_ready and armed.problem is none
   } else {
-    @has_only_unloaded(old self)
+    @has_only_unloaded(old self) and @is_ready_only_if_untouched()
   }
 
   claim if succeeds {
@@ -713,7 +724,7 @@ pub fn Driver.reinstate(edit self, card: Card) {
   @roster.set_retired(card, false)
 }
 
-// The cards that are retired, or whose registers weren't known when a commit last looked.
+// The cards that are retired, or whose registers weren't known when the driver last looked.
 pub fn Driver.failed_cards(self) -> List<Card> { @roster.failed() }
 
 // The source that a monitor shows, or none if it's black or on a card whose registers aren't known.
