@@ -73,9 +73,9 @@ None.
   So it is if a load fails, and an egress card that's out of service has lost power meanwhile.
 - Pulling a retired card never costs a batch. One that loses power has no pictures in `source_on`
   after the next valid batch, even if that fails.
-- `tries` (4 unless it's given) limits the plans of one commit, the rounds of writes for each plan,
-  and the attempts at each read. A commit that runs out of plans fails with `card_failed`, even if
-  the card has only powered up.
+- `tries` (4 unless it's given) limits the plans of one commit, arming, take or cancel, the rounds
+  of writes for each plan, and the attempts at each read. A call that runs out of plans fails with
+  `card_failed`, even if the card has only powered up.
 - If a middle card fails between the last check and the frame's edge, the feeds that were just moved
   to it are black until the next commit.
 - The monitors of an egress card that has power but is out of service are made black. That takes
@@ -97,5 +97,5 @@ None.
   of it, that can't fail, even if a register won't go back. Taking such a batch unloads nothing.
 - Cancelling leaves a retired card's standby registers as they are, since it's never written to.
 - While an egress card has no power, cancelling and arming try to put back what an earlier arming
-  wrote on the links that keep their stray values, but never fail over those. A take reads each
-  stray value that's left there, since its trigger makes that live.
+  wrote on the links that keep their stray values, but never fail over those. One that won't go back
+  gets `tries` rounds of its own. A ready take reads each stray value that's left there, once.

@@ -3,7 +3,8 @@
 A Stet package that drives a three-stage (Clos) video switch of up to 4,096 sources and monitors.
 Give it a batch of one-to-one cuts. It finds a middle card for each, moves live feeds out of the way
 if it has to, loads and verifies the chips' standby registers, and makes the whole change between
-two frames. It routes around failed cards, and comes with a simulated chassis.
+two frames. A batch can be armed ahead and taken on cue. The driver routes around failed cards, and
+comes with a simulated chassis.
 
 ## Using it
 Add it with `stet add DIR truck/crosspoint`, where DIR is this folder.
@@ -26,6 +27,15 @@ fn main() {
   rack.inject(:dead(Card { stage: :middle, slot: 0 }))
   healed = with Chassis = edit rack { driver.heal() }
   Console.print("{healed.dark.size} feeds are dark")  // 0 feeds are dark
+
+  // Load a swap ahead. Nothing changes on air, and a refusal would come now.
+  swap = [Cut { monitor: 0, source: 4 }, Cut { monitor: 1, source: 17 }]
+  preview = with Chassis = edit rack { driver.arm(swap) }
+  Console.print("{preview.dark.size} feeds would be dark")  // 0 feeds would be dark
+
+  // On cue:
+  taken = with Chassis = edit rack { driver.take() }
+  Console.print("{taken.writes} writes")  // 0 writes
 }
 ```
 
@@ -34,7 +44,11 @@ fn main() {
 | `Driver.attach(shape)` | Reads the live registers, and keeps the feeds that are on air. It fails if a card has power but can't be read. |
 | `Driver.attach(shape, retired: cards)` | The same, followed by `retire` for each card, except that those cards can't stop it from starting. |
 | `commit(cuts)` | Makes all the cuts on one frame, or fails with a `Problem` and makes none. A cut with `source: none` makes its monitor black. The `Report` has the frame, the writes, the feeds that moved and those that a failed card leaves dark. |
-| `heal()` | Routes around cards that have failed, and uses those that are back. `commit` does that too, so call this on idle frames. |
+| `heal()` | Routes around cards that have failed, and uses those that are back. `commit` does that too, so call this on idle frames. If it has nothing else to do, it loads an armed batch that isn't ready, and succeeds even if that fails. |
+| `arm(cuts)` | Checks, plans, loads and verifies a batch as `commit` does, but fires no trigger. The `Preview` has the writes, and the feeds that a take would move or leave dark. It replaces the armed batch, unless it fails. After `retire`, `arm([])` shows what that would cost, until the next `heal` or `commit` carries it out. |
+| `armed()` | The armed `cuts`, whether they're ready, and the `problem` if the last try to load them failed. It's none if nothing is armed, and doesn't use the bus. |
+| `take()` | Gives what a commit of the armed cuts would give now, and disarms them unless it fails. If they're ready, it writes nothing and reads each card at most once. If they aren't, or it finds a stray value or a card that has failed or come back, it does all of a commit's work. |
+| `cancel()` | Disarms the batch, and puts the standby registers back. It returns its writes, and disarms even if it fails. |
 | `retire(card)`, `reinstate(card)` | Takes a card that has power out of service, or puts it back, at the next commit that succeeds. Retire one that keeps failing verification, or before you pull it. |
 | `source_on`, `wanted_on`, `middle_for` | What a monitor shows, what was asked for on it, and which middle card carries it. |
 | `failed_cards()` | The cards that are out of service. |
@@ -43,6 +57,18 @@ fn main() {
 hold would put a source on two monitors, it goes on without any of them. **Feeds on such a card go
 black, unreported, at the first commit that doesn't name them,** so cut them again in the first
 batch.
+
+The show goes on while a batch is armed. A commit or a heal makes only its own changes, and may
+leave the batch not ready until the next idle `heal`. Arming has these limits:
+- **A commit is slower while a large batch is armed,** since it first has to unload it. So is a heal
+  that has to route around a card. The heal that loads the batch again takes as long as arming did.
+- **A register that the batch changes, and that's upset to yet another value while it waits, is only
+  noticed by arming again,** which verifies it all. Otherwise the take makes that value live.
+- **A card that goes silent holding armed values fails every commit until it's retired,** apart from
+  one that has nothing to change.
+- **A picture whose three cards are all retired is out of the driver's reach.** The next trigger
+  makes live whatever those cards hold, and that includes armed cuts, even cancelled or replaced
+  ones.
 
 For real hardware, provide the `Chassis` port in chassis.stet, which says what the driver takes for
 granted. A card also has to power up with its outputs off.
@@ -69,12 +95,17 @@ possible. These are from test/benchmark.stet, with every port in use and 100 µs
 | 128 ports, one spare card | shuffle 2 monitors | 3.7 | 1 ms | 0.01 ms |
 | | shuffle all 128 | 271 | 58 ms | 0.03 ms |
 | | a middle card dies | 158 | 36 ms | 0.03 ms |
+| | take all 128, armed ahead | 0 | 4 ms | 0.03 ms |
+| | shuffle 16, with all 128 armed | 296 | 46 ms | 0.04 ms |
 | 4,096 ports, no spare | shuffle 2 monitors | 32 | 8 ms | 0.1 ms |
 | | shuffle all 4,096 | 10,275 | 2.1 s | 2 ms |
+| | take all 4,096, armed ahead | 0 | 19 ms | 2 ms |
+| | shuffle 16, with all 4,096 armed | 10,349 | 1.2 s | 0.7 ms |
 
 ## What's proved
 These hold for every size of switch. They're about the driver's calls to the chassis, and its own
-record of the live registers. The numbers are those of the rules in NOTES.md.
+record of the live registers. The numbers are those of the rules in NOTES.md. What they say of a
+commit holds for a take of the armed cuts too, apart from the one exception under "The bus" (11).
 
 **Pictures**
 - A feed that shows what's wanted, and that the batch doesn't name, keeps its source unless one of
@@ -111,17 +142,40 @@ record of the live registers. The numbers are those of the rules in NOTES.md.
   given after the last write, have confirmed every standby register of every card in service. After
   that, each of those cards' status has shown no loss of power, and each egress card that had none
   when the plan was made has been seen to have none still.
+  A take may rely on an earlier call's verification instead, if that was of the same plan, and
+  nothing has been written or made live since. Then the chassis's answers during the take have shown
+  that just the registers which the batch changes are pending, apart from any whose value it has
+  read.
 - If an egress card had no power when a plan was made, its load never writes a link into that card,
   or fails verification on one (8). Nor does it for a link into a middle card that no picture of the
   plan uses, unless that has to be off for an egress card which has power but is out of service.
+  Arming never fails verification on those links either, but may write some.
 - A read, a load or a commit gives up on a silent card, a wrong register or failing cards only after
   exactly the attempts, rounds of writes or plans that it was given. That each read and load is
   given the driver's `tries` is only tested.
-- `commit` and `heal` have no other way to write a register or fire the trigger. After a commit that
-  succeeds, no card that it left out is taken to be known.
+- `commit`, `take` and `heal` have no other way to write a register or fire the trigger. After a
+  commit that succeeds, no card that it left out is taken to be known.
+- If a commit's first plan succeeds with no frame, it has written nothing and read no standby
+  register or mask. Nor does it read a live register if each card is retired, has no power or has
+  kept it since it was read (13).
 - Attaching never writes or fires the trigger, and takes each picture in the record to be wanted.
   The record has every card, listed as retired or not, that had power and answered its reads, unless
   a source was found on two monitors (9). Attaching never fails because a listed card is silent.
+
+**Armed batches**
+- Arming and cancelling fire no trigger, change nothing that's wanted, and leave each picture in the
+  record unless one of its cards has lost power. A heal's load of the batch fires none either, can't
+  fail the heal, and changes nothing in the record, or in the report but its writes.
+- A commit or a heal leaves the same cuts armed. Since it only shows what's wanted, none of them
+  reaches the air in the record (10).
+- Arming that succeeds leaves its cuts armed and ready, with exact lists of what its plan moves and
+  leaves dark. Arming that fails, and a take that fails, leave the same cuts armed as before.
+- A take that succeeds, and any cancel, leave nothing armed. With nothing armed, a take fails and a
+  cancel returns 0, and neither changes the driver.
+- A batch is no longer ready after a commit, or a failed arming, that has written or triggered.
+- The check of a ready batch writes nothing, and asks for no more masks than there are cards, not
+  counting repeats after a missed answer. It reads no register but the links that rule 8 spares.
+- A heal loads nothing for a batch that's ready, or if there's none (13).
 
 ## What's checked as it runs
 A monitor or a card that the switch doesn't have is a caller's mistake in `source_on`, `wanted_on`,
@@ -132,8 +186,16 @@ guarded, and not all proved.
 - That the record matches the real pictures, frame by frame. The proofs trace pictures with the same
   function as the driver, so that's compared with the simulator's. Random shows, with up to 64 cards
   in a stage, run while writes are lost, garbled and misaddressed, registers stick, the driver
-  restarts, cards fail in the middle of a load or at the trigger, and egress cards power up during a
-  load. Only fixed cases run with all 4,096 ports.
+  restarts, cards fail in the middle of a load or at the trigger, egress cards power up during a
+  load, and batches are armed, taken and cancelled. Only fixed cases run with all 4,096 ports.
+- That a take gives the very paths, report or refusal that a commit would, and that arming fails as
+  a commit does. Those are compared with a twin driver.
+- That a ready batch is in fact taken by the quick check (12), that retiring or reinstating a card
+  makes it not ready, which problem it's given, and that an idle heal loads it again.
+- That a cancel leaves nothing pending, and that a new driver has nothing armed.
+- That with an egress card dead, cancelling and arming only write the spared links that were armed
+  earlier, and that a cancel doesn't fail over one.
+- That a heal with nothing to do makes a plan that changes no register, and so uses no bus.
 - That `retire` and `reinstate` mark the right card, that a dead card is taken out of service, and
   that a valid batch with a path goes through on a good bus.
 - That `attach` retires the listed cards, and starts without them if they double a source.
