@@ -518,7 +518,6 @@ proof fn loose_changes_nothing(
   prove every monitor: Jack {
     if monitor.is_in(live.shape) { is_set(loaded, network, monitor) }
   } by {
-    routing.feed_is_linked(network, monitor)
     prove not loose.has(monitor.register())
   }
 }
