@@ -129,6 +129,16 @@ test "a batch is only ready for the retirements that it was loaded for" {
   expect driver.armed() == not_ready(the_swap)
 }
 
+test "a batch isn't ready once a retired egress card is seen to have power again" {
+  var driver = on_air()
+  driver.retire(egress(2))
+  Chassis.inject(:dead(egress(2)))
+  _ = driver.arm(the_swap)
+  Chassis.repair()
+  expect driver.commit([cut(4, 4)]) fails :no_path(4)
+  expect driver.armed() == not_ready(the_swap)
+}
+
 test "a batch isn't ready once a commit changes what's wanted, even with no write" {
   var driver = on_air()
   Chassis.inject(:dead(egress(2)))
@@ -292,17 +302,28 @@ test "a ready take asks a card that came back silent just once, and uses it if i
   }
 }
 
+test "a take that isn't ready gives a reinstated card every try" {
+  var driver = on_air()
+  driver.retire(ingress(2))
+  _ = driver.heal()
+  _ = driver.arm(the_swap)
+  driver.reinstate(ingress(2))
+  for _ in 0..3 { Chassis.read_live.answer_next(none) }
+  expect driver.take().dark == [] and Chassis.picture == [1, 0, 2, 3, 4, 5]
+}
+
 test "a take records a stray value on the way to a dead egress card, even if it has changed again" {
   var driver = on_air()
   Chassis.inject(:dead(egress(2)))
   _ = driver.heal()
   link = Register { card: middle(2), output: 2 }
-  Chassis.upset(link, 2)
+  (first, second) = each((u8(2), u8(0)), (u8(0), u8(2)))
+  Chassis.upset(link, first)
   expect driver.arm(the_swap).writes == 2
-  Chassis.upset(link, 0)
+  Chassis.upset(link, second)
   expect driver.take().writes == 0
 
-  // Monitor 4's feed now needs the value that the link had when the batch was armed.
+  // Monitor 4's feed now needs that link to hold 2.
   Chassis.repair()
   Chassis.inject(:dead(middle(0)))
   expect driver.heal().dark == [] and Chassis.picture == [1, 0, 2, 3, 4, 5]
