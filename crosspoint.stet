@@ -196,6 +196,7 @@ fn Driver.put_on_air(edit self, cuts: [Cut], purpose: Purpose) -> Report fails P
     invariant Driver.try_commit.calls.size == @tries - tries_left
     invariant @keeps_cards_of(old self)
     invariant identical(@wanted, old @wanted) and @shape() == (old self).shape()
+    invariant @roster.fits(@live)
     invariant @cue.cuts == old @cue.cuts
     invariant if purpose == :commit { @has_only_unloaded(old self) }
 
@@ -233,7 +234,7 @@ fn Driver.put_on_air(edit self, cuts: [Cut], purpose: Purpose) -> Report fails P
 fn Driver.survey(edit self, is_take: Bool = false) {
   claim identical(@wanted, old @wanted) and identical(@cue, old @cue) and @tries == old @tries
   claim @shape() == (old self).shape() and @keeps_cards_of(old self)
-  claim @roster.is_justified() and @roster.has_seen_power()
+  claim @roster.is_justified() and @roster.has_seen_power() and @roster.fits(@live)
   claim loader.left_standby_alone() and Chassis.trigger never called
   claim if (old @roster).has_nothing_to_read() { Chassis.read_live never called }
 
@@ -354,7 +355,7 @@ fn Driver.try_commit(
   }
 
   claim @tries == old @tries and @roster.working() == (old @roster).working()
-  claim @roster.dead_egress() == (old @roster).dead_egress()
+  claim @roster.dead_egress() == (old @roster).dead_egress() and @roster.fits(@live)
   claim if fails :card_failed(_) { Chassis.trigger never called }
   claim if fails {
     @cue.cuts == old @cue.cuts or (fails :no_sync and @cue.cuts == some(cuts))
