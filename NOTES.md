@@ -1,7 +1,10 @@
 # Notes
 
 ## Open questions about the spec
-None.
+- Should a vital feed that has lost its path take a link from another monitor's working feed, or
+  from a cut? The ticket says that vital feeds get links first, but that would break rule 1, or
+  refuse a cut that has a path (rule 5). So it does neither, and a vital monitor can be dark while
+  another on its card has a picture. Clearing that one frees the link.
 
 ## What must always hold
 1. A feed that nobody asked to change shows the same source in every frame, unless its card fails.
@@ -25,6 +28,11 @@ None.
     failed, rebooted or come back, or a register that the batch leaves alone has a stray value.
 13. A heal with nothing to do uses no bus, even with a card retired, unless it's loading an armed
     batch that isn't ready.
+14. When links are short, feeds on working cards come first, and then the batch's cuts. Of the feeds
+    that still need a path, the vital monitors' come before the others, each in order of monitor.
+    One that can't have a path holds no link.
+15. While there's room for every feed, a vital mark changes no picture.
+16. Only marking and unmarking change which monitors are vital, and neither uses the bus.
 
 ## Limits of those rules
 - The chips are as the `Chassis` port defines them. Real ones that can't say which standby registers
@@ -47,6 +55,8 @@ None.
   the next plan spares its links, so that takes a try.
 - A cut's free path (rule 7) is judged at its turn, in the batch's order. So now and then a feed is
   moved where other paths for the earlier cuts would have spared it.
+- Rule 15 is about the plan's pictures. A vital feed is routed earlier even when there's room, so a
+  mark can change the middle cards that a repair picks, and with them its writes and what it moves.
 
 ## Other rules that a user would notice
 - A chip has at most 64 inputs and 64 outputs, and a switch has as many sources as monitors.
@@ -56,8 +66,6 @@ None.
   move a source, clear its old monitor in the same batch.
 - A cut that has no path refuses its whole batch, even if it only repeats a dark feed. Clearing a
   monitor needs no path.
-- When links are short, feeds on working cards come first, then the batch's cuts, and then the feeds
-  of failed or retired cards, in order of monitor. No monitor has priority beyond that.
 - A dark feed comes back by itself, at the first commit that has room for it.
 - A report's `moved` has only the feeds that made room for others, and not those that left a failed
   or retired card.
@@ -83,11 +91,14 @@ None.
 - While an egress card has no power, a stray value is left on any link into it, and on any link into
   a middle card that carries no feed and needn't be off. It's put right once a feed needs the link.
   A silent card can't say which of its standby values is wrong, so that still fails every batch.
-- A new driver knows only the feeds that it can trace, so dark feeds and retirements are forgotten.
-  It refuses a chassis that has one source on two monitors even without the cards that are listed.
+- A new driver knows only the feeds that it can trace, so dark feeds, retirements and vital marks
+  are forgotten. It refuses a chassis that has one source on two monitors even without the cards
+  that are listed.
 - Retiring or reinstating any card makes an armed batch not ready, until that's undone or the batch
   is loaded again. So does a commit that changes what's wanted, and any other batch whose load
   starts, even if it fails.
+- Marking or unmarking a monitor whose feed is dark, or is on a card that's out of service, makes an
+  armed batch not ready in the same way. Any other monitor's mark leaves it ready.
 - An armed batch's problem is that of its own last load, by a heal or a take, and it stays until the
   next. A batch that has one isn't ready. A take that only lacks the reference signal leaves the
   batch ready, with no problem.
