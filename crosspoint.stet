@@ -41,8 +41,14 @@ pub data Preview {
 type Purpose = commit | arm | cue
 
 // A chassis has one driver. A copy would go on from registers that are no longer live.
-pub unique type Driver { roster: Roster, tries: Tries, live: Image, wanted: List<Int?>, cue: Cue }
-  where wanted.size == live.shape.ports()
+pub unique type Driver {
+  roster: Roster,
+  tries: Tries,
+  live: Image,
+  wanted: List<Int?>,
+  vital: List<Bool>,  // whether each monitor is marked as vital
+  cue: Cue,
+} where wanted.size == live.shape.ports() and vital.size == wanted.size
   claim requests.is_valid(@wanted) and @roster.fits(@live)
 
 // Takes over a chassis. It only reads, and keeps the feeds that it finds, so a program can restart
@@ -93,7 +99,7 @@ fn Driver.adopt(take roster: Roster, tries: Tries, take live: Image) -> Driver f
 
   wanted = live.sources()
   requests.check_one_to_one(wanted)
-  Driver { roster, tries, live, wanted, cue: Cue() }
+  Driver { roster, tries, live, wanted, vital: List.filled(wanted.size, false), cue: Cue() }
 }
 
 // Makes all the cuts on one frame, and returns once they're live. If it fails, it has made none.
@@ -723,6 +729,30 @@ pub fn Driver.reinstate(edit self, card: Card) {
   require @shape().has(card)
 
   @roster.set_retired(card, false)
+}
+
+// Marks a monitor as one of those that matter most.
+pub fn Driver.mark_vital(edit self, monitor: Int) uses nothing {
+  require 0 <= monitor < @shape().ports()
+
+  @vital[monitor] = true
+}
+
+// Undoes `mark_vital`.
+pub fn Driver.unmark_vital(edit self, monitor: Int) uses nothing {
+  require 0 <= monitor < @shape().ports()
+
+  @vital[monitor] = false
+}
+
+// The monitors that are marked as vital, in order.
+pub fn Driver.vital_monitors(self) -> List<Int> {
+  var monitors = List<Int>()
+  for monitor, is_vital in @vital {
+    if is_vital { monitors.push(monitor) }
+  }
+
+  monitors
 }
 
 // The cards that are retired, or whose registers weren't known when the driver last looked.
