@@ -477,7 +477,7 @@ fn Driver.try_load(
   working = @roster.working()
   live = @live.only(working)
   planner.Plan { target, loose, moved, dark } =
-    planner.plan(live, working, @roster.dead_egress(), wanted, cuts)
+    planner.plan(live, working, @roster.dead_egress(), wanted, cuts, @vital)
   var loaded = target
   if target != live {
     loaded = @load_standby(working, live, target, loose, purpose, edit writes) catch reason {
@@ -706,7 +706,7 @@ fn Driver.try_unload(edit self, edit writes: Int) fails Problem {
 
   working = @roster.working()
   live = @live.only(working)
-  loose = planner.plan(live, working, @roster.dead_egress(), @wanted, []).loose
+  loose = planner.plan(live, working, @roster.dead_egress(), @wanted, [], @vital).loose
   _ = loader.load_over(@cue.written, working, live, live, loose, @tries, edit writes) catch reason {
     @roster.check_unchanged()
     fail reason
@@ -731,7 +731,9 @@ pub fn Driver.reinstate(edit self, card: Card) {
   @roster.set_retired(card, false)
 }
 
-// Marks a monitor as one of those that matter most.
+// Marks a monitor as one of those that matter most, from the next commit, heal, arming or take on.
+// If failed cards leave too few links, its feed gets a new path before those of other monitors do.
+// It never takes one from a feed on working cards, or from a cut.
 pub fn Driver.mark_vital(edit self, monitor: Int) uses nothing {
   require 0 <= monitor < @shape().ports()
 

@@ -19,11 +19,17 @@ pub data Plan {
 }
 
 // Feeds that are live and still wanted keep a path. Then each cut gets one, or the batch is
-// refused. The links that are left go to feeds that a failed card has broken. `dead_egress` has
-// the egress cards that have no power.
-pub fn plan(live: Image, working: [Card], dead_egress: [Card], wanted: [Int?], cuts: [Cut]) -> Plan
-    fails Problem {
-  require wanted.size == live.shape.ports()
+// refused. The links that are left go to feeds that a failed card has broken, and first to those of
+// the `vital` monitors. `dead_egress` has the egress cards that have no power.
+pub fn plan(
+  live: Image,
+  working: [Card],
+  dead_egress: [Card],
+  wanted: [Int?],
+  cuts: [Cut],
+  vital: [Bool],
+) -> Plan fails Problem {
+  require wanted.size == live.shape.ports() and vital.size == wanted.size
   proved require requests.is_valid(wanted) and requests.includes(wanted, cuts)
   proved require live.uses_only(working)
 
@@ -60,6 +66,7 @@ pub fn plan(live: Image, working: [Card], dead_egress: [Card], wanted: [Int?], c
   // Any plan has to keep these, so if a cut can't join them, no other plan could make it either.
   proof kept_feeds_are_needed(start, live, wanted, cuts)
   route_cuts(edit network, live, wanted, cuts, proof_only(working))
+  route_vital(edit network, live, wanted, vital)
   dark = route_the_rest(edit network, live, wanted)
   proof kept_feeds_remain(start, network, live, wanted)
 
@@ -301,6 +308,18 @@ fn route_cuts(
       proof shut_out_is_unroutable(network, live, working, wanted, cuts, monitor)
       fail :no_path(monitor)
     }
+  }
+}
+
+// Routes each vital monitor's feed that there's room for, in order. More feeds never make room, so
+// `route_the_rest` will list the others as dark.
+fn route_vital(edit network: Network, live: Image, wanted: [Int?], vital: [Bool]) {
+  proved require serves(network, live.shape, wanted) and vital.size == wanted.size
+  claim never panics
+  claim serves(network, live.shape, wanted) and extends(network, old network)
+
+  for monitor, is_vital in vital {
+    if is_vital { _ = give_path(edit network, live, wanted, monitor) }
   }
 }
 

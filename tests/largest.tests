@@ -117,3 +117,13 @@ test "a take notices a stray value on any output of any slot" {
   Chassis.upset(Register { card, output: Pin(each(31, 32, 63)) }, 0)
   expect driver.take().writes == 1
 }
+
+test "the last monitor gets its card's last link if it's vital" {
+  var driver = Driver.attach(largest)
+  _ = driver.commit(numbers.map(number => cut(number, number)))
+  driver.mark_vital(4095)
+  Chassis.inject(:dead(Card { stage: :middle, slot: 62 }))
+  Chassis.inject(:reboot(Card { stage: :middle, slot: 63 }))
+  expect driver.heal().dark == List.filled_by(63, slot => slot * 64 + 63) + [4094]
+  expect Chassis.picture[4095] == 4095
+}

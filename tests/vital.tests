@@ -8,6 +8,9 @@ import crosspoint/simulator { Simulator }
 
 const small = Shape { edge_cards: 3, ports_per_card: 2, middle_cards: 3 }
 
+// Without these, each edge card has one link.
+const busy_middles: List<Card> = [middle(0), middle(1)]
+
 with Chassis = Simulator(small)
 
 fn cut(monitor: Int, source: Int?) -> Cut { Cut { monitor, source } }
@@ -45,11 +48,6 @@ test "a mark stays with its monitor through cuts, clears, failed batches and fai
   expect driver.vital_monitors() == [1, 2]
 }
 
-test "a new driver has no vital monitors" {
-  _ = on_air(vital: [5])
-  expect Driver.attach(small).vital_monitors() == []
-}
-
 test "marking or unmarking a monitor that the switch doesn't have panics" {
   (monitor, is_marking) = (each(-1, 6), each(false, true))
   sim.allow_panics(1)
@@ -58,4 +56,90 @@ test "marking or unmarking a monitor that the switch doesn't have panics" {
     var driver = with Chassis = edit rack { Driver.attach(small) }
     if is_marking { driver.mark_vital(monitor) } else { driver.unmark_vital(monitor) }
   }) fails tasks.StopReport { .. }
+}
+
+test "a vital monitor gets its egress card's last link, and the others come back with a card" {
+  var driver = on_air(vital: [3])
+  for card in busy_middles { Chassis.inject(:dead(card)) }
+  expect driver.heal().dark == [1, 2, 5] and Chassis.picture == [0, none, none, 3, 4, none]
+  Chassis.inject(:reboot(middle(0)))
+  expect driver.heal().dark == [] and Chassis.picture == [0, 1, 2, 3, 4, 5]
+}
+
+test "a mark that's been taken off counts for nothing" {
+  var driver = on_air(vital: [3])
+  driver.unmark_vital(3)
+  for card in busy_middles { Chassis.inject(:dead(card)) }
+  expect driver.heal().dark == [1, 3, 5]
+}
+
+test "among vital monitors the lower number comes first, whichever was marked first" {
+  var driver = on_air(vital: [5, 3, 2, 5])
+  for card in busy_middles { Chassis.inject(:dead(card)) }
+  expect driver.heal().dark == [1, 3, 4] and Chassis.picture == [0, none, 2, none, none, 5]
+}
+
+test "a vital monitor gets its ingress card's last link too" {
+  is_marked = each(false, true)
+  var driver = on_air()
+  if is_marked { driver.mark_vital(4) }
+  _ = driver.commit([cut(1, 4), cut(4, 1)])
+  for card in busy_middles { Chassis.inject(:dead(card)) }
+  Chassis.inject(:reboot(middle(2)))
+  if is_marked {
+    expect driver.heal().dark == [0, 3, 5] and Chassis.picture == [none, 4, 2, none, 1, none]
+  } else {
+    expect driver.heal().dark == [1, 3, 4]
+  }
+}
+
+test "a vital feed that can't have a path is dark, and holds no link" {
+  var driver = on_air(vital: [1])
+  _ = driver.commit([cut(1, 4), cut(4, 1)])
+  for card in busy_middles { Chassis.inject(:dead(card)) }
+  Chassis.inject(:dead(ingress(2)))
+  Chassis.inject(:reboot(middle(2)))
+  expect driver.heal().dark == [1, 3, 4, 5] and Chassis.picture == [0, none, 2, none, none, none]
+  expect driver.vital_monitors() == [1]
+}
+
+test "marks count when cards are retired, and for a batch that's armed and taken" {
+  var driver = on_air(vital: [3])
+  for card in busy_middles { driver.retire(card) }
+  _ = Chassis.take_changes()
+  expect driver.arm([]).dark == [1, 2, 5] and Chassis.changes == []
+  expect driver.take().writes == 0 and Chassis.picture == [0, none, none, 3, 4, none]
+}
+
+test "with room for every feed a mark changes no picture, and a new driver has none" {
+  var driver = on_air(vital: [5])
+  Chassis.inject(:dead(middle(1)))
+  report = driver.heal()
+  expect report.moved == [] and report.dark == [] and Chassis.picture == [0, 1, 2, 3, 4, 5]
+  expect Driver.attach(small).vital_monitors() == []
+}
+
+test "a vital feed never pushes out one that's on working cards, but gets the next free link" {
+  var driver = on_air(vital: [3])
+  Chassis.inject(:dead(middle(1)))
+  Chassis.inject(:dead(middle(2)))
+  _ = Chassis.take_changes()
+  expect driver.heal().dark == [1, 3, 5] and Chassis.changes == []
+  expect driver.commit([cut(2, none)]).dark == [1, 5] and driver.source_on(3) == 3
+}
+
+test "marking a dark monitor takes nothing from the feed that got its link" {
+  var driver = on_air()
+  for card in busy_middles { Chassis.inject(:dead(card)) }
+  _ = driver.heal()
+  driver.mark_vital(3)
+  start = Chassis.elapsed
+  expect driver.heal().dark == [1, 3, 5] and Chassis.elapsed == start
+}
+
+test "a cut that has a path is never refused for the sake of a vital feed" {
+  var driver = on_air(vital: [3])
+  for card in busy_middles { Chassis.inject(:dead(card)) }
+  expect driver.commit([cut(2, 2)]).dark == [1, 3, 5]
+  expect driver.commit([cut(3, 3)]) fails :no_path(3)
 }
