@@ -320,7 +320,11 @@ spec fn Driver.is_ready_only_if_untouched(self) -> Bool {
 }
 
 fn Driver.basis(self) -> Basis {
-  Basis { cards: @roster.standings(), live: @live.only(@roster.working()), wanted: @wanted }
+  live = @live.only(@roster.working())
+
+  // No other monitor's mark can change a plan, so it needn't cost an armed batch its readiness.
+  waiting_vital = @vital_monitors().filter(monitor => live.source_on(monitor) != @wanted[monitor])
+  Basis { cards: @roster.standings(), live, wanted: @wanted, waiting_vital }
 }
 
 // Commits a batch with the cards that were working at the last survey.

@@ -14,7 +14,12 @@ pub data Armed {
 }
 
 // The switch as the driver sees it. While this stays the same, so does the plan for a batch.
-pub data Basis { cards: List<Standing>, live: Image, wanted: List<Int?> }
+pub data Basis {
+  cards: List<Standing>,
+  live: Image,
+  wanted: List<Int?>,
+  waiting_vital: List<Int>,  // the vital monitors on which `live` doesn't show what's wanted
+}
 
 // A load of `target` has passed verification, and nothing has been written or triggered since.
 pub data Verified { basis: Basis, target: Image }

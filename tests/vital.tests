@@ -143,3 +143,47 @@ test "a cut that has a path is never refused for the sake of a vital feed" {
   expect driver.commit([cut(2, 2)]).dark == [1, 3, 5]
   expect driver.commit([cut(3, 3)]) fails :no_path(3)
 }
+
+test "a mark that may change an armed batch's plan makes it not ready, and the take honors it" {
+  var driver = on_air(vital: [5])
+  for card in busy_middles { driver.retire(card) }
+  expect driver.arm([]).dark == [1, 3, 4]
+  driver.mark_vital(3)
+  expect driver.armed()?.is_ready == false
+  driver.unmark_vital(3)
+  driver.mark_vital(5)
+  expect driver.armed()?.is_ready == true
+
+  driver.unmark_vital(5)
+  expect driver.armed()?.is_ready == false
+  expect driver.take().dark == [1, 3, 5] and Chassis.picture == [0, none, 2, none, 4, none]
+}
+
+test "an idle heal loads an armed batch again if a mark changes who gets the links that it frees" {
+  var driver = on_air(vital: [4])
+  _ = driver.commit([cut(1, none), cut(2, 1), cut(4, 2), cut(5, none)])
+  for card in busy_middles { Chassis.inject(:dead(card)) }
+  Chassis.inject(:reboot(middle(2)))
+  expect driver.heal().dark == [2, 3]
+
+  // Clearing these frees both dark feeds' ingress links, but they share an egress card.
+  expect driver.arm([cut(0, none), cut(4, none)]).dark == [3]
+  driver.mark_vital(3)
+  expect driver.heal().frame is none and driver.armed()?.is_ready == true
+  expect driver.take().writes == 0 and Chassis.picture == [none, none, none, 3, none, none]
+}
+
+test "marking or unmarking a monitor whose feed is on working cards leaves an armed batch ready" {
+  var driver = on_air(vital: [2])
+  Chassis.inject(:dead(ingress(2)))
+  _ = driver.heal()
+  _ = driver.arm([cut(0, 1), cut(1, 0)])
+  driver.mark_vital(1)
+  driver.mark_vital(3)
+  driver.unmark_vital(2)
+  expect driver.armed()?.is_ready == true
+
+  (reads, start) = (Chassis.reads, Chassis.elapsed)
+  expect driver.heal().writes == 0 and Chassis.elapsed == start
+  expect driver.take().writes == 0 and Chassis.reads - reads == 1
+}
