@@ -13,6 +13,7 @@ type Show {
   rack: Simulator,
   driver: Driver,
   wanted: List<Int?>,
+  vital: Set<Int> = Set(),
   dead: List<Card> = [],
   deaf: List<Card> = [],
   retired: List<Card> = [],
@@ -138,6 +139,7 @@ fn Show.commit(edit self, cuts: [Cut], victim: Card?, call: Call = :commit) {
       if victim is none or report.frame is not none {
         @check_picture(cuts, report, failed)
         @check_moves(cuts, report, before, cards_before)
+        @check_order(cuts, report, before, cards_before)
       } else {
         expect report.moved == []
       }
@@ -294,7 +296,7 @@ fn Show.check_moves(self, cuts: [Cut], report: Report, before: [Int?], cards_bef
 
   // Some new feed was blocked: it had no more free paths than the new ones before it could take.
   var added = List<Int>()
-  for monitor in cuts.map(cut => cut.monitor) + monitors {
+  for monitor in cuts.map(cut => cut.monitor) + @monitors_by_rank() {
     if @driver.source_on(monitor) is not none and not kept.has(monitor) {
       added.push_unique(monitor)
     }
@@ -307,6 +309,32 @@ fn Show.check_moves(self, cuts: [Cut], report: Report, before: [Int?], cards_bef
     earlier = added[..added.find(monitor) else panic("it's in the list")]
     middles - busy.size <= earlier.count(other => is_rival[other])
   })
+}
+
+// The vital monitors and then the others, each from the lowest number up.
+fn Show.monitors_by_rank(self) -> List<Int> {
+  monitors = List.filled_by(@wanted.size, monitor => monitor)
+  monitors.sorted_by(monitor => (not @vital.has(monitor), monitor))
+}
+
+// The feeds on working cards and the cuts come first. Then each other feed is added if it fits, in
+// order of rank, and the rest are dark.
+fn Show.check_order(self, cuts: [Cut], report: Report, before: [Int?], cards_before: [List<Card>]) {
+  failed = @driver.failed_cards()
+  monitors = List.filled_by(before.size, monitor => monitor)
+  var feeds = monitors.map(monitor => {
+    is_sound = not cards_before[monitor].any(card => failed.has(card))
+    if is_sound and before[monitor] == @wanted[monitor] { before[monitor] } else { none }
+  })
+
+  for cut in cuts { feeds[cut.monitor] = cut.source }
+  for monitor in @monitors_by_rank() {
+    if feeds[monitor] == @wanted[monitor] { continue }
+    feeds[monitor] = @wanted[monitor]
+    if not @can_route(feeds, failed) { feeds[monitor] = none }
+  }
+
+  expect report.dark == monitors.filter(monitor => feeds[monitor] != @wanted[monitor])
 }
 
 // Whether two pictures, each given by the cards behind it, have an ingress or egress card in
@@ -389,6 +417,7 @@ fn Show.restart(edit self) {
   }
 
   (@retired, @left_out, @reinstated, @armed) = (listed, unread, [], none)
+  @vital = Set()
 }
 
 fn Show.silence(edit self, card: Card) {
@@ -561,6 +590,23 @@ fn Show.step_with_cues(edit self) {
   }
 
   expect @driver.armed()?.cuts == @armed
+}
+
+// Marks or unmarks a monitor, which may be so already.
+fn Show.change_a_mark(edit self) {
+  monitor = @rng.below(@shape.ports())
+  if @rng.chance(0.6) {
+    @driver.mark_vital(monitor)
+    @vital.add(monitor)
+  } else {
+    @driver.unmark_vital(monitor)
+    _ = @vital.swap_remove(monitor)
+  }
+}
+
+fn Show.step_with_marks(edit self) {
+  if @rng.chance(0.3) { @change_a_mark() } else { @step_with_cues() }
+  expect @driver.vital_monitors() == @vital.keys().sorted()
 }
 
 type Few = Int where 1 <= it <= 5
@@ -779,8 +825,10 @@ fn Show.part_way(seed: Int) -> Show {
   var show = Show(Shape { edge_cards: 3, ports_per_card: 3, middle_cards: 3 }, seed)
   show.fill()
   for _ in 0..show.rng.below(30) { show.step_with_cues() }
+  for _ in 0..show.rng.below(5) { show.change_a_mark() }
   _ = show.arm(show.any_batch())
   for _ in 0..show.rng.below(3) { show.step() }
+  for _ in 0..show.rng.below(3) { show.change_a_mark() }
   show.rack.noise = Noise {}
   show
 }
@@ -861,5 +909,37 @@ test "an egress card can power up during any take, whatever stray writes reach i
     if show.valid_armed_cuts() is some(cuts) { show.commit_as_card_returns(cuts, card, :cue) }
     show.repair()
     show.commit(show.any_batch(), none)
+  }
+}
+
+test "every frame keeps the rules while monitors are marked and unmarked" (
+  edge_cards: Few,
+  ports_per_card: Few,
+  middle_cards: Few,
+  seed: Int,
+) {
+  var show = Show(Shape { edge_cards, ports_per_card, middle_cards }, seed)
+  show.fill()
+  for _ in 0..100 { show.step_with_marks() }
+}
+
+// Chance alone seldom has many feeds compete for links, or changes a mark just before a take.
+test "marks decide who gets scarce links, even if they change while a batch is armed" (seed: Int) {
+  var show = Show(Shape { edge_cards: 4, ports_per_card: 3, middle_cards: 4 }, seed)
+  for _ in 0..5 {
+    show.fill()
+    for _ in 0..3 {
+      card = show.any_card()
+      if show.rng.chance(0.5) { show.kill(card) } else { show.retire(card) }
+    }
+
+    for _ in 0..6 { show.change_a_mark() }
+    _ = show.arm(show.any_batch().filter(cut => cut.source is none))
+    show.change_a_mark()
+    show.take_armed()
+    show.commit([], none, :heal)
+    show.repair()
+    while not show.retired.is_empty() { show.reinstate_last() }
+    show.commit([], none)
   }
 }
