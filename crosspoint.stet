@@ -51,6 +51,9 @@ pub unique type Driver {
 } where wanted.size == live.shape.ports() and vital.size == wanted.size
   claim requests.is_valid(@wanted) and @roster.fits(@live)
 
+  // A mark stays, whatever else is done.
+  claim every pub method except [mark_vital, unmark_vital] { @vital == old @vital }
+
 // Takes over a chassis. It only reads, and keeps the feeds that it finds, so a program can restart
 // while the switch is on air. It fails if it can't read a card that has power, since there may be
 // feeds on it.
@@ -68,6 +71,7 @@ pub fn Driver.attach(shape: Shape, tries: Tries = 4, retired: [Card] = []) -> Dr
     }
   }
 
+  claim if succeeds { result.vital.all(is_vital => not is_vital) }
   claim if fails :no_answer(card) { not retired.has(card) }
 
   // No card's feeds are given up if it can be read, unless a source is on two monitors.
@@ -91,6 +95,7 @@ pub fn Driver.attach(shape: Shape, tries: Tries = 4, retired: [Card] = []) -> Dr
 fn Driver.adopt(take roster: Roster, tries: Tries, take live: Image) -> Driver fails Problem {
   proved require roster.fits(live)
   claim succeeds or fails :shared_source(_)
+  claim if succeeds { result.vital.all(is_vital => not is_vital) }
   claim if succeeds {
     identical(result.roster, roster) and every monitor in 0..result.wanted.size {
       result.wanted_on(monitor) == result.source_on(monitor)
@@ -297,6 +302,7 @@ spec fn Driver.usable(self) -> Image { @live.only(@roster.working()) }
 spec fn Driver.has_same_record(self, other: Driver) -> Bool {
   identical(@roster, other.roster)
     and identical(@wanted, other.wanted)
+    and identical(@vital, other.vital)
     and identical(@live, other.live)
     and @tries == other.tries
 }
@@ -341,6 +347,11 @@ fn Driver.try_commit(
   // A feed that's live, and is still wanted, shows the same source after the trigger.
   claim if succeeds {
     planner.is_faithful((old self).usable(), @live, wanted, cuts) and @wanted == wanted
+  }
+
+  // Scarce links go to the vital monitors first.
+  claim if succeeds {
+    planner.serves_in_order((old self).usable(), @live, @roster.working(), wanted, cuts, @vital)
   }
 
   claim if fails {
@@ -410,7 +421,8 @@ fn Driver.try_commit(
 // A batch that only lacks its trigger. `loaded` is what the working cards will then hold.
 type Load { loaded: Image, needs_trigger: Bool, moved: List<Int>, dark: List<Int> }
 
-// A trigger would make the cuts and keep the other feeds, and the lists of feeds are exact.
+// A trigger would make the cuts and keep the other feeds, scarce links have gone to the right ones,
+// and the lists of feeds are exact.
 spec fn Driver.is_served_by(self, load: Load, wanted: [Int?], cuts: [Cut]) -> Bool {
   (working, dead_egress) = (@roster.working(), @roster.dead_egress())
   planner.is_faithful(@usable(), load.loaded, wanted, cuts)
@@ -419,6 +431,7 @@ spec fn Driver.is_served_by(self, load: Load, wanted: [Int?], cuts: [Cut]) -> Bo
     and planner.never_doubles(load.loaded, working, dead_egress)
     and planner.lists_dark(load.dark, load.loaded, working, wanted)
     and planner.lists_moved(load.moved, @usable(), load.loaded, wanted)
+    and planner.serves_in_order(@usable(), load.loaded, working, wanted, cuts, @vital)
 }
 
 // Plans a batch for the cards that were working at the last survey, and loads and verifies it.
@@ -740,6 +753,7 @@ pub fn Driver.reinstate(edit self, card: Card) {
 // It never takes one from a feed on working cards, or from a cut.
 pub fn Driver.mark_vital(edit self, monitor: Int) uses nothing {
   require 0 <= monitor < @shape().ports()
+  claim identical(self, Driver { ..old self, vital: (old @vital).with_item_at(monitor, true) })
 
   @vital[monitor] = true
 }
@@ -747,12 +761,16 @@ pub fn Driver.mark_vital(edit self, monitor: Int) uses nothing {
 // Undoes `mark_vital`.
 pub fn Driver.unmark_vital(edit self, monitor: Int) uses nothing {
   require 0 <= monitor < @shape().ports()
+  claim identical(self, Driver { ..old self, vital: (old @vital).with_item_at(monitor, false) })
 
   @vital[monitor] = false
 }
 
 // The monitors that are marked as vital, in order.
 pub fn Driver.vital_monitors(self) -> List<Int> {
+  claim every monitor: Int { result.has(monitor) == (@vital.get(monitor) == true) }
+  claim planner.is_ascending(result)
+
   var monitors = List<Int>()
   for monitor, is_vital in @vital {
     if is_vital { monitors.push(monitor) }

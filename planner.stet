@@ -50,6 +50,7 @@ pub fn plan(
           and never_doubles(loaded, working, dead_egress)
           and lists_dark(result.dark, loaded, working, wanted)
           and lists_moved(result.moved, live, loaded, wanted)
+          and serves_in_order(live, loaded, working, wanted, cuts, vital)
       }
     }
   }
@@ -66,8 +67,11 @@ pub fn plan(
   // Any plan has to keep these, so if a cut can't join them, no other plan could make it either.
   proof kept_feeds_are_needed(start, live, wanted, cuts)
   route_cuts(edit network, live, wanted, cuts, proof_only(working))
+  spec with_cuts = network
   route_vital(edit network, live, wanted, vital)
+  spec with_vital = network
   dark = route_the_rest(edit network, live, wanted)
+  proof turns_follow_rank(with_cuts, with_vital, network, live, wanted, cuts, vital)
   proof kept_feeds_remain(start, network, live, wanted)
 
   (settled, lost) = put_back(network, kept)
@@ -87,6 +91,7 @@ pub fn plan(
         and never_doubles(loaded, working, dead_egress)
         and lists_dark(dark, loaded, working, wanted)
         and lists_moved(moved, live, loaded, wanted)
+        and serves_in_order(live, loaded, working, wanted, cuts, vital)
     }
   } by {
     loose_changes_nothing(settled, live, target, loaded, working, dead_egress, loose)
@@ -95,6 +100,7 @@ pub fn plan(
     target_never_doubles(settled, loaded, working, dead_egress, wanted)
     dark_is_listed(settled, loaded, working, wanted, dark)
     moved_is_listed(settled, live, loaded, wanted, kept, lost, moved)
+    order_is_kept(network, settled, live, loaded, working, wanted, cuts, vital)
   }
 
   proof dead_egress_is_spared(settled, target, working, dead_egress, wanted, loose)
@@ -210,6 +216,54 @@ pub spec fn lists_dark(dark: [Int], target: Image, working: [Card], wanted: [Int
     }
 }
 
+// No feed is dark for the sake of one that ranks below it.
+pub spec fn serves_in_order(
+  live: Image,
+  target: Image,
+  working: [Card],
+  wanted: [Int?],
+  cuts: [Cut],
+  vital: [Bool],
+) -> Bool {
+  opaque
+  wanted.size == live.shape.ports()
+    and target.shape == live.shape
+    and vital.size == wanted.size
+    and every dark in 0..wanted.size {
+      target.source_on(dark) == wanted[dark] or every other: Image {
+        not would_show(other, dark, live, target, working, wanted, cuts, vital)
+      }
+    }
+}
+
+// `other` shows the feed of monitor `dark` through working cards, along with the live feeds, the
+// cuts, and those of `target`'s feeds that outrank it.
+spec fn would_show(
+  other: Image,
+  dark: Int,
+  live: Image,
+  target: Image,
+  working: [Card],
+  wanted: [Int?],
+  cuts: [Cut],
+  vital: [Bool],
+) -> Bool {
+  other.shape == live.shape and every monitor in 0..wanted.size {
+    if monitor == dark
+        or is_needed(live, wanted, cuts, monitor)
+        or (outranks(vital, monitor, dark) and target.source_on(monitor) is not none) {
+      other.source_on(monitor) == wanted[monitor]
+        and other.path_to(monitor) is some(path)
+        and every stage: Stage { working.has(path.card(stage)) }
+    }
+  }
+}
+
+// A vital monitor comes before one that isn't, and otherwise the lower number does.
+spec fn outranks(vital: [Bool], a: Int, b: Int) -> Bool {
+  if vital.get(a) == vital.get(b) { a < b } else { vital.get(a) == true }
+}
+
 // These are all the monitors whose live feed is still wanted but changes its path. No group of them
 // could have stayed, since one of the group has lost a link of its old path to a feed outside it.
 pub spec fn lists_moved(moved: [Int], live: Image, target: Image, wanted: [Int?]) -> Bool {
@@ -238,7 +292,7 @@ spec fn is_pushed_out(group: [Int], live: Image, target: Image) -> Bool {
   }
 }
 
-spec fn is_ascending(numbers: [Int]) -> Bool {
+pub spec fn is_ascending(numbers: [Int]) -> Bool {
   every b in 0..numbers.size {
     every a in 0..b { numbers[a] < numbers[b] }
   }
@@ -299,6 +353,10 @@ fn route_cuts(
     }
   }
 
+  claim every number in 0..wanted.size {
+    if has_feed(network, live.shape, number) { is_needed(live, wanted, cuts, number) }
+  }
+
   claim if fails {
     fails :no_path(_) and not is_routable(live, working, wanted, cuts)
   }
@@ -317,9 +375,28 @@ fn route_vital(edit network: Network, live: Image, wanted: [Int?], vital: [Bool]
   proved require serves(network, live.shape, wanted) and vital.size == wanted.size
   claim never panics
   claim serves(network, live.shape, wanted) and extends(network, old network)
+  claim every number in 0..wanted.size {
+    if vital[number] {
+      had_its_turn(old network, network, live.shape, wanted, number)
+    } else {
+      has_feed(network, live.shape, number) == has_feed(old network, live.shape, number)
+    }
+  }
 
   for monitor, is_vital in vital {
-    if is_vital { _ = give_path(edit network, live, wanted, monitor) }
+    invariant serves(network, live.shape, wanted) and extends(network, old network)
+    invariant every number in 0..wanted.size {
+      if vital[number] and number < monitor {
+        had_its_turn(old network, network, live.shape, wanted, number)
+      } else {
+        has_feed(network, live.shape, number) == has_feed(old network, live.shape, number)
+      }
+    }
+
+    if not is_vital { continue }
+    spec before = network
+    _ = give_path(edit network, live, wanted, monitor)
+    proof one_more_turn(old network, before, network, live.shape, wanted, monitor)
   }
 }
 
@@ -337,6 +414,10 @@ fn route_the_rest(edit network: Network, live: Image, wanted: [Int?]) -> List<In
     result.has(number) == (wanted[number] is not none and not has_feed(network, live.shape, number))
   }
 
+  claim every number in 0..wanted.size {
+    had_its_turn(old network, network, live.shape, wanted, number)
+  }
+
   var dark = List<Int>()
   for monitor in 0..wanted.size {
     invariant serves(network, live.shape, wanted) and extends(network, old network)
@@ -345,9 +426,18 @@ fn route_the_rest(edit network: Network, live: Image, wanted: [Int?]) -> List<In
       0 <= number < monitor and is_shut_out(network, live.shape, wanted, number)
     }
 
+    invariant every number in 0..wanted.size {
+      if number < monitor {
+        had_its_turn(old network, network, live.shape, wanted, number)
+      } else {
+        has_feed(network, live.shape, number) == has_feed(old network, live.shape, number)
+      }
+    }
+
     spec before = network
     if not give_path(edit network, live, wanted, monitor) { dark.push(monitor) }
     proof stays_shut_out(before, network, live.shape, wanted)
+    proof one_more_turn(old network, before, network, live.shape, wanted, monitor)
   }
 
   dark

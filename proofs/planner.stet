@@ -244,6 +244,150 @@ proof fn stays_shut_out(before: Network, network: Network, shape: Shape, wanted:
   }
 }
 
+// A pass in order of monitor, which began with the network `start`, has dealt with this one. If
+// its feed has no path, those of `start` and of the lower numbers are enough to shut it out.
+spec fn had_its_turn(
+  start: Network,
+  network: Network,
+  shape: Shape,
+  wanted: [Int?],
+  number: Int,
+) -> Bool {
+  opaque
+  has_feed(network, shape, number) or every other: Image {
+    not (other.shape == shape
+      and delivers(other, network, wanted, number)
+      and delivers_earlier(other, start, network, wanted, number))
+  }
+}
+
+spec fn delivers_earlier(
+  other: Image,
+  start: Network,
+  network: Network,
+  wanted: [Int?],
+  number: Int,
+) -> Bool {
+  every rival in 0..other.shape.ports() {
+    if has_feed(network, other.shape, rival)
+        and (rival < number or has_feed(start, other.shape, rival)) {
+      delivers(other, network, wanted, rival)
+    }
+  }
+}
+
+proof fn one_more_turn(
+  start: Network,
+  before: Network,
+  network: Network,
+  shape: Shape,
+  wanted: [Int?],
+  monitor: Int,
+) {
+  require extends(network, before), wanted.size == shape.ports(), 0 <= monitor < wanted.size
+  require wanted[monitor] is none
+    or has_feed(network, shape, monitor)
+    or is_shut_out(network, shape, wanted, monitor)
+  require every number in 0..wanted.size {
+    if has_feed(network, shape, number) { number <= monitor or has_feed(start, shape, number) }
+  }
+
+  claim had_its_turn(start, network, shape, wanted, monitor)
+  claim every number: Int {
+    if had_its_turn(start, before, shape, wanted, number) {
+      had_its_turn(start, network, shape, wanted, number)
+    }
+  }
+
+  prove every other: Image {
+    every number: Int {
+      if delivers_earlier(other, start, network, wanted, number) {
+        delivers_earlier(other, start, before, wanted, number)
+      }
+    }
+  }
+}
+
+// No registers could deliver this monitor's feed along with the network's that come before it.
+spec fn is_outranked(
+  network: Network,
+  live: Image,
+  wanted: [Int?],
+  cuts: [Cut],
+  vital: [Bool],
+  number: Int,
+) -> Bool {
+  opaque
+  every other: Image {
+    not (other.shape == live.shape
+      and delivers(other, network, wanted, number)
+      and delivers_ahead(other, network, live, wanted, cuts, vital, number))
+  }
+}
+
+spec fn delivers_ahead(
+  other: Image,
+  network: Network,
+  live: Image,
+  wanted: [Int?],
+  cuts: [Cut],
+  vital: [Bool],
+  number: Int,
+) -> Bool {
+  every rival in 0..wanted.size {
+    if has_feed(network, live.shape, rival)
+        and (is_needed(live, wanted, cuts, rival) or outranks(vital, rival, number)) {
+      delivers(other, network, wanted, rival)
+    }
+  }
+}
+
+// A dark feed lost its turn in the first pass if it's vital, and in the second if it isn't.
+proof fn turns_follow_rank(
+  with_cuts: Network,
+  with_vital: Network,
+  network: Network,
+  live: Image,
+  wanted: [Int?],
+  cuts: [Cut],
+  vital: [Bool],
+) {
+  require wanted.size == live.shape.ports(), vital.size == wanted.size, extends(network, with_vital)
+  require every number in 0..wanted.size {
+    if has_feed(with_cuts, live.shape, number) { is_needed(live, wanted, cuts, number) }
+  }
+
+  require every number in 0..wanted.size {
+    if vital[number] {
+      had_its_turn(with_cuts, with_vital, live.shape, wanted, number)
+    } else {
+      has_feed(with_vital, live.shape, number) == has_feed(with_cuts, live.shape, number)
+    }
+  }
+
+  require every number in 0..wanted.size {
+    had_its_turn(with_vital, network, live.shape, wanted, number)
+  }
+
+  claim every number in 0..wanted.size {
+    has_feed(network, live.shape, number)
+      or is_outranked(network, live, wanted, cuts, vital, number)
+  }
+
+  prove every other: Image {
+    every number in 0..wanted.size {
+      if other.shape == live.shape
+          and delivers_ahead(other, network, live, wanted, cuts, vital, number) {
+        if vital[number] {
+          delivers_earlier(other, with_cuts, with_vital, wanted, number)
+        } else {
+          delivers_earlier(other, with_vital, network, wanted, number)
+        }
+      }
+    }
+  }
+}
+
 proof fn shut_out_is_unroutable(
   network: Network,
   live: Image,
@@ -731,6 +875,36 @@ proof fn dark_is_listed(
       [Cut { monitor, source: wanted[monitor] }],
       monitor,
     )
+  }
+}
+
+// `settled` has the feeds of `routed`, though some may be on other paths.
+proof fn order_is_kept(
+  routed: Network,
+  settled: Network,
+  live: Image,
+  target: Image,
+  working: [Card],
+  wanted: [Int?],
+  cuts: [Cut],
+  vital: [Bool],
+) {
+  require target.shape == live.shape, serves(settled, live.shape, wanted), shows(target, settled)
+  require extends(settled, routed), has_cards(settled, working), vital.size == wanted.size
+  require every number in 0..wanted.size {
+    has_feed(routed, live.shape, number) or is_outranked(routed, live, wanted, cuts, vital, number)
+  }
+
+  claim serves_in_order(live, target, working, wanted, cuts, vital)
+
+  shows_what_is_wanted(settled, target, wanted)
+  prove every other: Image {
+    every dark in 0..wanted.size {
+      if would_show(other, dark, live, target, working, wanted, cuts, vital) {
+        delivers(other, routed, wanted, dark)
+          and delivers_ahead(other, routed, live, wanted, cuts, vital, dark)
+      }
+    }
   }
 }
 
