@@ -384,7 +384,6 @@ fn route_vital(edit network: Network, live: Image, wanted: [Int?], vital: [Bool]
   }
 
   for monitor, is_vital in vital {
-    invariant serves(network, live.shape, wanted) and extends(network, old network)
     invariant every number in 0..wanted.size {
       if vital[number] and number < monitor {
         had_its_turn(old network, network, live.shape, wanted, number)
