@@ -120,6 +120,20 @@ fn run(shape: Shape) {
   if bench.driver.armed()?.is_ready != true { panic("the heal didn't load the armed batch") }
   _ = with Chassis = edit bench.rack { bench.driver.cancel() }
   bench.measure("deal 16, after a cancel", 1, (edit rng, picture) => deal(edit rng, picture, 16))
+
+  for monitor in 0..ports { bench.driver.mark_vital(monitor) }
+  bench.measure("all vital: nothing to do", 200, (edit _, _) => [])
+  bench.measure(
+    "all vital: take all",
+    10,
+    (edit rng, picture) => deal(edit rng, picture, ports),
+    on_cue: true,
+  )
+
+  for monitor in 0..ports by 2 { bench.driver.unmark_vital(monitor) }
+  bench.rack.inject(:dead(Card { stage: :middle, slot: 0 }))
+  bench.rack.inject(:dead(Card { stage: :middle, slot: 1 }))
+  bench.measure("half vital: two cards die", 1, (edit _, _) => [])
 }
 
 fn main() {
