@@ -98,7 +98,8 @@
   is loaded again. So does a commit that changes what's wanted, and any other batch whose load
   starts, even if it fails.
 - Marking or unmarking a monitor whose feed is dark, or is on a card that's out of service, makes an
-  armed batch not ready in the same way. Any other monitor's mark leaves it ready.
+  armed batch not ready, until that's undone or the batch is loaded again. Any other monitor's mark
+  leaves it ready.
 - An armed batch's problem is that of its own last load, by a heal or a take, and it stays until the
   next. A batch that has one isn't ready. A take that only lacks the reference signal leaves the
   batch ready, with no problem.

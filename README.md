@@ -3,8 +3,8 @@
 A Stet package that drives a three-stage (Clos) video switch of up to 4,096 sources and monitors.
 Give it a batch of one-to-one cuts. It finds a middle card for each, moves live feeds out of the way
 if it has to, loads and verifies the chips' standby registers, and makes the whole change between
-two frames. A batch can be armed ahead and taken on cue. The driver routes around failed cards, and
-comes with a simulated chassis.
+two frames. A batch can be armed ahead and taken on cue. The driver routes around failed cards,
+sees to the monitors that you mark as vital first, and comes with a simulated chassis.
 
 ## Using it
 Add it with `stet add DIR truck/crosspoint`, where DIR is this folder.
@@ -23,6 +23,10 @@ fn main() {
   cuts = [Cut { monitor: 0, source: 17 }, Cut { monitor: 1, source: 4 }]
   report = with Chassis = edit rack { driver.commit(cuts) }
   Console.print("{report.writes} writes")  // 6 writes
+
+  // Monitor 1 is program. If cards fail and links are short, it's the first to get a new path.
+  driver.mark_vital(1)
+  Console.print("{driver.vital_monitors()}")  // [1]
 
   rack.inject(:dead(Card { stage: :middle, slot: 0 }))
   healed = with Chassis = edit rack { driver.heal() }
@@ -50,6 +54,8 @@ fn main() {
 | `take()` | Gives what a commit of the armed cuts would give now, and disarms them unless it fails. If they're ready, it writes nothing and reads each card at most once. If they aren't, or it finds a stray value or a card that has failed or come back, it does all of a commit's work. |
 | `cancel()` | Disarms the batch, and puts the standby registers back. It returns its writes, and disarms even if it fails. |
 | `retire(card)`, `reinstate(card)` | Takes a card that has power out of service, or puts it back, at the next commit that succeeds. Retire one that keeps failing verification, or before you pull it. |
+| `mark_vital(monitor)`, `unmark_vital(monitor)` | Marks a monitor as vital, or takes the mark off, from the next commit, heal, arming or take on. Neither uses the bus, and doing it twice does nothing more. The mark stays through cuts, clears and failures, but a new driver has none. |
+| `vital_monitors()` | The monitors that are marked, in order. |
 | `source_on`, `wanted_on`, `middle_for` | What a monitor shows, what was asked for on it, and which middle card carries it. |
 | `failed_cards()` | The cards that are out of service. |
 
@@ -58,8 +64,23 @@ hold would put a source on two monitors, it goes on without any of them. **Feeds
 black, unreported, at the first commit that doesn't name them,** so cut them again in the first
 batch.
 
+When failed or retired cards leave too few links, at an ingress card or an egress card, feeds get
+them in this order:
+1. Feeds that are on air through working cards, and are still wanted. They may be moved, but never
+   lose their picture.
+2. The batch's cuts, in the batch's order. If one has no path, the batch is refused.
+3. The other feeds of vital monitors, from the lowest monitor up. These are the feeds that are dark
+   already, or were on a card that has failed or been retired.
+4. The other feeds of the remaining monitors, from the lowest monitor up.
+
+A feed in 3 or 4 that can't have a path is reported dark, holds no link, and is tried again at each
+commit. **A mark never takes a link from a working feed or a cut,** so mark a monitor before cards
+fail. To bring back one that's dark for want of links, clear a feed on each of its two edge cards
+that has no link left.
+
 The show goes on while a batch is armed. A commit or a heal makes only its own changes, and may
-leave the batch not ready until the next idle `heal`. Arming has these limits:
+leave the batch not ready until the next idle `heal`. So may changing the mark of a monitor that's
+waiting for a link. Arming has these limits:
 - **A commit is slower while a large batch is armed,** since it first has to unload it. So is a heal
   that has to route around a card. The heal that loads the batch again takes as long as arming did.
 - **A register that the batch changes, and that's upset to yet another value while it waits, is only
@@ -127,7 +148,11 @@ commit holds for a take of the armed cuts too, apart from the one exception unde
   itself, or would put a source on two monitors.
 - A batch is only refused for want of a path if no setting of the working cards' registers could
   make it and keep the other live feeds. A feed is only left dark if none could add it to those
-  shown (5).
+  shown (5). So while there's room for every feed, none is dark, whatever is marked (15).
+- No feed is dark for the sake of one that comes after it in the order above (14). That is, no
+  setting could show it along with just the live feeds, the cuts, and those shown that outrank it.
+- A new driver has no vital monitors. Marking or unmarking changes that one mark and nothing else,
+  no other call changes any, and `vital_monitors` lists just those that are marked, in order (16).
 - A card is only left out of a plan if it's marked as retired, was seen to have no power, or missed
   a read of its live registers.
 - Routing one feed moves no other if it has a free path at its turn. Of the feeds that a commit
@@ -179,19 +204,22 @@ commit holds for a take of the armed cuts too, apart from the one exception unde
 
 ## What's checked as it runs
 A monitor or a card that the switch doesn't have is a caller's mistake in `source_on`, `wanted_on`,
-`middle_for`, `retire`, `reinstate` and `attach`, and panics. Outside planning, indexes and sums are
-guarded, and not all proved.
+`middle_for`, `mark_vital`, `unmark_vital`, `retire`, `reinstate` and `attach`, and panics. Outside
+planning, indexes and sums are guarded, and not all proved.
 
 ## What's only tested
 - That the record matches the real pictures, frame by frame. The proofs trace pictures with the same
   function as the driver, so that's compared with the simulator's. Random shows, with up to 64 cards
   in a stage, run while writes are lost, garbled and misaddressed, registers stick, the driver
   restarts, cards fail in the middle of a load or at the trigger, egress cards power up during a
-  load, and batches are armed, taken and cancelled. Only fixed cases run with all 4,096 ports.
+  load, batches are armed, taken and cancelled, and marks change. Only fixed cases run with all
+  4,096 ports.
 - That a take gives the very paths, report or refusal that a commit would, and that arming fails as
   a commit does. Those are compared with a twin driver.
 - That a ready batch is in fact taken by the quick check (12), that retiring or reinstating a card
   makes it not ready, which problem it's given, and that an idle heal loads it again.
+- That a batch is no longer ready once a mark could change its plan, and that the mark of a feed on
+  working cards leaves it ready.
 - That a cancel leaves nothing pending, and that a new driver has nothing armed.
 - That with an egress card dead, cancelling and arming only write the spared links that were armed
   earlier, and that a cancel doesn't fail over one.
@@ -202,8 +230,8 @@ guarded, and not all proved.
 - That pulling a retired card during a load doesn't cost the batch, and that a load which fails on
   the links of an egress card is planned again if that card has lost power.
 - That the next commit repairs the feeds of a card that failed at the trigger.
-- That a batch moves nothing unless one of its new feeds is blocked, and the order in which feeds
-  get scarce links.
+- That a batch moves nothing unless one of its new feeds is blocked, and which cut a refusal for
+  want of a path names.
 - That a register which holds the right value isn't written (7), and that each cut, at its turn in a
   batch, takes as few writes as a plain search of every chain finds. That search uses four cards of
   each stage, in any slots.
