@@ -75,8 +75,9 @@ them in this order:
 
 A feed in 3 or 4 that can't have a path is reported dark, holds no link, and is tried again at each
 commit. **A mark never takes a link from a working feed or a cut,** so mark a monitor before cards
-fail. To bring back one that's dark for want of links, clear a feed on each of its two edge cards
-that has no link left.
+fail. To bring back one that's dark for want of links, send one batch that repeats its cut, and
+clears a live feed on each of its two edge cards that has no link left. If you clear them one commit
+at a time, another dark feed can take the first link.
 
 The show goes on while a batch is armed. A commit or a heal makes only its own changes, and may
 leave the batch not ready until the next idle `heal`. So may changing the mark of a monitor that's
@@ -124,68 +125,73 @@ possible. These are from test/benchmark.stet, with every port in use and 100 µs
 | | shuffle 16, with all 4,096 armed | 10,349 | 1.2 s | 0.7 ms |
 
 ## What's proved
-These hold for every size of switch. They're about the driver's calls to the chassis, and its own
-record of the live registers. The numbers are those of the rules in NOTES.md. What they say of a
-commit holds for a take of the armed cuts too, apart from the one exception under "The bus" (11).
+These hold for every size of switch. The numbers are those of the rules in NOTES.md.
+
+They're about the driver's calls to the chassis, and about its *record*, which is what it takes the
+live registers to hold. **That the record matches the real pictures is only tested.** A card is *in
+service* if plans may use it, and to *load* a plan is to write and verify its standby registers.
+Under the first three headings, what's said of a commit holds for a take too (11).
 
 **Pictures**
 - A feed that shows what's wanted, and that the batch doesn't name, keeps its source unless one of
   its three cards has lost power or been retired (1).
 - A commit that fails leaves each picture in the record, retired cards or not, unless one of its
   cards has lost power.
-- Once a valid batch has been tried, even if it fails, the record only has pictures through cards
-  whose status in that commit showed no loss of power since they were read, retired or not.
+- Each commit of a valid batch, even one that fails, checks every card's power, retired or not. The
+  record keeps no picture through a card that this check shows to have lost power.
 - If a commit succeeds, each cut has been made, and every other monitor shows what's wanted on it or
   is black (4). It changes what's wanted only on the monitors that its batch names.
-- After a commit that succeeds, and whatever the cards that are out of service hold, each picture is
-  the recorded one and no source is on two monitors (4, 6). This leaves out a picture whose three
-  cards are all out of service, which stays on even if a cut clears it. It takes for granted that an
-  egress card which was seen to have no power passes no picture.
+- After a commit that succeeds, cards that are out of service can't change a picture or put a source
+  on two monitors, whatever they hold (4, 6). The exception is a picture whose three cards are all
+  out of service, which stays on even if a cut clears it. This takes for granted that an egress card
+  which was seen to have no power passes no picture.
 
 **Paths**
 - Planning always ends, and never panics.
 - A batch is only refused as invalid if it names a monitor or a source that isn't there, contradicts
   itself, or would put a source on two monitors.
-- A batch is only refused for want of a path if no setting of the working cards' registers could
-  make it and keep the other live feeds. A feed is only left dark if none could add it to those
-  shown (5). So while there's room for every feed, none is dark, whatever is marked (15).
-- No feed is dark for the sake of one that comes after it in the order above (14). That is, no
-  setting could show it along with just the live feeds, the cuts, and those shown that outrank it.
-- A new driver has no vital monitors. Marking or unmarking changes that one mark and nothing else,
-  no other call changes any, and `vital_monitors` lists just those that are marked, in order (16).
-- A card is only left out of a plan if it's marked as retired, was seen to have no power, or missed
-  a read of its live registers.
-- Routing one feed moves no other if it has a free path at its turn. Of the feeds that a commit
-  moves to make room, no group could have stayed, given the paths that all the other feeds get (7).
-- A report's `dark` and `moved` are exact, and in order. `middle_for` is what the record has in the
-  monitor's register.
+- A batch is only refused for want of a path if the cards in service can't carry its cuts along with
+  the other live feeds, however they're routed. A feed is only left dark if they can't carry it
+  along with those shown (5). So while there's room for every feed, none is dark, whatever is marked
+  (15).
+- No feed is dark for the sake of one that comes after it in the order above (14). It would still
+  have no path if all of those were cleared.
+- A new driver has no vital monitors. Marking or unmarking changes just that one mark, and no other
+  call changes any. `vital_monitors` lists just those that are marked, in order (16).
+- A card is only left out of a plan if it's retired, was seen to have no power, or missed a read of
+  its live registers.
+- A feed that has a free path at its turn moves no other. No feed that a commit moves to make room,
+  or group of them, could have stayed, given the paths that all the other feeds get (7).
+- A report's `dark` and `moved` are exact, and in order. `middle_for` agrees with the record.
 
 **The bus**
 - A commit fires the trigger at most once, and one that fails has fired none that took effect (2,
   3).
-- The trigger is only fired after verification has passed. By then the chassis's own answers, all
-  given after the last write, have confirmed every standby register of every card in service. After
-  that, each of those cards' status has shown no loss of power, and each egress card that had none
-  when the plan was made has been seen to have none still.
-  A take may rely on an earlier call's verification instead, if that was of the same plan, and
-  nothing has been written or made live since. Then the chassis's answers during the take have shown
-  that just the registers which the batch changes are pending, apart from any whose value it has
-  read.
-- If an egress card had no power when a plan was made, its load never writes a link into that card,
-  or fails verification on one (8). Nor does it for a link into a middle card that no picture of the
-  plan uses, unless that has to be off for an egress card which has power but is out of service.
-  Arming never fails verification on those links either, but may write some.
+- The trigger is only fired once every standby register of every card in service has been verified,
+  after the last write. The driver then checks that none of those cards has lost power, and that no
+  dead egress card has powered up.
+- A take may rely on an earlier verification of the same plan instead, unless a write or a trigger
+  has spoiled it. That condition is only partly proved, as "Armed batches" says. The take then
+  checks which registers are pending, but not the values that the batch put in them.
+- While an egress card has no power, a commit never writes the *spared links*, or fails verification
+  on them (8). Those are the links into that card, and the unused links into middle cards, apart
+  from any that must be off to black out an egress card which has power but is out of service.
+  Arming may write a spared link, but never fails verification on one.
 - A read, a load or a commit gives up on a silent card, a wrong register or failing cards only after
-  exactly the attempts, rounds of writes or plans that it was given. That each read and load is
-  given the driver's `tries` is only tested.
-- `commit`, `take` and `heal` have no other way to write a register or fire the trigger. After a
-  commit that succeeds, no card that it left out is taken to be known.
-- If a commit's first plan succeeds with no frame, it has written nothing and read no standby
-  register or mask. Nor does it read a live register if each card is retired, has no power or has
-  kept it since it was read (13).
-- Attaching never writes or fires the trigger, and takes each picture in the record to be wanted.
-  The record has every card, listed as retired or not, that had power and answered its reads, unless
-  a source was found on two monitors (9). Attaching never fails because a listed card is silent.
+  exactly the tries that it was given. That each read and load is given the driver's `tries` is only
+  tested. A ready take gives just one to a card that came back silent.
+- `commit`, `take` and `heal` have no other way to write a register or fire the trigger. A card that
+  a successful commit left out has to be read again before it's used.
+- If a commit's first plan succeeds with no frame, it has written nothing and verified nothing. It
+  hasn't used the bus at all, unless a card that has come back or been reinstated had to be read
+  (13).
+
+**Restarts**
+- Attaching never writes or fires the trigger, and takes each picture in its record to be wanted.
+- It never fails because a listed card is silent. It only does without a card, listed or not, if
+  that card has no power or misses a read, or if a source is on two monitors.
+- That it records what it reads, and so keeps the live feeds (9), is only tested. So is that it
+  fails if it can't read a card that isn't listed.
 
 **Armed batches**
 - Arming and cancelling fire no trigger, change nothing that's wanted, and leave each picture in the
@@ -197,9 +203,12 @@ commit holds for a take of the armed cuts too, apart from the one exception unde
   leaves dark. Arming that fails, and a take that fails, leave the same cuts armed as before.
 - A take that succeeds, and any cancel, leave nothing armed. With nothing armed, a take fails and a
   cancel returns 0, and neither changes the driver.
-- A batch is no longer ready after a commit, or a failed arming, that has written or triggered.
-- The check of a ready batch writes nothing, and asks for no more masks than there are cards, not
-  counting repeats after a missed answer. It reads no register but the links that rule 8 spares.
+- A batch is no longer ready after a commit, or a failed arming, that has written or triggered. Nor
+  is it after its own load fails, but that isn't proved. It's tested for a heal, and not for a ready
+  take that fails verification.
+- A take's quick check of a ready batch writes nothing. It asks which registers are pending no more
+  times than there are cards, apart from repeats after a missed answer, and reads the value of none
+  but the spared links.
 - A heal loads nothing for a batch that's ready, or if there's none (13).
 
 ## What's checked as it runs
