@@ -6,7 +6,9 @@ import crosspoint/simulator { Change, Fault, Simulator }
 
 const small = Shape { edge_cards: 3, ports_per_card: 2, middle_cards: 3 }
 const no_spare = Shape { ..small, middle_cards: 2 }
+const truck = Shape { edge_cards: 16, ports_per_card: 8, middle_cards: 9 }
 const the_swap: List<Cut> = swap_of(0, 1)
+const mirror: List<Cut> = List.filled_by(128, monitor => cut(monitor, 127 - monitor))
 const nothing_done = Report { frame: none, writes: 0, moved: [], dark: [] }
 
 with Chassis = Simulator(small)
@@ -25,7 +27,7 @@ fn egress(slot: Pin) -> Card { Card { stage: :egress, slot } }
 // The even monitors are on middle card 0, and the odd ones are on card 1.
 fn on_air(shape: Shape = small, tries: Int = 4) -> Driver {
   var driver = Driver.attach(shape, tries)
-  _ = driver.commit(List.filled_by(6, number => cut(number, number)))
+  _ = driver.commit(List.filled_by(shape.ports(), number => cut(number, number)))
   driver
 }
 
@@ -506,4 +508,39 @@ test "with an egress card dead, an idle link that's stuck at its armed value fai
   expect Chassis.picture == [none; 6]
   Chassis.repair()
   expect driver.heal().dark == [] and Chassis.picture == [none, none, none, none, 4, none]
+}
+
+test "an idle heal mends an armed value that has been upset to another" {
+  var driver = on_air()
+  _ = driver.commit([cut(2, none), cut(4, none)])
+  _ = driver.arm([cut(0, 2)])
+  Chassis.upset(Register { card: middle(0), output: 0 }, 2)
+  expect driver.heal() == Report { ..nothing_done, writes: 1 }
+  expect driver.armed() == ready([cut(0, 2)])
+  expect driver.take().writes == 0 and Chassis.picture == [2, 1, none, 3, none, 5]
+
+  start = Chassis.elapsed
+  expect driver.heal() == nothing_done and Chassis.elapsed == start
+}
+
+test "idle heals go round a ready wall 32 registers at a time, and its take is still quick"
+    with Chassis = Simulator(truck) {
+  var driver = on_air(truck)
+  expect driver.arm(mirror).writes == 256
+  for _ in 0..3 {
+    (reads, writes) = (Chassis.reads, Chassis.writes)
+    expect driver.heal() == nothing_done and driver.armed() == ready(mirror)
+    expect Chassis.reads == reads + 32 and Chassis.writes == writes
+  }
+
+  register = Register { card: middle(7), output: 15 }
+  expect Chassis.read_standby(register) == 0
+  Chassis.upset(register, 1)
+  var mended = 0
+  for _ in 0..8 { mended += driver.heal().writes }
+  expect mended == 1
+
+  reads = Chassis.reads
+  expect driver.take().writes == 0 and Chassis.reads - reads <= 41
+  expect Chassis.picture == mirror.map(cut => cut.source)
 }
