@@ -343,12 +343,15 @@ fn shares_an_edge(a: [Card], b: [Card]) -> Bool {
   a.any(card => card.stage != :middle and b.has(card))
 }
 
-// Puts every source on a monitor, so that links are short from the start.
-fn Show.fill(edit self) {
+// A batch that puts every source on a monitor.
+fn Show.any_wall(edit self) -> List<Cut> {
   var sources = List.filled_by(@shape.ports(), number => number)
   @rng.shuffle(edit sources)
-  @commit(List.filled_by(sources.size, monitor => Cut { monitor, source: sources[monitor] }), none)
+  List.filled_by(sources.size, monitor => Cut { monitor, source: sources[monitor] })
 }
+
+// Uses every port, so that links are short from the start.
+fn Show.fill(edit self) { @commit(@any_wall(), none) }
 
 fn Show.kill(edit self, card: Card) {
   @rack.inject(:dead(card))
@@ -725,9 +728,15 @@ fn Show.with_dead_egress(shape: Shape, seed: Int) -> Show {
   show
 }
 
+fn Show.registers(self) -> List<Register> {
+  @shape.cards().flat_map(card => {
+    List.filled_by(@shape.outputs(card.stage), output => Register { card, output: Pin(output) })
+  })
+}
+
 // The outputs of ingress and middle cards that no monitor's picture passes through.
 fn Show.idle_links(self) -> List<Register> {
-  var busy = Set<Register>(), idle = List<Register>()
+  var busy = Set<Register>()
   for monitor in 0..@shape.ports() {
     cards = @rack.cards_behind(monitor)
     for at in 1..cards.size {
@@ -735,14 +744,7 @@ fn Show.idle_links(self) -> List<Register> {
     }
   }
 
-  for card in @shape.cards().filter(card => card.stage != :egress) {
-    for output in 0..@shape.outputs(card.stage) {
-      register = Register { card, output: Pin(output) }
-      if not busy.has(register) { idle.push(register) }
-    }
-  }
-
-  idle
+  @registers().filter(register => register.card.stage != :egress and not busy.has(register))
 }
 
 // The twin shows which links the working monitors end up needing. All the others are then spoiled.
@@ -942,4 +944,42 @@ test "marks decide who gets scarce links, even if they change while a batch is a
     while not show.retired.is_empty() { show.reinstate_last() }
     show.commit([], none)
   }
+}
+
+// Returns a show on a good bus with a batch ready, and the registers that the batch changes.
+fn Show.with_batch_ready(edge_cards: Few, seed: Int) -> (Show, List<Register>) {
+  var show = Show(Shape { edge_cards, ports_per_card: 6, middle_cards: 7 }, seed)
+  show.fill()
+  if show.rng.chance(0.3) { show.kill(show.any_card()) }
+  show.commit([], none, :heal)
+  _ = show.arm(if show.rng.chance(0.7) { show.any_wall() } else { show.any_batch() })
+  if show.armed is none { _ = show.arm([]) }
+  changed = show.registers().filter(register => {
+    not show.dead.has(register.card) and show.is_pending(register)
+  })
+
+  (show, changed)
+}
+
+test "no upset of a ready batch reaches the air once idle heals have been round it" (
+  edge_cards: Few,
+  seed: Int,
+) {
+  var (show, changed) = Show.with_batch_ready(edge_cards, seed)
+  for _ in 0..show.rng.below(5) {
+    (reads, writes) = (show.rack.reads, show.rack.writes)
+    show.commit([], none, :heal)
+    expect show.is_ready() and show.rack.writes == writes
+    expect show.rack.reads - reads == min(32, changed.size)
+  }
+
+  for register in show.rng.sample(changed, min(changed.size, 1 + show.rng.below(2))) {
+    show.rack.upset(register, u8(show.rng.below(8)))
+  }
+
+  for _ in 0..changed.size.ceil_div(32) { show.commit([], none, :heal) }
+  cuts = show.armed else panic("a batch is armed")
+  writes = show.rack.writes
+  show.commit(cuts, none, :cue)
+  expect show.armed is none and show.rack.writes == writes
 }
