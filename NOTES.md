@@ -26,8 +26,9 @@
     that moment. Its trigger only follows a verification that passed after the last write.
 12. A take of a ready batch writes nothing and reads each card at most once, unless a card has
     failed, rebooted or come back, or a register that the batch leaves alone has a stray value.
-13. A heal with nothing to do uses no bus, even with a card retired, unless it's loading an armed
-    batch that isn't ready.
+13. With nothing armed, a heal with nothing to do uses no bus, even with a card retired. While a
+    batch is ready, each idle heal reads back the next 32 of the registers that it changes, round and
+    round, and only loads it again if one is wrong or can't be read.
 14. When links are short, feeds on working cards come first, and then the batch's cuts. Of the feeds
     that still need a path, the vital monitors' come before the others, each in order of monitor.
     One that can't have a path holds no link.
@@ -46,9 +47,9 @@
 - Live registers aren't read back. If a register changes by itself after it's verified, a monitor
   can show the wrong source, and the driver never notices, even when that monitor's cut is sent
   again. Retiring the card for one commit and then reinstating it puts it right.
-- A register that an armed batch changes, and that's upset to yet another value while it waits, is
-  only noticed by arming again. The take of a ready batch makes that value live, as above.
-- A read that gets no answer is repeated, even in the take of a ready batch (rule 12).
+- If a register that a ready batch changes is upset to yet another value after its last check, the
+  take makes that value live, as above.
+- A read that gets no answer is repeated, even for a ready batch (rules 12 and 13).
 - A card that has come back but can't be read gives each heal something to do (rule 13), since it's
   asked again. The take of a ready batch asks it once, and goes on without it if it's still silent.
 - Rule 8 goes by the card's power when the plan is made. If it's lost during a load that then fails,

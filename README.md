@@ -48,7 +48,7 @@ fn main() {
 | `Driver.attach(shape)` | Reads the live registers, and keeps the feeds that are on air. It fails if a card has power but can't be read. |
 | `Driver.attach(shape, retired: cards)` | The same, followed by `retire` for each card, except that those cards can't stop it from starting. |
 | `commit(cuts)` | Makes all the cuts on one frame, or fails with a `Problem` and makes none. A cut with `source: none` makes its monitor black. The `Report` has the frame, the writes, the feeds that moved and those that a failed card leaves dark. |
-| `heal()` | Routes around cards that have failed, and uses those that are back. `commit` does that too, so call this on idle frames. If it has nothing else to do, it loads an armed batch that isn't ready, and succeeds even if that fails. |
+| `heal()` | Routes around cards that have failed, and uses those that are back. `commit` does that too, so call this on idle frames. If it has nothing else to do, it reads back the next 32 of the registers that a ready batch changes. It loads the armed batch if one is wrong or can't be read, or if the batch isn't ready, and succeeds even if that fails. |
 | `arm(cuts)` | Checks, plans, loads and verifies a batch as `commit` does, but fires no trigger. The `Preview` has the writes, and the feeds that a take would move or leave dark. It replaces the armed batch, unless it fails. After `retire`, `arm([])` shows what that would cost, until the next `heal` or `commit` carries it out. |
 | `armed()` | The armed `cuts`, whether they're ready, and the `problem` if the last try to load them failed. It's none if nothing is armed, and doesn't use the bus. |
 | `take()` | Gives what a commit of the armed cuts would give now, and disarms them unless it fails. If they're ready, it writes nothing and reads each card at most once. If they aren't, or it finds a stray value or a card that has failed or come back, it does all of a commit's work. |
@@ -84,8 +84,10 @@ leave the batch not ready until the next idle `heal`. So may changing the mark o
 waiting for a link. Arming has these limits:
 - **A commit is slower while a large batch is armed,** since it first has to unload it. So is a heal
   that has to route around a card. The heal that loads the batch again takes as long as arming did.
-- **A register that the batch changes, and that's upset to yet another value while it waits, is only
-  noticed by arming again,** which verifies it all. Otherwise the take makes that value live.
+- **An upset after a register's last check still goes on air,** if the batch changes that register
+  and it's upset to yet another value. Idle heals check 32 each, round and round, so it takes 8 of
+  them to go round a batch of 256 writes, and about 320 for a shuffle of 4,096 monitors. Arming again
+  checks them all at once.
 - **A card that goes silent holding armed values fails every commit until it's retired,** apart from
   one that has nothing to change.
 - **A picture whose three cards are all retired is out of the driver's reach.** The next trigger

@@ -574,10 +574,12 @@ fn Driver.load_standby(
 }
 
 // Commits an empty batch. Call it often, as on each idle frame, so that a card's failure or return
-// doesn't have to wait for the next cut. It doesn't use the bus unless there's something to do.
+// doesn't have to wait for the next cut. With nothing armed, it doesn't use the bus unless there's
+// something to do.
 //
-// If the air needs no change, it loads an armed batch that isn't ready. Its report then counts
-// those writes, and `armed` says whether that worked.
+// If the air needs no change, it reads back a few registers of a ready batch, and loads an armed
+// batch that fails that check or isn't ready. Its report then counts those writes, and `armed` says
+// whether that worked.
 pub fn Driver.heal(edit self) -> Report fails Problem uses chassis.Chassis {
   claim never uses Chassis except [Driver.commit, Driver.reload]
   claim Driver.commit.calls.size == 1
@@ -596,16 +598,30 @@ pub fn Driver.heal(edit self) -> Report fails Problem uses chassis.Chassis {
   report
 }
 
-// Loads the armed batch if it isn't ready. It makes just one plan, since a card that fails
-// meanwhile may have broken live feeds, and the next heal should see to those first.
+// Loads the armed batch if it isn't ready, or if one of its next few registers doesn't read back.
+// It makes just one plan, since a card that fails meanwhile may have broken live feeds, and the
+// next heal should see to those first.
 fn Driver.reload(edit self, edit writes: Int) {
   claim @has_same_record(old self) and @cue.cuts == old @cue.cuts
-  claim never uses Chassis except [Driver.try_load]
+  claim never uses Chassis except [Driver.try_load, loader.reads_back]
   claim Chassis.trigger never called
-  claim if (old self).armed()?.is_ready != false { Driver.try_load never called }
+  claim if old @cue.cuts is none {
+    Driver.try_load never called and loader.reads_back never called
+  }
+
+  // A ready batch gets one short check, and is loaded again just if it fails that.
+  claim loader.reads_back.calls.size <= 1
+  claim before loader.reads_back(settings, _) { settings.size <= cue.checks_per_heal }
+  claim if (old self).armed()?.is_ready == true {
+    (loader.reads_back returned true
+        and Driver.try_load never called
+        and @armed() == (old self).armed())
+      or (loader.reads_back returned false
+        and (Driver.try_load called or requests.after_cuts failed _))
+  }
 
   cuts = @cue.cuts else return
-  if @cue.is_ready(@basis()) { return }
+  if @cue.is_ready(@basis()) and loader.reads_back(@cue.next_checks(), @tries) { return }
   _ = @try_load(requests.after_cuts(@wanted, cuts), cuts, :arm, edit writes) catch reason {
     @cue.note_failure(reason)
   }

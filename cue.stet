@@ -1,10 +1,14 @@
 // The batch that's armed, and whether the standby registers still hold it.
 
+import ./chassis { Register }
 import ./image { Image }
 import ./marks { Marks }
 import ./problem { Problem }
 import ./requests { Cut }
 import ./roster { Standing }
+
+// How many registers of a ready batch an idle heal reads back.
+pub const checks_per_heal = 32
 
 // What a caller is told of the armed batch.
 pub data Armed {
@@ -32,6 +36,8 @@ pub type Cue {
 
   // The standby registers that may still hold a value of this armed batch, or of an earlier one.
   pub written: Marks = Marks.empty(),
+
+  next_check: Size = 0,  // where the read-back has got to, among the registers that are to change
 }
 
 // Nothing is armed.
@@ -52,6 +58,24 @@ pub fn Cue.note_failure(edit self, take problem: Problem) { @progress = :failed(
 
 pub fn Cue.is_ready(self, basis: Basis) -> Bool {
   @progress is :verified(verified) and verified.basis == basis
+}
+
+// The next few of the registers that the verified batch changes, round and round, each with the
+// value that it should hold.
+pub fn Cue.next_checks(edit self) -> List<(Register, u8)> {
+  claim result.size <= checks_per_heal
+  claim @cuts == old @cuts and @progress == old @progress
+
+  :verified(Verified { basis, target }) = @progress else return []
+  changed = basis.live.differences(target)
+  if changed.is_empty() { return [] }
+  checks = List.filled_by(min(checks_per_heal, changed.size), step => {
+    register = changed[(@next_check + step) % changed.size]
+    (register, target.at(register))
+  })
+
+  @next_check = (@next_check + checks.size) % changed.size
+  checks
 }
 
 pub fn Cue.describe(self, basis: Basis) -> Armed? {

@@ -33,6 +33,20 @@ pub fn Image.only(self, cards: [Card]) -> Image {
   kept
 }
 
+// The registers that hold another value in `other`, card by card.
+pub fn Image.differences(self, other: Image) -> List<Register> {
+  var registers = List<Register>()
+  for card in @shape.cards() {
+    for output, value in @bank(card) {
+      if value != other.bank(card)[output] {
+        registers.push(Register { card, output: Pin(output) })
+      }
+    }
+  }
+
+  registers
+}
+
 // The jack of a source or a monitor.
 pub fn jack(shape: Shape, number: Int) -> Jack {
   require 0 <= number < shape.ports()

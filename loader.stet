@@ -278,6 +278,22 @@ pub fn recheck(
   loaded
 }
 
+// Whether each of these standby registers can be read, and holds the value that's given with it.
+pub fn reads_back(settings: [(Register, u8)], tries: Tries) -> Bool {
+  claim never uses Chassis except [Chassis.read_standby]
+  claim read_standby.calls.size <= settings.size
+  claim if result {
+    every setting in settings { was_read_as(setting.0, setting.1) }
+  }
+
+  for (register, expected) in settings {
+    value = read_standby(register, tries) catch _ { return false }
+    if value != expected { return false }
+  }
+
+  true
+}
+
 fn read_pending(card: Card, tries: Tries) -> u64 {
   claim Chassis.read_pending.calls.size <= tries
   claim if fails {

@@ -164,7 +164,7 @@ test "a card that goes silent holding armed values fails every commit until it's
   expect driver.heal().dark == [] and Chassis.picture == [0, 1, 3, 2, 4, 5]
 }
 
-test "a ready batch waits without the bus, and its take only reads the one card that it changes" {
+test "a ready batch waits with no write, and its take only reads the one card that it changes" {
   var driver = on_air()
   if each(false, true) {
     driver.retire(middle(2))
@@ -174,7 +174,7 @@ test "a ready batch waits without the bus, and its take only reads the one card 
   expect driver.arm(the_swap) == Preview { writes: 2, moved: [], dark: [] }
   (reads, writes) = (Chassis.reads, Chassis.writes)
   for _ in 0..3 { expect driver.heal() == nothing_done }
-  expect Chassis.reads == reads and Chassis.trigger.calls.size == 1
+  expect Chassis.reads == reads + 3 * 2 and Chassis.trigger.calls.size == 1
   expect driver.armed() == ready(the_swap) and driver.source_on(0) == 0 and driver.wanted_on(0) == 0
 
   expect driver.take() == Report { frame: 2, writes: 0, moved: [], dark: [] }
@@ -183,7 +183,7 @@ test "a ready batch waits without the bus, and its take only reads the one card 
   expect driver.wanted_on(0) == 1 and driver.armed() is none
   expect driver.take() fails :nothing_armed
   for _ in 0..3 { expect driver.heal() == nothing_done }
-  expect Chassis.reads == reads + 1 and Chassis.writes == writes
+  expect Chassis.reads == reads + 3 * 2 + 1 and Chassis.writes == writes
 }
 
 test "a commit makes only its own cuts, and a take then loads the armed ones again" {
@@ -543,4 +543,32 @@ test "idle heals go round a ready wall 32 registers at a time, and its take is s
   reads = Chassis.reads
   expect driver.take().writes == 0 and Chassis.reads - reads <= 41
   expect Chassis.picture == mirror.map(cut => cut.source)
+}
+
+test "an idle heal loads a ready batch again if a register can't be read by the last try" {
+  var driver = with_swap_armed()
+  (masks, misses) = (Chassis.read_pending.calls.size, each(3, 4))
+  for _ in 0..misses { Chassis.read_standby.answer_next(none) }
+  expect driver.heal() == nothing_done and driver.armed() == ready(the_swap)
+  expect Chassis.read_pending.calls.size - masks == Int(misses == 4)
+
+  Chassis.inject(:deaf(ingress(0)))
+  expect driver.heal() == nothing_done
+  expect driver.armed() == not_ready(the_swap, :no_answer(ingress(0)))
+}
+
+test "heals read each register in turn, even past the end and between takes that miss their trigger"
+    with Chassis = Simulator(truck) {
+  var driver = on_air(truck)
+  cuts = List.filled_by(40, monitor => cut(monitor, monitor ^ 1))
+  expect driver.arm(cuts).writes == 40
+  Chassis.inject(:lost_sync)
+  start = Chassis.read_standby.calls.size
+  for _ in 0..5 {
+    _ = driver.heal()
+    expect driver.take() fails :no_sync
+  }
+
+  asked = Chassis.read_standby.calls[start..].map(call => call.args.register)
+  expect asked.size == 160 and Set.of(asked).size == 40 and asked[40..] == asked[..120]
 }

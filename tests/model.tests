@@ -568,16 +568,20 @@ fn Show.take_armed(edit self) {
   }
 }
 
-// On a good bus, one heal sees to the air and a second to the armed batch, so a third has no work.
+// On a good bus, one heal sees to the air and a second to the armed batch, so a third only reads
+// back some of what a ready batch changes.
 fn Show.idle(edit self) {
   for _ in 0..2 { @commit([], none, :heal) }
   if not @is_bus_good { return }
   expect @armed is none
     or @is_ready()
     or @driver.armed()?.problem is some(:no_path(_) | :shared_source(_))
-  start = @rack.elapsed
+  (start, writes) = (@rack.elapsed, @rack.writes)
+  cards = @pending_cards()
+  pending = @registers().count(register => cards.has(register.card) and @is_pending(register))
   @commit([], none, :heal)
-  expect @rack.elapsed == start
+  expect @rack.writes == writes
+  expect @rack.elapsed <= start + bus_time * if @is_ready() { min(32, pending) } else { 0 }
 }
 
 // The armed cuts aren't in `wanted`, so any that reaches the air too soon breaks the usual checks.

@@ -183,7 +183,7 @@ test "marking or unmarking a monitor whose feed is on working cards leaves an ar
   driver.unmark_vital(2)
   expect driver.armed()?.is_ready == true
 
-  (reads, start) = (Chassis.reads, Chassis.elapsed)
-  expect driver.heal().writes == 0 and Chassis.elapsed == start
-  expect driver.take().writes == 0 and Chassis.reads - reads == 1
+  reads = Chassis.reads
+  expect driver.heal().writes == 0 and Chassis.reads - reads == 2
+  expect driver.take().writes == 0 and Chassis.reads - reads == 3
 }
