@@ -572,3 +572,27 @@ test "heals read each register in turn, even past the end and between takes that
   asked = Chassis.read_standby.calls[start..].map(call => call.args.register)
   expect asked.size == 160 and Set.of(asked).size == 40 and asked[40..] == asked[..120]
 }
+
+test "while a fault keeps a wall from loading, each further heal only takes a few bus accesses"
+    with Chassis = Simulator(truck) {
+  var driver = on_air(truck)
+  _ = driver.arm(mirror)
+  _ = driver.commit(the_swap)
+  (register, is_silent) = (Register { card: middle(7), output: 15 }, each(false, true))
+  Chassis.inject(if is_silent { :deaf(register.card) } else { :stuck(register) })
+  _ = driver.heal()
+  problem = driver.armed()?.problem else panic("the load failed")
+  expect "{problem}".contains("middle card 7")
+  expect is_silent or "{problem}" == "output 15 of middle card 7 failed verification"
+
+  for _ in 0..10 {
+    start = Chassis.reads + Chassis.writes
+    expect driver.heal().frame is none and driver.armed() == not_ready(mirror, problem)
+    expect Chassis.reads + Chassis.writes - start <= 32
+  }
+
+  Chassis.repair()
+  _ = driver.heal()
+  expect driver.armed() == ready(mirror)
+  expect driver.take().writes == 0 and Chassis.picture == mirror.map(cut => cut.source)
+}
