@@ -987,3 +987,46 @@ test "no upset of a ready batch reaches the air once idle heals have been round 
   show.commit(cuts, none, :cue)
   expect show.armed is none and show.rack.writes == writes
 }
+
+test "a fault that keeps the armed batch from loading makes only one idle heal slow" (
+  edge_cards: Few,
+  seed: Int,
+) {
+  var (show, changed) = Show.with_batch_ready(edge_cards, seed)
+  cuts = show.armed else panic("a batch is armed")
+
+  // Some of the batch is lost, and maybe a stray value joins it. Any of those may then stick.
+  for register in show.rng.sample(changed, show.rng.below(changed.size + 1))
+      + [show.any_register()] {
+    live = (with Chassis = edit show.rack { Chassis.read_live(register) }) else continue
+    show.rack.upset(register, if show.rng.chance(0.7) { live } else { u8(show.rng.below(8)) })
+  }
+
+  show.is_bus_good = false
+  for _ in 0..1 + show.rng.below(3) {
+    register = show.rng.choice(changed + [show.any_register()]) else panic("the list has one")
+    if show.rng.chance(0.5) {
+      show.silence(register.card)
+    } else {
+      show.rack.inject(:stuck(register))
+    }
+  }
+
+  for _ in 0..changed.size.ceil_div(32) { show.commit([], none, :heal) }
+  problem = show.driver.armed()?.problem else return
+  for _ in 0..5 {
+    start = show.rack.elapsed
+    show.commit([], none, :heal)
+    expect show.rack.elapsed <= start + bus_time * 32 and show.driver.armed()?.problem == problem
+  }
+
+  // This leaves any dead card dead, so that the next heal is idle.
+  dead = copy show.dead
+  show.repair()
+  for card in dead { show.kill(card) }
+  show.commit([], none, :heal)
+  expect show.is_ready()
+  writes = show.rack.writes
+  show.commit(cuts, none, :cue)
+  expect show.armed is none and show.rack.writes == writes
+}
