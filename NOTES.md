@@ -34,6 +34,9 @@
     One that can't have a path holds no link.
 15. While there's room for every feed, a vital mark changes no picture.
 16. Only marking and unmarking change which monitors are vital, and neither uses the bus.
+17. While the register or the silent card that last failed the armed batch would fail it again, an
+    idle heal takes at most 32 bus accesses, with 4 tries, and the batch keeps its problem. Once that
+    fault has gone, the next idle heal loads the batch.
 
 ## Limits of those rules
 - The chips are as the `Chassis` port defines them. Real ones that can't say which standby registers
@@ -51,7 +54,8 @@
   take makes that value live, as above.
 - A read that gets no answer is repeated, even for a ready batch (rules 12 and 13).
 - A card that has come back but can't be read gives each heal something to do (rule 13), since it's
-  asked again. The take of a ready batch asks it once, and goes on without it if it's still silent.
+  asked again. Those reads come on top of the 32 in rules 13 and 17. The take of a ready batch asks
+  it once, and goes on without it if it's still silent.
 - Rule 8 goes by the card's power when the plan is made. If it's lost during a load that then fails,
   the next plan spares its links, so that takes a try.
 - A cut's free path (rule 7) is judged at its turn, in the batch's order. So now and then a feed is
@@ -106,6 +110,9 @@
   batch ready, with no problem.
 - Each idle heal makes one plan for an armed batch that isn't ready, however often that has failed.
   If a card fails during the load, the next heal repairs the air first. `commit([])` never loads it.
+- A heal first tries the register or the card that last failed the armed batch, if its plan still
+  depends on it. That register gets `tries` writes of its own. While it fails, the heal loads nothing
+  else, even after a commit, so a second fault is only named once the first has gone.
 - Arming a batch that changes no register still unloads what an earlier arming left. Like a commit
   of it, that can't fail, even if a register won't go back. Taking such a batch unloads nothing.
 - Cancelling leaves a retired card's standby registers as they are, since it's never written to.

@@ -84,6 +84,9 @@ leave the batch not ready until the next idle `heal`. So may changing the mark o
 waiting for a link. Arming has these limits:
 - **A commit is slower while a large batch is armed,** since it first has to unload it. So is a heal
   that has to route around a card. The heal that loads the batch again takes as long as arming did.
+- **If a stuck register or a silent card fails that load, further heals try only that fault,** in at
+  most 32 bus accesses each, with the usual 4 tries. The batch keeps its problem until the fault has
+  gone, and the next idle heal then loads it.
 - **An upset after a register's last check still goes on air,** if the batch changes that register
   and it's upset to yet another value. Idle heals check 32 each, round and round, so it takes 8 of
   them to go round a batch of 256 writes, and about 320 for a shuffle of 4,096 monitors. Arming again

@@ -435,13 +435,15 @@ spec fn Driver.is_served_by(self, load: Load, wanted: [Int?], cuts: [Cut]) -> Bo
 }
 
 // Plans a batch for the cards that were working at the last survey, and loads and verifies it.
-// Unless it's for a commit, it's then the armed batch, and is ready.
+// Unless it's for a commit, it's then the armed batch, and is ready. If there's a `known_fault`,
+// the load only starts once that has gone.
 fn Driver.try_load(
   edit self,
   wanted: [Int?],
   cuts: [Cut],
   purpose: Purpose,
   edit writes: Int,
+  known_fault: Problem? = none,
 ) -> Load fails Problem {
   require wanted.size == @wanted.size
   proved require requests.is_valid(wanted) and requests.includes(wanted, cuts)
@@ -458,7 +460,7 @@ fn Driver.try_load(
 
   // What's loaded has passed verification, and no card has changed since.
   claim if succeeds and result.needs_trigger {
-    (last Driver.load_standby(_, cards, from, _, _, why, _) returned image
+    (last Driver.load_standby(_, cards, from, _, _, why, _, _) returned image
         and cards == @roster.working()
         and from == @usable()
         and why == purpose
@@ -470,7 +472,7 @@ fn Driver.try_load(
   claim never uses Chassis.write_standby except [Driver.load_standby, Driver.try_unload]
   claim Driver.try_unload never called
     or (purpose == :arm and succeeds and not result.needs_trigger)
-  claim before Driver.load_standby(_, _, _, target, loose, _, _) {
+  claim before Driver.load_standby(_, _, _, target, loose, _, _, _) {
     planner.spares_dead_egress(loose, target, old @roster.working(), old @roster.dead_egress())
   }
 
@@ -481,7 +483,7 @@ fn Driver.try_load(
       and @cue.progress is :verified(Verified { basis, target })
       and basis == @basis()
       and if result.needs_trigger {
-        last Driver.load_standby(_, _, _, to, _, _, _) returned _ and to == target
+        last Driver.load_standby(_, _, _, to, _, _, _, _) returned _ and to == target
       } else {
         target == basis.live
       }
@@ -497,7 +499,15 @@ fn Driver.try_load(
     planner.plan(live, working, @roster.dead_egress(), wanted, cuts, @vital)
   var loaded = target
   if target != live {
-    loaded = @load_standby(working, live, target, loose, purpose, edit writes) catch reason {
+    loaded = @load_standby(
+      working,
+      live,
+      target,
+      loose,
+      purpose,
+      known_fault,
+      edit writes,
+    ) catch reason {
       // If a card's failure is the cause, or has removed it, another plan may work.
       @roster.check_unchanged()
       @roster.check_no_egress_died()
@@ -539,12 +549,15 @@ fn Driver.load_standby(
   target: Image,
   loose: Set<Register>,
   purpose: Purpose,
+  known_fault: Problem?,
   edit writes: Int,
 ) -> Image fails Problem {
   claim @has_same_record(old self) and @cue.cuts == old @cue.cuts
   claim @cue.progress is not :verified(_)
   claim succeeds or fails :no_answer(_) or fails :not_verified(_)
-  claim never uses Chassis.write_standby except [loader.load]
+  claim never uses Chassis.write_standby except [loader.load, loader.retry_fault]
+  claim before loader.retry_fault { loader.load never called and loader.recheck never called }
+  claim loader.retry_fault never failed or loader.load never called
   claim if succeeds {
     result.matches_except(target, loose)
       and (loader.has_loaded(cards, live, target, result)
@@ -558,7 +571,9 @@ fn Driver.load_standby(
   was_verified =
     purpose == :cue and @cue.progress == :verified(Verified { basis: @basis(), target })
   @cue.note_load()
-  if was_verified and loader.recheck(cards, live, target, loose, @tries) is some(loaded) {
+  if known_fault is some(fault) {
+    loader.retry_fault(fault, cards, live, target, loose, @tries, edit writes)
+  } else if was_verified and loader.recheck(cards, live, target, loose, @tries) is some(loaded) {
     return loaded
   }
 
@@ -622,7 +637,13 @@ fn Driver.reload(edit self, edit writes: Int) {
 
   cuts = @cue.cuts else return
   if @cue.is_ready(@basis()) and loader.reads_back(@cue.next_checks(), @tries) { return }
-  _ = @try_load(requests.after_cuts(@wanted, cuts), cuts, :arm, edit writes) catch reason {
+  _ = @try_load(
+    requests.after_cuts(@wanted, cuts),
+    cuts,
+    :arm,
+    edit writes,
+    @cue.problem(),
+  ) catch reason {
     @cue.note_failure(reason)
   }
 }

@@ -78,7 +78,11 @@ pub fn Cue.next_checks(edit self) -> List<(Register, u8)> {
   checks
 }
 
+// Why the last try to load the batch failed, if it did.
+pub fn Cue.problem(self) -> Problem? {
+  if @progress is :failed(reason) { reason } else { none }
+}
+
 pub fn Cue.describe(self, basis: Basis) -> Armed? {
-  problem: Problem? = if @progress is :failed(reason) { reason } else { none }
-  Armed { cuts: try @cuts, is_ready: @is_ready(basis), problem }
+  Armed { cuts: try @cuts, is_ready: @is_ready(basis), problem: @problem() }
 }

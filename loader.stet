@@ -161,6 +161,52 @@ pub fn load_over(
   }
 }
 
+// Tries just the card or the register that an earlier load failed over, and fails if that would
+// still fail a load of `target`. That takes a few bus accesses, however large the load is.
+pub fn retry_fault(
+  fault: Problem,
+  cards: [Card],
+  live: Image,
+  target: Image,
+  loose: Set<Register>,
+  tries: Tries,
+  edit writes: Int,
+) fails Problem {
+  claim succeeds or fails :no_answer(_) or fails :not_verified(_)
+  claim before Chassis.write_standby(register, _) { not loose.has(register) }
+  claim if fails :not_verified(register) { not loose.has(register) }
+  claim never uses Chassis except [
+    Chassis.status,
+    Chassis.write_standby,
+    read_pending,
+    read_standby,
+  ]
+  claim Chassis.write_standby.calls.size <= tries
+  claim read_pending.calls.size + read_standby.calls.size <= tries + 1
+
+  match fault {
+    :no_answer(card) if cards.has(card) => _ = read_pending(card, tries)
+    :not_verified(register) if cards.has(register.card) and not loose.has(register) => {
+      for _ in 0..tries {
+        if standby_value(register, live, tries) == target.at(register) { return }
+        Chassis.write_standby(register, target.at(register))
+        writes += 1
+      }
+
+      if standby_value(register, live, tries) != target.at(register) {
+        fail :not_verified(register)
+      }
+    }
+    else => {}
+  }
+}
+
+// Like a load, this doesn't ask a card that has nothing pending, so a silent one fails both alike.
+fn standby_value(register: Register, live: Image, tries: Tries) -> u8 {
+  status = Chassis.status(register.card) else fail Problem.no_answer(register.card)
+  if status.is_pending { read_standby(register, tries) } else { live.at(register) }
+}
+
 // The standby registers that still have to be written, and what's loaded once they are.
 type Pass { wrong: List<Register>, loaded: Image }
 

@@ -596,3 +596,36 @@ test "while a fault keeps a wall from loading, each further heal only takes a fe
   expect driver.armed() == ready(mirror)
   expect driver.take().writes == 0 and Chassis.picture == mirror.map(cut => cut.source)
 }
+
+test "a heal loads the batch once it no longer needs the card or the register that failed it" {
+  var driver = with_swap_armed()
+  _ = driver.commit(swap_of(2, 3))
+  link = Register { card: middle(2), output: 0 }
+  Chassis.upset(link, 0)
+  Chassis.inject(each(:stuck(link), :deaf(link.card)))
+  for _ in 0..2 { _ = driver.heal() }
+  expect driver.armed()?.problem is not none
+
+  driver.retire(link.card)
+  expect driver.heal().frame is none and driver.armed() == ready(the_swap)
+  expect driver.take().writes == 0 and Chassis.picture == [1, 0, 3, 2, 4, 5]
+}
+
+test "a heal gives the register that failed the batch every try, and keeps to 32 bus accesses" {
+  var driver = with_swap_armed()
+  _ = driver.commit(swap_of(2, 3))
+  register = Register { card: ingress(0), output: 0 }
+  Chassis.inject(:stuck(register))
+  _ = driver.heal()
+
+  // Each read is only answered at its last try.
+  start = Chassis.read_standby.calls.size
+  for attempt in 1..=20 {
+    Chassis.read_standby.answer_next(if attempt % 4 == 0 { some(u8(0)) } else { none })
+  }
+
+  (reads, writes) = (Chassis.reads, Chassis.writes)
+  expect driver.heal().writes == 4 and Chassis.writes == writes + 4
+  expect Chassis.read_standby.calls.size == start + 20 and Chassis.reads == reads
+  expect driver.armed() == not_ready(the_swap, :not_verified(register))
+}
