@@ -629,3 +629,18 @@ test "a heal gives the register that failed the batch every try, and keeps to 32
   expect Chassis.read_standby.calls.size == start + 20 and Chassis.reads == reads
   expect driver.armed() == not_ready(the_swap, :not_verified(register))
 }
+
+test "whether an armed cut only repeats what's wanted is judged at the take" {
+  var driver = on_air()
+  is_repeat = each(false, true)
+  cuts = if is_repeat { swap_of(4, 5) } else { [cut(4, 4), cut(5, 5)] }
+  _ = driver.arm(cuts)
+  _ = driver.commit(swap_of(4, 5))
+  Chassis.inject(:dead(ingress(2)))
+  if is_repeat {
+    expect driver.heal().dark == [4, 5] and driver.armed() == ready(cuts)
+    expect driver.take().dark == [4, 5]
+  } else {
+    expect driver.take() fails :no_path(4)
+  }
+}

@@ -223,3 +223,17 @@ test "pulling a retired card during a load doesn't cost the batch, even with one
     expect dark == [0, 1] and Chassis.picture == [none, none, 2, 3, 4, 5]
   }
 }
+
+test "a whole wall goes through with a card dead, if its dark feeds are only repeated"
+    with Chassis = Simulator(six) {
+  var driver = six_on_air(tries: 4)
+  Chassis.inject(:dead(Card { stage: :ingress, slot: 2 }))
+  wall: List<Cut> = [cut(0, 1), cut(1, 0), cut(2, 2), cut(3, 3), cut(4, 4), cut(5, 5)]
+  expect driver.commit(wall).dark == [4, 5] and Chassis.picture == [1, 0, 2, 3, none, none]
+  expect driver.commit([cut(4, 5), cut(5, 4)]) fails :no_path(4)
+  expect driver.commit([cut(5, 5), cut(5, none)]) fails :conflicting_cuts(5)
+  expect driver.commit([cut(5, none), cut(5, 5)]) fails :conflicting_cuts(5)
+
+  Chassis.repair()
+  expect driver.heal().dark == [] and Chassis.picture == [1, 0, 2, 3, 4, 5]
+}

@@ -187,3 +187,10 @@ test "marking or unmarking a monitor whose feed is on working cards leaves an ar
   expect driver.heal().writes == 0 and Chassis.reads - reads == 2
   expect driver.take().writes == 0 and Chassis.reads - reads == 3
 }
+
+test "a cut that repeats a dark feed doesn't take it ahead of a vital one" {
+  var driver = on_air(vital: [3])
+  for card in busy_middles { Chassis.inject(:dead(card)) }
+  expect driver.commit([cut(2, 2)]).dark == [1, 2, 5]
+  expect Chassis.picture == [0, none, none, 3, 4, none]
+}
