@@ -94,8 +94,14 @@ type Outcome = done(Report) | refused(Problem)
 // How a batch is sent. A take or a heal is judged just as a commit of the same cuts is.
 type Call = commit | cue | heal
 
+// A cut that only repeats what's wanted is judged as if it hadn't been given.
+fn Show.without_repeats(self, batch: [Cut]) -> List<Cut> {
+  batch.filter(cut => cut.source != @wanted[cut.monitor])
+}
+
 // Commits a batch, during which the card `victim` may die.
-fn Show.commit(edit self, cuts: [Cut], victim: Card?, call: Call = :commit) {
+fn Show.commit(edit self, batch: [Cut], victim: Card?, call: Call = :commit) {
+  cuts = @without_repeats(batch)
   var wanted = copy @wanted
   for cut in cuts { wanted[cut.monitor] = cut.source }
   before = copy @rack.picture
@@ -104,7 +110,7 @@ fn Show.commit(edit self, cuts: [Cut], victim: Card?, call: Call = :commit) {
   _ = @rack.take_changes()
 
   if victim is some(card) { @rack.inject_after(@rng.below(12), :dead(card)) }
-  outcome = @send(cuts, call)
+  outcome = @send(batch, call)
   changes = @rack.take_changes()
 
   // The feeds that nobody asked to change, and whose cards haven't failed.
@@ -206,12 +212,13 @@ fn Show.commit_as_card_fails(edit self, cuts: [Cut], victim: Card, call: Call = 
 }
 
 // Commits a batch on a bus that misaddresses many writes, and has a dead card power up meanwhile.
-fn Show.commit_as_card_returns(edit self, cuts: [Cut], card: Card, call: Call = :commit) {
+fn Show.commit_as_card_returns(edit self, batch: [Cut], card: Card, call: Call = :commit) {
+  cuts = @without_repeats(batch)
   @rack.noise = Noise { misaddressed: 0.3 }
   @is_bus_good = false
   @rack.inject_after(@rng.below(6), :reboot(card))
   _ = @rack.take_changes()
-  outcome = @send(cuts, call)
+  outcome = @send(batch, call)
   if outcome is :done(report) {
     failed = @driver.failed_cards()
     for cut in cuts { @wanted[cut.monitor] = cut.source }
@@ -867,6 +874,25 @@ test "arming fails as a commit does, or says what it would move and leave dark" 
     :refused(:no_sync) => expect armed is :done(_)
     :refused(problem) => expect armed == :refused(problem)
   }
+}
+
+test "a batch does just the same if it also repeats what's wanted on other monitors" (seed: Int) {
+  var show = Show.part_way(seed), twin = Show.part_way(seed), rng = random.new(seed)
+  (cuts, card) = (show.without_repeats(show.any_batch()), show.any_card())
+  show.kill(card)
+  twin.kill(card)
+  var wall = copy cuts
+  for monitor, source in show.wanted {
+    if rng.chance(0.7) and not cuts.any(cut => cut.monitor == monitor) {
+      wall.insert(rng.below(wall.size + 1), Cut { monitor, source })
+    }
+  }
+
+  is_armed = rng.chance(0.5)
+  if is_armed { expect show.arm(wall) == twin.arm(cuts) }
+  call: Call = if is_armed and show.armed == some(wall) { :cue } else { :commit }
+  expect show.send(wall, call) == twin.send(cuts, call)
+  expect show.rack.picture == twin.rack.picture and show.paths() == twin.paths()
 }
 
 // Chance alone seldom retires the cards that hold armed values.
