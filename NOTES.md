@@ -37,6 +37,8 @@
 17. While the register or the silent card that last failed the armed batch would fail it again, an
     idle heal takes at most 32 bus accesses, with 4 tries, and the batch keeps its problem. Once that
     fault has gone, the next idle heal loads the batch.
+18. A cut that only repeats what's wanted on its monitor counts as not given, in all these rules,
+    except that it can contradict another cut. A take judges that when it's taken.
 
 ## Limits of those rules
 - The chips are as the `Chassis` port defines them. Real ones that can't say which standby registers
@@ -69,8 +71,7 @@
   same cut may be given twice, but two different ones for a monitor are refused.
 - A source is never taken from a monitor that the batch doesn't name, even if that feed is dark. To
   move a source, clear its old monitor in the same batch.
-- A cut that has no path refuses its whole batch, even if it only repeats a dark feed. Clearing a
-  monitor needs no path.
+- A cut that has no path refuses its whole batch. Clearing a monitor needs no path.
 - A dark feed comes back by itself, at the first commit that has room for it.
 - A report's `moved` has only the feeds that made room for others, and not those that left a failed
   or retired card.

@@ -47,7 +47,7 @@ fn main() {
 |-|-|
 | `Driver.attach(shape)` | Reads the live registers, and keeps the feeds that are on air. It fails if a card has power but can't be read. |
 | `Driver.attach(shape, retired: cards)` | The same, followed by `retire` for each card, except that those cards can't stop it from starting. |
-| `commit(cuts)` | Makes all the cuts on one frame, or fails with a `Problem` and makes none. A cut with `source: none` makes its monitor black. The `Report` has the frame, the writes, the feeds that moved and those that a failed card leaves dark. |
+| `commit(cuts)` | Makes all the cuts on one frame, or fails with a `Problem` and makes none. A cut with `source: none` makes its monitor black. One that only repeats what's wanted counts as not given, unless it contradicts another, so a panel can send the whole wall. The `Report` has the frame, the writes, the feeds that moved and those that a failed card leaves dark. |
 | `heal()` | Routes around cards that have failed, and uses those that are back. `commit` does that too, so call this on idle frames. If it has nothing else to do, it reads back the next 32 of the registers that a ready batch changes. It loads the armed batch if one is wrong or can't be read, or if the batch isn't ready, and succeeds even if that fails. |
 | `arm(cuts)` | Checks, plans, loads and verifies a batch as `commit` does, but fires no trigger. The `Preview` has the writes, and the feeds that a take would move or leave dark. It replaces the armed batch, unless it fails. After `retire`, `arm([])` shows what that would cost, until the next `heal` or `commit` carries it out. |
 | `armed()` | The armed `cuts`, whether they're ready, and the `problem` if the last try to load them failed. It's none if nothing is armed, and doesn't use the bus. |
@@ -68,16 +68,17 @@ When failed or retired cards leave too few links, at an ingress card or an egres
 them in this order:
 1. Feeds that are on air through working cards, and are still wanted. They may be moved, but never
    lose their picture.
-2. The batch's cuts, in the batch's order. If one has no path, the batch is refused.
+2. The batch's cuts, in the batch's order, apart from those that only repeat what's wanted. If one
+   has no path, the batch is refused.
 3. The other feeds of vital monitors, from the lowest monitor up. These are the feeds that are dark
    already, or were on a card that has failed or been retired.
 4. The other feeds of the remaining monitors, from the lowest monitor up.
 
 A feed in 3 or 4 that can't have a path is reported dark, holds no link, and is tried again at each
 commit. **A mark never takes a link from a working feed or a cut,** so mark a monitor before cards
-fail. To bring back one that's dark for want of links, send one batch that repeats its cut, and
-clears a live feed on each of its two edge cards that has no link left. If you clear them one commit
-at a time, another dark feed can take the first link.
+fail. To bring back one that's dark for want of links, clear it. Then send one batch that cuts its
+source to it again, and clears a live feed on each of its two edge cards that has no link left. If
+you clear those one commit at a time, another dark feed can take the first link.
 
 The show goes on while a batch is armed. A commit or a heal makes only its own changes, and may
 leave the batch not ready until the next idle `heal`. So may changing the mark of a monitor that's

@@ -109,7 +109,7 @@ fn Driver.adopt(take roster: Roster, tries: Tries, take live: Image) -> Driver f
 
 // Makes all the cuts on one frame, and returns once they're live. If it fails, it has made none.
 // On the same frame, it routes around cards that have failed, and brings back what dark feeds it
-// can.
+// can. A cut that only repeats what's wanted counts as not given, unless it contradicts another.
 pub fn Driver.commit(edit self, cuts: [Cut]) -> Report fails Problem uses chassis.Chassis {
   // It keeps all the rules of `put_on_air`, since that's all that it does.
   claim never uses Chassis except [Driver.put_on_air]
@@ -157,7 +157,9 @@ fn Driver.put_on_air(edit self, cuts: [Cut], purpose: Purpose) -> Report fails P
   claim @shape() == (old self).shape()
   claim if succeeds {
     every cut in cuts {
-      0 <= cut.monitor < @wanted.size and @source_on(cut.monitor) == cut.source
+      0 <= cut.monitor < @wanted.size
+        and @wanted[cut.monitor] == cut.source
+        and (@source_on(cut.monitor) == cut.source or (old @wanted)[cut.monitor] == cut.source)
     }
   }
 
@@ -181,7 +183,7 @@ fn Driver.put_on_air(edit self, cuts: [Cut], purpose: Purpose) -> Report fails P
   // A batch is only refused for want of a path if no setting of the registers could make it.
   claim if fails :no_path(_) {
     if requests.after_cuts(@wanted, cuts) returns next {
-      not planner.is_routable(@usable(), @roster.working(), next, cuts)
+      not planner.is_routable(@usable(), @roster.working(), next, @needs(cuts))
     }
   }
 
@@ -298,6 +300,9 @@ spec fn Driver.is_settled(self, report: Report) -> Bool {
 // What a plan starts from: the live registers of the cards that are in service.
 spec fn Driver.usable(self) -> Image { @live.only(@roster.working()) }
 
+// The cuts that a batch has to make, or else be refused.
+spec fn Driver.needs(self, cuts: [Cut]) -> [Cut] { requests.without_repeats(@wanted, cuts) }
+
 // The two drivers differ in nothing but the armed batch.
 spec fn Driver.has_same_record(self, other: Driver) -> Bool {
   identical(@roster, other.roster)
@@ -344,14 +349,16 @@ fn Driver.try_commit(
   require wanted.size == @wanted.size
   proved require requests.is_valid(wanted) and requests.includes(wanted, cuts)
 
+  spec needed = (old self).needs(cuts)
+
   // A feed that's live, and is still wanted, shows the same source after the trigger.
   claim if succeeds {
-    planner.is_faithful((old self).usable(), @live, wanted, cuts) and @wanted == wanted
+    planner.is_faithful((old self).usable(), @live, wanted, needed) and @wanted == wanted
   }
 
   // Scarce links go to the vital monitors first.
   claim if succeeds {
-    planner.serves_in_order((old self).usable(), @live, @roster.working(), wanted, cuts, @vital)
+    planner.serves_in_order((old self).usable(), @live, @roster.working(), wanted, needed, @vital)
   }
 
   claim if fails {
@@ -372,7 +379,7 @@ fn Driver.try_commit(
   }
 
   claim if fails :no_path(_) {
-    not planner.is_routable(@usable(), @roster.working(), wanted, cuts)
+    not planner.is_routable(@usable(), @roster.working(), wanted, needed)
   }
 
   claim @tries == old @tries and @roster.working() == (old @roster).working()
@@ -412,7 +419,7 @@ fn Driver.try_commit(
     @cue.written = Marks.empty()
   }
 
-  proof planner.moved_changes_middle(moved, @usable(), loaded, wanted, cuts)
+  proof planner.moved_changes_middle(moved, @usable(), loaded, wanted, needed)
   @roster.forget_retired()
   (@live, @wanted) = (loaded, copy wanted)
   Report { frame, writes, moved, dark }
@@ -449,9 +456,9 @@ fn Driver.try_load(
   proved require requests.is_valid(wanted) and requests.includes(wanted, cuts)
 
   claim @has_same_record(old self) and Chassis.trigger never called
-  claim if succeeds { @is_served_by(result, wanted, cuts) }
+  claim if succeeds { @is_served_by(result, wanted, @needs(cuts)) }
   claim if fails :no_path(_) {
-    not planner.is_routable(@usable(), @roster.working(), wanted, cuts)
+    not planner.is_routable(@usable(), @roster.working(), wanted, @needs(cuts))
   }
 
   claim if succeeds and not result.needs_trigger {
@@ -495,8 +502,9 @@ fn Driver.try_load(
 
   working = @roster.working()
   live = @live.only(working)
+  changes = requests.without_repeats(@wanted, cuts)
   planner.Plan { target, loose, moved, dark } =
-    planner.plan(live, working, @roster.dead_egress(), wanted, cuts, @vital)
+    planner.plan(live, working, @roster.dead_egress(), wanted, changes, @vital)
   var loaded = target
   if target != live {
     loaded = @load_standby(

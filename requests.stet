@@ -78,6 +78,16 @@ pub fn after_cuts(wanted: [Int?], cuts: [Cut]) -> List<Int?> fails Problem {
   next
 }
 
+// The cuts that change what's wanted, in the batch's order.
+pub fn without_repeats(wanted: [Int?], cuts: [Cut]) -> List<Cut> {
+  claim never panics
+  claim every cut: Cut {
+    result.has(cut) == (cuts.has(cut) and wanted.get(cut.monitor) != some(cut.source))
+  }
+
+  cuts.filter(cut => wanted.get(cut.monitor) != some(cut.source))
+}
+
 pub fn check_one_to_one(sources: [Int?]) fails Problem {
   claim succeeds == is_one_to_one(sources)
   claim succeeds or fails :shared_source(_)

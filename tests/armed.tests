@@ -137,7 +137,7 @@ test "a batch isn't ready once a retired egress card is seen to have power again
   Chassis.inject(:dead(egress(2)))
   _ = driver.arm(the_swap)
   Chassis.repair()
-  expect driver.commit([cut(4, 4)]) fails :no_path(4)
+  expect driver.commit(swap_of(4, 5)) fails :no_path(4)
   expect driver.armed() == not_ready(the_swap)
 }
 
@@ -638,8 +638,8 @@ test "whether an armed cut only repeats what's wanted is judged at the take" {
   _ = driver.commit(swap_of(4, 5))
   Chassis.inject(:dead(ingress(2)))
   if is_repeat {
-    expect driver.heal().dark == [4, 5] and driver.armed() == ready(cuts)
-    expect driver.take().dark == [4, 5]
+    for _ in 0..2 { expect driver.heal().dark == [4, 5] }
+    expect driver.armed() == ready(cuts) and driver.take().dark == [4, 5]
   } else {
     expect driver.take() fails :no_path(4)
   }

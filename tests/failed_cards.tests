@@ -75,7 +75,7 @@ test "a cut can't push out a live feed, but gets a freed link before a dark feed
   driver.retire(middle(1))
   driver.retire(middle(2))
   expect driver.commit([cut(3, none)]).dark == [1]
-  expect driver.commit([cut(1, 1)]) fails :no_path(1)
+  expect driver.commit([cut(1, 3)]) fails :no_path(1)
   expect driver.commit([cut(2, none), cut(0, 3)]).dark == [1]
   expect driver.commit([cut(0, none)]).dark == []
   expect Chassis.picture == [none, 1, none, none]

@@ -55,8 +55,9 @@ test "a full switch that loses a middle card loses just its feeds, until there's
   lost = numbers.filter(monitor => before[monitor] == slot)
   Chassis.inject(:dead(Card { stage: :middle, slot }))
   expect driver.heal().dark == lost and lost.size == 64
-  dark = lost[40]
-  expect driver.commit([cut(dark, driver.wanted_on(dark))]) fails :no_path(dark)
+  (dark, other) = (lost[40], lost[41])
+  expect driver.commit([cut(other, none), cut(dark, driver.wanted_on(other))]) fails :no_path(dark)
+  expect driver.commit(numbers.map(m => cut(m, driver.wanted_on(m)))).dark == lost
 
   // Clearing another card's feeds frees one link of each edge card.
   cleared = numbers.filter(monitor => before[monitor] == (slot + 33) % 64)

@@ -43,7 +43,7 @@ test "a mark stays with its monitor through cuts, clears, failed batches and fai
   _ = driver.commit([cut(1, 4), cut(4, 1), cut(2, none)])
   Chassis.inject(:dead(ingress(2)))
   Chassis.inject(:dead(middle(0)))
-  expect driver.commit([cut(1, 4)]) fails :no_path(1)
+  expect driver.commit([cut(1, 5), cut(5, 4)]) fails :no_path(1)
   expect driver.heal().dark == [1, 5]
   expect driver.vital_monitors() == [1, 2]
 }
@@ -140,8 +140,9 @@ test "marking a dark monitor takes nothing from the feed that got its link" {
 test "a cut that has a path is never refused for the sake of a vital feed" {
   var driver = on_air(vital: [3])
   for card in busy_middles { Chassis.inject(:dead(card)) }
-  expect driver.commit([cut(2, 2)]).dark == [1, 3, 5]
-  expect driver.commit([cut(3, 3)]) fails :no_path(3)
+  expect driver.commit([cut(2, 3), cut(3, 2)]) fails :no_path(3)
+  expect driver.commit([cut(1, none), cut(2, 1)]).dark == [0, 3, 5]
+  expect driver.commit([cut(3, 2)]) fails :no_path(3)
 }
 
 test "a mark that may change an armed batch's plan makes it not ready, and the take honors it" {
