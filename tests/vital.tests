@@ -1,9 +1,9 @@
 // When links are short, the feeds of the monitors that are marked as vital get them first.
 
-import crosspoint { Cut, Driver }
+import crosspoint { Cut, Driver, Report }
 import sim
 import tasks
-import crosspoint/chassis { Card, Chassis, Pin, Shape }
+import crosspoint/chassis { Card, Chassis, Pin, Register, Shape }
 import crosspoint/simulator { Simulator }
 
 const small = Shape { edge_cards: 3, ports_per_card: 2, middle_cards: 3 }
@@ -194,4 +194,29 @@ test "a cut that repeats a dark feed doesn't take it ahead of a vital one" {
   for card in busy_middles { Chassis.inject(:dead(card)) }
   expect driver.commit([cut(2, 2)]).dark == [1, 2, 5]
   expect Chassis.picture == [0, none, none, 3, 4, none]
+}
+
+const roomy = Shape { ..small, middle_cards: 4 }
+
+test "with room for every feed, a mark doesn't lead a repair to a stuck register"
+    with Chassis = Simulator(roomy) {
+  var driver = Driver.attach(roomy)
+  _ = driver.commit([cut(0, 0), cut(1, 2)])
+  Chassis.inject(:stuck(Register { card: ingress(1), output: 2 }))
+  if each(false, true) { driver.mark_vital(1) }
+  for card in busy_middles { Chassis.inject(:dead(card)) }
+  expect driver.heal() == Report { frame: 2, writes: 6, moved: [], dark: [] }
+  expect Chassis.picture == [0, 2, none, none, none, none]
+}
+
+test "with room for every feed, no mark costs an armed batch its readiness" {
+  var driver = on_air(vital: [2])
+  driver.retire(middle(0))
+  expect driver.arm([cut(1, 3), cut(3, 1)]).dark == []
+  driver.mark_vital(4)
+  driver.unmark_vital(2)
+  expect driver.armed()?.is_ready == true
+
+  values_read = Chassis.read_standby.calls.size
+  expect driver.take().writes == 0 and Chassis.read_standby.calls.size == values_read
 }
