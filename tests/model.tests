@@ -94,6 +94,12 @@ type Outcome = done(Report) | refused(Problem)
 // How a batch is sent. A take or a heal is judged just as a commit of the same cuts is.
 type Call = commit | cue | heal
 
+fn Show.wanted_after(self, cuts: [Cut]) -> List<Int?> {
+  var wanted = copy @wanted
+  for cut in cuts { wanted[cut.monitor] = cut.source }
+  wanted
+}
+
 // A cut that only repeats what's wanted is judged as if it hadn't been given.
 fn Show.without_repeats(self, batch: [Cut]) -> List<Cut> {
   batch.filter(cut => cut.source != @wanted[cut.monitor])
@@ -101,9 +107,7 @@ fn Show.without_repeats(self, batch: [Cut]) -> List<Cut> {
 
 // Commits a batch, during which the card `victim` may die.
 fn Show.commit(edit self, batch: [Cut], victim: Card?, call: Call = :commit) {
-  cuts = @without_repeats(batch)
-  var wanted = copy @wanted
-  for cut in cuts { wanted[cut.monitor] = cut.source }
+  (cuts, wanted) = (@without_repeats(batch), @wanted_after(batch))
   before = copy @rack.picture
   cards_before = List.filled_by(before.size, monitor => @rack.cards_behind(monitor))
   (writes, needless_writes) = (@rack.writes, @rack.needless_writes)
@@ -539,9 +543,7 @@ fn Show.cancel(edit self) {
 // The armed cuts, unless there are none, or commits have since made them double a source.
 fn Show.valid_armed_cuts(self) -> List<Cut>? {
   cuts = try @armed
-  var wanted = copy @wanted
-  for cut in cuts { wanted[cut.monitor] = cut.source }
-  sources = wanted.filter_map(source => source)
+  sources = @wanted_after(cuts).filter_map(source => source)
   if Set.of(sources).size == sources.size { cuts } else { none }
 }
 
@@ -1055,4 +1057,48 @@ test "a fault that keeps the armed batch from loading makes only one idle heal s
   writes = show.rack.writes
   show.commit(cuts, none, :cue)
   expect show.armed is none and show.rack.writes == writes
+}
+
+// Returns the same show each time. Some registers are stuck, a batch may be armed, and some middle
+// cards have failed or been retired since the last commit.
+fn Show.before_repair(seed: Int) -> Show {
+  var show = Show(Shape { edge_cards: 3, ports_per_card: 3, middle_cards: 5 }, seed)
+  show.fill()
+  for _ in 0..show.rng.below(4) { show.commit(show.any_batch(), none) }
+  for _ in 0..1 + show.rng.below(3) {
+    card = Card { stage: :middle, slot: Pin(show.rng.below(5)) }
+    if show.rng.chance(0.5) { show.kill(card) } else { show.retire(card) }
+  }
+
+  show.is_bus_good = false
+  for _ in 0..show.rng.below(3) { show.rack.inject(:stuck(show.any_register())) }
+  _ = show.arm(show.any_batch())
+  show
+}
+
+test "while there's room for every feed, a mark changes nothing, even with a stuck register" (
+  seed: Int,
+) {
+  var show = Show.before_repair(seed), twin = Show.before_repair(seed)
+  for _ in 0..3 {
+    for _ in 0..3 { show.change_a_mark() }
+    (cuts, call): (List<Cut>, Call) = match show.rng.below(3) {
+      0 => (show.any_batch(), :commit)
+      1 => (show.armed else [], :cue)
+      else => ([], :heal)
+    }
+
+    // An idle heal plans the armed batch too.
+    for batch in [cuts, show.armed else []] {
+      if not show.can_route(show.wanted_after(batch), Set.of(show.dead + show.retired).keys()) {
+        return
+      }
+    }
+
+    expect show.driver.armed() == twin.driver.armed()
+    expect show.send(cuts, call) == twin.send(cuts, call)
+    expect show.paths() == twin.paths() and show.rack.picture == twin.rack.picture
+    expect show.rack.writes == twin.rack.writes and show.rack.reads == twin.rack.reads
+    show.wanted = List.filled_by(show.wanted.size, monitor => show.driver.wanted_on(monitor))
+  }
 }
