@@ -1,10 +1,7 @@
 # Notes
 
 ## Open questions about the spec
-- Should a vital feed that has lost its path take a link from another monitor's working feed, or
-  from a cut? The ticket says that vital feeds get links first, but that would break rule 1, or
-  refuse a cut that has a path (rule 5). So it does neither, and a vital monitor can be dark while
-  another on its card has a picture. Clearing that one frees the link.
+None.
 
 ## What must always hold
 1. A feed that nobody asked to change shows the same source in every frame, unless its card fails.
@@ -32,7 +29,8 @@
 14. When links are short, feeds on working cards come first, and then the batch's cuts. Of the feeds
     that still need a path, the vital monitors' come before the others, each in order of monitor.
     One that can't have a path holds no link.
-15. While there's room for every feed, a vital mark changes no picture.
+15. While there's room for every feed, a vital mark changes no picture, path, write, report or
+    problem, even with a stuck register. A mark never takes a link from a working feed or a cut.
 16. Only marking and unmarking change which monitors are vital, and neither uses the bus.
 17. While the register or the silent card that last failed the armed batch would fail it again, an
     idle heal takes at most 32 bus accesses, with 4 tries, and the batch keeps its problem. Once that
@@ -62,8 +60,8 @@
   the next plan spares its links, so that takes a try.
 - A cut's free path (rule 7) is judged at its turn, in the batch's order. So now and then a feed is
   moved where other paths for the earlier cuts would have spared it.
-- Rule 15 is about the plan's pictures. A vital feed is routed earlier even when there's room, so a
-  mark can change the middle cards that a repair picks, and with them its writes and what it moves.
+- Once a vital monitor would be dark without the marks, all the vital feeds are routed earlier. That
+  can change the middle cards that a repair picks, and with them its writes and what it moves.
 
 ## Other rules that a user would notice
 - A chip has at most 64 inputs and 64 outputs, and a switch has as many sources as monitors.
@@ -104,8 +102,8 @@
   is loaded again. So does a commit that changes what's wanted, and any other batch whose load
   starts, even if it fails.
 - Marking or unmarking a monitor whose feed is dark, or is on a card that's out of service, makes an
-  armed batch not ready, until that's undone or the batch is loaded again. Any other monitor's mark
-  leaves it ready.
+  armed batch not ready if it leaves any feed dark, until that's undone or the batch is loaded again.
+  Any other mark leaves it ready.
 - An armed batch's problem is that of its own last load, by a heal or a take, and it stays until the
   next. A batch that has one isn't ready. A take that only lacks the reference signal leaves the
   batch ready, with no problem.

@@ -75,14 +75,17 @@ them in this order:
 4. The other feeds of the remaining monitors, from the lowest monitor up.
 
 A feed in 3 or 4 that can't have a path is reported dark, holds no link, and is tried again at each
-commit. **A mark never takes a link from a working feed or a cut,** so mark a monitor before cards
+commit. Marks only count if a vital monitor would be dark without them, so while there's room for
+every feed, they change no path, write, report or problem.
+
+**A mark never takes a link from a working feed or a cut,** so mark a monitor before cards
 fail. To bring back one that's dark for want of links, clear it. Then send one batch that cuts its
 source to it again, and clears a live feed on each of its two edge cards that has no link left. If
 you clear those one commit at a time, another dark feed can take the first link.
 
 The show goes on while a batch is armed. A commit or a heal makes only its own changes, and may
 leave the batch not ready until the next idle `heal`. So may changing the mark of a monitor that's
-waiting for a link. Arming has these limits:
+waiting for a link, if the batch leaves any feed dark. Arming has these limits:
 - **A commit is slower while a large batch is armed,** since it first has to unload it. So is a heal
   that has to route around a card. The heal that loads the batch again takes as long as arming did.
 - **If a stuck register or a silent card fails that load, further heals try only that fault,** in at

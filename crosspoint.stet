@@ -487,7 +487,7 @@ fn Driver.try_load(
   // trigger.
   claim if succeeds and purpose != :commit {
     @cue.cuts == some(cuts)
-      and @cue.progress is :verified(Verified { basis, target })
+      and @cue.progress is :verified(Verified { basis, target, .. })
       and basis == @basis()
       and if result.needs_trigger {
         last Driver.load_standby(_, _, _, to, _, _, _, _) returned _ and to == target
@@ -531,7 +531,10 @@ fn Driver.try_load(
     @try_unload(edit writes) catch _ {}
   }
 
-  if purpose != :commit { @cue.arm(cuts, Verified { basis: @basis(), target }) }
+  if purpose != :commit {
+    @cue.arm(cuts, Verified { basis: @basis(), target, has_room: dark.is_empty() })
+  }
+
   Load { loaded, needs_trigger: target != live, moved, dark }
 }
 
@@ -544,7 +547,7 @@ spec fn Driver.has_rechecked(
   target: Image,
   loaded: Image,
 ) -> Bool {
-  @cue.progress == :verified(Verified { basis: @basis(), target })
+  @cue.is_ready_with(@basis(), target)
     and Chassis.write_standby never called
     and loader.is_intact(cards, live, target, loaded)
 }
@@ -576,8 +579,7 @@ fn Driver.load_standby(
   claim before Chassis.write_standby(register, _) { not loose.has(register) or purpose == :arm }
   claim if fails :not_verified(register) { not loose.has(register) }
 
-  was_verified =
-    purpose == :cue and @cue.progress == :verified(Verified { basis: @basis(), target })
+  was_verified = purpose == :cue and @cue.is_ready_with(@basis(), target)
   @cue.note_load()
   if known_fault is some(fault) {
     loader.retry_fault(fault, cards, live, target, loose, @tries, edit writes)
@@ -795,7 +797,8 @@ pub fn Driver.reinstate(edit self, card: Card) {
 
 // Marks a monitor as one of those that matter most, from the next commit, heal, arming or take on.
 // If failed cards leave too few links, its feed gets a new path before those of other monitors do.
-// It never takes one from a feed on working cards, or from a cut.
+// It never takes one from a feed on working cards, or from a cut. While there's room for every
+// feed, the mark changes nothing.
 pub fn Driver.mark_vital(edit self, monitor: Int) uses nothing {
   require 0 <= monitor < @shape().ports()
   claim identical(self, Driver { ..old self, vital: (old @vital).with_item_at(monitor, true) })

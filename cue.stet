@@ -26,7 +26,18 @@ pub data Basis {
 }
 
 // A load of `target` has passed verification, and nothing has been written or triggered since.
-pub data Verified { basis: Basis, target: Image }
+pub data Verified {
+  basis: Basis,
+  target: Image,
+  has_room: Bool,  // whether it leaves no feed dark, so that no mark could change it
+}
+
+pub fn Verified.is_for(self, basis: Basis) -> Bool {
+  @basis.cards == basis.cards
+    and @basis.live == basis.live
+    and @basis.wanted == basis.wanted
+    and (@has_room or @basis.waiting_vital == basis.waiting_vital)
+}
 
 pub type Progress = unloaded | verified(Verified) | failed(Problem)
 
@@ -57,7 +68,12 @@ pub fn Cue.note_load(edit self) {
 pub fn Cue.note_failure(edit self, take problem: Problem) { @progress = :failed(problem) }
 
 pub fn Cue.is_ready(self, basis: Basis) -> Bool {
-  @progress is :verified(verified) and verified.basis == basis
+  @progress is :verified(verified) and verified.is_for(basis)
+}
+
+// The batch is ready, and `target` is what was loaded for it.
+pub fn Cue.is_ready_with(self, basis: Basis, target: Image) -> Bool {
+  @progress is :verified(verified) and verified.is_for(basis) and verified.target == target
 }
 
 // The next few of the registers that the verified batch changes, round and round, each with the
@@ -66,7 +82,7 @@ pub fn Cue.next_checks(edit self) -> List<(Register, u8)> {
   claim result.size <= checks_per_heal
   claim @cuts == old @cuts and @progress == old @progress
 
-  :verified(Verified { basis, target }) = @progress else return []
+  :verified(Verified { basis, target, .. }) = @progress else return []
   changed = basis.live.differences(target)
   if changed.is_empty() { return [] }
   checks = List.filled_by(min(checks_per_heal, changed.size), step => {

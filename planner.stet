@@ -35,24 +35,63 @@ pub fn plan(
 
   claim never panics
   claim terminates
-  claim if succeeds { result.target.shape == live.shape }
   claim if succeeds {
-    spares_dead_egress(result.loose, result.target, working, dead_egress)
+    result.is_good(live, working, dead_egress, wanted, cuts, vital)
   }
 
-  // The plan is good whatever its loose registers turn out to hold.
-  claim if succeeds {
-    every loaded: Image {
-      if loaded.matches_except(result.target, result.loose) {
+  claim if fails {
+    fails :no_path(_) and not is_routable(live, working, wanted, cuts)
+  }
+
+  // A feed that's routed sooner may get another middle card, and meet a stuck register there. So
+  // the marks are only used if a vital monitor would be dark without them.
+  plain = route_in_order(live, working, dead_egress, wanted, cuts, List.filled(vital.size, false))
+  if not plain.dark.any(monitor => vital[monitor]) { return plain }
+  route_in_order(live, working, dead_egress, wanted, cuts, vital)
+}
+
+// The plan has every feed that it should, whatever its loose registers turn out to hold.
+pub spec fn Plan.is_good(
+  self,
+  live: Image,
+  working: [Card],
+  dead_egress: [Card],
+  wanted: [Int?],
+  cuts: [Cut],
+  vital: [Bool],
+) -> Bool {
+  @target.shape == live.shape
+    and spares_dead_egress(@loose, @target, working, dead_egress)
+    and every loaded: Image {
+      if loaded.matches_except(@target, @loose) {
         is_faithful(live, loaded, wanted, cuts)
           and loaded.uses_only(working)
           and is_sealed(loaded, working, dead_egress)
           and never_doubles(loaded, working, dead_egress)
-          and lists_dark(result.dark, loaded, working, wanted)
-          and lists_moved(result.moved, live, loaded, wanted)
+          and lists_dark(@dark, loaded, working, wanted)
+          and lists_moved(@moved, live, loaded, wanted)
           and serves_in_order(live, loaded, working, wanted, cuts, vital)
       }
     }
+}
+
+// Makes a plan by giving each feed its path in order of rank.
+fn route_in_order(
+  live: Image,
+  working: [Card],
+  dead_egress: [Card],
+  wanted: [Int?],
+  cuts: [Cut],
+  vital: [Bool],
+) -> Plan fails Problem {
+  require wanted.size == live.shape.ports() and vital.size == wanted.size
+  proved require requests.is_valid(wanted) and requests.includes(wanted, cuts)
+  proved require live.uses_only(working)
+
+  claim never panics
+  claim terminates
+  claim if succeeds {
+    result.is_good(live, working, dead_egress, wanted, cuts, vital)
   }
 
   claim if fails {
