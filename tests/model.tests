@@ -1102,3 +1102,37 @@ test "while there's room for every feed, a mark changes nothing, even with a stu
     show.wanted = List.filled_by(show.wanted.size, monitor => show.driver.wanted_on(monitor))
   }
 }
+
+// Returns the same show each time. Some monitors are clear and some are marked, a batch may be
+// armed, and cards have been retired since the last commit.
+fn Show.just_retired(seed: Int) -> Show {
+  var show = Show(Shape { edge_cards: 3, ports_per_card: 4, middle_cards: 4 }, seed)
+  show.fill()
+  cleared = show.any_wall().filter(_ => show.rng.chance(0.4))
+  show.commit(cleared.map(cut => Cut { ..cut, source: none }), none)
+  for _ in 0..show.rng.below(4) { show.change_a_mark() }
+  _ = show.arm(show.any_batch())
+  if show.rng.chance(0.3) { show.kill(show.any_card()) }
+  for _ in 0..1 + show.rng.below(3) { show.retire(show.any_card()) }
+  show
+}
+
+test "no batch blacks out a live feed that it doesn't change, and that a heal would have kept" (
+  seed: Int,
+) {
+  var show = Show.just_retired(seed), twin = Show.just_retired(seed)
+  before = copy show.rack.picture
+  twin.commit([], none, :heal)
+
+  var cuts = show.any_batch(), call = Call.commit
+  if show.rng.chance(0.3) { (cuts, call) = (show.armed else [], :cue) }
+  wanted = show.wanted_after(cuts)
+  _ = show.rack.take_changes()
+  _ = show.send(cuts, call)
+  for change in show.rack.changes {
+    shown = before[change.monitor]
+    expect shown is none
+      or shown != wanted[change.monitor]
+      or shown != twin.rack.picture[change.monitor]
+  }
+}
