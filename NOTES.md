@@ -4,7 +4,8 @@
 None.
 
 ## What must always hold
-1. A feed that nobody asked to change shows the same source in every frame, unless its card fails.
+1. A feed that nobody asked to change shows the same source in every frame, unless its card fails. No
+   batch blacks out a live feed that it doesn't change, and that a heal would have kept.
 2. All the cuts in a batch happen on the same frame, or none of them happens.
 3. A batch that's refused, or that fails verification, leaves the live routes untouched.
 4. A monitor on a working card never shows a source that wasn't asked for on it.
@@ -26,9 +27,10 @@ None.
 13. With nothing armed, a heal with nothing to do uses no bus, even with a card retired. While a
     batch is ready, each idle heal reads back the next 32 of the registers that it changes, round and
     round, and only loads it again if one is wrong or can't be read.
-14. When links are short, feeds on working cards come first, and then the batch's cuts. Of the feeds
-    that still need a path, the vital monitors' come before the others, each in order of monitor.
-    One that can't have a path holds no link.
+14. When links are short, feeds on working cards come first, along with those on air through a
+    retired card that the batch doesn't change and that a heal would keep. Then come the batch's
+    cuts. Of the feeds that still need a path, the vital monitors' come before the others, each in
+    order of monitor. One that can't have a path holds no link.
 15. While there's room for every feed, a vital mark changes no picture, path, write, report or
     problem, even with a stuck register. A mark never takes a link from a working feed or a cut.
 16. Only marking and unmarking change which monitors are vital, and neither uses the bus.
@@ -46,7 +48,10 @@ None.
   reach: it stays on, though it's reported dark, and a cut that clears it succeeds without doing so.
   Its source can't be cut to any other monitor. But the next trigger makes live whatever stray
   values those cards hold, even the cuts of a batch that failed or was armed. So rules 2, 3, 6 and
-  10 can be broken there until one of the cards is reinstated.
+  10 can be broken there until one of the cards is reinstated. Until its middle card is, that
+  picture ranks as a dark feed (rules 1 and 14).
+- A heal ranks a retired card's feeds with the dark ones, so it may black one out to bring back a
+  dark feed that's vital or has a lower number. A batch needn't keep that one either.
 - Live registers aren't read back. If a register changes by itself after it's verified, a monitor
   can show the wrong source, and the driver never notices, even when that monitor's cut is sent
   again. Retiring the card for one commit and then reinstating it puts it right.
@@ -60,8 +65,11 @@ None.
   the next plan spares its links, so that takes a try.
 - A cut's free path (rule 7) is judged at its turn, in the batch's order. So now and then a feed is
   moved where other paths for the earlier cuts would have spared it.
-- Once a vital monitor would be dark without the marks, all the vital feeds are routed earlier. That
-  can change the middle cards that a repair picks, and with them its writes and what it moves.
+- Once a vital feed, or one that a batch has to move off a retired card, would otherwise be dark,
+  all of those are routed earlier. That can change the middle cards that a repair picks, and with
+  them its writes and what it moves.
+- If a retired card is pulled while it still has feeds, an armed batch stays ready, though its plan
+  may have changed. The take then does all of a commit's work (rule 12).
 
 ## Other rules that a user would notice
 - A chip has at most 64 inputs and 64 outputs, and a switch has as many sources as monitors.

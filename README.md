@@ -66,12 +66,14 @@ batch.
 
 When failed or retired cards leave too few links, at an ingress card or an egress card, feeds get
 them in this order:
-1. Feeds that are on air through working cards, and are still wanted. They may be moved, but never
-   lose their picture.
+1. Feeds that are on air through working cards, and are still wanted. With them come those that are
+   on air through a retired card, if the batch doesn't change them and a heal would keep them. They
+   may be moved, but never lose their picture.
 2. The batch's cuts, in the batch's order, apart from those that only repeat what's wanted. If one
    has no path, the batch is refused.
 3. The other feeds of vital monitors, from the lowest monitor up. These are the feeds that are dark
-   already, or were on a card that has failed or been retired.
+   already, or were on a card that has failed or been retired. A heal ranks all of a retired card's
+   feeds here or in 4, and that decides which it would keep.
 4. The other feeds of the remaining monitors, from the lowest monitor up.
 
 A feed in 3 or 4 that can't have a path is reported dark, holds no link, and is tried again at each

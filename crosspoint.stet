@@ -183,7 +183,7 @@ fn Driver.put_on_air(edit self, cuts: [Cut], purpose: Purpose) -> Report fails P
   // A batch is only refused for want of a path if no setting of the registers could make it.
   claim if fails :no_path(_) {
     if requests.after_cuts(@wanted, cuts) returns next {
-      not planner.is_routable(@usable(), @roster.working(), next, @needs(cuts))
+      not planner.is_routable(@usable(), @roster.working(), next, @needs(next, cuts))
     }
   }
 
@@ -300,8 +300,11 @@ spec fn Driver.is_settled(self, report: Report) -> Bool {
 // What a plan starts from: the live registers of the cards that are in service.
 spec fn Driver.usable(self) -> Image { @live.only(@roster.working()) }
 
-// The cuts that a batch has to make, or else be refused.
-spec fn Driver.needs(self, cuts: [Cut]) -> [Cut] { requests.without_repeats(@wanted, cuts) }
+// The feeds that a batch has to give a path, or else be refused.
+spec fn Driver.needs(self, wanted: [Int?], cuts: [Cut]) -> [Cut] {
+  planner.rescues_for(@live, @roster.working(), @roster.dead_egress(), @wanted, wanted, @vital)
+    + requests.without_repeats(@wanted, cuts)
+}
 
 // The two drivers differ in nothing but the armed batch.
 spec fn Driver.has_same_record(self, other: Driver) -> Bool {
@@ -349,7 +352,7 @@ fn Driver.try_commit(
   require wanted.size == @wanted.size
   proved require requests.is_valid(wanted) and requests.includes(wanted, cuts)
 
-  spec needed = (old self).needs(cuts)
+  spec needed = (old self).needs(wanted, cuts)
 
   // A feed that's live, and is still wanted, shows the same source after the trigger.
   claim if succeeds {
@@ -456,9 +459,9 @@ fn Driver.try_load(
   proved require requests.is_valid(wanted) and requests.includes(wanted, cuts)
 
   claim @has_same_record(old self) and Chassis.trigger never called
-  claim if succeeds { @is_served_by(result, wanted, @needs(cuts)) }
+  claim if succeeds { @is_served_by(result, wanted, @needs(wanted, cuts)) }
   claim if fails :no_path(_) {
-    not planner.is_routable(@usable(), @roster.working(), wanted, @needs(cuts))
+    not planner.is_routable(@usable(), @roster.working(), wanted, @needs(wanted, cuts))
   }
 
   claim if succeeds and not result.needs_trigger {
@@ -502,9 +505,11 @@ fn Driver.try_load(
 
   working = @roster.working()
   live = @live.only(working)
+  dead_egress = @roster.dead_egress()
+  rescues = planner.rescues_for(@live, working, dead_egress, @wanted, wanted, @vital)
   changes = requests.without_repeats(@wanted, cuts)
   planner.Plan { target, loose, moved, dark } =
-    planner.plan(live, working, @roster.dead_egress(), wanted, changes, @vital)
+    planner.plan(live, working, dead_egress, wanted, rescues, changes, @vital)
   var loaded = target
   if target != live {
     loaded = @load_standby(
@@ -770,7 +775,7 @@ fn Driver.try_unload(edit self, edit writes: Int) fails Problem {
 
   working = @roster.working()
   live = @live.only(working)
-  loose = planner.plan(live, working, @roster.dead_egress(), @wanted, [], @vital).loose
+  loose = planner.plan_heal(live, working, @roster.dead_egress(), @wanted, @vital).loose
   _ = loader.load_over(@cue.written, working, live, live, loose, @tries, edit writes) catch reason {
     @roster.check_unchanged()
     fail reason
@@ -781,7 +786,7 @@ fn Driver.try_unload(edit self, edit writes: Int) fails Problem {
 
 // From the next commit on, treats a card as failed although it has power. This is for one that
 // keeps failing verification, or is about to be pulled. A middle card's feeds move to the others
-// with no break in the picture, if there's room for them.
+// with no break in the picture, if a heal would find room for them.
 pub fn Driver.retire(edit self, card: Card) {
   require @shape().has(card)
 

@@ -17,7 +17,8 @@ pub data Armed {
   problem: Problem?,  // why the last try to load it failed, if it did
 }
 
-// The switch as the driver sees it. While this stays the same, so does the plan for a batch.
+// The switch as the driver sees it. While this stays the same, so does the plan for a batch, unless
+// a retired card that still has feeds loses power.
 pub data Basis {
   cards: List<Standing>,
   live: Image,

@@ -18,36 +18,110 @@ pub data Plan {
   dark: List<Int>,       // the monitors whose feed is wanted, but has no path
 }
 
-// Feeds that are live and still wanted keep a path. Then each cut gets one, or the batch is
-// refused. The links that are left go to feeds that a failed card has broken, and first to those of
-// the `vital` monitors. `dead_egress` has the egress cards that have no power.
+// Feeds that are live and still wanted keep a path, and the `rescues` get a new one. Then each cut
+// gets one, or the batch is refused. The links that are left go to feeds that a failed card has
+// broken, and first to those of the `vital` monitors. `dead_egress` has the egress cards that have
+// no power.
 pub fn plan(
   live: Image,
   working: [Card],
   dead_egress: [Card],
   wanted: [Int?],
+  rescues: [Cut],
   cuts: [Cut],
   vital: [Bool],
 ) -> Plan fails Problem {
   require wanted.size == live.shape.ports() and vital.size == wanted.size
-  proved require requests.is_valid(wanted) and requests.includes(wanted, cuts)
-  proved require live.uses_only(working)
+  proved require requests.is_valid(wanted) and live.uses_only(working)
+  proved require requests.includes(wanted, rescues) and requests.includes(wanted, cuts)
 
   claim never panics
   claim terminates
   claim if succeeds {
-    result.is_good(live, working, dead_egress, wanted, cuts, vital)
+    result.is_good(live, working, dead_egress, wanted, rescues + cuts, vital)
   }
 
   claim if fails {
-    fails :no_path(_) and not is_routable(live, working, wanted, cuts)
+    fails :no_path(_) and not is_routable(live, working, wanted, rescues + cuts)
   }
 
-  // A feed that's routed sooner may get another middle card, and meet a stuck register there. So
-  // the marks are only used if a vital monitor would be dark without them.
-  plain = route_in_order(live, working, dead_egress, wanted, cuts, List.filled(vital.size, false))
-  if not plain.dark.any(monitor => vital[monitor]) { return plain }
-  route_in_order(live, working, dead_egress, wanted, cuts, vital)
+  claim succeeds or rescues.size + cuts.size > 0
+
+  // A feed that's routed sooner may get another middle card, and meet a stuck register there. So no
+  // feed goes ahead of its number unless a vital one or a rescue would otherwise be dark.
+  if plain_plan(live, working, dead_egress, wanted, cuts) is some(plain)
+      and not plain.dark.any(monitor => vital[monitor])
+      and rescues.all(cut => plain.target.source_on(cut.monitor) == cut.source) {
+    return plain
+  }
+
+  route_in_order(live, working, dead_egress, wanted, rescues + cuts, vital)
+}
+
+// The plan that takes no account of rescues or marks, unless even that has no path for a cut.
+fn plain_plan(
+  live: Image,
+  working: [Card],
+  dead_egress: [Card],
+  wanted: [Int?],
+  cuts: [Cut],
+) -> Plan? {
+  require wanted.size == live.shape.ports()
+  proved require requests.is_valid(wanted) and requests.includes(wanted, cuts)
+  proved require live.uses_only(working)
+
+  unmarked = List.filled(wanted.size, false)
+  route_in_order(live, working, dead_egress, wanted, cuts, unmarked) catch _ { return none }
+}
+
+// The plan for an empty batch.
+pub fn plan_heal(
+  live: Image,
+  working: [Card],
+  dead_egress: [Card],
+  wanted: [Int?],
+  vital: [Bool],
+) -> Plan {
+  require wanted.size == live.shape.ports() and vital.size == wanted.size
+  proved require requests.is_valid(wanted) and live.uses_only(working)
+  claim never panics
+  claim terminates
+  claim result.target.shape == live.shape
+
+  plan(live, working, dead_egress, wanted, [], [], vital) catch _ {
+    panic("a heal has no cut to refuse")
+  }
+}
+
+// The feeds that a batch has to move off retired cards, as cuts. They're on `air`, the batch leaves
+// them as they are, and a heal would keep them. A batch that changes nothing is a heal, so has
+// none.
+pub fn rescues_for(
+  air: Image,
+  working: [Card],
+  dead_egress: [Card],
+  was_wanted: [Int?],
+  wanted: [Int?],
+  vital: [Bool],
+) -> List<Cut> {
+  require was_wanted.size == air.shape.ports()
+    and wanted.size == was_wanted.size
+    and vital.size == wanted.size
+  proved require requests.is_valid(was_wanted) and air.only(working).uses_only(working)
+
+  live = air.only(working)
+  var rescues = List<Cut>()
+  if air == live or wanted == was_wanted { return rescues }
+  heal = plan_heal(live, working, dead_egress, was_wanted, vital).target
+  for monitor, source in wanted {
+    if live.source_on(monitor) != source
+        and air.source_on(monitor) == source
+        and heal.source_on(monitor) == source {
+      rescues.push(Cut { monitor, source })
+    }
+  }
+
+  rescues
 }
 
 // The plan has every feed that it should, whatever its loose registers turn out to hold.

@@ -9,7 +9,7 @@ type Rig { live: Image = Image.blank(small), moved: List<Int> = [] }
 fn Rig.make(edit self, pairs: [(Int, Int?)]) -> Int {
   cuts = pairs.map(((monitor, source)) => Cut { monitor, source })
   wanted = requests.after_cuts(@picture(), cuts)
-  Plan { target, moved, .. } = plan(@live, small.cards(), [], wanted, cuts, [false; 6])
+  Plan { target, moved, .. } = plan(@live, small.cards(), [], wanted, [], cuts, [false; 6])
   var writes = 0
   for card in small.cards() {
     for output, value in target.bank(card) { writes += Int(value != @live.bank(card)[output]) }

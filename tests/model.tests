@@ -111,6 +111,7 @@ fn Show.commit(edit self, batch: [Cut], victim: Card?, call: Call = :commit) {
   before = copy @rack.picture
   cards_before = List.filled_by(before.size, monitor => @rack.cards_behind(monitor))
   (writes, needless_writes) = (@rack.writes, @rack.needless_writes)
+  recorded = List.filled_by(before.size, monitor => @driver.source_on(monitor))
   _ = @rack.take_changes()
 
   if victim is some(card) { @rack.inject_after(@rng.below(12), :dead(card)) }
@@ -137,6 +138,15 @@ fn Show.commit(edit self, batch: [Cut], victim: Card?, call: Call = :commit) {
     expect @rack.needless_writes == needless_writes
   }
 
+  // The live feeds that the batch leaves alone, and that a heal would keep. The driver can't see
+  // through a middle card that a commit has left out, until it has read that card again.
+  healed = @serve(@sound_feeds(before, cards_before), @monitors_by_rank())
+  held = @monitors().filter(monitor => {
+    middle = cards_before[monitor].get(1) else return false
+    is_seen = recorded[monitor] == before[monitor] or not (@left_out + @reinstated).has(middle)
+    is_seen and before[monitor] == wanted[monitor] and before[monitor] == healed[monitor]
+  })
+
   match outcome {
     :done(report) => {
       expect made.all(change => report.frame == change.frame)
@@ -148,8 +158,15 @@ fn Show.commit(edit self, batch: [Cut], victim: Card?, call: Call = :commit) {
       // With no trigger, the driver has no reason to look for a death after its survey.
       if victim is none or report.frame is not none {
         @check_picture(cuts, report, failed)
-        @check_moves(cuts, report, before, cards_before)
-        @check_order(cuts, report, before, cards_before)
+        sound = @sound_feeds(before, cards_before)
+
+        // If the victim was retired, the plan may have been made before or after it died.
+        spared = held.filter(monitor => victim != cards_before[monitor][1])
+        is_too_late =
+          @retired.any(card => victim == card) and report.dark == @dark_in(sound, held, cuts)
+        rescued = if is_too_late { held } else { spared }
+        expect report.dark == @dark_in(sound, rescued, cuts)
+        @check_moves(@routing_order(sound, rescued, cuts), report, before, cards_before)
       } else {
         expect report.moved == []
       }
@@ -172,6 +189,7 @@ fn Show.commit(edit self, batch: [Cut], victim: Card?, call: Call = :commit) {
           }
         }
 
+        for monitor in held { needed[monitor] = wanted[monitor] }
         for cut in cuts { needed[cut.monitor] = cut.source }
         expect problem is :no_path(_) and not @can_route(needed, failed)
       }
@@ -285,10 +303,15 @@ fn Show.check_picture(self, cuts: [Cut], report: Report, failed: [Card]) {
 }
 
 // The report lists just the feeds that were on working cards and are now on another path, and each
-// of them had to move.
-fn Show.check_moves(self, cuts: [Cut], report: Report, before: [Int?], cards_before: [List<Card>]) {
-  failed = @driver.failed_cards()
-  monitors = List.filled_by(before.size, monitor => monitor)
+// of them had to move. New feeds were routed in this order.
+fn Show.check_moves(
+  self,
+  order: [Int],
+  report: Report,
+  before: [Int?],
+  cards_before: [List<Card>],
+) {
+  (failed, monitors) = (@driver.failed_cards(), @monitors())
   cards_now = monitors.map(monitor => @rack.cards_behind(monitor))
   kept = monitors.filter(monitor => {
     before[monitor] is not none
@@ -307,7 +330,7 @@ fn Show.check_moves(self, cuts: [Cut], report: Report, before: [Int?], cards_bef
 
   // Some new feed was blocked: it had no more free paths than the new ones before it could take.
   var added = List<Int>()
-  for monitor in cuts.map(cut => cut.monitor) + @monitors_by_rank() {
+  for monitor in order {
     if @driver.source_on(monitor) is not none and not kept.has(monitor) {
       added.push_unique(monitor)
     }
@@ -322,30 +345,52 @@ fn Show.check_moves(self, cuts: [Cut], report: Report, before: [Int?], cards_bef
   })
 }
 
+fn Show.monitors(self) -> List<Int> { List.filled_by(@wanted.size, monitor => monitor) }
+
 // The vital monitors and then the others, each from the lowest number up.
 fn Show.monitors_by_rank(self) -> List<Int> {
-  monitors = List.filled_by(@wanted.size, monitor => monitor)
-  monitors.sorted_by(monitor => (not @vital.has(monitor), monitor))
+  @monitors().sorted_by(monitor => (not @vital.has(monitor), monitor))
 }
 
-// The feeds on working cards and the cuts come first. Then each other feed is added if it fits, in
-// order of rank, and the rest are dark.
-fn Show.check_order(self, cuts: [Cut], report: Report, before: [Int?], cards_before: [List<Card>]) {
+// The pictures that are still wanted, and were on working cards.
+fn Show.sound_feeds(self, before: [Int?], cards_before: [List<Card>]) -> List<Int?> {
   failed = @driver.failed_cards()
-  monitors = List.filled_by(before.size, monitor => monitor)
-  var feeds = monitors.map(monitor => {
+  @monitors().map(monitor => {
     is_sound = not cards_before[monitor].any(card => failed.has(card))
     if is_sound and before[monitor] == @wanted[monitor] { before[monitor] } else { none }
   })
+}
 
-  for cut in cuts { feeds[cut.monitor] = cut.source }
-  for monitor in @monitors_by_rank() {
+// Adds each monitor's feed to the sound ones in turn, if it fits.
+fn Show.serve(self, sound: [Int?], order: [Int]) -> List<Int?> {
+  failed = @driver.failed_cards()
+  var feeds = copy sound
+  for monitor in order {
     if feeds[monitor] == @wanted[monitor] { continue }
     feeds[monitor] = @wanted[monitor]
     if not @can_route(feeds, failed) { feeds[monitor] = none }
   }
 
-  expect report.dark == monitors.filter(monitor => feeds[monitor] != @wanted[monitor])
+  feeds
+}
+
+// The feeds on working cards and those that are `held` come first, and then the cuts. Then each
+// other feed is added if it fits, in order of rank, and the rest are dark.
+fn Show.dark_in(self, sound: [Int?], held: [Int], cuts: [Cut]) -> List<Int> {
+  feeds = @serve(sound, held + cuts.map(cut => cut.monitor) + @monitors_by_rank())
+  @monitors().filter(monitor => feeds[monitor] != @wanted[monitor])
+}
+
+// Feeds are routed by number, after the cuts, unless that leaves a vital or a held one dark.
+fn Show.routing_order(self, sound: [Int?], held: [Int], cuts: [Cut]) -> List<Int> {
+  named = cuts.map(cut => cut.monitor)
+  first = if cuts.is_empty() { List<Int>() } else { copy held }
+  plain = @serve(sound, named + @monitors())
+  if (first + @vital.keys()).all(monitor => plain[monitor] == @wanted[monitor]) {
+    named + @monitors()
+  } else {
+    first + named + @monitors_by_rank()
+  }
 }
 
 // Whether two pictures, each given by the cards behind it, have an ingress or egress card in
@@ -1134,5 +1179,15 @@ test "no batch blacks out a live feed that it doesn't change, and that a heal wo
     expect shown is none
       or shown != wanted[change.monitor]
       or shown != twin.rack.picture[change.monitor]
+  }
+}
+
+// Chance alone seldom cuts while a retired card still has feeds, and links are short.
+test "a batch is only refused for the feeds of retired cards that a heal would keep" (seed: Int) {
+  var show = Show.just_retired(seed)
+  if show.rng.chance(0.3) {
+    show.take_armed()
+  } else {
+    show.commit(show.any_batch(), if show.rng.chance(0.3) { show.any_card() } else { none })
   }
 }
