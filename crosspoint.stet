@@ -302,8 +302,7 @@ spec fn Driver.usable(self) -> Image { @live.only(@roster.working()) }
 
 // The feeds that a batch has to give a path, or else be refused.
 spec fn Driver.needs(self, wanted: [Int?], cuts: [Cut]) -> [Cut] {
-  planner.rescues_for(@live, @roster.working(), @roster.dead_egress(), @wanted, wanted, @vital)
-    + requests.without_repeats(@wanted, cuts)
+  planner.needs(@live, @roster.working(), @roster.dead_egress(), @wanted, wanted, cuts, @vital)
 }
 
 // The two drivers differ in nothing but the armed batch.
@@ -341,6 +340,12 @@ fn Driver.basis(self) -> Basis {
   Basis { cards: @roster.standings(), live, wanted: @wanted, waiting_vital }
 }
 
+// What a heal would do, with the cards that were working at the last survey.
+fn Driver.plan_heal(self) -> planner.Plan {
+  working = @roster.working()
+  planner.plan_heal(@live.only(working), working, @roster.dead_egress(), @wanted, @vital)
+}
+
 // Commits a batch with the cards that were working at the last survey.
 fn Driver.try_commit(
   edit self,
@@ -358,6 +363,13 @@ fn Driver.try_commit(
   claim if succeeds {
     planner.is_faithful((old self).usable(), @live, wanted, needed) and @wanted == wanted
   }
+
+  // No batch blacks out a live feed that it doesn't change, and that a heal would have kept.
+  claim if succeeds and wanted != old @wanted and (old self).plan_heal() returns heal {
+    planner.keeps_common_feeds(old @live, heal.target, @live, wanted)
+  }
+
+  claim if succeeds { planner.makes_changes(@live, old @wanted, cuts) }
 
   // Scarce links go to the vital monitors first.
   claim if succeeds {
@@ -460,6 +472,11 @@ fn Driver.try_load(
 
   claim @has_same_record(old self) and Chassis.trigger never called
   claim if succeeds { @is_served_by(result, wanted, @needs(wanted, cuts)) }
+  claim if succeeds { planner.makes_changes(result.loaded, @wanted, cuts) }
+  claim if succeeds and wanted != @wanted and (old self).plan_heal() returns heal {
+    planner.keeps_common_feeds(@live, heal.target, result.loaded, wanted)
+  }
+
   claim if fails :no_path(_) {
     not planner.is_routable(@usable(), @roster.working(), wanted, @needs(wanted, cuts))
   }
@@ -508,6 +525,7 @@ fn Driver.try_load(
   dead_egress = @roster.dead_egress()
   rescues = planner.rescues_for(@live, working, dead_egress, @wanted, wanted, @vital)
   changes = requests.without_repeats(@wanted, cuts)
+  prove @needs(wanted, cuts) == rescues + changes
   planner.Plan { target, loose, moved, dark } =
     planner.plan(live, working, dead_egress, wanted, rescues, changes, @vital)
   var loaded = target
@@ -536,6 +554,7 @@ fn Driver.try_load(
     @try_unload(edit writes) catch _ {}
   }
 
+  prove every cut in rescues { loaded.source_on(cut.monitor) == wanted[cut.monitor] }
   if purpose != :commit {
     @cue.arm(cuts, Verified { basis: @basis(), target, has_room: dark.is_empty() })
   }
@@ -775,7 +794,7 @@ fn Driver.try_unload(edit self, edit writes: Int) fails Problem {
 
   working = @roster.working()
   live = @live.only(working)
-  loose = planner.plan_heal(live, working, @roster.dead_egress(), @wanted, @vital).loose
+  loose = @plan_heal().loose
   _ = loader.load_over(@cue.written, working, live, live, loose, @tries, edit writes) catch reason {
     @roster.check_unchanged()
     fail reason

@@ -47,11 +47,27 @@ pub fn plan(
 
   claim succeeds or rescues.size + cuts.size > 0
 
+  // While there's room for every feed, a mark changes nothing.
+  claim if has_room(live.shape, working, wanted) {
+    succeeds and identical(some(result), plain_plan(live, working, dead_egress, wanted, cuts))
+  }
+
   // A feed that's routed sooner may get another middle card, and meet a stuck register there. So no
   // feed goes ahead of its number unless a vital one or a rescue would otherwise be dark.
   if plain_plan(live, working, dead_egress, wanted, cuts) is some(plain)
       and not plain.dark.any(monitor => vital[monitor])
       and rescues.all(cut => plain.target.source_on(cut.monitor) == cut.source) {
+    proof plain_will_do(
+      plain,
+      live,
+      working,
+      dead_egress,
+      wanted,
+      rescues,
+      cuts,
+      List.filled(wanted.size, false),
+      vital,
+    )
     return plain
   }
 
@@ -70,8 +86,23 @@ fn plain_plan(
   proved require requests.is_valid(wanted) and requests.includes(wanted, cuts)
   proved require live.uses_only(working)
 
+  claim never panics
+  claim terminates
+  claim if result is some(plain) {
+    plain.is_good(live, working, dead_egress, wanted, cuts, List.filled(wanted.size, false))
+  }
+
+  claim if has_room(live.shape, working, wanted) {
+    result is some(plain)
+      and plain.dark.is_empty()
+      and every monitor in 0..wanted.size { plain.target.source_on(monitor) == wanted[monitor] }
+  }
+
   unmarked = List.filled(wanted.size, false)
-  route_in_order(live, working, dead_egress, wanted, cuts, unmarked) catch _ { return none }
+  proof room_is_enough(live, working, wanted, cuts)
+  plain = route_in_order(live, working, dead_egress, wanted, cuts, unmarked) catch _ { return none }
+  proof room_leaves_none_dark(plain.dark, plain.target, working, wanted)
+  plain
 }
 
 // The plan for an empty batch.
@@ -109,11 +140,33 @@ pub fn rescues_for(
     and vital.size == wanted.size
   proved require requests.is_valid(was_wanted) and air.only(working).uses_only(working)
 
+  claim never panics
+  claim terminates
+  claim requests.includes(wanted, result)
+  claim every monitor in 0..wanted.size {
+    requests.mentions(result, monitor)
+      == (wanted != was_wanted
+        and air.only(working).source_on(monitor) != wanted[monitor]
+        and air.source_on(monitor) == wanted[monitor]
+        and plan_heal(air.only(working), working, dead_egress, was_wanted, vital).target
+            .source_on(monitor)
+          == wanted[monitor])
+  }
+
   live = air.only(working)
   var rescues = List<Cut>()
   if air == live or wanted == was_wanted { return rescues }
   heal = plan_heal(live, working, dead_egress, was_wanted, vital).target
   for monitor, source in wanted {
+    invariant requests.includes(wanted, rescues) and rescues.size <= monitor
+    invariant every other in 0..wanted.size {
+      requests.mentions(rescues, other)
+        == (other < monitor
+          and live.source_on(other) != wanted[other]
+          and air.source_on(other) == wanted[other]
+          and heal.source_on(other) == wanted[other])
+    }
+
     if live.source_on(monitor) != source
         and air.source_on(monitor) == source
         and heal.source_on(monitor) == source {
@@ -169,7 +222,7 @@ fn route_in_order(
   }
 
   claim if fails {
-    fails :no_path(_) and not is_routable(live, working, wanted, cuts)
+    fails :no_path(_) and not is_routable(live, working, wanted, cuts) and cuts.size > 0
   }
 
   var network = Network(live.shape.edge_cards, working)
@@ -220,6 +273,42 @@ fn route_in_order(
   Plan { target, loose, moved, dark }
 }
 
+// The feeds that a batch has to give a path, or else be refused.
+pub spec fn needs(
+  air: Image,
+  working: [Card],
+  dead_egress: [Card],
+  was_wanted: [Int?],
+  wanted: [Int?],
+  cuts: [Cut],
+  vital: [Bool],
+) -> [Cut] {
+  opaque
+  rescues_for(air, working, dead_egress, was_wanted, wanted, vital)
+    + requests.without_repeats(was_wanted, cuts)
+}
+
+// `target` makes every cut, apart from those that only repeat what was wanted.
+pub spec fn makes_changes(target: Image, was_wanted: [Int?], cuts: [Cut]) -> Bool {
+  was_wanted.size == target.shape.ports() and every cut in cuts {
+    0 <= cut.monitor < was_wanted.size
+      and (target.source_on(cut.monitor) == cut.source or was_wanted[cut.monitor] == cut.source)
+  }
+}
+
+// `target` has each wanted feed that's both on `air` and in `healed`.
+pub spec fn keeps_common_feeds(air: Image, healed: Image, target: Image, wanted: [Int?]) -> Bool {
+  air.shape == target.shape
+    and healed.shape == target.shape
+    and wanted.size == target.shape.ports()
+    and every monitor in 0..wanted.size {
+      if air.source_on(monitor) == wanted[monitor]
+          and healed.source_on(monitor) == wanted[monitor] {
+        target.source_on(monitor) == wanted[monitor]
+      }
+    }
+}
+
 // Going from `live` to `target` makes every cut, shows nothing that isn't wanted, and breaks no
 // feed that is.
 pub spec fn is_faithful(live: Image, target: Image, wanted: [Int?], cuts: [Cut]) -> Bool {
@@ -241,6 +330,20 @@ pub spec fn is_routable(live: Image, working: [Card], wanted: [Int?], cuts: [Cut
   wanted.size == live.shape.ports() and any other: Image {
     other.shape == live.shape and every monitor in 0..wanted.size {
       if is_needed(live, wanted, cuts, monitor) {
+        other.source_on(monitor) == wanted[monitor]
+          and other.path_to(monitor) is some(path)
+          and every stage: Stage { working.has(path.card(stage)) }
+      }
+    }
+  }
+}
+
+// Some setting of the working cards' registers would show every feed that's wanted.
+spec fn has_room(shape: Shape, working: [Card], wanted: [Int?]) -> Bool {
+  opaque
+  wanted.size == shape.ports() and any other: Image {
+    other.shape == shape and every monitor in 0..wanted.size {
+      if wanted[monitor] is not none {
         other.source_on(monitor) == wanted[monitor]
           and other.path_to(monitor) is some(path)
           and every stage: Stage { working.has(path.card(stage)) }
@@ -471,7 +574,7 @@ fn route_cuts(
   }
 
   claim if fails {
-    fails :no_path(_) and not is_routable(live, working, wanted, cuts)
+    fails :no_path(_) and not is_routable(live, working, wanted, cuts) and cuts.size > 0
   }
 
   for Cut { monitor, .. } in cuts {

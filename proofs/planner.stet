@@ -1036,3 +1036,81 @@ pub proof fn moved_changes_middle(
     }
   }
 }
+
+// A plan that was made with no marks and no rescues is good for any that it doesn't leave dark.
+proof fn plain_will_do(
+  plain: Plan,
+  live: Image,
+  working: [Card],
+  dead_egress: [Card],
+  wanted: [Int?],
+  rescues: [Cut],
+  cuts: [Cut],
+  unmarked: [Bool],
+  vital: [Bool],
+) {
+  require wanted.size == live.shape.ports(), vital.size == wanted.size, unmarked.size == wanted.size
+  require plain.is_good(live, working, dead_egress, wanted, cuts, unmarked)
+  require requests.includes(wanted, rescues), every mark in unmarked { not mark }
+  require every monitor in plain.dark { vital.get(monitor) != true }
+  require every cut in rescues { plain.target.source_on(cut.monitor) == cut.source }
+  claim plain.is_good(live, working, dead_egress, wanted, rescues + cuts, vital)
+
+  prove lists_dark(plain.dark, plain.target, working, wanted)
+  prove every cut in rescues { not plain.dark.has(cut.monitor) }
+  prove every loaded: Image {
+    if loaded.matches_except(plain.target, plain.loose) {
+      is_faithful(live, loaded, wanted, rescues + cuts)
+        and serves_in_order(live, loaded, working, wanted, rescues + cuts, vital)
+    }
+  } by {
+    prove lists_dark(plain.dark, loaded, working, wanted)
+    prove every cut in rescues { loaded.source_on(cut.monitor) == cut.source }
+    ranks_agree(live, loaded, working, wanted, cuts, rescues + cuts, unmarked, vital)
+  }
+}
+
+// If no vital feed is dark, the marks only add to the feeds that outrank a dark one.
+proof fn ranks_agree(
+  live: Image,
+  target: Image,
+  working: [Card],
+  wanted: [Int?],
+  cuts: [Cut],
+  more: [Cut],
+  unmarked: [Bool],
+  vital: [Bool],
+) {
+  require wanted.size == live.shape.ports(), target.shape == live.shape
+  require vital.size == wanted.size,
+    unmarked.size == wanted.size,
+    every mark in unmarked { not mark }
+  require serves_in_order(live, target, working, wanted, cuts, unmarked)
+  require every cut in cuts { more.has(cut) }
+  require every monitor in 0..wanted.size {
+    target.source_on(monitor) == wanted[monitor] or not vital[monitor]
+  }
+
+  claim serves_in_order(live, target, working, wanted, more, vital)
+
+  prove every other: Image {
+    every dark in 0..wanted.size {
+      if not vital[dark] and would_show(other, dark, live, target, working, wanted, more, vital) {
+        would_show(other, dark, live, target, working, wanted, cuts, unmarked)
+      }
+    }
+  }
+}
+
+proof fn room_is_enough(live: Image, working: [Card], wanted: [Int?], cuts: [Cut]) {
+  claim if has_room(live.shape, working, wanted) { is_routable(live, working, wanted, cuts) }
+}
+
+proof fn room_leaves_none_dark(dark: [Int], target: Image, working: [Card], wanted: [Int?]) {
+  require lists_dark(dark, target, working, wanted)
+  claim if has_room(target.shape, working, wanted) { dark.size == 0 }
+
+  if dark.first() is some(monitor) and 0 <= monitor < wanted.size {
+    room_is_enough(target, working, wanted, [Cut { monitor, source: wanted[monitor] }])
+  }
+}
