@@ -2,7 +2,7 @@
 // prints what each commit cost. The processor time includes the simulator's.
 import crosspoint { Cut, Driver }
 import random
-import crosspoint/chassis { Card, Chassis, Shape }
+import crosspoint/chassis { Card, Chassis, Pin, Register, Shape }
 import crosspoint/simulator { Noise, Simulator, bus_time }
 
 type Bench { rack: Simulator, driver: Driver, rng: random.Rng }
@@ -41,9 +41,35 @@ fn Bench.measure(
     (total, slowest) = (total + time, max(slowest, time))
   }
 
-  bus_uses = writes + reads
-  means = [cut_count, moved, writes].map(sum => (F64(sum) / F64(count)).to_fixed(1))
-  times = [bus_time * bus_uses / count, total / count, slowest].map(
+  print_means(title, count, [cut_count, moved, writes], reads, total, slowest)
+}
+
+// Heals `count` times while a batch is armed, and prints a row of their averages.
+fn Bench.measure_heals(edit self, title: Str, count: Int) {
+  (reads, writes) = (@rack.reads, @rack.writes)
+  var total = 0s, slowest = 0s
+  for _ in 0..count {
+    (bus_start, start) = (@rack.elapsed, Clock.monotonic())
+    _ = with Chassis = edit @rack { @driver.heal() }
+    time = Clock.monotonic() - start
+    if @rack.elapsed > bus_start + bus_time * 32 { panic("an idle heal used the bus too much") }
+    (total, slowest) = (total + time, max(slowest, time))
+  }
+
+  print_means(title, count, [0, 0, @rack.writes - writes], @rack.reads - reads, total, slowest)
+}
+
+// `sums` has the cuts, the moves and the writes of `count` calls.
+fn print_means(
+  title: Str,
+  count: Int,
+  sums: [Int; 3],
+  reads: Int,
+  total: Duration,
+  slowest: Duration,
+) {
+  means = sums.map(sum => (F64(sum) / F64(count)).to_fixed(1))
+  times = [bus_time * (sums[2] + reads) / count, total / count, slowest].map(
     time => (F64(time.micros()) / 1000.0).to_fixed(2)
   )
   print_row(title, means + times)
@@ -118,6 +144,22 @@ fn run(shape: Shape) {
   bench.measure("deal 16, with all armed", 1, (edit rng, picture) => deal(edit rng, picture, 16))
   _ = with Chassis = edit bench.rack { bench.driver.heal() }
   if bench.driver.armed()?.is_ready != true { panic("the heal didn't load the armed batch") }
+  bench.measure_heals("idle heal, with all armed", 400)
+
+  // The batch changes this register. The heal that comes round to it fails to load the batch.
+  card = Card { stage: :middle, slot: 1 }
+  pending =
+    (with Chassis = edit bench.rack { Chassis.read_pending(card) }) else panic("the bus is good")
+  register = Register { card, output: Pin(pending.trailing_zeros()) }
+  bench.rack.upset(register, 99)
+  bench.rack.inject(:stuck(register))
+  for _ in 0..400 {
+    _ = with Chassis = edit bench.rack { bench.driver.heal() }
+  }
+
+  if bench.driver.armed()?.problem is none { panic("no heal found the stuck register") }
+  bench.measure_heals("the same, a register stuck", 50)
+  bench.rack.repair()
   _ = with Chassis = edit bench.rack { bench.driver.cancel() }
   bench.measure("deal 16, after a cancel", 1, (edit rng, picture) => deal(edit rng, picture, 16))
 

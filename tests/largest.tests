@@ -128,3 +128,17 @@ test "the last monitor gets its card's last link if it's vital" {
   expect driver.heal().dark == List.filled_by(63, slot => slot * 64 + 63) + [4094]
   expect Chassis.picture[4095] == 4095
 }
+
+test "a full switch keeps a retired card's feeds through a whole wall, or refuses it" {
+  var driver = Driver.attach(largest)
+  _ = driver.commit(numbers.map(n => cut(n, if n % 64 == 63 { none } else { n })))
+  driver.retire(Card { stage: :middle, slot: 0 })
+  var wall = numbers.map(monitor => cut(monitor, driver.wanted_on(monitor)))
+  wall[4095] = cut(4095, 4095)
+  expect driver.commit(wall) fails :no_path(4095)
+
+  wall[4094] = cut(4094, none)
+  _ = Chassis.take_changes()
+  expect driver.commit(wall).dark == []
+  expect Chassis.changes.map(change => change.monitor) == [4094, 4095]
+}
