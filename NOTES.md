@@ -4,8 +4,8 @@
 None.
 
 ## What must always hold
-1. A feed that nobody asked to change shows the same source in every frame, unless its card fails. No
-   batch blacks out a live feed that it doesn't change, and that a heal would have kept.
+1. A feed that nobody asked to change shows the same source in every frame, unless its card fails.
+   No batch blacks out a live feed that it doesn't change, and that a heal would have kept.
 2. All the cuts in a batch happen on the same frame, or none of them happens.
 3. A batch that's refused, or that fails verification, leaves the live routes untouched.
 4. A monitor on a working card never shows a source that wasn't asked for on it.
@@ -25,8 +25,8 @@ None.
 12. A take of a ready batch writes nothing and reads each card at most once, unless a card has
     failed, rebooted or come back, or a register that the batch leaves alone has a stray value.
 13. With nothing armed, a heal with nothing to do uses no bus, even with a card retired. While a
-    batch is ready, each idle heal reads back the next 32 of the registers that it changes, round and
-    round, and only loads it again if one is wrong or can't be read.
+    batch is ready, each idle heal reads back the next 32 of the registers that it changes, round
+    and round, and only loads it again if one is wrong or can't be read.
 14. When links are short, feeds on working cards come first, along with those on air through a
     retired card that the batch doesn't change and that a heal would keep. Then come the batch's
     cuts. Of the feeds that still need a path, the vital monitors' come before the others, each in
@@ -35,8 +35,8 @@ None.
     problem, even with a stuck register. A mark never takes a link from a working feed or a cut.
 16. Only marking and unmarking change which monitors are vital, and neither uses the bus.
 17. While the register or the silent card that last failed the armed batch would fail it again, an
-    idle heal takes at most 32 bus accesses, with 4 tries, and the batch keeps its problem. Once that
-    fault has gone, the next idle heal loads the batch.
+    idle heal takes at most 32 bus accesses, with 4 tries, and the batch keeps its problem. Once
+    that fault has gone, the next idle heal loads the batch.
 18. A cut that only repeats what's wanted on its monitor counts as not given, in all these rules,
     except that it can contradict another cut. A take judges that when it's taken.
 
@@ -52,6 +52,8 @@ None.
   picture ranks as a dark feed (rules 1 and 14).
 - A heal ranks a retired card's feeds with the dark ones, so it may black one out to bring back a
   dark feed that's vital or has a lower number. A batch needn't keep that one either.
+- If a cut's picture is on air already, as one that three retired cards kept can be, a refusal may
+  name the retired card's feed that it leaves no path, in place of the cut.
 - Live registers aren't read back. If a register changes by itself after it's verified, a monitor
   can show the wrong source, and the driver never notices, even when that monitor's cut is sent
   again. Retiring the card for one commit and then reinstating it puts it right.
@@ -69,7 +71,7 @@ None.
   all of those are routed earlier. That can change the middle cards that a repair picks, and with
   them its writes and what it moves.
 - If a retired card is pulled while it still has feeds, an armed batch stays ready, though its plan
-  may have changed. The take then does all of a commit's work (rule 12).
+  may have changed. If it has, the take does all of a commit's work (rule 12).
 
 ## Other rules that a user would notice
 - A chip has at most 64 inputs and 64 outputs, and a switch has as many sources as monitors.
@@ -110,16 +112,16 @@ None.
   is loaded again. So does a commit that changes what's wanted, and any other batch whose load
   starts, even if it fails.
 - Marking or unmarking a monitor whose feed is dark, or is on a card that's out of service, makes an
-  armed batch not ready if it leaves any feed dark, until that's undone or the batch is loaded again.
-  Any other mark leaves it ready.
+  armed batch not ready if it leaves any feed dark, until that's undone or the batch is loaded
+  again. Any other mark leaves it ready.
 - An armed batch's problem is that of its own last load, by a heal or a take, and it stays until the
   next. A batch that has one isn't ready. A take that only lacks the reference signal leaves the
   batch ready, with no problem.
 - Each idle heal makes one plan for an armed batch that isn't ready, however often that has failed.
   If a card fails during the load, the next heal repairs the air first. `commit([])` never loads it.
 - A heal first tries the register or the card that last failed the armed batch, if its plan still
-  depends on it. That register gets `tries` writes of its own. While it fails, the heal loads nothing
-  else, even after a commit, so a second fault is only named once the first has gone.
+  depends on it. That register gets `tries` writes of its own. While it fails, the heal loads
+  nothing else, even after a commit, so a second fault is only named once the first has gone.
 - Arming a batch that changes no register still unloads what an earlier arming left. Like a commit
   of it, that can't fail, even if a register won't go back. Taking such a batch unloads nothing.
 - Cancelling leaves a retired card's standby registers as they are, since it's never written to.

@@ -80,10 +80,10 @@ A feed in 3 or 4 that can't have a path is reported dark, holds no link, and is 
 commit. Marks only count if a vital monitor would be dark without them, so while there's room for
 every feed, they change no path, write, report or problem.
 
-**A mark never takes a link from a working feed or a cut,** so mark a monitor before cards
-fail. To bring back one that's dark for want of links, clear it. Then send one batch that cuts its
-source to it again, and clears a live feed on each of its two edge cards that has no link left. If
-you clear those one commit at a time, another dark feed can take the first link.
+**A mark never takes a link from a working feed or a cut,** so mark a monitor before cards fail. To
+bring back one that's dark for want of links, clear it. Then send one batch that cuts its source to
+it again, and clears a live feed on each of its two edge cards that has no link left. If you clear
+those one commit at a time, another dark feed can take the first link.
 
 The show goes on while a batch is armed. A commit or a heal makes only its own changes, and may
 leave the batch not ready until the next idle `heal`. So may changing the mark of a monitor that's
@@ -95,8 +95,8 @@ waiting for a link, if the batch leaves any feed dark. Arming has these limits:
   gone, and the next idle heal then loads it.
 - **An upset after a register's last check still goes on air,** if the batch changes that register
   and it's upset to yet another value. Idle heals check 32 each, round and round, so it takes 8 of
-  them to go round a batch of 256 writes, and about 320 for a shuffle of 4,096 monitors. Arming again
-  checks them all at once.
+  them to go round a batch of 256 writes, and about 320 for a shuffle of 4,096 monitors. Arming
+  again checks them all at once.
 - **A card that goes silent holding armed values fails every commit until it's retired,** apart from
   one that has nothing to change.
 - **A picture whose three cards are all retired is out of the driver's reach.** The next trigger
@@ -130,10 +130,12 @@ possible. These are from test/benchmark.stet, with every port in use and 100 µs
 | | a middle card dies | 158 | 36 ms | 0.03 ms |
 | | take all 128, armed ahead | 0 | 4 ms | 0.03 ms |
 | | shuffle 16, with all 128 armed | 296 | 46 ms | 0.04 ms |
+| | an idle heal, with all 128 ready | 0 | 3 ms | 0.01 ms |
 | 4,096 ports, no spare | shuffle 2 monitors | 32 | 8 ms | 0.1 ms |
 | | shuffle all 4,096 | 10,275 | 2.1 s | 2 ms |
 | | take all 4,096, armed ahead | 0 | 19 ms | 2 ms |
 | | shuffle 16, with all 4,096 armed | 10,349 | 1.2 s | 0.7 ms |
+| | an idle heal, with all 4,096 ready | 0 | 3 ms | 0.2 ms |
 
 ## What's proved
 These hold for every size of switch. The numbers are those of the rules in NOTES.md.
@@ -146,12 +148,14 @@ Under the first three headings, what's said of a commit holds for a take too (11
 **Pictures**
 - A feed that shows what's wanted, and that the batch doesn't name, keeps its source unless one of
   its three cards has lost power or been retired (1).
+- A batch that changes what's wanted keeps each feed in the record that a heal's plan would keep,
+  even on a retired card, unless it changes that feed (1).
 - A commit that fails leaves each picture in the record, retired cards or not, unless one of its
   cards has lost power.
 - Each commit of a valid batch, even one that fails, checks every card's power, retired or not. The
   record keeps no picture through a card that this check shows to have lost power.
-- If a commit succeeds, each cut has been made, and every other monitor shows what's wanted on it or
-  is black (4). It changes what's wanted only on the monitors that its batch names.
+- If a commit succeeds, each cut has been made, unless it only repeated what was wanted. Every
+  monitor shows what's wanted on it or is black (4). What's wanted changes only as the cuts say.
 - After a commit that succeeds, cards that are out of service can't change a picture or put a source
   on two monitors, whatever they hold (4, 6). The exception is a picture whose three cards are all
   out of service, which stays on even if a cut clears it. This takes for granted that an egress card
@@ -161,10 +165,11 @@ Under the first three headings, what's said of a commit holds for a take too (11
 - Planning always ends, and never panics.
 - A batch is only refused as invalid if it names a monitor or a source that isn't there, contradicts
   itself, or would put a source on two monitors.
-- A batch is only refused for want of a path if the cards in service can't carry its cuts along with
-  the other live feeds, however they're routed. A feed is only left dark if they can't carry it
-  along with those shown (5). So while there's room for every feed, none is dark, whatever is marked
-  (15).
+- A batch is only refused for want of a path if the cards in service can't carry the feeds in 1 and
+  2 of the order above, however they're routed. So a repeat never refuses it (18). A feed is only
+  left dark if they can't carry it along with those shown (5).
+- While there's room for every feed, none is dark, and the plan is the one that's made without the
+  marks (15).
 - No feed is dark for the sake of one that comes after it in the order above (14). It would still
   have no path if all of those were cleared.
 - A new driver has no vital monitors. Marking or unmarking changes just that one mark, and no other
@@ -220,7 +225,11 @@ Under the first three headings, what's said of a commit holds for a take too (11
 - A take's quick check of a ready batch writes nothing. It asks which registers are pending no more
   times than there are cards, apart from repeats after a missed answer, and reads the value of none
   but the spared links.
-- A heal loads nothing for a batch that's ready, or if there's none (13).
+- With nothing armed, a heal does no more on the bus than an empty commit. For a ready batch, an
+  idle heal reads back at most 32 registers. If that check passes, it loads nothing and the batch
+  stays ready. Otherwise it tries to load the batch again (13).
+- Trying an earlier fault again takes at most `tries` writes, and one read more than that, apart
+  from repeats after a missed answer. If it fails, nothing more is loaded (17).
 
 ## What's checked as it runs
 A monitor or a card that the switch doesn't have is a caller's mistake in `source_on`, `wanted_on`,
@@ -238,8 +247,14 @@ planning, indexes and sums are guarded, and not all proved.
   a commit does. Those are compared with a twin driver.
 - That a ready batch is in fact taken by the quick check (12), that retiring or reinstating a card
   makes it not ready, which problem it's given, and that an idle heal loads it again.
+- That idle heals go round all the registers that a ready batch changes, and that their check passes
+  just if those hold the batch's values (13).
+- That a heal tries the batch's last fault first, so that it keeps to 32 bus accesses and the same
+  problem, and that it loads the batch once the fault has gone (17).
 - That a batch is no longer ready once a mark could change its plan, and that the mark of a feed on
   working cards leaves it ready.
+- That a mark changes no write, report, problem or readiness while there's room for every feed (15),
+  and that a repeat changes none (18). Those are compared with a twin driver.
 - That a cancel leaves nothing pending, and that a new driver has nothing armed.
 - That with an egress card dead, cancelling and arming only write the spared links that were armed
   earlier, and that a cancel doesn't fail over one.
@@ -256,5 +271,5 @@ planning, indexes and sums are guarded, and not all proved.
   batch, takes as few writes as a plain search of every chain finds. That search uses four cards of
   each stage, in any slots.
 
-Nothing covers a standby register that changes by itself between its verification and the trigger,
+Nothing covers a standby register that changes by itself between its last check and the trigger,
 or a live one that changes without a loss of power. NOTES.md says what happens then.

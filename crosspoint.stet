@@ -660,7 +660,7 @@ fn Driver.reload(edit self, edit writes: Int) {
 
   // A ready batch gets one short check, and is loaded again just if it fails that.
   claim loader.reads_back.calls.size <= 1
-  claim before loader.reads_back(settings, _) { settings.size <= cue.checks_per_heal }
+  claim before loader.reads_back(settings, _) { settings.size <= 32 }
   claim if (old self).armed()?.is_ready == true {
     (loader.reads_back returned true
         and Driver.try_load never called

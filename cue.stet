@@ -8,7 +8,7 @@ import ./requests { Cut }
 import ./roster { Standing }
 
 // How many registers of a ready batch an idle heal reads back.
-pub const checks_per_heal = 32
+const checks_per_heal = 32
 
 // What a caller is told of the armed batch.
 pub data Armed {
@@ -80,7 +80,7 @@ pub fn Cue.is_ready_with(self, basis: Basis, target: Image) -> Bool {
 // The next few of the registers that the verified batch changes, round and round, each with the
 // value that it should hold.
 pub fn Cue.next_checks(edit self) -> List<(Register, u8)> {
-  claim result.size <= checks_per_heal
+  claim result.size <= 32
   claim @cuts == old @cuts and @progress == old @progress
 
   :verified(Verified { basis, target, .. }) = @progress else return []

@@ -182,6 +182,7 @@ pub fn retry_fault(
     read_standby,
   ]
   claim Chassis.write_standby.calls.size <= tries
+  claim if fails :not_verified(_) { Chassis.write_standby.calls.size == tries }
   claim read_pending.calls.size + read_standby.calls.size <= tries + 1
 
   match fault {
