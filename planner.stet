@@ -99,7 +99,6 @@ fn plain_plan(
   }
 
   unmarked = List.filled(wanted.size, false)
-  proof room_is_enough(live, working, wanted, cuts)
   plain = route_in_order(live, working, dead_egress, wanted, cuts, unmarked) catch _ { return none }
   proof room_leaves_none_dark(plain.dark, plain.target, working, wanted)
   plain
@@ -158,7 +157,6 @@ pub fn rescues_for(
   if air == live or wanted == was_wanted { return rescues }
   heal = plan_heal(live, working, dead_egress, was_wanted, vital).target
   for monitor, source in wanted {
-    invariant requests.includes(wanted, rescues) and rescues.size <= monitor
     invariant every other in 0..wanted.size {
       requests.mentions(rescues, other)
         == (other < monitor

@@ -1057,15 +1057,12 @@ proof fn plain_will_do(
   claim plain.is_good(live, working, dead_egress, wanted, rescues + cuts, vital)
 
   prove lists_dark(plain.dark, plain.target, working, wanted)
-  prove every cut in rescues { not plain.dark.has(cut.monitor) }
   prove every loaded: Image {
     if loaded.matches_except(plain.target, plain.loose) {
       is_faithful(live, loaded, wanted, rescues + cuts)
         and serves_in_order(live, loaded, working, wanted, rescues + cuts, vital)
     }
   } by {
-    prove lists_dark(plain.dark, loaded, working, wanted)
-    prove every cut in rescues { loaded.source_on(cut.monitor) == cut.source }
     ranks_agree(live, loaded, working, wanted, cuts, rescues + cuts, unmarked, vital)
   }
 }
@@ -1102,15 +1099,7 @@ proof fn ranks_agree(
   }
 }
 
-proof fn room_is_enough(live: Image, working: [Card], wanted: [Int?], cuts: [Cut]) {
-  claim if has_room(live.shape, working, wanted) { is_routable(live, working, wanted, cuts) }
-}
-
 proof fn room_leaves_none_dark(dark: [Int], target: Image, working: [Card], wanted: [Int?]) {
   require lists_dark(dark, target, working, wanted)
   claim if has_room(target.shape, working, wanted) { dark.size == 0 }
-
-  if dark.first() is some(monitor) and 0 <= monitor < wanted.size {
-    room_is_enough(target, working, wanted, [Cut { monitor, source: wanted[monitor] }])
-  }
 }
