@@ -166,14 +166,14 @@ Under the first three headings, what's said of a commit holds for a take too (11
 - A batch is only refused as invalid if it names a monitor or a source that isn't there, contradicts
   itself, or would put a source on two monitors.
 - A batch is only refused for want of a path if the cards in service can't carry the feeds in 1 and
-  2 of the order above, however they're routed. So a repeat never refuses it (18). A feed is only
+  2 of the order above, however they're routed. So a repeat never refuses it (15). A feed is only
   left dark if they can't carry it along with those shown (5).
 - While there's room for every feed, none is dark, and the plan is the one that's made without the
-  marks (15).
-- No feed is dark for the sake of one that comes after it in the order above (14). It would still
+  marks (14).
+- No feed is dark for the sake of one that comes after it in the order above (1). It would still
   have no path if all of those were cleared.
 - A new driver has no vital monitors. Marking or unmarking changes just that one mark, and no other
-  call changes any. `vital_monitors` lists just those that are marked, in order (16).
+  call changes any. `vital_monitors` lists just those that are marked, in order (14).
 - A card is only left out of a plan if it's retired, was seen to have no power, or missed a read of
   its live registers.
 - A feed that has a free path at its turn moves no other. No feed that a commit moves to make room,
@@ -229,7 +229,7 @@ Under the first three headings, what's said of a commit holds for a take too (11
   idle heal reads back at most 32 registers. If that check passes, it loads nothing and the batch
   stays ready. Otherwise it tries to load the batch again (13).
 - Trying an earlier fault again takes at most `tries` writes, and one read more than that, apart
-  from repeats after a missed answer. If it fails, nothing more is loaded (17).
+  from repeats after a missed answer. If it fails, nothing more is loaded (13).
 
 ## What's checked as it runs
 A monitor or a card that the switch doesn't have is a caller's mistake in `source_on`, `wanted_on`,
@@ -250,11 +250,11 @@ planning, indexes and sums are guarded, and not all proved.
 - That idle heals go round all the registers that a ready batch changes, and that their check passes
   just if those hold the batch's values (13).
 - That a heal tries the batch's last fault first, so that it keeps to 32 bus accesses and the same
-  problem, and that it loads the batch once the fault has gone (17).
+  problem, and that it loads the batch once the fault has gone (13).
 - That a batch is no longer ready once a mark could change its plan, and that the mark of a feed on
   working cards leaves it ready.
-- That a mark changes no write, report, problem or readiness while there's room for every feed (15),
-  and that a repeat changes none (18). Those are compared with a twin driver.
+- That a mark changes no write, report, problem or readiness while there's room for every feed (14),
+  and that a repeat changes none (15). Those are compared with a twin driver.
 - That a cancel leaves nothing pending, and that a new driver has nothing armed.
 - That with an egress card dead, cancelling and arming only write the spared links that were armed
   earlier, and that a cancel doesn't fail over one.
@@ -272,4 +272,6 @@ planning, indexes and sums are guarded, and not all proved.
   each stage, in any slots.
 
 Nothing covers a standby register that changes by itself between its last check and the trigger,
-or a live one that changes without a loss of power. NOTES.md says what happens then.
+or a live one that changes without a loss of power. A monitor can then show the wrong source, and
+the driver never notices, even when that cut is sent again. Retiring the card for one commit and
+then reinstating it puts it right.
