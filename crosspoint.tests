@@ -1,29 +1,10 @@
-import ./chassis { Register, Stage }
 import ./simulator { Change, Noise, Simulator }
+import ./tests/helpers { at, changes, cut, nine, six_no_spare, with_blocked_cut }
 
-const small = Shape { edge_cards: 3, ports_per_card: 2, middle_cards: 2 }
-
-with Chassis = Simulator(small)
-
-fn cut(monitor: Int, source: Int?) -> Cut { Cut { monitor, source } }
-
-fn at(stage: Stage, slot: Pin, output: Pin) -> Register {
-  Register { card: Card { stage, slot }, output }
-}
-
-// Monitors 0 and 4 are on middle card 0, and monitor 2 is on card 1. That blocks a cut from source
-// 1 to monitor 3.
-fn on_air() -> Driver {
-  var driver = Driver.attach(small)
-  _ = driver.commit([cut(0, 0), cut(4, 2), cut(2, 3)])
-  driver
-}
-
-// The changes of picture since `on_air`.
-fn changes() -> List<Change> { copy Chassis.changes[3..] }
+with Chassis = Simulator(six_no_spare)
 
 test "all the cuts of a batch are on one frame" {
-  var driver = on_air()
+  var driver = with_blocked_cut()
   report = driver.commit([cut(0, 2), cut(4, 0), cut(2, none)])
   expect report.frame == 2
   expect changes() == [
@@ -35,12 +16,10 @@ test "all the cuts of a batch are on one frame" {
 }
 
 test "a feed that's moved out of the way doesn't flicker" {
-  var driver = on_air()
+  var driver = with_blocked_cut()
   expect driver.commit([cut(3, 1)]) == Report { frame: 2, writes: 6, moved: [0], dark: [] }
   expect changes() == [Change { frame: 2, monitor: 3, source: 1 }]
 }
-
-const nine = Shape { edge_cards: 3, ports_per_card: 3, middle_cards: 3 }
 
 test "a feed stays put if a batch's second chain frees the path that its first one took"
     with Chassis = Simulator(nine) {
@@ -72,7 +51,7 @@ test "a blocked cut takes the chain that's cheapest in the end, though it starts
 }
 
 test "a batch that changes nothing doesn't use the bus or wait for a frame" {
-  var driver = on_air()
+  var driver = with_blocked_cut()
   start = Chassis.elapsed
   expect driver.commit([cut(0, 0), cut(1, none)])
     == Report { frame: none, writes: 0, moved: [], dark: [] }
@@ -80,14 +59,14 @@ test "a batch that changes nothing doesn't use the bus or wait for a frame" {
 }
 
 test "one bad cut refuses its whole batch, before anything is written" {
-  var driver = on_air()
+  var driver = with_blocked_cut()
   start = Chassis.elapsed
   expect driver.commit([cut(1, 5), cut(6, 4)]) fails :no_such_monitor(6)
   expect Chassis.elapsed == start and driver.source_on(1) is none
 }
 
 test "a batch that fails verification changes nothing, even at the next trigger" {
-  var driver = on_air()
+  var driver = with_blocked_cut()
   Chassis.inject(:stuck(at(:egress, 1, 1)))
   expect driver.commit([cut(3, 1), cut(4, none)]) fails :not_verified(at(:egress, 1, 1))
   expect changes() == [] and driver.source_on(4) == 2
@@ -97,7 +76,7 @@ test "a batch that fails verification changes nothing, even at the next trigger"
 }
 
 test "a batch that missed its trigger can be sent again, with no more writes" {
-  var driver = on_air()
+  var driver = with_blocked_cut()
   Chassis.inject(:lost_sync)
   expect driver.commit([cut(3, 1)]) fails :no_sync
   expect changes() == [] and driver.source_on(3) is none
@@ -107,12 +86,12 @@ test "a batch that missed its trigger can be sent again, with no more writes" {
 }
 
 test "a new driver keeps the feeds that are on air, and drops a half-loaded batch" {
-  var first = on_air()
+  var first = with_blocked_cut()
   Chassis.noise = Noise { unanswered: 1.0 }
   expect first.commit([cut(0, 5)]) fails :no_answer(_)
   Chassis.repair()
 
-  var second = Driver.attach(small)
+  var second = Driver.attach(six_no_spare)
   expect second.source_on(0) == 0
   frame = second.commit([cut(3, 1)]).frame else panic("the cut changes a register")
   expect changes() == [Change { frame, monitor: 3, source: 1 }]
@@ -120,14 +99,14 @@ test "a new driver keeps the feeds that are on air, and drops a half-loaded batc
 
 test "a driver won't start if it can't read a card, which may have feeds on it" {
   Chassis.inject(:deaf(Card { stage: :middle, slot: 1 }))
-  expect Driver.attach(small) fails :no_answer(Card { stage: :middle, slot: 1 })
+  expect Driver.attach(six_no_spare) fails :no_answer(Card { stage: :middle, slot: 1 })
 }
 
 test "a driver won't take over routes that aren't one-to-one" {
-  _ = on_air()
+  _ = with_blocked_cut()
   Chassis.upset(at(:egress, 0, 1), 0)
   _ = Chassis.trigger()
-  expect Driver.attach(small) fails :shared_source(Clash {
+  expect Driver.attach(six_no_spare) fails :shared_source(Clash {
     source: 0,
     first_monitor: 0,
     second_monitor: 1,

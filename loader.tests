@@ -1,25 +1,23 @@
-import ./chassis { Shape, Stage, off }
+import ./chassis { Shape, off }
 import ./image { Path, jack }
 import ./simulator { Noise, Simulator }
+import ./tests/helpers { at, four }
 
-const small = Shape { edge_cards: 2, ports_per_card: 2, middle_cards: 2 }
+const four_no_spare = Shape { ..four, middle_cards: 2 }
 
-with Chassis = Simulator(small)
-
-fn at(stage: Stage, slot: Pin, output: Pin) -> Register {
-  Register { card: Card { stage, slot }, output }
-}
+with Chassis = Simulator(four_no_spare)
 
 // Has a path from source 1 to monitor 2, through middle card 1.
 fn one_path() -> Image {
-  var target = Image.blank(small)
-  target.connect(Path { source: jack(small, 1), via: 1, monitor: jack(small, 2) })
+  var target = Image.blank(four_no_spare)
+  target.connect(Path { source: jack(four_no_spare, 1), via: 1, monitor: jack(four_no_spare, 2) })
   target
 }
 
 fn load_one_path(tries: Tries = 4) -> Int {
   var writes = 0
-  loaded = load(small.cards(), Image.blank(small), one_path(), Set(), tries, edit writes)
+  loaded =
+    load(four_no_spare.cards(), Image.blank(four_no_spare), one_path(), Set(), tries, edit writes)
   expect loaded == one_path()
   writes
 }
@@ -53,8 +51,14 @@ test "a loose register isn't written, and what's loaded has its stray value" {
   Chassis.upset(register, 1)
   var writes = 0, expected = one_path()
   expected.at(register) = 1
-  expect load(small.cards(), Image.blank(small), one_path(), Set.of([register]), 1, edit writes)
-    == expected
+  expect load(
+    four_no_spare.cards(),
+    Image.blank(four_no_spare),
+    one_path(),
+    Set.of([register]),
+    1,
+    edit writes,
+  ) == expected
   expect writes == 3
 }
 
@@ -67,12 +71,12 @@ test "a deaf card only matters if the trigger would change it" {
 }
 
 test "on a bad bus, a load that succeeds leaves every standby register right" (seed: Int) {
-  var rack = Simulator(small, seed)
+  var rack = Simulator(four_no_spare, seed)
   rack.noise = Noise { lost: 0.1, garbled: 0.2, misaddressed: 0.3, unanswered: 0.1 }
   with Chassis = edit rack { _ = load_one_path() } catch _ { return }
 
   rack.repair()
-  for card in small.cards() {
+  for card in four_no_spare.cards() {
     for output in [Pin(0), 1] {
       register = Register { card, output }
       expect (with Chassis = edit rack { Chassis.read_standby(register) })

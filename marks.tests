@@ -1,6 +1,4 @@
-import ./chassis { Shape }
-
-const largest = Shape { edge_cards: 64, ports_per_card: 64, middle_cards: 64 }
+import ./tests/helpers { largest }
 
 test "just the registers that have differed are marked" (
   first: Register,

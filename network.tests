@@ -1,16 +1,15 @@
 import random
 import ./chassis { Shape }
 import ./image { jack }
-
-const small = Shape { edge_cards: 3, ports_per_card: 3, middle_cards: 3 }
+import ./tests/helpers { nine }
 
 fn path_of(source: Int, via: Pin, monitor: Int) -> Path {
-  Path { source: jack(small, source), via, monitor: jack(small, monitor) }
+  Path { source: jack(nine, source), via, monitor: jack(nine, monitor) }
 }
 
 // An empty network in which only these middle cards work.
 fn with_middles(slots: [Pin]) -> Network {
-  Network(3, small.cards().filter(card => card.stage != :middle or slots.has(card.slot)))
+  Network(3, nine.cards().filter(card => card.stage != :middle or slots.has(card.slot)))
 }
 
 fn Network.paths(self) -> List<Path> {
@@ -23,36 +22,36 @@ fn Network.paths(self) -> List<Path> {
 }
 
 test "feeds that share an edge card get different middle cards" {
-  live = Image.blank(small)
+  live = Image.blank(nine)
   var network = with_middles([0, 1, 2])
   for (source, monitor) in [(0, 0), (1, 3), (3, 1), (6, 6)] {
-    expect network.route(live, jack(small, source), jack(small, monitor))
+    expect network.route(live, jack(nine, source), jack(nine, monitor))
   }
 
   expect network.paths() == [path_of(0, 0, 0), path_of(3, 1, 1), path_of(1, 1, 3), path_of(6, 0, 6)]
 }
 
 test "a path whose registers are already set is preferred" {
-  var live = Image.blank(small), network = with_middles([0, 1, 2])
+  var live = Image.blank(nine), network = with_middles([0, 1, 2])
   live.connect(path_of(4, 1, 0))  // This has the right value in one register,
   live.connect(path_of(4, 2, 7))  // and this in two.
-  expect network.route(live, jack(small, 4), jack(small, 8))
+  expect network.route(live, jack(nine, 4), jack(nine, 8))
   expect network.paths() == [path_of(4, 2, 8)]
 }
 
 test "only working middle cards are used" {
-  live = Image.blank(small)
+  live = Image.blank(nine)
   var network = with_middles([2])
-  expect network.route(live, jack(small, 0), jack(small, 0))
-  expect not network.route(live, jack(small, 1), jack(small, 3))
-  expect not network.route(live, jack(small, 3), jack(small, 1))
+  expect network.route(live, jack(nine, 0), jack(nine, 0))
+  expect not network.route(live, jack(nine, 1), jack(nine, 3))
+  expect not network.route(live, jack(nine, 3), jack(nine, 1))
   expect network.paths() == [path_of(0, 2, 0)]
 }
 
 // Returns a network of two middle cards that has these paths, and the registers that make them
 // live.
 fn with_live(paths: [Path]) -> (Network, Image) {
-  var network = with_middles([0, 1]), live = Image.blank(small)
+  var network = with_middles([0, 1]), live = Image.blank(nine)
   for path in paths {
     network.add(path)
     live.connect(path)
@@ -63,13 +62,13 @@ fn with_live(paths: [Path]) -> (Network, Image) {
 
 test "a blocked feed moves the shorter chain, at its source's end" {
   var (network, live) = with_live([path_of(0, 0, 0), path_of(3, 1, 3), path_of(4, 0, 6)])
-  expect network.route(live, jack(small, 1), jack(small, 4))
+  expect network.route(live, jack(nine, 1), jack(nine, 4))
   expect network.paths() == [path_of(0, 1, 0), path_of(1, 0, 4), path_of(3, 1, 3), path_of(4, 0, 6)]
 }
 
 test "a blocked feed moves the shorter chain, at its monitor's end" {
   var (network, live) = with_live([path_of(0, 0, 0), path_of(6, 1, 1), path_of(3, 1, 3)])
-  expect network.route(live, jack(small, 1), jack(small, 4))
+  expect network.route(live, jack(nine, 1), jack(nine, 4))
   expect network.paths() == [path_of(0, 0, 0), path_of(6, 1, 1), path_of(3, 0, 3), path_of(1, 1, 4)]
 }
 
@@ -77,7 +76,7 @@ test "feeds that aren't live yet are moved first, even if there are more of them
   var (network, live) = with_live([path_of(0, 0, 0)])
   network.add(path_of(3, 1, 3))
   network.add(path_of(4, 0, 6))
-  expect network.route(live, jack(small, 1), jack(small, 4))
+  expect network.route(live, jack(nine, 1), jack(nine, 4))
   expect network.paths() == [path_of(0, 0, 0), path_of(3, 0, 3), path_of(1, 1, 4), path_of(4, 1, 6)]
 }
 
@@ -87,11 +86,11 @@ test "every way of filling a 9 by 9 switch fits, with no link shared" {
     slots = List.filled_by(9, turn => code / 3.pow(turn) % 3)
     if slots.count(slot => slot == 0) != 3 or slots.count(slot => slot == 1) != 3 { continue }
 
-    var network = with_middles([0, 1, 2]), live = Image.blank(small), sources = List.filled(9, 0)
+    var network = with_middles([0, 1, 2]), live = Image.blank(nine), sources = List.filled(9, 0)
     for turn, slot in slots {
       monitor = turn * 4 % 9  // This goes back and forth between the egress cards.
       sources[monitor] = slot * 3 + slots[..turn].count(earlier => earlier == slot)
-      expect network.route(live, jack(small, sources[monitor]), jack(small, monitor))
+      expect network.route(live, jack(nine, sources[monitor]), jack(nine, monitor))
       for path in network.paths() { live.connect(path) }
     }
 

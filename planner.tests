@@ -1,17 +1,16 @@
 import ./requests
-
-const small = Shape { edge_cards: 3, ports_per_card: 2, middle_cards: 2 }
+import ./tests/helpers { six_no_spare }
 
 // A switch whose plans take effect at once.
-type Rig { live: Image = Image.blank(small), moved: List<Int> = [] }
+type Rig { live: Image = Image.blank(six_no_spare), moved: List<Int> = [] }
 
 // Makes cuts that are given as (monitor, source), and returns how many registers changed.
 fn Rig.make(edit self, pairs: [(Int, Int?)]) -> Int {
   cuts = pairs.map(((monitor, source)) => Cut { monitor, source })
   wanted = requests.after_cuts(@picture(), cuts)
-  Plan { target, moved, .. } = plan(@live, small.cards(), [], wanted, [], cuts, [false; 6])
+  Plan { target, moved, .. } = plan(@live, six_no_spare.cards(), [], wanted, [], cuts, [false; 6])
   var writes = 0
-  for card in small.cards() {
+  for card in six_no_spare.cards() {
     for output, value in target.bank(card) { writes += Int(value != @live.bank(card)[output]) }
   }
 

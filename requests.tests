@@ -1,6 +1,6 @@
-const before: List<Int?> = [2, 0, none]
+import ./tests/helpers { cut }
 
-fn cut(monitor: Int, source: Int?) -> Cut { Cut { monitor, source } }
+const before: List<Int?> = [2, 0, none]
 
 test after_cuts {
   before, []                        => [2, 0, none]

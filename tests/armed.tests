@@ -1,42 +1,18 @@
 // A batch is armed ahead and taken on cue, and the show goes on meanwhile.
 
 import crosspoint { Armed, Cut, Driver, Preview, Problem, Report }
-import crosspoint/chassis { Card, Chassis, Pin, Register, Shape, Stage }
+import crosspoint/chassis { Card, Chassis, Pin, Register, Stage }
 import crosspoint/simulator { Change, Fault, Simulator }
+import ./helpers {
+  changed_monitors, changes, cut, egress, ingress, middle, on_air, pending_cards, showing, six,
+  six_no_spare, swap_of, truck, with_blocked_cut,
+}
 
-const small = Shape { edge_cards: 3, ports_per_card: 2, middle_cards: 3 }
-const no_spare = Shape { ..small, middle_cards: 2 }
-const truck = Shape { edge_cards: 16, ports_per_card: 8, middle_cards: 9 }
 const the_swap: List<Cut> = swap_of(0, 1)
 const mirror: List<Cut> = List.filled_by(128, monitor => cut(monitor, 127 - monitor))
 const nothing_done = Report { frame: none, writes: 0, moved: [], dark: [] }
 
-with Chassis = Simulator(small)
-
-fn cut(monitor: Int, source: Int?) -> Cut { Cut { monitor, source } }
-
-// Swaps the sources that two monitors have in `on_air`.
-fn swap_of(a: Int, b: Int) -> List<Cut> { [cut(a, b), cut(b, a)] }
-
-fn ingress(slot: Pin) -> Card { Card { stage: :ingress, slot } }
-
-fn middle(slot: Pin) -> Card { Card { stage: :middle, slot } }
-
-fn egress(slot: Pin) -> Card { Card { stage: :egress, slot } }
-
-// The even monitors are on middle card 0, and the odd ones are on card 1.
-fn on_air(shape: Shape = small, tries: Int = 4) -> Driver {
-  var driver = Driver.attach(shape, tries)
-  _ = driver.commit(List.filled_by(shape.ports(), number => cut(number, number)))
-  driver
-}
-
-// The changes of picture since `on_air`.
-fn changes() -> List<Change> { copy Chassis.changes[6..] }
-
-fn pending_cards(shape: Shape = small) -> List<Card> {
-  shape.cards().filter(card => Chassis.status(card)?.is_pending == true)
-}
+with Chassis = Simulator(six)
 
 fn with_swap_armed() -> Driver {
   var driver = on_air()
@@ -59,9 +35,8 @@ test "arming loads a batch, and changes nothing that's shown, wanted or routed" 
   expect changes() == [] and Chassis.trigger.calls.size == 1
 }
 
-test "arming says which feeds a take would move" with Chassis = Simulator(no_spare) {
-  var driver = Driver.attach(no_spare)
-  _ = driver.commit([cut(0, 0), cut(4, 2), cut(2, 3)])
+test "arming says which feeds a take would move" with Chassis = Simulator(six_no_spare) {
+  var driver = with_blocked_cut()
   expect driver.arm([cut(3, 1)]) == Preview { writes: 6, moved: [0], dark: [] }
   expect driver.middle_for(0) == 0
 }
@@ -72,7 +47,7 @@ test "a batch replaces the armed one unless it's refused, and a new driver has n
   expect driver.armed() == ready(the_swap)
   expect driver.arm(swap_of(2, 3)).writes == 4 and driver.armed() == ready(swap_of(2, 3))
 
-  var next = Driver.attach(small)
+  var next = Driver.attach(six)
   expect next.armed() is none
   _ = next.commit(swap_of(4, 5))
   expect Chassis.picture == [0, 1, 2, 3, 5, 4]
@@ -196,16 +171,18 @@ test "a commit makes only its own cuts, and a take then loads the armed ones aga
 test "a take routes around a card that has died since the batch was armed" {
   var driver = with_swap_armed()
   Chassis.inject(:dead(middle(0)))
+  blackouts = changes().size
+  expect blackouts == 3
   frame = driver.take().frame
   expect Chassis.picture == [1, 0, 2, 3, 4, 5]
-  expect changes()[3..].all(change => change.frame == frame)
+  expect changes()[blackouts..].all(change => change.frame == frame)
 }
 
 test "a take puts right a stray value in a register that the batch leaves alone" {
   var driver = with_swap_armed()
   Chassis.upset(Register { card: egress(2), output: 0 }, 1)
   expect driver.take().writes == 1 and Chassis.picture == [1, 0, 2, 3, 4, 5]
-  expect changes().map(change => change.monitor) == [0, 1]
+  expect changed_monitors() == [0, 1]
 }
 
 test "a take loads a card that has rebooted since the batch was armed" {
@@ -249,7 +226,7 @@ test "a take that's refused leaves the batch armed, with that problem" {
 test "a take notices any register that's upset, unless the batch changes it and it's still pending" {
   var driver = with_swap_armed()
   card = Card { stage: each(Stage.all), slot: Pin(each(0..3)) }
-  register = Register { card, output: Pin(each(0..small.outputs(card.stage))) }
+  register = Register { card, output: Pin(each(0..six.outputs(card.stage))) }
   live = Chassis.read_live(register) else panic("the bus is good")
   Chassis.upset(register, if Chassis.read_standby(register) == live { live ^ 1 } else { live })
   expect driver.take().writes == 1 and Chassis.picture == [1, 0, 2, 3, 4, 5]
@@ -332,13 +309,13 @@ test "a take records a stray value on the way to a dead egress card, even if it 
 }
 
 test "an empty batch shows what retiring a card would cost, and cancelling undoes its load"
-    with Chassis = Simulator(no_spare) {
-  var driver = on_air(no_spare)
+    with Chassis = Simulator(six_no_spare) {
+  var driver = on_air(six_no_spare)
   driver.retire(middle(0))
   expect driver.arm([]) == Preview { writes: 3, moved: [], dark: [0, 2, 4] }
   driver.reinstate(middle(0))
   expect driver.armed() == not_ready([])
-  expect driver.cancel() == 3 and driver.armed() is none and pending_cards(no_spare) == []
+  expect driver.cancel() == 3 and driver.armed() is none and pending_cards(six_no_spare) == []
   expect changes() == [] and Chassis.trigger.calls.size == 1
 }
 
@@ -420,9 +397,8 @@ test "one heal routes around a dead card without the armed cuts, and the next lo
 }
 
 test "a heal's report describes the air, and not the batch that it loads"
-    with Chassis = Simulator(no_spare) {
-  var driver = Driver.attach(no_spare)
-  _ = driver.commit([cut(0, 0), cut(4, 2), cut(2, 3)])
+    with Chassis = Simulator(six_no_spare) {
+  var driver = with_blocked_cut()
   _ = driver.arm([cut(3, 1)])
   _ = driver.commit([cut(5, 5)])
   expect driver.heal() == Report { ..nothing_done, writes: 6 }
@@ -478,8 +454,7 @@ test "a batch that changes nothing is armed even if the one that it replaces can
 const idle_link = Register { card: ingress(0), output: 0 }
 
 fn with_idle_link_armed() -> Driver {
-  var driver = Driver.attach(small)
-  _ = driver.commit([cut(2, 2), cut(4, 4)])
+  var driver = showing([cut(2, 2), cut(4, 4)])
   _ = driver.arm([cut(0, 0)])
   expect Chassis.read_standby(idle_link) != Chassis.read_live(idle_link)
   driver

@@ -1,28 +1,14 @@
 // An egress card with no power shows nothing, so it costs the rest of the switch nothing.
 
-import crosspoint { Cut, Driver, Report }
-import crosspoint/chassis { Card, Chassis, Pin, Register, Shape, Status }
+import crosspoint { Driver, Report }
+import crosspoint/chassis { Card, Chassis, Register, Status }
 import crosspoint/simulator { Simulator }
-
-const small = Shape { edge_cards: 3, ports_per_card: 2, middle_cards: 3 }
+import ./helpers { cut, egress, ingress, middle, on_air, six }
 
 // This has monitors 4 and 5.
-const egress = Card { stage: :egress, slot: 2 }
+const victim: Card = egress(2)
 
-with Chassis = Simulator(small)
-
-fn cut(monitor: Int, source: Int?) -> Cut { Cut { monitor, source } }
-
-fn ingress(slot: Pin) -> Card { Card { stage: :ingress, slot } }
-
-fn middle(slot: Pin) -> Card { Card { stage: :middle, slot } }
-
-// The even monitors are on middle card 0, and the odd ones are on card 1.
-fn on_air() -> Driver {
-  var driver = Driver.attach(small)
-  _ = driver.commit(List.filled_by(6, number => cut(number, number)))
-  driver
-}
+with Chassis = Simulator(six)
 
 test "a dead egress card doesn't bring back a stuck register that a retirement had cured" {
   var driver = on_air()
@@ -30,8 +16,8 @@ test "a dead egress card doesn't bring back a stuck register that a retirement h
   driver.retire(middle(0))
   _ = driver.heal()
 
-  if each(false, true) { driver.retire(egress) }
-  Chassis.inject(:dead(egress))
+  if each(false, true) { driver.retire(victim) }
+  Chassis.inject(:dead(victim))
   expect driver.heal() == Report { frame: none, writes: 0, moved: [], dark: [4, 5] }
   _ = driver.commit([cut(0, 1), cut(1, 0)])
   expect Chassis.picture == [1, 0, 2, 3, none, none]
@@ -40,10 +26,10 @@ test "a dead egress card doesn't bring back a stuck register that a retirement h
 test "a silent middle card keeps its link to a dead egress card, and uses it when that's back" {
   var driver = on_air()
   Chassis.inject(:deaf(middle(0)))
-  Chassis.inject(:dead(egress))
+  Chassis.inject(:dead(victim))
   expect driver.heal() == Report { frame: none, writes: 0, moved: [], dark: [4, 5] }
 
-  Chassis.inject(:reboot(egress))
+  Chassis.inject(:reboot(victim))
   expect driver.heal().writes == 2 and Chassis.picture == [0, 1, 2, 3, 4, 5]
 }
 
@@ -57,7 +43,7 @@ test "what a failed batch left on the way to a dead egress card doesn't fail the
   Chassis.upset(Register { card: ingress(2), output: 0 }, 1)
   register = each(Register { card: middle(0), output: 2 }, Register { card: ingress(2), output: 0 })
   Chassis.inject(:stuck(register))
-  Chassis.inject(:dead(egress))
+  Chassis.inject(:dead(victim))
   expect driver.commit([cut(0, 1), cut(1, 0)]).dark == [4, 5]
   expect Chassis.picture == [1, 0, 2, 3, none, none]
 
@@ -70,22 +56,22 @@ test "a batch that's stuck on the links of a retired egress card goes through on
   var driver = on_air()
   register = Register { card: middle(0), output: 2 }
   Chassis.inject(:stuck(register))
-  driver.retire(egress)
+  driver.retire(victim)
   expect driver.heal() fails :not_verified(register)
 
-  Chassis.inject_after(each(0..12), :dead(egress))
+  Chassis.inject_after(each(0..12), :dead(victim))
   expect driver.commit([cut(0, 1), cut(1, 0)]).dark == [4, 5]
   expect Chassis.picture == [1, 0, 2, 3, none, none]
 }
 
 test "a retired egress card's links are turned off once it has power again" {
   var driver = on_air()
-  driver.retire(egress)
-  Chassis.inject(:dead(egress))
+  driver.retire(victim)
+  Chassis.inject(:dead(victim))
   expect driver.heal().writes == 0
 
-  Chassis.inject(:reboot(egress))
-  Chassis.upset(Register { card: egress, output: 1 }, 0)
+  Chassis.inject(:reboot(victim))
+  Chassis.upset(Register { card: victim, output: 1 }, 0)
   _ = driver.commit([cut(4, none), cut(0, 4)])
   expect Chassis.picture == [4, 1, 2, 3, none, none]
 }
@@ -99,9 +85,9 @@ Surge is Chassis {
     with Chassis = edit @rack { Chassis.write_standby(register, value) }
     @writes_left -= 1
     if @writes_left != 0 { return }
-    @rack.inject(:reboot(egress))
-    @rack.upset(Register { card: egress, output: 1 }, 0)
-    if @comes_up_deaf { @rack.inject(:deaf(egress)) }
+    @rack.inject(:reboot(victim))
+    @rack.upset(Register { card: victim, output: 1 }, 0)
+    if @comes_up_deaf { @rack.inject(:deaf(victim)) }
   }
 
   fn status(edit self, card: Card) -> Status? {
@@ -126,14 +112,14 @@ Surge is Chassis {
 }
 
 test "an egress card that powers up during a load shows no wrong picture" {
-  var surge = Surge { rack: Simulator(small) }
+  var surge = Surge { rack: Simulator(six) }
   var driver = with Chassis = edit surge { on_air() }
-  surge.rack.inject(:dead(egress))
+  surge.rack.inject(:dead(victim))
   _ = with Chassis = edit surge { driver.heal() }
   _ = surge.rack.take_changes()
 
   is_retired = each(false, true)
-  if is_retired { driver.retire(egress) }
+  if is_retired { driver.retire(victim) }
   (surge.writes_left, surge.comes_up_deaf) = (1, each(false, true))
   _ = with Chassis = edit surge { driver.commit([cut(4, none), cut(0, 4)]) }
   last = if is_retired or surge.comes_up_deaf { none } else { some(5) }
@@ -143,9 +129,9 @@ test "an egress card that powers up during a load shows no wrong picture" {
 
 test "a commit gives up if an egress card powers up during its last try" {
   _ = on_air()
-  Chassis.inject(:dead(egress))
-  var driver = Driver.attach(small, tries: 1)
-  Chassis.inject_after(0, :reboot(egress))
-  expect driver.commit([cut(0, 4)]) fails :card_failed(egress)
+  Chassis.inject(:dead(victim))
+  var driver = Driver.attach(six, tries: 1)
+  Chassis.inject_after(0, :reboot(victim))
+  expect driver.commit([cut(0, 4)]) fails :card_failed(victim)
   expect Chassis.picture == [0, 1, 2, 3, none, none]
 }

@@ -1,47 +1,34 @@
 import crosspoint { Cut, Driver }
-import crosspoint/chassis { Card, Chassis, Pin, Register, Shape }
-import crosspoint/simulator { Change, Simulator }
+import crosspoint/chassis { Card, Chassis, Register }
+import crosspoint/simulator { Simulator }
+import ./helpers { changes, cut, four, middle, on_air, six }
 
-// One middle card is a spare.
-const small = Shape { edge_cards: 2, ports_per_card: 2, middle_cards: 3 }
+with Chassis = Simulator(four)
 
-with Chassis = Simulator(small)
-
-fn cut(monitor: Int, source: Int?) -> Cut { Cut { monitor, source } }
-
-fn middle(slot: Pin) -> Card { Card { stage: :middle, slot } }
-
-// Monitors 0 and 2 are on middle card 0, and monitors 1 and 3 are on card 1.
-fn on_air() -> Driver {
-  var driver = Driver.attach(small)
-  _ = driver.commit([cut(0, 0), cut(1, 1), cut(2, 2), cut(3, 3)])
-  driver
-}
-
-// The changes of picture since `on_air`, as (monitor, source).
-fn changes() -> List<(Int, Int?)> {
-  Chassis.changes[4..].map(next => (next.monitor, next.source))
+// Each of `changes`, as (monitor, source).
+fn changed_pictures() -> List<(Int, Int?)> {
+  changes().map(change => (change.monitor, change.source))
 }
 
 test "a dead middle card's feeds are back on the next frame, and the others never notice" {
-  var driver = on_air()
+  var driver = on_air(four)
   Chassis.inject(:dead(middle(0)))
   report = driver.heal()
   expect report.frame == 2 and report.writes == 6 and report.moved == [] and report.dark == []
-  expect changes() == [(0, none), (2, none), (0, 0), (2, 2)]
+  expect changed_pictures() == [(0, none), (2, none), (0, 0), (2, 2)]
   expect driver.failed_cards() == [middle(0)] and driver.middle_for(0) == 2
 }
 
 test "a retired middle card is emptied with no break in any picture" {
-  var driver = on_air()
+  var driver = on_air(four)
   driver.retire(middle(1))
   expect driver.heal().moved == []
   Chassis.inject(:dead(middle(1)))
-  expect changes() == []
+  expect changed_pictures() == []
 }
 
 test "a heal with nothing to do uses no bus, even with a card retired" {
-  var driver = on_air()
+  var driver = on_air(four)
   card = Card { stage: each(:ingress, :middle, :egress), slot: 1 }
   driver.retire(card)
   _ = driver.heal()
@@ -53,13 +40,13 @@ test "a heal with nothing to do uses no bus, even with a card retired" {
 }
 
 test "a card that rebooted between two commits is loaded again" {
-  var driver = on_air()
+  var driver = on_air(four)
   Chassis.inject(:reboot(Card { stage: each(:ingress, :middle, :egress), slot: 0 }))
   expect driver.heal().writes == 2 and Chassis.picture == [0, 1, 2, 3]
 }
 
 test "feeds that don't fit stay dark until a card comes back" {
-  var driver = on_air()
+  var driver = on_air(four)
   Chassis.inject(:dead(middle(1)))
   Chassis.inject(:dead(middle(2)))
   expect driver.heal().dark == [1, 3]
@@ -67,11 +54,11 @@ test "feeds that don't fit stay dark until a card comes back" {
 
   Chassis.repair()
   expect driver.heal().dark == []
-  expect changes() == [(1, none), (3, none), (1, 1), (3, 3)]
+  expect changed_pictures() == [(1, none), (3, none), (1, 1), (3, 3)]
 }
 
 test "a cut can't push out a live feed, but gets a freed link before a dark feed does" {
-  var driver = on_air()
+  var driver = on_air(four)
   driver.retire(middle(1))
   driver.retire(middle(2))
   expect driver.commit([cut(3, none)]).dark == [1]
@@ -82,7 +69,7 @@ test "a cut can't push out a live feed, but gets a freed link before a dark feed
 }
 
 test "a cut to or from a dead edge card is refused, and the rest of the switch works" {
-  var driver = on_air()
+  var driver = on_air(four)
   Chassis.inject(:dead(Card { stage: each(:ingress, :egress), slot: 1 }))
   expect driver.commit([cut(2, 3), cut(3, 2)]) fails :no_path(2)
   expect driver.commit([cut(0, 1), cut(1, 0)]).dark == [2, 3]
@@ -90,25 +77,25 @@ test "a cut to or from a dead edge card is refused, and the rest of the switch w
 }
 
 test "a retired egress card's monitors don't pick up the next feed on their old links" {
-  var driver = on_air()
+  var driver = on_air(four)
   driver.retire(Card { stage: :egress, slot: 1 })
   _ = driver.commit([cut(0, 3), cut(1, 2), cut(2, none), cut(3, none)])
   expect Chassis.picture == [3, 2, none, none]
 }
 
 test "a source doesn't linger on a retired egress card by way of a retired middle card" {
-  var driver = on_air()
+  var driver = on_air(four)
   driver.retire(middle(0))
   driver.retire(Card { stage: :egress, slot: 1 })
   expect driver.heal().dark == [2, 3] and Chassis.picture == [0, 1, none, none]
 
   _ = driver.commit([cut(2, none), cut(1, 2)])
   expect Chassis.picture == [0, 2, none, none]
-  expect Driver.attach(small).source_on(1) == 2
+  expect Driver.attach(four).source_on(1) == 2
 }
 
 test "a picture that passes through three retired cards stays, but its source can't be taken" {
-  var driver = on_air()
+  var driver = on_air(four)
   for card in Chassis.cards_behind(2) { driver.retire(card) }
   expect driver.heal().dark == [2, 3] and Chassis.picture == [0, 1, 2, none]
   expect driver.commit([cut(2, none), cut(1, 2)]) fails :no_path(1)
@@ -119,7 +106,7 @@ test "a picture that passes through three retired cards stays, but its source ca
 }
 
 test "a card that fails at any point of a load is routed around in the same commit" {
-  var driver = on_air()
+  var driver = on_air(four)
 
   // This batch takes 2 writes and then 3 reads.
   Chassis.inject_after(each(0..5), each(:dead(middle(1)), :reboot(middle(1))))
@@ -128,7 +115,7 @@ test "a card that fails at any point of a load is routed around in the same comm
 }
 
 test "a feed that's moved to a card as it fails is black until the next commit" {
-  var driver = Driver.attach(small)
+  var driver = Driver.attach(four)
   _ = driver.commit([cut(0, 0), cut(2, 2), cut(3, 3)])
   driver.retire(middle(2))
   _ = driver.commit([cut(2, none)])
@@ -143,21 +130,21 @@ test "a feed that's moved to a card as it fails is black until the next commit" 
 }
 
 test "a batch isn't made if the reference signal goes just before its frame" {
-  var driver = on_air()
+  var driver = on_air(four)
   Chassis.inject_at_trigger(:lost_sync)
   expect driver.commit([cut(0, 1), cut(1, 0)]) fails :no_sync
-  expect changes() == [] and driver.source_on(0) == 0 and driver.wanted_on(0) == 0
+  expect changed_pictures() == [] and driver.source_on(0) == 0 and driver.wanted_on(0) == 0
 }
 
 test "a commit gives up if a card fails during each try" {
-  var driver = Driver.attach(small, tries: 1)
+  var driver = Driver.attach(four, tries: 1)
   Chassis.inject_after(1, :dead(middle(0)))
   expect driver.commit([cut(0, 0)]) fails :card_failed(middle(0))
   expect Chassis.trigger never called
 }
 
 test "retiring a card with a stuck register lets batches through again" {
-  var driver = on_air()
+  var driver = on_air(four)
   register = Register { card: middle(0), output: 0 }
   Chassis.upset(register, 1)
   Chassis.inject(:stuck(register))
@@ -165,22 +152,22 @@ test "retiring a card with a stuck register lets batches through again" {
 
   driver.retire(register.card)
   _ = driver.commit([cut(3, none)])
-  expect changes() == [(3, none)]
+  expect changed_pictures() == [(3, none)]
 
   driver.reinstate(register.card)
   expect driver.heal().frame is none and driver.failed_cards() == []
 }
 
 test "a card that comes back deaf stays out of service" {
-  var driver = on_air()
+  var driver = on_air(four)
   Chassis.inject(:reboot(middle(0)))
   Chassis.inject(:deaf(middle(0)))
   expect driver.heal().dark == [] and driver.failed_cards() == [middle(0)]
-  expect Driver.attach(small, retired: [middle(0)]).source_on(0) == 0
+  expect Driver.attach(four, retired: [middle(0)]).source_on(0) == 0
 }
 
 test "a deaf card keeps its feeds if it's reinstated before any batch has gone through" {
-  var driver = on_air()
+  var driver = on_air(four)
   card = Card { stage: each(:ingress, :egress), slot: 1 }
   Chassis.inject(:deaf(card))
   driver.retire(card)
@@ -188,21 +175,12 @@ test "a deaf card keeps its feeds if it's reinstated before any batch has gone t
   expect driver.source_on(2) == 2 and driver.failed_cards() == [card]
 
   driver.reinstate(card)
-  expect driver.heal().dark == [] and changes() == []
-}
-
-const six = Shape { edge_cards: 3, ports_per_card: 2, middle_cards: 3 }
-
-// The even monitors are on middle card 0, and the odd ones are on card 1.
-fn six_on_air(tries: Int) -> Driver {
-  var driver = Driver.attach(six, tries)
-  _ = driver.commit(List.filled_by(6, number => cut(number, number)))
-  driver
+  expect driver.heal().dark == [] and changed_pictures() == []
 }
 
 test "a retired card that loses power has no pictures in the record, even if the commit fails"
     with Chassis = Simulator(six) {
-  var driver = six_on_air(tries: 4)
+  var driver = on_air()
   driver.retire(middle(0))
   Chassis.inject(each(:dead(middle(0)), :reboot(middle(0))))
   Chassis.inject(:lost_sync)
@@ -212,7 +190,7 @@ test "a retired card that loses power has no pictures in the record, even if the
 
 test "pulling a retired card during a load doesn't cost the batch, even with one try"
     with Chassis = Simulator(six) {
-  var driver = six_on_air(tries: 1)
+  var driver = on_air(tries: 1)
   card = Card { stage: each(:middle, :ingress, :egress), slot: 0 }
   driver.retire(card)
   Chassis.inject_after(each(0..4), each(:dead(card), :reboot(card)))
@@ -226,7 +204,7 @@ test "pulling a retired card during a load doesn't cost the batch, even with one
 
 test "a whole wall goes through with a card dead, if its dark feeds are only repeated"
     with Chassis = Simulator(six) {
-  var driver = six_on_air(tries: 4)
+  var driver = on_air()
   Chassis.inject(:dead(Card { stage: :ingress, slot: 2 }))
   wall: List<Cut> = [cut(0, 1), cut(1, 0), cut(2, 2), cut(3, 3), cut(4, 4), cut(5, 5)]
   expect driver.commit(wall).dark == [4, 5] and Chassis.picture == [1, 0, 2, 3, none, none]

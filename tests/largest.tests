@@ -1,16 +1,14 @@
 // The largest switch, where every bit of every mask is in use.
 
-import crosspoint { Cut, Driver }
+import crosspoint { Driver }
 import random
-import crosspoint/chassis { Card, Chassis, Pin, Register, Shape, Stage }
+import crosspoint/chassis { Card, Chassis, Pin, Register, Stage }
 import crosspoint/simulator { Change, Simulator }
+import ./helpers { cut, largest, on_air }
 
-const largest = Shape { edge_cards: 64, ports_per_card: 64, middle_cards: 64 }
 const numbers: List<Int> = List.filled_by(4096, number => number)
 
 with Chassis = Simulator(largest)
-
-fn cut(monitor: Int, source: Int?) -> Cut { Cut { monitor, source } }
 
 // Has every port in use, with the sources in a random order.
 fn full(edit rng: random.Rng) -> Driver {
@@ -96,8 +94,7 @@ test "a card in any slot that fails once it's been verified is noticed before th
 }
 
 test "a wall of 4,096 monitors is taken within two frames of its cue" {
-  var driver = Driver.attach(largest)
-  _ = driver.commit(numbers.map(number => cut(number, number)))
+  var driver = on_air(largest)
   _ = Chassis.take_changes()
   _ = driver.arm(numbers.map(monitor => cut(monitor, (monitor + 65) % 4096)))
   expect Chassis.changes == []
@@ -120,8 +117,7 @@ test "a take notices a stray value on any output of any slot" {
 }
 
 test "the last monitor gets its card's last link if it's vital" {
-  var driver = Driver.attach(largest)
-  _ = driver.commit(numbers.map(number => cut(number, number)))
+  var driver = on_air(largest)
   driver.mark_vital(4095)
   Chassis.inject(:dead(Card { stage: :middle, slot: 62 }))
   Chassis.inject(:reboot(Card { stage: :middle, slot: 63 }))

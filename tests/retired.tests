@@ -1,24 +1,14 @@
 // A feed that's on air through a retired card keeps its picture through any batch, if it would
 // through a heal.
 
-import crosspoint { Cut, Driver }
-import crosspoint/chassis { Card, Chassis, Pin, Shape }
+import crosspoint { Driver }
+import crosspoint/chassis { Chassis, Shape }
 import crosspoint/simulator { Simulator }
+import ./helpers { cut, middle, on_air, six_no_spare }
 
 const wide = Shape { edge_cards: 2, ports_per_card: 3, middle_cards: 3 }
-const no_spare = Shape { edge_cards: 3, ports_per_card: 2, middle_cards: 2 }
 
 with Chassis = Simulator(wide)
-
-fn cut(monitor: Int, source: Int?) -> Cut { Cut { monitor, source } }
-
-fn middle(slot: Pin) -> Card { Card { stage: :middle, slot } }
-
-fn on_air(shape: Shape) -> Driver {
-  var driver = Driver.attach(shape)
-  _ = driver.commit(List.filled_by(6, number => cut(number, number)))
-  driver
-}
 
 // Monitors 0 and 3 are on the retired card, and each edge card has one free link to move them to.
 fn just_retired() -> Driver {
@@ -28,22 +18,21 @@ fn just_retired() -> Driver {
   driver
 }
 
-// The monitors whose picture has changed since `just_retired`.
-fn changed_monitors() -> List<Int> { Chassis.changes[8..].map(change => change.monitor) }
-
 test "a cut can't take the link that a retired card's feed needs" {
   var driver = just_retired()
+  _ = Chassis.take_changes()
   expect driver.commit([cut(2, 2)]) fails :no_path(2)
   expect driver.arm([cut(2, 2)]) fails :no_path(2)
   expect driver.heal().dark == [] and Chassis.picture == [0, 1, none, 3, 4, none]
-  expect changed_monitors() == []
+  expect Chassis.changes == []
 }
 
 test "a cut goes through if its batch leaves room for a retired card's feeds too" {
   var driver = just_retired()
+  _ = Chassis.take_changes()
   expect driver.commit([cut(2, 2), cut(1, none)]).dark == []
   expect Chassis.picture == [0, none, 2, 3, 4, none]
-  expect changed_monitors() == [1, 2]
+  expect Chassis.changes.map(change => change.monitor) == [1, 2]
 }
 
 test "a refusal names the first cut that has no path once a retired card's feeds have theirs" {
@@ -65,8 +54,8 @@ test "a take keeps the feeds of a card that was retired after the arming, until 
   expect driver.take().dark == [0] and Chassis.picture == [none, 1, 2, 3, 4, none]
 }
 
-test "a feed that no heal could keep refuses no cut" with Chassis = Simulator(no_spare) {
-  var driver = on_air(no_spare)
+test "a feed that no heal could keep refuses no cut" with Chassis = Simulator(six_no_spare) {
+  var driver = on_air(six_no_spare)
   driver.retire(middle(0))
   expect driver.commit([cut(1, none), cut(0, 1)]).dark == [2, 4]
   expect Chassis.picture == [1, none, none, 3, none, 5]

@@ -4,30 +4,29 @@
 import crosspoint { Cut, Driver }
 import crosspoint/chassis { Card, Chassis, Pin, Register, Shape }
 import crosspoint/simulator { Simulator }
+import ./helpers { middle }
 
-const small = Shape { edge_cards: 1, ports_per_card: 1, middle_cards: 7 }
+const one_port = Shape { edge_cards: 1, ports_per_card: 1, middle_cards: 7 }
 const batch: List<Cut> = [Cut { monitor: 0, source: 0 }]
 
 // The first register that the driver reads, and the first that `batch` writes.
 const first = Register { card: Card { stage: :ingress, slot: 0 }, output: 0 }
 
-with Chassis = Simulator(small)
-
-fn middle(slot: Int) -> Card { Card { stage: :middle, slot: Pin(slot) } }
+with Chassis = Simulator(one_port)
 
 test "a live register is read until the last try" {
   tries = each(1..=6)
   for _ in 1..tries { Chassis.read_live.answer_next(none) }
-  expect Driver.attach(small, tries).failed_cards() == []
+  expect Driver.attach(one_port, tries).failed_cards() == []
 
   for _ in 0..tries { Chassis.read_live.answer_next(none) }
-  expect Driver.attach(small, tries) fails :no_answer(first.card)
+  expect Driver.attach(one_port, tries) fails :no_answer(first.card)
 }
 
 test "a card that has come back is read until the last try" {
   tries = each(1..=6)
   misses = each(tries - 1, tries)
-  var driver = Driver.attach(small, tries)
+  var driver = Driver.attach(one_port, tries)
   Chassis.inject(:reboot(middle(3)))
   for _ in 0..misses { Chassis.read_live.answer_next(none) }
   _ = driver.heal()
@@ -38,7 +37,7 @@ test "a standby register or a pending mask is read until the last try" {
   tries = each(1..=6)
   is_mask = each(false, true)
   misses = each(tries - 1, tries)
-  var driver = Driver.attach(small, tries)
+  var driver = Driver.attach(one_port, tries)
   for _ in 0..misses {
     if is_mask {
       Chassis.read_pending.answer_next(none)
@@ -56,7 +55,7 @@ test "a standby register or a pending mask is read until the last try" {
 
 test "a register is written until the last try" {
   tries = each(1..=6)
-  var driver = Driver.attach(small, tries)
+  var driver = Driver.attach(one_port, tries)
   Chassis.inject(:stuck(first))
   expect driver.commit(batch) fails :not_verified(first)
   expect Chassis.write_standby(first).calls.size == tries
@@ -67,20 +66,20 @@ test "a register is written until the last try" {
 test "a batch is planned again until the last try" {
   tries = each(1..=6)
   deaths = each(tries - 1, tries)
-  var driver = Driver.attach(small, tries)
-  for slot in 0..deaths { Chassis.inject_after(slot * 9, :dead(middle(slot))) }
+  var driver = Driver.attach(one_port, tries)
+  for slot in 0..deaths { Chassis.inject_after(slot * 9, :dead(middle(Pin(slot)))) }
 
   if deaths < tries {
     expect driver.commit(batch).dark == [] and Chassis.picture == [0]
     expect driver.middle_for(0) == Pin(deaths)
   } else {
-    expect driver.commit(batch) fails :card_failed(middle(tries - 1))
+    expect driver.commit(batch) fails :card_failed(middle(Pin(tries - 1)))
     expect Chassis.trigger never called and Chassis.write_standby.calls.size == 4 * tries - 1
   }
 }
 
 test "there are 4 tries unless it's given" {
-  var driver = Driver.attach(small)
+  var driver = Driver.attach(one_port)
   Chassis.inject(:stuck(first))
   expect driver.commit(batch) fails :not_verified(first)
   expect Chassis.write_standby(first).calls.size == 4

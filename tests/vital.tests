@@ -1,28 +1,19 @@
 // When links are short, the feeds of the monitors that are marked as vital get them first.
 
-import crosspoint { Cut, Driver, Report }
+import crosspoint { Driver, Report }
 import sim
 import tasks
-import crosspoint/chassis { Card, Chassis, Pin, Register, Shape }
+import crosspoint/chassis { Card, Chassis, Register, Shape }
 import crosspoint/simulator { Simulator }
-
-const small = Shape { edge_cards: 3, ports_per_card: 2, middle_cards: 3 }
+import ./helpers { cut, ingress, middle, on_air, six }
 
 // Without these, each edge card has one link.
 const busy_middles: List<Card> = [middle(0), middle(1)]
 
-with Chassis = Simulator(small)
+with Chassis = Simulator(six)
 
-fn cut(monitor: Int, source: Int?) -> Cut { Cut { monitor, source } }
-
-fn ingress(slot: Pin) -> Card { Card { stage: :ingress, slot } }
-
-fn middle(slot: Pin) -> Card { Card { stage: :middle, slot } }
-
-// The even monitors are on middle card 0, and the odd ones are on card 1.
-fn on_air(vital: [Int] = []) -> Driver {
-  var driver = Driver.attach(small)
-  _ = driver.commit(List.filled_by(6, number => cut(number, number)))
+fn on_air_with(vital: [Int]) -> Driver {
+  var driver = on_air()
   for monitor in vital { driver.mark_vital(monitor) }
   driver
 }
@@ -39,7 +30,7 @@ test "vital monitors are listed once each and in order, and marks use no bus" {
 }
 
 test "a mark stays with its monitor through cuts, clears, failed batches and failed cards" {
-  var driver = on_air(vital: [1, 2])
+  var driver = on_air_with(vital: [1, 2])
   _ = driver.commit([cut(1, 4), cut(4, 1), cut(2, none)])
   Chassis.inject(:dead(ingress(2)))
   Chassis.inject(:dead(middle(0)))
@@ -52,14 +43,14 @@ test "marking or unmarking a monitor that the switch doesn't have panics" {
   (monitor, is_marking) = (each(-1, 6), each(false, true))
   sim.allow_panics(1)
   expect tasks.isolated(() => {
-    var rack = Simulator(small)
-    var driver = with Chassis = edit rack { Driver.attach(small) }
+    var rack = Simulator(six)
+    var driver = with Chassis = edit rack { Driver.attach(six) }
     if is_marking { driver.mark_vital(monitor) } else { driver.unmark_vital(monitor) }
   }) fails tasks.StopReport { .. }
 }
 
 test "a vital monitor gets its egress card's last link, and the others come back with a card" {
-  var driver = on_air(vital: [3])
+  var driver = on_air_with(vital: [3])
   for card in busy_middles { Chassis.inject(:dead(card)) }
   expect driver.heal().dark == [1, 2, 5] and Chassis.picture == [0, none, none, 3, 4, none]
   Chassis.inject(:reboot(middle(0)))
@@ -67,14 +58,14 @@ test "a vital monitor gets its egress card's last link, and the others come back
 }
 
 test "a mark that's been taken off counts for nothing" {
-  var driver = on_air(vital: [3])
+  var driver = on_air_with(vital: [3])
   driver.unmark_vital(3)
   for card in busy_middles { Chassis.inject(:dead(card)) }
   expect driver.heal().dark == [1, 3, 5]
 }
 
 test "among vital monitors the lower number comes first, whichever was marked first" {
-  var driver = on_air(vital: [5, 3, 2, 5])
+  var driver = on_air_with(vital: [5, 3, 2, 5])
   for card in busy_middles { Chassis.inject(:dead(card)) }
   expect driver.heal().dark == [1, 3, 4] and Chassis.picture == [0, none, 2, none, none, 5]
 }
@@ -94,7 +85,7 @@ test "a vital monitor gets its ingress card's last link too" {
 }
 
 test "a vital feed that can't have a path is dark, and holds no link" {
-  var driver = on_air(vital: [1])
+  var driver = on_air_with(vital: [1])
   _ = driver.commit([cut(1, 4), cut(4, 1)])
   for card in busy_middles { Chassis.inject(:dead(card)) }
   Chassis.inject(:dead(ingress(2)))
@@ -104,7 +95,7 @@ test "a vital feed that can't have a path is dark, and holds no link" {
 }
 
 test "marks count when cards are retired, and for a batch that's armed and taken" {
-  var driver = on_air(vital: [3])
+  var driver = on_air_with(vital: [3])
   for card in busy_middles { driver.retire(card) }
   _ = Chassis.take_changes()
   expect driver.arm([]).dark == [1, 2, 5] and Chassis.changes == []
@@ -112,15 +103,15 @@ test "marks count when cards are retired, and for a batch that's armed and taken
 }
 
 test "with room for every feed a mark changes no picture, and a new driver has none" {
-  var driver = on_air(vital: [5])
+  var driver = on_air_with(vital: [5])
   Chassis.inject(:dead(middle(1)))
   report = driver.heal()
   expect report.moved == [] and report.dark == [] and Chassis.picture == [0, 1, 2, 3, 4, 5]
-  expect Driver.attach(small).vital_monitors() == []
+  expect Driver.attach(six).vital_monitors() == []
 }
 
 test "a vital feed never pushes out one that's on working cards, but gets the next free link" {
-  var driver = on_air(vital: [3])
+  var driver = on_air_with(vital: [3])
   Chassis.inject(:dead(middle(1)))
   Chassis.inject(:dead(middle(2)))
   _ = Chassis.take_changes()
@@ -138,7 +129,7 @@ test "marking a dark monitor takes nothing from the feed that got its link" {
 }
 
 test "a cut that has a path is never refused for the sake of a vital feed" {
-  var driver = on_air(vital: [3])
+  var driver = on_air_with(vital: [3])
   for card in busy_middles { Chassis.inject(:dead(card)) }
   expect driver.commit([cut(2, 3), cut(3, 2)]) fails :no_path(3)
   expect driver.commit([cut(1, none), cut(2, 1)]).dark == [0, 3, 5]
@@ -146,7 +137,7 @@ test "a cut that has a path is never refused for the sake of a vital feed" {
 }
 
 test "a mark that may change an armed batch's plan makes it not ready, and the take honors it" {
-  var driver = on_air(vital: [5])
+  var driver = on_air_with(vital: [5])
   for card in busy_middles { driver.retire(card) }
   expect driver.arm([]).dark == [1, 3, 4]
   driver.mark_vital(3)
@@ -161,7 +152,7 @@ test "a mark that may change an armed batch's plan makes it not ready, and the t
 }
 
 test "an idle heal loads an armed batch again if a mark changes who gets the links that it frees" {
-  var driver = on_air(vital: [4])
+  var driver = on_air_with(vital: [4])
   _ = driver.commit([cut(1, none), cut(2, 1), cut(4, 2), cut(5, none)])
   for card in busy_middles { Chassis.inject(:dead(card)) }
   Chassis.inject(:reboot(middle(2)))
@@ -175,7 +166,7 @@ test "an idle heal loads an armed batch again if a mark changes who gets the lin
 }
 
 test "marking or unmarking a monitor whose feed is on working cards leaves an armed batch ready" {
-  var driver = on_air(vital: [2])
+  var driver = on_air_with(vital: [2])
   Chassis.inject(:dead(ingress(2)))
   _ = driver.heal()
   _ = driver.arm([cut(0, 1), cut(1, 0)])
@@ -190,13 +181,13 @@ test "marking or unmarking a monitor whose feed is on working cards leaves an ar
 }
 
 test "a cut that repeats a dark feed doesn't take it ahead of a vital one" {
-  var driver = on_air(vital: [3])
+  var driver = on_air_with(vital: [3])
   for card in busy_middles { Chassis.inject(:dead(card)) }
   expect driver.commit([cut(2, 2)]).dark == [1, 2, 5]
   expect Chassis.picture == [0, none, none, 3, 4, none]
 }
 
-const roomy = Shape { ..small, middle_cards: 4 }
+const roomy = Shape { ..six, middle_cards: 4 }
 
 test "with room for every feed, a mark doesn't lead a repair to a stuck register"
     with Chassis = Simulator(roomy) {
@@ -210,7 +201,7 @@ test "with room for every feed, a mark doesn't lead a repair to a stuck register
 }
 
 test "with room for every feed, no mark costs an armed batch its readiness" {
-  var driver = on_air(vital: [2])
+  var driver = on_air_with(vital: [2])
   driver.retire(middle(0))
   expect driver.arm([cut(1, 3), cut(3, 1)]).dark == []
   driver.mark_vital(4)
