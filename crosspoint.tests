@@ -1,5 +1,7 @@
-import ./simulator { Change, Noise, Simulator }
-import ./tests/helpers { at, changes, cut, nine, six_no_spare, with_blocked_cut }
+import ./simulator { Change, Simulator }
+import ./tests/helpers {
+  at, changed_pictures, changes, cut, four, nine, on_air, six_no_spare, with_blocked_cut,
+}
 
 with Chassis = Simulator(six_no_spare)
 
@@ -85,30 +87,10 @@ test "a batch that missed its trigger can be sent again, with no more writes" {
   expect driver.commit([cut(3, 1)]) == Report { frame: 3, writes: 0, moved: [0], dark: [] }
 }
 
-test "a new driver keeps the feeds that are on air, and drops a half-loaded batch" {
-  var first = with_blocked_cut()
-  Chassis.noise = Noise { unanswered: 1.0 }
-  expect first.commit([cut(0, 5)]) fails :no_answer(_)
-  Chassis.repair()
-
-  var second = Driver.attach(six_no_spare)
-  expect second.source_on(0) == 0
-  frame = second.commit([cut(3, 1)]).frame else panic("the cut changes a register")
-  expect changes() == [Change { frame, monitor: 3, source: 1 }]
-}
-
-test "a driver won't start if it can't read a card, which may have feeds on it" {
-  Chassis.inject(:deaf(Card { stage: :middle, slot: 1 }))
-  expect Driver.attach(six_no_spare) fails :no_answer(Card { stage: :middle, slot: 1 })
-}
-
-test "a driver won't take over routes that aren't one-to-one" {
-  _ = with_blocked_cut()
-  Chassis.upset(at(:egress, 0, 1), 0)
-  _ = Chassis.trigger()
-  expect Driver.attach(six_no_spare) fails :shared_source(Clash {
-    source: 0,
-    first_monitor: 0,
-    second_monitor: 1,
-  })
+test "a batch isn't made if the reference signal goes just before its frame"
+    with Chassis = Simulator(four) {
+  var driver = on_air(four)
+  Chassis.inject_at_trigger(:lost_sync)
+  expect driver.commit([cut(0, 1), cut(1, 0)]) fails :no_sync
+  expect changed_pictures() == [] and driver.source_on(0) == 0 and driver.wanted_on(0) == 0
 }

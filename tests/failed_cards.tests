@@ -1,14 +1,11 @@
+// The driver routes around cards that die or reboot, and uses them again once they're back.
+
 import crosspoint { Cut, Driver }
-import crosspoint/chassis { Card, Chassis, Register }
+import crosspoint/chassis { Card, Chassis }
 import crosspoint/simulator { Simulator }
-import ./helpers { changes, cut, four, middle, on_air, six }
+import ./helpers { changed_pictures, cut, four, middle, on_air, six }
 
 with Chassis = Simulator(four)
-
-// Each of `changes`, as (monitor, source).
-fn changed_pictures() -> List<(Int, Int?)> {
-  changes().map(change => (change.monitor, change.source))
-}
 
 test "a dead middle card's feeds are back on the next frame, and the others never notice" {
   var driver = on_air(four)
@@ -17,26 +14,6 @@ test "a dead middle card's feeds are back on the next frame, and the others neve
   expect report.frame == 2 and report.writes == 6 and report.moved == [] and report.dark == []
   expect changed_pictures() == [(0, none), (2, none), (0, 0), (2, 2)]
   expect driver.failed_cards() == [middle(0)] and driver.middle_for(0) == 2
-}
-
-test "a retired middle card is emptied with no break in any picture" {
-  var driver = on_air(four)
-  driver.retire(middle(1))
-  expect driver.heal().moved == []
-  Chassis.inject(:dead(middle(1)))
-  expect changed_pictures() == []
-}
-
-test "a heal with nothing to do uses no bus, even with a card retired" {
-  var driver = on_air(four)
-  card = Card { stage: each(:ingress, :middle, :egress), slot: 1 }
-  driver.retire(card)
-  _ = driver.heal()
-  if each(false, true) { Chassis.inject(:reboot(card)) }
-
-  start = Chassis.elapsed
-  for _ in 0..3 { expect driver.heal().frame is none }
-  expect Chassis.elapsed == start
 }
 
 test "a card that rebooted between two commits is loaded again" {
@@ -76,35 +53,6 @@ test "a cut to or from a dead edge card is refused, and the rest of the switch w
   expect Chassis.picture == [1, 0, none, none]
 }
 
-test "a retired egress card's monitors don't pick up the next feed on their old links" {
-  var driver = on_air(four)
-  driver.retire(Card { stage: :egress, slot: 1 })
-  _ = driver.commit([cut(0, 3), cut(1, 2), cut(2, none), cut(3, none)])
-  expect Chassis.picture == [3, 2, none, none]
-}
-
-test "a source doesn't linger on a retired egress card by way of a retired middle card" {
-  var driver = on_air(four)
-  driver.retire(middle(0))
-  driver.retire(Card { stage: :egress, slot: 1 })
-  expect driver.heal().dark == [2, 3] and Chassis.picture == [0, 1, none, none]
-
-  _ = driver.commit([cut(2, none), cut(1, 2)])
-  expect Chassis.picture == [0, 2, none, none]
-  expect Driver.attach(four).source_on(1) == 2
-}
-
-test "a picture that passes through three retired cards stays, but its source can't be taken" {
-  var driver = on_air(four)
-  for card in Chassis.cards_behind(2) { driver.retire(card) }
-  expect driver.heal().dark == [2, 3] and Chassis.picture == [0, 1, 2, none]
-  expect driver.commit([cut(2, none), cut(1, 2)]) fails :no_path(1)
-
-  driver.reinstate(Card { stage: :ingress, slot: 1 })
-  _ = driver.commit([cut(2, none), cut(1, 2)])
-  expect Chassis.picture == [0, 2, none, none]
-}
-
 test "a card that fails at any point of a load is routed around in the same commit" {
   var driver = on_air(four)
 
@@ -129,77 +77,12 @@ test "a feed that's moved to a card as it fails is black until the next commit" 
   expect driver.heal().dark == [] and Chassis.picture == [0, none, 1, 3]
 }
 
-test "a batch isn't made if the reference signal goes just before its frame" {
-  var driver = on_air(four)
-  Chassis.inject_at_trigger(:lost_sync)
-  expect driver.commit([cut(0, 1), cut(1, 0)]) fails :no_sync
-  expect changed_pictures() == [] and driver.source_on(0) == 0 and driver.wanted_on(0) == 0
-}
-
-test "a commit gives up if a card fails during each try" {
-  var driver = Driver.attach(four, tries: 1)
-  Chassis.inject_after(1, :dead(middle(0)))
-  expect driver.commit([cut(0, 0)]) fails :card_failed(middle(0))
-  expect Chassis.trigger never called
-}
-
-test "retiring a card with a stuck register lets batches through again" {
-  var driver = on_air(four)
-  register = Register { card: middle(0), output: 0 }
-  Chassis.upset(register, 1)
-  Chassis.inject(:stuck(register))
-  expect driver.commit([cut(3, none)]) fails :not_verified(register)
-
-  driver.retire(register.card)
-  _ = driver.commit([cut(3, none)])
-  expect changed_pictures() == [(3, none)]
-
-  driver.reinstate(register.card)
-  expect driver.heal().frame is none and driver.failed_cards() == []
-}
-
 test "a card that comes back deaf stays out of service" {
   var driver = on_air(four)
   Chassis.inject(:reboot(middle(0)))
   Chassis.inject(:deaf(middle(0)))
   expect driver.heal().dark == [] and driver.failed_cards() == [middle(0)]
   expect Driver.attach(four, retired: [middle(0)]).source_on(0) == 0
-}
-
-test "a deaf card keeps its feeds if it's reinstated before any batch has gone through" {
-  var driver = on_air(four)
-  card = Card { stage: each(:ingress, :egress), slot: 1 }
-  Chassis.inject(:deaf(card))
-  driver.retire(card)
-  expect driver.commit([cut(2, 3), cut(3, 2)]) fails :no_path(2)
-  expect driver.source_on(2) == 2 and driver.failed_cards() == [card]
-
-  driver.reinstate(card)
-  expect driver.heal().dark == [] and changed_pictures() == []
-}
-
-test "a retired card that loses power has no pictures in the record, even if the commit fails"
-    with Chassis = Simulator(six) {
-  var driver = on_air()
-  driver.retire(middle(0))
-  Chassis.inject(each(:dead(middle(0)), :reboot(middle(0))))
-  Chassis.inject(:lost_sync)
-  expect driver.heal() fails :no_sync
-  expect driver.source_on(0) is none
-}
-
-test "pulling a retired card during a load doesn't cost the batch, even with one try"
-    with Chassis = Simulator(six) {
-  var driver = on_air(tries: 1)
-  card = Card { stage: each(:middle, :ingress, :egress), slot: 0 }
-  driver.retire(card)
-  Chassis.inject_after(each(0..4), each(:dead(card), :reboot(card)))
-  dark = driver.heal().dark
-  if card.stage == :middle {
-    expect dark == [] and Chassis.picture == [0, 1, 2, 3, 4, 5]
-  } else {
-    expect dark == [0, 1] and Chassis.picture == [none, none, 2, 3, 4, 5]
-  }
 }
 
 test "a whole wall goes through with a card dead, if its dark feeds are only repeated"

@@ -57,6 +57,11 @@ pub fn changes() -> List<Change> {
 
 pub fn changed_monitors() -> List<Int> { changes().map(change => change.monitor) }
 
+// Each of `changes`, as (monitor, source).
+pub fn changed_pictures() -> List<(Int, Int?)> {
+  changes().map(change => (change.monitor, change.source))
+}
+
 pub fn pending_cards(shape: Shape = six) -> List<Card> {
   shape.cards().filter(card => Chassis.status(card)?.is_pending == true)
 }

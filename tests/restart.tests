@@ -1,13 +1,44 @@
-// A new driver that's told of retired cards keeps every feed that it can read.
+// A new driver keeps every feed that it can read, even on cards that it's told are retired.
 
-import crosspoint { Driver }
+import crosspoint { Clash, Driver }
 import crosspoint/chassis { Chassis, Register }
-import crosspoint/simulator { Simulator }
-import ./helpers { changes, cut, egress, middle, on_air, six, six_no_spare }
+import crosspoint/simulator { Change, Noise, Simulator }
+import ./helpers { at, changes, cut, egress, middle, on_air, six, six_no_spare, with_blocked_cut }
 
 with Chassis = Simulator(six)
 
 fn wanted(driver: Driver) -> List<Int?> { List.filled_by(6, monitor => driver.wanted_on(monitor)) }
+
+test "a new driver keeps the feeds that are on air, and drops a half-loaded batch"
+    with Chassis = Simulator(six_no_spare) {
+  var first = with_blocked_cut()
+  Chassis.noise = Noise { unanswered: 1.0 }
+  expect first.commit([cut(0, 5)]) fails :no_answer(_)
+  Chassis.repair()
+
+  var second = Driver.attach(six_no_spare)
+  expect second.source_on(0) == 0
+  frame = second.commit([cut(3, 1)]).frame else panic("the cut changes a register")
+  expect changes() == [Change { frame, monitor: 3, source: 1 }]
+}
+
+test "a driver won't start if it can't read a card, which may have feeds on it"
+    with Chassis = Simulator(six_no_spare) {
+  Chassis.inject(:deaf(middle(1)))
+  expect Driver.attach(six_no_spare) fails :no_answer(middle(1))
+}
+
+test "a driver won't take over routes that aren't one-to-one"
+    with Chassis = Simulator(six_no_spare) {
+  _ = with_blocked_cut()
+  Chassis.upset(at(:egress, 0, 1), 0)
+  _ = Chassis.trigger()
+  expect Driver.attach(six_no_spare) fails :shared_source(Clash {
+    source: 0,
+    first_monitor: 0,
+    second_monitor: 1,
+  })
+}
 
 test "a listed card's feeds move to the spare with no break in any picture" {
   _ = on_air()

@@ -4,7 +4,7 @@
 import crosspoint { Cut, Driver }
 import crosspoint/chassis { Card, Chassis, Pin, Register, Shape }
 import crosspoint/simulator { Simulator }
-import ./helpers { middle }
+import ./helpers { cut, four, middle }
 
 const one_port = Shape { edge_cards: 1, ports_per_card: 1, middle_cards: 7 }
 const batch: List<Cut> = [Cut { monitor: 0, source: 0 }]
@@ -76,6 +76,13 @@ test "a batch is planned again until the last try" {
     expect driver.commit(batch) fails :card_failed(middle(Pin(tries - 1)))
     expect Chassis.trigger never called and Chassis.write_standby.calls.size == 4 * tries - 1
   }
+}
+
+test "a commit gives up if a card fails during each try" with Chassis = Simulator(four) {
+  var driver = Driver.attach(four, tries: 1)
+  Chassis.inject_after(1, :dead(middle(0)))
+  expect driver.commit([cut(0, 0)]) fails :card_failed(middle(0))
+  expect Chassis.trigger never called
 }
 
 test "there are 4 tries unless it's given" {
