@@ -1,6 +1,6 @@
 // The switches, cuts and cards that the tests share.
 
-import crosspoint { Cut, Driver }
+import crosspoint { Armed, Cut, Driver, Problem, Report }
 import crosspoint/chassis { Card, Chassis, Pin, Register, Shape, Stage }
 import crosspoint/simulator { Change, Simulator }
 
@@ -64,4 +64,19 @@ pub fn changed_pictures() -> List<(Int, Int?)> {
 
 pub fn pending_cards(shape: Shape = six) -> List<Card> {
   shape.cards().filter(card => Chassis.status(card)?.is_pending == true)
+}
+
+pub const the_swap: List<Cut> = swap_of(0, 1)
+pub const nothing_done = Report { frame: none, writes: 0, moved: [], dark: [] }
+
+pub fn with_swap_armed() -> Driver {
+  var driver = on_air()
+  _ = driver.arm(the_swap)
+  driver
+}
+
+pub fn ready(cuts: [Cut]) -> Armed { Armed { cuts: copy cuts, is_ready: true, problem: none } }
+
+pub fn not_ready(cuts: [Cut], problem: Problem? = none) -> Armed {
+  Armed { cuts: copy cuts, is_ready: false, problem }
 }
