@@ -21,6 +21,9 @@ pub fn cut(monitor: Int, source: Int?) -> Cut { Cut { monitor, source } }
 // Swaps the sources that two monitors have in `on_air`.
 pub fn swap_of(a: Int, b: Int) -> List<Cut> { [cut(a, b), cut(b, a)] }
 
+// A batch that changes every monitor of the `truck`.
+pub const mirror: List<Cut> = List.filled_by(128, monitor => cut(monitor, 127 - monitor))
+
 pub fn ingress(slot: Pin) -> Card { Card { stage: :ingress, slot } }
 
 pub fn middle(slot: Pin) -> Card { Card { stage: :middle, slot } }

@@ -4,11 +4,9 @@ import crosspoint { Cut, Report }
 import crosspoint/chassis { Chassis, Register }
 import crosspoint/simulator { Simulator }
 import ./helpers {
-  changes, cut, ingress, middle, not_ready, nothing_done, on_air, ready, six, six_no_spare, swap_of,
-  the_swap, truck, with_blocked_cut, with_swap_armed,
+  changes, cut, ingress, middle, mirror, not_ready, nothing_done, on_air, ready, six, six_no_spare,
+  swap_of, the_swap, truck, with_blocked_cut, with_swap_armed,
 }
-
-const mirror: List<Cut> = List.filled_by(128, monitor => cut(monitor, 127 - monitor))
 
 with Chassis = Simulator(six)
 
@@ -49,6 +47,20 @@ test "one heal routes around a dead card without the armed cuts, and the next lo
 
   expect driver.heal().frame is none and driver.armed() == ready(the_swap)
   expect driver.take().writes == 0 and Chassis.picture == [1, 0, 2, 3, 4, 5]
+}
+
+test "one heal loads the batch again after a spare that held some of it has rebooted" {
+  var driver = on_air()
+  expect driver.arm(swap_of(0, 3)).writes == 6
+
+  // The spare's live registers were all off, so only its count of boots shows the loss.
+  Chassis.inject(:reboot(middle(2)))
+  if each(false, true) {
+    expect driver.commit([]) == nothing_done and driver.armed() == not_ready(swap_of(0, 3))
+  }
+
+  expect driver.heal() == Report { ..nothing_done, writes: 2 }
+  expect driver.take().writes == 0 and Chassis.picture == [3, 1, 2, 0, 4, 5]
 }
 
 test "a heal's report describes the air, and not the batch that it loads"

@@ -3,7 +3,9 @@
 import crosspoint { Clash, Driver }
 import crosspoint/chassis { Chassis, Register }
 import crosspoint/simulator { Change, Noise, Simulator }
-import ./helpers { at, changes, cut, egress, middle, on_air, six, six_no_spare, with_blocked_cut }
+import ./helpers {
+  at, changes, cut, egress, ingress, middle, on_air, six, six_no_spare, with_blocked_cut,
+}
 
 with Chassis = Simulator(six)
 
@@ -65,6 +67,28 @@ test "a driver starts without a listed card that it can't read, and a first batc
   expect wanted(driver) == [none, 1, none, 3, none, 5]
   _ = driver.commit([cut(0, 0), cut(2, 2), cut(4, 4)])
   expect changes() == []
+}
+
+test "no batch can save the feeds of a listed ingress or egress card that can't be read" {
+  _ = on_air()
+  card = each(ingress(0), egress(0))
+  Chassis.inject(:deaf(card))
+  var driver = Driver.attach(six, retired: [card])
+  expect driver.commit([cut(0, 0), cut(1, 1)]) fails :no_path(0)
+  expect changes() == []
+  expect driver.heal().dark == [] and Chassis.picture == [none, none, 2, 3, 4, 5]
+}
+
+test "a new driver forgets a dead card's feeds, unreported, until they're cut again" {
+  _ = on_air()
+  Chassis.inject(:dead(middle(0)))
+  var driver = Driver.attach(six)
+  expect wanted(driver) == [none, 1, none, 3, none, 5] and driver.heal().dark == []
+
+  Chassis.repair()
+  expect driver.heal().dark == [] and Chassis.picture == [none, 1, none, 3, none, 5]
+  _ = driver.commit([cut(0, 0), cut(2, 2), cut(4, 4)])
+  expect Chassis.picture == [0, 1, 2, 3, 4, 5]
 }
 
 test "feeds on a listed card that can't be read go black, unreported, and the others' are kept" {

@@ -4,8 +4,8 @@ import crosspoint { Preview, Report }
 import crosspoint/chassis { Card, Chassis, Pin, Register, Stage }
 import crosspoint/simulator { Change, Simulator }
 import ./helpers {
-  changed_monitors, changes, cut, egress, ingress, middle, not_ready, nothing_done, on_air, ready,
-  six, swap_of, the_swap, with_swap_armed,
+  at, changed_monitors, changes, cut, egress, ingress, middle, not_ready, nothing_done, on_air,
+  ready, six, swap_of, the_swap, with_swap_armed,
 }
 
 with Chassis = Simulator(six)
@@ -92,6 +92,21 @@ test "a take that's refused leaves the batch armed, with that problem" {
   Chassis.inject(:stuck(Register { card: ingress(1), output: 0 }))
   expect driver.arm(swap_of(2, 3)) fails :not_verified(_)
   expect driver.armed() == not_ready(the_swap, :no_path(0))
+}
+
+test "a ready take that fails verification leaves the batch not ready, until a heal loads it" {
+  var driver = with_swap_armed()
+  register = at(:egress, 2, 0)
+  Chassis.upset(register, 1)
+  Chassis.inject(:stuck(register))
+  expect driver.take() fails :not_verified(register)
+  problem = driver.armed()?.problem else panic("the take failed")
+  expect "{problem}" == "output 0 of egress card 2 failed verification"
+  expect driver.armed() == not_ready(the_swap, problem) and changes() == []
+
+  Chassis.repair()
+  expect driver.heal() == Report { ..nothing_done, writes: 1 } and driver.armed() == ready(the_swap)
+  expect driver.take().writes == 0 and Chassis.picture == [1, 0, 2, 3, 4, 5]
 }
 
 test "a take notices any register that's upset, unless the batch changes it and it's still pending" {

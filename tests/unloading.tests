@@ -4,8 +4,9 @@ import crosspoint { Driver, Preview }
 import crosspoint/chassis { Chassis, Register }
 import crosspoint/simulator { Fault, Simulator }
 import ./helpers {
-  changes, cut, egress, ingress, middle, not_ready, nothing_done, on_air, pending_cards, ready,
-  showing, six, six_no_spare, swap_of, with_swap_armed,
+  at, changed_pictures, changes, cut, egress, ingress, middle, mirror, not_ready, nothing_done,
+  on_air, pending_cards, ready, showing, six, six_no_spare, swap_of, the_swap, truck,
+  with_swap_armed,
 }
 
 with Chassis = Simulator(six)
@@ -115,4 +116,54 @@ test "with an egress card dead, an idle link that's stuck at its armed value fai
   expect Chassis.picture == [none; 6]
   Chassis.repair()
   expect driver.heal().dark == [] and Chassis.picture == [none, none, none, none, 4, none]
+}
+
+test "with an egress card dead, a cancel puts back a stray value on a link that a vital feed needs" {
+  var driver = on_air()
+  _ = driver.commit(swap_of(1, 4))
+  _ = driver.arm([])
+  is_marked = each(false, true)
+  if is_marked { driver.mark_vital(1) }
+  for card in [middle(0), middle(1), egress(2)] { Chassis.inject(:dead(card)) }
+  Chassis.inject(:reboot(middle(2)))
+
+  // A heal would give this link to monitor 1 if that's marked, and otherwise leave it idle.
+  link = at(:ingress, 2, 2)
+  expect Chassis.read_standby(link) == 0
+  Chassis.upset(link, 1)
+  if is_marked {
+    expect driver.cancel() == 1 and Chassis.read_standby(link) == 0
+  } else {
+    expect driver.cancel() == 0 and Chassis.read_standby(link) == 1
+  }
+}
+
+type Mishap = restart | no_sync
+
+test "a wall that's left loaded slows the next cut, unless an empty batch is armed and cancelled"
+    with Chassis = Simulator(truck) {
+  var driver = on_air(truck)
+  match each(Mishap.all) {
+    :restart => {
+      _ = driver.arm(mirror)
+      driver = Driver.attach(truck)
+    }
+    :no_sync => {
+      Chassis.inject(:lost_sync)
+      expect driver.commit(mirror) fails :no_sync
+      Chassis.repair()
+    }
+  }
+
+  writes = Chassis.writes
+  expect driver.heal() == nothing_done and driver.cancel() == 0 and Chassis.writes == writes
+  if each(false, true) {
+    expect driver.arm([]).writes == 0
+    expect driver.cancel() == 256 and pending_cards(truck) == []
+    expect driver.commit(the_swap).writes == 2
+  } else {
+    expect driver.commit(the_swap).writes == 256
+  }
+
+  expect changed_pictures() == [(0, 1), (1, 0)]
 }

@@ -187,6 +187,19 @@ test "a cut that repeats a dark feed doesn't take it ahead of a vital one" {
   expect Chassis.picture == [0, none, none, 3, 4, none]
 }
 
+test "a dark vital feed comes back if it's cleared, and then cut again as a live one is cleared" {
+  var driver = on_air()
+  for card in busy_middles { Chassis.inject(:dead(card)) }
+  expect driver.heal().dark == [1, 3, 5]
+  driver.mark_vital(3)
+  repeated = driver.commit([cut(3, 3)])
+  expect repeated.writes == 0 and repeated.dark == [1, 3, 5]
+
+  _ = driver.commit([cut(3, none)])
+  expect driver.commit([cut(3, 3), cut(2, none)]).dark == [1, 5]
+  expect Chassis.picture == [0, none, none, 3, 4, none]
+}
+
 const roomy = Shape { ..six, middle_cards: 4 }
 
 test "with room for every feed, a mark doesn't lead a repair to a stuck register"
