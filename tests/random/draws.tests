@@ -75,33 +75,13 @@ pub fn change_a_mark(edit show: Show) {
   }
 }
 
+// Takes whatever is armed, and now and then has a card fail meanwhile.
 pub fn take_armed(edit show: Show) {
-  (reads, writes) = (show.rack.reads, show.rack.writes)
-  cuts = show.valid_armed_cuts() else {
-    outcome = show.send([], :cue)
-    expect if show.armed is none {
-      outcome == :refused(:nothing_armed)
-    } else {
-      outcome is :refused(:shared_source(_))
-    }
-
-    expect show.rack.reads == reads and show.rack.writes == writes
-    return
-  }
-
-  is_quick = show.is_ready() and show.is_bus_good and not show.is_disturbed
-  pending = show.pending_cards()
+  cuts = show.valid_armed_cuts() else return show.take_invalid()
   match show.rng.below(10) {
     0 => show.commit(cuts, any_card(edit show), :cue)
     1 => show.commit_as_card_fails(cuts, any_card(edit show), :cue)
-    else => {
-      show.commit(cuts, none, :cue)
-      if is_quick {
-        expect show.armed is none and show.rack.writes == writes
-        expect show.rack.reads - reads <= pending.size or show.has_dead_egress()
-        show.quick_takes += 1
-      }
-    }
+    else => show.take_valid(cuts)
   }
 }
 

@@ -70,9 +70,7 @@ test "while there's room for every feed, a mark changes nothing, even with a stu
 
     // An idle heal plans the armed batch too.
     for batch in [cuts, show.armed else []] {
-      if not show.can_route(show.wanted_after(batch), Set.of(show.dead + show.retired).keys()) {
-        return
-      }
+      if not show.has_room_for(batch) { return }
     }
 
     expect show.driver.armed() == twin.driver.armed()
