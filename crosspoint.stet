@@ -10,9 +10,9 @@ import ./chassis { Card, Chassis, Pin, Register, Shape, Stage }
 import ./cue { Basis, Cue, Verified }
 import ./image { Image }
 import ./loader
-import ./marks { Marks }
 import ./planner
 import ./problem
+import ./register_set { RegisterSet }
 import ./requests
 import ./roster { Roster }
 
@@ -431,7 +431,7 @@ fn Driver.try_commit(
   var frame: Int? = none
   if needs_trigger {
     frame = Chassis.trigger() else fail :no_sync
-    @cue.written = Marks.empty()
+    @cue.written = RegisterSet.empty()
   }
 
   proof planner.moved_changes_middle(moved, @usable(), loaded, wanted, needed)
@@ -548,7 +548,7 @@ fn Driver.try_load(
     // A large batch takes many frames to verify, so a card that passed may have failed since.
     @roster.check_unchanged()
     @roster.check_still_dead()
-  } else if purpose == :arm and @cue.written != Marks.empty() {
+  } else if purpose == :arm and not @cue.written.is_empty() {
     // This batch needs no trigger, so it's ready even if the one that it replaces can't be
     // unloaded.
     @try_unload(edit writes) catch _ {}
@@ -582,7 +582,7 @@ fn Driver.load_standby(
   cards: [Card],
   live: Image,
   target: Image,
-  loose: Set<Register>,
+  loose: RegisterSet,
   purpose: Purpose,
   known_fault: Problem?,
   edit writes: Int,
@@ -611,14 +611,13 @@ fn Driver.load_standby(
     return loaded
   }
 
-  if purpose != :commit { @cue.written.add_differences(live, target) }
+  if purpose != :commit { @cue.written.add_all(live.differences(target)) }
   if purpose != :arm {
     return loader.load(cards, live, target, loose, @tries, edit writes)
   }
 
   loaded = loader.load_over(@cue.written, cards, live, target, loose, @tries, edit writes)
-  @cue.written = Marks.empty()
-  @cue.written.add_differences(live, target)
+  @cue.written = live.differences(target)
   loaded
 }
 
@@ -800,7 +799,7 @@ fn Driver.try_unload(edit self, edit writes: Int) fails Problem {
     fail reason
   }
 
-  @cue.written = Marks.empty()
+  @cue.written = RegisterSet.empty()
 }
 
 // From the next commit on, treats a card as failed although it has power. This is for one that
@@ -819,10 +818,10 @@ pub fn Driver.reinstate(edit self, card: Card) {
   @roster.set_retired(card, false)
 }
 
-// Marks a monitor as one of those that matter most, from the next commit, heal, arming or take on.
-// If failed cards leave too few links, its feed gets a new path before those of other monitors do.
-// It never takes one from a feed on working cards, or from a cut. While there's room for every
-// feed, the mark changes nothing.
+// RegisterSet a monitor as one of those that matter most, from the next commit, heal, arming or
+// take on. If failed cards leave too few links, its feed gets a new path before those of other
+// monitors do. It never takes one from a feed on working cards, or from a cut. While there's room
+// for every feed, the mark changes nothing.
 pub fn Driver.mark_vital(edit self, monitor: Int) uses nothing {
   require 0 <= monitor < @shape().ports()
   claim identical(self, Driver { ..old self, vital: (old @vital).with_item_at(monitor, true) })

@@ -2,8 +2,8 @@
 
 import ./chassis { Register }
 import ./image { Image }
-import ./marks { Marks }
 import ./problem { Problem }
+import ./register_set { RegisterSet }
 import ./requests { Cut }
 import ./roster { Standing }
 
@@ -47,7 +47,7 @@ pub type Cue {
   pub readonly progress: Progress = :unloaded,
 
   // The standby registers that may still hold a value of this armed batch, or of an earlier one.
-  pub written: Marks = Marks.empty(),
+  pub written: RegisterSet = RegisterSet.empty(),
 
   next_check: Size = 0,  // where the read-back has got to, among the registers that are to change
 }
@@ -84,7 +84,7 @@ pub fn Cue.next_checks(edit self) -> List<(Register, u8)> {
   claim @cuts == old @cuts and @progress == old @progress
 
   :verified(Verified { basis, target, .. }) = @progress else return []
-  changed = basis.live.differences(target)
+  changed = basis.live.differences(target).list()
   if changed.is_empty() { return [] }
   checks = List.filled_by(min(checks_per_heal, changed.size), step => {
     register = changed[(@next_check + step) % changed.size]

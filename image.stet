@@ -1,6 +1,7 @@
 // One bank of registers for the whole switch, and the pictures that it makes.
 
 import ./chassis { Card, Pin, Register, Shape, Stage, max_pins, off }
+import ./register_set { RegisterSet }
 
 // A connector on an edge card.
 pub data Jack { slot: Pin, pin: Pin }
@@ -33,14 +34,13 @@ pub fn Image.only(self, cards: [Card]) -> Image {
   kept
 }
 
-// The registers that hold another value in `other`, card by card.
-pub fn Image.differences(self, other: Image) -> List<Register> {
-  var registers = List<Register>()
+// The registers that hold another value in `other`.
+pub fn Image.differences(self, other: Image) -> RegisterSet {
+  var registers = RegisterSet.empty()
   for card in @shape.cards() {
-    for output, value in @bank(card) {
-      if value != other.bank(card)[output] {
-        registers.push(Register { card, output: Pin(output) })
-      }
+    for output in 0..@shape.outputs(card.stage) {
+      register = Register { card, output: Pin(output) }
+      if @at(register) != other.at(register) { registers.add(register) }
     }
   }
 
@@ -186,7 +186,7 @@ pub spec fn Image.matches(self, other: Image, cards: [Card]) -> Bool {
 }
 
 // The two images agree, apart from these registers.
-pub spec fn Image.matches_except(self, other: Image, registers: Set<Register>) -> Bool {
+pub spec fn Image.matches_except(self, other: Image, registers: RegisterSet) -> Bool {
   @shape == other.shape and every register: Register {
     registers.has(register) or @at(register) == other.at(register)
   }

@@ -7,8 +7,8 @@
 
 import ./chassis { Card, Chassis, Count, Pin, Register }
 import ./image { Bank, Image, blank_bank }
-import ./marks { Marks }
 import ./problem { Problem }
+import ./register_set { RegisterSet }
 
 // How many times a read or a write is tried before the driver gives up on it.
 pub type Tries = Int where it >= 1
@@ -89,7 +89,7 @@ pub fn load(
   cards: [Card],
   live: Image,
   target: Image,
-  loose: Set<Register>,
+  loose: RegisterSet,
   tries: Tries,
   edit writes: Int,
 ) -> Image fails Problem {
@@ -133,11 +133,11 @@ pub fn load(
 // Like `load`, but it also puts back the loose registers that are in `written`, if it can. Left
 // pending, each would cost a read at the cue, or at the next cut.
 pub fn load_over(
-  written: Marks,
+  written: RegisterSet,
   cards: [Card],
   live: Image,
   target: Image,
-  loose: Set<Register>,
+  loose: RegisterSet,
   tries: Tries,
   edit writes: Int,
 ) -> Image fails Problem {
@@ -153,8 +153,7 @@ pub fn load_over(
 
   claim if fails :not_verified(register) { not loose.has(register) }
 
-  var strays = copy loose
-  strays.retain(register => not written.has(register))
+  strays = loose.without(written)
   load(cards, live, target, strays, tries, edit writes) catch :not_verified(register) {
     if not loose.has(register) { fail :not_verified(register) }
     load(cards, live, target, loose, tries, edit writes)
@@ -168,7 +167,7 @@ pub fn retry_fault(
   cards: [Card],
   live: Image,
   target: Image,
-  loose: Set<Register>,
+  loose: RegisterSet,
   tries: Tries,
   edit writes: Int,
 ) fails Problem {
@@ -212,7 +211,7 @@ fn standby_value(register: Register, live: Image, tries: Tries) -> u8 {
 type Pass { wrong: List<Register>, loaded: Image }
 
 // The trigger will make a loose register's stray value live, so the driver has to know what it is.
-fn inspect(cards: [Card], live: Image, target: Image, loose: Set<Register>, tries: Tries) -> Pass {
+fn inspect(cards: [Card], live: Image, target: Image, loose: RegisterSet, tries: Tries) -> Pass {
   claim Chassis.write_standby never called
   claim if succeeds and result.wrong.is_empty() { is_verified(cards, live, result.loaded) }
   claim if succeeds {
@@ -281,7 +280,7 @@ pub fn recheck(
   cards: [Card],
   live: Image,
   target: Image,
-  loose: Set<Register>,
+  loose: RegisterSet,
   tries: Tries,
 ) -> Image? fails Problem {
   claim Chassis.write_standby never called

@@ -16,8 +16,14 @@ fn one_path() -> Image {
 
 fn load_one_path(tries: Tries = 4) -> Int {
   var writes = 0
-  loaded =
-    load(four_no_spare.cards(), Image.blank(four_no_spare), one_path(), Set(), tries, edit writes)
+  loaded = load(
+    four_no_spare.cards(),
+    Image.blank(four_no_spare),
+    one_path(),
+    RegisterSet.empty(),
+    tries,
+    edit writes,
+  )
   expect loaded == one_path()
   writes
 }
@@ -49,16 +55,12 @@ test "a register that's stuck at a wrong value is named" {
 test "a loose register isn't written, and what's loaded has its stray value" {
   register = at(:middle, 1, 0)
   Chassis.upset(register, 1)
-  var writes = 0, expected = one_path()
+  var writes = 0, expected = one_path(), loose = RegisterSet.empty()
+  loose.add(register)
   expected.at(register) = 1
-  expect load(
-    four_no_spare.cards(),
-    Image.blank(four_no_spare),
-    one_path(),
-    Set.of([register]),
-    1,
-    edit writes,
-  ) == expected
+  loaded =
+    load(four_no_spare.cards(), Image.blank(four_no_spare), one_path(), loose, 1, edit writes)
+  expect loaded == expected
   expect writes == 3
 }
 

@@ -9,13 +9,14 @@ import ./chassis { Card, Pin, Register, Shape, Stage, off }
 import ./image { Image, Jack, Path, jack }
 import ./network as routing { Network }
 import ./problem { Problem }
+import ./register_set { RegisterSet }
 import ./requests { Cut }
 
 pub data Plan {
   target: Image,
-  loose: Set<Register>,  // the registers that may hold anything, in place of their target
-  moved: List<Int>,      // the monitors whose live feed changes middle card to make room
-  dark: List<Int>,       // the monitors whose feed is wanted, but has no path
+  loose: RegisterSet,  // the registers that may hold anything, in place of their target
+  moved: List<Int>,    // the monitors whose live feed changes middle card to make room
+  dark: List<Int>,     // the monitors whose feed is wanted, but has no path
 }
 
 // Feeds that are live and still wanted keep a path, and the `rescues` get a new one. Then each cut
@@ -393,7 +394,7 @@ pub spec fn never_doubles(target: Image, working: [Card], dead_egress: [Card]) -
 // Every link into a dead egress card is loose. While there is one, so is each link into a middle
 // card that no picture uses, unless it's turned off for an egress card that has power.
 pub spec fn spares_dead_egress(
-  loose: Set<Register>,
+  loose: RegisterSet,
   target: Image,
   working: [Card],
   dead_egress: [Card],
@@ -920,11 +921,11 @@ fn loose_links(
   shape: Shape,
   working: [Card],
   dead_egress: [Card],
-) -> Set<Register> {
+) -> RegisterSet {
   claim never panics
   claim are_loose(result, network, shape, working, dead_egress)
 
-  var loose = Set<Register>()
+  var loose = RegisterSet.empty()
   if dead_egress.is_empty() { return loose }
   has_rogue = any slot in 0..shape.edge_cards { is_rogue(network, dead_egress, Pin(slot)) }
   prove has_rogue == has_rogue_egress(network, dead_egress, shape)
@@ -940,7 +941,7 @@ fn loose_links(
       }
 
       register = Register { card, output: Pin(output) }
-      if is_loose(network, dead_egress, has_rogue, register) { _ = loose.add(register) }
+      if is_loose(network, dead_egress, has_rogue, register) { loose.add(register) }
     }
   }
 

@@ -617,7 +617,7 @@ proof fn survives_cut_off(
 }
 
 spec fn are_loose(
-  loose: Set<Register>,
+  loose: RegisterSet,
   network: Network,
   shape: Shape,
   working: [Card],
@@ -653,7 +653,7 @@ proof fn loose_changes_nothing(
   loaded: Image,
   working: [Card],
   dead_egress: [Card],
-  loose: Set<Register>,
+  loose: RegisterSet,
 ) {
   require carries_out(target, network, live, dead_egress), loaded.matches_except(target, loose)
   require has_cards(network, working), are_loose(loose, network, live.shape, working, dead_egress)
@@ -672,7 +672,7 @@ proof fn dead_egress_is_spared(
   working: [Card],
   dead_egress: [Card],
   wanted: [Int?],
-  loose: Set<Register>,
+  loose: RegisterSet,
 ) {
   require serves(network, target.shape, wanted), shows(target, network), has_cards(network, working)
   require are_loose(loose, network, target.shape, working, dead_egress)
