@@ -9,6 +9,13 @@ pub data Jack { slot: Pin, pin: Pin }
 // A feed's way through the switch. `via` is the slot of its middle card.
 pub data Path { source: Jack, via: Pin, monitor: Jack }
 
+// One end of a path, and so one of the two stages of edge cards.
+pub type Side = ingress | egress
+
+pub fn Side.other(self) -> Side {
+  if self == :ingress { :egress } else { :ingress }
+}
+
 // The registers of one card. Those of outputs that it doesn't have stay off.
 pub type Bank = [u8; max_pins]
 
@@ -76,9 +83,9 @@ pub fn Path.card(self, stage: Stage) -> Card {
   Card { stage, slot }
 }
 
-// The slot of the path's ingress card, or else of its egress card.
-pub fn Path.edge(self, is_ingress: Bool) -> Pin {
-  if is_ingress { @source.slot } else { @monitor.slot }
+// The slot of the path's edge card on this side.
+pub fn Path.edge(self, side: Side) -> Pin {
+  if side == :ingress { @source.slot } else { @monitor.slot }
 }
 
 // The three registers that make a path, each with the value that it needs.
@@ -238,12 +245,12 @@ pub proof fn picture_has_path(image: Image, monitor: Int) {
 }
 
 // A link carries one picture.
-pub proof fn same_link_same_source(image: Image, a: Int, b: Int, is_ingress: Bool) {
+pub proof fn same_link_same_source(image: Image, a: Int, b: Int, side: Side) {
   require 0 <= a < image.shape.ports(), 0 <= b < image.shape.ports()
   claim if image.path_to(a) is some(one)
       and image.path_to(b) is some(other)
       and one.via == other.via
-      and one.edge(is_ingress) == other.edge(is_ingress) {
+      and one.edge(side) == other.edge(side) {
     image.source_on(a) == image.source_on(b)
   }
 }

@@ -9,7 +9,7 @@
 part proofs/network
 
 import ./chassis { Card, Pin, Stage, max_pins }
-import ./image { Image, Jack, Path }
+import ./image { Image, Jack, Path, Side }
 import ./slots { Slots }
 
 // An edge card's links. `paths[m]` is the feed on the link to middle card m, if `busy` has m.
@@ -45,18 +45,18 @@ spec fn Network.feeds_have_links(self) -> Bool {
 
 pub spec fn Network.is_linked(self, path: Path) -> Bool {
   @can_use(path)
-    and @on_link(true, path.source.slot, path.via) == path
-    and @on_link(false, path.monitor.slot, path.via) == path
+    and @on_link(:ingress, path.source.slot, path.via) == path
+    and @on_link(:egress, path.monitor.slot, path.via) == path
 }
 
 // No link is busy without a feed.
 spec fn Network.links_have_feeds(self) -> Bool {
   opaque
-  every is_ingress: Bool {
+  every side: Side {
     every slot: Pin {
       every via: Pin {
-        if @on_link(is_ingress, slot, via) is some(path) {
-          path.via == via and path.edge(is_ingress) == slot and @path_to(path.monitor) == path
+        if @on_link(side, slot, via) is some(path) {
+          path.via == via and path.edge(side) == slot and @path_to(path.monitor) == path
         }
       }
     }
@@ -107,14 +107,14 @@ pub fn Network.feed_of(self, monitor: Jack) -> Path {
 }
 
 // The feed on the link between an edge card and a middle card.
-pub fn Network.on_link(self, is_ingress: Bool, slot: Pin, via: Pin) -> Path? {
-  if is_ingress { (try @ingress.get(slot)).at(via) } else { (try @egress.get(slot)).at(via) }
+pub fn Network.on_link(self, side: Side, slot: Pin, via: Pin) -> Path? {
+  if side == :ingress { (try @ingress.get(slot)).at(via) } else { (try @egress.get(slot)).at(via) }
 }
 
 // Whether no feed has either of the path's links.
 pub fn Network.is_free(self, path: Path) -> Bool {
-  @on_link(true, path.source.slot, path.via) is none
-    and @on_link(false, path.monitor.slot, path.via) is none
+  @on_link(:ingress, path.source.slot, path.via) is none
+    and @on_link(:egress, path.monitor.slot, path.via) is none
 }
 
 // The working middle cards to which an edge card has a free link.
@@ -129,14 +129,14 @@ pub fn Network.add(edit self, path: Path) {
     @path_to(monitor) == if monitor == path.monitor { path } else { (old self).path_to(monitor) }
   }
 
-  claim every is_ingress: Bool {
+  claim every side: Side {
     every slot: Pin {
       every via: Pin {
-        @on_link(is_ingress, slot, via)
-          == if slot == path.edge(is_ingress) and via == path.via {
+        @on_link(side, slot, via)
+          == if slot == path.edge(side) and via == path.via {
             path
           } else {
-            (old self).on_link(is_ingress, slot, via)
+            (old self).on_link(side, slot, via)
           }
       }
     }
@@ -155,14 +155,14 @@ pub fn Network.remove(edit self, path: Path) {
     @path_to(monitor) == if monitor == path.monitor { none } else { (old self).path_to(monitor) }
   }
 
-  claim every is_ingress: Bool {
+  claim every side: Side {
     every slot: Pin {
       every via: Pin {
-        @on_link(is_ingress, slot, via)
-          == if slot == path.edge(is_ingress) and via == path.via {
+        @on_link(side, slot, via)
+          == if slot == path.edge(side) and via == path.via {
             none
           } else {
-            (old self).on_link(is_ingress, slot, via)
+            (old self).on_link(side, slot, via)
           }
       }
     }
@@ -175,10 +175,11 @@ pub fn Network.remove(edit self, path: Path) {
 }
 
 // The edge card is working, and has a free link to a middle card that is too.
-pub spec fn Network.has_room(self, is_ingress: Bool, slot: Pin) -> Bool {
-  @is_working(Card { stage: if is_ingress { :ingress } else { :egress }, slot }) and any via: Pin {
-    @is_working(Card { stage: :middle, slot: via }) and @on_link(is_ingress, slot, via) is none
-  }
+pub spec fn Network.has_free_link(self, side: Side, slot: Pin) -> Bool {
+  @is_working(Card { stage: if side == :ingress { :ingress } else { :egress }, slot })
+    and any via: Pin {
+      @is_working(Card { stage: :middle, slot: via }) and @on_link(side, slot, via) is none
+    }
 }
 
 // Adds a feed with as few writes to the live registers as it can find, and moves others only if
@@ -190,8 +191,8 @@ pub fn Network.route(edit self, live: Image, source: Jack, monitor: Jack) -> Boo
   claim terminates
   claim @working == old @working
   claim result
-    or not (old self).has_room(true, source.slot)
-    or not (old self).has_room(false, monitor.slot)
+    or not (old self).has_free_link(:ingress, source.slot)
+    or not (old self).has_free_link(:egress, monitor.slot)
   claim result or identical(self, old self)
 
   // The new feed is there, and every other monitor has the source that it had.
@@ -260,32 +261,27 @@ fn Network.cheapest_free_path(self, live: Image, source: Jack, monitor: Jack) ->
   best
 }
 
-// What's left of a chain. A feed is to take `path`, whose link at one end may be busy. If it is,
-// the feed that's there moves to the middle card `spare`, and the chain goes on at its other end.
-type Chain { path: Path, spare: Pin, is_at_ingress: Bool }
+// What's left of a chain. A feed is to take `path`, whose link on one `side` may be busy. If it is,
+// the feed that's there moves to the middle card `spare`, and the chain goes on at its other side.
+type Chain { path: Path, spare: Pin, side: Side }
 
 // The slot of the edge card at which the path may be blocked.
-fn Chain.slot(self) -> Pin { @path.edge(@is_at_ingress) }
+fn Chain.slot(self) -> Pin { @path.edge(@side) }
 
 fn Network.blocker(self, chain: Chain) -> Path? {
-  @on_link(chain.is_at_ingress, chain.slot(), chain.path.via)
+  @on_link(chain.side, chain.slot(), chain.path.via)
 }
 
 fn Chain.after(self, blocker: Path) -> Chain {
-  Chain {
-    path: Path { ..blocker, via: @spare },
-    spare: @path.via,
-    is_at_ingress: not @is_at_ingress,
-  }
+  Chain { path: Path { ..blocker, via: @spare }, spare: @path.via, side: @side.other() }
 }
 
 // The path's link is free at its other end, and the blocker can move to the spare at this one.
 spec fn Network.can_start(self, chain: Chain) -> Bool {
   @can_use(chain.path)
     and @is_working(Card { stage: :middle, slot: chain.spare })
-    and @on_link(not chain.is_at_ingress, chain.path.edge(not chain.is_at_ingress), chain.path.via)
-      is none
-    and @on_link(chain.is_at_ingress, chain.slot(), chain.spare) is none
+    and @on_link(chain.side.other(), chain.path.edge(chain.side.other()), chain.path.via) is none
+    and @on_link(chain.side, chain.slot(), chain.spare) is none
 }
 
 // Tries each pair of free links, from both ends.
@@ -297,7 +293,7 @@ fn Network.cheapest_chain(self, live: Image, source: Jack, monitor: Jack) -> Cha
   claim if result is some(chain) {
     chain.path.source == source and chain.path.monitor == monitor and @can_start(chain)
   } else {
-    not @has_room(true, source.slot) or not @has_room(false, monitor.slot)
+    not @has_free_link(:ingress, source.slot) or not @has_free_link(:egress, monitor.slot)
   }
 
   (at_source, at_monitor) = (@free(@ingress[source.slot]), @free(@egress[monitor.slot]))
@@ -327,8 +323,8 @@ fn Network.cheapest_chain(self, live: Image, source: Jack, monitor: Jack) -> Cha
         fewest == Int.max_value() and _rest == at_monitor
       }
 
-      for (via, spare, is_at_ingress) in [(a, b, false), (b, a, true)] {
-        chain = Chain { path: Path { source, via, monitor }, spare, is_at_ingress }
+      for (via, spare, side) in [(a, b, Side.egress), (b, a, Side.ingress)] {
+        chain = Chain { path: Path { source, via, monitor }, spare, side }
         writes = @price(live, chain)
         if writes < fewest { (best, fewest) = (chain, writes) }
       }
@@ -361,11 +357,11 @@ fn Network.price(self, live: Image, start: Chain) -> Int {
 
     // This is why the chain never comes back to a card that it has seen.
     invariant seen.size == 128
-      and not seen[place(chain.is_at_ingress, chain.slot())]
+      and not seen[place(chain.side, chain.slot())]
       and @only_led_here(chain, seen)
 
     proof price_step(self, chain, blocker, seen)
-    spec seen = seen.with_item_at(place(chain.is_at_ingress, chain.slot()), true)
+    spec seen = seen.with_item_at(place(chain.side, chain.slot()), true)
     chain = chain.after(blocker)
     writes += live.writes_for(chain.path) - live.writes_for(blocker)
   }
@@ -389,8 +385,8 @@ fn Network.swap(edit self, start: Chain) {
   }
 
   var chain = start
-  spec first = start.path.edge(not start.is_at_ingress)
-  spec var seen = no_cards().with_item_at(place(not start.is_at_ingress, first), true)
+  spec first = start.path.edge(start.side.other())
+  spec var seen = no_cards().with_item_at(place(start.side.other(), first), true)
   while @blocker(chain) is some(blocker) {
     decreases unseen(seen)
     invariant @can_start(chain) and @path_to(chain.path.monitor) is none
@@ -403,28 +399,28 @@ fn Network.swap(edit self, start: Chain) {
         }
     }
 
-    invariant if chain.is_at_ingress == start.is_at_ingress {
+    invariant if chain.side == start.side {
       chain.path.via == start.path.via and chain.spare == start.spare
     } else {
       chain.path.via == start.spare and chain.spare == start.path.via
     }
 
-    invariant seen.size == 128 and seen[place(not start.is_at_ingress, first)]
-    invariant leaves(chain.path, seen) and not seen[place(chain.is_at_ingress, chain.slot())]
+    invariant seen.size == 128 and seen[place(start.side.other(), first)]
+    invariant leaves(chain.path, seen) and not seen[place(chain.side, chain.slot())]
 
     // Of the feeds on the two middle cards, only the first card's other one leaves those seen.
     invariant every monitor: Jack {
       if @path_to(monitor) is some(path)
           and (path.via == start.path.via or path.via == start.spare)
           and leaves(path, seen) {
-        path.via == start.spare and path.edge(not start.is_at_ingress) == first
+        path.via == start.spare and path.edge(start.side.other()) == first
       }
     }
 
-    proof link_has_feed(self, chain.is_at_ingress, chain.slot(), chain.path.via)
+    proof link_has_feed(self, chain.side, chain.slot(), chain.path.via)
     prove every monitor: Jack {
       if @path_to(monitor) is some(path)
-          and path.edge(chain.is_at_ingress) == chain.slot()
+          and path.edge(chain.side) == chain.slot()
           and (path.via == chain.path.via or path.via == chain.spare) {
         path == blocker
       }
@@ -432,7 +428,7 @@ fn Network.swap(edit self, start: Chain) {
       feed_is_linked(self, monitor)
     }
 
-    spec seen = seen.with_item_at(place(chain.is_at_ingress, chain.slot()), true)
+    spec seen = seen.with_item_at(place(chain.side, chain.slot()), true)
     @displace(chain, blocker)
     chain = chain.after(blocker)
   }
@@ -458,7 +454,7 @@ fn Network.displace(edit self, chain: Chain, blocker: Path) {
       }
   }
 
-  proof link_has_feed(self, chain.is_at_ingress, chain.slot(), chain.path.via)
+  proof link_has_feed(self, chain.side, chain.slot(), chain.path.via)
   @remove(blocker)
   @add(chain.path)
 }

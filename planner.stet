@@ -6,7 +6,7 @@
 part proofs/planner
 
 import ./chassis { Card, Pin, Register, Shape, Stage, off }
-import ./image { Image, Jack, Path, jack }
+import ./image { Image, Jack, Path, Side, jack }
 import ./network as routing { Network }
 import ./problem { Problem }
 import ./register_set { RegisterSet }
@@ -953,9 +953,9 @@ fn loose_links(
 fn is_loose(network: Network, dead_egress: [Card], has_rogue: Bool, register: Register) -> Bool {
   Register { card, output } = register
   match card.stage {
-    :ingress => network.on_link(true, card.slot, output) is none
+    :ingress => network.on_link(:ingress, card.slot, output) is none
       and (network.is_working(Card { stage: :middle, slot: output }) or not has_rogue)
-    :middle => network.on_link(false, output, card.slot) is none
+    :middle => network.on_link(:egress, output, card.slot) is none
       and dead_egress.has(Card { stage: :egress, slot: output })
     :egress => false
   }

@@ -54,10 +54,8 @@ proof fn routed_path_is_free(network: Network, routed: Network, lifted: [Path], 
   }
 
   if routed.path_to(path.monitor) is some(feed) {
-    prove every is_ingress: Bool {
-      network.on_link(is_ingress, feed.edge(is_ingress), feed.via) is none
-    } by {
-      if network.on_link(is_ingress, feed.edge(is_ingress), feed.via) is some(rival) {
+    prove every side: Side { network.on_link(side, feed.edge(side), feed.via) is none } by {
+      if network.on_link(side, feed.edge(side), feed.via) is some(rival) {
         routing.feed_is_linked(routed, rival.monitor)
       }
     }
@@ -66,8 +64,8 @@ proof fn routed_path_is_free(network: Network, routed: Network, lifted: [Path], 
 
 // A link of the path has a feed whose monitor isn't one of the group's.
 spec fn is_taken(path: Path, network: Network, group: [Path]) -> Bool {
-  any is_ingress: Bool {
-    network.on_link(is_ingress, path.edge(is_ingress), path.via) is some(rival)
+  any side: Side {
+    network.on_link(side, path.edge(side), path.via) is some(rival)
       and not leads_to(group, rival.monitor)
   }
 }
@@ -121,8 +119,8 @@ proof fn one_more_settles(
   require every path in waiting { path == blocked or lifted.has(path) }
   claim only_blocked_settle(network, strayed, lifted)
 
-  routing.link_has_feed(before, true, blocked.source.slot, blocked.via)
-  routing.link_has_feed(before, false, blocked.monitor.slot, blocked.via)
+  routing.link_has_feed(before, :ingress, blocked.source.slot, blocked.via)
+  routing.link_has_feed(before, :egress, blocked.monitor.slot, blocked.via)
   prove every group: List<Path> {
     if group.has(blocked) and (every path in group { waiting.has(path) }) {
       is_blocked(group, before)
@@ -164,13 +162,11 @@ proof fn live_path_is_free(network: Network, live: Image, wanted: [Int?], number
 
   claim network.is_free(path)
 
-  prove every is_ingress: Bool {
-    network.on_link(is_ingress, path.edge(is_ingress), path.via) is none
-  } by {
-    routing.link_has_feed(network, is_ingress, path.edge(is_ingress), path.via)
-    if network.on_link(is_ingress, path.edge(is_ingress), path.via) is some(rival) {
+  prove every side: Side { network.on_link(side, path.edge(side), path.via) is none } by {
+    routing.link_has_feed(network, side, path.edge(side), path.via)
+    if network.on_link(side, path.edge(side), path.via) is some(rival) {
       prove kept_path(live, wanted, rival.monitor) == rival
-      image.same_link_same_source(live, number, rival.monitor.number(live.shape), is_ingress)
+      image.same_link_same_source(live, number, rival.monitor.number(live.shape), side)
     }
   }
 }
@@ -418,8 +414,8 @@ proof fn full_card_shuts_out(
     wanted[number] == source,
     0 <= source < wanted.size
   claim has_feed(network, shape, number)
-    or (network.has_room(true, jack(shape, source).slot)
-      and network.has_room(false, jack(shape, number).slot))
+    or (network.has_free_link(:ingress, jack(shape, source).slot)
+      and network.has_free_link(:egress, jack(shape, number).slot))
     or is_shut_out(network, shape, wanted, number)
 
   prove every other: Image {
@@ -427,21 +423,21 @@ proof fn full_card_shuts_out(
         and delivers_all(other, network, wanted)
         and delivers(other, network, wanted, number)
         and not has_feed(network, shape, number) {
-      network.has_room(true, jack(shape, source).slot)
-        and network.has_room(false, jack(shape, number).slot)
+      network.has_free_link(:ingress, jack(shape, source).slot)
+        and network.has_free_link(:egress, jack(shape, number).slot)
     }
   } by {
     if other.path_to(number) is some(path) {
-      one_more_needs_room(network, other, wanted, number, path, true)
-      one_more_needs_room(network, other, wanted, number, path, false)
+      one_more_needs_room(network, other, wanted, number, path, :ingress)
+      one_more_needs_room(network, other, wanted, number, path, :egress)
     }
   }
 }
 
 // The monitor whose feed is on a link in the network, or -1 if the link is free.
-spec fn holder(network: Network, shape: Shape, is_ingress: Bool, slot: Pin, via: Int) -> Int {
+spec fn holder(network: Network, shape: Shape, side: Side, slot: Pin, via: Int) -> Int {
   if not 0 <= via < 64 { return -1 }
-  feed = network.on_link(is_ingress, slot, Pin(via)) else return -1
+  feed = network.on_link(side, slot, Pin(via)) else return -1
   feed.monitor.number(shape)
 }
 
@@ -459,51 +455,41 @@ proof fn one_more_needs_room(
   wanted: [Int?],
   number: Int,
   path: Path,
-  is_ingress: Bool,
+  side: Side,
 ) {
   require serves(network, other.shape, wanted), delivers_all(other, network, wanted)
   require delivers(other, network, wanted, number), other.path_to(number) == path
   require not has_feed(network, other.shape, number)
-  claim network.has_room(is_ingress, path.edge(is_ingress))
+  claim network.has_free_link(side, path.edge(side))
 
-  (shape, slot) = (other.shape, path.edge(is_ingress))
-  if not network.has_room(is_ingress, slot) {
+  (shape, slot) = (other.shape, path.edge(side))
+  if not network.has_free_link(side, slot) {
     middles = range_list(0, 64).filter(via => is_middle(network, via))
     prove every via: Int { middles.has(via) == is_middle(network, via) }
     prove middles.all_distinct(via => via)
     prove every via in middles {
-      crosses(
-        other,
-        network,
-        wanted,
-        holder(network, shape, is_ingress, slot, via),
-        is_ingress,
-        slot,
-      ) and holder(network, shape, is_ingress, slot, via) != number
+      crosses(other, network, wanted, holder(network, shape, side, slot, via), side, slot)
+        and holder(network, shape, side, slot, via) != number
     } by {
-      holder_crosses(network, other, wanted, is_ingress, slot, Pin(via))
+      holder_crosses(network, other, wanted, side, slot, Pin(via))
     }
 
     prove every a in middles {
       every b in middles {
         a == b
-          or middle_of(other, holder(network, shape, is_ingress, slot, a))
-            != middle_of(other, holder(network, shape, is_ingress, slot, b))
+          or middle_of(other, holder(network, shape, side, slot, a))
+            != middle_of(other, holder(network, shape, side, slot, b))
       }
     } by {
-      holder_crosses(network, other, wanted, is_ingress, slot, Pin(a))
-      holder_crosses(network, other, wanted, is_ingress, slot, Pin(b))
+      holder_crosses(network, other, wanted, side, slot, Pin(a))
+      holder_crosses(network, other, wanted, side, slot, Pin(b))
     }
 
     prove every via in middles {
-      middle_of(other, holder(network, shape, is_ingress, slot, via)) != path.via
+      middle_of(other, holder(network, shape, side, slot, via)) != path.via
     }
 
-    pigeonhole(
-      middles,
-      via => middle_of(other, holder(network, shape, is_ingress, slot, via)),
-      middles,
-    )
+    pigeonhole(middles, via => middle_of(other, holder(network, shape, side, slot, via)), middles)
     prove middles.has(Int(path.via))
   }
 }
@@ -518,31 +504,31 @@ spec fn crosses(
   network: Network,
   wanted: [Int?],
   number: Int,
-  is_ingress: Bool,
+  side: Side,
   slot: Pin,
 ) -> Bool {
   delivers(other, network, wanted, number)
     and other.path_to(number) is some(path)
-    and path.edge(is_ingress) == slot
+    and path.edge(side) == slot
 }
 
 proof fn holder_crosses(
   network: Network,
   other: Image,
   wanted: [Int?],
-  is_ingress: Bool,
+  side: Side,
   slot: Pin,
   via: Pin,
 ) {
   require serves(network, other.shape, wanted), delivers_all(other, network, wanted)
-  require network.on_link(is_ingress, slot, via) is not none
+  require network.on_link(side, slot, via) is not none
 
-  spec number = holder(network, other.shape, is_ingress, slot, via)
-  claim crosses(other, network, wanted, number, is_ingress, slot)
+  spec number = holder(network, other.shape, side, slot, via)
+  claim crosses(other, network, wanted, number, side, slot)
   claim network.path_to(jack(other.shape, number))?.via == via
 
-  routing.link_has_feed(network, is_ingress, slot, via)
-  if network.on_link(is_ingress, slot, via) is some(feed) {
+  routing.link_has_feed(network, side, slot, via)
+  if network.on_link(side, slot, via) is some(feed) {
     image.jack_has_number(other.shape, feed.monitor)
   }
 }
@@ -680,19 +666,19 @@ proof fn dead_egress_is_spared(
 
   prove every register: Register {
     if register.card.stage == :ingress
-        and network.on_link(true, register.card.slot, register.output) is not none {
+        and network.on_link(:ingress, register.card.slot, register.output) is not none {
       target.is_watched(register)
     }
   } by {
-    routing.link_has_feed(network, true, register.card.slot, register.output)
-    if network.on_link(true, register.card.slot, register.output) is some(path) {
+    routing.link_has_feed(network, :ingress, register.card.slot, register.output)
+    if network.on_link(:ingress, register.card.slot, register.output) is some(path) {
       image.jack_has_number(target.shape, path.monitor)
     }
   }
 
   prove every slot: Pin {
     every via: Pin {
-      network.on_link(false, slot, via) is none or working.has(Card { stage: :egress, slot })
+      network.on_link(:egress, slot, via) is none or working.has(Card { stage: :egress, slot })
     }
   }
 }
@@ -1005,15 +991,15 @@ proof fn blocked_is_pushed_out(
   claim is_pushed_out(group, live, target)
 
   prove every path in paths {
-    every is_ingress: Bool {
-      if network.on_link(is_ingress, path.edge(is_ingress), path.via) is some(rival)
+    every side: Side {
+      if network.on_link(side, path.edge(side), path.via) is some(rival)
           and not leads_to(paths, rival.monitor) {
         target.has_rival(path, group)
       }
     }
   } by {
-    routing.link_has_feed(network, is_ingress, path.edge(is_ingress), path.via)
-    if network.on_link(is_ingress, path.edge(is_ingress), path.via) is some(rival) {
+    routing.link_has_feed(network, side, path.edge(side), path.via)
+    if network.on_link(side, path.edge(side), path.via) is some(rival) {
       image.jack_has_number(live.shape, rival.monitor)
       image.only_one_jack(live.shape, rival.monitor.number(live.shape))
       prove not group.has(rival.monitor.number(live.shape))
