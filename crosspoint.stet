@@ -183,7 +183,7 @@ fn Driver.put_on_air(edit self, cuts: [Cut], purpose: Purpose) -> Report fails P
   // A batch is only refused for want of a path if no setting of the registers could make it.
   claim if fails :no_path(_) {
     if requests.after_cuts(@wanted, cuts) returns next {
-      not planner.is_routable(@usable(), @roster.working(), next, @needs(next, cuts))
+      not planner.is_routable(@usable(), @roster.working(), next, @required_feeds(next, cuts))
     }
   }
 
@@ -301,8 +301,16 @@ spec fn Driver.is_settled(self, report: Report) -> Bool {
 spec fn Driver.usable(self) -> Image { @live.only(@roster.working()) }
 
 // The feeds that a batch has to give a path, or else be refused.
-spec fn Driver.needs(self, wanted: [Int?], cuts: [Cut]) -> [Cut] {
-  planner.needs(@live, @roster.working(), @roster.dead_egress(), @wanted, wanted, cuts, @vital)
+spec fn Driver.required_feeds(self, wanted: [Int?], cuts: [Cut]) -> [Cut] {
+  planner.required_feeds(
+    @live,
+    @roster.working(),
+    @roster.dead_egress(),
+    @wanted,
+    wanted,
+    cuts,
+    @vital,
+  )
 }
 
 // The two drivers differ in nothing but the armed batch.
@@ -357,11 +365,11 @@ fn Driver.try_commit(
   require wanted.size == @wanted.size
   proved require requests.is_valid(wanted) and requests.includes(wanted, cuts)
 
-  spec needed = (old self).needs(wanted, cuts)
+  spec required = (old self).required_feeds(wanted, cuts)
 
   // A feed that's live, and is still wanted, shows the same source after the trigger.
   claim if succeeds {
-    planner.is_faithful((old self).usable(), @live, wanted, needed) and @wanted == wanted
+    planner.is_faithful((old self).usable(), @live, wanted, required) and @wanted == wanted
   }
 
   // No batch blacks out a live feed that it doesn't change, and that a heal would have kept.
@@ -373,7 +381,7 @@ fn Driver.try_commit(
 
   // Scarce links go to the vital monitors first.
   claim if succeeds {
-    planner.serves_in_order((old self).usable(), @live, @roster.working(), wanted, needed, @vital)
+    planner.serves_in_order((old self).usable(), @live, @roster.working(), wanted, required, @vital)
   }
 
   claim if fails {
@@ -394,7 +402,7 @@ fn Driver.try_commit(
   }
 
   claim if fails :no_path(_) {
-    not planner.is_routable(@usable(), @roster.working(), wanted, needed)
+    not planner.is_routable(@usable(), @roster.working(), wanted, required)
   }
 
   claim @tries == old @tries and @roster.working() == (old @roster).working()
@@ -434,7 +442,7 @@ fn Driver.try_commit(
     @cue.written = RegisterSet.empty()
   }
 
-  proof planner.moved_changes_middle(moved, @usable(), loaded, wanted, needed)
+  proof planner.moved_changes_middle(moved, @usable(), loaded, wanted, required)
   @roster.forget_retired()
   (@live, @wanted) = (loaded, copy wanted)
   Report { frame, writes, moved, dark }
@@ -443,17 +451,19 @@ fn Driver.try_commit(
 // A batch that only lacks its trigger. `loaded` is what the working cards will then hold.
 type Load { loaded: Image, needs_trigger: Bool, moved: List<Int>, dark: List<Int> }
 
-// A trigger would make the cuts and keep the other feeds, scarce links have gone to the right ones,
-// and the lists of feeds are exact.
-spec fn Driver.is_served_by(self, load: Load, wanted: [Int?], cuts: [Cut]) -> Bool {
-  (working, dead_egress) = (@roster.working(), @roster.dead_egress())
-  planner.is_faithful(@usable(), load.loaded, wanted, cuts)
-    and load.loaded.uses_only(working)
-    and planner.is_sealed(load.loaded, working, dead_egress)
-    and planner.never_doubles(load.loaded, working, dead_egress)
-    and planner.lists_dark(load.dark, load.loaded, working, wanted)
-    and planner.lists_moved(load.moved, @usable(), load.loaded, wanted)
-    and planner.serves_in_order(@usable(), load.loaded, working, wanted, cuts, @vital)
+// A trigger would keep all of the planner's guarantees.
+spec fn Driver.is_served_by(self, load: Load, wanted: [Int?], required: [Cut]) -> Bool {
+  planner.keeps_guarantees(
+    load.loaded,
+    load.moved,
+    load.dark,
+    @usable(),
+    @roster.working(),
+    @roster.dead_egress(),
+    wanted,
+    required,
+    @vital,
+  )
 }
 
 // Plans a batch for the cards that were working at the last survey, and loads and verifies it.
@@ -471,14 +481,14 @@ fn Driver.try_load(
   proved require requests.is_valid(wanted) and requests.includes(wanted, cuts)
 
   claim @has_same_record(old self) and Chassis.trigger never called
-  claim if succeeds { @is_served_by(result, wanted, @needs(wanted, cuts)) }
+  claim if succeeds { @is_served_by(result, wanted, @required_feeds(wanted, cuts)) }
   claim if succeeds { planner.makes_changes(result.loaded, @wanted, cuts) }
   claim if succeeds and wanted != @wanted and (old self).plan_heal() returns heal {
     planner.keeps_common_feeds(@live, heal.target, result.loaded, wanted)
   }
 
   claim if fails :no_path(_) {
-    not planner.is_routable(@usable(), @roster.working(), wanted, @needs(wanted, cuts))
+    not planner.is_routable(@usable(), @roster.working(), wanted, @required_feeds(wanted, cuts))
   }
 
   claim if succeeds and not result.needs_trigger {
@@ -525,7 +535,7 @@ fn Driver.try_load(
   dead_egress = @roster.dead_egress()
   rescues = planner.rescues_for(@live, working, dead_egress, @wanted, wanted, @vital)
   changes = requests.without_repeats(@wanted, cuts)
-  prove @needs(wanted, cuts) == rescues + changes
+  prove @required_feeds(wanted, cuts) == rescues + changes
   planner.Plan { target, loose, moved, dark } =
     planner.plan(live, working, dead_egress, wanted, rescues, changes, @vital)
   var loaded = target

@@ -1,7 +1,11 @@
 // Works out what the registers should hold after a batch, without touching the hardware.
 //
 // Each plan starts from the live registers, and not from a table of routes that could drift from
-// them.
+// them. `route_in_order` is the algorithm, and its steps follow it.
+//
+// Three lists of cuts come up here. A batch's `changes` are its cuts, less those that only repeat
+// what's wanted. Its `rescues` are the live feeds that it has to move off retired cards. The
+// `required` feeds are those that must get a path, or else the batch is refused.
 
 part specs/planner, proofs/planner
 
@@ -19,43 +23,44 @@ pub data Plan {
   dark: List<Int>,     // the monitors whose feed is wanted, but has no path
 }
 
-// Feeds that are live and still wanted keep a path, and the `rescues` get a new one. Then each cut
-// gets one, or the batch is refused. The links that are left go to feeds that a failed card has
-// broken, and first to those of the `vital` monitors. `dead_egress` has the egress cards that have
-// no power.
+// Feeds that are live and still wanted keep a path, and the `rescues` get a new one. Then each of
+// the `changes` gets one, or the batch is refused. The links that are left go to feeds that a
+// failed card has broken, and first to those of the `vital` monitors. `dead_egress` has the egress
+// cards that have no power.
 pub fn plan(
   live: Image,
   working: [Card],
   dead_egress: [Card],
   wanted: [Int?],
   rescues: [Cut],
-  cuts: [Cut],
+  changes: [Cut],
   vital: [Bool],
 ) -> Plan fails Problem {
   require wanted.size == live.shape.ports() and vital.size == wanted.size
   proved require requests.is_valid(wanted) and live.uses_only(working)
-  proved require requests.includes(wanted, rescues) and requests.includes(wanted, cuts)
+  proved require requests.includes(wanted, rescues) and requests.includes(wanted, changes)
 
   claim never panics
   claim terminates
   claim if succeeds {
-    result.is_good(live, working, dead_egress, wanted, rescues + cuts, vital)
+    result.is_good(live, working, dead_egress, wanted, rescues + changes, vital)
   }
 
   claim if fails {
-    fails :no_path(_) and not is_routable(live, working, wanted, rescues + cuts)
+    fails :no_path(_) and not is_routable(live, working, wanted, rescues + changes)
   }
 
-  claim succeeds or rescues.size + cuts.size > 0
+  // Only a required feed can refuse a batch. A heal has none, so `plan_heal` can't fail.
+  claim succeeds or rescues.size + changes.size > 0
 
   // While there's room for every feed, a mark changes nothing.
-  claim if has_room(live.shape, working, wanted) {
-    succeeds and identical(some(result), plain_plan(live, working, dead_egress, wanted, cuts))
+  claim if has_room_for_all(live.shape, working, wanted) {
+    succeeds and identical(some(result), plain_plan(live, working, dead_egress, wanted, changes))
   }
 
   // A feed that's routed sooner may get another middle card, and meet a stuck register there. So no
   // feed goes ahead of its number unless a vital one or a rescue would otherwise be dark.
-  if plain_plan(live, working, dead_egress, wanted, cuts) is some(plain)
+  if plain_plan(live, working, dead_egress, wanted, changes) is some(plain)
       and not plain.dark.any(monitor => vital[monitor])
       and rescues.all(cut => plain.target.source_on(cut.monitor) == cut.source) {
     proof plain_will_do(
@@ -65,14 +70,14 @@ pub fn plan(
       dead_egress,
       wanted,
       rescues,
-      cuts,
+      changes,
       List.filled(wanted.size, false),
       vital,
     )
     return plain
   }
 
-  route_in_order(live, working, dead_egress, wanted, rescues + cuts, vital)
+  route_in_order(live, working, dead_egress, wanted, rescues + changes, vital)
 }
 
 // The plan for an empty batch.
@@ -146,57 +151,61 @@ pub fn rescues_for(
   rescues
 }
 
-// The plan that takes no account of rescues or marks, unless even that has no path for a cut.
+// The plan that takes no account of rescues or marks, unless even that has no path for a change.
 fn plain_plan(
   live: Image,
   working: [Card],
   dead_egress: [Card],
   wanted: [Int?],
-  cuts: [Cut],
+  changes: [Cut],
 ) -> Plan? {
   require wanted.size == live.shape.ports()
-  proved require requests.is_valid(wanted) and requests.includes(wanted, cuts)
+  proved require requests.is_valid(wanted) and requests.includes(wanted, changes)
   proved require live.uses_only(working)
 
   claim never panics
   claim terminates
   claim if result is some(plain) {
-    plain.is_good(live, working, dead_egress, wanted, cuts, List.filled(wanted.size, false))
+    plain.is_good(live, working, dead_egress, wanted, changes, List.filled(wanted.size, false))
   }
 
-  claim if has_room(live.shape, working, wanted) {
+  claim if has_room_for_all(live.shape, working, wanted) {
     result is some(plain)
       and plain.dark.is_empty()
       and every monitor in 0..wanted.size { plain.target.source_on(monitor) == wanted[monitor] }
   }
 
   unmarked = List.filled(wanted.size, false)
-  plain = route_in_order(live, working, dead_egress, wanted, cuts, unmarked) catch _ { return none }
+  plain = route_in_order(live, working, dead_egress, wanted, changes, unmarked) catch _ {
+    return none
+  }
+
   proof room_leaves_none_dark(plain.dark, plain.target, working, wanted)
   plain
 }
 
-// Makes a plan by giving each feed its path in order of rank.
+// Makes a plan by giving each feed its path in order of rank. It then undoes the moves that turned
+// out to be needless, and works out the registers.
 fn route_in_order(
   live: Image,
   working: [Card],
   dead_egress: [Card],
   wanted: [Int?],
-  cuts: [Cut],
+  required: [Cut],
   vital: [Bool],
 ) -> Plan fails Problem {
   require wanted.size == live.shape.ports() and vital.size == wanted.size
-  proved require requests.is_valid(wanted) and requests.includes(wanted, cuts)
+  proved require requests.is_valid(wanted) and requests.includes(wanted, required)
   proved require live.uses_only(working)
 
   claim never panics
   claim terminates
   claim if succeeds {
-    result.is_good(live, working, dead_egress, wanted, cuts, vital)
+    result.is_good(live, working, dead_egress, wanted, required, vital)
   }
 
   claim if fails {
-    fails :no_path(_) and not is_routable(live, working, wanted, cuts) and cuts.size > 0
+    fails :no_path(_) and not is_routable(live, working, wanted, required) and required.size > 0
   }
 
   var network = Network(live.shape.edge_cards, working)
@@ -205,13 +214,13 @@ fn route_in_order(
   spec start = network
 
   // Any plan has to keep these, so if a cut can't join them, no other plan could make it either.
-  proof kept_feeds_are_needed(start, live, wanted, cuts)
-  route_cuts(edit network, live, wanted, cuts, proof_only(working))
-  spec with_cuts = network
+  proof kept_feeds_are_needed(start, live, wanted, required)
+  route_required(edit network, live, wanted, required, proof_only(working))
+  spec with_required = network
   route_vital(edit network, live, wanted, vital)
   spec with_vital = network
   dark = route_the_rest(edit network, live, wanted)
-  proof turns_follow_rank(with_cuts, with_vital, network, live, wanted, cuts, vital)
+  proof turns_follow_rank(with_required, with_vital, network, live, wanted, required, vital)
   proof kept_feeds_remain(start, network, live, wanted)
 
   (settled, lost) = put_back(network, kept)
@@ -222,25 +231,19 @@ fn route_in_order(
   loose = loose_links(settled, live.shape, working, dead_egress)
   moved = lost.map(path => path.monitor.number(live.shape))
 
-  // The registers show just the network's feeds, and each claim follows from that.
+  // The registers show just the network's feeds, and each guarantee follows from that.
   prove every loaded: Image {
     if loaded.matches_except(target, loose) {
-      is_faithful(live, loaded, wanted, cuts)
-        and loaded.uses_only(working)
-        and is_sealed(loaded, working, dead_egress)
-        and never_doubles(loaded, working, dead_egress)
-        and lists_dark(dark, loaded, working, wanted)
-        and lists_moved(moved, live, loaded, wanted)
-        and serves_in_order(live, loaded, working, wanted, cuts, vital)
+      keeps_guarantees(loaded, moved, dark, live, working, dead_egress, wanted, required, vital)
     }
   } by {
     loose_changes_nothing(settled, live, target, loaded, working, dead_egress, loose)
-    target_is_faithful(settled, live, loaded, wanted, cuts)
+    target_is_faithful(settled, live, loaded, wanted, required)
     target_is_sealed(settled, live, loaded, working, dead_egress)
     target_never_doubles(settled, loaded, working, dead_egress, wanted)
     dark_is_listed(settled, loaded, working, wanted, dark)
     moved_is_listed(settled, live, loaded, wanted, kept, lost, moved)
-    order_is_kept(network, settled, live, loaded, working, wanted, cuts, vital)
+    order_is_kept(network, settled, live, loaded, working, wanted, required, vital)
   }
 
   proof dead_egress_is_spared(settled, target, working, dead_egress, wanted, loose)
@@ -280,39 +283,39 @@ fn keep_live_feeds(edit network: Network, live: Image, wanted: [Int?]) -> List<P
   kept
 }
 
-// Gives each cut a path, in order, or fails at the first that has none.
-fn route_cuts(
+// Gives each required feed a path, in order, or fails at the first that has none.
+fn route_required(
   edit network: Network,
   live: Image,
   wanted: [Int?],
-  cuts: [Cut],
+  required: [Cut],
   working: ProofOnly<[Card]>,
 ) fails Problem {
-  proved require serves(network, live.shape, wanted) and requests.includes(wanted, cuts)
+  proved require serves(network, live.shape, wanted) and requests.includes(wanted, required)
   proved require has_cards(network, working)
   proved require every number in 0..wanted.size {
-    if has_feed(network, live.shape, number) { is_needed(live, wanted, cuts, number) }
+    if has_feed(network, live.shape, number) { is_needed(live, wanted, required, number) }
   }
 
   claim never panics
   claim serves(network, live.shape, wanted) and extends(network, old network)
   claim if succeeds {
-    every cut in cuts {
+    every cut in required {
       cut.source is none or has_feed(network, live.shape, cut.monitor)
     }
   }
 
   claim every number in 0..wanted.size {
-    if has_feed(network, live.shape, number) { is_needed(live, wanted, cuts, number) }
+    if has_feed(network, live.shape, number) { is_needed(live, wanted, required, number) }
   }
 
   claim if fails {
-    fails :no_path(_) and not is_routable(live, working, wanted, cuts) and cuts.size > 0
+    fails :no_path(_) and not is_routable(live, working, wanted, required) and required.size > 0
   }
 
-  for Cut { monitor, .. } in cuts {
+  for Cut { monitor, .. } in required {
     if not give_path(edit network, live, wanted, monitor) {
-      proof shut_out_is_unroutable(network, live, working, wanted, cuts, monitor)
+      proof shut_out_is_unroutable(network, live, working, wanted, required, monitor)
       fail :no_path(monitor)
     }
   }

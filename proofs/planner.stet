@@ -309,7 +309,7 @@ spec fn is_outranked(
   network: Network,
   live: Image,
   wanted: [Int?],
-  cuts: [Cut],
+  required: [Cut],
   vital: [Bool],
   number: Int,
 ) -> Bool {
@@ -317,7 +317,7 @@ spec fn is_outranked(
   every other: Image {
     not (other.shape == live.shape
       and delivers(other, network, wanted, number)
-      and delivers_ahead(other, network, live, wanted, cuts, vital, number))
+      and delivers_ahead(other, network, live, wanted, required, vital, number))
   }
 }
 
@@ -326,13 +326,13 @@ spec fn delivers_ahead(
   network: Network,
   live: Image,
   wanted: [Int?],
-  cuts: [Cut],
+  required: [Cut],
   vital: [Bool],
   number: Int,
 ) -> Bool {
   every rival in 0..wanted.size {
     if has_feed(network, live.shape, rival)
-        and (is_needed(live, wanted, cuts, rival) or outranks(vital, rival, number)) {
+        and (is_needed(live, wanted, required, rival) or outranks(vital, rival, number)) {
       delivers(other, network, wanted, rival)
     }
   }
@@ -340,24 +340,24 @@ spec fn delivers_ahead(
 
 // A dark feed lost its turn in the first pass if it's vital, and in the second if it isn't.
 proof fn turns_follow_rank(
-  with_cuts: Network,
+  with_required: Network,
   with_vital: Network,
   network: Network,
   live: Image,
   wanted: [Int?],
-  cuts: [Cut],
+  required: [Cut],
   vital: [Bool],
 ) {
   require wanted.size == live.shape.ports(), vital.size == wanted.size, extends(network, with_vital)
   require every number in 0..wanted.size {
-    if has_feed(with_cuts, live.shape, number) { is_needed(live, wanted, cuts, number) }
+    if has_feed(with_required, live.shape, number) { is_needed(live, wanted, required, number) }
   }
 
   require every number in 0..wanted.size {
     if vital[number] {
-      had_its_turn(with_cuts, with_vital, live.shape, wanted, number)
+      had_its_turn(with_required, with_vital, live.shape, wanted, number)
     } else {
-      has_feed(with_vital, live.shape, number) == has_feed(with_cuts, live.shape, number)
+      has_feed(with_vital, live.shape, number) == has_feed(with_required, live.shape, number)
     }
   }
 
@@ -367,15 +367,15 @@ proof fn turns_follow_rank(
 
   claim every number in 0..wanted.size {
     has_feed(network, live.shape, number)
-      or is_outranked(network, live, wanted, cuts, vital, number)
+      or is_outranked(network, live, wanted, required, vital, number)
   }
 
   prove every other: Image {
     every number in 0..wanted.size {
       if other.shape == live.shape
-          and delivers_ahead(other, network, live, wanted, cuts, vital, number) {
+          and delivers_ahead(other, network, live, wanted, required, vital, number) {
         if vital[number] {
-          delivers_earlier(other, with_cuts, with_vital, wanted, number)
+          delivers_earlier(other, with_required, with_vital, wanted, number)
         } else {
           delivers_earlier(other, with_vital, network, wanted, number)
         }
@@ -389,16 +389,17 @@ proof fn shut_out_is_unroutable(
   live: Image,
   working: [Card],
   wanted: [Int?],
-  cuts: [Cut],
+  required: [Cut],
   monitor: Int,
 ) {
   require wanted.size == live.shape.ports(), has_cards(network, working)
-  require is_shut_out(network, live.shape, wanted, monitor), is_needed(live, wanted, cuts, monitor)
+  require is_shut_out(network, live.shape, wanted, monitor),
+    is_needed(live, wanted, required, monitor)
   require every number in 0..wanted.size {
-    if has_feed(network, live.shape, number) { is_needed(live, wanted, cuts, number) }
+    if has_feed(network, live.shape, number) { is_needed(live, wanted, required, number) }
   }
 
-  claim not is_routable(live, working, wanted, cuts)
+  claim not is_routable(live, working, wanted, required)
 }
 
 // This is why `Network.route` may give up as soon as one of a feed's edge cards has no room.
@@ -695,12 +696,12 @@ proof fn live_is_on_working_cards(live: Image, network: Network, working: [Card]
 }
 
 // At first the network has only feeds that any plan would have to keep.
-proof fn kept_feeds_are_needed(network: Network, live: Image, wanted: [Int?], cuts: [Cut]) {
+proof fn kept_feeds_are_needed(network: Network, live: Image, wanted: [Int?], required: [Cut]) {
   require wanted.size == live.shape.ports(), requests.is_valid(wanted)
   require every monitor: Jack { network.path_to(monitor) == kept_path(live, wanted, monitor) }
   claim serves(network, live.shape, wanted)
   claim every number in 0..wanted.size {
-    if has_feed(network, live.shape, number) { is_needed(live, wanted, cuts, number) }
+    if has_feed(network, live.shape, number) { is_needed(live, wanted, required, number) }
   }
 }
 
@@ -745,15 +746,15 @@ proof fn target_is_faithful(
   live: Image,
   target: Image,
   wanted: [Int?],
-  cuts: [Cut],
+  required: [Cut],
 ) {
   require target.shape == live.shape, serves(network, live.shape, wanted), shows(target, network)
-  require requests.includes(wanted, cuts), has_kept_feeds(network, live, wanted)
-  require every cut in cuts {
+  require requests.includes(wanted, required), has_kept_feeds(network, live, wanted)
+  require every cut in required {
     cut.source is none or has_feed(network, live.shape, cut.monitor)
   }
 
-  claim is_faithful(live, target, wanted, cuts)
+  claim is_faithful(live, target, wanted, required)
 }
 
 // A picture that isn't planned would have to come from a rogue egress card, so through a failed
@@ -872,23 +873,24 @@ proof fn order_is_kept(
   target: Image,
   working: [Card],
   wanted: [Int?],
-  cuts: [Cut],
+  required: [Cut],
   vital: [Bool],
 ) {
   require target.shape == live.shape, serves(settled, live.shape, wanted), shows(target, settled)
   require extends(settled, routed), has_cards(settled, working), vital.size == wanted.size
   require every number in 0..wanted.size {
-    has_feed(routed, live.shape, number) or is_outranked(routed, live, wanted, cuts, vital, number)
+    has_feed(routed, live.shape, number)
+      or is_outranked(routed, live, wanted, required, vital, number)
   }
 
-  claim serves_in_order(live, target, working, wanted, cuts, vital)
+  claim serves_in_order(live, target, working, wanted, required, vital)
 
   shows_what_is_wanted(settled, target, wanted)
   prove every other: Image {
     every dark in 0..wanted.size {
-      if would_show(other, dark, live, target, working, wanted, cuts, vital) {
+      if would_show(other, dark, live, target, working, wanted, required, vital) {
         delivers(other, routed, wanted, dark)
-          and delivers_ahead(other, routed, live, wanted, cuts, vital, dark)
+          and delivers_ahead(other, routed, live, wanted, required, vital, dark)
       }
     }
   }
@@ -1013,9 +1015,9 @@ pub proof fn moved_changes_middle(
   live: Image,
   target: Image,
   wanted: [Int?],
-  cuts: [Cut],
+  required: [Cut],
 ) {
-  require lists_moved(moved, live, target, wanted), is_faithful(live, target, wanted, cuts)
+  require lists_moved(moved, live, target, wanted), is_faithful(live, target, wanted, required)
   claim every monitor in 0..wanted.size {
     if live.source_on(monitor) == wanted[monitor] {
       moved.has(monitor) == (target.path_to(monitor)?.via != live.path_to(monitor)?.via)
@@ -1031,25 +1033,25 @@ proof fn plain_will_do(
   dead_egress: [Card],
   wanted: [Int?],
   rescues: [Cut],
-  cuts: [Cut],
+  changes: [Cut],
   unmarked: [Bool],
   vital: [Bool],
 ) {
   require wanted.size == live.shape.ports(), vital.size == wanted.size, unmarked.size == wanted.size
-  require plain.is_good(live, working, dead_egress, wanted, cuts, unmarked)
+  require plain.is_good(live, working, dead_egress, wanted, changes, unmarked)
   require requests.includes(wanted, rescues), every mark in unmarked { not mark }
   require every monitor in plain.dark { vital.get(monitor) != true }
   require every cut in rescues { plain.target.source_on(cut.monitor) == cut.source }
-  claim plain.is_good(live, working, dead_egress, wanted, rescues + cuts, vital)
+  claim plain.is_good(live, working, dead_egress, wanted, rescues + changes, vital)
 
   prove lists_dark(plain.dark, plain.target, working, wanted)
   prove every loaded: Image {
     if loaded.matches_except(plain.target, plain.loose) {
-      is_faithful(live, loaded, wanted, rescues + cuts)
-        and serves_in_order(live, loaded, working, wanted, rescues + cuts, vital)
+      is_faithful(live, loaded, wanted, rescues + changes)
+        and serves_in_order(live, loaded, working, wanted, rescues + changes, vital)
     }
   } by {
-    ranks_agree(live, loaded, working, wanted, cuts, rescues + cuts, unmarked, vital)
+    ranks_agree(live, loaded, working, wanted, changes, rescues + changes, unmarked, vital)
   }
 }
 
@@ -1059,8 +1061,8 @@ proof fn ranks_agree(
   target: Image,
   working: [Card],
   wanted: [Int?],
-  cuts: [Cut],
-  more: [Cut],
+  changes: [Cut],
+  required: [Cut],
   unmarked: [Bool],
   vital: [Bool],
 ) {
@@ -1068,18 +1070,19 @@ proof fn ranks_agree(
   require vital.size == wanted.size,
     unmarked.size == wanted.size,
     every mark in unmarked { not mark }
-  require serves_in_order(live, target, working, wanted, cuts, unmarked)
-  require every cut in cuts { more.has(cut) }
+  require serves_in_order(live, target, working, wanted, changes, unmarked)
+  require every cut in changes { required.has(cut) }
   require every monitor in 0..wanted.size {
     target.source_on(monitor) == wanted[monitor] or not vital[monitor]
   }
 
-  claim serves_in_order(live, target, working, wanted, more, vital)
+  claim serves_in_order(live, target, working, wanted, required, vital)
 
   prove every other: Image {
     every dark in 0..wanted.size {
-      if not vital[dark] and would_show(other, dark, live, target, working, wanted, more, vital) {
-        would_show(other, dark, live, target, working, wanted, cuts, unmarked)
+      if not vital[dark]
+          and would_show(other, dark, live, target, working, wanted, required, vital) {
+        would_show(other, dark, live, target, working, wanted, changes, unmarked)
       }
     }
   }
@@ -1087,5 +1090,5 @@ proof fn ranks_agree(
 
 proof fn room_leaves_none_dark(dark: [Int], target: Image, working: [Card], wanted: [Int?]) {
   require lists_dark(dark, target, working, wanted)
-  claim if has_room(target.shape, working, wanted) { dark.size == 0 }
+  claim if has_room_for_all(target.shape, working, wanted) { dark.size == 0 }
 }

@@ -9,26 +9,43 @@ pub spec fn Plan.is_good(
   working: [Card],
   dead_egress: [Card],
   wanted: [Int?],
-  cuts: [Cut],
+  required: [Cut],
   vital: [Bool],
 ) -> Bool {
   @target.shape == live.shape
     and spares_dead_egress(@loose, @target, working, dead_egress)
     and every loaded: Image {
       if loaded.matches_except(@target, @loose) {
-        is_faithful(live, loaded, wanted, cuts)
-          and loaded.uses_only(working)
-          and is_sealed(loaded, working, dead_egress)
-          and never_doubles(loaded, working, dead_egress)
-          and lists_dark(@dark, loaded, working, wanted)
-          and lists_moved(@moved, live, loaded, wanted)
-          and serves_in_order(live, loaded, working, wanted, cuts, vital)
+        keeps_guarantees(loaded, @moved, @dark, live, working, dead_egress, wanted, required, vital)
       }
     }
 }
 
+// What a plan guarantees, once the working cards hold `loaded` in place of `live`. The required
+// feeds are made and the others kept, failed cards can't spoil them, scarce links have gone to the
+// right ones, and the lists of feeds are exact.
+pub spec fn keeps_guarantees(
+  loaded: Image,
+  moved: [Int],
+  dark: [Int],
+  live: Image,
+  working: [Card],
+  dead_egress: [Card],
+  wanted: [Int?],
+  required: [Cut],
+  vital: [Bool],
+) -> Bool {
+  is_faithful(live, loaded, wanted, required)
+    and loaded.uses_only(working)
+    and is_sealed(loaded, working, dead_egress)
+    and never_doubles(loaded, working, dead_egress)
+    and lists_dark(dark, loaded, working, wanted)
+    and lists_moved(moved, live, loaded, wanted)
+    and serves_in_order(live, loaded, working, wanted, required, vital)
+}
+
 // The feeds that a batch has to give a path, or else be refused.
-pub spec fn needs(
+pub spec fn required_feeds(
   air: Image,
   working: [Card],
   dead_egress: [Card],
@@ -63,12 +80,12 @@ pub spec fn keeps_common_feeds(air: Image, healed: Image, target: Image, wanted:
     }
 }
 
-// Going from `live` to `target` makes every cut, shows nothing that isn't wanted, and breaks no
-// feed that is.
-pub spec fn is_faithful(live: Image, target: Image, wanted: [Int?], cuts: [Cut]) -> Bool {
+// Going from `live` to `target` makes every required feed, shows nothing that isn't wanted, and
+// breaks no feed that is.
+pub spec fn is_faithful(live: Image, target: Image, wanted: [Int?], required: [Cut]) -> Bool {
   wanted.size == live.shape.ports()
     and wanted.size == target.shape.ports()
-    and (every cut in cuts {
+    and (every cut in required {
       0 <= cut.monitor < wanted.size and target.source_on(cut.monitor) == cut.source
     })
     and every monitor in 0..wanted.size {
@@ -77,13 +94,13 @@ pub spec fn is_faithful(live: Image, target: Image, wanted: [Int?], cuts: [Cut])
     }
 }
 
-// Some setting of the working cards' registers, however it might be found, would make the cuts and
-// keep each feed that's live and still wanted.
-pub spec fn is_routable(live: Image, working: [Card], wanted: [Int?], cuts: [Cut]) -> Bool {
+// Some setting of the working cards' registers, however it might be found, would make the required
+// feeds and keep each feed that's live and still wanted.
+pub spec fn is_routable(live: Image, working: [Card], wanted: [Int?], required: [Cut]) -> Bool {
   opaque
   wanted.size == live.shape.ports() and any other: Image {
     other.shape == live.shape and every monitor in 0..wanted.size {
-      if is_needed(live, wanted, cuts, monitor) {
+      if is_needed(live, wanted, required, monitor) {
         other.source_on(monitor) == wanted[monitor]
           and other.path_to(monitor) is some(path)
           and every stage: Stage { working.has(path.card(stage)) }
@@ -93,7 +110,7 @@ pub spec fn is_routable(live: Image, working: [Card], wanted: [Int?], cuts: [Cut
 }
 
 // Some setting of the working cards' registers would show every feed that's wanted.
-spec fn has_room(shape: Shape, working: [Card], wanted: [Int?]) -> Bool {
+spec fn has_room_for_all(shape: Shape, working: [Card], wanted: [Int?]) -> Bool {
   opaque
   wanted.size == shape.ports() and any other: Image {
     other.shape == shape and every monitor in 0..wanted.size {
@@ -106,11 +123,11 @@ spec fn has_room(shape: Shape, working: [Card], wanted: [Int?]) -> Bool {
   }
 }
 
-// The monitor's feed is one of the cuts, or is live and still wanted.
-spec fn is_needed(live: Image, wanted: [Int?], cuts: [Cut], monitor: Int) -> Bool {
+// The monitor's feed is required, or is live and still wanted.
+spec fn is_needed(live: Image, wanted: [Int?], required: [Cut], monitor: Int) -> Bool {
   0 <= monitor < live.shape.ports()
     and wanted.get(monitor) is some(some(source))
-    and (requests.mentions(cuts, monitor) or live.source_on(monitor) == source)
+    and (requests.mentions(required, monitor) or live.source_on(monitor) == source)
 }
 
 // Whatever the other cards hold, once the working ones hold `target` each monitor has the path
@@ -192,7 +209,7 @@ pub spec fn serves_in_order(
   target: Image,
   working: [Card],
   wanted: [Int?],
-  cuts: [Cut],
+  required: [Cut],
   vital: [Bool],
 ) -> Bool {
   opaque
@@ -201,13 +218,13 @@ pub spec fn serves_in_order(
     and vital.size == wanted.size
     and every dark in 0..wanted.size {
       target.source_on(dark) == wanted[dark] or every other: Image {
-        not would_show(other, dark, live, target, working, wanted, cuts, vital)
+        not would_show(other, dark, live, target, working, wanted, required, vital)
       }
     }
 }
 
 // `other` shows the feed of monitor `dark` through working cards, along with the live feeds, the
-// cuts, and those of `target`'s feeds that outrank it.
+// required ones, and those of `target`'s feeds that outrank it.
 spec fn would_show(
   other: Image,
   dark: Int,
@@ -215,12 +232,12 @@ spec fn would_show(
   target: Image,
   working: [Card],
   wanted: [Int?],
-  cuts: [Cut],
+  required: [Cut],
   vital: [Bool],
 ) -> Bool {
   other.shape == live.shape and every monitor in 0..wanted.size {
     if monitor == dark
-        or is_needed(live, wanted, cuts, monitor)
+        or is_needed(live, wanted, required, monitor)
         or (outranks(vital, monitor, dark) and target.source_on(monitor) is not none) {
       other.source_on(monitor) == wanted[monitor]
         and other.path_to(monitor) is some(path)
