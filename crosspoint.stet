@@ -251,7 +251,7 @@ fn Driver.survey(edit self, is_take: Bool = false) {
   claim loader.left_standby_alone() and Chassis.trigger never called
   claim if (old @roster).has_nothing_to_read() { Chassis.read_live never called }
 
-  is_hurried = is_take and @cue.is_ready(@basis())
+  is_hurried = is_take and @is_ready()
   _ = @roster.survey(edit @live, @tries, is_hurried)
 }
 
@@ -341,12 +341,10 @@ spec fn Driver.is_ready_only_if_untouched(self) -> Bool {
 }
 
 fn Driver.basis(self) -> Basis {
-  live = @live.only(@roster.working())
-
-  // No other monitor's mark can change a plan, so it needn't cost an armed batch its readiness.
-  waiting_vital = @vital_monitors().filter(monitor => live.source_on(monitor) != @wanted[monitor])
-  Basis { cards: @roster.standings(), live, wanted: @wanted, waiting_vital }
+  Basis { cards: @roster.standings(), live: @live.only(@roster.working()), wanted: @wanted }
 }
+
+fn Driver.is_ready(self) -> Bool { @cue.is_ready(@basis(), @vital) }
 
 // What a heal would do, with the cards that were working at the last survey.
 fn Driver.plan_heal(self) -> planner.Plan {
@@ -517,8 +515,9 @@ fn Driver.try_load(
   // trigger.
   claim if succeeds and purpose != :commit {
     @cue.cuts == some(cuts)
-      and @cue.progress is :verified(Verified { basis, target, .. })
+      and @cue.progress is :verified(Verified { basis, vital, target, .. })
       and basis == @basis()
+      and vital == @vital
       and if result.needs_trigger {
         last Driver.load_standby(_, _, _, to, _, _, _, _) returned _ and to == target
       } else {
@@ -565,9 +564,7 @@ fn Driver.try_load(
   }
 
   prove every cut in rescues { loaded.source_on(cut.monitor) == wanted[cut.monitor] }
-  if purpose != :commit {
-    @cue.arm(cuts, Verified { basis: @basis(), target, has_room: dark.is_empty() })
-  }
+  if purpose != :commit { @cue.arm(cuts, @basis(), @vital, target, dark) }
 
   Load { loaded, needs_trigger: target != live, moved, dark }
 }
@@ -581,7 +578,7 @@ spec fn Driver.has_rechecked(
   target: Image,
   loaded: Image,
 ) -> Bool {
-  @cue.is_ready_with(@basis(), target)
+  @cue.is_ready_with(@basis(), @vital, target)
     and Chassis.write_standby never called
     and loader.is_intact(cards, live, target, loaded)
 }
@@ -613,7 +610,7 @@ fn Driver.load_standby(
   claim before Chassis.write_standby(register, _) { not loose.has(register) or purpose == :arm }
   claim if fails :not_verified(register) { not loose.has(register) }
 
-  was_verified = purpose == :cue and @cue.is_ready_with(@basis(), target)
+  was_verified = purpose == :cue and @cue.is_ready_with(@basis(), @vital, target)
   @cue.note_load()
   if known_fault is some(fault) {
     loader.retry_fault(fault, cards, live, target, loose, @tries, edit writes)
@@ -679,7 +676,7 @@ fn Driver.reload(edit self, edit writes: Int) {
   }
 
   cuts = @cue.cuts else return
-  if @cue.is_ready(@basis()) and loader.reads_back(@cue.next_checks(), @tries) { return }
+  if @is_ready() and loader.reads_back(@cue.next_checks(), @tries) { return }
   _ = @try_load(
     requests.after_cuts(@wanted, cuts),
     cuts,
@@ -725,7 +722,7 @@ pub fn Driver.arm(edit self, cuts: [Cut]) -> Preview fails Problem uses chassis.
 }
 
 // The batch that's armed, if there is one.
-pub fn Driver.armed(self) -> Armed? uses nothing { @cue.describe(@basis()) }
+pub fn Driver.armed(self) -> Armed? uses nothing { @cue.describe(@basis(), @vital) }
 
 // Gives what a commit of the armed cuts would give now. It disarms them, unless it fails. If
 // they're ready, and nothing has gone wrong since, it only reads each card once.

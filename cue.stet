@@ -17,27 +17,23 @@ pub data Armed {
   problem: Problem?,  // why the last try to load it failed, if it did
 }
 
-// The switch as the driver sees it. While this stays the same, so does the plan for a batch, unless
-// a retired card that still has feeds loses power.
-pub data Basis {
-  cards: List<Standing>,
-  live: Image,
-  wanted: List<Int?>,
-  waiting_vital: List<Int>,  // the vital monitors on which `live` doesn't show what's wanted
-}
+// The switch as the driver sees it. While this and the marks stay the same, so does the plan for a
+// batch, unless a retired card that still has feeds loses power.
+pub data Basis { cards: List<Standing>, live: Image, wanted: List<Int?> }
 
 // A load of `target` has passed verification, and nothing has been written or triggered since.
-pub data Verified {
-  basis: Basis,
-  target: Image,
-  has_room: Bool,  // whether it leaves no feed dark, so that no mark could change it
+pub data Verified { basis: Basis, vital: List<Bool>, target: Image, leaves_dark: Bool }
+
+fn Verified.is_for(self, basis: Basis, vital: [Bool]) -> Bool {
+  @basis == basis and not @could_change_with(vital)
 }
 
-pub fn Verified.is_for(self, basis: Basis) -> Bool {
-  @basis.cards == basis.cards
-    and @basis.live == basis.live
-    and @basis.wanted == basis.wanted
-    and (@has_room or @basis.waiting_vital == basis.waiting_vital)
+// Whether these marks could give another plan. A mark only decides who gets a scarce link, so it
+// counts if the plan leaves some feed dark, and its own monitor's feed is waiting for a path.
+fn Verified.could_change_with(self, vital: [Bool]) -> Bool {
+  @leaves_dark and vital != @vital and any monitor, is_vital in vital {
+    is_vital != @vital[monitor] and @basis.live.source_on(monitor) != @basis.wanted[monitor]
+  }
 }
 
 pub type Progress = unloaded | verified(Verified) | failed(Problem)
@@ -55,8 +51,18 @@ pub type Cue {
 // Nothing is armed.
 pub fn Cue.new() -> Cue { Cue {} }
 
-pub fn Cue.arm(edit self, cuts: [Cut], take verified: Verified) {
-  (@cuts, @progress) = (copy cuts, :verified(verified))
+// The cuts are armed and ready. Their plan has `target` loaded, and leaves these monitors `dark`.
+pub fn Cue.arm(
+  edit self,
+  cuts: [Cut],
+  take basis: Basis,
+  vital: [Bool],
+  target: Image,
+  dark: [Int],
+) {
+  @cuts = copy cuts
+  @progress =
+    :verified(Verified { basis, vital: copy vital, target, leaves_dark: not dark.is_empty() })
 }
 
 pub fn Cue.disarm(edit self) { (@cuts, @progress) = (none, :unloaded) }
@@ -68,13 +74,13 @@ pub fn Cue.note_load(edit self) {
 
 pub fn Cue.note_failure(edit self, take problem: Problem) { @progress = :failed(problem) }
 
-pub fn Cue.is_ready(self, basis: Basis) -> Bool {
-  @progress is :verified(verified) and verified.is_for(basis)
+pub fn Cue.is_ready(self, basis: Basis, vital: [Bool]) -> Bool {
+  @progress is :verified(verified) and verified.is_for(basis, vital)
 }
 
 // The batch is ready, and `target` is what was loaded for it.
-pub fn Cue.is_ready_with(self, basis: Basis, target: Image) -> Bool {
-  @progress is :verified(verified) and verified.is_for(basis) and verified.target == target
+pub fn Cue.is_ready_with(self, basis: Basis, vital: [Bool], target: Image) -> Bool {
+  @progress is :verified(verified) and verified.is_for(basis, vital) and verified.target == target
 }
 
 // The next few of the registers that the verified batch changes, round and round, each with the
@@ -100,6 +106,6 @@ pub fn Cue.problem(self) -> Problem? {
   if @progress is :failed(reason) { reason } else { none }
 }
 
-pub fn Cue.describe(self, basis: Basis) -> Armed? {
-  Armed { cuts: try @cuts, is_ready: @is_ready(basis), problem: @problem() }
+pub fn Cue.describe(self, basis: Basis, vital: [Bool]) -> Armed? {
+  Armed { cuts: try @cuts, is_ready: @is_ready(basis, vital), problem: @problem() }
 }
