@@ -437,7 +437,7 @@ fn Driver.try_commit(
   var frame: Int? = none
   if needs_trigger {
     frame = Chassis.trigger() else fail :no_sync
-    @cue.written = RegisterSet.empty()
+    @cue.note_trigger()
   }
 
   proof planner.moved_changes_middle(moved, @usable(), loaded, wanted, required)
@@ -557,7 +557,7 @@ fn Driver.try_load(
     // A large batch takes many frames to verify, so a card that passed may have failed since.
     @roster.check_unchanged()
     @roster.check_still_dead()
-  } else if purpose == :arm and not @cue.written.is_empty() {
+  } else if purpose == :arm and @cue.has_values_to_unload() {
     // This batch needs no trigger, so it's ready even if the one that it replaces can't be
     // unloaded.
     @try_unload(edit writes) catch _ {}
@@ -610,22 +610,19 @@ fn Driver.load_standby(
   claim before Chassis.write_standby(register, _) { not loose.has(register) or purpose == :arm }
   claim if fails :not_verified(register) { not loose.has(register) }
 
-  was_verified = purpose == :cue and @cue.is_ready_with(@basis(), @vital, target)
-  @cue.note_load()
   if known_fault is some(fault) {
+    @cue.note_load()
     loader.retry_fault(fault, cards, live, target, loose, @tries, edit writes)
-  } else if was_verified and loader.recheck(cards, live, target, loose, @tries) is some(loaded) {
-    return loaded
   }
 
-  if purpose != :commit { @cue.written.add_all(live.differences(target)) }
-  if purpose != :arm {
-    return loader.load(cards, live, target, loose, @tries, edit writes)
+  match purpose {
+    :commit => {
+      @cue.note_load()
+      loader.load(cards, live, target, loose, @tries, edit writes)
+    }
+    :arm => @cue.load(cards, live, target, loose, @tries, edit writes)
+    :cue => @cue.load_on_cue(@basis(), @vital, cards, target, loose, @tries, edit writes)
   }
-
-  loaded = loader.load_over(@cue.written, cards, live, target, loose, @tries, edit writes)
-  @cue.written = live.differences(target)
-  loaded
 }
 
 // Commits an empty batch. Call it often, as on each idle frame, so that a card's failure or return
@@ -801,12 +798,10 @@ fn Driver.try_unload(edit self, edit writes: Int) fails Problem {
   working = @roster.working()
   live = @live.only(working)
   loose = @plan_heal().loose
-  _ = loader.load_over(@cue.written, working, live, live, loose, @tries, edit writes) catch reason {
+  @cue.unload(working, live, loose, @tries, edit writes) catch reason {
     @roster.check_unchanged()
     fail reason
   }
-
-  @cue.written = RegisterSet.empty()
 }
 
 // From the next commit on, treats a card as failed although it has power. This is for one that

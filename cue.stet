@@ -1,7 +1,9 @@
-// The batch that's armed, and whether the standby registers still hold it.
+// The batch that's armed, and whether the standby registers still hold it. Armed values are only
+// ever written or put back from here.
 
-import ./chassis { Register }
+import ./chassis { Card, Register }
 import ./image { Image }
+import ./loader { Tries }
 import ./problem { Problem }
 import ./register_set { RegisterSet }
 import ./requests { Cut }
@@ -43,7 +45,9 @@ pub type Cue {
   pub readonly progress: Progress = :unloaded,
 
   // The standby registers that may still hold a value of this armed batch, or of an earlier one.
-  pub written: RegisterSet = RegisterSet.empty(),
+  // Each is added before it's written, since a load can fail halfway. It stays until a trigger, or
+  // until `load` or `unload` has put it back.
+  written: RegisterSet = RegisterSet.empty(),
 
   next_check: Size = 0,  // where the read-back has got to, among the registers that are to change
 }
@@ -67,10 +71,69 @@ pub fn Cue.arm(
 
 pub fn Cue.disarm(edit self) { (@cuts, @progress) = (none, :unloaded) }
 
+// Loads a batch ahead of its cue, and puts back what earlier ones left. Like `loader.load`, it
+// returns what the standby registers then hold.
+pub fn Cue.load(
+  edit self,
+  cards: [Card],
+  live: Image,
+  target: Image,
+  loose: RegisterSet,
+  tries: Tries,
+  edit writes: Int,
+) -> Image fails Problem {
+  changed = live.differences(target)
+  @note_load()
+  @written.add_all(changed)
+  loaded = loader.load_over(@written, cards, live, target, loose, tries, edit writes)
+  @written = changed
+  loaded
+}
+
+// Loads the armed batch on its cue. If it's ready, and `target` is still its plan, a quick check of
+// the earlier load will do.
+pub fn Cue.load_on_cue(
+  edit self,
+  basis: Basis,
+  vital: [Bool],
+  cards: [Card],
+  target: Image,
+  loose: RegisterSet,
+  tries: Tries,
+  edit writes: Int,
+) -> Image fails Problem {
+  was_verified = @is_ready_with(basis, vital, target)
+  @note_load()
+  if was_verified and loader.recheck(cards, basis.live, target, loose, tries) is some(loaded) {
+    return loaded
+  }
+
+  @written.add_all(basis.live.differences(target))
+  loader.load(cards, basis.live, target, loose, tries, edit writes)
+}
+
+// Makes the standby registers equal to the live ones, apart from stray values in the `loose` ones.
+pub fn Cue.unload(
+  edit self,
+  cards: [Card],
+  live: Image,
+  loose: RegisterSet,
+  tries: Tries,
+  edit writes: Int,
+) fails Problem {
+  _ = loader.load_over(@written, cards, live, live, loose, tries, edit writes)
+  @written = RegisterSet.empty()
+}
+
+pub fn Cue.has_values_to_unload(self) -> Bool { not @written.is_empty() }
+
 // Call this before any load, since even one that fails may change any standby register.
 pub fn Cue.note_load(edit self) {
   if @progress is :verified(_) { @progress = :unloaded }
 }
+
+// A trigger leaves no value pending.
+pub fn Cue.note_trigger(edit self) { @written = RegisterSet.empty() }
 
 pub fn Cue.note_failure(edit self, take problem: Problem) { @progress = :failed(problem) }
 
