@@ -37,9 +37,6 @@ pub data Preview {
   dark: List<Int>,   // the monitors that a failed card would leave black
 }
 
-// What a batch is being loaded for.
-type Purpose = commit | arm | cue
-
 // A chassis has one driver. A copy would go on from registers that are no longer live.
 pub unique type Driver {
   roster: Roster,
@@ -114,8 +111,8 @@ pub fn Driver.commit(edit self, cuts: [Cut]) -> Report fails Problem uses chassi
   // It keeps all the rules of `put_on_air`, since that's all that it does.
   claim never uses Chassis except [Driver.put_on_air]
   claim Driver.put_on_air.calls.size == 1
-  claim before Driver.put_on_air(driver, made, purpose) {
-    identical(driver, old self) and made == cuts and purpose == :commit
+  claim before Driver.put_on_air(driver, made, is_take) {
+    identical(driver, old self) and made == cuts and not is_take
   }
 
   claim every Driver.put_on_air(driver, _, _) returned report {
@@ -128,11 +125,11 @@ pub fn Driver.commit(edit self, cuts: [Cut]) -> Report fails Problem uses chassi
 
   claim @is_ready_only_if_untouched()
 
-  @put_on_air(cuts, :commit)
+  @put_on_air(cuts, is_take: false)
 }
 
 // Makes the cuts of a commit or a take, so both keep these rules.
-fn Driver.put_on_air(edit self, cuts: [Cut], purpose: Purpose) -> Report fails Problem {
+fn Driver.put_on_air(edit self, cuts: [Cut], is_take: Bool) -> Report fails Problem {
   // A feed that nobody asked to change keeps its source, unless one of its cards has failed.
   claim every monitor in 0..@wanted.size {
     if not requests.mentions(cuts, monitor) and (old self).has_sound_feed(monitor) {
@@ -140,10 +137,10 @@ fn Driver.put_on_air(edit self, cuts: [Cut], purpose: Purpose) -> Report fails P
     }
   }
 
-  // Nothing gets round the rules that `try_commit` has for loading and triggering.
-  claim never uses Chassis.trigger except [Driver.try_commit]
-  claim never uses Chassis.write_standby except [Driver.try_commit]
-  claim never uses Chassis except [Driver.survey, Driver.try_commit]
+  // Nothing gets round the rules that `try_on_air` has for loading and triggering.
+  claim never uses Chassis.trigger except [Driver.try_on_air]
+  claim never uses Chassis.write_standby except [Driver.try_on_air]
+  claim never uses Chassis except [Driver.survey, Driver.try_on_air]
 
   // There's one trigger at most, and a batch that fails has had none that took.
   claim Chassis.trigger.calls.size <= 1
@@ -151,7 +148,7 @@ fn Driver.put_on_air(edit self, cuts: [Cut], purpose: Purpose) -> Report fails P
     not Chassis.trigger returned some(_) and @keeps_air_of(old self)
   }
 
-  claim if purpose == :commit { @has_only_unloaded(old self) }
+  claim if not is_take { @has_only_unloaded(old self) }
   claim if fails { @cue.cuts == old @cue.cuts or @cue.cuts == some(cuts) }
 
   claim @shape() == (old self).shape()
@@ -174,11 +171,11 @@ fn Driver.put_on_air(edit self, cuts: [Cut], purpose: Purpose) -> Report fails P
   }
 
   claim if succeeds { @is_settled(result) }
-  claim if succeeds { last Driver.try_commit returned result }
+  claim if succeeds { last Driver.try_on_air returned result }
   claim if succeeds or fails :no_path(_) { @roster.is_justified() }
 
   // Even if a valid batch fails, the record keeps nothing of a card that had lost power before it.
-  claim Driver.try_commit never called or @roster.has_seen_power()
+  claim Driver.try_on_air never called or @roster.has_seen_power()
 
   // A batch is only refused for want of a path if no setting of the registers could make it.
   claim if fails :no_path(_) {
@@ -197,8 +194,8 @@ fn Driver.put_on_air(edit self, cuts: [Cut], purpose: Purpose) -> Report fails P
   }
 
   // It only gives up on cards that keep failing once it has made as many plans as it may.
-  claim Driver.try_commit.calls.size <= old @tries
-  claim if fails :card_failed(_) { Driver.try_commit.calls.size == old @tries }
+  claim Driver.try_on_air.calls.size <= old @tries
+  claim if fails :card_failed(_) { Driver.try_on_air.calls.size == old @tries }
 
   wanted = requests.after_cuts(@wanted, cuts)
   var writes = 0, tries_left: Int = @tries
@@ -206,14 +203,14 @@ fn Driver.put_on_air(edit self, cuts: [Cut], purpose: Purpose) -> Report fails P
     decreases tries_left
     invariant Chassis.trigger never called
     invariant @tries == old @tries and 1 <= tries_left
-    invariant Driver.try_commit.calls.size == @tries - tries_left
+    invariant Driver.try_on_air.calls.size == @tries - tries_left
     invariant @keeps_cards_of(old self)
     invariant identical(@wanted, old @wanted) and @shape() == (old self).shape()
     invariant @roster.fits(@live)
     invariant @cue.cuts == old @cue.cuts
-    invariant if purpose == :commit { @has_only_unloaded(old self) }
+    invariant if not is_take { @has_only_unloaded(old self) }
 
-    @survey(is_take: purpose == :cue)
+    @survey(is_hurried: is_take and @is_ready())
     proof image.same_cards_same_picture(old @live, @live)
     prove every monitor in 0..@wanted.size {
       if (old self).has_powered_picture(monitor) {
@@ -236,7 +233,7 @@ fn Driver.put_on_air(edit self, cuts: [Cut], purpose: Purpose) -> Report fails P
     }
 
     tries_left -= 1
-    return @try_commit(wanted, cuts, purpose, edit writes) catch :card_failed(card) {
+    return @try_on_air(wanted, cuts, is_take, edit writes) catch :card_failed(card) {
       if tries_left <= 0 { fail :card_failed(card) }
       continue
     }
@@ -244,14 +241,13 @@ fn Driver.put_on_air(edit self, cuts: [Cut], purpose: Purpose) -> Report fails P
 }
 
 // Brings the record up to date with the cards. One that can't be read just stays out of service.
-fn Driver.survey(edit self, is_take: Bool = false) {
+fn Driver.survey(edit self, is_hurried: Bool = false) {
   claim identical(@wanted, old @wanted) and identical(@cue, old @cue) and @tries == old @tries
   claim @shape() == (old self).shape() and @keeps_cards_of(old self)
   claim @roster.is_justified() and @roster.has_seen_power() and @roster.fits(@live)
   claim loader.left_standby_alone() and Chassis.trigger never called
   claim if (old @roster).has_nothing_to_read() { Chassis.read_live never called }
 
-  is_hurried = is_take and @is_ready()
   _ = @roster.survey(edit @live, @tries, is_hurried)
 }
 
@@ -352,12 +348,12 @@ fn Driver.plan_heal(self) -> planner.Plan {
   planner.plan_heal(@live.only(working), working, @roster.dead_egress(), @wanted, @vital)
 }
 
-// Commits a batch with the cards that were working at the last survey.
-fn Driver.try_commit(
+// Plans, loads and triggers a batch, with the cards that were working at the last survey.
+fn Driver.try_on_air(
   edit self,
   wanted: [Int?],
   cuts: [Cut],
-  purpose: Purpose,
+  is_take: Bool,
   edit writes: Int,
 ) -> Report fails Problem {
   require wanted.size == @wanted.size
@@ -411,8 +407,8 @@ fn Driver.try_commit(
   }
 
   claim Chassis.read_live never called
-  claim if succeeds and result.frame is none and purpose != :arm { loader.left_standby_alone() }
-  claim if purpose == :commit { @has_only_unloaded(old self) }
+  claim if succeeds and result.frame is none { loader.left_standby_alone() }
+  claim if not is_take { @has_only_unloaded(old self) }
 
   // A card that wasn't verified has to be read again before it's used.
   claim if succeeds {
@@ -422,37 +418,118 @@ fn Driver.try_commit(
   // The trigger only follows a load that passed verification, and what was loaded is what the
   // driver then takes to be live.
   claim Chassis.trigger.calls.size <= 1
-  claim before Chassis.trigger { last Driver.try_load returned load and load.needs_trigger }
+  claim before Chassis.trigger { last Driver.plan_load returned load and last_load_was(load) }
 
-  claim never uses Chassis.write_standby except [Driver.try_load]
-  claim if succeeds {
-    any Driver.try_load returned load { load.loaded == @live }
+  claim never uses Chassis.write_standby except [Driver.load_for_commit, Driver.load_for_take]
+  claim if succeeds and result.frame is not none {
+    (any Driver.load_for_commit returned loaded { loaded == @live })
+      or any Driver.load_for_take returned loaded { loaded == @live }
   }
 
   claim if succeeds and @live != (old self).usable() {
     Chassis.trigger returned result.frame and result.frame is not none
   }
 
-  Load { loaded, needs_trigger, moved, dark } = @try_load(wanted, cuts, purpose, edit writes)
-  var frame: Int? = none
-  if needs_trigger {
+  load = @plan_load(wanted, cuts)
+  var loaded = load.target, frame: Int? = none
+  if load.needs_trigger {
+    loaded = if is_take {
+      @load_for_take(cuts, load, edit writes)
+    } else {
+      @load_for_commit(load, edit writes)
+    }
+
     frame = Chassis.trigger() else fail :no_sync
     @cue.note_trigger()
   }
 
+  Load { moved, dark, .. } = take load
   proof planner.moved_changes_middle(moved, @usable(), loaded, wanted, required)
   @roster.forget_retired()
   (@live, @wanted) = (loaded, copy wanted)
   Report { frame, writes, moved, dark }
 }
 
-// A batch that only lacks its trigger. `loaded` is what the working cards will then hold.
-type Load { loaded: Image, needs_trigger: Bool, moved: List<Int>, dark: List<Int> }
+// A batch's plan, with what it starts from.
+type Load {
+  cards: List<Card>,  // the cards in service
+  live: Image,        // what their live registers hold
+  target: Image,      // These four are as in `planner.Plan`.
+  loose: RegisterSet,
+  moved: List<Int>,
+  dark: List<Int>,
+  needs_trigger: Bool,
+}
 
-// A trigger would keep all of the planner's guarantees.
-spec fn Driver.is_served_by(self, load: Load, wanted: [Int?], required: [Cut]) -> Bool {
+// Plans a batch for the cards that were working at the last survey.
+fn Driver.plan_load(self, wanted: [Int?], cuts: [Cut]) -> Load fails Problem uses nothing {
+  require wanted.size == @wanted.size
+  proved require requests.is_valid(wanted) and requests.includes(wanted, cuts)
+
+  claim if succeeds { @is_start_of(result) }
+  claim if succeeds {
+    every loaded: Image {
+      if loaded.matches_except(result.target, result.loose) {
+        @is_served_by(result, loaded, wanted, @required_feeds(wanted, cuts))
+          and planner.makes_changes(loaded, @wanted, cuts)
+      }
+    }
+  }
+
+  claim if succeeds and wanted != @wanted and @plan_heal() returns heal {
+    every loaded: Image {
+      if loaded.matches_except(result.target, result.loose) {
+        planner.keeps_common_feeds(@live, heal.target, loaded, wanted)
+      }
+    }
+  }
+
+  claim if fails {
+    fails :no_path(_)
+      and not planner.is_routable(
+        @usable(),
+        @roster.working(),
+        wanted,
+        @required_feeds(wanted, cuts),
+      )
+  }
+
+  cards = @roster.working()
+  live = @live.only(cards)
+  dead_egress = @roster.dead_egress()
+  rescues = planner.rescues_for(@live, cards, dead_egress, @wanted, wanted, @vital)
+  changes = requests.without_repeats(@wanted, cuts)
+  prove @required_feeds(wanted, cuts) == rescues + changes
+  planner.Plan { target, loose, moved, dark } =
+    planner.plan(live, cards, dead_egress, wanted, rescues, changes, @vital)
+  prove every loaded: Image {
+    if loaded.matches_except(target, loose) {
+      every cut in rescues { loaded.source_on(cut.monitor) == wanted[cut.monitor] }
+    }
+  }
+
+  Load { cards, live, target, loose, moved, dark, needs_trigger: target != live }
+}
+
+// The load is for the switch as the driver sees it, and leaves loose the links that only serve a
+// dead egress card.
+spec fn Driver.is_start_of(self, load: Load) -> Bool {
+  load.cards == @roster.working()
+    and load.live == @usable()
+    and load.needs_trigger == (load.target != load.live)
+    and planner.spares_dead_egress(load.loose, load.target, load.cards, @roster.dead_egress())
+}
+
+// With `loaded` in the standby registers, a trigger would keep all of the planner's guarantees.
+spec fn Driver.is_served_by(
+  self,
+  load: Load,
+  loaded: Image,
+  wanted: [Int?],
+  required: [Cut],
+) -> Bool {
   planner.keeps_guarantees(
-    load.loaded,
+    loaded,
     load.moved,
     load.dark,
     @usable(),
@@ -464,165 +541,158 @@ spec fn Driver.is_served_by(self, load: Load, wanted: [Int?], required: [Cut]) -
   )
 }
 
-// Plans a batch for the cards that were working at the last survey, and loads and verifies it.
-// Unless it's for a commit, it's then the armed batch, and is ready. If there's a `known_fault`,
-// the load only starts once that has gone.
-fn Driver.try_load(
-  edit self,
-  wanted: [Int?],
-  cuts: [Cut],
-  purpose: Purpose,
-  edit writes: Int,
-  known_fault: Problem? = none,
-) -> Load fails Problem {
-  require wanted.size == @wanted.size
-  proved require requests.is_valid(wanted) and requests.includes(wanted, cuts)
+// A commit or a take has loaded and verified just this.
+spec fn last_load_was(load: Load) -> Bool {
+  (last Driver.load_for_commit(_, given, _) returned _ and given == load)
+    or (last Driver.load_for_take(_, _, given, _) returned _ and given == load)
+}
 
-  claim @has_same_record(old self) and Chassis.trigger never called
-  claim if succeeds { @is_served_by(result, wanted, @required_feeds(wanted, cuts)) }
-  claim if succeeds { planner.makes_changes(result.loaded, @wanted, cuts) }
-  claim if succeeds and wanted != @wanted and (old self).plan_heal() returns heal {
-    planner.keeps_common_feeds(@live, heal.target, result.loaded, wanted)
+// The latest load was of this plan, and it passed verification and returned `loaded`.
+spec fn Load.was_verified_as(self, loaded: Image) -> Bool {
+  loader.has_loaded(@cards, @live, @target, loaded)
+}
+
+// Gets a commit's plan into the standby registers, and returns what they then hold.
+fn Driver.load_for_commit(edit self, load: Load, edit writes: Int) -> Image fails Problem {
+  proved require @is_start_of(load)
+  claim @has_same_record(old self)
+    and @has_only_unloaded(old self)
+    and @cue.progress is not :verified(_)
+  claim never uses Chassis except [loader.load, Chassis.status]
+  claim succeeds or fails :no_answer(_) or fails :not_verified(_) or fails :card_failed(_)
+  claim if succeeds {
+    result.matches_except(load.target, load.loose) and load.was_verified_as(result)
   }
 
-  claim if fails :no_path(_) {
-    not planner.is_routable(@usable(), @roster.working(), wanted, @required_feeds(wanted, cuts))
+  claim if succeeds {
+    after loader.load returned _ { Roster.check_after_load(old @roster) returned _ }
   }
 
-  claim if succeeds and not result.needs_trigger {
-    result.loaded == @usable() and (purpose == :arm or loader.left_standby_alone())
+  claim before Chassis.write_standby(register, _) { not load.loose.has(register) }
+  claim if fails :not_verified(register) { not load.loose.has(register) }
+
+  @cue.note_load()
+  loaded = loader.load(
+    load.cards,
+    load.live,
+    load.target,
+    load.loose,
+    @tries,
+    edit writes,
+  ) catch problem {
+    fail @roster.blame(problem)
   }
 
-  // What's loaded has passed verification, and no card has changed since.
-  claim if succeeds and result.needs_trigger {
-    (last Driver.load_standby(_, cards, from, _, _, why, _, _) returned image
-        and cards == @roster.working()
-        and from == @usable()
-        and why == purpose
-        and image == result.loaded)
-      and (after Driver.load_standby returned _ { Roster.check_unchanged(old @roster) returned _ })
-      and after Driver.load_standby returned _ { Roster.check_still_dead(old @roster) returned _ }
-  }
+  @roster.check_after_load()
+  loaded
+}
 
-  claim never uses Chassis.write_standby except [Driver.load_standby, Driver.try_unload]
-  claim Driver.try_unload never called
-    or (purpose == :arm and succeeds and not result.needs_trigger)
-  claim before Driver.load_standby(_, _, _, target, loose, _, _, _) {
-    planner.spares_dead_egress(loose, target, old @roster.working(), old @roster.dead_egress())
-  }
-
-  // The batch only counts as verified for what was just loaded, or for a plan that needs no
-  // trigger.
-  claim if succeeds and purpose != :commit {
-    @cue.cuts == some(cuts)
-      and @cue.progress is :verified(Verified { basis, vital, target, .. })
-      and basis == @basis()
-      and vital == @vital
-      and if result.needs_trigger {
-        last Driver.load_standby(_, _, _, to, _, _, _, _) returned _ and to == target
-      } else {
-        target == basis.live
-      }
+// The same for a take, which may only have to check an earlier load. The batch is then ready, in
+// case the trigger fails.
+fn Driver.load_for_take(edit self, cuts: [Cut], load: Load, edit writes: Int) -> Image
+    fails Problem {
+  proved require @is_start_of(load)
+  claim @has_same_record(old self)
+  claim if succeeds {
+    @has_armed(cuts, load)
   } else {
-    @has_only_unloaded(old self)
+    @has_only_unloaded(old self) and @cue.progress is not :verified(_)
   }
 
-  claim if fails :no_path(_) { identical(self, old self) and loader.left_standby_alone() }
+  claim never uses Chassis except [loader.load, loader.recheck, Chassis.status]
+  claim succeeds or fails :no_answer(_) or fails :not_verified(_) or fails :card_failed(_)
+  claim if succeeds {
+    result.matches_except(load.target, load.loose)
+      and (load.was_verified_as(result) or (old self).has_rechecked(load, result))
+  }
 
-  working = @roster.working()
-  live = @live.only(working)
-  dead_egress = @roster.dead_egress()
-  rescues = planner.rescues_for(@live, working, dead_egress, @wanted, wanted, @vital)
-  changes = requests.without_repeats(@wanted, cuts)
-  prove @required_feeds(wanted, cuts) == rescues + changes
-  planner.Plan { target, loose, moved, dark } =
-    planner.plan(live, working, dead_egress, wanted, rescues, changes, @vital)
-  var loaded = target
-  if target != live {
-    loaded = @load_standby(
-      working,
-      live,
-      target,
-      loose,
-      purpose,
-      known_fault,
+  claim if succeeds {
+    Cue.load_on_cue returned _
+      and after Cue.load_on_cue returned _ { Roster.check_after_load(old @roster) returned _ }
+  }
+
+  claim before Chassis.write_standby(register, _) { not load.loose.has(register) }
+  claim if fails :not_verified(register) { not load.loose.has(register) }
+
+  basis = @basis()
+  loaded = @cue.load_on_cue(
+    basis,
+    @vital,
+    load.cards,
+    load.target,
+    load.loose,
+    @tries,
+    edit writes,
+  ) catch problem {
+    fail @roster.blame(problem)
+  }
+
+  @roster.check_after_load()
+  @cue.arm(cuts, basis, @vital, load.target, load.dark)
+  loaded
+}
+
+// An earlier call verified this load for the switch as it is now. This one has written nothing, and
+// has found that load intact.
+spec fn Driver.has_rechecked(self, load: Load, loaded: Image) -> Bool {
+  @cue.is_ready_with(@basis(), @vital, load.target)
+    and Chassis.write_standby never called
+    and loader.is_intact(load.cards, load.live, load.target, loaded)
+}
+
+// These cuts are armed, and count as verified for just this load and the switch as it is now.
+spec fn Driver.has_armed(self, cuts: [Cut], load: Load) -> Bool {
+  @cue.cuts == some(cuts)
+    and @cue.progress is :verified(Verified { basis, vital, target, .. })
+    and basis == @basis()
+    and vital == @vital
+    and target == load.target
+}
+
+// Loads a batch ahead of its cue. If that succeeds, it's the armed batch, and is ready.
+fn Driver.load_ahead(edit self, cuts: [Cut], load: Load, edit writes: Int) fails Problem {
+  proved require @is_start_of(load)
+  claim @has_same_record(old self) and Chassis.trigger never called
+  claim if succeeds {
+    @has_armed(cuts, load)
+  } else {
+    @has_only_unloaded(old self) and @cue.progress is not :verified(_)
+  }
+
+  claim never uses Chassis except [loader.load, Chassis.status]
+  claim succeeds or fails :no_answer(_) or fails :not_verified(_) or fails :card_failed(_)
+  claim load.needs_trigger or succeeds
+  claim not load.needs_trigger or Driver.try_unload never called
+  claim if succeeds and load.needs_trigger {
+    last Cue.load returned loaded
+      and loaded.matches_except(load.target, load.loose)
+      and load.was_verified_as(loaded)
+      and after Cue.load returned _ { Roster.check_after_load(old @roster) returned _ }
+  }
+
+  // It may write a loose register, to put back an armed value, but never fails over one.
+  claim if fails :not_verified(register) { not load.loose.has(register) }
+
+  if load.needs_trigger {
+    _ = @cue.load(
+      load.cards,
+      load.live,
+      load.target,
+      load.loose,
+      @tries,
       edit writes,
-    ) catch reason {
-      // If a card's failure is the cause, or has removed it, another plan may work.
-      @roster.check_unchanged()
-      @roster.check_no_egress_died()
-      fail reason
+    ) catch problem {
+      fail @roster.blame(problem)
     }
 
-    // A large batch takes many frames to verify, so a card that passed may have failed since.
-    @roster.check_unchanged()
-    @roster.check_still_dead()
-  } else if purpose == :arm and @cue.has_values_to_unload() {
+    @roster.check_after_load()
+  } else if @cue.has_values_to_unload() {
     // This batch needs no trigger, so it's ready even if the one that it replaces can't be
     // unloaded.
     @try_unload(edit writes) catch _ {}
   }
 
-  prove every cut in rescues { loaded.source_on(cut.monitor) == wanted[cut.monitor] }
-  if purpose != :commit { @cue.arm(cuts, @basis(), @vital, target, dark) }
-
-  Load { loaded, needs_trigger: target != live, moved, dark }
-}
-
-// An earlier call verified a load of `target` for the switch as it is now. This one has written
-// nothing, and has found that load intact.
-spec fn Driver.has_rechecked(
-  self,
-  cards: [Card],
-  live: Image,
-  target: Image,
-  loaded: Image,
-) -> Bool {
-  @cue.is_ready_with(@basis(), @vital, target)
-    and Chassis.write_standby never called
-    and loader.is_intact(cards, live, target, loaded)
-}
-
-// Gets `target` into the standby registers, and returns what they then hold.
-fn Driver.load_standby(
-  edit self,
-  cards: [Card],
-  live: Image,
-  target: Image,
-  loose: RegisterSet,
-  purpose: Purpose,
-  known_fault: Problem?,
-  edit writes: Int,
-) -> Image fails Problem {
-  claim @has_same_record(old self) and @cue.cuts == old @cue.cuts
-  claim @cue.progress is not :verified(_)
-  claim succeeds or fails :no_answer(_) or fails :not_verified(_)
-  claim never uses Chassis.write_standby except [loader.load, loader.retry_fault]
-  claim before loader.retry_fault { loader.load never called and loader.recheck never called }
-  claim loader.retry_fault never failed or loader.load never called
-  claim if succeeds {
-    result.matches_except(target, loose)
-      and (loader.has_loaded(cards, live, target, result)
-        or (purpose == :cue and (old self).has_rechecked(cards, live, target, result)))
-  }
-
-  // Only arming may write a loose register, and nothing fails over one.
-  claim before Chassis.write_standby(register, _) { not loose.has(register) or purpose == :arm }
-  claim if fails :not_verified(register) { not loose.has(register) }
-
-  if known_fault is some(fault) {
-    @cue.note_load()
-    loader.retry_fault(fault, cards, live, target, loose, @tries, edit writes)
-  }
-
-  match purpose {
-    :commit => {
-      @cue.note_load()
-      loader.load(cards, live, target, loose, @tries, edit writes)
-    }
-    :arm => @cue.load(cards, live, target, loose, @tries, edit writes)
-    :cue => @cue.load_on_cue(@basis(), @vital, cards, target, loose, @tries, edit writes)
-  }
+  @cue.arm(cuts, @basis(), @vital, load.target, load.dark)
 }
 
 // Commits an empty batch. Call it often, as on each idle frame, so that a card's failure or return
@@ -655,10 +725,10 @@ pub fn Driver.heal(edit self) -> Report fails Problem uses chassis.Chassis {
 // next heal should see to those first.
 fn Driver.reload(edit self, edit writes: Int) {
   claim @has_same_record(old self) and @cue.cuts == old @cue.cuts
-  claim never uses Chassis except [Driver.try_load, loader.reads_back]
+  claim never uses Chassis except [Driver.try_reload, loader.reads_back]
   claim Chassis.trigger never called
   claim if old @cue.cuts is none {
-    Driver.try_load never called and loader.reads_back never called
+    Driver.try_reload never called and loader.reads_back never called
   }
 
   // A ready batch gets one short check, and is loaded again just if it fails that.
@@ -666,30 +736,55 @@ fn Driver.reload(edit self, edit writes: Int) {
   claim before loader.reads_back(settings, _) { settings.size <= 32 }
   claim if (old self).armed()?.is_ready == true {
     (loader.reads_back returned true
-        and Driver.try_load never called
+        and Driver.try_reload never called
         and @armed() == (old self).armed())
-      or (loader.reads_back returned false
-        and (Driver.try_load called or requests.after_cuts failed _))
+      or (loader.reads_back returned false and Driver.try_reload called)
   }
 
   cuts = @cue.cuts else return
   if @is_ready() and loader.reads_back(@cue.next_checks(), @tries) { return }
-  _ = @try_load(
-    requests.after_cuts(@wanted, cuts),
-    cuts,
-    :arm,
-    edit writes,
-    @cue.problem(),
-  ) catch reason {
-    @cue.note_failure(reason)
+  @try_reload(cuts, edit writes) catch problem { @cue.note_failure(problem) }
+}
+
+// The fault that last failed the batch is tried first, so that a heal stays quick while it lasts.
+fn Driver.try_reload(edit self, cuts: [Cut], edit writes: Int) fails Problem {
+  claim @has_same_record(old self) and Chassis.trigger never called
+  claim if succeeds { @cue.cuts == some(cuts) } else { @cue.cuts == old @cue.cuts }
+  claim Driver.plan_load called or requests.after_cuts failed _
+  claim if succeeds {
+    last Driver.plan_load returned load and Driver.load_ahead(_, cuts, load, _) returned _
   }
+
+  claim never uses Chassis except [loader.retry_fault, Driver.load_ahead, Chassis.status]
+  claim before loader.retry_fault { Driver.load_ahead never called }
+  claim loader.retry_fault never failed or Driver.load_ahead never called
+  claim if fails :not_verified(register) {
+    last Driver.plan_load returned load and not load.loose.has(register)
+  }
+
+  load = @plan_load(requests.after_cuts(@wanted, cuts), cuts)
+  if load.needs_trigger and @cue.problem() is some(fault) {
+    loader.retry_fault(
+      fault,
+      load.cards,
+      load.live,
+      load.target,
+      load.loose,
+      @tries,
+      edit writes,
+    ) catch problem {
+      fail @roster.blame(problem)
+    }
+  }
+
+  @load_ahead(cuts, load, edit writes)
 }
 
 // Does all of a commit's work except the trigger, and fails as a commit does. The batch replaces
 // any that was armed, unless this fails. An empty one shows what retiring a card would cost.
 pub fn Driver.arm(edit self, cuts: [Cut]) -> Preview fails Problem uses chassis.Chassis {
   claim Chassis.trigger never called and @keeps_air_of(old self)
-  claim never uses Chassis.write_standby except [Driver.try_load]
+  claim never uses Chassis.write_standby except [Driver.load_ahead]
   claim if succeeds {
     @armed() is some(armed) and armed.cuts == cuts and armed.is_ready and armed.problem is none
   } else {
@@ -697,7 +792,10 @@ pub fn Driver.arm(edit self, cuts: [Cut]) -> Preview fails Problem uses chassis.
   }
 
   claim if succeeds {
-    last Driver.try_load returned load and result.moved == load.moved and result.dark == load.dark
+    last Driver.plan_load returned load
+      and Driver.load_ahead(_, cuts, load, _) returned _
+      and result.moved == load.moved
+      and result.dark == load.dark
   }
 
   wanted = requests.after_cuts(@wanted, cuts)
@@ -709,7 +807,8 @@ pub fn Driver.arm(edit self, cuts: [Cut]) -> Preview fails Problem uses chassis.
     @survey()
     prove @keeps_air_of(old self) by { image.same_cards_same_picture(old @live, @live) }
     tries_left -= 1
-    load = @try_load(wanted, cuts, :arm, edit writes) catch :card_failed(card) {
+    load = @plan_load(wanted, cuts)
+    @load_ahead(cuts, load, edit writes) catch :card_failed(card) {
       if tries_left <= 0 { fail :card_failed(card) }
       continue
     }
@@ -743,7 +842,7 @@ pub fn Driver.take(edit self) -> Report fails Problem uses chassis.Chassis {
   claim if succeeds { @armed() is none } else { @cue.cuts == old @cue.cuts }
 
   cuts = @cue.cuts else fail :nothing_armed
-  report = @put_on_air(cuts, :cue) catch reason {
+  report = @put_on_air(cuts, is_take: true) catch reason {
     // If only the trigger failed, the batch is loaded and ready.
     if reason != :no_sync { @cue.note_failure(reason) }
     fail reason

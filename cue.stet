@@ -22,6 +22,7 @@ pub data Armed {
 // The switch as the driver sees it. While this and the marks stay the same, so does the plan for a
 // batch, unless a retired card that still has feeds loses power.
 pub data Basis { cards: List<Standing>, live: Image, wanted: List<Int?> }
+  where wanted.size == live.shape.ports()
 
 // A load of `target` has passed verification, and nothing has been written or triggered since.
 pub data Verified { basis: Basis, vital: List<Bool>, target: Image, leaves_dark: Bool }
@@ -33,8 +34,8 @@ fn Verified.is_for(self, basis: Basis, vital: [Bool]) -> Bool {
 // Whether these marks could give another plan. A mark only decides who gets a scarce link, so it
 // counts if the plan leaves some feed dark, and its own monitor's feed is waiting for a path.
 fn Verified.could_change_with(self, vital: [Bool]) -> Bool {
-  @leaves_dark and vital != @vital and any monitor, is_vital in vital {
-    is_vital != @vital[monitor] and @basis.live.source_on(monitor) != @basis.wanted[monitor]
+  @leaves_dark and vital != @vital and any monitor, source in @basis.wanted {
+    vital.get(monitor) != @vital.get(monitor) and @basis.live.source_on(monitor) != source
   }
 }
 

@@ -232,6 +232,31 @@ pub fn Roster.forget_retired(edit self) {
   }
 }
 
+// A large batch takes many frames to verify, so a card that passed may have failed since.
+pub fn Roster.check_after_load(self) fails Problem {
+  claim succeeds or fails :card_failed(_)
+  claim if succeeds {
+    Roster.check_unchanged(self) returned _ and Roster.check_still_dead(self) returned _
+  }
+
+  @check_unchanged()
+  @check_still_dead()
+}
+
+// What to report of a load that failed with `problem`. If a card's failure is the cause, or has
+// removed it, another plan may work.
+pub fn Roster.blame(self, take problem: Problem) -> Problem {
+  claim result == problem or result is :card_failed(_)
+
+  {
+    @check_unchanged()
+    @check_no_egress_died()
+    problem
+  } catch failure {
+    failure
+  }
+}
+
 // Fails if a card that's in service has died or rebooted since the survey.
 pub fn Roster.check_unchanged(self) fails Problem {
   claim succeeds or fails :card_failed(_)
@@ -256,7 +281,7 @@ pub fn Roster.check_unchanged(self) fails Problem {
 
 // Fails if an egress card that had no power at the survey has some now. The plan has left its links
 // on, and a stray write may have pointed one of its monitors at them.
-pub fn Roster.check_still_dead(self) fails Problem {
+fn Roster.check_still_dead(self) fails Problem {
   claim succeeds or fails :card_failed(_)
   claim if succeeds {
     every card in @dead_egress() {
@@ -271,7 +296,7 @@ pub fn Roster.check_still_dead(self) fails Problem {
 
 // Fails if an egress card has lost power since the survey, even one that's out of service. Another
 // plan wouldn't have to turn off its links.
-pub fn Roster.check_no_egress_died(self) fails Problem {
+fn Roster.check_no_egress_died(self) fails Problem {
   claim succeeds or fails :card_failed(_)
 
   for Entry { card, has_power, .. } in @entries {
