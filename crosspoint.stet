@@ -13,7 +13,7 @@ import ./loader
 import ./planner
 import ./problem
 import ./register_set { RegisterSet }
-import ./requests
+import ./requests { Batch }
 import ./roster { Roster }
 
 pub type Cut = requests.Cut
@@ -193,24 +193,40 @@ fn Driver.put_on_air(edit self, cuts: [Cut], is_take: Bool) -> Report fails Prob
     }
   }
 
-  // It only gives up on cards that keep failing once it has made as many plans as it may.
+  // It only gives up on cards that keep failing once it has made as many plans as it may. Each
+  // survey is followed by a plan of its own.
   claim Driver.try_on_air.calls.size <= old @tries
-  claim if fails :card_failed(_) { Driver.try_on_air.calls.size == old @tries }
+  claim if fails :card_failed(_) { Driver.survey.calls.size == old @tries }
+  claim after Driver.survey returned _ { Driver.try_on_air called }
+  claim before Driver.survey {
+    after Driver.survey returned _ { Driver.try_on_air called }
+  }
 
-  wanted = requests.after_cuts(@wanted, cuts)
-  var writes = 0, tries_left: Int = @tries
+  batch = Batch(@wanted, cuts)
+  var writes = 0
+  @keep_trying((edit driver) => driver.try_on_air(batch, is_take, edit writes), may_hurry: is_take)
+}
+
+// Surveys the cards and makes an attempt. If a card fails during that, it does both again, up to
+// `tries` times in all. If it `may_hurry`, the survey is hurried while the armed batch is ready.
+inline fn Driver.keep_trying<T>(
+  edit self,
+  attempt: fn(edit Driver) -> T fails Problem,
+  may_hurry: Bool = false,
+) -> T fails Problem {
+  var tries_left: Int = @tries
   loop {
     decreases tries_left
     invariant Chassis.trigger never called
     invariant @tries == old @tries and 1 <= tries_left
-    invariant Driver.try_on_air.calls.size == @tries - tries_left
     invariant @keeps_cards_of(old self)
     invariant identical(@wanted, old @wanted) and @shape() == (old self).shape()
     invariant @roster.fits(@live)
-    invariant @cue.cuts == old @cue.cuts
-    invariant if not is_take { @has_only_unloaded(old self) }
+    invariant @has_only_unloaded(old self)
+    invariant Driver.survey.calls.size == @tries - tries_left
+    invariant Driver.try_on_air.calls.size <= @tries - tries_left
 
-    @survey(is_hurried: is_take and @is_ready())
+    @survey(is_hurried: may_hurry and @is_ready())
     proof image.same_cards_same_picture(old @live, @live)
     prove every monitor in 0..@wanted.size {
       if (old self).has_powered_picture(monitor) {
@@ -233,7 +249,7 @@ fn Driver.put_on_air(edit self, cuts: [Cut], is_take: Bool) -> Report fails Prob
     }
 
     tries_left -= 1
-    return @try_on_air(wanted, cuts, is_take, edit writes) catch :card_failed(card) {
+    return attempt(edit self) catch :card_failed(card) {
       if tries_left <= 0 { fail :card_failed(card) }
       continue
     }
@@ -349,33 +365,35 @@ fn Driver.plan_heal(self) -> planner.Plan {
 }
 
 // Plans, loads and triggers a batch, with the cards that were working at the last survey.
-fn Driver.try_on_air(
-  edit self,
-  wanted: [Int?],
-  cuts: [Cut],
-  is_take: Bool,
-  edit writes: Int,
-) -> Report fails Problem {
-  require wanted.size == @wanted.size
-  proved require requests.is_valid(wanted) and requests.includes(wanted, cuts)
+fn Driver.try_on_air(edit self, batch: Batch, is_take: Bool, edit writes: Int) -> Report
+    fails Problem {
+  require batch.wanted.size == @wanted.size
 
-  spec required = (old self).required_feeds(wanted, cuts)
+  spec required = (old self).required_feeds(batch.wanted, batch.cuts)
 
   // A feed that's live, and is still wanted, shows the same source after the trigger.
   claim if succeeds {
-    planner.is_faithful((old self).usable(), @live, wanted, required) and @wanted == wanted
+    planner.is_faithful((old self).usable(), @live, batch.wanted, required)
+      and @wanted == batch.wanted
   }
 
   // No batch blacks out a live feed that it doesn't change, and that a heal would have kept.
-  claim if succeeds and wanted != old @wanted and (old self).plan_heal() returns heal {
-    planner.keeps_common_feeds(old @live, heal.target, @live, wanted)
+  claim if succeeds and batch.wanted != old @wanted and (old self).plan_heal() returns heal {
+    planner.keeps_common_feeds(old @live, heal.target, @live, batch.wanted)
   }
 
-  claim if succeeds { planner.makes_changes(@live, old @wanted, cuts) }
+  claim if succeeds { planner.makes_changes(@live, old @wanted, batch.cuts) }
 
   // Scarce links go to the vital monitors first.
   claim if succeeds {
-    planner.serves_in_order((old self).usable(), @live, @roster.working(), wanted, required, @vital)
+    planner.serves_in_order(
+      (old self).usable(),
+      @live,
+      @roster.working(),
+      batch.wanted,
+      required,
+      @vital,
+    )
   }
 
   claim if fails {
@@ -383,12 +401,13 @@ fn Driver.try_on_air(
   }
 
   claim if succeeds {
-    @is_settled(result) and planner.lists_moved(result.moved, (old self).usable(), @live, wanted)
+    @is_settled(result)
+      and planner.lists_moved(result.moved, (old self).usable(), @live, batch.wanted)
   }
 
   claim if succeeds {
-    every monitor in 0..wanted.size {
-      if (old self).usable().source_on(monitor) == wanted[monitor] {
+    every monitor in 0..batch.wanted.size {
+      if (old self).usable().source_on(monitor) == batch.wanted[monitor] {
         result.moved.has(monitor)
           == (@middle_for(monitor) != (old self).usable().path_to(monitor)?.via)
       }
@@ -396,14 +415,14 @@ fn Driver.try_on_air(
   }
 
   claim if fails :no_path(_) {
-    not planner.is_routable(@usable(), @roster.working(), wanted, required)
+    not planner.is_routable(@usable(), @roster.working(), batch.wanted, required)
   }
 
   claim @tries == old @tries and @roster.working() == (old @roster).working()
   claim @roster.dead_egress() == (old @roster).dead_egress() and @roster.fits(@live)
   claim if fails :card_failed(_) { Chassis.trigger never called }
   claim if fails {
-    @cue.cuts == old @cue.cuts or (fails :no_sync and @cue.cuts == some(cuts))
+    @cue.cuts == old @cue.cuts or (fails :no_sync and @cue.cuts == some(batch.cuts))
   }
 
   claim Chassis.read_live never called
@@ -430,11 +449,11 @@ fn Driver.try_on_air(
     Chassis.trigger returned result.frame and result.frame is not none
   }
 
-  load = @plan_load(wanted, cuts)
+  load = @plan_load(batch)
   var loaded = load.target, frame: Int? = none
   if load.needs_trigger {
     loaded = if is_take {
-      @load_for_take(cuts, load, edit writes)
+      @load_for_take(batch.cuts, load, edit writes)
     } else {
       @load_for_commit(load, edit writes)
     }
@@ -444,9 +463,9 @@ fn Driver.try_on_air(
   }
 
   Load { moved, dark, .. } = take load
-  proof planner.moved_changes_middle(moved, @usable(), loaded, wanted, required)
+  proof planner.moved_changes_middle(moved, @usable(), loaded, batch.wanted, required)
   @roster.forget_retired()
-  (@live, @wanted) = (loaded, copy wanted)
+  (@live, @wanted) = (loaded, copy batch.wanted)
   Report { frame, writes, moved, dark }
 }
 
@@ -462,24 +481,23 @@ type Load {
 }
 
 // Plans a batch for the cards that were working at the last survey.
-fn Driver.plan_load(self, wanted: [Int?], cuts: [Cut]) -> Load fails Problem uses nothing {
-  require wanted.size == @wanted.size
-  proved require requests.is_valid(wanted) and requests.includes(wanted, cuts)
+fn Driver.plan_load(self, batch: Batch) -> Load fails Problem uses nothing {
+  require batch.wanted.size == @wanted.size
 
   claim if succeeds { @is_start_of(result) }
   claim if succeeds {
     every loaded: Image {
       if loaded.matches_except(result.target, result.loose) {
-        @is_served_by(result, loaded, wanted, @required_feeds(wanted, cuts))
-          and planner.makes_changes(loaded, @wanted, cuts)
+        @is_served_by(result, loaded, batch.wanted, @required_feeds(batch.wanted, batch.cuts))
+          and planner.makes_changes(loaded, @wanted, batch.cuts)
       }
     }
   }
 
-  claim if succeeds and wanted != @wanted and @plan_heal() returns heal {
+  claim if succeeds and batch.wanted != @wanted and @plan_heal() returns heal {
     every loaded: Image {
       if loaded.matches_except(result.target, result.loose) {
-        planner.keeps_common_feeds(@live, heal.target, loaded, wanted)
+        planner.keeps_common_feeds(@live, heal.target, loaded, batch.wanted)
       }
     }
   }
@@ -489,22 +507,22 @@ fn Driver.plan_load(self, wanted: [Int?], cuts: [Cut]) -> Load fails Problem use
       and not planner.is_routable(
         @usable(),
         @roster.working(),
-        wanted,
-        @required_feeds(wanted, cuts),
+        batch.wanted,
+        @required_feeds(batch.wanted, batch.cuts),
       )
   }
 
   cards = @roster.working()
   live = @live.only(cards)
   dead_egress = @roster.dead_egress()
-  rescues = planner.rescues_for(@live, cards, dead_egress, @wanted, wanted, @vital)
-  changes = requests.without_repeats(@wanted, cuts)
-  prove @required_feeds(wanted, cuts) == rescues + changes
+  rescues = planner.rescues_for(@live, cards, dead_egress, @wanted, batch.wanted, @vital)
+  changes = requests.without_repeats(@wanted, batch.cuts)
+  prove @required_feeds(batch.wanted, batch.cuts) == rescues + changes
   planner.Plan { target, loose, moved, dark } =
-    planner.plan(live, cards, dead_egress, wanted, rescues, changes, @vital)
+    planner.plan(live, cards, dead_egress, batch.wanted, rescues, changes, @vital)
   prove every loaded: Image {
     if loaded.matches_except(target, loose) {
-      every cut in rescues { loaded.source_on(cut.monitor) == wanted[cut.monitor] }
+      every cut in rescues { loaded.source_on(cut.monitor) == batch.wanted[cut.monitor] }
     }
   }
 
@@ -762,7 +780,7 @@ fn Driver.try_reload(edit self, cuts: [Cut], edit writes: Int) fails Problem {
     last Driver.plan_load returned load and not load.loose.has(register)
   }
 
-  load = @plan_load(requests.after_cuts(@wanted, cuts), cuts)
+  load = @plan_load(Batch(@wanted, cuts))
   if load.needs_trigger and @cue.problem() is some(fault) {
     loader.retry_fault(
       fault,
@@ -798,23 +816,15 @@ pub fn Driver.arm(edit self, cuts: [Cut]) -> Preview fails Problem uses chassis.
       and result.dark == load.dark
   }
 
-  wanted = requests.after_cuts(@wanted, cuts)
-  var writes = 0, tries_left: Int = @tries
-  loop {
-    decreases tries_left
-    invariant @keeps_cards_of(old self) and @has_only_unloaded(old self)
+  batch = Batch(@wanted, cuts)
+  var writes = 0
+  @keep_trying((edit driver) => driver.try_arm(batch, edit writes))
+}
 
-    @survey()
-    prove @keeps_air_of(old self) by { image.same_cards_same_picture(old @live, @live) }
-    tries_left -= 1
-    load = @plan_load(wanted, cuts)
-    @load_ahead(cuts, load, edit writes) catch :card_failed(card) {
-      if tries_left <= 0 { fail :card_failed(card) }
-      continue
-    }
-
-    return Preview { writes, moved: load.moved, dark: load.dark }
-  }
+fn Driver.try_arm(edit self, batch: Batch, edit writes: Int) -> Preview fails Problem {
+  load = @plan_load(batch)
+  @load_ahead(batch.cuts, load, edit writes)
+  Preview { writes, moved: load.moved, dark: load.dark }
 }
 
 // The batch that's armed, if there is one.
@@ -865,22 +875,11 @@ pub fn Driver.cancel(edit self) -> Int fails Problem uses chassis.Chassis {
 
   if @cue.cuts is none { return 0 }
   @cue.disarm()
-  var writes = 0, tries_left: Int = @tries
-  loop {
-    decreases tries_left
-    invariant @keeps_cards_of(old self)
 
-    @survey()
-    prove @keeps_air_of(old self) by { image.same_cards_same_picture(old @live, @live) }
-    tries_left -= 1
-    @try_unload(edit writes) catch reason {
-      // The caller can't cancel twice, so a card's failure mustn't leave the others loaded.
-      if reason is :card_failed(_) and tries_left > 0 { continue }
-      fail reason
-    }
-
-    return writes
-  }
+  // The caller can't cancel twice, so a card's failure mustn't leave the others loaded.
+  var writes = 0
+  @keep_trying((edit driver) => driver.try_unload(edit writes))
+  writes
 }
 
 // Makes the working cards' standby registers equal to their live ones, apart from the stray values

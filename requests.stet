@@ -35,6 +35,16 @@ pub spec fn is_outcome(next: [Int?], wanted: [Int?], cuts: [Cut]) -> Bool {
   }
 }
 
+// Cuts that have been checked, with the source that's wanted on each monitor once they're made.
+pub type Batch { pub readonly cuts: [Cut], pub readonly wanted: List<Int?> }
+  claim is_valid(@wanted) and includes(@wanted, @cuts)
+
+pub fn Batch.new(was_wanted: [Int?], cuts: [Cut]) -> Batch fails Problem {
+  proved require is_valid(was_wanted)
+
+  Batch { cuts, wanted: after_cuts(was_wanted, cuts) }
+}
+
 // Returns the source that's wanted on each monitor once the cuts are made. They count as being made
 // at once, so their order doesn't matter, and two monitors can swap sources.
 pub fn after_cuts(wanted: [Int?], cuts: [Cut]) -> List<Int?> fails Problem {
