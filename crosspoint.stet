@@ -12,10 +12,9 @@ part driver/planning, driver/on_air, driver/arming, specs/crosspoint
 import ./chassis { Card, Chassis, Pin, Shape, Stage }
 import ./cue { Basis, Cue, Verified }
 import ./image { Image }
-import ./loader
+import ./loader { Load }
 import ./planner
 import ./problem
-import ./register_set { RegisterSet }
 import ./requests { Batch }
 import ./roster { Roster }
 

@@ -3,7 +3,7 @@
 
 import ./chassis { Card, Register }
 import ./image { Image }
-import ./loader { Tries }
+import ./loader { Load, Tries }
 import ./problem { Problem }
 import ./register_set { RegisterSet }
 import ./requests { Cut }
@@ -56,61 +56,46 @@ pub type Cue {
 // Nothing is armed.
 pub fn Cue.new() -> Cue { Cue {} }
 
-// The cuts are armed and ready. Their plan has `target` loaded, and leaves these monitors `dark`.
-pub fn Cue.arm(
-  edit self,
-  cuts: [Cut],
-  take basis: Basis,
-  vital: [Bool],
-  target: Image,
-  dark: [Int],
-) {
+// The cuts are armed and ready, since their `load` has passed verification.
+pub fn Cue.arm(edit self, cuts: [Cut], load: Load, take basis: Basis, vital: [Bool]) {
+  leaves_dark = not load.dark.is_empty()
   @cuts = copy cuts
-  @progress =
-    :verified(Verified { basis, vital: copy vital, target, leaves_dark: not dark.is_empty() })
+  @progress = :verified(Verified { basis, vital: copy vital, target: load.target, leaves_dark })
 }
 
 pub fn Cue.disarm(edit self) { (@cuts, @progress) = (none, :unloaded) }
 
 // Loads a batch ahead of its cue, and puts back what earlier ones left. Like `loader.load`, it
 // returns what the standby registers then hold.
-pub fn Cue.load(
-  edit self,
-  cards: [Card],
-  live: Image,
-  target: Image,
-  loose: RegisterSet,
-  tries: Tries,
-  edit writes: Int,
-) -> Image fails Problem {
-  changed = live.differences(target)
+pub fn Cue.load(edit self, load: Load, tries: Tries, edit writes: Int) -> Image fails Problem {
+  changed = load.live.differences(load.target)
   @note_load()
   @written.add_all(changed)
-  loaded = loader.load_over(@written, cards, live, target, loose, tries, edit writes)
+  loaded =
+    loader.load_over(@written, load.cards, load.live, load.target, load.loose, tries, edit writes)
   @written = changed
   loaded
 }
 
-// Loads the armed batch on its cue. If it's ready, and `target` is still its plan, a quick check of
+// Loads the armed batch on its cue. If it's ready, and its plan is still the same, a quick check of
 // the earlier load will do.
 pub fn Cue.load_on_cue(
   edit self,
+  load: Load,
   basis: Basis,
   vital: [Bool],
-  cards: [Card],
-  target: Image,
-  loose: RegisterSet,
   tries: Tries,
   edit writes: Int,
 ) -> Image fails Problem {
-  was_verified = @is_ready_with(basis, vital, target)
+  was_verified = @is_ready_with(basis, vital, load.target)
   @note_load()
-  if was_verified and loader.recheck(cards, basis.live, target, loose, tries) is some(loaded) {
+  if was_verified
+      and loader.recheck(load.cards, load.live, load.target, load.loose, tries) is some(loaded) {
     return loaded
   }
 
-  @written.add_all(basis.live.differences(target))
-  loader.load(cards, basis.live, target, loose, tries, edit writes)
+  @written.add_all(load.live.differences(load.target))
+  loader.load(load.cards, load.live, load.target, load.loose, tries, edit writes)
 }
 
 // Makes the standby registers equal to the live ones, apart from stray values in the `loose` ones.

@@ -13,6 +13,17 @@ import ./register_set { RegisterSet }
 // How many times a read or a write is tried before the driver gives up on it.
 pub type Tries = Int where it >= 1
 
+// A batch's plan, with what it starts from, ready to be loaded.
+pub data Load {
+  cards: List<Card>,  // the cards in service
+  live: Image,        // what their live registers hold
+  target: Image,      // These four are as in `planner.Plan`.
+  loose: RegisterSet,
+  moved: List<Int>,
+  dark: List<Int>,
+  needs_trigger: Bool,
+}
+
 // The chassis has said that this output's standby register equals its live one.
 spec fn was_seen_idle(register: Register) -> Bool {
   (any Chassis.status(card) returned some(status) {
@@ -73,6 +84,11 @@ pub spec fn has_loaded(cards: [Card], live: Image, target: Image, loaded: Image)
     and from == live
     and to == target
     and image == loaded
+}
+
+// The latest load was of this plan, and it passed verification and returned `loaded`.
+pub spec fn Load.was_verified_as(self, loaded: Image) -> Bool {
+  has_loaded(@cards, @live, @target, loaded)
 }
 
 // The bus hasn't been used, unless it was to read live registers.

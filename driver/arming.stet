@@ -2,6 +2,7 @@
 
 part of crosspoint
 
+// Plans and loads a batch, with the cards that were working at the last survey.
 fn Driver.try_arm(edit self, batch: Batch, edit writes: Int) -> Preview fails Problem {
   load = @plan_load(batch)
   @load_ahead(batch.cuts, load, edit writes)
@@ -33,17 +34,7 @@ fn Driver.load_ahead(edit self, cuts: [Cut], load: Load, edit writes: Int) fails
   claim if fails :not_verified(register) { not load.loose.has(register) }
 
   if load.needs_trigger {
-    _ = @cue.load(
-      load.cards,
-      load.live,
-      load.target,
-      load.loose,
-      @tries,
-      edit writes,
-    ) catch problem {
-      fail @roster.blame(problem)
-    }
-
+    _ = @cue.load(load, @tries, edit writes) catch problem { fail @roster.blame(problem) }
     @roster.check_after_load()
   } else if @cue.has_values_to_unload() {
     // This batch needs no trigger, so it's ready even if the one that it replaces can't be
@@ -51,7 +42,7 @@ fn Driver.load_ahead(edit self, cuts: [Cut], load: Load, edit writes: Int) fails
     @try_unload(edit writes) catch _ {}
   }
 
-  @cue.arm(cuts, @basis(), @vital, load.target, load.dark)
+  @cue.arm(cuts, load, @basis(), @vital)
 }
 
 // Loads the armed batch if it isn't ready, or if one of its next few registers doesn't read back.

@@ -249,19 +249,11 @@ fn Driver.load_for_take(edit self, cuts: [Cut], load: Load, edit writes: Int) ->
   claim if fails :not_verified(register) { not load.loose.has(register) }
 
   basis = @basis()
-  loaded = @cue.load_on_cue(
-    basis,
-    @vital,
-    load.cards,
-    load.target,
-    load.loose,
-    @tries,
-    edit writes,
-  ) catch problem {
+  loaded = @cue.load_on_cue(load, basis, @vital, @tries, edit writes) catch problem {
     fail @roster.blame(problem)
   }
 
   @roster.check_after_load()
-  @cue.arm(cuts, basis, @vital, load.target, load.dark)
+  @cue.arm(cuts, load, basis, @vital)
   loaded
 }

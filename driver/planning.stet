@@ -4,6 +4,8 @@ part of crosspoint
 
 // Surveys the cards and makes an attempt. If a card fails during that, it does both again, up to
 // `tries` times in all. If it `may_hurry`, the survey is hurried while the armed batch is ready.
+//
+// The invariants and steps are for its callers, whose proofs follow their attempt through the loop.
 inline fn Driver.keep_trying<T>(
   edit self,
   attempt: fn(edit Driver) -> T fails Problem,
@@ -60,17 +62,6 @@ fn Driver.survey(edit self, is_hurried: Bool = false) {
   claim if (old @roster).has_nothing_to_read() { Chassis.read_live never called }
 
   _ = @roster.survey(edit @live, @tries, is_hurried)
-}
-
-// A batch's plan, with what it starts from.
-type Load {
-  cards: List<Card>,  // the cards in service
-  live: Image,        // what their live registers hold
-  target: Image,      // These four are as in `planner.Plan`.
-  loose: RegisterSet,
-  moved: List<Int>,
-  dark: List<Int>,
-  needs_trigger: Bool,
 }
 
 // Plans a batch for the cards that were working at the last survey.

@@ -123,11 +123,6 @@ spec fn last_load_was(load: Load) -> Bool {
     or (last Driver.load_for_take(_, _, given, _) returned _ and given == load)
 }
 
-// The latest load was of this plan, and it passed verification and returned `loaded`.
-spec fn Load.was_verified_as(self, loaded: Image) -> Bool {
-  loader.has_loaded(@cards, @live, @target, loaded)
-}
-
 // An earlier call verified this load for the switch as it is now. This one has written nothing, and
 // has found that load intact.
 spec fn Driver.has_rechecked(self, load: Load, loaded: Image) -> Bool {
