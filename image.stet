@@ -45,10 +45,12 @@ pub fn Image.only(self, cards: [Card]) -> Image {
 pub fn Image.differences(self, other: Image) -> RegisterSet {
   var registers = RegisterSet.empty()
   for card in @shape.cards() {
+    var mask: u64 = 0
     for output in 0..@shape.outputs(card.stage) {
-      register = Register { card, output: Pin(output) }
-      if @at(register) != other.at(register) { registers.add(register) }
+      mask |= u64(@bank(card)[output] != other.bank(card)[output]) << output
     }
+
+    registers.add_outputs(card, mask)
   }
 
   registers

@@ -23,6 +23,11 @@ pub fn RegisterSet.add(edit self, register: Register) {
   @masks[Int(register.card.stage)][register.card.slot] |= u64(1) << register.output
 }
 
+// Adds each of the card's outputs whose bit is set in `mask`.
+pub fn RegisterSet.add_outputs(edit self, card: Card, mask: u64) {
+  @masks[Int(card.stage)][card.slot] |= mask
+}
+
 pub fn RegisterSet.add_all(edit self, others: RegisterSet) {
   for stage in 0..3 {
     for slot in 0..max_pins { @masks[stage][slot] |= others.masks[stage][slot] }
