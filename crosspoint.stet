@@ -249,7 +249,7 @@ pub fn Driver.reinstate(edit self, card: Card) {
   @roster.set_retired(card, false)
 }
 
-// RegisterSet a monitor as one of those that matter most, from the next commit, heal, arming or
+// Marks a monitor as one of those that matter most, from the next commit, heal, arming or
 // take on. If failed cards leave too few links, its feed gets a new path before those of other
 // monitors do. It never takes one from a feed on working cards, or from a cut. While there's room
 // for every feed, the mark changes nothing.
