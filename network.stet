@@ -168,7 +168,6 @@ pub fn Network.remove(edit self, path: Path) {
     }
   }
 
-  proof feed_is_linked(self, path.monitor)
   @ingress[path.source.slot].busy.remove(path.via)
   @egress[path.monitor.slot].busy.remove(path.via)
   @feeds[path.monitor.slot][path.monitor.pin] = none

@@ -489,7 +489,6 @@ fn settle_blocked(edit network: Network, routed: Network, strayed: [Path]) -> Li
     spec before = network
     spec waiting = lifted
     blocked = lifted.remove(at)
-    prove every path in waiting { path == blocked or lifted.has(path) }
     proof routed_path_is_free(network, routed, waiting, blocked)
     network.add(routed.feed_of(blocked.monitor))
     proof one_more_settles(before, network, routed, strayed, waiting, lifted, blocked)
@@ -565,8 +564,6 @@ fn set_paths(edit target: Image, network: Network) {
 
   for slot in 0..target.shape.edge_cards {
     for pin in 0..target.shape.ports_per_card {
-      invariant target.shape == old target.shape
-        and spares_failed_cards(old target, target, network)
       invariant every monitor: Jack {
         if monitor.is_in(target.shape)
             and (monitor.slot < slot or (monitor.slot == slot and monitor.pin < pin)) {

@@ -144,11 +144,6 @@ proof fn settled_cannot_return(
   claim none_could_return(lost, network)
 
   stays_blocked(before, network)
-  prove every group: List<Path> {
-    if group.size > 0 and (every path in group { lost.has(path) }) { is_blocked(group, before) }
-  } by {
-    prove not returning.has(group[0])
-  }
 }
 
 // Two live feeds that shared a link would have the same source, which can't be wanted twice.
@@ -166,6 +161,8 @@ proof fn live_path_is_free(network: Network, live: Image, wanted: [Int?], number
     routing.link_has_feed(network, side, path.edge(side), path.via)
     if network.on_link(side, path.edge(side), path.via) is some(rival) {
       prove kept_path(live, wanted, rival.monitor) == rival
+
+      // So both monitors would want that one source.
       image.same_link_same_source(live, number, rival.monitor.number(live.shape), side)
     }
   }
@@ -789,6 +786,8 @@ proof fn target_is_sealed(
       // Any other is traced back from its egress card.
       prove not working.has(third.0.card)
       prove not working.has(second.0.card)
+
+      // So it bypasses every working card.
       prove not working.has(first.0.card)
     }
   }
