@@ -1,5 +1,4 @@
-// The batch that's armed, and whether the standby registers still hold it. Armed values are only
-// ever written or put back from here.
+// The batch that's armed, and whether the standby registers still hold it.
 
 import ./chassis { Card, Register }
 import ./image { Image }
@@ -46,8 +45,8 @@ pub type Cue {
   pub readonly progress: Progress = :unloaded,
 
   // The standby registers that may still hold a value of this armed batch, or of an earlier one.
-  // Each is added before it's written, since a load can fail halfway. It stays until a trigger, or
-  // until `load` or `unload` has put it back.
+  // `load` and `load_on_cue` add them before they write, since a load can fail halfway. Each stays
+  // until a trigger, or until `load` or `unload` has put it back.
   written: RegisterSet = RegisterSet.empty(),
 
   next_check: Size = 0,  // where the read-back has got to, among the registers that are to change
